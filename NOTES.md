@@ -1,0 +1,14 @@
+# Notes
+
+## Open questions about the spec
+- **What is the work limit?** SPEC.md names one, and gives it no unit or value. Here it's the most table lookups that one reading may take. The caller chooses it, and it's 1,000,000 by default.
+- **Which counters?** SPEC.md gives no width or wiring. Here a counter has 1 to 64 bits, and its feedback is XOR or XNOR, in the Galois or the Fibonacci form, shifting either way. Feedback with AND or OR gates has no discrete logarithm, and can't be described.
+- **What does the allowance cover?** Here, all the tables that a counter keeps, and not only the baby-step giant-step ones.
+
+## Rules that must always hold
+1. Stepping my counter by the count that I'm given reaches the state that I asked about.
+2. No smaller count reaches it.
+3. A state that my counter never reaches is rejected, and no other state is.
+4. The tables never take more memory than I allowed.
+5. No reading takes more work than my limit. If the plan can't promise that, it's refused before any search table is built.
+6. If I load the starting state for a delay, the counter reaches my target after exactly that delay, and never earlier.
