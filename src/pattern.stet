@@ -1,0 +1,46 @@
+// How a counter is wired, and what one tick does to its state.
+
+pub type Width = Int where 1 <= it <= 64
+
+// In the Fibonacci form, the tapped bits are XORed together to make the bit that's shifted in. In
+// the Galois form, the bit that's shifted out is XORed into each tapped bit after the shift.
+pub type Form = fibonacci | galois
+
+// A left shift moves each bit to the next more significant place.
+pub type Shift = left | right
+
+// `taps` and `inverted` are masks, whose bit 0 is the state's least significant bit.
+pub data Pattern {
+  width: Width,
+  taps: u64,
+  form: Form,
+  shift: Shift,
+  inverted: u64 = 0,  // The bits that an XNOR gate or an inverter drives, which each tick flips.
+}
+
+// Whether `bits` has nothing set beyond the counter's width.
+pub fn Pattern.holds(self, bits: u64) -> Bool {
+  claim result == (bits < 1 << @width)
+
+  bits <= @all_bits()
+}
+
+// Returns the state that follows `state`.
+pub fn Pattern.step(self, state: u64) -> u64 {
+  claim if @holds(state) and @holds(@taps) and @holds(@inverted) { @holds(result) }
+
+  top = @width - 1
+  (shifted, leaving, entry) = match @shift {
+    :left => ((state <<% 1) & @all_bits(), state >> top, 0)
+    :right => (state >> 1, state, top)
+  }
+
+  feedback = match @form {
+    :fibonacci => u64((state & @taps).count_ones() & 1) << entry
+    :galois => (leaving & 1) * @taps
+  }
+
+  shifted ^ feedback ^ @inverted
+}
+
+fn Pattern.all_bits(self) -> u64 { u64.max_value() >> (64 - @width) }
