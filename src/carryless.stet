@@ -21,9 +21,6 @@ pub inline fn high(a: u64, b: u64) -> u64 {
   product
 }
 
-// Returns the high and low 64 bits of a's square, which is its bits with zeros between them.
-pub inline fn square(a: u64) -> (u64, u64) { (spread(u32(a >> 32)), spread(u32.wrap(a))) }
-
 inline fn by_lanes(a: u64, b: u64, multiply: fn(u64, u64) -> u64) -> u64 {
   var product: u64 = 0
   for lane in 0..4 {
@@ -33,13 +30,4 @@ inline fn by_lanes(a: u64, b: u64, multiply: fn(u64, u64) -> u64) -> u64 {
   }
 
   product
-}
-
-inline fn spread(half: u32) -> u64 {
-  var bits = u64(half)
-  bits = (bits | (bits <<% 16)) & 0x0000_ffff_0000_ffff
-  bits = (bits | (bits <<% 8)) & 0x00ff_00ff_00ff_00ff
-  bits = (bits | (bits <<% 4)) & 0x0f0f_0f0f_0f0f_0f0f
-  bits = (bits | (bits <<% 2)) & 0x3333_3333_3333_3333
-  (bits | (bits <<% 1)) & 0x5555_5555_5555_5555
 }

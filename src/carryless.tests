@@ -16,7 +16,6 @@ test "products agree with long multiplication" (seed: u64) {
   a = rng.next()
   b = rng.next()
   expect (high(a, b), low(a, b)) == long_multiplication(a, b)
-  expect square(a) == long_multiplication(a, a)
 }
 
 test "full lanes don't carry into their neighbors" {

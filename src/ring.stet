@@ -5,58 +5,58 @@
 // need one more bit for that than it has itself, and positions fit in 64 bits for every counter.
 
 import ./carryless
+import ./linear { LinearMap }
 
-// A polynomial whose highest possible term is in bit 63, so that no operation needs a mask. The
-// position after no ticks is 0, and two positions are equal only if their bits are.
+// Bit i is the coefficient of x^i. The position after no ticks is 0.
 pub type Position = u64
+
+pub const one_tick: Position = 1
 
 pub type Degree = Int where 1 <= it <= 64
 
-pub type Ring {
-  padding: Int where 0 <= it <= 63,  // The number of unused bits at the bottom of a position.
-  modulus: u64,                      // Aligned as a position is, and without its leading term.
-  reciprocal: u64,                   // x^128 divided by the modulus, also without its leading term.
+pub type Modulus {
+  pub readonly degree: Degree,
+  terms: u64,  // With the leading term, unless that's x^64.
 }
 
-// The ring whose polynomial is x^degree + `lower_terms`.
-pub fn Ring.new(degree: Degree, lower_terms: u64) -> Ring {
-  padding = 64 - degree
-  modulus = lower_terms << padding
-
-  var remainder = modulus, reciprocal: u64 = 0
-  for at in reverse 0..64 {
-    reciprocal |= (remainder >> 63) << at
-    remainder = times_x(remainder, modulus)
-  }
-
-  Ring { padding, modulus, reciprocal }
+// The polynomial x^degree + `lower_terms`.
+pub fn Modulus.new(degree: Degree, lower_terms: u64) -> Modulus {
+  Modulus { degree, terms: (u64(2) <<% (degree - 1)) | lower_terms }
 }
-
-// Converts from a polynomial whose bit i is the coefficient of x^i.
-pub fn Ring.position(self, coefficients: u64) -> Position { coefficients << @padding }
-
-pub fn Ring.coefficients(self, position: Position) -> u64 { position >> @padding }
-
-pub fn Ring.one_tick(self) -> Position { u64(1) << @padding }
 
 // Returns the position one tick later.
-pub inline fn Ring.tick(self, position: Position) -> Position {
-  times_x(position, @modulus) ^ @one_tick()
+pub inline fn Modulus.tick(self, position: Position) -> Position { @times_x(position) ^ 1 }
+
+inline fn Modulus.times_x(self, polynomial: u64) -> u64 {
+  (polynomial <<% 1) ^ (@terms & (0 -% (polynomial >> (@degree - 1))))
+}
+
+pub type Ring {
+  pub readonly modulus: Modulus,
+  doubling: LinearMap,  // Adds a position to itself, which multiplies its square by x + 1.
+  overflow: LinearMap,  // Reduces the terms of a product from x^degree up.
+}
+
+pub fn Ring.new(modulus: Modulus) -> Ring {
+  degree = modulus.degree
+  two_ticks = modulus.tick(one_tick)
+  leading_term = modulus.times_x(u64(1) << (degree - 1))
+  Ring {
+    modulus,
+    doubling: LinearMap(degree, two_ticks, column => modulus.times_x(modulus.times_x(column))),
+    overflow: LinearMap(degree, leading_term, column => modulus.times_x(column)),
+  }
 }
 
 // Given the positions after j and k ticks, returns the one after j + k.
 pub fn Ring.add(self, a: Position, b: Position) -> Position {
-  factor = @coefficients(a)
-  product = @reduce(carryless.high(factor, b), carryless.low(factor, b))
-  a ^ b ^ product ^ times_x(product, @modulus)
-}
+  degree = @modulus.degree
+  low = carryless.low(a, b)
+  var excess = (low >> 1) >> (degree - 1)
+  if degree > 32 { excess |= carryless.high(a, b) <<% (64 - degree) }
 
-// The same as adding a position to itself, but faster.
-fn Ring.double(self, position: Position) -> Position {
-  // The square has the padding twice.
-  (high, low) = carryless.square(position)
-  square = @reduce(high >> @padding, (low >> @padding) | ((high <<% 1) <<% (63 - @padding)))
-  square ^ times_x(square, @modulus)
+  product = (low & (u64.max_value() >> (64 - degree))) ^ @overflow.apply(excess)
+  a ^ b ^ product ^ @modulus.times_x(product)
 }
 
 // Given the position after k ticks, returns the one after k * count.
@@ -68,7 +68,7 @@ pub fn Ring.times(self, position: Position, count: u64) -> Position {
 pub fn Ring.times_both(self, position: Position, first: u64, second: u64) -> (Position, Position) {
   var doubled = position, first_sum: Position = 0, second_sum: Position = 0
   for at in 0..(first | second).bit_width() {
-    if at > 0 { doubled = @double(doubled) }
+    if at > 0 { doubled = @doubling.apply(doubled) }
     if (first >> at) & 1 == 1 { first_sum = @accumulate(first_sum, doubled) }
     if (second >> at) & 1 == 1 { second_sum = @accumulate(second_sum, doubled) }
   }
@@ -80,8 +80,8 @@ pub fn Ring.times_both(self, position: Position, first: u64, second: u64) -> (Po
 pub fn Ring.after(self, ticks: u64) -> Position {
   var position: Position = 0
   for at in reverse 0..ticks.bit_width() {
-    position = @double(position)
-    if (ticks >> at) & 1 == 1 { position = @tick(position) }
+    position = @doubling.apply(position)
+    if (ticks >> at) & 1 == 1 { position = @modulus.tick(position) }
   }
 
   position
@@ -89,14 +89,4 @@ pub fn Ring.after(self, ticks: u64) -> Position {
 
 inline fn Ring.accumulate(self, sum: Position, term: Position) -> Position {
   if sum == 0 { term } else { @add(sum, term) }
-}
-
-// Barrett reduction, which is exact for polynomials.
-inline fn Ring.reduce(self, high: u64, low: u64) -> u64 {
-  quotient = high ^ carryless.high(high, @reciprocal)
-  low ^ carryless.low(quotient, @modulus)
-}
-
-inline fn times_x(polynomial: u64, modulus: u64) -> u64 {
-  (polynomial <<% 1) ^ (modulus & (0 -% (polynomial >> 63)))
 }

@@ -3,18 +3,18 @@ import ./plain
 
 fn drawn_ring(degree: Degree, seed: u64) -> Ring {
   var rng = random.new(seed)
-  Ring(degree, plain.low_bits(rng.next(), degree))
+  Ring(Modulus(degree, plain.low_bits(rng.next(), degree)))
 }
 
 fn Ring.by_ticking(self, ticks: Int) -> Position {
   var position: Position = 0
-  for _ in 0..ticks { position = @tick(position) }
+  for _ in 0..ticks { position = @modulus.tick(position) }
   position
 }
 
 test "ticks go round x^3 + x + 1 in seven" {
-  ring = Ring(3, 0b011)
-  seen = List.filled_by(8, ticks => ring.coefficients(ring.by_ticking(ticks)))
+  ring = Ring(Modulus(3, 0b011))
+  seen = List.filled_by(8, ticks => ring.by_ticking(ticks))
   expect seen == [0b000, 0b001, 0b011, 0b111, 0b100, 0b010, 0b101, 0b000]
 }
 
@@ -36,5 +36,5 @@ test "a jump lands where ticking does" (degree: Degree, seed: u64, ticks: u16) {
 
 test "both ways to jump agree on any count" (degree: Degree, seed: u64, ticks: u64) {
   ring = drawn_ring(degree, seed)
-  expect ring.after(ticks) == ring.times(ring.one_tick(), ticks)
+  expect ring.after(ticks) == ring.times(one_tick, ticks)
 }
