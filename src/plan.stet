@@ -1,0 +1,79 @@
+// Shares out the room for tables among the factors of a period.
+
+import ./period { Order }
+
+// A factor's table marks every `stride`th position of its cycle, so a search meets a mark within
+// `stride` lookups.
+pub data Share { marks: MarkCount, stride: Int }
+
+// A table numbers its marks with 32 bits.
+pub type MarkCount = Int where 1 <= it <= max_marks
+
+const max_marks = 1 << 32
+
+pub type Shortfall =
+  | marks(Int)    // It takes this many marks to meet the work limit.
+  | lookups(Int)  // It takes this many lookups even with unlimited room.
+
+// A reading does other work that takes longer than this many lookups, so room isn't spent on going
+// lower unless the work limit asks for that.
+const few_lookups = 64
+
+// For a given number of marks, lookups are fewest if each stride is in proportion to the square
+// root of its order. A Scale is that proportion, in units of 2^-32. The largest gives each factor
+// one mark.
+type Scale = Int where 0 <= it
+
+// Returns a share for each order.
+pub fn divide(orders: [Order], room: Int, work_limit: Int) -> List<Share> fails Shortfall {
+  claim if succeeds { result.size == orders.size }
+  claim if succeeds {
+    total_marks(result) <= room and total_lookups(result) <= work_limit
+  }
+
+  fewest = total_lookups(shares(orders, 0))
+  if fewest > work_limit { fail :lookups(fewest) }
+
+  smallest =
+    furthest(0, Int.max_value(), scale => total_lookups(shares(orders, scale)) <= work_limit)
+  needed = total_marks(shares(orders, smallest))
+  if needed > room { fail :marks(needed) }
+
+  fastest = furthest(smallest, 0, scale => {
+    tried = shares(orders, scale)
+    total_marks(tried) <= room and few_lookups <= total_lookups(tried) <= work_limit
+  })
+
+  shares(orders, fastest)
+}
+
+pub fn total_marks(all: [Share]) -> Int { all.sum(each_share => each_share.marks) }
+
+pub fn total_lookups(all: [Share]) -> Int { all.sum(each_share => each_share.stride) }
+
+fn shares(orders: [Order], scale: Scale) -> List<Share> { orders.map(order => share(order, scale)) }
+
+fn share(order: Order, scale: Scale) -> Share {
+  // The marks go all the way round the cycle.
+  claim result.marks * result.stride >= order
+
+  wanted_stride = Int((i128(order.isqrt()) * scale) >> 32) + 1
+  marks = min(order.ceil_div(wanted_stride), max_marks)
+  Share { marks, stride: order.ceil_div(marks) }
+}
+
+// Bisects for the scale that's furthest from `from`, toward `to`, and passes the test.
+fn furthest(from: Scale, to: Scale, passes: pure fn(Scale) -> Bool) -> Scale {
+  if passes(to) { return to }
+
+  var good = from, bad = to
+  while (bad - good).abs() > 1 {
+    invariant good == from or passes(good)
+    decreases (bad - good).abs()
+
+    middle = good + (bad - good) / 2
+    if passes(middle) { good = middle } else { bad = middle }
+  }
+
+  good
+}
