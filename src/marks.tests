@@ -1,0 +1,31 @@
+import random
+
+fn marks_at(positions: [Position]) -> Marks {
+  var used = 0
+  Marks(positions.size, () => {
+    used += 1
+    positions[used - 1]
+  })
+}
+
+test "a table finds what a search of a list does" (drawn: List<u64>, first: u64, other: u64) {
+  positions = Set.of([first] + drawn).keys()
+  marks = marks_at(positions)
+  for number, position in positions { expect marks.find(position) == u32(number) }
+  expect marks.find(other).map(number => Int(number)) == positions.find(other)
+}
+
+test "few misses get through the filter, and none is taken for a mark" {
+  var rng = random.new(1)
+  marks = marks_at(List.filled_by(1000, _ => rng.next() | 1))
+
+  var got_through = 0
+  for _ in 0..100_000 {
+    miss = rng.next() & ~u64(1)
+    (word, bits) = filter_bits(miss, marks.size())
+    if marks.filter[word] & bits == bits { got_through += 1 }
+    expect marks.find(miss) is none
+  }
+
+  expect 0 < got_through < 1000
+}
