@@ -1,0 +1,63 @@
+// Takes discrete logarithms in one of a period's short cycles, by baby steps and giant steps.
+//
+// The multiples of a position are themselves the states of an affine machine, so they have an
+// orbit. In that orbit's terms, adding the position is a single tick. So the table holds the giant
+// steps, and a search takes the baby steps, each of which is a shift and two XORs.
+
+import ./marks { Marks, bytes_per_mark }
+import ./orbit { Orbit }
+import ./period { Order }
+import ./plan { Share }
+import ./ring { Position, Ring }
+
+// Room for a Factor's own fields, apart from what its lists hold.
+const record_bytes = 160
+
+// The multiples of `generator`, which come back to 0 after `order` of them.
+pub type Cycle { pub readonly order: Order, generator: Position, orbit: Orbit }
+
+pub fn Cycle.new(ring: Ring, generator: Position, order: Order) -> Cycle {
+  orbit = Orbit.follow(0, position => ring.add(position, generator)) else {
+    panic("a generator isn't 0")
+  }
+
+  Cycle { order, generator, orbit }
+}
+
+// What its Factor will take, apart from the marks.
+pub fn Cycle.bytes(self) -> Int { record_bytes + @orbit.bytes() }
+
+pub type Factor { pub readonly cycle: Cycle, pub readonly stride: Int, marks: Marks }
+
+pub fn Factor.new(ring: Ring, take cycle: Cycle, share: Share) -> Factor {
+  claim result.stride == share.stride
+  claim result.bytes() == (old cycle).bytes() + share.marks * bytes_per_mark
+
+  giant_step = ring.times(cycle.generator, u64(share.stride))
+  var next: Position = 0
+  marks = Marks(share.marks, () => {
+    position = replace(edit next, ring.add(next, giant_step))
+    cycle.orbit.position(position) else panic("a generator's multiples are in its orbit")
+  })
+
+  Factor { cycle, stride: share.stride, marks }
+}
+
+pub fn Factor.bytes(self) -> Int { @cycle.bytes() + @marks.size() * bytes_per_mark }
+
+// Returns which multiple of the generator `position` is, or none if it isn't one.
+pub fn Factor.logarithm(self, position: Position) -> Int? {
+  claim if result is some(multiple) { 0 <= multiple < @cycle.order }
+
+  modulus = @cycle.orbit.modulus
+  var walker = try @cycle.orbit.position(position)
+  for baby_steps in 0..@stride {
+    if @marks.find(walker) is some(giant_steps) {
+      return (Int(giant_steps) * @stride - baby_steps).floor_mod(@cycle.order)
+    }
+
+    walker = modulus.tick(walker)
+  }
+
+  none
+}
