@@ -33,3 +33,14 @@ pub fn step(pattern: Pattern, state: u64) -> u64 {
 
   next
 }
+
+// The states from `start` until one repeats, or none if that one isn't the start.
+pub fn cycle(pattern: Pattern, start: u64) -> List<u64>? {
+  var seen = Set<u64>(), state = start
+  while not seen.has(state) {
+    seen.add(state)
+    state = step(pattern, state)
+  }
+
+  if state == start { seen.keys() } else { none }
+}

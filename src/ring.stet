@@ -48,6 +48,8 @@ pub fn Ring.new(modulus: Modulus) -> Ring {
   }
 }
 
+pub fn Ring.bytes(self) -> Int { @doubling.bytes() + @overflow.bytes() }
+
 // Given the positions after j and k ticks, returns the one after j + k.
 pub fn Ring.add(self, a: Position, b: Position) -> Position {
   degree = @modulus.degree

@@ -1,0 +1,84 @@
+import ./src/plain
+
+type SmallWidth = Int where 5 <= it <= 11
+
+const textbook = Pattern { width: 16, taps: 0xb400, form: :galois, shift: :right }
+
+fn least_allowance(pattern: Pattern, start: u64, work_limit: Size) -> Size {
+  _ = Counter(pattern, start, 0, work_limit) catch :allowance_too_small(bytes) { return bytes }
+  panic("tables need some memory")
+}
+
+// Compares every state's answer with a list of the states that stepping reaches.
+fn expect_all_readings(pattern: Pattern, start: u64, spare_bytes: Size) {
+  cycle = plain.cycle(pattern, start) else {
+    expect Counter(pattern, start, 1 << 20) fails :start_never_returns
+    return
+  }
+
+  if cycle.size == 1 {
+    expect Counter(pattern, start, 1 << 20) fails :start_is_stuck
+    return
+  }
+
+  counter = Counter(pattern, start, least_allowance(pattern, start, 1 << 20) + spare_bytes)
+  expect counter.period == u64(cycle.size)
+  for ticks, state in cycle {
+    expect counter.ticks(state) == u64(ticks) and counter.state_after(u64(ticks)) == state
+  }
+
+  reached = Set.of(cycle)
+  for number in 0..=1 << pattern.width {
+    state = u64(number)
+    if not reached.has(state) { expect counter.ticks(state) fails OffCycle { state } }
+  }
+}
+
+test "every counter of up to 4 bits reads as stepping does, from every start" {
+  width = each(1..=4)
+  form = each(Form.all)
+  shift = each(Shift.all)
+  for taps in 0..1 << width {
+    for inverted in 0..1 << width {
+      pattern = Pattern { width, taps: u64(taps), form, shift, inverted: u64(inverted) }
+      for start in 0..1 << width { expect_all_readings(pattern, u64(start), 0) }
+    }
+  }
+}
+
+test "small counters read as stepping does" (
+  drawn: Pattern,
+  width: SmallWidth,
+  start: u16,
+  spare_bytes: u8,
+) {
+  pattern = plain.trimmed(Pattern { ..drawn, width })
+  expect_all_readings(pattern, plain.low_bits(start, width), spare_bytes)
+}
+
+test "the textbook counter has 65,535 states, and zero isn't one" {
+  counter = Counter(textbook, start: 0xace1, allowance: 4096)
+  expect counter.period == 65_535
+  expect counter.ticks(0xace1) == 0 and counter.ticks(0xe270) == 1
+  expect counter.ticks(0) fails OffCycle { state: 0 }
+  expect counter.ticks(0x1_ace1) fails OffCycle { state: 0x1_ace1 }
+}
+
+test "a pattern or a start that makes no counter is refused" {
+  expect Counter(Pattern { ..textbook, width: 15 }, 1, 4096) fails :pattern_too_wide
+  expect Counter(Pattern { ..textbook, inverted: 1 << 16 }, 1, 4096) fails :pattern_too_wide
+  expect Counter(textbook, 1 << 16, 4096) fails :start_too_wide
+  expect Counter(textbook, 0, 4096) fails :start_is_stuck
+}
+
+test "a refusal names the least allowance that meets the work limit" {
+  work_limit = each(4, 5, 20, 100, 282, 1_000_000)
+  allowance = least_allowance(textbook, 1, work_limit)
+  counter = Counter(textbook, 1, allowance, work_limit)
+  expect counter.table_bytes() == allowance and counter.work() <= work_limit
+  expect Counter(textbook, 1, allowance - 1, work_limit) fails :allowance_too_small(allowance)
+}
+
+test "a work limit below one lookup for each factor is refused" {
+  expect Counter(textbook, 1, 1 << 30, work_limit: 3) fails :work_limit_too_low(4)
+}
