@@ -12,3 +12,8 @@
 4. The tables never take more memory than I allowed.
 5. No reading takes more work than my limit. If the plan can't promise that, it's refused before any search table is built.
 6. If I load the starting state for a delay, the counter reaches my target after exactly that delay, and never earlier.
+
+## Other rules
+- A counter that never leaves its start is refused, though its period is 1, since that's nearly always a wrong reset value.
+- A delay of 0 gives the target itself. So a delay of a whole period is refused: it would give the target too.
+- If both readings of a difference are off the cycle, the earlier one is reported. If a delay is too long and its target is off the cycle, the delay is.

@@ -51,6 +51,15 @@ OffCycle is Shown {
   fn text(self) -> Text { "the counter never reaches the state 0x{@state.hex(1)}" }
 }
 
+// The counter would pass its target before the delay was over.
+pub data DelayTooLong { longest: u64 }
+
+DelayTooLong is Shown {
+  fn text(self) -> Text {
+    "the counter can't time a delay of more than {@longest} ticks"
+  }
+}
+
 pub type Counter {
   pub readonly pattern: Pattern,
   pub readonly period: u64 where it >= 1,  // The ticks that it takes to come back to its start.
@@ -135,6 +144,22 @@ pub fn Counter.ticks(self, reading: u64) -> u64 fails OffCycle {
   }
 
   ticks
+}
+
+// Returns the fewest ticks that take the counter from one reading to another, even past its start.
+pub fn Counter.ticks_between(self, earlier: u64, later: u64) -> u64 fails OffCycle {
+  claim if succeeds { result < @period }
+
+  from = @ticks(earlier)
+  @wrapping_add(@ticks(later), @period - from)
+}
+
+// Returns the state to load so that the counter first reads `target` after `delay` ticks.
+pub fn Counter.start_for_delay(self, target: u64, delay: u64) -> u64 fails OffCycle | DelayTooLong {
+  claim (fails DelayTooLong) == (delay >= @period)
+
+  if delay >= @period { fail DelayTooLong { longest: @period - 1 } }
+  @state_after(@wrapping_add(@ticks(target), @period - delay))
 }
 
 // Returns what the counter reads `ticks` ticks after its start.

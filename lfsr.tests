@@ -82,3 +82,50 @@ test "a refusal names the least allowance that meets the work limit" {
 test "a work limit below one lookup for each factor is refused" {
   expect Counter(textbook, 1, 1 << 30, work_limit: 3) fails :work_limit_too_low(4)
 }
+
+// The ticks until the counter first reads `target`, which has to be on its cycle.
+fn ticks_until(pattern: Pattern, start: u64, target: u64) -> u64 {
+  var state = start, ticks: u64 = 0
+  while state != target {
+    state = plain.step(pattern, state)
+    ticks += 1
+  }
+
+  ticks
+}
+
+test "differences and delays are the first time that stepping gets there" (
+  drawn: Pattern,
+  width: SmallWidth,
+  start: u16,
+  first: u16,
+  second: u16,
+) {
+  pattern = plain.trimmed(Pattern { ..drawn, width })
+  cycle = plain.cycle(pattern, plain.low_bits(start, width)) else return
+  if cycle.size == 1 { return }
+
+  counter = Counter(pattern, cycle[0], 4096)
+  (earlier, later) = (cycle[first % cycle.size], cycle[second % cycle.size])
+  expect counter.ticks_between(earlier, later) == ticks_until(pattern, earlier, later)
+
+  delay = u64(first % cycle.size)
+  expect ticks_until(pattern, counter.start_for_delay(later, delay), later) == delay
+}
+
+test "a delay runs from no ticks to one short of the period" {
+  counter = Counter(textbook, 0xace1, 4096)
+  expect counter.start_for_delay(target: 0xace1, delay: 0) == 0xace1
+  expect counter.start_for_delay(target: 0xace1, delay: 65_534) == 0xe270
+  expect counter.start_for_delay(0xace1, each(65_535, u64.max_value())) fails DelayTooLong {
+    longest: 65_534,
+  }
+}
+
+test "a difference or a delay rejects a state that's off the cycle" {
+  counter = Counter(textbook, 0xace1, 4096)
+  expect counter.ticks_between(0, 1) fails OffCycle { state: 0 }
+  expect counter.ticks_between(1, 0) fails OffCycle { state: 0 }
+  expect counter.ticks_between(0, 0) fails OffCycle { state: 0 }
+  expect counter.start_for_delay(0, 5) fails OffCycle { state: 0 }
+}
