@@ -44,3 +44,30 @@ pub fn cycle(pattern: Pattern, start: u64) -> List<u64>? {
 
   if state == start { seen.keys() } else { none }
 }
+
+// An affine function on states, as its answers for zero and for each single bit.
+data Jump { from_zero: u64, from_bits: List<u64> }
+
+fn Jump.of(width: Size, function: fn(u64) -> u64) -> Jump {
+  Jump { from_zero: function(0), from_bits: List.filled_by(width, at => function(u64(1) << at)) }
+}
+
+fn Jump.apply(self, state: u64) -> u64 {
+  var next = @from_zero
+  for at, from_bit in @from_bits {
+    if bit(state, at) { next ^= from_bit ^ @from_zero }
+  }
+
+  next
+}
+
+// Takes any number of steps, by squaring the matrix of one.
+pub fn steps(pattern: Pattern, start: u64, count: u64) -> u64 {
+  var jump = Jump.of(pattern.width, state => step(pattern, state)), reached = start
+  for at in 0..count.bit_width() {
+    if bit(count, at) { reached = jump.apply(reached) }
+    jump = Jump.of(pattern.width, state => jump.apply(jump.apply(state)))
+  }
+
+  reached
+}
