@@ -19,7 +19,7 @@ pub type Width = wiring.Width
 pub type Form = wiring.Form
 pub type Shift = wiring.Shift
 
-// About a millisecond for each reading, while the tables fit in the processor's cache.
+// A few milliseconds for each reading.
 pub const default_work_limit = 1_000_000
 
 // Why a Counter couldn't be made.

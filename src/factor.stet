@@ -13,6 +13,9 @@ import ./ring { Position, Ring }
 // Room for a Factor's own fields, apart from what its lists hold.
 const record_bytes = 160
 
+const max_cached_marks = 1 << 19
+const scout_lead = 32
+
 // The multiples of `generator`, which come back to 0 after `order` of them.
 pub type Cycle { pub readonly order: Order, generator: Position, orbit: Orbit }
 
@@ -51,7 +54,20 @@ pub fn Factor.logarithm(self, position: Position) -> Int? {
 
   modulus = @cycle.orbit.modulus
   var walker = try @cycle.orbit.position(position)
+
+  // A scout runs ahead and prefetches. That only pays if the filter is too large for the cache.
+  has_scout = @marks.size() > max_cached_marks
+  var scout = walker
+  if has_scout {
+    for _ in 0..scout_lead { scout = modulus.tick(scout) }
+  }
+
   for baby_steps in 0..@stride {
+    if has_scout {
+      @marks.prefetch(scout)
+      scout = modulus.tick(scout)
+    }
+
     if @marks.find(walker) is some(giant_steps) {
       return (Int(giant_steps) * @stride - baby_steps).floor_mod(@cycle.order)
     }

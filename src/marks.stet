@@ -34,8 +34,11 @@ pub fn Marks.new(count: MarkCount, next: fn() -> Position) -> Marks {
       low: u32.wrap(position),
       number: u32(number),
     }
+  }
 
-    (word, bits) = filter_bits(position, count)
+  // In a loop of their own, these cache misses overlap.
+  for mark in by_position {
+    (word, bits) = filter_bits(mark.position(), count)
     filter[word] |= bits
   }
 
@@ -49,6 +52,11 @@ pub fn Marks.size(self) -> Size { @filter.size }
 pub inline fn Marks.find(self, position: Position) -> u32? {
   (word, bits) = filter_bits(position, @filter.size)
   if @filter[word] & bits == bits { @search(position) } else { none }
+}
+
+// Starts to load what `find` will read.
+pub inline fn Marks.prefetch(self, position: Position) {
+  @filter.prefetch(filter_bits(position, @filter.size).0)
 }
 
 fn Marks.search(self, position: Position) -> u32? {
