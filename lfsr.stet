@@ -11,7 +11,7 @@ import ./src/marks { bytes_per_mark }
 import ./src/orbit { Orbit }
 import ./src/pattern as wiring
 import ./src/period as periods
-import ./src/plan
+import ./src/plan { Share }
 import ./src/ring { Ring }
 
 pub type Pattern = wiring.Pattern
@@ -77,7 +77,7 @@ pub fn Counter.new(
   work_limit: Size = default_work_limit,
 ) -> Counter fails Refusal {
   claim if succeeds {
-    result.table_bytes() <= allowance and result.work() <= work_limit
+    result.bytes_held() <= allowance and result.most_lookups() <= work_limit
   }
 
   if not pattern.holds(pattern.taps | pattern.inverted) { fail :pattern_too_wide }
@@ -100,11 +100,33 @@ pub fn Counter.new(
     }
   }
 
+  prove shares.sum(share => share.stride) <= work_limit
+  prove shares.sum(share => share.marks) <= room
+  factors = build_factors(ring, cycles, shares)
+  prove factors.sum(factor => factor.stride) <= work_limit
+  prove orbit.bytes() + ring.bytes() + factors.sum(factor => factor.bytes()) <= allowance
+  Counter { pattern, period, orbit, ring, factors }
+}
+
+fn build_factors(ring: Ring, take cycles: List<Cycle>, shares: [Share]) -> List<Factor> {
+  require shares.size == cycles.size
+  claim result.sum(factor => factor.stride) == shares.sum(share => share.stride)
+  claim result.sum(factor => factor.bytes())
+    == (old cycles).sum(cycle => cycle.bytes()) + shares.sum(share => share.marks) * bytes_per_mark
+
+  spec all = cycles
   var factors = List<Factor>()
   factors.reserve(cycles.size)
-  for at, cycle in take cycles { factors.push(Factor(ring, cycle, shares[at])) }
+  for at, cycle in take cycles {
+    invariant factors.sum(factor => factor.stride) == shares[..at].sum(share => share.stride)
+    invariant factors.sum(factor => factor.bytes())
+      == all[..at].sum(done => done.bytes())
+        + shares[..at].sum(share => share.marks) * bytes_per_mark
 
-  Counter { pattern, period, orbit, ring, factors }
+    factors.push(Factor(ring, cycle, shares[at]))
+  }
+
+  factors
 }
 
 // Multiplying a position by the cofactor, period / order, takes it into this cycle. The generator
@@ -117,11 +139,23 @@ fn cycle_of(ring: Ring, period: u64, order: periods.Order) -> Cycle {
 
 // The memory that the tables take.
 pub fn Counter.table_bytes(self) -> Int {
+  claim result == @bytes_held()
+
   @orbit.bytes() + @ring.bytes() + @factors.sum(factor => factor.bytes())
 }
 
 // The most table lookups that one reading takes.
-pub fn Counter.work(self) -> Int { @factors.sum(factor => factor.stride) }
+pub fn Counter.work(self) -> Int {
+  claim result == @most_lookups()
+
+  @factors.sum(factor => factor.stride)
+}
+
+spec fn Counter.bytes_held(self) -> Int {
+  @orbit.bytes() + @ring.bytes() + @factors.sum(factor => factor.bytes())
+}
+
+spec fn Counter.most_lookups(self) -> Int { @factors.sum(factor => factor.stride) }
 
 // Returns the fewest ticks that take the counter from its start to `reading`.
 pub fn Counter.ticks(self, reading: u64) -> u64 fails OffCycle {

@@ -27,29 +27,33 @@ type Scale = Int where 0 <= it
 // Returns a share for each order.
 pub fn divide(orders: [Order], room: Int, work_limit: Int) -> List<Share> fails Shortfall {
   claim if succeeds { result.size == orders.size }
+  claim if succeeds { result.sum(part => part.marks) <= room }
+  claim if succeeds { result.sum(part => part.stride) <= work_limit }
   claim if succeeds {
-    total_marks(result) <= room and total_lookups(result) <= work_limit
+    every at in 0..orders.size { result[at].marks * result[at].stride >= orders[at] }
   }
 
   fewest = total_lookups(shares(orders, 0))
-  if fewest > work_limit { fail :lookups(fewest) }
+  if fewest > work_limit { fail :lookups(Int(fewest)) }
 
   smallest =
     furthest(0, Int.max_value(), scale => total_lookups(shares(orders, scale)) <= work_limit)
   needed = total_marks(shares(orders, smallest))
-  if needed > room { fail :marks(needed) }
+  if needed > room { fail :marks(Int(needed)) }
 
   fastest = furthest(smallest, 0, scale => {
     tried = shares(orders, scale)
     total_marks(tried) <= room and few_lookups <= total_lookups(tried) <= work_limit
   })
 
-  shares(orders, fastest)
+  chosen = shares(orders, fastest)
+  prove total_marks(chosen) <= room and total_lookups(chosen) <= work_limit
+  chosen
 }
 
-pub fn total_marks(all: [Share]) -> Int { all.sum(each_share => each_share.marks) }
+fn total_marks(all: [Share]) -> i128 { all.sum(part => i128(part.marks)) }
 
-pub fn total_lookups(all: [Share]) -> Int { all.sum(each_share => each_share.stride) }
+fn total_lookups(all: [Share]) -> i128 { all.sum(part => i128(part.stride)) }
 
 fn shares(orders: [Order], scale: Scale) -> List<Share> { orders.map(order => share(order, scale)) }
 
