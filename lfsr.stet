@@ -7,7 +7,7 @@
 pub module
 
 import ./src/factor { Cycle, Factor }
-import ./src/marks { bytes_per_mark }
+import ./src/marks { Marks, bytes_per_mark }
 import ./src/orbit { Orbit }
 import ./src/pattern as wiring
 import ./src/period as periods
@@ -160,13 +160,17 @@ spec fn Counter.most_lookups(self) -> Int { @factors.sum(factor => factor.stride
 // Returns the fewest ticks that take the counter from its start to `reading`.
 pub fn Counter.ticks(self, reading: u64) -> u64 fails OffCycle {
   claim if succeeds { result < @period }
+  claim Marks.find.calls.size <= @most_lookups()
+  claim never allocates
+  claim terminates
 
   // This is Pohlig and Hellman's method. Taking the largest factor out first leaves short
   // multipliers for the others, and `rest` is the reading times all the orders that are done.
   var rest = @orbit.position(reading) else fail OffCycle { state: reading }
   var smaller_orders = @period, ticks: u64 = 0
-  for factor in reverse @factors {
+  for at, factor in reverse @factors {
     invariant ticks < @period
+    invariant Marks.find.calls.size <= @factors[at..].sum(done => done.stride)
 
     order = u64(factor.cycle.order)
     smaller_orders /= order
@@ -183,6 +187,7 @@ pub fn Counter.ticks(self, reading: u64) -> u64 fails OffCycle {
 // Returns the fewest ticks that take the counter from one reading to another, even past its start.
 pub fn Counter.ticks_between(self, earlier: u64, later: u64) -> u64 fails OffCycle {
   claim if succeeds { result < @period }
+  claim never allocates
 
   from = @ticks(earlier)
   @wrapping_add(@ticks(later), @period - from)
@@ -191,6 +196,7 @@ pub fn Counter.ticks_between(self, earlier: u64, later: u64) -> u64 fails OffCyc
 // Returns the state to load so that the counter first reads `target` after `delay` ticks.
 pub fn Counter.start_for_delay(self, target: u64, delay: u64) -> u64 fails OffCycle | DelayTooLong {
   claim (fails DelayTooLong) == (delay >= @period)
+  claim never allocates
 
   if delay >= @period { fail DelayTooLong { longest: @period - 1 } }
   @state_after(@wrapping_add(@ticks(target), @period - delay))

@@ -7,7 +7,7 @@
 import ./marks { Marks, bytes_per_mark }
 import ./orbit { Orbit }
 import ./period { Order }
-import ./plan { Share }
+import ./plan { Share, Stride }
 import ./ring { Position, Ring }
 
 // Room for a Factor's own fields, apart from what its lists hold.
@@ -30,7 +30,7 @@ pub fn Cycle.new(ring: Ring, generator: Position, order: Order) -> Cycle {
 // What its Factor will take, apart from the marks.
 pub fn Cycle.bytes(self) -> Int { record_bytes + @orbit.bytes() }
 
-pub type Factor { pub readonly cycle: Cycle, pub readonly stride: Int, marks: Marks }
+pub type Factor { pub readonly cycle: Cycle, pub readonly stride: Stride, marks: Marks }
 
 pub fn Factor.new(ring: Ring, take cycle: Cycle, share: Share) -> Factor {
   claim result.stride == share.stride
@@ -51,6 +51,7 @@ pub fn Factor.bytes(self) -> Int { @cycle.bytes() + @marks.size() * bytes_per_ma
 // Returns which multiple of the generator `position` is, or none if it isn't one.
 pub fn Factor.logarithm(self, position: Position) -> Int? {
   claim if result is some(multiple) { 0 <= multiple < @cycle.order }
+  claim Marks.find.calls.size <= @stride
 
   modulus = @cycle.orbit.modulus
   var walker = try @cycle.orbit.position(position)
@@ -63,6 +64,8 @@ pub fn Factor.logarithm(self, position: Position) -> Int? {
   }
 
   for baby_steps in 0..@stride {
+    invariant Marks.find.calls.size == baby_steps
+
     if has_scout {
       @marks.prefetch(scout)
       scout = modulus.tick(scout)

@@ -4,7 +4,9 @@ import ./period { Order }
 
 // A factor's table marks every `stride`th position of its cycle, so a search meets a mark within
 // `stride` lookups.
-pub data Share { marks: MarkCount, stride: Int }
+pub data Share { marks: MarkCount, stride: Stride }
+
+pub type Stride = Int where it >= 1
 
 // A table numbers its marks with 32 bits.
 pub type MarkCount = Int where 1 <= it <= max_marks
