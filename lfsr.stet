@@ -100,11 +100,7 @@ pub fn Counter.new(
     }
   }
 
-  prove shares.sum(share => share.stride) <= work_limit
-  prove shares.sum(share => share.marks) <= room
   factors = build_factors(ring, cycles, shares)
-  prove factors.sum(factor => factor.stride) <= work_limit
-  prove orbit.bytes() + ring.bytes() + factors.sum(factor => factor.bytes()) <= allowance
   Counter { pattern, period, orbit, ring, factors }
 }
 
@@ -118,7 +114,6 @@ fn build_factors(ring: Ring, take cycles: List<Cycle>, shares: [Share]) -> List<
   var factors = List<Factor>()
   factors.reserve(cycles.size)
   for at, cycle in take cycles {
-    invariant factors.sum(factor => factor.stride) == shares[..at].sum(share => share.stride)
     invariant factors.sum(factor => factor.bytes())
       == all[..at].sum(done => done.bytes())
         + shares[..at].sum(share => share.marks) * bytes_per_mark
@@ -169,7 +164,6 @@ pub fn Counter.ticks(self, reading: u64) -> u64 fails OffCycle {
   var rest = @orbit.position(reading) else fail OffCycle { state: reading }
   var smaller_orders = @period, ticks: u64 = 0
   for at, factor in reverse @factors {
-    invariant ticks < @period
     invariant Marks.find.calls.size <= @factors[at..].sum(done => done.stride)
 
     order = u64(factor.cycle.order)

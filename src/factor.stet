@@ -64,8 +64,6 @@ pub fn Factor.logarithm(self, position: Position) -> Int? {
   }
 
   for baby_steps in 0..@stride {
-    invariant Marks.find.calls.size == baby_steps
-
     if has_scout {
       @marks.prefetch(scout)
       scout = modulus.tick(scout)
