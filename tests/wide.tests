@@ -109,3 +109,16 @@ test "an XNOR counter starts at zero, and never reaches all ones" {
   expect counter.ticks(plain.steps(pattern, 0, 1 << 63)) == 1 << 63
   expect counter.ticks(u64.max_value()) fails OffCycle { .. }
 }
+
+test "the periods with a huge prime are read, given the work limit" {
+  width = each(49, 59, 61)
+  counter = Counter(maximal(width), 1, 1 << 20, work_limit: 1 << 50)
+  expect counter.period == u64.max_value() >> (64 - width)
+
+  // Most readings would take far too long, so these are on a mark, or a short walk before one.
+  expect counter.ticks(1) == 0
+  if width == 61 {
+    ticks = counter.period - 1000
+    expect counter.ticks(plain.steps(maximal(width), 1, ticks)) == ticks
+  }
+}
