@@ -3,7 +3,6 @@
 // Nearly every lookup misses, and a Bloom filter answers those with one read. The rest go on to a
 // binary search, so an answer is exact, and no choice of positions makes a lookup slow.
 
-import hint
 import sorted
 import ./plan { MarkCount }
 import ./ring { Position }
@@ -60,7 +59,6 @@ pub inline fn Marks.prefetch(self, position: Position) {
 }
 
 fn Marks.search(self, position: Position) -> u32? {
-  hint.no_inline()
   mark =
     try @by_position.get(@by_position.partition_point(each_mark => each_mark.position() < position))
   if mark.position() == position { mark.number } else { none }
