@@ -17,3 +17,6 @@
 - A counter that never leaves its start is refused, though its period is 1, since that's nearly always a wrong reset value.
 - A delay of 0 gives the target itself. So a delay of a whole period is refused: it would give the target too.
 - If both readings of a difference are off the cycle, the earlier one is reported. If a delay is too long and its target is off the cycle, the delay is.
+- Spare allowance buys speed only down to about 64 lookups for a reading, unless the work limit is lower. The rest isn't used.
+- Room is shared among the factors in proportion to their square roots. A perfect split could save about one table entry and one lookup for each factor, so a plan that's so close to both limits may be refused.
+- One factor's table has at most 2^32 entries, which is 64 GiB. So for a period of 2^61 - 1, a work limit below 2^29 is refused whatever the allowance.

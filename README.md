@@ -1,2 +1,71 @@
 # lfsr
-A Stet package that turns the scrambled states of feedback shift-register counters into elapsed ticks.
+A Stet package that turns the scrambled states of feedback shift-register counters into elapsed ticks. You give it the counter's wiring and a memory allowance. It factors the period, builds a baby-step giant-step table for each factor, and joins their answers by remainders.
+
+Add it to a project with `stet add DIR timers/lfsr`, where DIR is this folder.
+
+```stet
+import timers/lfsr { Counter, Pattern }
+
+fn main() {
+  pattern = Pattern { width: 16, taps: 0xb400, form: :galois, shift: :right }
+  counter = Counter(pattern, start: 0xace1, allowance: 4096)
+
+  Console.print("{counter.ticks(0x1c4e)}")  // 4
+  Console.print("{counter.ticks_between(0xe270, 0x1c4e)}")  // 3
+  Console.print(counter.start_for_delay(target: 0x1c4e, delay: 2).hex(4))  // 7138
+}
+```
+
+demo/main.stet is a driver for a 32-bit XNOR timer, which also handles the failures.
+
+## Describing a counter
+| Field of `Pattern` | Meaning |
+|-|-|
+| `width` | 1 to 64 bits. |
+| `shift` | `:left`, toward the most significant bit, or `:right`. |
+| `form` | `:fibonacci` XORs the tapped bits to make the bit that's shifted in. `:galois` XORs the bit that's shifted out into each tapped bit, after the shift. |
+| `taps` | A mask of the tapped bits. A data sheet that numbers its stages from 1 and shifts left means bit n - 1 by tap n. |
+| `inverted` | A mask of bits that are flipped after each tick, none by default. For XNOR feedback in the Fibonacci form, it's the bit that's shifted in. |
+
+The feedback needn't give the longest period, so ring and Johnson counters work too. `pattern.step(state)` takes one tick, so you can check the description against your device.
+
+## Calls
+| Call | What it gives |
+|-|-|
+| `Counter(pattern, start, allowance, work_limit)` | A counter that reads `start` at tick 0. `allowance` is in bytes. `work_limit` is the most table lookups for one reading, and is 1,000,000 by default. |
+| `ticks(reading)` | The fewest ticks from the start to that reading. |
+| `ticks_between(earlier, later)` | The fewest ticks from one to the other, even across a wrap. It costs two readings. |
+| `start_for_delay(target, delay)` | The state to load so that `target` first comes up after `delay` ticks. It costs one reading, and fails with `DelayTooLong` unless the delay is less than the period. |
+| `state_after(ticks)` | The reading after that many ticks. |
+| `period`, `table_bytes()`, `work()` | The cycle's length, the memory in use, and the most lookups that a reading takes. |
+
+A state that the counter never reaches fails with `OffCycle`. Making a counter fails with a `Refusal` if a mask or the start is too wide, if the start is stuck or never comes round again, or if the plan can't meet the work limit. In that last case it holds the allowance, or the limit, that would do.
+
+## Memory and speed
+The allowance covers everything that a counter keeps on the heap, apart from the allocator's own overhead. Making one also takes some scratch space, under 48 KiB, even if it's refused. Besides its lookups, a reading does a few microseconds of arithmetic at most.
+
+These are from test/full_size.stet, on one core of a recent x86-64 server. The counters have the longest period for their width.
+
+| Bits | Tables | To build | A reading |
+|-:|-:|-:|-:|
+| 16 | 2.5 KiB | 0.03 ms | 0.5 µs |
+| 31 | 1 MiB | 6 ms | 39 µs |
+| 32 | 24 KiB | 0.1 ms | 1 µs |
+| 49 | 128 MiB | 1.2 s | 4 ms |
+| 64 | 16 KiB | 0.2 ms | 23 µs |
+| 64 | 1 MiB | 9 ms | 3.4 µs |
+
+The cost depends on the period's largest prime. 2^49 - 1 and 2^59 - 1 need tens of MiB at the default limit. 2^61 - 1 is itself prime, and takes billions of lookups even with 4 GiB.
+
+## What's proved
+- A counter's `table_bytes()` is within its allowance, and its `work()` is within its work limit. `table_bytes()` is worked out from the lengths of its lists. That this covers what's really on the heap is only tested.
+- `ticks` always ends, after at most `work()` lookups.
+- `ticks`, `ticks_between` and `start_for_delay` never allocate.
+- A count or a difference is less than `period`, and a delay is refused as too long exactly when it isn't.
+
+## What's only tested
+- That stepping by a count reaches the reading, that no smaller count does, and that `period` is right. The same goes for differences and delays.
+- That a state is rejected exactly when it's off the cycle.
+- That a plan is refused only for good reason, and that the refusal names the least that would do.
+
+The tests compare with a row of flip-flops, on every state of every counter of up to 4 bits, and of random ones up to 11. Wider counters are compared with powers of their matrices. Overflows and indexes that the compiler can't rule out are checked at run time.
