@@ -1,0 +1,82 @@
+// Reads any counter, in any allowance that can meet the work limit, by a search in each prime power
+// of its period.
+
+import ./factor { Cycle, Factor }
+import ./marks { Marks, bytes_per_mark }
+import ./orbit { Orbit }
+import ./period { Order }
+import ./plan { Share }
+import ./remainders
+import ./ring { Ring }
+
+pub type Search {
+  period: u64 where it >= 1,
+  orbit: Orbit,
+  ring: Ring,
+  factors: List<Factor>,  // In increasing order.
+}
+
+// Multiplying a position by the cofactor, period / order, takes it into this cycle. The generator
+// has the cofactor twice, so a logarithm comes out already divided by it, which saves the modular
+// inverse that the Chinese remainder theorem would otherwise need.
+pub fn cycle_of(ring: Ring, period: u64, order: Order) -> Cycle {
+  cofactor = period / u64(order)
+  Cycle(ring, ring.times(ring.after(cofactor), cofactor), order)
+}
+
+pub fn Search.new(
+  period: u64,
+  take orbit: Orbit,
+  take ring: Ring,
+  take cycles: List<Cycle>,
+  shares: [Share],
+) -> Search {
+  require shares.size == cycles.size
+  tested claim result.lookups() == shares.sum(share => share.stride)
+  tested claim result.bytes()
+    == fixed_bytes(old orbit, old ring, old cycles)
+      + shares.sum(share => share.marks) * bytes_per_mark
+
+  var factors = List<Factor>()
+  factors.reserve(cycles.size)
+  for at, cycle in take cycles { factors.push(Factor(ring, cycle, shares[at])) }
+  Search { period, orbit, ring, factors }
+}
+
+// What a Search will take, apart from its marks.
+pub fn fixed_bytes(orbit: Orbit, ring: Ring, cycles: [Cycle]) -> Int {
+  orbit.bytes() + ring.bytes() + cycles.sum(cycle => cycle.bytes())
+}
+
+pub fn Search.bytes(self) -> Int {
+  @orbit.bytes() + @ring.bytes() + @factors.sum(factor => factor.bytes())
+}
+
+pub fn Search.lookups(self) -> Int { @factors.sum(factor => factor.stride) }
+
+// Returns none if the reading is off the cycle.
+pub fn Search.ticks(self, reading: u64) -> u64? {
+  tested claim if result is some(ticks) { ticks < @period }
+  tested claim Marks.find.calls.size <= @lookups()
+
+  // This is Pohlig and Hellman's method. Taking the largest factor out first leaves short
+  // multipliers for the others, and `rest` is the reading times all the orders that are done.
+  var rest = try @orbit.position(reading)
+  var smaller_orders = @period, ticks: u64 = 0
+  for factor in reverse @factors {
+    order = u64(factor.cycle.order)
+    smaller_orders /= order
+    (in_cycle, next) =
+      @ring.times_both(rest, smaller_orders, if smaller_orders > 1 { order } else { 0 })
+    multiple = try factor.logarithm(in_cycle)
+    ticks = remainders.add(ticks, u64(multiple) * (@period / order), @period)
+    rest = next
+  }
+
+  ticks
+}
+
+// `step` has to be the one that the orbit was made with.
+pub fn Search.state_after(self, ticks: u64, step: fn(u64) -> u64) -> u64 {
+  @orbit.state(@ring.after(ticks), step)
+}
