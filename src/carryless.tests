@@ -15,11 +15,13 @@ test "products agree with long multiplication" (seed: u64) {
   var rng = random.new(seed)
   a = rng.next()
   b = rng.next()
-  expect (high(a, b), low(a, b)) == long_multiplication(a, b)
+  expect wide(a, b) == long_multiplication(a, b)
+  expect narrow(u32(a >> 32), u32(b >> 32)) == long_multiplication(a >> 32, b >> 32).1
 }
 
 test "full lanes don't carry into their neighbors" {
   a = u64(each(0..16)) * 0x1111_1111_1111_1111
   b = u64(each(0..16)) * 0x1111_1111_1111_1111
-  expect (high(a, b), low(a, b)) == long_multiplication(a, b)
+  expect wide(a, b) == long_multiplication(a, b)
+  expect narrow(u32(a >> 32), u32(b >> 32)) == long_multiplication(a >> 32, b >> 32).1
 }

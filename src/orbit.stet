@@ -15,7 +15,7 @@ data Row { bits: u64, position: Position }
 pub type Orbit {
   pub readonly start: u64,
   pub readonly modulus: Modulus,
-  rows: List<Row>,  // Each row's lowest set bit is clear in all the later rows.
+  rows: List<Row>,  // Each row's lowest set bit is clear in all the other rows.
 }
 
 // Follows a machine from `start`, or returns none if it stays there. `step` has to be affine.
@@ -32,7 +32,13 @@ pub fn Orbit.follow(start: u64, step: fn(u64) -> u64) -> Orbit? {
     }
 
     if degree == 64 { panic("65 words of 64 bits can't be independent") }
-    rows[degree] = Row { bits: rest.bits, position: rest.position | (u64(1) << degree) }
+    added = Row { bits: rest.bits, position: rest.position | (u64(1) << degree) }
+    for edit row in rows[..degree] {
+      part = added.part_in(row.bits)
+      row = Row { bits: row.bits ^ part.bits, position: row.position ^ part.position }
+    }
+
+    rows[degree] = added
     degree += 1
     state = next
   }
@@ -60,14 +66,20 @@ pub fn Orbit.state(self, position: Position, step: fn(u64) -> u64) -> u64 {
 pub fn Orbit.bytes(self) -> Int { @rows.size * bytes_per_row }
 
 // Gaussian elimination. Returns what's left of `bits`, and the position of what was taken out.
-fn eliminate(rows: [Row], bits: u64) -> Row {
-  var rest = Row { bits, position: 0 }
+simd fn eliminate(rows: [Row], bits: u64) -> Row {
+  var rest = bits, position: Position = 0
   for row in rows {
-    // A branch here would go each way half of the time.
-    mask = 0 -% ((rest.bits >> (row.bits.trailing_zeros() & 63)) & 1)
-    rest.bits ^= row.bits & mask
-    rest.position ^= row.position & mask
+    part = row.part_in(bits)
+    rest ^= part.bits
+    position ^= part.position
   }
 
-  rest
+  Row { bits: rest, position }
+}
+
+// The row itself if `bits` has its lowest set bit, and otherwise zeros.
+inline fn Row.part_in(self, bits: u64) -> Row {
+  // A branch here would go each way half of the time.
+  mask = 0 -% u64(Int(bits & @bits & (0 -% @bits) != 0))
+  Row { bits: @bits & mask, position: @position & mask }
 }

@@ -51,13 +51,9 @@ pub fn Ring.new(modulus: Modulus) -> Ring {
 pub fn Ring.bytes(self) -> Int { @doubling.bytes() + @overflow.bytes() }
 
 // Given the positions after j and k ticks, returns the one after j + k.
-pub fn Ring.add(self, a: Position, b: Position) -> Position {
-  degree = @modulus.degree
-  low = carryless.low(a, b)
-  var excess = (low >> 1) >> (degree - 1)
-  if degree > 32 { excess |= carryless.high(a, b) <<% (64 - degree) }
-
-  product = (low & (u64.max_value() >> (64 - degree))) ^ @overflow.apply(excess)
+pub simd fn Ring.add(self, a: Position, b: Position) -> Position {
+  (excess, low) = carryless.split_product(a, b, @modulus.degree)
+  product = low ^ @overflow.apply(excess)
   a ^ b ^ product ^ @modulus.times_x(product)
 }
 
