@@ -1,21 +1,10 @@
 // Counters too long to step through, compared with powers of their matrices.
 import lfsr { Counter, OffCycle, Pattern }
 import random
+import /src/maximal
 import /src/plain
 
 type WideWidth = Int where 12 <= it <= 64
-
-// The lower terms of the first primitive polynomial of each degree from 2 to 64.
-const primitive_taps: List<u64> = [
-  0x3, 0x3, 0x3, 0x5, 0x3, 0x3, 0x1d, 0x11, 0x9, 0x5, 0x53, 0x1b, 0x2b, 0x3, 0x2d, 0x9, 0x27, 0x27,
-  0x9, 0x5, 0x3, 0x21, 0x1b, 0x9, 0x47, 0x27, 0x9, 0x5, 0x53, 0x9, 0xaf, 0x53, 0xe7, 0x5, 0x77,
-  0x3f, 0x63, 0x11, 0x39, 0x9, 0x3f, 0x59, 0x65, 0x1b, 0x12f, 0x21, 0xb7, 0x71, 0x1d, 0x4b, 0x9,
-  0x47, 0x7d, 0x47, 0x95, 0x2d, 0x63, 0x7b, 0x3, 0x27, 0x69, 0x3, 0x1b,
-]
-
-fn maximal(width: Int) -> Pattern {
-  Pattern { width, taps: primitive_taps[width - 2], form: :galois, shift: :left }
-}
 
 fn prime_factors(number: u64) -> List<u64> {
   var found = List<u64>(), rest = number, divisor: u64 = 2
@@ -31,7 +20,7 @@ fn prime_factors(number: u64) -> List<u64> {
 
 test "a maximal counter of each width is read, unless its period has a huge prime" {
   width = each(2..=64)
-  pattern = maximal(width)
+  pattern = maximal.galois(width)
   if width is 49 | 59 {
     expect Counter(pattern, 1, 1 << 20) fails :allowance_too_small(_)
     return
@@ -112,13 +101,13 @@ test "an XNOR counter starts at zero, and never reaches all ones" {
 
 test "the periods with a huge prime are read, given the work limit" {
   width = each(49, 59, 61)
-  counter = Counter(maximal(width), 1, 1 << 20, work_limit: 1 << 50)
+  counter = Counter(maximal.galois(width), 1, 1 << 20, work_limit: 1 << 50)
   expect counter.period == u64.max_value() >> (64 - width)
 
   // Most readings would take far too long, so these are on a mark, or a short walk before one.
   expect counter.ticks(1) == 0
   if width == 61 {
     ticks = counter.period - 1000
-    expect counter.ticks(plain.steps(maximal(width), 1, ticks)) == ticks
+    expect counter.ticks(plain.steps(maximal.galois(width), 1, ticks)) == ticks
   }
 }

@@ -1,0 +1,64 @@
+// The states of a counter with the longest period, as a finite field.
+//
+// Such a counter goes through every state but one, which is stuck. Call that state 0, and the one
+// after k ticks x^k. Then XOR adds elements, and multiplying them adds their ticks.
+
+import ./carryless
+import ./matrix { Matrix }
+import ./pattern { Pattern, Width }
+
+// A polynomial over GF(2), modulo the field's own. Bit i is the coefficient of x^i.
+pub type Element = u64
+
+pub const x: Element = 2
+
+// Room for a Field, which is mostly its three matrices.
+pub const field_bytes = 1600
+
+pub type Field {
+  pub readonly width: Width,
+  pub readonly stuck: u64,
+  to_state: Matrix,
+  to_element: Matrix,
+  overflow: Matrix,  // Reduces the terms of a product from x^width up.
+}
+
+// The counter's period has to be 2^width - 1.
+pub fn Field.new(pattern: Pattern, start: u64) -> Field {
+  width = pattern.width
+
+  // What a tick changes is affine in the state, and the stuck state is where that comes to 0.
+  change = Matrix(width, at => pattern.step(u64(1) << at) ^ (u64(1) << at) ^ pattern.step(0))
+  stuck = (change.inverse() else panic("just one state is stuck")).apply(pattern.step(0))
+
+  var state = start
+  to_state = Matrix(width, _ => replace(edit state, pattern.step(state)) ^ stuck)
+  to_element = to_state.inverse() else panic("the first states of a longest cycle are independent")
+
+  leading_term = to_element.apply(state ^ stuck)
+  top = u64(1) << (width - 1)
+  overflow = Matrix.of_sequence(width, leading_term, term => {
+    if term < top { term << 1 } else { ((term - top) << 1) ^ leading_term }
+  })
+
+  Field { width, stuck, to_state, to_element, overflow }
+}
+
+pub inline fn Field.element(self, state: u64) -> Element { @to_element.apply(state ^ @stuck) }
+
+pub inline fn Field.state(self, element: Element) -> u64 { @to_state.apply(element) ^ @stuck }
+
+pub simd fn Field.multiply(self, a: Element, b: Element) -> Element {
+  (excess, low) = carryless.split_product(a, b, @width)
+  low ^ @overflow.apply(excess)
+}
+
+pub fn Field.power(self, base: Element, exponent: u64) -> Element {
+  var product: Element = 1
+  for at in reverse 0..exponent.bit_width() {
+    product = @multiply(product, product)
+    if (exponent >> at) & 1 == 1 { product = @multiply(product, base) }
+  }
+
+  product
+}

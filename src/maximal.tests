@@ -1,0 +1,41 @@
+// Counters with the longest period, for the tests.
+import random
+import ./field { Field }
+import ./pattern { Form, Pattern, Shift }
+import ./plain
+
+pub type FieldWidth = Int where 2 <= it <= 64
+
+// The lower terms of the first primitive polynomial of each degree from 2 to 64.
+const primitive_taps: List<u64> = [
+  0x3, 0x3, 0x3, 0x5, 0x3, 0x3, 0x1d, 0x11, 0x9, 0x5, 0x53, 0x1b, 0x2b, 0x3, 0x2d, 0x9, 0x27, 0x27,
+  0x9, 0x5, 0x3, 0x21, 0x1b, 0x9, 0x47, 0x27, 0x9, 0x5, 0x53, 0x9, 0xaf, 0x53, 0xe7, 0x5, 0x77,
+  0x3f, 0x63, 0x11, 0x39, 0x9, 0x3f, 0x59, 0x65, 0x1b, 0x12f, 0x21, 0xb7, 0x71, 0x1d, 0x4b, 0x9,
+  0x47, 0x7d, 0x47, 0x95, 0x2d, 0x63, 0x7b, 0x3, 0x27, 0x69, 0x3, 0x1b,
+]
+
+pub fn galois(width: FieldWidth) -> Pattern {
+  Pattern { width, taps: primitive_taps[width - 2], form: :galois, shift: :left }
+}
+
+// The seed chooses the form, the shift, the inverters and the start.
+pub data Drawn { width: FieldWidth, seed: u64 }
+
+// Returns a pattern, and a start that isn't stuck.
+pub fn Drawn.counter(self) -> (Pattern, u64) {
+  var rng = random.new(@seed +% u64(@width))
+  (form, shift) = (Form.all[rng.below(2)], Shift.all[rng.below(2)])
+  terms = primitive_taps[@width - 2]
+  is_mirrored = (form is :galois) == (shift is :right)
+  taps = if is_mirrored { terms.reverse_bits() >> (64 - @width) } else { terms }
+  inverted = plain.low_bits(rng.next(), @width)
+  pattern = Pattern { width: @width, taps, form, shift, inverted }
+
+  start = plain.low_bits(rng.next(), @width)
+  (pattern, if plain.step(pattern, start) == start { start ^ 1 } else { start })
+}
+
+pub fn Drawn.field(self) -> Field {
+  (pattern, start) = @counter()
+  Field(pattern, start)
+}
