@@ -6,11 +6,13 @@
 
 pub module
 
+import ./src/field { Field }
 import ./src/marks { bytes_per_mark }
 import ./src/orbit { Orbit }
 import ./src/pattern as wiring
 import ./src/period as periods
 import ./src/plan
+import ./src/powers { Powers, widest_digits }
 import ./src/remainders
 import ./src/ring { Ring }
 import ./src/search { Search, cycle_of, fixed_bytes }
@@ -65,6 +67,7 @@ pub type Counter {
   pub readonly pattern: Pattern,
   pub readonly period: u64 where it >= 1,  // The ticks that it takes to come back to its start.
   search: Search,
+  powers: Powers?,  // Only if the period is the longest, and there was room to spare.
 }
 
 // Builds the tables for a counter that reads `start` at tick 0. They take at most `allowance`
@@ -99,11 +102,22 @@ pub fn Counter.new(
     }
   }
 
-  Counter { pattern, period, search: Search(period, orbit, ring, cycles, shares) }
+  search = Search(period, orbit, ring, cycles, shares)
+  if period != wiring.all_bits(pattern.width) {
+    return Counter { pattern, period, search, powers: none }
+  }
+
+  digit_bits = widest_digits(pattern.width, allowance - search.bytes())
+  Counter {
+    pattern,
+    period,
+    search,
+    powers: digit_bits.map(bits => Powers(Field(pattern, start), bits)),
+  }
 }
 
 // The memory that the tables take.
-pub fn Counter.table_bytes(self) -> Int { @search.bytes() }
+pub fn Counter.table_bytes(self) -> Int { @search.bytes() + (@powers?.bytes() else 0) }
 
 // The most table lookups that one reading takes.
 pub fn Counter.work(self) -> Int { @search.lookups() }
@@ -132,10 +146,16 @@ pub fn Counter.start_for_delay(self, target: u64, delay: u64) -> u64 fails OffCy
   claim never allocates
 
   if delay >= @period { fail DelayTooLong { longest: @period - 1 } }
+  if @powers is some(powers) {
+    if not powers.field.is_on_cycle(target) { fail OffCycle { state: target } }
+    return powers.advance(target, @period - delay)
+  }
+
   @state_after(remainders.subtract(@ticks(target), delay, @period))
 }
 
 // Returns what the counter reads `ticks` ticks after its start.
 pub fn Counter.state_after(self, ticks: u64) -> u64 {
+  if @powers is some(powers) { return powers.advance(powers.field.start, ticks % @period) }
   @search.state_after(ticks, state => @pattern.step(state))
 }

@@ -5,7 +5,7 @@
 
 import ./carryless
 import ./matrix { Matrix }
-import ./pattern { Pattern, Width }
+import ./pattern { Pattern, Width, all_bits }
 
 // A polynomial over GF(2), modulo the field's own. Bit i is the coefficient of x^i.
 pub type Element = u64
@@ -17,6 +17,7 @@ pub const field_bytes = 1600
 
 pub type Field {
   pub readonly width: Width,
+  pub readonly start: u64,
   pub readonly stuck: u64,
   to_state: Matrix,
   to_element: Matrix,
@@ -41,8 +42,10 @@ pub fn Field.new(pattern: Pattern, start: u64) -> Field {
     if term < top { term << 1 } else { ((term - top) << 1) ^ leading_term }
   })
 
-  Field { width, stuck, to_state, to_element, overflow }
+  Field { width, start, stuck, to_state, to_element, overflow }
 }
+
+pub fn Field.is_on_cycle(self, state: u64) -> Bool { state <= all_bits(@width) and state != @stuck }
 
 pub inline fn Field.element(self, state: u64) -> Element { @to_element.apply(state ^ @stuck) }
 

@@ -22,7 +22,7 @@ pub data Pattern {
 pub fn Pattern.holds(self, bits: u64) -> Bool {
   claim result == (bits < 1 << @width)
 
-  bits <= @all_bits()
+  bits <= all_bits(@width)
 }
 
 // Returns the state that follows `state`.
@@ -31,7 +31,7 @@ pub fn Pattern.step(self, state: u64) -> u64 {
 
   top = @width - 1
   (shifted, leaving, entry) = match @shift {
-    :left => ((state <<% 1) & @all_bits(), state >> top, 0)
+    :left => ((state <<% 1) & all_bits(@width), state >> top, 0)
     :right => (state >> 1, state, top)
   }
 
@@ -43,4 +43,5 @@ pub fn Pattern.step(self, state: u64) -> u64 {
   shifted ^ feedback ^ @inverted
 }
 
-fn Pattern.all_bits(self) -> u64 { u64.max_value() >> (64 - @width) }
+// 2^width - 1, which is also the longest period for that width.
+pub inline fn all_bits(width: Width) -> u64 { u64.max_value() >> (64 - width) }
