@@ -6,8 +6,10 @@
 
 pub module
 
+import ./src/cost { Cost }
 import ./src/field { Field }
 import ./src/marks { bytes_per_mark }
+import ./src/method { Method, fastest }
 import ./src/orbit { Orbit }
 import ./src/pattern as wiring
 import ./src/period as periods
@@ -66,7 +68,7 @@ DelayTooLong is Shown {
 pub type Counter {
   pub readonly pattern: Pattern,
   pub readonly period: u64 where it >= 1,  // The ticks that it takes to come back to its start.
-  search: Search,
+  method: Method,
   powers: Powers?,  // Only if the period is the longest, and there was room to spare.
 }
 
@@ -102,25 +104,28 @@ pub fn Counter.new(
     }
   }
 
-  search = Search(period, orbit, ring, cycles, shares)
   if period != wiring.all_bits(pattern.width) {
-    return Counter { pattern, period, search, powers: none }
+    method: Method = :search(Search(orbit, ring, cycles, shares))
+    return Counter { pattern, period, method, powers: none }
   }
 
-  digit_bits = widest_digits(pattern.width, allowance - search.bytes())
-  Counter {
-    pattern,
-    period,
-    search,
-    powers: digit_bits.map(bits => Powers(Field(pattern, start), bits)),
-  }
+  field = Field(pattern, start)
+  method = fastest(field, Cost { bytes: allowance, lookups: work_limit })
+    else Method.search(Search(orbit, ring, cycles, shares))
+  Counter { pattern, period, powers: powers_for(field, method, allowance), method }
+}
+
+fn powers_for(field: Field, method: Method, allowance: Size) -> Powers? {
+  // That method has a faster way of its own to find a state.
+  if method is :byte_halves(_) { return none }
+  Powers(field, try widest_digits(field.width, allowance - method.cost().bytes))
 }
 
 // The memory that the tables take.
-pub fn Counter.table_bytes(self) -> Int { @search.bytes() + (@powers?.bytes() else 0) }
+pub fn Counter.table_bytes(self) -> Int { @method.cost().bytes + (@powers?.bytes() else 0) }
 
 // The most table lookups that one reading takes.
-pub fn Counter.work(self) -> Int { @search.lookups() }
+pub fn Counter.work(self) -> Int { @method.cost().lookups }
 
 // Returns the fewest ticks that take the counter from its start to `reading`.
 pub fn Counter.ticks(self, reading: u64) -> u64 fails OffCycle {
@@ -128,7 +133,7 @@ pub fn Counter.ticks(self, reading: u64) -> u64 fails OffCycle {
   claim never allocates
   claim terminates
 
-  @search.ticks(reading) else fail OffCycle { state: reading }
+  @method.ticks(reading, @period) else fail OffCycle { state: reading }
 }
 
 // Returns the fewest ticks that take the counter from one reading to another, even past its start.
@@ -157,5 +162,8 @@ pub fn Counter.start_for_delay(self, target: u64, delay: u64) -> u64 fails OffCy
 // Returns what the counter reads `ticks` ticks after its start.
 pub fn Counter.state_after(self, ticks: u64) -> u64 {
   if @powers is some(powers) { return powers.advance(powers.field.start, ticks % @period) }
-  @search.state_after(ticks, state => @pattern.step(state))
+  match @method {
+    :byte_halves(halves) => halves.state_after(u16(ticks % @period))
+    :search(search) => search.state_after(ticks, state => @pattern.step(state))
+  }
 }

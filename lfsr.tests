@@ -75,7 +75,9 @@ test "a refusal names the least allowance that meets the work limit" {
   work_limit = each(4, 5, 20, 100, 282, 1_000_000)
   allowance = least_allowance(textbook, 1, work_limit)
   counter = Counter(textbook, 1, allowance, work_limit)
-  expect counter.table_bytes() == allowance and counter.work() <= work_limit
+
+  // The refusal is about a Search, and the faster tables for 16 bits may be smaller than that.
+  expect counter.table_bytes() == min(allowance, 3344) and counter.work() <= work_limit
   expect Counter(textbook, 1, allowance - 1, work_limit) fails :allowance_too_small(allowance)
 }
 

@@ -45,7 +45,9 @@ pub fn Field.new(pattern: Pattern, start: u64) -> Field {
   Field { width, start, stuck, to_state, to_element, overflow }
 }
 
-pub fn Field.is_on_cycle(self, state: u64) -> Bool { state <= all_bits(@width) and state != @stuck }
+pub fn Field.period(self) -> u64 { all_bits(@width) }
+
+pub fn Field.is_on_cycle(self, state: u64) -> Bool { state <= @period() and state != @stuck }
 
 pub inline fn Field.element(self, state: u64) -> Element { @to_element.apply(state ^ @stuck) }
 

@@ -35,7 +35,27 @@ pub fn Drawn.counter(self) -> (Pattern, u64) {
   (pattern, if plain.step(pattern, start) == start { start ^ 1 } else { start })
 }
 
+pub fn Drawn.period(self) -> u64 { plain.low_bits(u64.max_value(), @width) }
+
 pub fn Drawn.field(self) -> Field {
   (pattern, start) = @counter()
   Field(pattern, start)
+}
+
+// Compares `read` with stepping, on up to `count` states from a drawn tick on. It has to reject the
+// stuck state, and one that's too wide.
+pub fn Drawn.expect_readings(self, count: u64, ticks_of: fn(u64) -> u64?) {
+  (pattern, start) = @counter()
+  period = @period()
+  var rng = random.new(@seed)
+  var ticks = rng.next() % period
+  var state = plain.steps(pattern, start, ticks)
+  for _ in 0..Int(min(count, period)) {
+    expect ticks_of(state) == ticks
+    state = pattern.step(state)
+    ticks = (ticks + 1) % period
+  }
+
+  expect ticks_of(@field().stuck) is none
+  if @width < 64 { expect ticks_of(start + period + 1) is none }
 }

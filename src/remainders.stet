@@ -14,3 +14,23 @@ pub inline fn subtract(a: u64, b: u64, modulus: u64) -> u64 {
   // A borrow wraps, and adding the modulus wraps back. A branch would often be mispredicted.
   (a -% b) +% (modulus & (0 -% u64(Int(a < b))))
 }
+
+pub inline fn reduce_once(number: u64, modulus: u32) -> u32 {
+  require number < 2 * u64(modulus)
+  claim result == number % modulus
+
+  // If there's no modulus to take away, the difference wraps and isn't the smaller.
+  u32(min(number, number -% u64(modulus)))
+}
+
+pub type HalfWidth = Int where 1 <= it <= 32
+
+// The modulus 2^bits - 1. Doubling a remainder rotates its bits.
+pub type Mersenne { pub readonly bits: HalfWidth, pub readonly value: u32 }
+
+pub fn Mersenne.new(bits: HalfWidth) -> Mersenne { Mersenne { bits, value: u32((1 << bits) - 1) } }
+
+// `number` has to be less than the modulus times 2^bits.
+pub inline fn Mersenne.reduce(self, number: u64) -> u32 {
+  reduce_once((number & @value) + (number >> @bits), @value)
+}

@@ -4,3 +4,11 @@ test "sums and differences agree with wide arithmetic" (first: u64, second: u64,
   expect add(a, b, modulus) == (i128(a) + b) % modulus
   expect subtract(a, b, modulus) == (i128(a) + modulus - b) % modulus
 }
+
+test "folding gives the remainder by 2^bits - 1" (bits: HalfWidth, drawn: u64) {
+  modulus = Mersenne(bits)
+  limit = u64(modulus.value) << bits
+  for number in [drawn % limit, limit - 1, u64(modulus.value)] {
+    expect modulus.reduce(number) == number % modulus.value
+  }
+}

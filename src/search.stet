@@ -10,7 +10,6 @@ import ./remainders
 import ./ring { Ring }
 
 pub type Search {
-  period: u64 where it >= 1,
   orbit: Orbit,
   ring: Ring,
   factors: List<Factor>,  // In increasing order.
@@ -25,7 +24,6 @@ pub fn cycle_of(ring: Ring, period: u64, order: Order) -> Cycle {
 }
 
 pub fn Search.new(
-  period: u64,
   take orbit: Orbit,
   take ring: Ring,
   take cycles: List<Cycle>,
@@ -40,7 +38,7 @@ pub fn Search.new(
   var factors = List<Factor>()
   factors.reserve(cycles.size)
   for at, cycle in take cycles { factors.push(Factor(ring, cycle, shares[at])) }
-  Search { period, orbit, ring, factors }
+  Search { orbit, ring, factors }
 }
 
 // What a Search will take, apart from its marks.
@@ -55,21 +53,22 @@ pub fn Search.bytes(self) -> Int {
 pub fn Search.lookups(self) -> Int { @factors.sum(factor => factor.stride) }
 
 // Returns none if the reading is off the cycle.
-pub fn Search.ticks(self, reading: u64) -> u64? {
-  tested claim if result is some(ticks) { ticks < @period }
+pub fn Search.ticks(self, reading: u64, period: u64) -> u64? {
+  require period >= 1
+  tested claim if result is some(ticks) { ticks < period }
   tested claim Marks.find.calls.size <= @lookups()
 
   // This is Pohlig and Hellman's method. Taking the largest factor out first leaves short
   // multipliers for the others, and `rest` is the reading times all the orders that are done.
   var rest = try @orbit.position(reading)
-  var smaller_orders = @period, ticks: u64 = 0
+  var smaller_orders = period, ticks: u64 = 0
   for factor in reverse @factors {
     order = u64(factor.cycle.order)
     smaller_orders /= order
     (in_cycle, next) =
       @ring.times_both(rest, smaller_orders, if smaller_orders > 1 { order } else { 0 })
     multiple = try factor.logarithm(in_cycle)
-    ticks = remainders.add(ticks, u64(multiple) * (@period / order), @period)
+    ticks = remainders.add(ticks, u64(multiple) * (period / order), period)
     rest = next
   }
 

@@ -1,0 +1,84 @@
+// Writes each element of a field of q^2 elements as a pair of digits, from its subfield of q.
+//
+// The pair (low, high) stands for low * axis + high * (axis + 1). The two axes are each other's
+// q-th powers, so swapping the digits multiplies the logarithm by q. Scaling both digits adds a
+// multiple of q + 1 to it. So the ratio of the digits, called the pair's direction, gives the
+// logarithm's remainder by the factor q + 1, and their scale gives what's left, in the factor
+// q - 1.
+
+import ./field { Element, Field }
+import ./matrix { Matrix }
+
+// q is 2^digit_bits.
+pub type DigitBits = Int where 1 <= it <= 16
+
+pub data Pair { low: u16, high: u16 }
+
+pub type Basis {
+  pub readonly digit_bits: DigitBits,
+  pub readonly norm: u16,  // The product of the axes, which is a digit.
+  feedback: u16,           // What a bit that's shifted out of a digit stands for.
+  to_element: Matrix,      // The matrices' pairs are packed, with no gap between the digits.
+  to_pair: Matrix,
+  times_generator: Matrix,
+}
+
+// `generator` has to have the order q^2 - 1. It's the base of the pairs' logarithms.
+pub fn Basis.new(field: Field, generator: Element, digit_bits: DigitBits) -> Basis {
+  axis = axis_of(field, generator, digit_bits)
+  digit_generator = field.power(generator, (u64(1) << digit_bits) + 1)
+
+  var column = axis
+  to_element = Matrix(2 * digit_bits, at => {
+    if at == digit_bits { column = axis ^ 1 }
+    replace(edit column, field.multiply(column, digit_generator))
+  })
+
+  to_pair = to_element.inverse() else panic("the axes are independent")
+  Basis {
+    digit_bits,
+    norm: u16(to_pair.apply(field.multiply(axis, axis ^ 1)) >> digit_bits),
+    feedback: u16(to_pair.apply(column) >> digit_bits),
+    to_element,
+    to_pair,
+    times_generator: Matrix(2 * digit_bits, at => {
+      to_pair.apply(field.multiply(to_element.apply(u64(1) << at), generator))
+    }),
+  }
+}
+
+// Given a generator of the field of 2^(2 * bits) elements, returns an element whose 2^bits-th power
+// is itself plus 1.
+pub fn axis_of(field: Field, generator: Element, bits: Int) -> Element {
+  trace_value = generator ^ field.power(generator, u64(1) << bits)
+  field.multiply(generator, field.power(trace_value, (u64(1) << bits) - 2))
+}
+
+pub fn Basis.pair(self, element: Element) -> Pair { @unpack(@to_pair.apply(element)) }
+
+pub fn Basis.element(self, pair: Pair) -> Element {
+  @to_element.apply(u64(pair.low) | (u64(pair.high) << @digit_bits))
+}
+
+// Visits each digit but 0, with its logarithm.
+pub fn Basis.each_digit(self, visit: fn(Int, u16)) {
+  modulus = (u32(1) << @digit_bits) | @feedback
+  var digit: u32 = 1
+  for logarithm in 0..(1 << @digit_bits) - 1 {
+    visit(logarithm, u16(digit))
+    digit = (digit << 1) ^ (modulus * (digit >> (@digit_bits - 1)))
+  }
+}
+
+// Visits the generator's first `count` powers, with their logarithms.
+pub simd fn Basis.each_power(self, count: Int, visit: fn(Int, Pair)) {
+  var power = @to_pair.apply(1)
+  for logarithm in 0..count {
+    visit(logarithm, @unpack(power))
+    power = @times_generator.apply(power)
+  }
+}
+
+fn Basis.unpack(self, bits: u64) -> Pair {
+  Pair { low: u16(bits & ((u64(1) << @digit_bits) - 1)), high: u16(bits >> @digit_bits) }
+}

@@ -1,0 +1,66 @@
+// Takes logarithms of pairs whose digits fit in a byte. Both factors, q + 1 and q - 1, are so small
+// that a giant step is a single tick, and their tables leave no baby steps to take.
+
+import ./basis { Basis, Pair }
+
+// The difference of the digits' logarithms, modulo 255, or else which digit is 0.
+pub type Direction = Int where 0 <= it < directions
+
+pub const directions = 257
+
+const no_low_digit = 255
+const no_high_digit = 256
+
+// One for each digit, and one for their direction.
+pub const lookups = 3
+
+pub type BytePairs {
+  pub readonly circle: u16,  // q + 1
+  pub readonly digit_logarithms: [u8; 256],
+  by_direction: [u16; directions],  // The logarithm at scale 0.
+}
+
+pub fn BytePairs.new(basis: Basis) -> BytePairs {
+  circle = (1 << basis.digit_bits) + 1
+  var pairs = BytePairs {
+    circle: u16(circle),
+    digit_logarithms: [0; 256],
+    by_direction: [0; directions],
+  }
+
+  basis.each_digit((logarithm, digit) => { pairs.digit_logarithms[digit] = u8(logarithm) })
+
+  digits = circle - 2
+  basis.each_power(circle, (logarithm, pair) => {
+    (direction, scale) = pairs.split(u8(pair.low), u8(pair.high))
+    unscaled = u16((logarithm - circle * scale).floor_mod(circle * digits))
+    pairs.by_direction[direction] = unscaled
+
+    // With fewer than 255 digits, a difference has one entry as it is and another once it wraps.
+    if direction < no_low_digit {
+      is_negative = pairs.digit_logarithms[pair.low] < scale
+      pairs.by_direction[(direction + if is_negative { digits } else { -digits }).floor_mod(255)] =
+        unscaled
+    }
+  })
+
+  pairs
+}
+
+// Returns a pair's direction, and the logarithm of its scale. One digit has to be other than 0.
+pub inline fn BytePairs.split(self, low: u8, high: u8) -> (Direction, u8) {
+  (low_logarithm, high_logarithm) = (@digit_logarithms[low], @digit_logarithms[high])
+  if high == 0 { return (no_high_digit, low_logarithm) }
+  if low == 0 { return (no_low_digit, high_logarithm) }
+
+  difference = Int(low_logarithm) - high_logarithm
+  (u8.wrap(difference + (difference >> 63)), high_logarithm)
+}
+
+// Joins the two factors' answers. This may be too large by q^2 - 1.
+pub inline fn BytePairs.logarithm(self, direction: Direction, scale: u8) -> u64 {
+  u64(@by_direction[direction]) + u64(@circle) * scale
+}
+
+// The low digit in one byte, and the high one in the next.
+pub fn as_bytes(pair: Pair) -> u64 { u64(pair.low) | (u64(pair.high) << 8) }
