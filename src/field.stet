@@ -67,3 +67,15 @@ pub fn Field.power(self, base: Element, exponent: u64) -> Element {
 
   product
 }
+
+// Takes an element to its bits in a normal basis, where squaring rotates them to the left, and 1 is
+// all ones.
+pub fn Field.to_normal_basis(self) -> Matrix {
+  // The step is odd, so this would try every element. About one in three will do.
+  var first: Element = 0
+  loop {
+    first = (first +% 0x9e37_79b9_7f4a_7c15) & @period()
+    squares = Matrix.of_sequence(@width, first, element => @multiply(element, element))
+    if squares.inverse() is some(inverse) { return inverse }
+  }
+}
