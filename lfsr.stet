@@ -9,12 +9,11 @@ pub module
 import ./src/cost { Cost }
 import ./src/field { Field }
 import ./src/marks { bytes_per_mark }
-import ./src/method { Method, fastest }
+import ./src/method { Method, Tables, fastest, powers_beside }
 import ./src/orbit { Orbit }
 import ./src/pattern as wiring
 import ./src/period as periods
 import ./src/plan
-import ./src/powers { Powers, widest_digits }
 import ./src/remainders
 import ./src/ring { Ring }
 import ./src/search { Search, cycle_of, fixed_bytes }
@@ -68,8 +67,7 @@ DelayTooLong is Shown {
 pub type Counter {
   pub readonly pattern: Pattern,
   pub readonly period: u64 where it >= 1,  // The ticks that it takes to come back to its start.
-  method: Method,
-  powers: Powers?,  // Only if the period is the longest, and there was room to spare.
+  tables: Tables,
 }
 
 // Builds the tables for a counter that reads `start` at tick 0. They take at most `allowance`
@@ -104,28 +102,27 @@ pub fn Counter.new(
     }
   }
 
-  if period != wiring.all_bits(pattern.width) {
-    method: Method = :search(Search(orbit, ring, cycles, shares))
-    return Counter { pattern, period, method, powers: none }
+  limits = Cost { bytes: allowance, lookups: work_limit }
+  field: Field? = if period == wiring.all_bits(pattern.width) {
+    Field(pattern, start)
+  } else {
+    none
   }
 
-  field = Field(pattern, start)
-  method = fastest(field, Cost { bytes: allowance, lookups: work_limit })
-    else Method.search(Search(orbit, ring, cycles, shares))
-  Counter { pattern, period, powers: powers_for(field, method, allowance), method }
-}
+  if field is some(longest) and fastest(longest, orders, limits) is some(tables) {
+    return Counter { pattern, period, tables }
+  }
 
-fn powers_for(field: Field, method: Method, allowance: Size) -> Powers? {
-  // That method has a faster way of its own to find a state.
-  if method is :byte_halves(_) { return none }
-  Powers(field, try widest_digits(field.width, allowance - method.cost().bytes))
+  method: Method = :search(Search(orbit, ring, cycles, shares))
+  powers = if field is some(longest) { powers_beside(longest, method.cost(), limits) } else { none }
+  Counter { pattern, period, tables: Tables { method, powers } }
 }
 
 // The memory that the tables take.
-pub fn Counter.table_bytes(self) -> Int { @method.cost().bytes + (@powers?.bytes() else 0) }
+pub fn Counter.table_bytes(self) -> Int { @tables.bytes() }
 
 // The most table lookups that one reading takes.
-pub fn Counter.work(self) -> Int { @method.cost().lookups }
+pub fn Counter.work(self) -> Int { @tables.method.cost().lookups }
 
 // Returns the fewest ticks that take the counter from its start to `reading`.
 pub fn Counter.ticks(self, reading: u64) -> u64 fails OffCycle {
@@ -133,7 +130,7 @@ pub fn Counter.ticks(self, reading: u64) -> u64 fails OffCycle {
   claim never allocates
   claim terminates
 
-  @method.ticks(reading, @period) else fail OffCycle { state: reading }
+  @tables.method.ticks(reading, @period) else fail OffCycle { state: reading }
 }
 
 // Returns the fewest ticks that take the counter from one reading to another, even past its start.
@@ -151,19 +148,15 @@ pub fn Counter.start_for_delay(self, target: u64, delay: u64) -> u64 fails OffCy
   claim never allocates
 
   if delay >= @period { fail DelayTooLong { longest: @period - 1 } }
-  if @powers is some(powers) {
+  if @tables.powers is some(powers) {
     if not powers.field.is_on_cycle(target) { fail OffCycle { state: target } }
     return powers.advance(target, @period - delay)
   }
 
-  @state_after(remainders.subtract(@ticks(target), delay, @period))
+  @tables.state_after(remainders.subtract(@ticks(target), delay, @period), @pattern)
 }
 
 // Returns what the counter reads `ticks` ticks after its start.
 pub fn Counter.state_after(self, ticks: u64) -> u64 {
-  if @powers is some(powers) { return powers.advance(powers.field.start, ticks % @period) }
-  match @method {
-    :byte_halves(halves) => halves.state_after(u16(ticks % @period))
-    :search(search) => search.state_after(ticks, state => @pattern.step(state))
-  }
+  @tables.state_after(ticks % @period, @pattern)
 }

@@ -6,8 +6,9 @@
 // logarithm's remainder by the factor q + 1, and their scale gives what's left, in the factor
 // q - 1.
 
-import ./field { Element, Field }
+import ./field { Element, Field, x }
 import ./matrix { Matrix }
+import ./pattern { all_bits }
 
 // q is 2^digit_bits.
 pub type DigitBits = Int where 1 <= it <= 16
@@ -80,5 +81,27 @@ pub simd fn Basis.each_power(self, count: Int, visit: fn(Int, Pair)) {
 }
 
 fn Basis.unpack(self, bits: u64) -> Pair {
-  Pair { low: u16(bits & ((u64(1) << @digit_bits) - 1)), high: u16(bits >> @digit_bits) }
+  Pair { low: u16(bits & all_bits(@digit_bits)), high: u16(bits >> @digit_bits) }
+}
+
+// For a width that 4 divides, writes each element as a + b * axis, where a and b are pairs. They're
+// from the subfield of Q = q^2 elements, whose generator is x^(Q + 1).
+pub type QuarterBasis { pub readonly pairs: Basis, pub readonly axis: Element, to_pairs: Matrix }
+
+pub fn QuarterBasis.new(field: Field) -> QuarterBasis {
+  half = field.width / 2
+  pairs = Basis(field, field.power(x, (u64(1) << half) + 1), half / 2)
+  axis = axis_of(field, x, half)
+  to_element = Matrix(field.width, at => {
+    field.multiply(pairs.to_element.apply(u64(1) << (at % half)), if at < half { 1 } else { axis })
+  })
+
+  QuarterBasis { pairs, axis, to_pairs: to_element.inverse() else panic("the axis isn't a pair") }
+}
+
+// Returns a and b.
+pub fn QuarterBasis.split(self, element: Element) -> (Pair, Pair) {
+  bits = @to_pairs.apply(element)
+  half = 2 * @pairs.digit_bits
+  (@pairs.unpack(bits & all_bits(half)), @pairs.unpack(bits >> half))
 }

@@ -67,7 +67,7 @@ pub fn ByteHalves.state_after(self, ticks: u16) -> u64 {
   for place, digit in @first_powers[rest] {
     if digit == 0 { continue }
     logarithm = u64(@pairs.digit_logarithms[digit]) + scale
-    state ^= @to_state[place][remainders.reduce_once(logarithm, @pairs.circle - 2)]
+    state ^= @to_state[place][remainders.reduce_once(logarithm, @pairs.scales)]
   }
 
   state

@@ -3,7 +3,7 @@
 
 import ./basis { Basis, Pair }
 
-// The difference of the digits' logarithms, modulo 255, or else which digit is 0.
+// The difference of the digits' logarithms, modulo q - 1, or else which digit is 0.
 pub type Direction = Int where 0 <= it < directions
 
 pub const directions = 257
@@ -16,6 +16,7 @@ pub const lookups = 3
 
 pub type BytePairs {
   pub readonly circle: u16,  // q + 1
+  pub readonly scales: u8,   // q - 1
   pub readonly digit_logarithms: [u8; 256],
   by_direction: [u16; directions],  // The logarithm at scale 0.
 }
@@ -24,24 +25,17 @@ pub fn BytePairs.new(basis: Basis) -> BytePairs {
   circle = (1 << basis.digit_bits) + 1
   var pairs = BytePairs {
     circle: u16(circle),
+    scales: u8(circle - 2),
     digit_logarithms: [0; 256],
     by_direction: [0; directions],
   }
 
   basis.each_digit((logarithm, digit) => { pairs.digit_logarithms[digit] = u8(logarithm) })
 
-  digits = circle - 2
   basis.each_power(circle, (logarithm, pair) => {
     (direction, scale) = pairs.split(u8(pair.low), u8(pair.high))
-    unscaled = u16((logarithm - circle * scale).floor_mod(circle * digits))
-    pairs.by_direction[direction] = unscaled
-
-    // With fewer than 255 digits, a difference has one entry as it is and another once it wraps.
-    if direction < no_low_digit {
-      is_negative = pairs.digit_logarithms[pair.low] < scale
-      pairs.by_direction[(direction + if is_negative { digits } else { -digits }).floor_mod(255)] =
-        unscaled
-    }
+    pairs.by_direction[direction] =
+      u16((logarithm - circle * scale).floor_mod(circle * pairs.scales))
   })
 
   pairs
@@ -54,7 +48,7 @@ pub inline fn BytePairs.split(self, low: u8, high: u8) -> (Direction, u8) {
   if low == 0 { return (no_low_digit, high_logarithm) }
 
   difference = Int(low_logarithm) - high_logarithm
-  (u8.wrap(difference + (difference >> 63)), high_logarithm)
+  (u8.wrap(difference + ((difference >> 63) & @scales)), high_logarithm)
 }
 
 // Joins the two factors' answers. This may be too large by q^2 - 1.

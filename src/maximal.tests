@@ -2,7 +2,10 @@
 import random
 import ./field { Field }
 import ./pattern { Form, Pattern, Shift }
+import ./period as periods
 import ./plain
+import ./powers { Powers }
+import ./ring { Modulus, Ring }
 
 pub type FieldWidth = Int where 2 <= it <= 64
 
@@ -42,8 +45,14 @@ pub fn Drawn.field(self) -> Field {
   Field(pattern, start)
 }
 
-// Compares `read` with stepping, on up to `count` states from a drawn tick on. It has to reject the
-// stuck state, and one that's too wide.
+pub fn Drawn.powers(self) -> Powers { Powers(@field(), 8) }
+
+pub fn Drawn.orders(self) -> List<periods.Order> {
+  periods.factors(Ring(Modulus(@width, primitive_taps[@width - 2]))) else panic("it's a cycle")
+}
+
+// Compares `ticks_of` with stepping, on up to `count` states from a drawn tick on. It has to reject
+// the stuck state, and one that's too wide.
 pub fn Drawn.expect_readings(self, count: u64, ticks_of: fn(u64) -> u64?) {
   (pattern, start) = @counter()
   period = @period()
@@ -56,6 +65,23 @@ pub fn Drawn.expect_readings(self, count: u64, ticks_of: fn(u64) -> u64?) {
     ticks = (ticks + 1) % period
   }
 
-  expect ticks_of(@field().stuck) is none
+  // Digits are 0, and tables are skipped, at multiples of the period's divisors.
+  jumps = @powers()
+  for divisor in @divisors() {
+    for multiple in [divisor, period - divisor, rng.next() % (period / divisor) * divisor] {
+      for near in [multiple % period, (multiple % period + 1) % period] {
+        expect ticks_of(jumps.state_after(near)) == near
+      }
+    }
+  }
+
+  expect ticks_of(jumps.field.stuck) is none
   if @width < 64 { expect ticks_of(start + period + 1) is none }
+}
+
+// Each product of some of the period's prime powers.
+fn Drawn.divisors(self) -> List<u64> {
+  var divisors: List<u64> = [1]
+  for order in @orders() { divisors += divisors.map(divisor => divisor * u64(order)) }
+  divisors
 }

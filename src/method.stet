@@ -5,32 +5,64 @@
 // period, a width that suits them, and room for tables of a fixed size.
 
 import ./byte_halves { ByteHalves }
+import ./byte_quarters { ByteQuarters }
 import ./cost { Cost }
 import ./field { Field }
+import ./pattern { Pattern }
+import ./period { Order }
+import ./powers { Powers, widest_digits }
 import ./search { Search }
 
-pub type Method = byte_halves(Box<ByteHalves>) | search(Search)
+pub type Method = byte_halves(Box<ByteHalves>) | byte_quarters(Box<ByteQuarters>) | search(Search)
 
-// Builds the fastest method that keeps to both limits, or returns none if it takes a Search.
-pub fn fastest(field: Field, limits: Cost) -> Method? {
+// Only a longest cycle has `powers`. ByteHalves has no use for them, and a Search can do without.
+pub data Tables { method: Method, powers: Powers? }
+
+// Builds the fastest tables that keep to both limits, or returns none if it takes a Search.
+pub fn fastest(field: Field, orders: [Order], limits: Cost) -> Tables? {
   if byte_halves.suits(field.width) and byte_halves.fixed_cost.is_within(limits) {
-    return :byte_halves(Box.of(ByteHalves(field)))
+    return Tables { method: :byte_halves(Box.of(ByteHalves(field))), powers: none }
+  }
+
+  if powers_beside(field, byte_quarters.cost_for(field.width), limits) is some(powers) {
+    return Tables { method: :byte_quarters(Box.of(ByteQuarters(powers, orders))), powers }
   }
 
   none
 }
 
+// Builds Powers in the room that a method leaves, unless it's over a limit or leaves too little.
+pub fn powers_beside(field: Field, method_cost: Cost?, limits: Cost) -> Powers? {
+  used = try method_cost
+  if not used.is_within(limits) { return none }
+  Powers(field, try widest_digits(field.width, limits.bytes - used.bytes))
+}
+
 pub fn Method.cost(self) -> Cost {
   match self {
     :byte_halves(_) => byte_halves.fixed_cost
+    :byte_quarters(quarters) => quarters.cost()
     :search(search) => Cost { bytes: search.bytes(), lookups: search.lookups() }
   }
 }
+
+pub fn Tables.bytes(self) -> Int { @method.cost().bytes + (@powers?.bytes() else 0) }
 
 // Returns none if the reading is off the cycle.
 pub inline fn Method.ticks(self, reading: u64, period: u64) -> u64? {
   match self {
     :byte_halves(halves) => halves.ticks(reading, u16(period))
+    :byte_quarters(quarters) => quarters.ticks(reading, u32(period))
     :search(search) => search.ticks(reading, period)
+  }
+}
+
+// `ticks` has to be less than the period.
+pub fn Tables.state_after(self, ticks: u64, pattern: Pattern) -> u64 {
+  if @powers is some(powers) { return powers.state_after(ticks) }
+  match @method {
+    :byte_halves(halves) => halves.state_after(u16(ticks))
+    :search(search) => search.state_after(ticks, state => pattern.step(state))
+    else => panic("the other methods have powers")
   }
 }

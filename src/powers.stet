@@ -43,6 +43,8 @@ pub fn Powers.new(field: Field, digit_bits: DigitBits) -> Powers {
 
 pub fn Powers.bytes(self) -> Int { field_bytes + 8 * @by_digit.size }
 
+pub fn Powers.state_after(self, ticks: u64) -> u64 { @advance(@field.start, ticks) }
+
 // `ticks` can't be more than the period.
 pub simd fn Powers.advance(self, state: u64, ticks: u64) -> u64 {
   row_size = 1 << @digit_bits

@@ -26,7 +26,7 @@ pub inline fn reduce_once(number: u64, modulus: u32) -> u32 {
 pub type HalfWidth = Int where 1 <= it <= 32
 
 // The modulus 2^bits - 1. Doubling a remainder rotates its bits.
-pub type Mersenne { pub readonly bits: HalfWidth, pub readonly value: u32 }
+pub data Mersenne { bits: HalfWidth, value: u32 }
 
 pub fn Mersenne.new(bits: HalfWidth) -> Mersenne { Mersenne { bits, value: u32((1 << bits) - 1) } }
 
