@@ -12,8 +12,13 @@ import ./pattern { Pattern }
 import ./period { Order }
 import ./powers { Powers, widest_digits }
 import ./search { Search }
+import ./wheel { Wheel }
 
-pub type Method = byte_halves(Box<ByteHalves>) | byte_quarters(Box<ByteQuarters>) | search(Search)
+pub type Method =
+  | byte_halves(Box<ByteHalves>)
+  | byte_quarters(Box<ByteQuarters>)
+  | wheel(Box<Wheel>)
+  | search(Search)
 
 // Only a longest cycle has `powers`. ByteHalves has no use for them, and a Search can do without.
 pub data Tables { method: Method, powers: Powers? }
@@ -26,6 +31,10 @@ pub fn fastest(field: Field, orders: [Order], limits: Cost) -> Tables? {
 
   if powers_beside(field, byte_quarters.cost_for(field.width), limits) is some(powers) {
     return Tables { method: :byte_quarters(Box.of(ByteQuarters(powers, orders))), powers }
+  }
+
+  if powers_beside(field, wheel.cost_for(field.width, orders), limits) is some(powers) {
+    return Tables { method: :wheel(Box.of(Wheel(powers, orders))), powers }
   }
 
   none
@@ -42,6 +51,7 @@ pub fn Method.cost(self) -> Cost {
   match self {
     :byte_halves(_) => byte_halves.fixed_cost
     :byte_quarters(quarters) => quarters.cost()
+    :wheel(wheel) => wheel.cost()
     :search(search) => Cost { bytes: search.bytes(), lookups: search.lookups() }
   }
 }
@@ -53,6 +63,7 @@ pub inline fn Method.ticks(self, reading: u64, period: u64) -> u64? {
   match self {
     :byte_halves(halves) => halves.ticks(reading, u16(period))
     :byte_quarters(quarters) => quarters.ticks(reading, u32(period))
+    :wheel(wheel) => wheel.ticks(reading, u32(period))
     :search(search) => search.ticks(reading, period)
   }
 }

@@ -1,0 +1,81 @@
+// A factor's table whose baby steps are doublings, for words that a doubling rotates.
+//
+// A word's least rotation is called its necklace. The table has one giant step for each necklace,
+// so a search takes all the rotations side by side, and then makes a single lookup.
+
+import arrays
+import masks
+import ./classes { Classes }
+import ./perfect { PerfectHash }
+import ./remainders { HalfWidth, Mersenne }
+
+type ShiftCount = u32 where it < 32
+
+// The shifts for each rotation. They repeat, if the word has fewer than 32 bits.
+type Rotations { word: Mersenne, left: [ShiftCount; 32], right: [ShiftCount; 32] }
+
+pub type NecklaceTable { rotations: Rotations, hash: PerfectHash, giant_steps: List<u32> }
+
+pub fn bytes_for(classes: Classes) -> Int {
+  count = classes.count()
+  perfect.bytes_for(count) + 4 * perfect.slots_for(count)
+}
+
+// Given a class, `giant_step` returns a word of `bits` bits, and its logarithm by `modulus`.
+pub simd fn NecklaceTable.new(
+  classes: Classes,
+  bits: HalfWidth,
+  modulus: u32,
+  giant_step: fn(u32) -> (u32, u32),
+) -> NecklaceTable {
+  rotations = Rotations(bits)
+  var giant_steps = List.filled(perfect.slots_for(classes.count()), u32(0)), count = 0
+
+  // The list holds the necklaces until the hash is built, so there's no second copy of the table.
+  classes.each(class => {
+    giant_steps[count] = rotations.least(giant_step(class).0).0
+    count += 1
+  })
+
+  hash = PerfectHash(edit giant_steps[..count])
+  classes.each(class => {
+    (word, logarithm) = giant_step(class)
+    (necklace, doublings) = rotations.least(word)
+    giant_steps[hash.slot(necklace)] = u32((u64(logarithm) << doublings) % modulus)
+  })
+
+  NecklaceTable { rotations, hash, giant_steps }
+}
+
+pub fn NecklaceTable.bytes(self) -> Int { @hash.bytes() + 4 * @giant_steps.size }
+
+// The word has to be in one of the classes. This leaves it to the caller to take the remainder by
+// the modulus, and is less than that times 2^bits.
+pub inline fn NecklaceTable.logarithm(self, word: u32) -> u64 {
+  (necklace, doublings) = @rotations.least(word)
+  u64(@giant_steps[@hash.slot(necklace)]) << (@rotations.word.bits - doublings)
+}
+
+fn Rotations.new(bits: HalfWidth) -> Rotations {
+  Rotations {
+    word: Mersenne(bits),
+    left: arrays.filled_by(k => u32(k % bits)),
+    right: arrays.filled_by(k => u32((-k).floor_mod(bits))),
+  }
+}
+
+// Returns a word's necklace, and how far it's rotated to the left to make that.
+inline fn Rotations.least(self, word: u32) -> (u32, Int) {
+  var rotated = [[u32(0); 16]; 2], least: u32 = 0xffff_ffff
+  for row in 0..2 {
+    for k in 0..16 {
+      rotated[row][k] =
+        ((word <<% @left[16 * row + k]) | (word >> @right[16 * row + k])) & @word.value
+    }
+  }
+
+  for k in 0..16 { least = min(least, min(rotated[0][k], rotated[1][k])) }
+  first = masks.bitmask_x16(k => rotated[0][k] == least)
+  second = masks.bitmask_x16(k => rotated[1][k] == least)
+  (least, (u32(first) | (u32(second) << 16)).trailing_zeros())
+}

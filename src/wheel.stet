@@ -1,0 +1,145 @@
+// Reads a longest cycle of an odd prime width up to 23.
+//
+// Such a period is prime, except at 11 and 23 bits, where it also has the small factor 2 *
+// width + 1. There an element is written round a wheel with that many spokes, so that a step in the
+// small factor turns it by one. The average place of the set bits says how far it has turned, which
+// is the answer for that factor. Turning it back leaves the large factor, which has a table of
+// necklaces.
+
+import arrays
+import ./byte_map
+import ./classes { Classes }
+import ./cost { Cost }
+import ./field { Field, x }
+import ./matrix { Matrix }
+import ./necklace { NecklaceTable }
+import ./pattern { Width, all_bits }
+import ./period { Order }
+import ./powers { Powers }
+import ./remainders { HalfWidth, Mersenne }
+
+// Room for a Wheel, apart from its lists.
+const record_bytes = 9824
+
+// Mask k has the places whose numbers have bit k set.
+const place_masks: [u64; 6] = arrays.filled_by(k => ~(u64.max_value() / ((u64(1) << (1 << k)) + 1)))
+
+type Spokes = u8 where it < 48
+
+pub type Wheel { width: HalfWidth, stuck: u32, turner: Turner, necklaces: NecklaceTable }
+
+type Turner {
+  spokes: Spokes,
+  ticks_per_spoke: u32,
+  to_spokes: [[u64; 256]; 3],
+  to_normal: [[u32; 256]; 3],  // From the first spokes, which fix the rest.
+  reciprocals: [u32; 65],      // The inverse of each number of set bits, in 2^-32 of a turn.
+}
+
+// Returns none if this method doesn't suit the width.
+pub fn cost_for(width: Width, orders: [Order]) -> Cost? {
+  if width is not 3 | 5 | 7 | 11 | 13 | 17 | 19 | 23 { return none }
+  cost_of(necklace.bytes_for(large_classes(width, orders)))
+}
+
+pub fn Wheel.cost(self) -> Cost { cost_of(@necklaces.bytes()) }
+
+fn cost_of(table_bytes: Int) -> Cost { Cost { bytes: record_bytes + table_bytes, lookups: 2 } }
+
+fn large_classes(width: Width, orders: [Order]) -> Classes {
+  Classes.of(u32(orders[orders.size - 1]), orders, width) else panic("the width is prime")
+}
+
+pub fn Wheel.new(powers: Powers, orders: [Order]) -> Wheel {
+  field = powers.field.value
+  period = Mersenne(field.width)
+  turner = Turner(field, if orders is [small, _] { u8(small) } else { none })
+  necklaces = NecklaceTable(
+    large_classes(field.width, orders),
+    period.bits,
+    period.value,
+    ticks => {
+      (word, turned) = turner.turn_to_zero(u32(powers.state_after(ticks)))
+      (word, period.reduce(u64(ticks) + u64(turned) * turner.ticks_per_spoke))
+    },
+  )
+
+  Wheel { width: field.width, stuck: u32(field.stuck), turner, necklaces }
+}
+
+// Returns none if the reading is off the cycle.
+pub simd fn Wheel.ticks(self, reading: u64, period: u32) -> u64? {
+  if reading > period or reading == @stuck { return none }
+
+  (word, turned) = @turner.turn_to_zero(u32(reading))
+
+  // All ones is the element 1, which is in no class.
+  logarithm = if word == period { 0 } else { @necklaces.logarithm(word) }
+  rest_of_turn = u64(@turner.spokes - turned) * @turner.ticks_per_spoke
+  u64(Mersenne { bits: @width, value: period }.reduce(logarithm + rest_of_turn))
+}
+
+// With no small factor, the spokes are the normal basis's bits, and they're never turned.
+fn Turner.new(field: Field, small_factor: Spokes?) -> Turner {
+  normal_basis = field.to_normal_basis()
+  var spokes = u8(field.width), ticks_per_spoke: u32 = 0, to_spokes = normal_basis
+  var reciprocals = [u32(0); 65]
+  if small_factor is some(order) {
+    (spokes, ticks_per_spoke) = (order, u32(field.period() / order))
+    to_spokes = traces(field, normal_basis, field.power(x, ticks_per_spoke), spokes)
+    for count in 1..Int(spokes) { reciprocals[count] = reciprocal(count, spokes) }
+  }
+
+  first_spokes = Matrix(field.width, at => to_spokes.apply(u64(1) << at) & all_bits(field.width))
+  to_element = first_spokes.inverse() else panic("the small factor's steps span the field")
+  Turner {
+    spokes,
+    ticks_per_spoke,
+    to_spokes: arrays.filled_by(
+      place => byte_map.row(place, state => to_spokes.apply(field.element(state)))
+    ),
+    to_normal: arrays.filled_by(place => {
+      entries = byte_map.row(place, bits => normal_basis.apply(to_element.apply(bits)))
+      arrays.map(entries, entry => u32(entry))
+    }),
+    reciprocals,
+  }
+}
+
+// Spoke k is the trace of the element times step^k. Squaring the element moves spoke k to 2k, so it
+// keeps an average place of 0.
+fn traces(field: Field, normal_basis: Matrix, step: u64, spokes: Spokes) -> Matrix {
+  Matrix(field.width, at => {
+    var element = u64(1) << at, bits: u64 = 0
+    for spoke in 0..Int(spokes) {
+      bits |= u64(normal_basis.apply(element).count_ones() % 2) << spoke
+      element = field.multiply(element, step)
+    }
+
+    bits
+  })
+}
+
+fn reciprocal(count: Int, prime: Int) -> u32 {
+  for inverse in 1..prime {
+    if count * inverse % prime == 1 { return u32((inverse << 32).ceil_div(prime)) }
+  }
+
+  panic("every remainder by a prime has an inverse")
+}
+
+// Turns a state's wheel until the average place of its set bits is 0. Returns that element's bits
+// in the normal basis, and the spokes that it was turned by.
+inline fn Turner.turn_to_zero(self, state: u32) -> (u32, u8) {
+  var bits: u64 = 0, sum_of_places: u32 = 0, word: u32 = 0
+  for place in 0..3 { bits ^= @to_spokes[place][u8.wrap(state >> (8 * place))] }
+  for k in 0..6 {
+    sum_of_places += u32((bits & place_masks[k]).count_ones()) << k
+  }
+
+  // Whole turns wrap away.
+  average = u8((u64(sum_of_places *% @reciprocals[bits.count_ones()]) * @spokes) >> 32)
+  turned = (bits >> average) | (bits <<% (@spokes - average))
+  for place in 0..3 { word ^= @to_normal[place][u8.wrap(turned >> (8 * place))] }
+  (word, average)
+}
