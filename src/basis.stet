@@ -15,6 +15,13 @@ pub type DigitBits = Int where 1 <= it <= 16
 
 pub data Pair { low: u16, high: u16 }
 
+// Reads a pair from the low 32 bits.
+pub inline fn Pair.of_bits(bits: u64) -> Pair {
+  Pair { low: u16.wrap(bits), high: u16.wrap(bits >> 16) }
+}
+
+pub fn Pair.bits(self) -> u64 { u64(@low) | (u64(@high) << 16) }
+
 pub type Basis {
   pub readonly digit_bits: DigitBits,
   pub readonly norm: u16,  // The product of the axes, which is a digit.

@@ -8,6 +8,7 @@ import ./byte_halves { ByteHalves }
 import ./byte_quarters { ByteQuarters }
 import ./cost { Cost }
 import ./field { Field }
+import ./halves { Halves }
 import ./pattern { Pattern }
 import ./period { Order }
 import ./powers { Powers, widest_digits }
@@ -17,6 +18,7 @@ import ./wheel { Wheel }
 pub type Method =
   | byte_halves(Box<ByteHalves>)
   | byte_quarters(Box<ByteQuarters>)
+  | halves(Box<Halves>)
   | wheel(Box<Wheel>)
   | search(Search)
 
@@ -31,6 +33,10 @@ pub fn fastest(field: Field, orders: [Order], limits: Cost) -> Tables? {
 
   if powers_beside(field, byte_quarters.cost_for(field.width), limits) is some(powers) {
     return Tables { method: :byte_quarters(Box.of(ByteQuarters(powers, orders))), powers }
+  }
+
+  if powers_beside(field, halves.cost_for(field.width), limits) is some(powers) {
+    return Tables { method: :halves(Box.of(Halves(field))), powers }
   }
 
   if powers_beside(field, wheel.cost_for(field.width, orders), limits) is some(powers) {
@@ -51,6 +57,7 @@ pub fn Method.cost(self) -> Cost {
   match self {
     :byte_halves(_) => byte_halves.fixed_cost
     :byte_quarters(quarters) => quarters.cost()
+    :halves(halves) => halves.cost()
     :wheel(wheel) => wheel.cost()
     :search(search) => Cost { bytes: search.bytes(), lookups: search.lookups() }
   }
@@ -63,6 +70,7 @@ pub inline fn Method.ticks(self, reading: u64, period: u64) -> u64? {
   match self {
     :byte_halves(halves) => halves.ticks(reading, u16(period))
     :byte_quarters(quarters) => quarters.ticks(reading, u32(period))
+    :halves(halves) => halves.ticks(reading, u32(period))
     :wheel(wheel) => wheel.ticks(reading, u32(period))
     :search(search) => search.ticks(reading, period)
   }
