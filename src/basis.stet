@@ -22,11 +22,18 @@ pub inline fn Pair.of_bits(bits: u64) -> Pair {
 
 pub fn Pair.bits(self) -> u64 { u64(@low) | (u64(@high) << 16) }
 
+pub inline fn Pair.is_zero(self) -> Bool { @low | @high == 0 }
+
+pub inline fn Pair.plus(self, other: Pair) -> Pair {
+  Pair { low: @low ^ other.low, high: @high ^ other.high }
+}
+
 pub type Basis {
   pub readonly digit_bits: DigitBits,
   pub readonly norm: u16,  // The product of the axes, which is a digit.
   feedback: u16,           // What a bit that's shifted out of a digit stands for.
-  to_element: Matrix,      // The matrices' pairs are packed, with no gap between the digits.
+  // The matrices' pairs are packed, with no gap between the digits.
+  pub readonly to_element: Matrix,
   to_pair: Matrix,
   times_generator: Matrix,
 }
