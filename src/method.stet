@@ -12,6 +12,7 @@ import ./halves { Halves }
 import ./pattern { Pattern }
 import ./period { Order }
 import ./powers { Powers, widest_digits }
+import ./quarters { Factoring, Quarters }
 import ./search { Search }
 import ./wheel { Wheel }
 
@@ -19,6 +20,7 @@ pub type Method =
   | byte_halves(Box<ByteHalves>)
   | byte_quarters(Box<ByteQuarters>)
   | halves(Box<Halves>)
+  | quarters(Box<Quarters>)
   | wheel(Box<Wheel>)
   | search(Search)
 
@@ -37,6 +39,11 @@ pub fn fastest(field: Field, orders: [Order], limits: Cost) -> Tables? {
 
   if powers_beside(field, halves.cost_for(field.width), limits) is some(powers) {
     return Tables { method: :halves(Box.of(Halves(field))), powers }
+  }
+
+  if Factoring.of(field.width, orders) is some(factoring)
+      and powers_beside(field, factoring.cost(), limits) is some(powers) {
+    return Tables { method: :quarters(Box.of(Quarters(powers, factoring))), powers }
   }
 
   if powers_beside(field, wheel.cost_for(field.width, orders), limits) is some(powers) {
@@ -58,6 +65,7 @@ pub fn Method.cost(self) -> Cost {
     :byte_halves(_) => byte_halves.fixed_cost
     :byte_quarters(quarters) => quarters.cost()
     :halves(halves) => halves.cost()
+    :quarters(quarters) => quarters.cost()
     :wheel(wheel) => wheel.cost()
     :search(search) => Cost { bytes: search.bytes(), lookups: search.lookups() }
   }
@@ -71,6 +79,7 @@ pub inline fn Method.ticks(self, reading: u64, period: u64) -> u64? {
     :byte_halves(halves) => halves.ticks(reading, u16(period))
     :byte_quarters(quarters) => quarters.ticks(reading, u32(period))
     :halves(halves) => halves.ticks(reading, u32(period))
+    :quarters(quarters) => quarters.ticks(reading, period)
     :wheel(wheel) => wheel.ticks(reading, u32(period))
     :search(search) => search.ticks(reading, period)
   }

@@ -3,7 +3,7 @@
 // Keys are hashed into small buckets. Each bucket then tries seeds until all its keys land in free
 // slots, as in PTHash. So finding a slot takes one read, and no branch.
 
-import sorted/numbers
+import sorted
 
 const golden_ratio: u32 = 0x9e37_79b1
 
@@ -32,7 +32,7 @@ pub fn PerfectHash.new(edit keys: [u32]) -> PerfectHash {
   loop {
     hash.multiplier *%= golden_ratio
     for edit key in keys { key *%= golden_ratio }
-    numbers.sort_u32s(edit keys)
+    sorted.sort_unstable(edit keys, (a, b) => a < b)  // The vector sort allocates on some targets.
     if hash.choose_seeds(keys, edit taken) { return hash }
 
     for at in 1..keys.size {

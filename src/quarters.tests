@@ -1,0 +1,23 @@
+import ./maximal
+
+fn factoring_of(width: maximal.FieldWidth) -> Factoring {
+  Factoring.of(width, maximal.Drawn { width, seed: 0 }.orders()) else panic("the width suits")
+}
+
+fn factors_of(width: maximal.FieldWidth) -> (u32, u32) {
+  factoring = factoring_of(width)
+  (factoring.small, factoring.large)
+}
+
+test factors_of {
+  48 => (257, 65_281)
+  64 => (641, 6_700_417)
+}
+
+test "readings agree with stepping, and with powers of x" {
+  drawn = maximal.Drawn { width: 4 * each(9..=16), seed: u64(each(0..2)) }
+  factoring = factoring_of(drawn.width)
+  quarters = Quarters(drawn.powers(), factoring)
+  expect quarters.cost() == factoring.cost()
+  drawn.expect_readings(20_000, state => quarters.ticks(state, drawn.period()))
+}
