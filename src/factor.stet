@@ -4,6 +4,7 @@
 // orbit. In that orbit's terms, adding the position is a single tick. So the table holds the giant
 // steps, and a search takes the baby steps, each of which is a shift and two XORs.
 
+import ./landmarks { Landmarks }
 import ./marks { Marks, bytes_per_mark }
 import ./orbit { Orbit }
 import ./period { Order }
@@ -30,11 +31,17 @@ pub fn Cycle.new(ring: Ring, generator: Position, order: Order) -> Cycle {
 // What its Factor will take, apart from the marks.
 pub fn Cycle.bytes(self) -> Int { record_bytes + @orbit.bytes() }
 
-pub type Factor { pub readonly cycle: Cycle, pub readonly stride: Stride, marks: Marks }
+pub type Factor { pub readonly cycle: Cycle, pub readonly stride: Stride, giant_steps: GiantSteps }
+
+type GiantSteps = marks(Marks) | landmarks(Box<Landmarks>)
 
 pub fn Factor.new(ring: Ring, take cycle: Cycle, share: Share) -> Factor {
-  claim result.stride == share.stride
-  claim result.bytes() == (old cycle).bytes() + share.marks * bytes_per_mark
+  tested claim result.stride == share.stride
+  tested claim result.bytes() <= (old cycle).bytes() + share.marks * bytes_per_mark
+
+  if Landmarks.of(cycle.orbit.modulus, cycle.order, share) is some(landmarks) {
+    return Factor { cycle, stride: share.stride, giant_steps: :landmarks(Box.of(landmarks)) }
+  }
 
   giant_step = ring.times(cycle.generator, u64(share.stride))
   var next: Position = 0
@@ -43,21 +50,36 @@ pub fn Factor.new(ring: Ring, take cycle: Cycle, share: Share) -> Factor {
     cycle.orbit.position(position) else panic("a generator's multiples are in its orbit")
   })
 
-  Factor { cycle, stride: share.stride, marks }
+  Factor { cycle, stride: share.stride, giant_steps: :marks(marks) }
 }
 
-pub fn Factor.bytes(self) -> Int { @cycle.bytes() + @marks.size() * bytes_per_mark }
+pub fn Factor.bytes(self) -> Int {
+  match @giant_steps {
+    :marks(marks) => @cycle.bytes() + marks.size() * bytes_per_mark
+    :landmarks(landmarks) => @cycle.bytes() + landmarks.bytes()
+  }
+}
 
 // Returns which multiple of the generator `position` is, or none if it isn't one.
-pub fn Factor.logarithm(self, position: Position) -> Int? {
-  claim if result is some(multiple) { 0 <= multiple < @cycle.order }
-  claim Marks.find.calls.size <= @stride
+pub fn Factor.logarithm(self, ring: Ring, position: Position) -> Int? {
+  tested claim if result is some(multiple) { 0 <= multiple < @cycle.order }
+  tested claim Marks.find.calls.size + Landmarks.find.calls.size <= @stride
 
+  start = try @cycle.orbit.position(position)
+  match @giant_steps {
+    :marks(marks) => @walk_to_mark(marks, start)
+    :landmarks(landmarks) => landmarks.logarithm(start, @cycle.order, @stride, multiple => {
+      ring.times(@cycle.generator, u64(multiple)) == position
+    })
+  }
+}
+
+fn Factor.walk_to_mark(self, marks: Marks, start: Position) -> Int? {
   modulus = @cycle.orbit.modulus
-  var walker = try @cycle.orbit.position(position)
+  var walker = start
 
   // A scout runs ahead and prefetches. That only pays if the filter is too large for the cache.
-  has_scout = @marks.size() > max_cached_marks
+  has_scout = marks.size() > max_cached_marks
   var scout = walker
   if has_scout {
     for _ in 0..scout_lead { scout = modulus.tick(scout) }
@@ -65,11 +87,11 @@ pub fn Factor.logarithm(self, position: Position) -> Int? {
 
   for baby_steps in 0..@stride {
     if has_scout {
-      @marks.prefetch(scout)
+      marks.prefetch(scout)
       scout = modulus.tick(scout)
     }
 
-    if @marks.find(walker) is some(giant_steps) {
+    if marks.find(walker) is some(giant_steps) {
       return (Int(giant_steps) * @stride - baby_steps).floor_mod(@cycle.order)
     }
 

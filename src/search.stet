@@ -2,6 +2,7 @@
 // of its period.
 
 import ./factor { Cycle, Factor }
+import ./landmarks { Landmarks }
 import ./marks { Marks, bytes_per_mark }
 import ./orbit { Orbit }
 import ./period { Order }
@@ -32,7 +33,7 @@ pub fn Search.new(
   require shares.size == cycles.size
   tested claim result.lookups() == shares.sum(share => share.stride)
   tested claim result.bytes()
-    == fixed_bytes(old orbit, old ring, old cycles)
+    <= fixed_bytes(old orbit, old ring, old cycles)
       + shares.sum(share => share.marks) * bytes_per_mark
 
   var factors = List<Factor>()
@@ -56,7 +57,7 @@ pub fn Search.lookups(self) -> Int { @factors.sum(factor => factor.stride) }
 pub fn Search.ticks(self, reading: u64, period: u64) -> u64? {
   require period >= 1
   tested claim if result is some(ticks) { ticks < period }
-  tested claim Marks.find.calls.size <= @lookups()
+  tested claim Marks.find.calls.size + Landmarks.find.calls.size <= @lookups()
 
   // This is Pohlig and Hellman's method. Taking the largest factor out first leaves short
   // multipliers for the others, and `rest` is the reading times all the orders that are done.
@@ -67,7 +68,7 @@ pub fn Search.ticks(self, reading: u64, period: u64) -> u64? {
     smaller_orders /= order
     (in_cycle, next) =
       @ring.times_both(rest, smaller_orders, if smaller_orders > 1 { order } else { 0 })
-    multiple = try factor.logarithm(in_cycle)
+    multiple = try factor.logarithm(@ring, in_cycle)
     ticks = remainders.add(ticks, u64(multiple) * (period / order), period)
     rest = next
   }

@@ -1,0 +1,39 @@
+import random
+
+fn landmarks_of(modulus: Modulus, order: Order, marks: Int) -> Landmarks? {
+  Landmarks.of(modulus, order, Share { marks, stride: order.ceil_div(marks) })
+}
+
+test "a search finds any count, with whole tags or with a check" {
+  order = (1 << 31) - 1
+  ring = Ring(Modulus(31, 0x9))
+  marks = each(3000, 20_000)
+  built = landmarks_of(ring.modulus, order, marks) else panic("the stride is long")
+  landmarks = Landmarks { ..built, is_tag_whole: each(true, false) }
+  expect landmarks.bytes() <= marks * bytes_per_mark
+
+  var rng = random.new(marks)
+  edges = [0, 1, order - 1, built.spacing - 1, built.spacing, built.spacing + 1]
+  for ticks in List.filled_by(100, _ => rng.below(order)) + edges {
+    position = ring.after(u64(ticks))
+    found = landmarks.logarithm(
+      position,
+      order,
+      order / marks,
+      count => ring.after(u64(count)) == position,
+    )
+    expect found == ticks
+  }
+}
+
+test "a match that isn't confirmed is passed over" {
+  order = (1 << 31) - 1
+  built = landmarks_of(Modulus(31, 0x9), order, 3000) else panic("the stride is long")
+  expect Landmarks { ..built, is_tag_whole: false }.logarithm(1, order, order, _ => false) is none
+}
+
+test "there's no table for a short stride, little room, or a stream with no landmarks" {
+  expect landmarks_of(Modulus(23, 0x21), (1 << 23) - 1, 20_000) is none
+  expect landmarks_of(Modulus(31, 0x9), (1 << 31) - 1, 1000) is none
+  expect landmarks_of(Modulus(3, 0x3), (1 << 31) - 1, 3000) is none
+}
