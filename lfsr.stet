@@ -138,6 +138,14 @@ pub fn Counter.ticks_between(self, earlier: u64, later: u64) -> u64 fails OffCyc
   tested claim if succeeds { result < @period }
   claim never allocates
 
+  // A division is faster than a second search, but not than the other methods' readings.
+  if @tables.method is :search(_) and @tables.powers is some(powers) {
+    field = powers.field.value
+    if not field.is_on_cycle(earlier) { fail OffCycle { state: earlier } }
+    if not field.is_on_cycle(later) { fail OffCycle { state: later } }
+    return @ticks(field.state(field.divide(field.element(later), field.element(earlier))))
+  }
+
   from = @ticks(earlier)
   remainders.subtract(@ticks(later), from, @period)
 }

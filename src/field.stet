@@ -79,3 +79,27 @@ pub fn Field.to_normal_basis(self) -> Matrix {
     if squares.inverse() is some(inverse) { return inverse }
   }
 }
+
+// By Euclid's algorithm, which is many times faster than a power. `divisor` can't be 0.
+pub fn Field.divide(self, dividend: Element, divisor: Element) -> Element {
+  if divisor == 1 { return dividend }
+
+  // Each remainder is its factor times the divisor. The first step cancels the modulus's leading
+  // term, which may not fit in 64 bits.
+  gap = @width + 1 - divisor.bit_width()
+  var larger = @overflow.apply(1) ^ ((divisor <<% gap) & @period()), larger_factor = u64(1) << gap
+  var smaller = divisor, smaller_factor: Element = 1
+  for _ in 0..2 * @width {
+    // A branch for this swap would go each way half of the time.
+    swapped = (larger_factor ^ smaller_factor) & (0 -% u64(Int(larger < smaller)))
+    (larger_factor, smaller_factor) = (larger_factor ^ swapped, smaller_factor ^ swapped)
+    (larger, smaller) = (max(larger, smaller), min(larger, smaller))
+    if smaller == 1 { return @multiply(dividend, smaller_factor) }
+
+    shift = smaller.leading_zeros() - larger.leading_zeros()
+    larger ^= smaller << shift
+    larger_factor ^= smaller_factor << shift
+  }
+
+  panic("the modulus has no factors")
+}

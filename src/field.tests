@@ -31,3 +31,11 @@ test "squaring is a rotation in the normal basis" (drawn: maximal.Drawn, bits: u
   expect to_normal.apply(field.multiply(element, element)) == rotated
   expect to_normal.apply(1) == drawn.period()
 }
+
+test "dividing undoes multiplying" (drawn: maximal.Drawn, bits: u64) {
+  field = drawn.field()
+  quotient = plain.low_bits(drawn.seed, drawn.width)
+  for divisor in [1, x, drawn.period(), bits % drawn.period() + 1] {
+    expect field.divide(field.multiply(quotient, divisor), divisor) == quotient
+  }
+}
