@@ -125,7 +125,7 @@ pub fn Counter.table_bytes(self) -> Int { @tables.bytes() }
 pub fn Counter.work(self) -> Int { @tables.method.cost().lookups }
 
 // Returns the fewest ticks that take the counter from its start to `reading`.
-pub fn Counter.ticks(self, reading: u64) -> u64 fails OffCycle {
+pub inline fn Counter.ticks(self, reading: u64) -> u64 fails OffCycle {
   tested claim if succeeds { result < @period }
   claim never allocates
   claim terminates
@@ -139,11 +139,12 @@ pub fn Counter.ticks_between(self, earlier: u64, later: u64) -> u64 fails OffCyc
   claim never allocates
 
   // A division is faster than a second search, but not than the other methods' readings.
-  if @tables.method is :search(_) and @tables.powers is some(powers) {
+  if @tables.method is :search(search) and @tables.powers is some(powers) {
     field = powers.field.value
     if not field.is_on_cycle(earlier) { fail OffCycle { state: earlier } }
     if not field.is_on_cycle(later) { fail OffCycle { state: later } }
-    return @ticks(field.state(field.divide(field.element(later), field.element(earlier))))
+    return search.ticks(field.state_for_difference(earlier, later), @period)
+      else panic("a quotient isn't 0")
   }
 
   from = @ticks(earlier)

@@ -53,7 +53,10 @@ pub inline fn Field.element(self, state: u64) -> Element { @to_element.apply(sta
 
 pub inline fn Field.state(self, element: Element) -> u64 { @to_state.apply(element) ^ @stuck }
 
-pub simd fn Field.multiply(self, a: Element, b: Element) -> Element {
+pub simd fn Field.multiply(self, a: Element, b: Element) -> Element { @multiply_inline(a, b) }
+
+// For the hot loop of a `simd fn`.
+pub inline fn Field.multiply_inline(self, a: Element, b: Element) -> Element {
   (excess, low) = carryless.split_product(a, b, @width)
   low ^ @overflow.apply(excess)
 }
@@ -80,8 +83,14 @@ pub fn Field.to_normal_basis(self) -> Matrix {
   }
 }
 
+// The state that's as far from the start as `later` is from `earlier`. Both have to be on the
+// cycle.
+pub simd fn Field.state_for_difference(self, earlier: u64, later: u64) -> u64 {
+  @state(@divide(@element(later), @element(earlier)))
+}
+
 // By Euclid's algorithm, which is many times faster than a power. `divisor` can't be 0.
-pub fn Field.divide(self, dividend: Element, divisor: Element) -> Element {
+fn Field.divide(self, dividend: Element, divisor: Element) -> Element {
   if divisor == 1 { return dividend }
 
   // Each remainder is its factor times the divisor. The first step cancels the modulus's leading

@@ -32,7 +32,7 @@ pub fn Halves.new(field: Field) -> Halves {
 }
 
 // Returns none if the reading is off the cycle.
-pub fn Halves.ticks(self, reading: u64, period: u32) -> u64? {
+pub simd fn Halves.ticks(self, reading: u64, period: u32) -> u64? {
   bits = @to_pair.apply(reading)
   if reading > period or bits == 0 { return none }
   u64(Mersenne { ..@pairs.order, value: period }.reduce(@pairs.logarithm(Pair.of_bits(bits))))

@@ -55,9 +55,10 @@ pub simd fn Powers.advance(self, state: u64, ticks: u64) -> u64 {
   var rest = ticks, row = row_size
   while row < @by_digit.size {
     rest >>= @digit_bits
-    (first, second) = (@field.multiply(second, @by_digit[row + Int(rest & last_digit)]), first)
+    (first, second) =
+      (@field.multiply_inline(second, @by_digit[row + Int(rest & last_digit)]), first)
     row += row_size
   }
 
-  @field.state(@field.multiply(first, second))
+  @field.state(@field.multiply_inline(first, second))
 }

@@ -54,7 +54,7 @@ pub fn Search.bytes(self) -> Int {
 pub fn Search.lookups(self) -> Int { @factors.sum(factor => factor.stride) }
 
 // Returns none if the reading is off the cycle.
-pub fn Search.ticks(self, reading: u64, period: u64) -> u64? {
+pub simd fn Search.ticks(self, reading: u64, period: u64) -> u64? {
   require period >= 1
   tested claim if result is some(ticks) { ticks < period }
   tested claim Marks.find.calls.size + Landmarks.find.calls.size <= @lookups()
@@ -77,6 +77,6 @@ pub fn Search.ticks(self, reading: u64, period: u64) -> u64? {
 }
 
 // `step` has to be the one that the orbit was made with.
-pub fn Search.state_after(self, ticks: u64, step: fn(u64) -> u64) -> u64 {
+pub simd fn Search.state_after(self, ticks: u64, step: fn(u64) -> u64) -> u64 {
   @orbit.state(@ring.after(ticks), step)
 }

@@ -21,9 +21,6 @@ import ./remainders { HalfWidth, Mersenne }
 // Room for a Wheel, apart from its lists.
 const record_bytes = 9824
 
-// Mask k has the places whose numbers have bit k set.
-const place_masks: [u64; 6] = arrays.filled_by(k => ~(u64.max_value() / ((u64(1) << (1 << k)) + 1)))
-
 type Spokes = u8 where it < 48
 
 pub type Wheel { width: HalfWidth, stuck: u32, turner: Turner, necklaces: NecklaceTable }
@@ -131,15 +128,24 @@ fn reciprocal(count: Int, prime: Int) -> u32 {
 // Turns a state's wheel until the average place of its set bits is 0. Returns that element's bits
 // in the normal basis, and the spokes that it was turned by.
 inline fn Turner.turn_to_zero(self, state: u32) -> (u32, u8) {
-  var bits: u64 = 0, sum_of_places: u32 = 0, word: u32 = 0
+  var bits: u64 = 0, word: u32 = 0
   for place in 0..3 { bits ^= @to_spokes[place][u8.wrap(state >> (8 * place))] }
-  for k in 0..6 {
-    sum_of_places += u32((bits & place_masks[k]).count_ones()) << k
-  }
 
   // Whole turns wrap away.
-  average = u8((u64(sum_of_places *% @reciprocals[bits.count_ones()]) * @spokes) >> 32)
+  average = u8((u64(sum_of_places(bits) *% @reciprocals[bits.count_ones()]) * @spokes) >> 32)
   turned = (bits >> average) | (bits <<% (@spokes - average))
   for place in 0..3 { word ^= @to_normal[place][u8.wrap(turned >> (8 * place))] }
   (word, average)
+}
+
+// Each mask has the places whose numbers have a certain bit. A loop here is vectorized, and slower.
+inline fn sum_of_places(bits: u64) -> u32 {
+  u32(
+    (bits & 0xaaaa_aaaa_aaaa).count_ones()
+      + 2 * (bits & 0xcccc_cccc_cccc).count_ones()
+      + 4 * (bits & 0xf0f0_f0f0_f0f0).count_ones()
+      + 8 * (bits & 0xff00_ff00_ff00).count_ones()
+      + 16 * (bits & 0x0000_ffff_0000).count_ones()
+      + 32 * (bits >> 32).count_ones()
+  )
 }
