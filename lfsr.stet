@@ -138,14 +138,7 @@ pub fn Counter.ticks_between(self, earlier: u64, later: u64) -> u64 fails OffCyc
   tested claim if succeeds { result < @period }
   claim never allocates
 
-  // A division is faster than a second search, but not than the other methods' readings.
-  if @tables.method is :search(search) and @tables.powers is some(powers) {
-    field = powers.field.value
-    if not field.is_on_cycle(earlier) { fail OffCycle { state: earlier } }
-    if not field.is_on_cycle(later) { fail OffCycle { state: later } }
-    return search.ticks(field.state_for_difference(earlier, later), @period)
-      else panic("a quotient isn't 0")
-  }
+  if @tables.quick_difference(earlier, later, @period) is some(ticks) { return ticks }
 
   from = @ticks(earlier)
   remainders.subtract(@ticks(later), from, @period)

@@ -83,9 +83,9 @@ pub fn Field.to_normal_basis(self) -> Matrix {
   }
 }
 
-// The state that's as far from the start as `later` is from `earlier`. Both have to be on the
-// cycle.
-pub simd fn Field.state_for_difference(self, earlier: u64, later: u64) -> u64 {
+// The state that's as far from the start as `later` is from `earlier`, if both are on the cycle.
+pub simd fn Field.state_for_difference(self, earlier: u64, later: u64) -> u64? {
+  if not @is_on_cycle(earlier) or not @is_on_cycle(later) { return none }
   @state(@divide(@element(later), @element(earlier)))
 }
 

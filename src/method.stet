@@ -85,6 +85,16 @@ pub inline fn Method.ticks(self, reading: u64, period: u64) -> u64? {
   }
 }
 
+// Returns the ticks between two readings, if both are on the cycle and there's a faster way than to
+// read each of them.
+pub inline fn Tables.quick_difference(self, earlier: u64, later: u64, period: u64) -> u64? {
+  if @method is :quarters(quarters) { return quarters.ticks_between(earlier, later, period) }
+
+  :search(search) = @method else return none
+  powers = try @powers
+  search.ticks(try powers.field.state_for_difference(earlier, later), period)
+}
+
 // `ticks` has to be less than the period.
 pub fn Tables.state_after(self, ticks: u64, pattern: Pattern) -> u64 {
   if @powers is some(powers) { return powers.state_after(ticks) }

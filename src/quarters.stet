@@ -34,6 +34,9 @@ pub type Quarters {
   multiples: Multiples,
 }
 
+// A reading as b times a point, with b's logarithm, the point's norm, and its power's trace.
+data Parts { scale: u64, point: Point, norm: Pair, power_trace: Pair }
+
 // The point for each count of steps up to half the large factor, as a product of two.
 type Steps { near_bits: Int where 1 <= it <= 16, near: List<Point>, far: List<Point> }
 
@@ -134,31 +137,55 @@ pub fn Quarters.new(powers: Powers, factoring: Factoring) -> Quarters {
 pub simd fn Quarters.ticks(self, reading: u64, period: u64) -> u64? {
   if reading > period { return none }
 
-  pairs = @circle.pairs
-  circle_size = u64(pairs.order.value) + 2
   (a, b) = @circle.split(reading)
   if b.is_zero() {
     if a.is_zero() { return none }
-    return circle_size * pairs.order.reduce(pairs.logarithm(a))
+    return @joined(0, @circle.pairs.logarithm(a), period)
   }
 
-  scale = pairs.logarithm(b)
-  ratio = pairs.divide(a, b, scale)
-  (norm, power_trace) = @circle.norm_and_power_trace(ratio)
-  point = Point { ratio, key: @circle.key_by_norm(norm) }
-  by_circle = @remainder(point, norm, @distance(point, power_trace), circle_size)
+  parts = @parts(a, b)
+  @finish(parts, @distance(parts), period)
+}
 
-  // The Chinese remainder theorem. Q + 1 is 2 modulo Q - 1, so the difference is halved.
-  difference = 3 * u64(pairs.order.value) - point.key - by_circle
-  halved = (difference + (difference & 1) * pairs.order.value) / 2
-  by_circle + circle_size * pairs.order.reduce(scale + halved)
+// Two readings take their stages in turn, since each stage mostly waits for its own lookups.
+// Returns none if either is off the cycle or has no point, which is rare.
+pub simd fn Quarters.ticks_between(self, earlier: u64, later: u64, period: u64) -> u64? {
+  (first, second) = (@circle.split(earlier), @circle.split(later))
+  if earlier > period or later > period or first.1.is_zero() or second.1.is_zero() { return none }
+
+  (from, to) = (@parts(first.0, first.1), @parts(second.0, second.1))
+  (from_distance, to_distance) = (@distance(from), @distance(to))
+  from_ticks = @finish(from, from_distance, period)
+  remainders.subtract(@finish(to, to_distance, period), from_ticks, period)
+}
+
+inline fn Quarters.parts(self, a: Pair, b: Pair) -> Parts {
+  scale = @circle.pairs.logarithm(b)
+  ratio = @circle.pairs.divide(a, b, scale)
+  (norm, power_trace) = @circle.norm_and_power_trace(ratio)
+  Parts { scale, point: Point { ratio, key: @circle.key_by_norm(norm) }, norm, power_trace }
 }
 
 // How far a point's ticks are from the nearest multiple of the large factor.
-inline fn Quarters.distance(self, point: Point, power_trace: Pair) -> u32 {
-  if power_trace.is_zero() { return 0 }
-  either_way = u32(@necklaces.logarithm(@circle.power_key(power_trace, point.key)) % @large_factor)
+inline fn Quarters.distance(self, parts: Parts) -> u32 {
+  if parts.power_trace.is_zero() { return 0 }
+  key = @circle.power_key(parts.power_trace, parts.point.key)
+  either_way = u32(@necklaces.logarithm(key) % @large_factor)
   min(either_way, @large_factor - either_way)
+}
+
+inline fn Quarters.finish(self, parts: Parts, distance: u32, period: u64) -> u64 {
+  order = u64(@circle.pairs.order.value)
+  by_circle = @remainder(parts.point, parts.norm, distance, order + 2)
+
+  // The Chinese remainder theorem. Q + 1 is 2 modulo Q - 1, so the difference is halved.
+  difference = 3 * order - parts.point.key - by_circle
+  @joined(by_circle, parts.scale + (difference + (difference & 1) * order) / 2, period)
+}
+
+inline fn Quarters.joined(self, by_circle: u64, circles: u64, period: u64) -> u64 {
+  order = @circle.pairs.order
+  remainders.add(by_circle, (u64(order.value) + 2) * order.reduce(circles), period)
 }
 
 // A point's remainder by Q + 1.

@@ -1,3 +1,4 @@
+import random
 import ./maximal
 
 fn factoring_of(width: maximal.FieldWidth) -> Factoring {
@@ -20,4 +21,14 @@ test "readings agree with stepping, and with powers of x" {
   quarters = Quarters(drawn.powers(), factoring)
   expect quarters.cost() == factoring.cost()
   drawn.expect_readings(20_000, state => quarters.ticks(state, drawn.period()))
+
+  (powers, period) = (drawn.powers(), drawn.period())
+  var rng = random.new(drawn.seed)
+  for _ in 0..1000 {
+    (from, ticks) = (powers.state_after(rng.next() % period), rng.next() % period)
+    has_points =
+      [from, powers.advance(from, ticks)].all(state => not quarters.circle.split(state).1.is_zero())
+    expect quarters.ticks_between(from, powers.advance(from, ticks), period)
+      == if has_points { ticks } else { none }
+  }
 }
