@@ -91,7 +91,7 @@ pub fn Circle.point(self, state: u64) -> Point {
 
 // Returns a point's norm, and the trace of its power by the exponent.
 pub inline fn Circle.norm_and_power_trace(self, ratio: Pair) -> (Pair, Pair) {
-  packed = u64(ratio.low) | (u64(ratio.high) << @pairs.digit_order.bits)
+  packed = u64(ratio.low) | (u64(ratio.high) << @pairs.digit_bits)
   (norm, term) = apart(@to_norm_and_term.apply(packed))
   to_factors = @to_factors else return (norm, term)
   (first, second) = apart(to_factors.apply(packed))

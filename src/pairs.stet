@@ -11,9 +11,12 @@ pub const product_lookups = 6
 // A sum of logarithms is folded just once, which can leave it this far past the last digit.
 const overrun = 8
 
+type SwapShift = Int where 0 <= it <= 16
+
 pub type Pairs {
-  pub readonly digit_order: Mersenne,  // q - 1
-  pub readonly order: Mersenne,        // q^2 - 1
+  pub readonly digit_bits: DigitBits,
+  last_digit: u16,               // q - 1
+  pub readonly order: Mersenne,  // q^2 - 1
   norm_logarithm: u16,
   digit_logarithms: List<u16>,
   digits: List<u16>,
@@ -37,7 +40,8 @@ pub fn Pairs.new(basis: Basis) -> Pairs {
   for at in 0..=overrun { digits[q - 1 + at] = digits[at] }
 
   var pairs = Pairs {
-    digit_order: Mersenne(basis.digit_bits),
+    digit_bits: basis.digit_bits,
+    last_digit: u16(q - 1),
     order: Mersenne(2 * basis.digit_bits),
     norm_logarithm: digit_logarithms[basis.norm],
     digit_logarithms,
@@ -66,24 +70,27 @@ pub inline fn Pairs.multiply(self, a: Pair, b: Pair) -> Pair { @scaled_product(a
 // Takes what `logarithm` gave for the divisor, which can't be 0.
 pub inline fn Pairs.divide(self, a: Pair, divisor: Pair, logarithm: u64) -> Pair {
   // A pair times itself swapped is the digit that has the same logarithm.
-  (bits, last) = (@digit_order.bits, u64(@digit_order.value))
+  (bits, last) = (@digit_bits, u64(@last_digit))
   folded = (logarithm & last) + ((logarithm >> bits) & last) + ((logarithm >> bits) >> bits)
   @scaled_product(a, Pair { low: divisor.high, high: divisor.low }, u32(4 * last - folded))
 }
 
 // Returns a pair's direction, the shift that undoes a swap of its digits, and its scale's
 // logarithm.
-inline fn Pairs.split(self, pair: Pair) -> (Int, Int, u64) {
-  (bits, last) = (@digit_order.bits, Int(@digit_order.value))
+inline fn Pairs.split(self, pair: Pair) -> (Int, SwapShift, u32) {
+  (bits, last) = (@digit_bits, Int(@last_digit))
   (low, high) = (Int(@digit_logarithms[pair.low]), Int(@digit_logarithms[pair.high]))
-  if pair.low == 0 { return (last / 2 + 1, 0, u64(high * (last + 2))) }
-  if pair.high == 0 { return (last / 2 + 1, bits, u64(low * (last + 2))) }
 
-  // A branch here would go each way half of the time.
+  // A branch for the swap would go each way half of the time.
   difference = low - high + (((low - high) >> 63) & last)
-  swap_mask = (last - 2 * difference) >> 63
-  scale = u16.wrap(high ^ ((low ^ high) & swap_mask))
-  (difference ^ (last & swap_mask), bits & swap_mask, u64(scale * (last + 2)))
+  var swap_mask = (last - 2 * difference) >> 63
+  var direction = difference ^ (last & swap_mask)
+  if Int(pair.low) * pair.high == 0 {
+    (direction, swap_mask) = (last / 2 + 1, -Int(pair.high == 0))
+  }
+
+  scale = u32.wrap(high ^ ((low ^ high) & swap_mask))
+  (direction, bits & swap_mask, scale | (scale <<% bits))
 }
 
 // Karatsuba's three products, each scaled by the digit whose logarithm is `scale`.
@@ -98,5 +105,5 @@ inline fn Pairs.scaled_product(self, a: Pair, b: Pair, scale: u32) -> Pair {
 inline fn Pairs.digit_product(self, a: u16, b: u16, scale: Size) -> u16 {
   if a == 0 or b == 0 { return 0 }
   sum = scale + @digit_logarithms[a] + @digit_logarithms[b]
-  @digits[(sum & @digit_order.value) + (sum >> @digit_order.bits)]
+  @digits[(sum & @last_digit) + (sum >> @digit_bits)]
 }
