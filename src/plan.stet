@@ -35,27 +35,28 @@ pub fn divide(orders: [Order], room: Int, work_limit: Int) -> List<Share> fails 
     every at in 0..orders.size { result[at].marks * result[at].stride >= orders[at] }
   }
 
-  fewest = total_lookups(shares(orders, 0))
+  fewest = lookups_at(orders, 0)
   if fewest > work_limit { fail :lookups(Int(fewest)) }
 
-  smallest =
-    furthest(0, Int.max_value(), scale => total_lookups(shares(orders, scale)) <= work_limit)
-  needed = total_marks(shares(orders, smallest))
+  smallest = furthest(0, Int.max_value(), scale => lookups_at(orders, scale) <= work_limit)
+  needed = marks_at(orders, smallest)
   if needed > room { fail :marks(Int(needed)) }
 
   fastest = furthest(smallest, 0, scale => {
-    tried = shares(orders, scale)
-    total_marks(tried) <= room and few_lookups <= total_lookups(tried) <= work_limit
+    marks_at(orders, scale) <= room and few_lookups <= lookups_at(orders, scale) <= work_limit
   })
 
-  chosen = shares(orders, fastest)
-  prove total_marks(chosen) <= room and total_lookups(chosen) <= work_limit
-  chosen
+  prove marks_at(orders, fastest) <= room and lookups_at(orders, fastest) <= work_limit
+  shares(orders, fastest)
 }
 
-fn total_marks(all: [Share]) -> i128 { all.sum(part => i128(part.marks)) }
+fn marks_at(orders: [Order], scale: Scale) -> i128 {
+  orders.sum(order => i128(share(order, scale).marks))
+}
 
-fn total_lookups(all: [Share]) -> i128 { all.sum(part => i128(part.stride)) }
+fn lookups_at(orders: [Order], scale: Scale) -> i128 {
+  orders.sum(order => i128(share(order, scale).stride))
+}
 
 fn shares(orders: [Order], scale: Scale) -> List<Share> { orders.map(order => share(order, scale)) }
 

@@ -4,6 +4,10 @@ type Orders = List<Order> where 1 <= it.size <= 3
 
 const orders_of_64_bits: List<Order> = [3, 5, 17, 257, 641, 65537, 6_700_417]
 
+fn total_marks(all: [Share]) -> Int { all.sum(part => part.marks) }
+
+fn total_lookups(all: [Share]) -> Int { all.sum(part => part.stride) }
+
 fn is_accepted(orders: [Order], room: Int, work_limit: Int) -> Bool {
   _ = divide(orders, room, work_limit) catch _ { return false }
   true

@@ -1,6 +1,7 @@
 // Compares the package's own count of bytes with what it asks of the heap.
 import lfsr { Counter, Pattern }
 import sim
+import /src/maximal
 
 const patterns: List<Pattern> = [
   Pattern { width: 3, taps: 0x3, form: :galois, shift: :left },
@@ -30,4 +31,15 @@ test "a refused plan builds no search table" {
   })
 
   expect requested <= scratch_bytes
+}
+
+test "each width's fastest tables are counted in full, and need no second copy either" {
+  pattern = maximal.galois(each(2..=64))
+  var counters = List<Counter>()
+  counters.reserve(2)
+
+  requested = sim.bytes_allocated(() => counters.push(Counter(pattern, 1, 2 << 20, 1 << 50)))
+  held = sim.bytes_allocated(() => counters.push(copy counters[0]))
+  expect held <= counters[1].table_bytes() <= 2 << 20
+  expect requested <= held + scratch_bytes
 }

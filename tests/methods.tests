@@ -1,0 +1,57 @@
+// The allowance and the work limit choose a counter's method, and never change its answers.
+import lfsr { Counter, OffCycle, Pattern }
+import random
+import /src/maximal
+
+// With the least allowance that meets a work limit, there's only room for a Search.
+fn least_counter(pattern: Pattern, start: u64, work_limit: Size) -> Counter {
+  Counter(pattern, start, 0, work_limit) catch :allowance_too_small(bytes) {
+    Counter(pattern, start, bytes, work_limit)
+  }
+}
+
+test "a counter with room answers as one with none does" {
+  drawn = maximal.Drawn { width: each(2..=64), seed: 1 }
+  if drawn.width is 49 | 59 | 61 { return }  // These take too long, and wide.tests has them.
+
+  (pattern, start) = drawn.counter()
+  (fast, slow) = (Counter(pattern, start, 1 << 20), least_counter(pattern, start, 100_000))
+  var rng = random.new(drawn.width)
+  for ticks in [0, fast.period / 3, rng.next()] {
+    (state, delay) = (slow.state_after(ticks), rng.next() % fast.period)
+    before = slow.start_for_delay(state, delay)
+    expect fast.state_after(ticks) == state and fast.ticks(state) == ticks % fast.period
+    expect fast.start_for_delay(state, delay) == before
+      and fast.ticks_between(before, state) == delay
+  }
+
+  stuck = drawn.field().stuck
+  for state in [stuck, if drawn.width < 64 { start | ~fast.period } else { stuck }] {
+    expect fast.ticks(state) fails OffCycle { state }
+    expect fast.ticks_between(start, state) fails OffCycle { state }
+    expect fast.ticks_between(state, stuck) fails OffCycle { state }
+    expect fast.start_for_delay(state, 1) fails OffCycle { state }
+  }
+}
+
+test "a counter keeps to limits that are just short of what it would like" {
+  drawn = maximal.Drawn { width: each(16, 18, 23, 32, 48), seed: 2 }
+  (pattern, start) = drawn.counter()
+  roomy = Counter(pattern, start, 1 << 16)
+  state = roomy.state_after(54_321)
+
+  var allowance = roomy.table_bytes() - 1
+  least = least_counter(pattern, start, lfsr.default_work_limit).table_bytes()
+  for _ in 0..8 {
+    counter = Counter(pattern, start, allowance)
+    expect counter.table_bytes() <= allowance and counter.ticks(state) == 54_321
+    expect counter.start_for_delay(state, 54_321) == start
+    allowance = max(counter.table_bytes() - 1, least)
+  }
+
+  strict = Counter(pattern, start, 1 << 20, roomy.work() - 1) catch :work_limit_too_low(_) {
+    return
+  }
+
+  expect strict.work() < roomy.work() and strict.ticks(state) == 54_321
+}
