@@ -6,12 +6,17 @@
 
 pub module
 
+import ./src/byte_pairs { BytePairs }
+import ./src/byte_quarters { ByteQuarters }
 import ./src/cost { Cost }
 import ./src/field { Field }
-import ./src/marks { bytes_per_mark }
+import ./src/landmarks { Landmarks }
+import ./src/marks { Marks, bytes_per_mark }
 import ./src/method { Method, Tables, fastest, powers_beside }
 import ./src/orbit { Orbit }
+import ./src/pairs { Pairs }
 import ./src/pattern as wiring
+import ./src/perfect { PerfectHash }
 import ./src/period as periods
 import ./src/plan
 import ./src/remainders
@@ -78,7 +83,7 @@ pub fn Counter.new(
   allowance: Size,
   work_limit: Size = default_work_limit,
 ) -> Counter fails Refusal {
-  tested claim if succeeds {
+  claim if succeeds {
     result.table_bytes() <= allowance and result.work() <= work_limit
   }
 
@@ -126,7 +131,15 @@ pub fn Counter.work(self) -> Int { @tables.method.cost().lookups }
 
 // Returns the fewest ticks that take the counter from its start to `reading`.
 pub inline fn Counter.ticks(self, reading: u64) -> u64 fails OffCycle {
-  tested claim if succeeds { result < @period }
+  claim if succeeds { result < @period }
+
+  // A pair's logarithm is three lookups.
+  claim Marks.find.calls.size
+      + Landmarks.first_slot.calls.size
+      + PerfectHash.slot.calls.size
+      + ByteQuarters.slot.calls.size
+      + 3 * (BytePairs.split.calls.size + Pairs.logarithm.calls.size)
+    <= @work()
   claim never allocates
   claim terminates
 
@@ -135,7 +148,7 @@ pub inline fn Counter.ticks(self, reading: u64) -> u64 fails OffCycle {
 
 // Returns the fewest ticks that take the counter from one reading to another, even past its start.
 pub fn Counter.ticks_between(self, earlier: u64, later: u64) -> u64 fails OffCycle {
-  tested claim if succeeds { result < @period }
+  claim if succeeds { result < @period }
   claim never allocates
 
   if @tables.quick_difference(earlier, later, @period) is some(ticks) { return ticks }

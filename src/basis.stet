@@ -40,6 +40,8 @@ pub type Basis {
 
 // `generator` has to have the order q^2 - 1. It's the base of the pairs' logarithms.
 pub fn Basis.new(field: Field, generator: Element, digit_bits: DigitBits) -> Basis {
+  claim result.digit_bits == digit_bits
+
   axis = axis_of(field, generator, digit_bits)
   digit_generator = field.power(generator, (u64(1) << digit_bits) + 1)
 
@@ -103,6 +105,8 @@ fn Basis.unpack(self, bits: u64) -> Pair {
 pub type QuarterBasis { pub readonly pairs: Basis, pub readonly axis: Element, to_pairs: Matrix }
 
 pub fn QuarterBasis.new(field: Field) -> QuarterBasis {
+  claim result.pairs.digit_bits == field.width / 4
+
   half = field.width / 2
   pairs = Basis(field, field.power(x, (u64(1) << half) + 1), half / 2)
   axis = axis_of(field, x, half)

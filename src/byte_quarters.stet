@@ -56,6 +56,8 @@ fn cost_of(giant_steps: Size) -> Cost {
 fn table_size(width: Width) -> Size { (1 << (width / 2)) / 8 }
 
 pub fn ByteQuarters.new(powers: Powers, orders: [Order]) -> ByteQuarters {
+  claim result.cost() == cost_of(table_size(powers.field.width))
+
   field = powers.field.value
   basis = QuarterBasis(field)
   to_pairs: [[u32; 256]; 4] = arrays.filled_by(place => {
@@ -137,7 +139,7 @@ inline fn ByteQuarters.split(self, state: u32) -> (u64, u64) {
 // Marks each place where the bits go 1, 0, 0.
 inline fn rotation_starts(bits: u64) -> u32 { u32.wrap(bits & ~((bits >> 1) | (bits >> 2))) }
 
-inline fn ByteQuarters.slot(self, bits: u64, doublings: Int) -> Int {
+pub inline fn ByteQuarters.slot(self, bits: u64, doublings: Int) -> Int {
   Int(bits >> (doublings + 3)) & (@giant_steps.size - 1)
 }
 

@@ -45,6 +45,9 @@ pub fn Circle.bytes(self) -> Int {
 }
 
 pub fn Circle.new(field: Field, exponent: SparseExponent) -> Circle {
+  require field.width % 4 == 0
+  claim result.bytes() == bytes_for(field.width, exponent)
+
   basis = QuarterBasis(field)
   to_pairs = ByteMap(field.width, state => side_by_side(basis.split(field.element(state))))
   to_norm_and_term = ratio_map(basis, point => {

@@ -36,8 +36,8 @@ pub type Factor { pub readonly cycle: Cycle, pub readonly stride: Stride, giant_
 type GiantSteps = marks(Marks) | landmarks(Box<Landmarks>)
 
 pub fn Factor.new(ring: Ring, take cycle: Cycle, share: Share) -> Factor {
-  tested claim result.stride == share.stride
-  tested claim result.bytes() <= (old cycle).bytes() + share.marks * bytes_per_mark
+  claim result.stride == share.stride
+  claim result.bytes() <= (old cycle).bytes() + share.marks * bytes_per_mark
 
   if Landmarks.of(cycle.orbit.modulus, cycle.order, share) is some(landmarks) {
     return Factor { cycle, stride: share.stride, giant_steps: :landmarks(Box.of(landmarks)) }
@@ -62,8 +62,8 @@ pub fn Factor.bytes(self) -> Int {
 
 // Returns which multiple of the generator `position` is, or none if it isn't one.
 pub fn Factor.logarithm(self, ring: Ring, position: Position) -> Int? {
-  tested claim if result is some(multiple) { 0 <= multiple < @cycle.order }
-  tested claim Marks.find.calls.size + Landmarks.find.calls.size <= @stride
+  claim if result is some(multiple) { 0 <= multiple < @cycle.order }
+  claim Marks.find.calls.size + Landmarks.first_slot.calls.size <= @stride
 
   start = try @cycle.orbit.position(position)
   match @giant_steps {
@@ -75,6 +75,8 @@ pub fn Factor.logarithm(self, ring: Ring, position: Position) -> Int? {
 }
 
 fn Factor.walk_to_mark(self, marks: Marks, start: Position) -> Int? {
+  claim Marks.find.calls.size <= @stride
+
   modulus = @cycle.orbit.modulus
   var walker = start
 

@@ -26,6 +26,8 @@ fn cost_of(list_bytes: Int) -> Cost {
 }
 
 pub fn Halves.new(field: Field) -> Halves {
+  claim if cost_for(field.width) is some(planned) { result.cost() == planned }
+
   basis = Basis(field, x, field.width / 2)
   to_pair = ByteMap(field.width, state => basis.pair(field.element(state)).bits())
   Halves { to_pair, pairs: Pairs(basis) }

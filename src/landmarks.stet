@@ -5,7 +5,7 @@ import ./marks { bytes_per_mark }
 import ./period { Order }
 import ./plan { Share, Stride }
 import ./ring { Modulus, Position, Ring }
-import ./stream { Stream, landmark_bits }
+import ./stream { Scan, Stream, landmark_bits }
 
 // Room for a Landmarks, apart from its lists.
 const record_bytes = 640
@@ -35,6 +35,8 @@ pub type Landmarks {
 // Builds a table in the room for a share's marks. Returns none if that wouldn't pay, or if some
 // long part of the cycle has no landmark.
 pub simd fn Landmarks.of(modulus: Modulus, order: Order, share: Share) -> Landmarks? {
+  claim if result is some(built) { built.bytes() <= share.marks * bytes_per_mark }
+
   // A little is left over, so that the counter has room for its Powers.
   room = (share.marks - share.marks / 32) * bytes_per_mark
   most_steps = (room - record_bytes - stream.bytes_for(modulus.degree)) / 16
@@ -56,12 +58,9 @@ pub simd fn Landmarks.of(modulus: Modulus, order: Order, share: Share) -> Landma
   giant_step = ring.after(u64(spacing))
   var position: Position = 0
   for number in 1..=steps {
-    var window = landmarks.stream.window(replace(edit position, ring.add(position, giant_step)))
-    lead = try landmarks.stream.scan(window, 1 << lead_bits, (ticks, found) => {
-      window = found
-      ticks
-    })
-
+    var scan = Scan(landmarks.stream.window(position))
+    position = ring.add(position, giant_step)
+    (lead, window) = try scan.next(landmarks.stream, 1 << lead_bits)
     if lead >= 1 << lead_bits { return none }
     landmarks.insert(window, u64((number << lead_bits) + lead))
   }
@@ -80,19 +79,25 @@ pub simd fn Landmarks.logarithm(
   most_lookups: Stride,
   confirms: fn(Int) -> Bool,
 ) -> Int? {
-  var lookups = 0
-  @stream.scan(@stream.window(position), @spacing + (1 << lead_bits), (baby_steps, window) => {
-    if lookups == most_lookups { return none }
-    lookups += 1
-    @find(window, ticks => {
+  claim if result is some(ticks) { 0 <= ticks < order }
+  claim Landmarks.first_slot.calls.size <= most_lookups
+
+  var scan = Scan(@stream.window(position))
+  for _ in 0..most_lookups {
+    (baby_steps, window) = try scan.next(@stream, @spacing + (1 << lead_bits))
+    found = @find(window, ticks => {
       count = (ticks - baby_steps).floor_mod(order)
       if @is_tag_whole or confirms(count) { count } else { none }
     })
-  })
+
+    if found is not none { return found }
+  }
+
+  none
 }
 
 // Gives `answer` the ticks to each landmark that has this window's tag, until it has an answer.
-pub inline fn Landmarks.find(self, window: u64, answer: fn(Int) -> Int?) -> Int? {
+inline fn Landmarks.find(self, window: u64, answer: fn(Int) -> Int?) -> Int? {
   var slot = @first_slot(window)
   for _ in 0..@entries.size {
     if @entries[slot] == 0 { break }
@@ -117,7 +122,8 @@ inline fn Landmarks.insert(edit self, window: u64, rest: u64) {
 
 inline fn Landmarks.tag(self, window: u64) -> u64 { (window >> landmark_bits) <<% @tag_shift }
 
-inline fn Landmarks.first_slot(self, window: u64) -> Int {
+// Each lookup begins here, so the claims about work count its calls.
+pub inline fn Landmarks.first_slot(self, window: u64) -> Int {
   Int((window *% golden_ratio).mul_high(u64(@entries.size)))
 }
 

@@ -29,6 +29,10 @@ pub data Tables { method: Method, powers: Powers? }
 
 // Builds the fastest tables that keep to both limits, or returns none if it takes a Search.
 pub fn fastest(field: Field, orders: [Order], limits: Cost) -> Tables? {
+  claim if result is some(tables) {
+    tables.bytes() <= limits.bytes and tables.method.cost().lookups <= limits.lookups
+  }
+
   if byte_halves.suits(field.width) and byte_halves.fixed_cost.is_within(limits) {
     return Tables { method: :byte_halves(Box.of(ByteHalves(field))), powers: none }
   }
@@ -55,6 +59,13 @@ pub fn fastest(field: Field, orders: [Order], limits: Cost) -> Tables? {
 
 // Builds Powers in the room that a method leaves, unless it's over a limit or leaves too little.
 pub fn powers_beside(field: Field, method_cost: Cost?, limits: Cost) -> Powers? {
+  claim if result is some(powers) {
+    powers.field.width == field.width
+      and method_cost is some(planned)
+      and planned.bytes + powers.bytes() <= limits.bytes
+      and planned.lookups <= limits.lookups
+  }
+
   used = try method_cost
   if not used.is_within(limits) { return none }
   Powers(field, try widest_digits(field.width, limits.bytes - used.bytes))

@@ -28,13 +28,16 @@ pub simd fn NecklaceTable.new(
   modulus: u32,
   giant_step: fn(u32) -> (u32, u32),
 ) -> NecklaceTable {
+  claim result.bytes() == bytes_for(classes)
+
   rotations = Rotations(bits)
-  var giant_steps = List.filled(perfect.slots_for(classes.count()), u32(0)), count = 0
+  count = classes.count()
+  var giant_steps = List.filled(perfect.slots_for(count), u32(0)), filled = 0
 
   // The list holds the necklaces until the hash is built, so there's no second copy of the table.
   classes.each(class => {
-    giant_steps[count] = rotations.least(giant_step(class).0).0
-    count += 1
+    giant_steps[filled] = rotations.least(giant_step(class).0).0
+    filled += 1
   })
 
   hash = PerfectHash(edit giant_steps[..count])

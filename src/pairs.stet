@@ -4,9 +4,8 @@
 import ./basis { Basis, DigitBits, Pair }
 import ./remainders { Mersenne }
 
-// The logarithms that each operation looks up.
+// One for each digit, and one for their direction.
 pub const logarithm_lookups = 3
-pub const product_lookups = 6
 
 // A sum of logarithms is folded just once, which can leave it this far past the last digit.
 const overrun = 8
@@ -30,6 +29,8 @@ pub fn Pairs.bytes(self) -> Int {
 }
 
 pub fn Pairs.new(basis: Basis) -> Pairs {
+  claim result.bytes() == bytes_for(basis.digit_bits)
+
   q = 1 << basis.digit_bits
   var digit_logarithms = List.filled(q, u16(0)), digits = List.filled(q + overrun, u16(0))
   basis.each_digit((logarithm, digit) => {

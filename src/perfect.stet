@@ -24,6 +24,8 @@ fn buckets_for(keys: Size) -> Size { keys / 3 + 1 }
 
 // The keys have to differ. They're used as scratch space, and are left scrambled.
 pub fn PerfectHash.new(edit keys: [u32]) -> PerfectHash {
+  claim result.bytes() == bytes_for(keys.size) and result.slots == slots_for(keys.size)
+
   buckets = List.filled(buckets_for(keys.size), u16(0))
   var hash = PerfectHash { multiplier: 1, slots: u32(slots_for(keys.size)), buckets }
   var taken = List.filled(Int(hash.slots).ceil_div(64), u64(0))

@@ -14,6 +14,8 @@ pub type Powers {
 
 // The widest digits whose table fits in `room` bytes.
 pub fn widest_digits(width: Width, room: Int) -> DigitBits? {
+  claim if result is some(bits) { bytes_for(width, bits) <= room }
+
   for most_bits in reverse 2..=8 {
     // Narrower digits are as fast, if there are no more of them.
     digit_bits = max(2, width.ceil_div(width.ceil_div(most_bits)))
@@ -32,6 +34,8 @@ fn table_size(width: Width, digit_bits: DigitBits) -> Size {
 }
 
 pub fn Powers.new(field: Field, digit_bits: DigitBits) -> Powers {
+  claim result.field.width == field.width and result.bytes() == bytes_for(field.width, digit_bits)
+
   var power = x, unit = x
   by_digit = List.filled_by(table_size(field.width, digit_bits), at => {
     if at % (1 << digit_bits) == 0 { unit = replace(edit power, 1) }

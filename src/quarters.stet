@@ -13,7 +13,7 @@ import ./classes { Classes }
 import ./cost { Cost }
 import ./field { Field, x }
 import ./necklace { NecklaceTable }
-import ./pairs { logarithm_lookups, product_lookups }
+import ./pairs { logarithm_lookups }
 import ./pattern { Width }
 import ./perfect { PerfectHash }
 import ./period { Order }
@@ -23,8 +23,8 @@ import ./powers { Powers }
 // Room for a Quarters, apart from its lists.
 const record_bytes = 720
 
-// Five logarithms, a quotient, two products, a necklace, and the small factor in both directions.
-const lookups = 5 * logarithm_lookups + 3 * product_lookups + 1 + 2
+// Five logarithms of pairs, a necklace, and the small factor in both directions.
+const lookups = 5 * logarithm_lookups + 1 + 2
 
 pub type Quarters {
   circle: Circle,
@@ -49,7 +49,7 @@ data Multiple { key: u32, ticks: u32 }
 // Q + 1 as two factors. The small one divides the exponent, and the large one shares nothing with
 // it.
 pub type Factoring {
-  width: Width,
+  pub readonly width: Width,
   exponent: SparseExponent,
   small: u32,
   large: u32,
@@ -111,6 +111,9 @@ pub fn Quarters.cost(self) -> Cost {
 fn cost_of(list_bytes: Int) -> Cost { Cost { bytes: record_bytes + list_bytes, lookups } }
 
 pub fn Quarters.new(powers: Powers, factoring: Factoring) -> Quarters {
+  require factoring.width == powers.field.width
+  claim result.cost() == factoring.cost()
+
   field = powers.field.value
   circle = Circle(field, factoring.exponent)
   large_factor = factoring.large

@@ -31,8 +31,8 @@ pub fn Search.new(
   shares: [Share],
 ) -> Search {
   require shares.size == cycles.size
-  tested claim result.lookups() == shares.sum(share => share.stride)
-  tested claim result.bytes()
+  claim result.lookups() == shares.sum(share => share.stride)
+  claim result.bytes()
     <= fixed_bytes(old orbit, old ring, old cycles)
       + shares.sum(share => share.marks) * bytes_per_mark
 
@@ -56,14 +56,17 @@ pub fn Search.lookups(self) -> Int { @factors.sum(factor => factor.stride) }
 // Returns none if the reading is off the cycle.
 pub simd fn Search.ticks(self, reading: u64, period: u64) -> u64? {
   require period >= 1
-  tested claim if result is some(ticks) { ticks < period }
-  tested claim Marks.find.calls.size + Landmarks.find.calls.size <= @lookups()
+  claim if result is some(ticks) { ticks < period }
+  claim Marks.find.calls.size + Landmarks.first_slot.calls.size <= @lookups()
 
   // This is Pohlig and Hellman's method. Taking the largest factor out first leaves short
   // multipliers for the others, and `rest` is the reading times all the orders that are done.
   var rest = try @orbit.position(reading)
   var smaller_orders = period, ticks: u64 = 0
-  for factor in reverse @factors {
+  for at, factor in reverse @factors {
+    invariant Marks.find.calls.size + Landmarks.first_slot.calls.size
+      <= @factors[at..].sum(done => done.stride)
+
     order = u64(factor.cycle.order)
     smaller_orders /= order
     (in_cycle, next) =

@@ -53,43 +53,58 @@ pub inline fn Stream.window(self, position: Position) -> u64 {
   @to_window.apply(position) ^ @first_window
 }
 
-// Gives `answer` the ticks to each landmark and its window, in order, until it has an answer. This
-// covers at least the first `reach` ticks from `window`.
-pub inline fn Stream.scan(self, window: u64, reach: Int, answer: fn(Int, u64) -> Int?) -> Int? {
-  var next = window, lanes = [u64(0); 16]
-  for ticks in 0..reach by block_ticks {
-    var block = [[u64(0); 8]; 2]
-    for row in @blocks {
-      block = sum(block, row[Int(next & 15)])
-      next >>= 4
-    }
+// Goes through a stream's landmarks in order.
+pub type Scan {
+  lanes: [u64; 16],
+  end: Int,          // The ticks to the end of the block that's in `lanes`.
+  lanes_left: u16,   // A mask of the lanes that have landmarks left.
+  places_done: u64,  // A mask of the landmarks that are done, in the first of those lanes.
+}
 
-    for half in 0..2 {
-      for k in 0..8 { lanes[8 * half + k] = block[half][k] }
-    }
+pub inline fn Scan.new(window: u64) -> Scan {
+  Scan { lanes: [window; 16], end: 0, lanes_left: 0, places_done: 0 }
+}
 
-    var with_landmarks = masks.bitmask_x16(k => landmarks_in(lanes[k]) != 0) & 0x7fff
-    while with_landmarks != 0 {
-      decreases with_landmarks
+// Returns the ticks to the next landmark, and its window. It gives up at the end of the first block
+// that covers `reach` ticks.
+pub inline fn Scan.next(edit self, stream: Stream, reach: Int) -> (Int, u64)? {
+  if @lanes_left == 0 and not @skip_blocks(stream, reach) { return none }
 
-      lane = with_landmarks.trailing_zeros()
-      var places = landmarks_in(lanes[lane])
-      while places != 0 {
-        decreases places
-
-        place = places.trailing_zeros()
-        found = (lanes[lane] >> place) | (lanes[lane + 1] <<% (lane_ticks - place))
-        if answer(ticks + lane * lane_ticks + place, found) is some(given) { return given }
-        places &= places - 1
-      }
-
-      with_landmarks &= with_landmarks - 1
-    }
-
-    next = lanes[15]
+  lane = @lanes_left.trailing_zeros()
+  places = landmarks_in(@lanes[lane]) & ~@places_done
+  @places_done = places ^ (places - 1)
+  if places.is_power_of_two() {
+    (@lanes_left, @places_done) = (@lanes_left & (@lanes_left - 1), 0)
   }
 
-  none
+  place = places.trailing_zeros()
+  window = (@lanes[lane] >> place) | (@lanes[lane + 1] <<% (lane_ticks - place))
+  (@end - block_ticks + lane * lane_ticks + place, window)
+}
+
+// Moves on to a block that has a landmark, or returns false. Only that block is stored.
+inline fn Scan.skip_blocks(edit self, stream: Stream, reach: Int) -> Bool {
+  var window = @lanes[15]
+  for start in @end..reach by block_ticks {
+    var block = [[u64(0); 8]; 2]
+    for row in stream.blocks {
+      block = sum(block, row[Int(window & 15)])
+      window >>= 4
+    }
+
+    window = block[1][7]
+    with_landmarks = masks.bitmask_x16(k => landmarks_in(block[k / 8][k % 8]) != 0) & 0x7fff
+    if with_landmarks == 0 { continue }
+
+    for half in 0..2 {
+      for k in 0..8 { @lanes[8 * half + k] = block[half][k] }
+    }
+
+    (@end, @lanes_left) = (start + block_ticks, with_landmarks)
+    return true
+  }
+
+  false
 }
 
 // Marks each place where a 0 and ten 1s begin.

@@ -16,13 +16,7 @@ test "a scan meets the landmarks that ticking does" (degree: Degree, seed: u64) 
   }
 
   stream = Stream(modulus)
-  var met = List<(Int, u64)>()
-  answer = stream.scan(stream.window(start), reach, (ticks, found) => {
-    met.push((ticks, found))
-    none
-  })
-
-  expect met == expected and answer is none
-  expect stream.scan(stream.window(start), reach, (ticks, _) => ticks)
-    == expected.first().map(first => first.0)
+  var scan = Scan(stream.window(start)), met = List<(Int, u64)>()
+  while scan.next(stream, reach) is some(landmark) { met.push(landmark) }
+  expect met == expected
 }

@@ -48,6 +48,8 @@ fn large_classes(width: Width, orders: [Order]) -> Classes {
 }
 
 pub fn Wheel.new(powers: Powers, orders: [Order]) -> Wheel {
+  claim if cost_for(powers.field.width, orders) is some(planned) { result.cost() == planned }
+
   field = powers.field.value
   period = Mersenne(field.width)
   turner = Turner(field, if orders is [small, _] { u8(small) } else { none })
