@@ -97,6 +97,7 @@ pub fn Counter.new(
   var period: u64 = 1
   for order in orders { period *= u64(order) }
 
+  // A Search can read any counter, so its plan decides every refusal.
   cycles = orders.map(order => cycle_of(ring, period, order))
   fixed = fixed_bytes(orbit, ring, cycles)
   room = (allowance - fixed).floor_div(bytes_per_mark)

@@ -1,6 +1,6 @@
 // Reads a longest cycle of an even width up to 16, whose elements are pairs of bytes.
 
-import arrays
+import ./array
 import ./basis { Basis, Pair }
 import ./byte_map
 import ./byte_pairs { BytePairs, as_bytes, directions }
@@ -40,11 +40,9 @@ pub fn ByteHalves.new(field: Field) -> ByteHalves {
     basis.each_digit((logarithm, digit) => { to_state[place][logarithm] = u16(by_digit[digit]) })
   }
 
-  to_pair: [[u16; 256]; 2] = arrays.filled_by(place => {
-    arrays.map(
-      byte_map.row(place, state => as_bytes(basis.pair(field.element(state)))),
-      bits => u16(bits),
-    )
+  to_pair: [[u16; 256]; 2] = array.filled_by(place => {
+    entries = byte_map.row(place, state => as_bytes(basis.pair(field.element(state))))
+    array.filled_by<u16, 256>(byte => u16(entries[byte]))
   })
 
   ByteHalves { to_pair, pairs, stuck: u16(field.stuck), first_powers, to_state }

@@ -6,7 +6,7 @@
 // The baby steps for Q + 1 are doublings, which rotate the normal basis's bits. Some rotation
 // always begins with 1, 0, 0, since a half turn flips every bit, and the table holds just those.
 
-import arrays
+import ./array
 import ./basis { Basis, Pair, QuarterBasis }
 import ./byte_map
 import ./byte_pairs { BytePairs, as_bytes, directions }
@@ -60,18 +60,18 @@ pub fn ByteQuarters.new(powers: Powers, orders: [Order]) -> ByteQuarters {
 
   field = powers.field.value
   basis = QuarterBasis(field)
-  to_pairs: [[u32; 256]; 4] = arrays.filled_by(place => {
+  to_pairs: [[u32; 256]; 4] = array.filled_by(place => {
     entries = byte_map.row(place, state => {
       (a, b) = basis.split(field.element(state))
       as_bytes(a) | (as_bytes(b) << 16)
     })
 
-    arrays.map(entries, entry => u32(entry))
+    array.filled_by<u32, 256>(byte => u32(entries[byte]))
   })
 
   normal_basis = field.to_normal_basis()
   last_digit = all_bits(basis.pairs.digit_bits)
-  to_normal: [[u64; 256]; 2] = arrays.filled_by(place => byte_map.row(place, bytes => {
+  to_normal: [[u64; 256]; 2] = array.filled_by(place => byte_map.row(place, bytes => {
     ratio = Pair { low: u16(bytes & last_digit), high: u16((bytes >> 8) & last_digit) }
     bits = normal_basis.apply(basis.pairs.element(ratio) ^ basis.axis)
     bits | (bits << field.width)

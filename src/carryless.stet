@@ -4,14 +4,14 @@
 // split into four combs of every fourth bit, and the carries fall in the gaps, which are dropped.
 // In a `simd fn`, the 16 products of a comb by a comb are made side by side.
 
-import arrays
+import ./array
 
 type Lanes = [u64; 8]
 
 // Product k takes comb k / 4 of one operand, and whichever comb of the other lands it on comb k.
-const first_combs: [u64; 16] = arrays.filled_by(k => comb(k / 4))
-const second_combs: [u64; 16] = arrays.filled_by(k => comb(k - k / 4))
-const product_combs: Lanes = arrays.filled_by(k => comb(k))
+const first_combs: [u64; 16] = array.filled_by(k => comb(k / 4))
+const second_combs: [u64; 16] = array.filled_by(k => comb(k - k / 4))
+const product_combs: Lanes = array.filled_by(k => comb(k))
 
 fn comb(offset: Int) -> u64 { u64(0x1111_1111_1111_1111) << offset.floor_mod(4) }
 

@@ -3,8 +3,8 @@
 // A word's least rotation is called its necklace. The table has one giant step for each necklace,
 // so a search takes all the rotations side by side, and then makes a single lookup.
 
-import arrays
 import masks
+import ./array
 import ./classes { Classes }
 import ./perfect { PerfectHash }
 import ./remainders { HalfWidth, Mersenne }
@@ -62,8 +62,8 @@ pub inline fn NecklaceTable.logarithm(self, word: u32) -> u64 {
 fn Rotations.new(bits: HalfWidth) -> Rotations {
   Rotations {
     word: Mersenne(bits),
-    left: arrays.filled_by(k => u32(k % bits)),
-    right: arrays.filled_by(k => u32((-k).floor_mod(bits))),
+    left: array.filled_by(k => u32(k % bits)),
+    right: array.filled_by(k => u32((-k).floor_mod(bits))),
   }
 }
 

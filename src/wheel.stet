@@ -1,12 +1,11 @@
 // Reads a longest cycle of an odd prime width up to 23.
 //
-// Such a period is prime, except at 11 and 23 bits, where it also has the small factor 2 *
-// width + 1. There an element is written round a wheel with that many spokes, so that a step in the
-// small factor turns it by one. The average place of the set bits says how far it has turned, which
-// is the answer for that factor. Turning it back leaves the large factor, which has a table of
-// necklaces.
+// Such a period is prime, except at 11 and 23 bits, where it's 2 * width + 1 times a large factor.
+// There an element is written round a wheel with that many spokes, so that a step in the small
+// factor turns it by one. The average place of the set bits says how far it has turned, which is
+// the answer for that factor. Turning it back leaves the large one, which has a table of necklaces.
 
-import arrays
+import ./array
 import ./byte_map
 import ./classes { Classes }
 import ./cost { Cost }
@@ -94,12 +93,12 @@ fn Turner.new(field: Field, small_factor: Spokes?) -> Turner {
   Turner {
     spokes,
     ticks_per_spoke,
-    to_spokes: arrays.filled_by(
+    to_spokes: array.filled_by(
       place => byte_map.row(place, state => to_spokes.apply(field.element(state)))
     ),
-    to_normal: arrays.filled_by(place => {
+    to_normal: array.filled_by(place => {
       entries = byte_map.row(place, bits => normal_basis.apply(to_element.apply(bits)))
-      arrays.map(entries, entry => u32(entry))
+      array.filled_by<u32, 256>(byte => u32(entries[byte]))
     }),
     reciprocals,
   }
