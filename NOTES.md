@@ -4,6 +4,8 @@
 - **What is the work limit?** SPEC.md names one, and gives it no unit or value. Here it's the most table lookups that one reading may take. The caller chooses it, and it's 1,000,000 by default.
 - **Which counters?** SPEC.md gives no width or wiring. Here a counter has 1 to 64 bits, and its feedback is XOR or XNOR, in the Galois or the Fibonacci form, shifting either way. Feedback with AND or OR gates has no discrete logarithm, and can't be described.
 - **What does the allowance cover?** Here, all the tables that a counter keeps, and not only the baby-step giant-step ones.
+- **Should the faster tables accept more plans?** Refusals are decided by the general search alone, so that tuning changed no answer. So a 32-bit counter with 64 KiB and a work limit of 20 is refused, though its faster tables would fit, and take 4 lookups.
+- **How closely does "baby-step giant-step tables for each factor" bind?** Here a factor may be any part of the period that shares no prime with the rest, and a baby step may be a doubling of the count. A factor that's small enough has a whole table, with no baby steps left. The factors 23 and 47, of 11 and 23 bits, are read off a rotated word.
 
 ## Rules that must always hold
 1. Stepping my counter by the count that I'm given reaches the state that I asked about.
@@ -17,6 +19,6 @@
 - A counter that never leaves its start is refused, though its period is 1, since that's nearly always a wrong reset value.
 - A delay of 0 gives the target itself. So a delay of a whole period is refused: it would give the target too.
 - If both readings of a difference are off the cycle, the earlier one is reported. If a delay is too long and its target is off the cycle, the delay is.
-- Spare allowance buys speed only down to about 64 lookups for a reading, unless the work limit is lower. The rest isn't used.
+- In the general search, spare allowance buys speed only down to about 64 lookups for a reading, unless the work limit is lower. A counter of the longest period spends up to 18 KiB more on faster delays. The rest isn't used.
 - Room is shared among the factors in proportion to their square roots. A perfect split could save about one table entry and one lookup for each factor, so a plan that's so close to both limits may be refused.
 - One factor's table has at most 2^32 entries, which is 64 GiB. So for a period of 2^61 - 1, a work limit below 2^29 is refused whatever the allowance.

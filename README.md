@@ -34,38 +34,55 @@ The feedback needn't give the longest period, so ring and Johnson counters work 
 |-|-|
 | `Counter(pattern, start, allowance, work_limit)` | A counter that reads `start` at tick 0. `allowance` is in bytes. `work_limit` is the most table lookups for one reading, and is 1,000,000 by default. |
 | `ticks(reading)` | The fewest ticks from the start to that reading. |
-| `ticks_between(earlier, later)` | The fewest ticks from one to the other, even across a wrap. It costs two readings. |
-| `start_for_delay(target, delay)` | The state to load so that `target` first comes up after `delay` ticks. It costs one reading, and fails with `DelayTooLong` unless the delay is less than the period. |
+| `ticks_between(earlier, later)` | The fewest ticks from one to the other, even across a wrap. It costs at most two readings. |
+| `start_for_delay(target, delay)` | The state to load so that `target` first comes up after `delay` ticks. It fails with `DelayTooLong` unless the delay is less than the period. |
 | `state_after(ticks)` | The reading after that many ticks. |
-| `period`, `table_bytes()`, `work()` | The cycle's length, the memory in use, and the most lookups that a reading takes. |
+| `period`, `table_bytes()`, `work()` | The cycle's length, the memory in use, and a limit on the lookups that a reading takes. |
 
 A state that the counter never reaches fails with `OffCycle`. Making a counter fails with a `Refusal` if a mask or the start is too wide, if the start is stuck or never comes round again, or if the plan can't meet the work limit. In that last case it holds the allowance, or the limit, that would do.
 
 ## Memory and speed
-The allowance covers everything that a counter keeps on the heap, apart from the allocator's own overhead. Making one also takes some scratch space, under 48 KiB, even if it's refused. Besides its lookups, a reading does a few microseconds of arithmetic at most.
+The allowance covers everything that a counter keeps on the heap, apart from the allocator's own overhead. Making one also takes some scratch space there, under 48 KiB, even if it's refused. A lookup is a search of a factor's table. Besides its lookups and the ticks between them, a reading does a few microseconds of arithmetic at most.
 
-These are from test/full_size.stet, on one core of a recent x86-64 server. The counters have the longest period for their width.
+Any counter can be read by a search in each prime power of its period. One with the longest period for its width gets faster tables if the width suits them and they fit both limits. The answers are the same either way.
 
-| Bits | Tables | To build | A reading |
+| Widths | Tables | Factors |
+|-|-:|-|
+| Even, up to 16 | 3.3 KiB | 2^(n/2) + 1 and 2^(n/2) - 1, in whole tables (src/byte_halves.stet). |
+| 18, 22, 26, 30 | 12 to 210 KiB | The same (src/halves.stet). |
+| 20, 24, 28, 32 | 18 to 55 KiB | The second of those is split again, and the first takes doublings for its baby steps (src/byte_quarters.stet). |
+| 36 to 64, by fours | Up to 1.6 MiB | Both are split (src/quarters.stet). |
+| Odd primes, up to 23 | 11 to 57 KiB | One or two primes, and the larger takes doublings (src/wheel.stet). |
+
+These times are from test/full_size.stet, on one core of a shared x86-64 server. The counters have the longest period for their width.
+
+| Bits | Allowance | To build | A reading |
 |-:|-:|-:|-:|
-| 16 | 2.5 KiB | 0.03 ms | 0.5 µs |
-| 31 | 1 MiB | 6 ms | 39 µs |
-| 32 | 24 KiB | 0.1 ms | 1 µs |
-| 49 | 128 MiB | 1.2 s | 4 ms |
-| 64 | 16 KiB | 0.2 ms | 23 µs |
-| 64 | 1 MiB | 9 ms | 3.4 µs |
+| 16 | 4 KiB | 0.1 ms | 10 ns |
+| 23 | 64 KiB | 2.3 ms | 30 ns |
+| 31 | 1 MiB | 10 ms | 1 µs |
+| 32 | 32 KiB | 0.3 ms | 1.5 µs |
+| 32 | 64 KiB | 0.4 ms | 18 ns |
+| 48 | 64 KiB | 0.8 ms | 130 ns |
+| 49 | 128 MiB | 2.9 s | 50 µs |
+| 64 | 16 KiB | 0.3 ms | 41 µs |
+| 64 | 1 MiB | 17 ms | 350 ns |
 
-The cost depends on the period's largest prime. 2^49 - 1 and 2^59 - 1 need tens of MiB at the default limit. 2^61 - 1 is itself prime, and takes billions of lookups even with 4 GiB.
+bench/drivers.stet times 5.6 million mixed calls on six counters, which take about a third of a second.
+
+The cost depends on the period's largest prime. 2^49 - 1 and 2^59 - 1 need tens of MiB at the default limit. 2^61 - 1 is itself prime, and needs a work limit of billions even with 4 GiB.
 
 ## What's proved
-- A counter's `table_bytes()` is within its allowance, and its `work()` is within its work limit. `table_bytes()` is worked out from the lengths of its lists. That this covers what's really on the heap is only tested.
+- A counter's `table_bytes()` is within its allowance, and its `work()` is within its work limit. `table_bytes()` is worked out from the lengths of its lists, and a fixed size for each record. That this covers what's really on the heap is only tested.
 - `ticks` always ends, after at most `work()` lookups.
 - `ticks`, `ticks_between` and `start_for_delay` never allocate.
-- A count or a difference is less than `period`, and a delay is refused as too long exactly when it isn't.
+- A delay is refused as too long exactly when it's a period or more.
+
+That a count or a difference is less than `period` is checked on every call.
 
 ## What's only tested
 - That stepping by a count reaches the reading, that no smaller count does, and that `period` is right. The same goes for differences and delays.
 - That a state is rejected exactly when it's off the cycle.
-- That a plan is refused only for good reason, and that the refusal names the least that would do.
+- That a plan is refused only if the search can't keep to its limits, and that the refusal names the least that would be accepted.
 
-The tests compare with a row of flip-flops, on every state of every counter of up to 4 bits, and of random ones up to 11. Wider counters are compared with powers of their matrices. Overflows and indexes that the compiler can't rule out are checked at run time.
+The tests compare with a row of flip-flops, on every state of every counter of up to 4 bits, and of random ones up to 11. Wider counters are compared with powers of their matrices. The faster tables are compared with stepping and with the search at each width, and test/every_state.stet steps eight counters through every remainder of every factor. Overflows and indexes that the compiler can't rule out are checked at run time.

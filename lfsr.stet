@@ -37,7 +37,7 @@ pub type Refusal =
   | start_too_wide
   | start_is_stuck            // Usually all zeros with XOR feedback, or all ones with XNOR.
   | start_never_returns       // The feedback drops a bit, and the start isn't on a cycle.
-  | allowance_too_small(Int)  // Holds the fewest bytes that would meet the work limit.
+  | allowance_too_small(Int)  // Holds the fewest bytes that are accepted at this work limit.
   | work_limit_too_low(Int)   // Holds the lowest limit that any allowance could meet.
 
 Refusal is Shown {

@@ -10,8 +10,11 @@ const mib = 1 << 20
 // Each is a primitive polynomial. The periods of 31 bits and of 49 have a very large prime factor.
 const cases: List<Case> = [
   Case { width: 16, taps: 0x2d, allowance: 4 * kib, work_limit: 1_000_000, readings: 100_000 },
+  Case { width: 23, taps: 0x21, allowance: 64 * kib, work_limit: 1_000_000, readings: 100_000 },
   Case { width: 31, taps: 0x9, allowance: mib, work_limit: 1_000_000, readings: 5000 },
   Case { width: 32, taps: 0xaf, allowance: 32 * kib, work_limit: 1_000_000, readings: 100_000 },
+  Case { width: 32, taps: 0xaf, allowance: 64 * kib, work_limit: 1_000_000, readings: 100_000 },
+  Case { width: 48, taps: 0xb7, allowance: 64 * kib, work_limit: 1_000_000, readings: 100_000 },
   Case { width: 49, taps: 0x71, allowance: 128 * mib, work_limit: 1_000_000, readings: 200 },
   Case { width: 64, taps: 0x1b, allowance: 16 * kib, work_limit: 1_000_000, readings: 10_000 },
   Case { width: 64, taps: 0x1b, allowance: mib, work_limit: 1_000_000, readings: 100_000 },
