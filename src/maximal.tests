@@ -21,14 +21,27 @@ pub fn galois(width: FieldWidth) -> Pattern {
   Pattern { width, taps: primitive_taps[width - 2], form: :galois, shift: :left }
 }
 
-// The seed chooses the form, the shift, the inverters and the start.
+// The lower terms of a polynomial that's drawn evenly from all the primitive ones of its degree.
+fn drawn_terms(width: FieldWidth, edit rng: random.Rng) -> u64 {
+  // Only these three primes are ever repeated in a period.
+  primes = Drawn { width, seed: 0 }.orders().map(order => {
+    u64([3, 5, 7].first_where(prime => order % prime == 0) else order)
+  })
+
+  loop {
+    terms = plain.low_bits(rng.next(), width) | 1
+    if terms.count_ones() % 2 == 0 and plain.is_primitive(width, terms, primes) { return terms }
+  }
+}
+
+// The seed chooses the polynomial, the form, the shift, the inverters and the start.
 pub data Drawn { width: FieldWidth, seed: u64 }
 
 // Returns a pattern, and a start that isn't stuck.
 pub fn Drawn.counter(self) -> (Pattern, u64) {
   var rng = random.new(@seed +% u64(@width))
   (form, shift) = (Form.all[rng.below(2)], Shift.all[rng.below(2)])
-  terms = primitive_taps[@width - 2]
+  terms = drawn_terms(@width, edit rng)
   is_mirrored = (form is :galois) == (shift is :right)
   taps = if is_mirrored { terms.reverse_bits() >> (64 - @width) } else { terms }
   inverted = plain.low_bits(rng.next(), @width)
@@ -84,4 +97,13 @@ fn Drawn.divisors(self) -> List<u64> {
   var divisors: List<u64> = [1]
   for order in @orders() { divisors += divisors.map(divisor => divisor * u64(order)) }
   divisors
+}
+
+test "the draws reach every primitive polynomial, and no other" {
+  var rng = random.new(1)
+  drawn = Set.of(List.filled_by(300, _ => drawn_terms(8, edit rng)))
+  for terms in 0..256 {
+    pattern = Pattern { width: 8, taps: u64(terms), form: :galois, shift: :left }
+    expect drawn.has(u64(terms)) == (plain.cycle(pattern, 1)?.size == 255)
+  }
 }

@@ -71,3 +71,33 @@ pub fn steps(pattern: Pattern, start: u64, count: u64) -> u64 {
 
   reached
 }
+
+// a * b, modulo x^degree + `terms`.
+fn product(degree: Int, terms: u64, a: u64, b: u64) -> u64 {
+  top = u64(1) << (degree - 1)
+  var sum: u64 = 0, term = b, rest = a
+  while rest != 0 {
+    if rest % 2 == 1 { sum ^= term }
+    term = if term < top { term * 2 } else { ((term - top) * 2) ^ terms }
+    rest /= 2
+  }
+
+  sum
+}
+
+fn power_of_x(degree: Int, terms: u64, exponent: u64) -> u64 {
+  var power: u64 = 1
+  for at in reverse 0..exponent.bit_width() {
+    power = product(degree, terms, power, power)
+    if bit(exponent, at) { power = product(degree, terms, 2, power) }
+  }
+
+  power
+}
+
+// Whether x^degree + `terms` gives the longest period, whose prime factors are `primes`.
+pub fn is_primitive(degree: Int, terms: u64, primes: [u64]) -> Bool {
+  period = low_bits(u64.max_value(), degree)
+  power_of_x(degree, terms, period) == 1
+    and primes.all(prime => power_of_x(degree, terms, period / prime) != 1)
+}

@@ -34,6 +34,17 @@ test "a counter with room answers as one with none does" {
   }
 }
 
+test "any counter of the longest period is built, and read as stepping does" (
+  drawn: maximal.Drawn,
+) {
+  if drawn.width is 49 | 59 | 61 { return }  // These are refused, as wide.tests expects.
+
+  (pattern, start) = drawn.counter()
+  counter = Counter(pattern, start, 2 << 20)
+  expect counter.period == drawn.period()
+  drawn.expect_readings(20, state => counter.ticks(state) catch _ { none })
+}
+
 test "a counter keeps to limits that are just short of what it would like" {
   drawn = maximal.Drawn { width: each(16, 18, 23, 32, 48), seed: 2 }
   (pattern, start) = drawn.counter()
