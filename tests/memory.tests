@@ -1,7 +1,9 @@
 // Compares the package's own count of bytes with what it asks of the heap.
 import lfsr { Counter, Pattern }
+import random
 import sim
 import /src/maximal
+import /src/plain
 
 const patterns: List<Pattern> = [
   Pattern { width: 3, taps: 0x3, form: :galois, shift: :left },
@@ -13,16 +15,27 @@ const patterns: List<Pattern> = [
 // Planning makes small lists and frees them again. This is for all of them together.
 const scratch_bytes = 48 * 1024
 
-test "a counter holds no more than its allowance, and needs no second copy to build it" {
-  pattern = each(patterns)
-  allowance = each(40_000, 1 << 20)
+// None of the faster tables takes more lookups.
+const fast_work = 18
+
+fn expect_counted_in_full(pattern: Pattern, allowance: Size, work_limit: Size) -> Counter {
   var counters = List<Counter>()
   counters.reserve(2)
 
-  requested = sim.bytes_allocated(() => counters.push(Counter(pattern, 1, allowance)))
+  requested = sim.bytes_allocated(() => counters.push(Counter(pattern, 1, allowance, work_limit)))
   held = sim.bytes_allocated(() => counters.push(copy counters[0]))
   expect held <= counters[1].table_bytes() <= allowance
   expect requested <= held + scratch_bytes
+  counters.remove(1)
+}
+
+fn least_allowance(pattern: Pattern, work_limit: Size) -> Size {
+  _ = Counter(pattern, 1, 0, work_limit) catch :allowance_too_small(bytes) { return bytes }
+  panic("tables need some memory")
+}
+
+test "a counter holds no more than its allowance, and needs no second copy to build it" {
+  _ = expect_counted_in_full(each(patterns), each(40_000, 1 << 20), lfsr.default_work_limit)
 }
 
 test "a refused plan builds no search table" {
@@ -33,13 +46,34 @@ test "a refused plan builds no search table" {
   expect requested <= scratch_bytes
 }
 
-test "each width's fastest tables are counted in full, and need no second copy either" {
+// An allowance of one byte less than a counter took picks the next smaller tables.
+test "each width's faster tables are counted in full, at every size that they come in" {
   pattern = maximal.galois(each(2..=64))
-  var counters = List<Counter>()
-  counters.reserve(2)
+  least = least_allowance(pattern, 1 << 50)
+  var allowance = 2 << 20
+  while allowance >= least {
+    counter = expect_counted_in_full(pattern, allowance, 1 << 50)
+    if counter.work() > fast_work { break }
+    allowance = counter.table_bytes() - 1
+  }
+}
 
-  requested = sim.bytes_allocated(() => counters.push(Counter(pattern, 1, 2 << 20, 1 << 50)))
-  held = sim.bytes_allocated(() => counters.push(copy counters[0]))
-  expect held <= counters[1].table_bytes() <= 2 << 20
-  expect requested <= held + scratch_bytes
+test "a search is counted in full, from the least allowance up" {
+  pattern = maximal.galois(each(2..=64))
+  least = least_allowance(pattern, 1 << 50)
+
+  // Among these are searches with and without Powers, and with Landmarks.
+  for spare in [0, 1, 16, 1000, 2000, 3000, 4000, 8000, 16_000, 32_000, 64_000] {
+    _ = expect_counted_in_full(pattern, least + spare, 1 << 50)
+  }
+}
+
+test "a counter of any period is counted in full" (drawn: Pattern, seed: u64, spare: u16) {
+  var rng = random.new(seed)
+
+  // Tapping both ends keeps every bit, so each state is on a cycle.
+  taps = rng.next() | 1 | (u64(1) << (drawn.width - 1))
+  pattern = plain.trimmed(Pattern { ..drawn, taps })
+  if plain.step(pattern, 1) == 1 { return }
+  _ = expect_counted_in_full(pattern, least_allowance(pattern, 1 << 50) + spare, 1 << 50)
 }
