@@ -6,18 +6,6 @@ import /src/plain
 
 type WideWidth = Int where 12 <= it <= 64
 
-fn prime_factors(number: u64) -> List<u64> {
-  var found = List<u64>(), rest = number, divisor: u64 = 2
-  while divisor <= rest / divisor {
-    if rest % divisor == 0 { found.push(divisor) }
-    while rest % divisor == 0 { rest /= divisor }
-    divisor += 1
-  }
-
-  if rest > 1 { found.push(rest) }
-  found
-}
-
 test "a maximal counter of each width is read, unless its period has a huge prime" {
   width = each(2..=64)
   pattern = maximal.galois(width)
@@ -49,37 +37,66 @@ test "any wide counter is read exactly" (
   width: WideWidth,
   seed: u64,
   has_inverters: Bool,
+  has_random_taps: Bool,  // The generated ones lean to odd cases, such as none or all.
 ) {
   var rng = random.new(seed)
   inverted = if has_inverters { rng.next() } else { 0 }
-  pattern = plain.trimmed(Pattern { ..drawn, width, taps: rng.next(), inverted })
+  taps = if has_random_taps { rng.next() } else { drawn.taps }
+  pattern = plain.trimmed(Pattern { ..drawn, width, taps, inverted })
 
   // After as many ticks as it has bits, any counter is on a cycle.
   start = plain.steps(pattern, plain.low_bits(rng.next(), width), 64)
-  counter = Counter(pattern, start, 1 << 20) catch refusal {
-    is_too_hard = refusal is :allowance_too_small(_) | :work_limit_too_low(_)
-    expect if plain.step(pattern, start) == start {
-      refusal is :start_is_stuck
-    } else {
-      is_too_hard and width >= 49
-    }
-
+  if plain.step(pattern, start) == start {
+    expect Counter(pattern, start, 1 << 20) fails :start_is_stuck
     return
   }
 
-  expect plain.steps(pattern, start, counter.period) == start
-  for prime in prime_factors(counter.period) {
-    expect plain.steps(pattern, start, counter.period / prime) != start
+  // With no limit on work, any counter can be made, if not read.
+  period = Counter(pattern, start, 1 << 14, work_limit: 1 << 56).period
+  primes = plain.prime_factors(period)
+  expect plain.steps(pattern, start, period) == start
+  for prime in primes { expect plain.steps(pattern, start, period / prime) != start }
+
+  if primes.last() is some(largest) and largest > 1 << 31 {
+    expect_too_hard(pattern, start, primes)
+    return
   }
+
+  counter = Counter(pattern, start, 1 << 20)
+  expect counter.period == period
 
   ticks = rng.next()
   reading = plain.steps(pattern, start, ticks)
   expect counter.state_after(ticks) == reading
-  expect counter.ticks(reading) == ticks % counter.period
+  expect counter.ticks(reading) == ticks % period
 
-  stray = plain.low_bits(rng.next(), width)
-  stray_ticks = counter.ticks(stray) catch _ { return }
-  expect plain.steps(pattern, start, stray_ticks) == stray
+  (stray, delay) = (plain.low_bits(rng.next(), width), rng.next() % period)
+  if plain.is_on_cycle(pattern, start, period, stray) {
+    (at_stray, between) = (counter.ticks(stray), counter.ticks_between(reading, stray))
+    expect at_stray < period and plain.steps(pattern, start, at_stray) == stray
+    expect between < period and plain.steps(pattern, reading, between) == stray
+    expect counter.start_for_delay(stray, delay) == plain.steps(pattern, stray, period - delay)
+  } else {
+    expect counter.ticks(stray) fails OffCycle { state: stray }
+    expect counter.ticks_between(reading, stray) fails OffCycle { state: stray }
+    expect counter.start_for_delay(stray, delay) fails OffCycle { state: stray }
+  }
+}
+
+// The last prime is too large for 1 MiB at the default work limit. A table has up to 2^32 entries
+// of 16 bytes, and its entries times its lookups have to cover its prime.
+fn expect_too_hard(pattern: Pattern, start: u64, primes: [u64]) {
+  largest = primes[primes.size - 1]
+  if largest == plain.huge_prime {
+    lookups = (1 << 29) + primes.size - 1
+    expect Counter(pattern, start, 1 << 20) fails :work_limit_too_low(lookups)
+    return
+  }
+
+  // The other factors are so small that they take under 1% more.
+  least = Int(largest / 1_000_000 * 16)
+  expect Counter(pattern, start, 1 << 20) fails :allowance_too_small(bytes)
+    and least < bytes < least + least / 100
 }
 
 // As powers of x, its states would take 65 bits.
