@@ -87,6 +87,8 @@ pub fn Counter.new(
     result.table_bytes() <= allowance and result.work() <= work_limit
   }
 
+  claim terminates
+
   if not pattern.holds(pattern.taps | pattern.inverted) { fail :pattern_too_wide }
   if not pattern.holds(start) { fail :start_too_wide }
 
@@ -151,6 +153,7 @@ pub inline fn Counter.ticks(self, reading: u64) -> u64 fails OffCycle {
 pub fn Counter.ticks_between(self, earlier: u64, later: u64) -> u64 fails OffCycle {
   claim if succeeds { result < @period }
   claim never allocates
+  claim terminates
 
   if @tables.quick_difference(earlier, later, @period) is some(ticks) { return ticks }
 
@@ -162,6 +165,7 @@ pub fn Counter.ticks_between(self, earlier: u64, later: u64) -> u64 fails OffCyc
 pub fn Counter.start_for_delay(self, target: u64, delay: u64) -> u64 fails OffCycle | DelayTooLong {
   claim (fails DelayTooLong) == (delay >= @period)
   claim never allocates
+  claim terminates
 
   if delay >= @period { fail DelayTooLong { longest: @period - 1 } }
   if @tables.powers is some(powers) {
@@ -174,5 +178,8 @@ pub fn Counter.start_for_delay(self, target: u64, delay: u64) -> u64 fails OffCy
 
 // Returns what the counter reads `ticks` ticks after its start.
 pub fn Counter.state_after(self, ticks: u64) -> u64 {
+  claim never allocates
+  claim terminates
+
   @tables.state_after(ticks % @period, @pattern)
 }

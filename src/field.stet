@@ -75,12 +75,15 @@ pub fn Field.power(self, base: Element, exponent: u64) -> Element {
 // all ones.
 pub fn Field.to_normal_basis(self) -> Matrix {
   // The step is odd, so this would try every element. About one in three will do.
-  var first: Element = 0
-  loop {
+  var first: Element = 0, untried = @period()
+  while untried > 0 {
+    untried -= 1
     first = (first +% 0x9e37_79b9_7f4a_7c15) & @period()
     squares = Matrix.of_sequence(@width, first, element => @multiply(element, element))
     if squares.inverse() is some(inverse) { return inverse }
   }
+
+  panic("every finite field has a normal basis")
 }
 
 // The state that's as far from the start as `later` is from `earlier`, if both are on the cycle.

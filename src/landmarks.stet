@@ -19,6 +19,9 @@ const least_spacing = 4096
 // A giant step is moved by less than 2^16 ticks, which is 32 times the average.
 const lead_bits = 16
 
+// An entry is within this many slots of its first. Even millions of them seldom need half as many.
+const most_probes = 128
+
 const golden_ratio: u64 = 0x9e37_79b9_7f4a_7c15
 
 pub type Landmarks {
@@ -32,8 +35,8 @@ pub type Landmarks {
   is_tag_whole: Bool,  // Whether a tag fixes the position.
 }
 
-// Builds a table in the room for a share's marks. Returns none if that wouldn't pay, or if some
-// long part of the cycle has no landmark.
+// Builds a table in the room for a share's marks. Returns none if that wouldn't pay, if some
+// long part of the cycle has no landmark, or if too many entries crowd together.
 pub simd fn Landmarks.of(modulus: Modulus, order: Order, share: Share) -> Landmarks? {
   claim if result is some(built) { built.bytes() <= share.marks * bytes_per_mark }
 
@@ -62,7 +65,7 @@ pub simd fn Landmarks.of(modulus: Modulus, order: Order, share: Share) -> Landma
     position = ring.add(position, giant_step)
     (lead, window) = try scan.next(landmarks.stream, 1 << lead_bits)
     if lead >= 1 << lead_bits { return none }
-    landmarks.insert(window, u64((number << lead_bits) + lead))
+    if not landmarks.insert(window, u64((number << lead_bits) + lead)) { return none }
   }
 
   landmarks
@@ -99,7 +102,7 @@ pub simd fn Landmarks.logarithm(
 // Gives `answer` the ticks to each landmark that has this window's tag, until it has an answer.
 inline fn Landmarks.find(self, window: u64, answer: fn(Int) -> Int?) -> Int? {
   var slot = @first_slot(window)
-  for _ in 0..@entries.size {
+  for _ in 0..most_probes {
     if @entries[slot] == 0 { break }
 
     rest = @entries[slot] ^ @tag(window)
@@ -114,10 +117,19 @@ inline fn Landmarks.find(self, window: u64, answer: fn(Int) -> Int?) -> Int? {
   none
 }
 
-inline fn Landmarks.insert(edit self, window: u64, rest: u64) {
+// Returns false if no slot that `find` would try is free.
+inline fn Landmarks.insert(edit self, window: u64, rest: u64) -> Bool {
   var slot = @first_slot(window)
-  while @entries[slot] != 0 { slot = @next_slot(slot) }
-  @entries[slot] = @tag(window) | rest
+  for _ in 0..most_probes {
+    if @entries[slot] == 0 {
+      @entries[slot] = @tag(window) | rest
+      return true
+    }
+
+    slot = @next_slot(slot)
+  }
+
+  false
 }
 
 inline fn Landmarks.tag(self, window: u64) -> u64 { (window >> landmark_bits) <<% @tag_shift }

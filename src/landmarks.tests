@@ -37,3 +37,14 @@ test "there's no table for a short stride, little room, or a stream with no land
   expect landmarks_of(Modulus(31, 0x9), (1 << 31) - 1, 1000) is none
   expect landmarks_of(Modulus(3, 0x3), (1 << 31) - 1, 3000) is none
 }
+
+test "the last entry that's let into a crowd is still found" {
+  built = landmarks_of(Modulus(31, 0x9), (1 << 31) - 1, 3000) else panic("the stride is long")
+  var landmarks = Landmarks { ..built, entries: List.filled(1000, u64(0)) }
+  for lead in 0..=most_probes {
+    expect landmarks.insert(0x7fe, u64((1 << lead_bits) + lead)) == (lead < most_probes)
+  }
+
+  last = most_probes - 1
+  expect landmarks.find(0x7fe, ticks => if ticks == last { ticks } else { none }) == last
+}

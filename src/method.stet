@@ -47,11 +47,11 @@ pub fn fastest(field: Field, orders: [Order], limits: Cost) -> Tables? {
 
   if Factoring.of(field.width, orders) is some(factoring)
       and powers_beside(field, factoring.cost(), limits) is some(powers) {
-    return Tables { method: :quarters(Box.of(Quarters(powers, factoring))), powers }
+    return Tables { method: :quarters(Box.of(try Quarters.of(powers, factoring))), powers }
   }
 
   if powers_beside(field, wheel.cost_for(field.width, orders), limits) is some(powers) {
-    return Tables { method: :wheel(Box.of(Wheel(powers, orders))), powers }
+    return Tables { method: :wheel(Box.of(try Wheel.of(powers, orders))), powers }
   }
 
   none

@@ -22,13 +22,14 @@ pub fn bytes_for(classes: Classes) -> Int {
 }
 
 // Given a class, `giant_step` returns a word of `bits` bits, and its logarithm by `modulus`.
-pub simd fn NecklaceTable.new(
+// Returns none if no perfect hash is found.
+pub simd fn NecklaceTable.of(
   classes: Classes,
   bits: HalfWidth,
   modulus: u32,
   giant_step: fn(u32) -> (u32, u32),
-) -> NecklaceTable {
-  claim result.bytes() == bytes_for(classes)
+) -> NecklaceTable? {
+  claim if result is some(built) { built.bytes() == bytes_for(classes) }
 
   rotations = Rotations(bits)
   count = classes.count()
@@ -40,7 +41,7 @@ pub simd fn NecklaceTable.new(
     filled += 1
   })
 
-  hash = PerfectHash(edit giant_steps[..count])
+  hash = try PerfectHash.of(edit giant_steps[..count])
   classes.each(class => {
     (word, logarithm) = giant_step(class)
     (necklace, doublings) = rotations.least(word)

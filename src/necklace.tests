@@ -10,7 +10,8 @@ test "a necklace is the first of the least rotations" (bits: HalfWidth, drawn: u
 test "a table gives the logarithm of every word" {
   // Tripling a remainder by 2^13 - 1 makes a word that a doubling rotates.
   classes = Classes.of(8191, [8191], 13) else panic("8191 is prime")
-  necklaces = NecklaceTable(classes, 13, 8191, class => (3 * class % 8191, class))
+  necklaces = NecklaceTable.of(classes, 13, 8191, class => (3 * class % 8191, class))
+    else panic("it has a hash")
   for logarithm in 1..8191 {
     expect necklaces.logarithm(u32(3 * logarithm % 8191)) % 8191 == u64(logarithm)
   }

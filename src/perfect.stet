@@ -14,6 +14,9 @@ const largest_bucket = 15
 // Buckets of this size or more are few, and all go first.
 const large_bucket = 6
 
+// A round seldom fails, and the next has different buckets.
+const most_rounds = 32
+
 pub type PerfectHash { multiplier: u32, pub readonly slots: u32, buckets: List<u16> }
 
 pub fn slots_for(keys: Size) -> Size { keys + keys / 8 + 8 }
@@ -22,28 +25,28 @@ pub fn bytes_for(keys: Size) -> Int { 2 * buckets_for(keys) }
 
 fn buckets_for(keys: Size) -> Size { keys / 3 + 1 }
 
-// The keys have to differ. They're used as scratch space, and are left scrambled.
-pub fn PerfectHash.new(edit keys: [u32]) -> PerfectHash {
-  claim result.bytes() == bytes_for(keys.size) and result.slots == slots_for(keys.size)
+// Returns none if no round places every key, which is sure to happen if two are the same. The keys
+// are used as scratch space, and are left scrambled.
+pub fn PerfectHash.of(edit keys: [u32]) -> PerfectHash? {
+  claim if result is some(found) {
+    found.bytes() == bytes_for(keys.size) and found.slots == slots_for(keys.size)
+  }
 
   buckets = List.filled(buckets_for(keys.size), u16(0))
   var hash = PerfectHash { multiplier: 1, slots: u32(slots_for(keys.size)), buckets }
   var taken = List.filled(Int(hash.slots).ceil_div(64), u64(0))
 
-  // A round seldom fails, and the next has different buckets.
-  loop {
+  for _ in 0..most_rounds {
     hash.multiplier *%= golden_ratio
     for edit key in keys { key *%= golden_ratio }
     sorted.sort_unstable(edit keys, (a, b) => a < b)  // The vector sort allocates on some targets.
     if hash.choose_seeds(keys, edit taken) { return hash }
 
-    for at in 1..keys.size {
-      if keys[at - 1] == keys[at] { panic("a perfect hash's keys have to differ") }
-    }
-
     hash.buckets.fill(0)
     taken.fill(0)
   }
+
+  none
 }
 
 pub fn PerfectHash.bytes(self) -> Int { 2 * @buckets.size }

@@ -1,6 +1,6 @@
 fn expect_own_slots(keys: [u32]) {
   var scratch = copy keys
-  hash = PerfectHash(edit scratch)
+  hash = PerfectHash.of(edit scratch) else panic("the keys differ")
   slots = keys.map(key => hash.slot(key))
   expect Set.of(slots).size == keys.size and slots.all(slot => slot < hash.slots)
   expect hash.bytes() == bytes_for(keys.size)
@@ -17,4 +17,9 @@ test "a round whose keys share a bucket is tried again" {
   inverse: u32 = 0x0e8b_2f51
   expect inverse *% golden_ratio == 1
   expect_own_slots(List.filled_by(100, at => u32(at) *% inverse))
+}
+
+test "keys that repeat get no hash" {
+  var keys: List<u32> = [5, 9, 5]
+  expect PerfectHash.of(edit keys) is none
 }

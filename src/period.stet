@@ -22,9 +22,12 @@ const primes: List<Order> = [
 // Returns the prime powers whose product is the ring's period, in increasing order. Returns none if
 // ticking never comes back to the start.
 pub fn factors(ring: Ring) -> List<Order>? {
-  var powers = List<Order>(), rest = one_tick, previous = 0
+  var powers = List<Order>(), rest = one_tick, previous = 0, left = primes.size
   while rest != 0 {
-    prime = try largest_prime(ring, rest)
+    decreases left
+
+    left = try largest_prime(ring, rest, left)
+    prime = primes[left]
     if prime == previous { powers[powers.size - 1] *= prime } else { powers.push(prime) }
     previous = prime
     rest = ring.times(rest, u64(prime))
@@ -33,12 +36,16 @@ pub fn factors(ring: Ring) -> List<Order>? {
   powers.sorted()
 }
 
-// The largest prime that divides the number of times that `position` must be added up to give 0.
-fn largest_prime(ring: Ring, position: Position) -> Order? {
+// Among the first `count` primes, the place of the largest that divides the number of times that
+// `position` must be added up to give 0.
+fn largest_prime(ring: Ring, position: Position, count: Size) -> Size? {
+  require count <= primes.size
+  claim if result is some(at) { at < count }
+
   var rest = position
-  for prime in primes {
-    rest = ring.times(rest, u64(prime))
-    if rest == 0 { return prime }
+  for at in 0..count {
+    rest = ring.times(rest, u64(primes[at]))
+    if rest == 0 { return at }
   }
 
   none

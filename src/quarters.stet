@@ -110,9 +110,10 @@ pub fn Quarters.cost(self) -> Cost {
 
 fn cost_of(list_bytes: Int) -> Cost { Cost { bytes: record_bytes + list_bytes, lookups } }
 
-pub fn Quarters.new(powers: Powers, factoring: Factoring) -> Quarters {
+// Returns none if no perfect hash is found.
+pub fn Quarters.of(powers: Powers, factoring: Factoring) -> Quarters? {
   require factoring.width == powers.field.width
-  claim result.cost() == factoring.cost()
+  claim if result is some(quarters) { quarters.cost() == factoring.cost() }
 
   field = powers.field.value
   circle = Circle(field, factoring.exponent)
@@ -121,7 +122,7 @@ pub fn Quarters.new(powers: Powers, factoring: Factoring) -> Quarters {
   // At first a step is the exponent, which gives each class's key for one logarithm.
   var steps = Steps(large_factor)
   steps.fill(circle, field, 1, field.power(x, factoring.exponent.value()))
-  necklaces = NecklaceTable(factoring.classes, field.width / 2, large_factor, class => {
+  necklaces = try NecklaceTable.of(factoring.classes, field.width / 2, large_factor, class => {
     (near, far) = steps.points(min(class, large_factor - class))
     (circle.product_key(near.trace_with(far), u64(near.key) + far.key), class)
   })
@@ -131,7 +132,7 @@ pub fn Quarters.new(powers: Powers, factoring: Factoring) -> Quarters {
     large_factor,
     necklaces,
     steps,
-    multiples: Multiples(circle, powers, factoring),
+    multiples: try Multiples.of(circle, powers, factoring),
     circle,
   }
 }
@@ -250,10 +251,10 @@ inline fn Steps.points(self, count: u32) -> (Point, Point) {
   (@near[count & (@near.size - 1)], @far[count >> @near_bits])
 }
 
-fn Multiples.new(circle: Circle, powers: Powers, factoring: Factoring) -> Multiples {
+fn Multiples.of(circle: Circle, powers: Powers, factoring: Factoring) -> Multiples? {
   var keys =
     List.filled_by(factoring.small, at => multiple(circle, powers, factoring.large * u32(at)).key)
-  hash = PerfectHash(edit keys)
+  hash = try PerfectHash.of(edit keys)
 
   // No key is all ones, so an unused slot matches none.
   var by_slot = List.filled(hash.slots, Multiple { key: 0xffff_ffff, ticks: 0 })

@@ -18,7 +18,7 @@ test factors_of {
 test "readings agree with stepping, and with powers of x" {
   drawn = maximal.Drawn { width: 4 * each(9..=16), seed: u64(each(0..2)) }
   factoring = factoring_of(drawn.width)
-  quarters = Quarters(drawn.powers(), factoring)
+  quarters = Quarters.of(drawn.powers(), factoring) else panic("it has its hashes")
   expect quarters.cost() == factoring.cost()
   drawn.expect_readings(20_000, state => quarters.ticks(state, drawn.period()))
 

@@ -46,13 +46,16 @@ fn large_classes(width: Width, orders: [Order]) -> Classes {
   Classes.of(u32(orders[orders.size - 1]), orders, width) else panic("the width is prime")
 }
 
-pub fn Wheel.new(powers: Powers, orders: [Order]) -> Wheel {
-  claim if cost_for(powers.field.width, orders) is some(planned) { result.cost() == planned }
+// Returns none if no perfect hash is found.
+pub fn Wheel.of(powers: Powers, orders: [Order]) -> Wheel? {
+  claim if result is some(wheel) and cost_for(powers.field.width, orders) is some(planned) {
+    wheel.cost() == planned
+  }
 
   field = powers.field.value
   period = Mersenne(field.width)
   turner = Turner(field, if orders is [small, _] { u8(small) } else { none })
-  necklaces = NecklaceTable(
+  necklaces = try NecklaceTable.of(
     large_classes(field.width, orders),
     period.bits,
     period.value,
