@@ -6,11 +6,12 @@
 
 pub module
 
+import cost
 import ./src/byte_pairs { BytePairs }
 import ./src/byte_quarters { ByteQuarters }
-import ./src/cost { Cost }
+import ./src/cost as costs { Cost }
 import ./src/field { Field }
-import ./src/landmarks { Landmarks }
+import ./src/landmarks { Landmarks, Sought, most_probes }
 import ./src/marks { Marks, bytes_per_mark }
 import ./src/method { Method, Tables, fastest, powers_beside }
 import ./src/orbit { Orbit }
@@ -20,7 +21,7 @@ import ./src/perfect { PerfectHash }
 import ./src/period as periods
 import ./src/plan
 import ./src/remainders
-import ./src/ring { Ring }
+import ./src/ring { Ring, multiplying_steps }
 import ./src/search { Search, cycle_of, fixed_bytes }
 
 pub type Pattern = wiring.Pattern
@@ -132,17 +133,28 @@ pub fn Counter.table_bytes(self) -> Int { @tables.bytes() }
 // The most table lookups that one reading takes.
 pub fn Counter.work(self) -> Int { @tables.method.cost().lookups }
 
+// A pair's logarithm is three lookups.
+spec fn lookups_made() -> Int {
+  Marks.find.calls.size
+    + Landmarks.first_slot.calls.size
+    + PerfectHash.slot.calls.size
+    + ByteQuarters.slot.calls.size
+    + 3 * (BytePairs.split.calls.size + Pairs.logarithm.calls.size)
+}
+
+// This limits every loop of a reading, whichever functions it reads its tables by.
+spec fn Counter.most_steps(self) -> Int {
+  200 * @work() + 5100 * @tables.method.searched_factors() + 100
+}
+
+spec fn steps_in_confirming() -> Int { multiplying_steps * Sought.confirms.calls.size }
+
 // Returns the fewest ticks that take the counter from its start to `reading`.
 pub inline fn Counter.ticks(self, reading: u64) -> u64 fails OffCycle {
   claim if succeeds { result < @period }
-
-  // A pair's logarithm is three lookups.
-  claim Marks.find.calls.size
-      + Landmarks.first_slot.calls.size
-      + PerfectHash.slot.calls.size
-      + ByteQuarters.slot.calls.size
-      + 3 * (BytePairs.split.calls.size + Pairs.logarithm.calls.size)
-    <= @work()
+  claim lookups_made() <= @work()
+  claim Sought.confirms.calls.size <= most_probes * @work()
+  claim cost.steps() <= @most_steps() + steps_in_confirming()
   claim never allocates
   claim terminates
 
@@ -152,10 +164,18 @@ pub inline fn Counter.ticks(self, reading: u64) -> u64 fails OffCycle {
 // Returns the fewest ticks that take the counter from one reading to another, even past its start.
 pub fn Counter.ticks_between(self, earlier: u64, later: u64) -> u64 fails OffCycle {
   claim if succeeds { result < @period }
+  claim lookups_made() <= 2 * @work()
+  claim Sought.confirms.calls.size <= 2 * most_probes * @work()
+  claim cost.steps() <= 2 * @most_steps() + steps_in_confirming()
   claim never allocates
   claim terminates
 
-  if @tables.quick_difference(earlier, later, @period) is some(ticks) { return ticks }
+  if @tables.method is :quarters(quarters)
+      and quarters.ticks_between(earlier, later, @period) is some(ticks) {
+    return ticks
+  }
+
+  if @tables.state_for_difference(earlier, later) is some(state) { return @ticks(state) }
 
   from = @ticks(earlier)
   remainders.subtract(@ticks(later), from, @period)
@@ -164,6 +184,8 @@ pub fn Counter.ticks_between(self, earlier: u64, later: u64) -> u64 fails OffCyc
 // Returns the state to load so that the counter first reads `target` after `delay` ticks.
 pub fn Counter.start_for_delay(self, target: u64, delay: u64) -> u64 fails OffCycle | DelayTooLong {
   claim (fails DelayTooLong) == (delay >= @period)
+  claim lookups_made() <= @work()
+  claim Sought.confirms.calls.size <= most_probes * @work()
   claim never allocates
   claim terminates
 

@@ -4,12 +4,13 @@
 // orbit. In that orbit's terms, adding the position is a single tick. So the table holds the giant
 // steps, and a search takes the baby steps, each of which is a shift and two XORs.
 
-import ./landmarks { Landmarks }
+import cost
+import ./landmarks { Landmarks, Sought, most_probes }
 import ./marks { Marks, bytes_per_mark }
 import ./orbit { Orbit }
 import ./period { Order }
 import ./plan { Share, Stride }
-import ./ring { Position, Ring }
+import ./ring { Position, Ring, multiplying_steps }
 
 // Room for a Factor's own fields, apart from what its lists hold.
 const record_bytes = 160
@@ -21,6 +22,8 @@ const scout_lead = 32
 pub type Cycle { pub readonly order: Order, generator: Position, orbit: Orbit }
 
 pub fn Cycle.new(ring: Ring, generator: Position, order: Order) -> Cycle {
+  claim result.order == order
+
   orbit = Orbit.follow(0, position => ring.add(position, generator)) else {
     panic("a generator isn't 0")
   }
@@ -32,10 +35,12 @@ pub fn Cycle.new(ring: Ring, generator: Position, order: Order) -> Cycle {
 pub fn Cycle.bytes(self) -> Int { record_bytes + @orbit.bytes() }
 
 pub type Factor { pub readonly cycle: Cycle, pub readonly stride: Stride, giant_steps: GiantSteps }
+  claim if @giant_steps is :landmarks(landmarks) { 0 <= landmarks.spacing <= 8 * @stride }
 
 type GiantSteps = marks(Marks) | landmarks(Box<Landmarks>)
 
 pub fn Factor.new(ring: Ring, take cycle: Cycle, share: Share) -> Factor {
+  proved require share.marks * share.stride >= cycle.order
   claim result.stride == share.stride
   claim result.bytes() <= (old cycle).bytes() + share.marks * bytes_per_mark
 
@@ -64,18 +69,24 @@ pub fn Factor.bytes(self) -> Int {
 pub fn Factor.logarithm(self, ring: Ring, position: Position) -> Int? {
   claim if result is some(multiple) { 0 <= multiple < @cycle.order }
   claim Marks.find.calls.size + Landmarks.first_slot.calls.size <= @stride
+  claim Sought.confirms.calls.size <= most_probes * @stride
+  claim if succeeds {
+    cost.steps() <= 200 * @stride + 1900 + multiplying_steps * Sought.confirms.calls.size
+  }
 
   start = try @cycle.orbit.position(position)
   match @giant_steps {
     :marks(marks) => @walk_to_mark(marks, start)
-    :landmarks(landmarks) => landmarks.logarithm(start, @cycle.order, @stride, multiple => {
-      ring.times(@cycle.generator, u64(multiple)) == position
-    })
+    :landmarks(landmarks) => {
+      sought = Sought { ring, generator: @cycle.generator, position }
+      landmarks.logarithm(start, @cycle.order, @stride, sought)
+    }
   }
 }
 
 fn Factor.walk_to_mark(self, marks: Marks, start: Position) -> Int? {
   claim Marks.find.calls.size <= @stride
+  claim cost.steps() <= 71 * @stride + scout_lead
 
   modulus = @cycle.orbit.modulus
   var walker = start

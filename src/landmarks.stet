@@ -1,10 +1,11 @@
 // A table of giant steps for a long search. Each is moved on to the next landmark, so a search
 // takes its baby steps a block at a time, and only looks up the landmarks that it passes.
 
+import cost
 import ./marks { bytes_per_mark }
 import ./period { Order }
 import ./plan { Share, Stride }
-import ./ring { Modulus, Position, Ring }
+import ./ring { Modulus, Position, Ring, multiplying_steps }
 import ./stream { Scan, Stream, landmark_bits }
 
 // Room for a Landmarks, apart from its lists.
@@ -20,13 +21,13 @@ const least_spacing = 4096
 const lead_bits = 16
 
 // An entry is within this many slots of its first. Even millions of them seldom need half as many.
-const most_probes = 128
+pub const most_probes = 128
 
 const golden_ratio: u64 = 0x9e37_79b9_7f4a_7c15
 
 pub type Landmarks {
   stream: Stream,
-  spacing: Int,  // The ticks in a giant step.
+  pub readonly spacing: Int,  // The ticks in a giant step.
 
   // A hash table that's half full. From the top, an entry has a tag from its window, its giant
   // step's number from 1, and the ticks that it was moved by. An unused one is 0.
@@ -35,10 +36,22 @@ pub type Landmarks {
   is_tag_whole: Bool,  // Whether a tag fixes the position.
 }
 
+// The position that a search is for, as it is in the counter's own ring.
+pub data Sought { ring: read Ring, generator: Position, position: Position }
+
+// The claims about work count this function's calls.
+pub fn Sought.confirms(self, count: Int) -> Bool {
+  claim cost.steps() <= multiplying_steps
+
+  @ring.times(@generator, u64(count)) == @position
+}
+
 // Builds a table in the room for a share's marks. Returns none if that wouldn't pay, if some
 // long part of the cycle has no landmark, or if too many entries crowd together.
 pub simd fn Landmarks.of(modulus: Modulus, order: Order, share: Share) -> Landmarks? {
+  proved require share.marks * share.stride >= order
   claim if result is some(built) { built.bytes() <= share.marks * bytes_per_mark }
+  claim if result is some(built) { 0 <= built.spacing <= 8 * share.stride }
 
   // A little is left over, so that the counter has room for its Powers.
   room = (share.marks - share.marks / 32) * bytes_per_mark
@@ -73,24 +86,39 @@ pub simd fn Landmarks.of(modulus: Modulus, order: Order, share: Share) -> Landma
 
 pub fn Landmarks.bytes(self) -> Int { record_bytes + @stream.bytes() + 8 * @entries.size }
 
-// Returns the ticks to `position`, or none if it's off the cycle. `confirms` is asked about a count
+// Returns the ticks to `position`, or none if it's off the cycle. `sought` is asked about a count
 // that only part of a window has matched.
 pub simd fn Landmarks.logarithm(
   self,
   position: Position,
   order: Order,
   most_lookups: Stride,
-  confirms: fn(Int) -> Bool,
+  sought: Sought,
 ) -> Int? {
   claim if result is some(ticks) { 0 <= ticks < order }
   claim Landmarks.first_slot.calls.size <= most_lookups
+  claim Sought.confirms.calls.size <= most_probes * most_lookups
+  claim if succeeds {
+    cost.steps()
+      <= (most_probes + 1) * most_lookups
+        + max(0, @spacing) / 40
+        + 1800
+        + multiplying_steps * Sought.confirms.calls.size
+  }
 
   var scan = Scan(@stream.window(position))
-  for _ in 0..most_lookups {
+  for lookups in 0..most_lookups {
+    invariant Sought.confirms.calls.size <= most_probes * lookups
+    invariant 0 <= scan.end <= max(0, @spacing) + (1 << lead_bits) + 810
+    invariant 40 * cost.steps()
+      <= 40 * (most_probes + 1) * lookups
+        + scan.end
+        + 40 * multiplying_steps * Sought.confirms.calls.size
+
     (baby_steps, window) = try scan.next(@stream, @spacing + (1 << lead_bits))
     found = @find(window, ticks => {
       count = (ticks - baby_steps).floor_mod(order)
-      if @is_tag_whole or confirms(count) { count } else { none }
+      if @is_tag_whole or sought.confirms(count) { count } else { none }
     })
 
     if found is not none { return found }

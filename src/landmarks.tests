@@ -16,20 +16,17 @@ test "a search finds any count, with whole tags or with a check" {
   edges = [0, 1, order - 1, built.spacing - 1, built.spacing, built.spacing + 1]
   for ticks in List.filled_by(100, _ => rng.below(order)) + edges {
     position = ring.after(u64(ticks))
-    found = landmarks.logarithm(
-      position,
-      order,
-      order / marks,
-      count => ring.after(u64(count)) == position,
-    )
-    expect found == ticks
+    sought = Sought { ring, generator: 1, position }
+    expect landmarks.logarithm(position, order, order / marks, sought) == ticks
   }
 }
 
 test "a match that isn't confirmed is passed over" {
   order = (1 << 31) - 1
   built = landmarks_of(Modulus(31, 0x9), order, 3000) else panic("the stride is long")
-  expect Landmarks { ..built, is_tag_whole: false }.logarithm(1, order, order, _ => false) is none
+  ring = Ring(Modulus(31, 0x9))
+  other = Sought { ring, generator: 1, position: 2 }
+  expect Landmarks { ..built, is_tag_whole: false }.logarithm(1, order, order, other) is none
 }
 
 test "there's no table for a short stride, little room, or a stream with no landmarks" {

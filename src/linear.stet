@@ -1,12 +1,15 @@
 // A linear function on bits, stored as a table for each four bits of its input.
 
+import ./pattern { Width }
+
 pub const bytes_per_row = 128
 
 pub type LinearMap { rows: List<[u64; 16]> }
+  claim @rows.size <= 16
 
 // The function on inputs of `width` bits whose answer for bit i alone is `next` applied i times to
 // `first`.
-pub fn LinearMap.new(width: Size, first: u64, next: fn(u64) -> u64) -> LinearMap {
+pub fn LinearMap.new(width: Width, first: u64, next: fn(u64) -> u64) -> LinearMap {
   var rows = List.filled(width.ceil_div(4), [u64(0); 16]), column = first
   for edit row in rows {
     for bit in [1, 2, 4, 8] {

@@ -3,6 +3,7 @@
 // Nearly every lookup misses, and a Bloom filter answers those with one read. The rest go on to a
 // binary search, so an answer is exact, and no choice of positions makes a lookup slow.
 
+import cost
 import sorted
 import ./plan { MarkCount }
 import ./ring { Position }
@@ -59,6 +60,8 @@ pub inline fn Marks.prefetch(self, position: Position) {
 }
 
 fn Marks.search(self, position: Position) -> u32? {
+  claim cost.steps() <= 70
+
   mark =
     try @by_position.get(@by_position.partition_point(each_mark => each_mark.position() < position))
   if mark.position() == position { mark.number } else { none }

@@ -82,6 +82,11 @@ pub fn Method.cost(self) -> Cost {
   }
 }
 
+// How many factors a reading has to take apart by arithmetic.
+pub spec fn Method.searched_factors(self) -> Int {
+  if self is :search(search) { search.factor_count() } else { 0 }
+}
+
 pub fn Tables.bytes(self) -> Int { @method.cost().bytes + (@powers?.bytes() else 0) }
 
 // Returns none if the reading is off the cycle.
@@ -96,14 +101,11 @@ pub inline fn Method.ticks(self, reading: u64, period: u64) -> u64? {
   }
 }
 
-// Returns the ticks between two readings, if both are on the cycle and there's a faster way than to
-// read each of them.
-pub inline fn Tables.quick_difference(self, earlier: u64, later: u64, period: u64) -> u64? {
-  if @method is :quarters(quarters) { return quarters.ticks_between(earlier, later, period) }
-
-  :search(search) = @method else return none
-  powers = try @powers
-  search.ticks(try powers.field.state_for_difference(earlier, later), period)
+// If it's quicker to divide two readings than to search for each, returns the state that's as far
+// from the start as they are from each other.
+pub inline fn Tables.state_for_difference(self, earlier: u64, later: u64) -> u64? {
+  if @method is not :search(_) { return none }
+  (try @powers).field.state_for_difference(earlier, later)
 }
 
 // `ticks` has to be less than the period.

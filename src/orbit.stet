@@ -5,6 +5,7 @@
 // x, and so on. The first that's an XOR of earlier ones gives the ring's modulus, and the state
 // after k ticks is the start plus 1 + x + … + x^(k-1).
 
+import cost
 import ./ring { Modulus, Position }
 
 const bytes_per_row = 16
@@ -17,6 +18,7 @@ pub type Orbit {
   pub readonly modulus: Modulus,
   rows: List<Row>,  // Each row's lowest set bit is clear in all the other rows.
 }
+  claim @rows.size == @modulus.degree
 
 // Follows a machine from `start`, or returns none if it stays there. `step` has to be affine.
 pub fn Orbit.follow(start: u64, step: fn(u64) -> u64) -> Orbit? {
@@ -47,6 +49,8 @@ pub fn Orbit.follow(start: u64, step: fn(u64) -> u64) -> Orbit? {
 // Returns none if no XOR of changes leads to `state`, so that the machine can't reach it. A state
 // that has a position may still be on another cycle.
 pub fn Orbit.position(self, state: u64) -> Position? {
+  claim cost.steps() <= 64
+
   rest = eliminate(@rows, state ^ @start)
   if rest.bits == 0 { rest.position } else { none }
 }
@@ -67,6 +71,8 @@ pub fn Orbit.bytes(self) -> Int { @rows.size * bytes_per_row }
 
 // Gaussian elimination. Returns what's left of `bits`, and the position of what was taken out.
 simd fn eliminate(rows: [Row], bits: u64) -> Row {
+  claim cost.steps() <= rows.size
+
   var rest = bits, position: Position = 0
   for row in rows {
     part = row.part_in(bits)

@@ -4,6 +4,7 @@
 // own polynomial. The textbook uses x^k, which is 1 + (x + 1) times this. But an XNOR counter can
 // need one more bit for that than it has itself, and positions fit in 64 bits for every counter.
 
+import cost
 import ./carryless
 import ./linear { LinearMap }
 
@@ -11,6 +12,9 @@ import ./linear { LinearMap }
 pub type Position = u64
 
 pub const one_tick: Position = 1
+
+// For each of 64 bits, a doubling and two sums.
+pub const multiplying_steps = 64 * (1 + 3 * 16)
 
 pub type Degree = Int where 1 <= it <= 64
 
@@ -52,6 +56,8 @@ pub fn Ring.bytes(self) -> Int { @doubling.bytes() + @overflow.bytes() }
 
 // Given the positions after j and k ticks, returns the one after j + k.
 pub simd fn Ring.add(self, a: Position, b: Position) -> Position {
+  claim cost.steps() <= 16
+
   (excess, low) = carryless.split_product(a, b, @modulus.degree)
   product = low ^ @overflow.apply(excess)
   a ^ b ^ product ^ @modulus.times_x(product)
@@ -64,6 +70,8 @@ pub fn Ring.times(self, position: Position, count: u64) -> Position {
 
 // Returns `times` for two counts, which share their doublings.
 pub fn Ring.times_both(self, position: Position, first: u64, second: u64) -> (Position, Position) {
+  claim cost.steps() <= multiplying_steps
+
   var doubled = position, first_sum: Position = 0, second_sum: Position = 0
   for at in 0..(first | second).bit_width() {
     if at > 0 { doubled = @doubling.apply(doubled) }

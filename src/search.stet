@@ -1,14 +1,15 @@
 // Reads any counter, in any allowance that can meet the work limit, by a search in each prime power
 // of its period.
 
+import cost
 import ./factor { Cycle, Factor }
-import ./landmarks { Landmarks }
+import ./landmarks { Landmarks, Sought, most_probes }
 import ./marks { Marks, bytes_per_mark }
 import ./orbit { Orbit }
 import ./period { Order }
 import ./plan { Share }
 import ./remainders
-import ./ring { Ring }
+import ./ring { Ring, multiplying_steps }
 
 pub type Search {
   orbit: Orbit,
@@ -31,6 +32,7 @@ pub fn Search.new(
   shares: [Share],
 ) -> Search {
   require shares.size == cycles.size
+  proved require every at, share in shares { share.marks * share.stride >= cycles[at].order }
   claim result.lookups() == shares.sum(share => share.stride)
   claim result.bytes()
     <= fixed_bytes(old orbit, old ring, old cycles)
@@ -53,11 +55,21 @@ pub fn Search.bytes(self) -> Int {
 
 pub fn Search.lookups(self) -> Int { @factors.sum(factor => factor.stride) }
 
+pub spec fn Search.factor_count(self) -> Int { @factors.size }
+
 // Returns none if the reading is off the cycle.
 pub simd fn Search.ticks(self, reading: u64, period: u64) -> u64? {
   require period >= 1
   claim if result is some(ticks) { ticks < period }
   claim Marks.find.calls.size + Landmarks.first_slot.calls.size <= @lookups()
+  claim Sought.confirms.calls.size <= most_probes * @lookups()
+  claim if succeeds {
+    cost.steps()
+      <= 100
+        + 200 * @lookups()
+        + 5100 * @factor_count()
+        + multiplying_steps * Sought.confirms.calls.size
+  }
 
   // This is Pohlig and Hellman's method. Taking the largest factor out first leaves short
   // multipliers for the others, and `rest` is the reading times all the orders that are done.
@@ -66,6 +78,12 @@ pub simd fn Search.ticks(self, reading: u64, period: u64) -> u64? {
   for at, factor in reverse @factors {
     invariant Marks.find.calls.size + Landmarks.first_slot.calls.size
       <= @factors[at..].sum(done => done.stride)
+    invariant Sought.confirms.calls.size <= most_probes * @factors[at..].sum(done => done.stride)
+    invariant cost.steps()
+      <= 100
+        + 200 * @factors[at..].sum(done => done.stride)
+        + 5100 * (@factors.size - at)
+        + multiplying_steps * Sought.confirms.calls.size
 
     order = u64(factor.cycle.order)
     smaller_orders /= order

@@ -3,6 +3,7 @@
 // The next 64 bits are called a position's window, and the first `degree` of them fix the position.
 // A landmark is a position whose window begins with a 0 and ten 1s, which is about one in 2,048.
 
+import cost
 import masks
 import ./matrix { Matrix }
 import ./pattern { all_bits }
@@ -24,6 +25,7 @@ pub type Stream {
   to_window: Matrix,
   blocks: List<[Block; 16]>,  // A row for each four bits of a window. Their XOR is its block.
 }
+  claim @blocks.size <= 16
 
 pub fn bytes_for(degree: Degree) -> Int { degree.ceil_div(4) * bytes_per_row }
 
@@ -56,9 +58,9 @@ pub inline fn Stream.window(self, position: Position) -> u64 {
 // Goes through a stream's landmarks in order.
 pub type Scan {
   lanes: [u64; 16],
-  end: Int,          // The ticks to the end of the block that's in `lanes`.
-  lanes_left: u16,   // A mask of the lanes that have landmarks left.
-  places_done: u64,  // A mask of the landmarks that are done, in the first of those lanes.
+  pub readonly end: Int,  // The ticks to the end of the block that's in `lanes`.
+  lanes_left: u16,        // A mask of the lanes that have landmarks left.
+  places_done: u64,       // A mask of the landmarks that are done, in the first of those lanes.
 }
 
 pub inline fn Scan.new(window: u64) -> Scan {
@@ -68,6 +70,11 @@ pub inline fn Scan.new(window: u64) -> Scan {
 // Returns the ticks to the next landmark, and its window. It gives up at the end of the first block
 // that covers `reach` ticks.
 pub inline fn Scan.next(edit self, stream: Stream, reach: Int) -> (Int, u64)? {
+  // A block of 810 ticks takes at most 17 steps.
+  claim if result is not none { 40 * cost.steps() <= @end - old @end }
+  claim if result is none { 40 * cost.steps() <= max(0, reach + block_ticks - old @end) }
+  claim @end <= max(old @end, reach + block_ticks)
+
   if @lanes_left == 0 and not @skip_blocks(stream, reach) { return none }
 
   lane = @lanes_left.trailing_zeros()
@@ -86,6 +93,8 @@ pub inline fn Scan.next(edit self, stream: Stream, reach: Int) -> (Int, u64)? {
 inline fn Scan.skip_blocks(edit self, stream: Stream, reach: Int) -> Bool {
   var window = @lanes[15]
   for start in @end..reach by block_ticks {
+    invariant 40 * cost.steps() <= start - @end
+
     var block = [[u64(0); 8]; 2]
     for row in stream.blocks {
       block = sum(block, row[Int(window & 15)])
