@@ -1,31 +1,69 @@
 // A linear function on bits, stored as its answer for each single bit. It's small, and in a
 // `simd fn` it takes a few vector instructions to apply.
 
+import ./math/xor { combined, fits, is_linear, unit }
 import ./pattern { Width }
 
-pub type Matrix {
-  width: Width,
-  columns: [u64; 64],  // Those from `width` on are 0.
+part proofs/matrix
+
+pub type Matrix { pub readonly width: Width, pub readonly columns: [u64; 64] }
+  claim every at in @width..64 { @columns[at] == 0 }
+
+pub spec fn Matrix.value(self, input: u64) -> u64 {
+  opaque
+  combined(@columns, input, 64)
+}
+
+// Whether every answer fits in `width` bits.
+pub spec fn Matrix.gives(self, width: Int) -> Bool {
+  every column in @columns { fits(column, width) }
+}
+
+pub spec fn Matrix.undoes(self, other: Matrix) -> Bool {
+  every input: u64 {
+    if fits(input, other.width) { @value(other.value(input)) == input }
+  }
 }
 
 // Calls `column` for each bit of the input, in order.
 pub fn Matrix.new(width: Width, column: fn(Int) -> u64) -> Matrix {
+  claim result.width == width
+  claim every at in 0..width { result.columns[at] == column(at) }
+
   var columns = [u64(0); 64]
   for at in 0..width { columns[at] = column(at) }
   Matrix { width, columns }
 }
 
 // The matrix whose columns are `first`, `next` of that, and so on.
-pub fn Matrix.of_sequence(width: Width, first: u64, next: fn(u64) -> u64) -> Matrix {
-  var column = first
-  Matrix(width, _ => replace(edit column, next(column)))
+pub fn Matrix.of_sequence(width: Width, first: u64, next: pure fn(u64) -> u64) -> Matrix {
+  claim result.width == width and result.columns[0] == first
+  claim every at in 1..width { result.columns[at] == next(result.columns[at - 1]) }
+
+  var columns = [u64(0); 64]
+  columns[0] = first
+  for at in 1..width { columns[at] = next(columns[at - 1]) }
+  Matrix { width, columns }
 }
 
 pub inline fn Matrix.apply(self, input: u64) -> u64 {
+  claim result == @value(input)
+
   var sums = [u64(0); 8]
-  for byte in 0..4 { @add_columns(edit sums, input, byte) }
+  for byte in 0..4 {
+    invariant total(sums) == combined(@columns, input, 8 * byte)
+
+    @add_columns(edit sums, input, byte)
+  }
+
   if @width > 32 {
-    for byte in 4..8 { @add_columns(edit sums, input, byte) }
+    for byte in 4..8 {
+      invariant total(sums) == combined(@columns, input, 8 * byte)
+
+      @add_columns(edit sums, input, byte)
+    }
+  } else {
+    prove every count in 32..65 { combined(@columns, input, count) == total(sums) }
   }
 
   var output: u64 = 0
@@ -34,35 +72,74 @@ pub inline fn Matrix.apply(self, input: u64) -> u64 {
 }
 
 inline fn Matrix.add_columns(self, edit sums: [u64; 8], input: u64, byte: Int) {
+  proved require 0 <= byte < 8 and total(sums) == combined(@columns, input, 8 * byte)
+  claim total(sums) == combined(@columns, input, 8 * byte + 8)
+
   for k in 0..8 {
-    sums[k] ^= if (input >> (8 * byte + k)) & 1 != 0 { @columns[8 * byte + k] } else { 0 }
+    invariant total(sums) == combined(@columns, input, 8 * byte + k)
+
+    column = if (input >> (8 * byte + k)) & 1 != 0 { @columns[8 * byte + k] } else { 0 }
+    prove combined(@columns, input, 8 * byte + k + 1) == total(sums) ^ column
+    spec before = total(sums)
+    sums[k] ^= column
+    prove total(sums) == before ^ column by { cases k }
   }
+}
+
+spec fn total(sums: [u64; 8]) -> u64 {
+  sums[0] ^ sums[1] ^ sums[2] ^ sums[3] ^ sums[4] ^ sums[5] ^ sums[6] ^ sums[7]
 }
 
 // Returns a function that takes each output back to its input, or none if two inputs share one.
 pub fn Matrix.inverse(self) -> Matrix? {
+  claim if result is some(inverse) { inverse.undoes(self) and inverse.gives(@width) }
+
+  candidate = try @eliminated()
+  for at in 0..@width {
+    invariant every done in 0..at { candidate.value(@columns[done]) == unit(done) }
+
+    if candidate.apply(@columns[at]) != u64(1) << at { return none }
+  }
+
+  proof undoes_by_columns(candidate, self)
+  candidate
+}
+
+// That this is the inverse isn't proved, so `inverse` tries it on each column.
+fn Matrix.eliminated(self) -> Matrix? {
+  claim if result is some(inverse) { inverse.gives(@width) }
+
   // This is Gauss-Jordan elimination. Each of `outputs` stays the answer for its one of `inputs`.
   var outputs = @columns, inputs = Matrix(@width, at => u64(1) << at).columns
   for at in 0..@width {
+    invariant every each_input in inputs { fits(each_input, @width) }
+
     (output, input) = (outputs[at], inputs[at])
     if output == 0 { return none }
 
     pivot = output.trailing_zeros()
     for other in 0..@width {
+      invariant every each_input in inputs { fits(each_input, @width) }
+
       mask = 0 -% ((outputs[other] >> pivot) & 1)
       outputs[other] ^= output & mask
+      prove fits(input & mask, @width)
+      proof xor.sum_fits(inputs[other], input & mask, @width)
       inputs[other] ^= input & mask
     }
 
     (outputs[at], inputs[at]) = (output, input)
   }
 
-  var inverse = Matrix { width: 1, columns: [0; 64] }
+  var columns = [u64(0); 64], width: Width = 1
   for at in 0..@width {
+    invariant every unused in width..64 { columns[unused] == 0 }
+    invariant every column in columns { fits(column, @width) }
+
     pivot = outputs[at].trailing_zeros()
-    inverse.columns[pivot] = inputs[at]
-    inverse.width = max(inverse.width, pivot + 1)
+    columns[pivot] = inputs[at]
+    width = max(width, pivot + 1)
   }
 
-  inverse
+  Matrix { width, columns }
 }

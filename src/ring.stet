@@ -7,6 +7,7 @@
 import cost
 import ./carryless
 import ./linear { LinearMap }
+import ./matrix { Matrix }
 
 // Bit i is the coefficient of x^i. The position after no ticks is 0.
 pub type Position = u64
@@ -47,8 +48,12 @@ pub fn Ring.new(modulus: Modulus) -> Ring {
   leading_term = modulus.times_x(u64(1) << (degree - 1))
   Ring {
     modulus,
-    doubling: LinearMap(degree, two_ticks, column => modulus.times_x(modulus.times_x(column))),
-    overflow: LinearMap(degree, leading_term, column => modulus.times_x(column)),
+    doubling: LinearMap(
+      Matrix.of_sequence(degree, two_ticks, column => modulus.times_x(modulus.times_x(column)))
+    ),
+    overflow: LinearMap(
+      Matrix.of_sequence(degree, leading_term, column => modulus.times_x(column))
+    ),
   }
 }
 

@@ -1,0 +1,71 @@
+// Words as vectors of bits, which XOR adds. Only claims use this module.
+
+// Whether nothing is set from bit `width` on.
+pub spec fn fits(bits: u64, width: Int) -> Bool { width >= 64 or width >= 0 and bits >> width == 0 }
+
+pub proof fn sum_fits(a: u64, b: u64, width: Int) {
+  require fits(a, width), fits(b, width)
+  claim fits(a ^ b, width)
+}
+
+pub spec fn unit(at: Int) -> u64 {
+  if 0 <= at < 64 { u64(1) <<% at } else { 0 }
+}
+
+// The bits below bit `count`.
+pub spec fn low_bits(bits: u64, count: Int) -> u64 { bits & (unit(count) -% 1) }
+
+pub spec fn is_linear(f: fn(u64) -> u64) -> Bool {
+  every a: u64 {
+    every b: u64 { f(a ^ b) == f(a) ^ f(b) }
+  }
+}
+
+// A linear function is fixed by its answers for single bits.
+pub proof fn agree(f: fn(u64) -> u64, g: fn(u64) -> u64, width: Int, input: u64) {
+  require is_linear(f), is_linear(g), 0 <= width <= 64, fits(input, width)
+  require every at in 0..width { f(unit(at)) == g(unit(at)) }
+  decreases width
+  claim f(input) == g(input)
+
+  prove f(0 ^ 0) == f(0) ^ f(0) and g(0 ^ 0) == g(0) ^ g(0)
+
+  if width == 0 { return }
+
+  rest = low_bits(input, width - 1)
+  top = unit(width - 1)
+  agree(f, g, width - 1, rest)
+  prove input == rest or input == rest ^ top
+  prove f(rest ^ top) == g(rest ^ top)
+}
+
+// The XOR of those of the first `count` columns whose bits are set.
+pub spec fn combined(columns: [u64], bits: u64, count: Int) -> u64 {
+  require 0 <= count <= columns.size
+
+  if count == 0 { return 0 }
+  combined(columns, bits, count - 1) ^ if has_bit(bits, count - 1) { columns[count - 1] } else { 0 }
+}
+
+pub proof fn combining_adds(columns: [u64], a: u64, b: u64, count: Int) {
+  require 0 <= count <= columns.size
+  claim combined(columns, a ^ b, count) == combined(columns, a, count) ^ combined(columns, b, count)
+
+  if count == 0 { return }
+  combining_adds(columns, a, b, count - 1)
+  prove has_bit(a ^ b, count - 1) == (has_bit(a, count - 1) != has_bit(b, count - 1))
+}
+
+pub proof fn combining_one(columns: [u64], at: Int, count: Int) {
+  require 0 <= count <= columns.size, 0 <= at < 64
+  claim combined(columns, unit(at), count) == if at < count { columns[at] } else { 0 }
+
+  if count > 0 { combining_one(columns, at, count - 1) }
+}
+
+pub proof fn combining_fits(columns: [u64], bits: u64, count: Int, width: Int) {
+  require 0 <= count <= columns.size, 0 <= width, every column in columns { fits(column, width) }
+  claim fits(combined(columns, bits, count), width)
+
+  if count > 0 { combining_fits(columns, bits, count - 1, width) }
+}
