@@ -1,7 +1,7 @@
 // A linear function on bits, stored as its answer for each single bit. It's small, and in a
 // `simd fn` it takes a few vector instructions to apply.
 
-import ./math/xor { combined, fits, is_linear, unit }
+import ./math/xor { combined, fits, is_linear, total, unit }
 import ./pattern { Width }
 
 part proofs/matrix
@@ -84,10 +84,6 @@ inline fn Matrix.add_columns(self, edit sums: [u64; 8], input: u64, byte: Int) {
     sums[k] ^= column
     prove total(sums) == before ^ column by { cases k }
   }
-}
-
-spec fn total(sums: [u64; 8]) -> u64 {
-  sums[0] ^ sums[1] ^ sums[2] ^ sums[3] ^ sums[4] ^ sums[5] ^ sums[6] ^ sums[7]
 }
 
 // Returns a function that takes each output back to its input, or none if two inputs share one.

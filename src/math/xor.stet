@@ -15,6 +15,10 @@ pub spec fn unit(at: Int) -> u64 {
 // The bits below bit `count`.
 pub spec fn low_bits(bits: u64, count: Int) -> u64 { bits & (unit(count) -% 1) }
 
+pub spec fn total(lanes: [u64; 8]) -> u64 {
+  lanes[0] ^ lanes[1] ^ lanes[2] ^ lanes[3] ^ lanes[4] ^ lanes[5] ^ lanes[6] ^ lanes[7]
+}
+
 pub spec fn is_linear(f: fn(u64) -> u64) -> Bool {
   every a: u64 {
     every b: u64 { f(a ^ b) == f(a) ^ f(b) }
@@ -68,4 +72,58 @@ pub proof fn combining_fits(columns: [u64], bits: u64, count: Int, width: Int) {
   claim fits(combined(columns, bits, count), width)
 
   if count > 0 { combining_fits(columns, bits, count - 1, width) }
+}
+
+// The polynomial's value at `f`, applied to `vector`. Bit i is the coefficient of x^i.
+pub spec fn applied(polynomial: u64, f: fn(u64) -> u64, vector: u64) -> u64 {
+  decreases polynomial
+
+  if polynomial == 0 { return 0 }
+  f(applied(polynomial >> 1, f, vector)) ^ if polynomial & 1 == 1 { vector } else { 0 }
+}
+
+pub proof fn applying_unfolds(polynomial: u64, f: fn(u64) -> u64, vector: u64) {
+  require is_linear(f)
+  claim applied(polynomial, f, vector)
+    == f(applied(polynomial >> 1, f, vector)) ^ if polynomial & 1 == 1 { vector } else { 0 }
+
+  prove f(0 ^ 0) == f(0) ^ f(0)
+}
+
+pub proof fn applying_adds(a: u64, b: u64, f: fn(u64) -> u64, vector: u64) {
+  require is_linear(f)
+  decreases a + b
+  claim applied(a ^ b, f, vector) == applied(a, f, vector) ^ applied(b, f, vector)
+
+  if a == 0 or b == 0 { return }
+  applying_adds(a >> 1, b >> 1, f, vector)
+  applying_unfolds(a ^ b, f, vector)
+  prove (a ^ b) >> 1 == (a >> 1) ^ (b >> 1)
+  prove f(applied((a ^ b) >> 1, f, vector))
+    == f(applied(a >> 1, f, vector)) ^ f(applied(b >> 1, f, vector))
+}
+
+// A linear function that commutes with `f` commutes with any polynomial in it.
+pub proof fn applying_commutes(polynomial: u64, f: fn(u64) -> u64, g: fn(u64) -> u64, vector: u64) {
+  require is_linear(g), every input: u64 { g(f(input)) == f(g(input)) }
+  decreases polynomial
+  claim g(applied(polynomial, f, vector)) == applied(polynomial, f, g(vector))
+
+  prove g(0 ^ 0) == g(0) ^ g(0)
+
+  if polynomial == 0 { return }
+  applying_commutes(polynomial >> 1, f, g, vector)
+  rest = f(applied(polynomial >> 1, f, vector))
+  prove g(rest ^ vector) == g(rest) ^ g(vector)
+}
+
+pub proof fn applying_to_a_sum(polynomial: u64, f: fn(u64) -> u64, a: u64, b: u64) {
+  require is_linear(f)
+  decreases polynomial
+  claim applied(polynomial, f, a ^ b) == applied(polynomial, f, a) ^ applied(polynomial, f, b)
+
+  if polynomial == 0 { return }
+  applying_to_a_sum(polynomial >> 1, f, a, b)
+  (of_a, of_b) = (applied(polynomial >> 1, f, a), applied(polynomial >> 1, f, b))
+  prove f(of_a ^ of_b) == f(of_a) ^ f(of_b)
 }
