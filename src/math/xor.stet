@@ -15,6 +15,25 @@ pub spec fn unit(at: Int) -> u64 {
 // The bits below bit `count`.
 pub spec fn low_bits(bits: u64, count: Int) -> u64 { bits & (unit(count) -% 1) }
 
+// The bits from bit `at` on.
+pub spec fn high_bits(bits: u64, at: Int) -> u64 {
+  if 0 <= at < 64 { bits >> at } else { 0 }
+}
+
+pub proof fn low_bits_add(a: u64, b: u64, count: Int) {
+  require 0 <= count <= 64
+  claim low_bits(a ^ b, count) == low_bits(a, count) ^ low_bits(b, count)
+  claim fits(low_bits(a, count), count) and fits(low_bits(b, count), count)
+  claim fits(a, count) == (low_bits(a, count) == a)
+}
+
+pub proof fn next_bit(bits: u64, at: Int) {
+  require 0 <= at < 64
+  claim low_bits(bits, at + 1)
+    == low_bits(bits, at) + if (bits >> at) & 1 == 1 { unit(at) } else { 0 }
+  claim if at > 0 { unit(at) == 2 * unit(at - 1) }
+}
+
 pub spec fn total(lanes: [u64; 8]) -> u64 {
   lanes[0] ^ lanes[1] ^ lanes[2] ^ lanes[3] ^ lanes[4] ^ lanes[5] ^ lanes[6] ^ lanes[7]
 }
@@ -88,6 +107,17 @@ pub proof fn applying_unfolds(polynomial: u64, f: fn(u64) -> u64, vector: u64) {
     == f(applied(polynomial >> 1, f, vector)) ^ if polynomial & 1 == 1 { vector } else { 0 }
 
   prove f(0 ^ 0) == f(0) ^ f(0)
+}
+
+pub proof fn applying_a_unit(at: Int, f: fn(u64) -> u64, vector: u64) {
+  require is_linear(f), 0 <= at < 64
+  claim applied(unit(at), f, vector)
+    == if at == 0 { vector } else { f(applied(unit(at - 1), f, vector)) }
+
+  prove f(0 ^ 0) == f(0) ^ f(0)
+  prove unit(at) >> 1 == unit(at - 1) and (unit(at) & 1 == 1) == (at == 0)
+
+  applying_unfolds(unit(at), f, vector)
 }
 
 pub proof fn applying_adds(a: u64, b: u64, f: fn(u64) -> u64, vector: u64) {

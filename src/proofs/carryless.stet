@@ -262,3 +262,32 @@ proof fn middles_add(high: Lanes, low: Lanes, crossed: Lanes, new_high: Lanes, n
   claim total(new_high) == total(high) ^ ((total(crossed) ^ total(high) ^ total(low)) >> 32)
   claim total(new_low) == total(low) ^ ((total(crossed) ^ total(high) ^ total(low)) <<% 32)
 }
+
+pub proof fn quotient_fits(a: u64, b: u64, degree: Degree) {
+  require fits(a, degree), fits(b, degree)
+  claim fits(quotient(a, b, degree), degree)
+
+  prove every one: u64 {
+    every other: u64 {
+      quotient(one ^ other, b, degree) == quotient(one, b, degree) ^ quotient(other, b, degree)
+        and low_bits(quotient(one ^ other, b, degree), degree)
+          == low_bits(quotient(one, b, degree), degree)
+            ^ low_bits(quotient(other, b, degree), degree)
+    }
+  } by {
+    split_adds(one, other, b, degree)
+  }
+
+  prove every at in 0..degree {
+    low_bits(quotient(unit(at), b, degree), degree) == quotient(unit(at), b, degree)
+  } by {
+    split_by_unit(at, b, degree)
+  }
+
+  xor.agree(
+    bits => low_bits(quotient(bits, b, degree), degree),
+    bits => quotient(bits, b, degree),
+    degree,
+    a,
+  )
+}

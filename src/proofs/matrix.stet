@@ -38,6 +38,28 @@ pub proof fn Matrix.is_function(self, function: fn(u64) -> u64, input: u64) {
   xor.agree(bits => @value(bits), function, @width, input)
 }
 
+// If each column is `next` of the one before, the input is a polynomial in `next`.
+pub proof fn Matrix.is_polynomial(self, next: fn(u64) -> u64, input: u64) {
+  require is_linear(next), fits(input, @width)
+  require every at in 1..@width { @columns[at] == next(@columns[at - 1]) }
+  claim @value(input) == xor.applied(input, next, @columns[0])
+
+  first = @columns[0]
+  prove every a: u64 {
+    every b: u64 {
+      xor.applied(a ^ b, next, first) == xor.applied(a, next, first) ^ xor.applied(b, next, first)
+    }
+  } by {
+    xor.applying_adds(a, b, next, first)
+  }
+
+  prove every at in 0..@width { @columns[at] == xor.applied(unit(at), next, first) } by {
+    xor.applying_a_unit(at, next, first)
+  }
+
+  @is_function(bits => xor.applied(bits, next, first), input)
+}
+
 proof fn undoes_by_columns(inverse: Matrix, matrix: Matrix) {
   require every at in 0..matrix.width { inverse.value(matrix.columns[at]) == unit(at) }
   claim inverse.undoes(matrix)

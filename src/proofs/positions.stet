@@ -1,0 +1,207 @@
+part of ring
+
+// Adding positions adds their ticks.
+
+// The textbook's x^k, for the position after k ticks.
+spec fn Modulus.as_power(self, position: Position) -> u64 { 1 ^ position ^ @shifted(position) }
+
+proof fn Modulus.sum_by_power(self, a: Position, b: Position) {
+  require @holds(a), @holds(b)
+  claim @sum(a, b) == a ^ @product(b, @as_power(a)) and @holds(@as_power(a))
+
+  @holds_the_basics()
+  @holds_shift(a)
+  @distributes(1, a, b)
+  @distributes(1 ^ a, @shifted(a), b)
+  @one_is_neutral(b)
+  @shifts_product(b, a)
+  @commutes(a, b)
+  @holds_sum(1, a)
+  @holds_sum(1 ^ a, @shifted(a))
+}
+
+pub proof fn Modulus.sum_commutes(self, a: Position, b: Position) {
+  require @holds(a), @holds(b)
+  claim @sum(a, b) == @sum(b, a) and @holds(@sum(a, b)) and @sum(a, 0) == a and @sum(0, a) == a
+
+  @holds_the_basics()
+  @commutes(a, b)
+  @product_is_linear(a)
+  @sum_by_power(a, b)
+  @product_holds(b, @as_power(a))
+  @holds_sum(a, @product(b, @as_power(a)))
+}
+
+proof fn Modulus.power_of_sum(self, a: Position, b: Position) {
+  require @holds(a), @holds(b)
+  claim @as_power(@sum(a, b)) == @product(@as_power(a), @as_power(b))
+
+  power = @as_power(a)
+  @sum_by_power(a, b)
+  @commutes(b, power)
+  @shifting_adds(a, @product(power, b))
+  @distributes(1, b, power)
+  @distributes(1 ^ b, @shifted(b), power)
+  @one_is_neutral(power)
+  @shifts_product(power, b)
+}
+
+pub proof fn Modulus.sum_associates(self, a: Position, b: Position, c: Position) {
+  require @holds(a), @holds(b), @holds(c)
+  claim @sum(@sum(a, b), c) == @sum(a, @sum(b, c))
+
+  @sum_commutes(a, b)
+  @sum_commutes(b, c)
+  @sum_by_power(a, b)
+  @sum_by_power(b, c)
+  @sum_by_power(@sum(a, b), c)
+  @sum_by_power(a, @sum(b, c))
+  @power_of_sum(a, b)
+  @distributes(b, @product(c, @as_power(b)), @as_power(a))
+  @associates(c, @as_power(b), @as_power(a))
+  @commutes(@as_power(a), @as_power(b))
+}
+
+// Adding a position is an affine function.
+pub proof fn Modulus.sum_is_affine(self, a: Position, b: Position, other: Position) {
+  claim @sum(a ^ b, other) == @sum(a, other) ^ @sum(b, other) ^ other
+
+  @distributes(a, b, other)
+  @shifting_adds(@product(a, other), @product(b, other))
+}
+
+pub proof fn Modulus.tick_is_sum(self, a: Position) {
+  require @holds(a)
+  claim @sum(a, one_tick) == @next(a) and @holds(one_tick) and @holds(@next(a))
+
+  @holds_the_basics()
+  @one_is_neutral(a)
+  @sum_commutes(a, 1)
+}
+
+pub proof fn Modulus.multiple_holds(self, a: Position, count: Int) {
+  require @holds(a)
+  claim @holds(@multiple(a, count)) and @multiple(a, 0) == 0 and @multiple(a, 1) == a
+
+  @holds_the_basics()
+  @sum_commutes(a, a)
+  if count <= 0 { return }
+  @multiple_holds(a, count - 1)
+  @sum_commutes(@multiple(a, count - 1), a)
+}
+
+pub proof fn Modulus.multiples_add(self, a: Position, j: Int, k: Int) {
+  require @holds(a), j >= 0, k >= 0
+  decreases k
+  claim @sum(@multiple(a, j), @multiple(a, k)) == @multiple(a, j + k)
+
+  @multiple_holds(a, j)
+  @sum_commutes(@multiple(a, j), a)
+  if k == 0 { return }
+  @multiples_add(a, j, k - 1)
+  @multiple_holds(a, k - 1)
+  @sum_associates(@multiple(a, j), @multiple(a, k - 1), a)
+}
+
+pub proof fn Modulus.multiples_multiply(self, a: Position, j: Int, k: Int) {
+  require @holds(a), j >= 0, k >= 0
+  decreases k
+  claim @multiple(@multiple(a, j), k) == @multiple(a, j * k)
+
+  if k == 0 { return }
+  @multiples_multiply(a, j, k - 1)
+  @multiples_add(a, j * (k - 1), j)
+}
+
+pub proof fn Modulus.multiple_of_zero(self, count: Int) {
+  claim @multiple(0, count) == 0
+
+  @holds_the_basics()
+  @sum_commutes(0, 0)
+  if count > 0 { @multiple_of_zero(count - 1) }
+}
+
+// A position that comes back to 0 goes round again.
+pub proof fn Modulus.multiples_wrap(self, a: Position, order: Int, count: Int) {
+  require @holds(a), order > 0, @multiple(a, order) == 0, count >= 0
+  claim @multiple(a, count) == @multiple(a, count % order)
+
+  @multiples_multiply(a, order, count / order)
+  @multiple_of_zero(count / order)
+  @multiples_add(a, order * (count / order), count % order)
+  @multiple_holds(a, count % order)
+  @sum_commutes(@multiple(a, count % order), a)
+}
+
+pub proof fn Modulus.ticks_on(self, ticks: Int) {
+  require ticks >= 0
+  claim @holds(@after(ticks)) and @after(ticks + 1) == @next(@after(ticks)) and @after(0) == 0
+  claim @holds(one_tick) and @after(1) == one_tick
+
+  @holds_the_basics()
+  @multiple_holds(one_tick, ticks)
+  @tick_is_sum(@after(ticks))
+}
+
+proof fn Modulus.doubling_adds(self, a: Position, b: Position) {
+  require @holds(a), @holds(b)
+  claim @sum(a ^ b, a ^ b) == @sum(a, a) ^ @sum(b, b)
+
+  @distributes(a, b, a ^ b)
+  @distributes(a, b, a)
+  @distributes(a, b, b)
+  @commutes(a, b)
+  @shifting_adds(@product(a, a), @product(b, b))
+}
+
+proof fn Modulus.doubles_shift(self, a: Position) {
+  require @holds(a)
+  claim @sum(@shifted(a), @shifted(a)) == @shifted(@shifted(@sum(a, a)))
+
+  @holds_shift(a)
+  @shifts_product(@shifted(a), a)
+  @commutes(@shifted(a), a)
+  @shifts_product(a, a)
+  @shifting_adds(@product(a, a), @shifted(@product(a, a)))
+  @shifting_adds(@shifted(@product(a, a)), @shifted(@shifted(@product(a, a))))
+  prove @sum(a, a) == @product(a, a) ^ @shifted(@product(a, a))
+  prove @product(@shifted(a), @shifted(a)) == @shifted(@shifted(@product(a, a)))
+}
+
+spec fn Modulus.doubled(self, bits: u64) -> Position {
+  opaque
+  @sum(low_bits(bits, @degree), low_bits(bits, @degree))
+}
+
+proof fn Modulus.doubles(self, doubling: Matrix, position: Position) {
+  require @is_doubled_by(doubling), @holds(position)
+  claim doubling.value(position) == @sum(position, position)
+
+  prove every a: u64 {
+    every b: u64 { @doubled(a ^ b) == @doubled(a) ^ @doubled(b) }
+  } by {
+    xor.low_bits_add(a, b, @degree)
+    @doubling_adds(low_bits(a, @degree), low_bits(b, @degree))
+  }
+
+  prove every at in 0..@degree { doubling.columns[at] == @doubled(unit(at)) } by {
+    @doubling_column(doubling, at)
+    @shifts_unit(at)
+    xor.low_bits_add(unit(at), 0, @degree)
+  }
+
+  doubling.is_function(bits => @doubled(bits), position)
+  xor.low_bits_add(position, 0, @degree)
+}
+
+proof fn Modulus.doubling_column(self, doubling: Matrix, at: Int) {
+  require @is_doubled_by(doubling), 0 <= at < @degree
+  claim doubling.columns[at] == @sum(unit(at), unit(at))
+
+  @holds_the_basics()
+  @tick_is_sum(one_tick)
+  if at == 0 { return }
+  @doubling_column(doubling, at - 1)
+  @shifts_unit(at - 1)
+  @doubles_shift(unit(at - 1))
+}
