@@ -7,6 +7,7 @@
 pub module
 
 import cost
+import ./src/affine { Affine }
 import ./src/byte_pairs { BytePairs }
 import ./src/byte_quarters { ByteQuarters }
 import ./src/cost as costs { Cost }
@@ -93,7 +94,7 @@ pub fn Counter.new(
   if not pattern.holds(pattern.taps | pattern.inverted) { fail :pattern_too_wide }
   if not pattern.holds(start) { fail :start_too_wide }
 
-  orbit = Orbit.follow(start, state => pattern.step(state)) else fail :start_is_stuck
+  orbit = Orbit.follow(Affine.of(pattern), start) else fail :start_is_stuck
   ring = Ring(orbit.modulus)
   orders = periods.factors(ring) else fail :start_never_returns
 

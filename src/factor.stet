@@ -5,8 +5,10 @@
 // steps, and a search takes the baby steps, each of which is a shift and two XORs.
 
 import cost
+import ./affine { Affine }
 import ./landmarks { Landmarks, Sought, most_probes }
 import ./marks { Marks, bytes_per_mark }
+import ./matrix { Matrix }
 import ./orbit { Orbit }
 import ./period { Order }
 import ./plan { Share, Stride }
@@ -24,9 +26,8 @@ pub type Cycle { pub readonly order: Order, generator: Position, orbit: Orbit }
 pub fn Cycle.new(ring: Ring, generator: Position, order: Order) -> Cycle {
   claim result.order == order
 
-  orbit = Orbit.follow(0, position => ring.add(position, generator)) else {
-    panic("a generator isn't 0")
-  }
+  linear = Matrix(ring.modulus.degree, at => ring.add(u64(1) << at, generator) ^ generator)
+  orbit = Orbit.follow(Affine { linear, offset: generator }, 0) else panic("a generator isn't 0")
 
   Cycle { order, generator, orbit }
 }

@@ -113,7 +113,7 @@ pub fn Tables.state_after(self, ticks: u64, pattern: Pattern) -> u64 {
   if @powers is some(powers) { return powers.state_after(ticks) }
   match @method {
     :byte_halves(halves) => halves.state_after(u16(ticks))
-    :search(search) => search.state_after(ticks, state => pattern.step(state))
+    :search(search) => search.state_after(ticks, pattern)
     else => panic("the other methods have powers")
   }
 }

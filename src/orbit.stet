@@ -6,64 +6,155 @@
 // after k ticks is the start plus 1 + x + … + x^(k-1).
 
 import cost
+import ./affine { Affine }
+import ./math/xor { fits, low_bits, unit }
+import ./pattern { Pattern }
 import ./ring { Modulus, Position }
+
+part proofs/orbit
 
 const bytes_per_row = 16
 
 // An XOR of changes, and which of them it's made from.
 data Row { bits: u64, position: Position }
 
+// A machine and its start, for the proofs.
+data Track { machine: Affine, start: u64 }
+
 pub type Orbit {
   pub readonly start: u64,
   pub readonly modulus: Modulus,
-  rows: List<Row>,  // Each row's lowest set bit is clear in all the other rows.
+  rows: List<Row>,
+  followed: ProofOnly<Affine>,
 }
   claim @rows.size == @modulus.degree
+  claim Track { machine: @followed, start: @start }.has_basis(@rows)
+  claim Track { machine: @followed, start: @start }.closes_by(@modulus)
 
-// Follows a machine from `start`, or returns none if it stays there. `step` has to be affine.
-pub fn Orbit.follow(start: u64, step: fn(u64) -> u64) -> Orbit? {
+// Whether the modulus names the changes that make up the next one.
+spec fn Track.closes_by(self, modulus: Modulus) -> Bool {
+  @change(modulus.lower_terms()) == @machine.linear.value(@change(unit(modulus.degree - 1)))
+}
+
+spec fn Orbit.track(self) -> Track { Track { machine: @followed, start: @start } }
+
+pub spec fn Orbit.machine(self) -> Affine { @followed }
+
+pub spec fn Orbit.state_at(self, position: Position) -> u64 { @start ^ @track().change(position) }
+
+pub spec fn Orbit.follows(self, pattern: Pattern) -> Bool {
+  @followed.is_wired_as(pattern) and pattern.suits(@start)
+}
+
+// Follows a machine from `start`, or returns none if it stays there.
+pub simd fn Orbit.follow(machine: Affine, start: u64) -> Orbit? {
+  claim (result is none) == (machine.next(start) == start)
+  claim if result is some(orbit) { orbit.start == start and orbit.machine() == machine }
+
+  spec track = Track { machine, start }
+  proof {
+    track.changes_shift(0)
+    track.changes_add(0, 0)
+  }
+
   var rows = [Row { bits: 0, position: 0 }; 64], degree = 0, state = start
+  prove track.has_basis(rows[..0]) by { unfold track.has_basis(rows[..0]) }
   loop {
+    invariant 0 <= degree <= 64 and track.has_basis(rows[..degree])
+    invariant if degree == 0 { state == start } else { machine.next(start) != start }
+    invariant if degree < 64 { state ^ machine.next(state) == track.change(unit(degree)) }
+    invariant if degree > 0 {
+      state ^ machine.next(state) == machine.linear.value(track.change(unit(degree - 1)))
+    }
+
     decreases 64 - degree
 
-    next = step(state)
+    next = machine.step(state)
     rest = eliminate(rows[..degree], state ^ next)
+    proof track.takes_changes(rows[..degree], state ^ next)
     if rest.bits == 0 {
       if degree == 0 { return none }
-      return Orbit { start, modulus: Modulus(degree, rest.position), rows: copy rows[..degree] }
+      modulus = Modulus(degree, rest.position)
+      prove state ^ next == taken(rows[..degree], state ^ next, degree).bits
+      return Orbit { start, modulus, rows: copy rows[..degree], followed: proof_only(machine) }
     }
 
     if degree == 64 { panic("65 words of 64 bits can't be independent") }
-    added = Row { bits: rest.bits, position: rest.position | (u64(1) << degree) }
-    for edit row in rows[..degree] {
-      part = added.part_in(row.bits)
-      row = Row { bits: row.bits ^ part.bits, position: row.position ^ part.position }
+    added = Row { bits: rest.bits, position: rest.position ^ (u64(1) << degree) }
+    spec before = rows[..degree]
+    prove added == track.next_row(before)
+    add_row(edit rows[..degree + 1], added)
+    proof {
+      track.extends(before, rows[..degree + 1])
+      track.next_change(degree, state)
     }
 
-    rows[degree] = added
     degree += 1
     state = next
   }
 }
 
+// Puts a row in the last place, and clears its lowest set bit from the others.
+inline fn add_row(edit rows: [Row], added: Row) {
+  require rows.size > 0
+  claim is_extended((old rows)[..rows.size - 1], added, rows)
+
+  last = rows.size - 1
+  for at in 0..last {
+    invariant every other in 0..last {
+      rows[other]
+        == if other < at {
+          (old rows)[other].plus(added.part((old rows)[other].bits))
+        } else {
+          (old rows)[other]
+        }
+    }
+
+    part = added.part_in(rows[at].bits)
+    rows[at] = Row { bits: rows[at].bits ^ part.bits, position: rows[at].position ^ part.position }
+  }
+
+  rows[last] = added
+}
+
 // Returns none if no XOR of changes leads to `state`, so that the machine can't reach it. A state
 // that has a position may still be on another cycle.
 pub fn Orbit.position(self, state: u64) -> Position? {
+  claim if result is some(found) { @modulus.holds(found) and @state_at(found) == state }
+  claim every position: Position {
+    if @modulus.holds(position) and @state_at(position) == state { result == position }
+  } by {
+    @finds_state(state, position)
+  }
+
   claim cost.steps() <= 64
 
+  proof @track().takes_changes(@rows, state ^ @start)
   rest = eliminate(@rows, state ^ @start)
   if rest.bits == 0 { rest.position } else { none }
 }
 
-// The inverse of `position`, given the same `step` that the orbit was made with.
-pub fn Orbit.state(self, position: Position, step: fn(u64) -> u64) -> u64 {
+// The inverse of `position`.
+pub fn Orbit.state(self, position: Position, pattern: Pattern) -> u64 {
+  proved require @follows(pattern) and @modulus.holds(position)
+  claim result == @state_at(position)
+
+  prove position.bit_width() <= @modulus.degree
+  proof @track().changes_add(0, 0)
   var sum = @start, state = @start
   for at in 0..position.bit_width() {
-    next = step(state)
+    invariant state == pattern.after(@start, at) and sum == @state_at(low_bits(position, at))
+
+    proof @takes_in_bit(pattern, position, at)
+
+    next = pattern.step(state)
+
     sum ^= ((position >> at) & 1) * (state ^ next)
+
     state = next
   }
 
+  prove low_bits(position, position.bit_width()) == position
   sum
 }
 
@@ -71,10 +162,14 @@ pub fn Orbit.bytes(self) -> Int { @rows.size * bytes_per_row }
 
 // Gaussian elimination. Returns what's left of `bits`, and the position of what was taken out.
 simd fn eliminate(rows: [Row], bits: u64) -> Row {
+  claim result.position == taken(rows, bits, rows.size).position
+  claim result.bits == bits ^ taken(rows, bits, rows.size).bits
   claim cost.steps() <= rows.size
 
   var rest = bits, position: Position = 0
-  for row in rows {
+  for at, row in rows {
+    invariant Row { bits: rest, position } == Row { bits, position: 0 }.plus(taken(rows, bits, at))
+
     part = row.part_in(bits)
     rest ^= part.bits
     position ^= part.position
@@ -85,6 +180,8 @@ simd fn eliminate(rows: [Row], bits: u64) -> Row {
 
 // The row itself if `bits` has its lowest set bit, and otherwise zeros.
 inline fn Row.part_in(self, bits: u64) -> Row {
+  claim result == @part(bits)
+
   // A branch here would go each way half of the time.
   mask = 0 -% u64(Int(bits & @bits & (0 -% @bits) != 0))
   Row { bits: @bits & mask, position: @position & mask }

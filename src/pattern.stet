@@ -1,5 +1,9 @@
 // How a counter is wired, and what one tick does to its state.
 
+import ./math/xor { fits, is_linear }
+
+part proofs/pattern
+
 pub type Width = Int where 1 <= it <= 64
 
 // In the Fibonacci form, the tapped bits are XORed together to make the bit that's shifted in. In
@@ -28,6 +32,7 @@ pub fn Pattern.holds(self, bits: u64) -> Bool {
 // Returns the state that follows `state`.
 pub fn Pattern.step(self, state: u64) -> u64 {
   claim if @holds(state) and @holds(@taps) and @holds(@inverted) { @holds(result) }
+  claim never panics
 
   top = @width - 1
   (shifted, leaving, entry) = match @shift {
@@ -45,3 +50,13 @@ pub fn Pattern.step(self, state: u64) -> u64 {
 
 // 2^width - 1, which is also the longest period for that width.
 pub inline fn all_bits(width: Width) -> u64 { u64.max_value() >> (64 - width) }
+
+// The state after stepping `ticks` times. The package's rules are all stated by this.
+pub spec fn Pattern.after(self, state: u64, ticks: Int) -> u64 {
+  if ticks <= 0 { state } else { @step(@after(state, ticks - 1)) }
+}
+
+// Whether the masks and a state all fit the width.
+pub spec fn Pattern.suits(self, state: u64) -> Bool {
+  fits(@taps, @width) and fits(@inverted, @width) and fits(state, @width)
+}

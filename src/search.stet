@@ -6,6 +6,7 @@ import ./factor { Cycle, Factor }
 import ./landmarks { Landmarks, Sought, most_probes }
 import ./marks { Marks, bytes_per_mark }
 import ./orbit { Orbit }
+import ./pattern { Pattern }
 import ./period { Order }
 import ./plan { Share }
 import ./remainders
@@ -97,7 +98,6 @@ pub simd fn Search.ticks(self, reading: u64, period: u64) -> u64? {
   ticks
 }
 
-// `step` has to be the one that the orbit was made with.
-pub simd fn Search.state_after(self, ticks: u64, step: fn(u64) -> u64) -> u64 {
-  @orbit.state(@ring.after(ticks), step)
+pub simd fn Search.state_after(self, ticks: u64, pattern: Pattern) -> u64 {
+  @orbit.state(@ring.after(ticks), pattern)
 }

@@ -31,6 +31,8 @@ pub proof fn next_bit(bits: u64, at: Int) {
   require 0 <= at < 64
   claim low_bits(bits, at + 1)
     == low_bits(bits, at) + if (bits >> at) & 1 == 1 { unit(at) } else { 0 }
+  claim low_bits(bits, at + 1)
+    == if (bits >> at) & 1 == 1 { low_bits(bits, at) ^ unit(at) } else { low_bits(bits, at) }
   claim if at > 0 { unit(at) == 2 * unit(at - 1) }
 }
 
@@ -95,6 +97,8 @@ pub proof fn combining_fits(columns: [u64], bits: u64, count: Int, width: Int) {
 
 // The polynomial's value at `f`, applied to `vector`. Bit i is the coefficient of x^i.
 pub spec fn applied(polynomial: u64, f: fn(u64) -> u64, vector: u64) -> u64 {
+  opaque
+
   decreases polynomial
 
   if polynomial == 0 { return 0 }
@@ -104,7 +108,7 @@ pub spec fn applied(polynomial: u64, f: fn(u64) -> u64, vector: u64) -> u64 {
 pub proof fn applying_unfolds(polynomial: u64, f: fn(u64) -> u64, vector: u64) {
   require is_linear(f)
   claim applied(polynomial, f, vector)
-    == f(applied(polynomial >> 1, f, vector)) ^ if polynomial & 1 == 1 { vector } else { 0 }
+    == with_last_term(f(applied(polynomial >> 1, f, vector)), polynomial, vector)
 
   prove f(0 ^ 0) == f(0) ^ f(0)
 }
@@ -122,15 +126,33 @@ pub proof fn applying_a_unit(at: Int, f: fn(u64) -> u64, vector: u64) {
 
 pub proof fn applying_adds(a: u64, b: u64, f: fn(u64) -> u64, vector: u64) {
   require is_linear(f)
-  decreases a + b
+  decreases a
   claim applied(a ^ b, f, vector) == applied(a, f, vector) ^ applied(b, f, vector)
 
-  if a == 0 or b == 0 { return }
+  if a == 0 {
+    prove a ^ b == b
+    return
+  }
+
   applying_adds(a >> 1, b >> 1, f, vector)
+  applying_unfolds(a, f, vector)
+  applying_unfolds(b, f, vector)
   applying_unfolds(a ^ b, f, vector)
   prove (a ^ b) >> 1 == (a >> 1) ^ (b >> 1)
-  prove f(applied((a ^ b) >> 1, f, vector))
-    == f(applied(a >> 1, f, vector)) ^ f(applied(b >> 1, f, vector))
+  (of_a, of_b) = (f(applied(a >> 1, f, vector)), f(applied(b >> 1, f, vector)))
+  prove f(applied((a ^ b) >> 1, f, vector)) == of_a ^ of_b
+  last_terms_add(a, b, of_a, of_b, vector)
+}
+
+// The last step of Horner's rule.
+pub spec fn with_last_term(sum: u64, polynomial: u64, vector: u64) -> u64 {
+  opaque
+  sum ^ if polynomial & 1 == 1 { vector } else { 0 }
+}
+
+proof fn last_terms_add(a: u64, b: u64, of_a: u64, of_b: u64, vector: u64) {
+  claim with_last_term(of_a ^ of_b, a ^ b, vector)
+    == with_last_term(of_a, a, vector) ^ with_last_term(of_b, b, vector)
 }
 
 // A linear function that commutes with `f` commutes with any polynomial in it.
@@ -154,6 +176,15 @@ pub proof fn applying_to_a_sum(polynomial: u64, f: fn(u64) -> u64, a: u64, b: u6
 
   if polynomial == 0 { return }
   applying_to_a_sum(polynomial >> 1, f, a, b)
-  (of_a, of_b) = (applied(polynomial >> 1, f, a), applied(polynomial >> 1, f, b))
-  prove f(of_a ^ of_b) == f(of_a) ^ f(of_b)
+  applying_unfolds(polynomial, f, a)
+  applying_unfolds(polynomial, f, b)
+  applying_unfolds(polynomial, f, a ^ b)
+  (of_a, of_b) = (f(applied(polynomial >> 1, f, a)), f(applied(polynomial >> 1, f, b)))
+  prove f(applied(polynomial >> 1, f, a ^ b)) == of_a ^ of_b
+  last_vectors_add(polynomial, of_a, of_b, a, b)
+}
+
+proof fn last_vectors_add(polynomial: u64, of_a: u64, of_b: u64, a: u64, b: u64) {
+  claim with_last_term(of_a ^ of_b, polynomial, a ^ b)
+    == with_last_term(of_a, polynomial, a) ^ with_last_term(of_b, polynomial, b)
 }

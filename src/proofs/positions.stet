@@ -143,6 +143,19 @@ pub proof fn Modulus.ticks_on(self, ticks: Int) {
   @tick_is_sum(@after(ticks))
 }
 
+pub proof fn Modulus.first_ticks(self, ticks: Int) {
+  require 0 <= ticks < @degree
+  claim @after(ticks + 1) == @after(ticks) ^ unit(ticks)
+
+  @holds_the_basics()
+  @ticks_on(ticks)
+  if ticks == 0 { return }
+  @first_ticks(ticks - 1)
+  @ticks_on(ticks - 1)
+  @shifting_adds(@after(ticks - 1), unit(ticks - 1))
+  @shifts_unit(ticks - 1)
+}
+
 proof fn Modulus.doubling_adds(self, a: Position, b: Position) {
   require @holds(a), @holds(b)
   claim @sum(a ^ b, a ^ b) == @sum(a, a) ^ @sum(b, b)

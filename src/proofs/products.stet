@@ -228,3 +228,12 @@ pub proof fn Modulus.reduces_product(self, overflow: Matrix, a: u64, b: u64) {
 spec fn Modulus.reduced(self, a: u64, b: u64) -> u64 {
   remainder(a, b, @degree) ^ @product(quotient(a, b, @degree), @lower_terms())
 }
+
+pub proof fn Modulus.splits_at_top(self, bits: u64) {
+  require @holds(bits)
+
+  spec low = low_bits(bits, @degree - 1)
+  claim fits(low, @degree - 1)
+    and fits(low, 63)
+    and (bits == low or bits == low ^ unit(@degree - 1))
+}
