@@ -1,6 +1,10 @@
 // Finds a counter's period, already factored.
 
-import ./ring { Position, Ring, one_tick }
+import ./math/numbers { is_power_of, is_prime, product }
+import ./math/primes as prime_tests { is_known_prime }
+import ./ring { Modulus, Position, Ring, one_tick }
+
+part proofs/period
 
 // The length of a cycle whose size is a power of one prime. The largest is 2^61 - 1.
 pub type Order = Int where 2 <= it < 1 << 61
@@ -19,33 +23,73 @@ const primes: List<Order> = [
   4_432_676_798_593, 2_305_843_009_213_693_951,
 ]
 
+// No period has more than 64 bits, but that's left to be checked where they're multiplied.
+pub spec fn are_orders(modulus: Modulus, orders: [Int]) -> Bool {
+  opaque
+  period = product(orders)
+  numbers.is_factoring(orders, period) and (period >= 1 << 64 or modulus.has_period(period))
+}
+
 // Returns the prime powers whose product is the ring's period, in increasing order. Returns none if
 // ticking never comes back to the start.
 pub fn factors(ring: Ring) -> List<Order>? {
+  claim if result is some(orders) { are_orders(ring.modulus, orders) }
+
+  proof takes_none(ring.modulus)
   var powers = List<Order>(), rest = one_tick, previous = 0, left = primes.size
+  spec var bases: List<Int> = []
   while rest != 0 {
+    invariant has_taken(ring.modulus, powers, bases, rest) and ring.modulus.holds(rest)
+    invariant powers.size == bases.size and previous == (bases.last() else 0)
+    invariant 0 <= left <= primes.size
+      and if bases.size > 0 { left < primes.size and previous == primes[left] }
     decreases left
 
+    spec (before, last_left) = (powers[..], left)
     left = try largest_prime(ring, rest, left)
     prime = primes[left]
+    proof table_has_primes(left, min(last_left, primes.size - 1))
     if prime == previous { powers[powers.size - 1] *= prime } else { powers.push(prime) }
+    proof takes_prime(ring.modulus, before, bases, rest, prime, powers)
+    spec bases = if prime == previous { bases } else { bases + [prime] }
     previous = prime
     rest = ring.times(rest, u64(prime))
   }
 
-  powers.sorted()
+  spec unsorted = powers[..]
+  orders = powers.sorted()
+  proof has_taken_all(ring.modulus, unsorted, bases, orders)
+  orders
 }
 
 // Among the first `count` primes, the place of the largest that divides the number of times that
 // `position` must be added up to give 0.
 fn largest_prime(ring: Ring, position: Position, count: Size) -> Size? {
   require count <= primes.size
-  claim if result is some(at) { at < count }
+  proved require ring.modulus.holds(position) and position != 0
+  claim if result is some(at) {
+    at < count and takes_multiple(ring.modulus, position, primes[at])
+  }
 
+  proof ring.modulus.multiple_holds(position, 1)
   var rest = position
+  spec var times = 1
   for at in 0..count {
+    invariant times >= 1 and rest == ring.modulus.multiple(position, times)
+    invariant rest != 0 and ring.modulus.holds(rest)
+
     rest = ring.times(rest, u64(primes[at]))
-    if rest == 0 { return at }
+    if rest == 0 {
+      proof {
+        table_has_primes(at, at)
+        finds_prime(ring.modulus, position, times, primes[at])
+      }
+
+      return at
+    }
+
+    proof ring.modulus.multiples_multiply(position, times, primes[at])
+    spec times *= primes[at]
   }
 
   none

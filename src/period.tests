@@ -4,7 +4,7 @@ fn factors_of(degree: Int, lower_terms: u64) -> List<Order>? {
   factors(Ring(Modulus(degree, lower_terms)))
 }
 
-fn is_prime(n: Int) -> Bool {
+fn has_no_divisor(n: Int) -> Bool {
   for divisor in 2..=n.isqrt() {
     if n % divisor == 0 { return false }
   }
@@ -21,7 +21,7 @@ fn is_mersenne_prime(exponent: Int) -> Bool {
 
 test "the table holds only primes, in order" {
   expect primes.is_sorted()
-  expect primes[..primes.size - 1].all(prime => is_prime(prime))
+  expect primes[..primes.size - 1].all(prime => has_no_divisor(prime))
   expect primes.last() == (1 << 61) - 1 and is_mersenne_prime(61)
 }
 

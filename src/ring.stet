@@ -7,6 +7,7 @@
 import cost
 import ./carryless { quotient, remainder }
 import ./linear { LinearMap }
+import ./math/numbers
 import ./math/xor { applied, fits, is_linear, low_bits, unit }
 import ./matrix { Matrix }
 import ./pattern { all_bits }
@@ -60,6 +61,11 @@ pub spec fn Modulus.multiple(self, position: Position, count: Int) -> Position {
 }
 
 pub spec fn Modulus.after(self, ticks: Int) -> Position { @multiple(one_tick, ticks) }
+
+// Whether ticking first comes back to 0 after `period` ticks.
+pub spec fn Modulus.has_period(self, period: Int) -> Bool {
+  period >= 1 and @after(period) == 0 and every ticks in 1..period { @after(ticks) != 0 }
+}
 
 // Whether the matrix multiplies by x^degree.
 pub spec fn Modulus.is_reduced_by(self, overflow: Matrix) -> Bool {

@@ -133,6 +133,16 @@ pub proof fn Modulus.multiples_wrap(self, a: Position, order: Int, count: Int) {
   @sum_commutes(@multiple(a, count % order), a)
 }
 
+pub proof fn Modulus.both_return(self, a: Position, j: Int, k: Int) {
+  require @holds(a), j >= 0, k >= 0, @multiple(a, j) == 0, @multiple(a, k) == 0
+  decreases k
+  claim @multiple(a, numbers.gcd(j, k)) == 0
+
+  if k == 0 { return }
+  @multiples_wrap(a, k, j)
+  @both_return(a, k, j % k)
+}
+
 pub proof fn Modulus.ticks_on(self, ticks: Int) {
   require ticks >= 0
   claim @holds(@after(ticks)) and @after(ticks + 1) == @next(@after(ticks)) and @after(0) == 0

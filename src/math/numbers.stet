@@ -1,0 +1,213 @@
+// Divisors, primes and products. Only claims use this module.
+
+pub spec fn gcd(a: Int, b: Int) -> Int {
+  require a >= 0, b >= 0
+  decreases b
+  claim result >= 0
+
+  if b == 0 { a } else { gcd(b, a % b) }
+}
+
+pub spec fn are_coprime(a: Int, b: Int) -> Bool { a >= 1 and b >= 1 and gcd(a, b) == 1 }
+
+pub spec fn is_prime(number: Int) -> Bool {
+  opaque
+  number >= 2 and every divisor in 2..number { number % divisor != 0 }
+}
+
+pub proof fn divides_multiple(divisor: Int, number: Int, times: Int) {
+  require divisor >= 1, number >= 0, times >= 0, number % divisor == 0
+  claim (number * times) % divisor == 0
+
+  division_is_unique(number * times, divisor, number / divisor * times, 0)
+}
+
+pub proof fn gcd_divides(a: Int, b: Int) {
+  require a >= 0, b >= 0, a + b > 0
+  decreases b
+  claim gcd(a, b) >= 1 and a % gcd(a, b) == 0 and b % gcd(a, b) == 0
+
+  if b == 0 { return }
+  gcd_divides(b, a % b)
+  common = gcd(a, b)
+  division_is_unique(a, common, b / common * (a / b) + a % b / common, 0)
+}
+
+// Bezout's numbers: `first` times a, plus `second` times b, is their greatest common divisor.
+pub spec data Mix { first: Int, second: Int }
+
+pub spec fn mix(a: Int, b: Int) -> Mix {
+  require a >= 0, b >= 0
+  decreases b
+  claim result.first * a + result.second * b == gcd(a, b)
+
+  if b == 0 { return Mix { first: 1, second: 0 } }
+  rest = mix(b, a % b)
+  Mix { first: rest.second, second: rest.first - a / b * rest.second }
+}
+
+pub proof fn coprime_by_mix(a: Int, b: Int, first: Int, second: Int) {
+  require a >= 1, b >= 1, first * a + second * b == 1
+  claim are_coprime(a, b) and are_coprime(b, a)
+
+  gcd_divides(a, b)
+  gcd_divides(b, a)
+  divides_one(gcd(a, b), a, b, first, second)
+  divides_one(gcd(b, a), a, b, first, second)
+}
+
+pub proof fn divides_one(divisor: Int, a: Int, b: Int, first: Int, second: Int) {
+  require divisor >= 1,
+    a >= 0,
+    b >= 0,
+    a % divisor == 0,
+    b % divisor == 0,
+    first * a + second * b == 1
+  claim divisor == 1
+
+  times = first * (a / divisor) + second * (b / divisor)
+  prove divisor * times == 1
+  cases times > 0
+}
+
+pub proof fn coprime_commutes(a: Int, b: Int) {
+  require are_coprime(a, b)
+  claim are_coprime(b, a)
+
+  coprime_by_mix(a, b, mix(a, b).first, mix(a, b).second)
+}
+
+pub proof fn coprime_to_product(number: Int, a: Int, b: Int) {
+  require a >= 1, b >= 1
+  claim are_coprime(number, a * b) == (are_coprime(number, a) and are_coprime(number, b))
+
+  if number < 1 { return }
+  if are_coprime(number, a * b) {
+    both = mix(number, a * b)
+    coprime_by_mix(number, a, both.first, both.second * b)
+    coprime_by_mix(number, b, both.first, both.second * a)
+  } else if are_coprime(number, a) and are_coprime(number, b) {
+    (with_a, with_b) = (mix(number, a), mix(number, b))
+    prove with_a.second * a * (with_b.first * number + with_b.second * b) == with_a.second * a
+    coprime_by_mix(
+      number,
+      a * b,
+      with_a.first + with_a.second * a * with_b.first,
+      with_a.second * with_b.second,
+    )
+  }
+}
+
+pub proof fn prime_divides_or_is_coprime(prime: Int, number: Int) {
+  require is_prime(prime), number >= 0
+  claim prime >= 2 and (number % prime == 0 or are_coprime(prime, number))
+
+  gcd_divides(prime, number)
+  prove gcd(prime, number) <= prime
+}
+
+pub proof fn both_divide(number: Int, prime: Int, other: Int) {
+  require is_prime(prime), number >= 0, other >= 1, prime >= 1, other % prime != 0
+  require number % prime == 0, number % other == 0
+  claim number % (prime * other) == 0
+
+  prime_divides_or_is_coprime(prime, other)
+  both = mix(prime, other)
+  prove number == both.first * prime * number + both.second * other * number
+  division_is_unique(
+    number,
+    prime * other,
+    both.first * (number / other) + both.second * (number / prime),
+    0,
+  )
+}
+
+pub spec fn is_power_of(number: Int, prime: Int) -> Bool {
+  decreases number
+  claim if result { number >= 1 }
+
+  number == 1
+    or number > 1 and prime > 1 and number % prime == 0 and is_power_of(number / prime, prime)
+}
+
+proof fn coprime_to_power(number: Int, power: Int, prime: Int) {
+  require are_coprime(number, prime), is_power_of(power, prime)
+  decreases power
+  claim are_coprime(number, power)
+
+  if power == 1 {
+    coprime_by_mix(number, 1, 0, 1)
+    return
+  }
+
+  coprime_to_power(number, power / prime, prime)
+  coprime_to_product(number, power / prime, prime)
+}
+
+pub proof fn powers_are_coprime(a: Int, smaller: Int, b: Int, larger: Int) {
+  require is_prime(smaller),
+    is_prime(larger),
+    smaller < larger,
+    is_power_of(a, smaller),
+    is_power_of(b, larger)
+  claim are_coprime(a, b) and are_coprime(b, a)
+
+  prime_divides_or_is_coprime(smaller, 0)
+  prime_divides_or_is_coprime(larger, smaller)
+  coprime_to_power(larger, a, smaller)
+  coprime_commutes(larger, a)
+  coprime_to_power(a, b, larger)
+  coprime_commutes(a, b)
+}
+
+pub spec fn product(numbers: [Int]) -> Int {
+  claim if every number in numbers { number >= 1 } { result >= 1 }
+
+  last = numbers.last() else return 1
+  product(numbers[..numbers.size - 1]) * last
+}
+
+pub proof fn product_without(numbers: [Int], at: Int) {
+  require 0 <= at < numbers.size
+  claim product(numbers) == product(numbers.without(at)) * numbers[at]
+
+  (last, rest) = (numbers.size - 1, numbers.without(at))
+  if at == last {
+    prove rest == numbers[..last]
+    return
+  }
+
+  product_without(numbers[..last], at)
+  prove rest[..last - 1] == numbers[..last].without(at) and rest[last - 1] == numbers[last]
+}
+
+pub proof fn product_ignores_order(a: [Int], b: [Int]) {
+  require is_permutation(a, b)
+  decreases a.size
+  claim product(a) == product(b)
+
+  last = a.last() else return
+  prove b.has(last)
+  at = b.find(last) else return
+  product_without(b, at)
+  product_ignores_order(a[..a.size - 1], b.without(at))
+}
+
+pub proof fn coprime_to_all(number: Int, others: [Int]) {
+  require number >= 1, every other in others { are_coprime(number, other) }
+  claim are_coprime(number, product(others))
+
+  coprime_by_mix(number, 1, 0, 1)
+  if others.size == 0 { return }
+  coprime_to_all(number, others[..others.size - 1])
+  coprime_to_product(number, product(others[..others.size - 1]), others[others.size - 1])
+}
+
+// Whether `factor` divides `number`, and shares no prime with the rest of it.
+pub spec fn is_whole_factor(factor: Int, number: Int) -> Bool {
+  factor >= 1 and number % factor == 0 and are_coprime(factor, number / factor)
+}
+
+pub spec fn is_factoring(factors: [Int], number: Int) -> Bool {
+  product(factors) == number and every factor in factors { is_whole_factor(factor, number) }
+}
