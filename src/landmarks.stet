@@ -74,7 +74,7 @@ pub simd fn Landmarks.of(modulus: Modulus, order: Order, share: Share) -> Landma
   giant_step = ring.after(u64(spacing))
   var position: Position = 0
   for number in 1..=steps {
-    var scan = Scan(landmarks.stream.window(position))
+    var scan = Scan(landmarks.stream, position)
     position = ring.add(position, giant_step)
     (lead, window) = try scan.next(landmarks.stream, 1 << lead_bits)
     if lead >= 1 << lead_bits { return none }
@@ -106,7 +106,7 @@ pub simd fn Landmarks.logarithm(
         + multiplying_steps * Sought.confirms.calls.size
   }
 
-  var scan = Scan(@stream.window(position))
+  var scan = Scan(@stream, position)
   for lookups in 0..most_lookups {
     invariant Sought.confirms.calls.size <= most_probes * lookups
     invariant 0 <= scan.end <= max(0, @spacing) + (1 << lead_bits) + 810

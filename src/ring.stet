@@ -62,6 +62,11 @@ pub spec fn Modulus.multiple(self, position: Position, count: Int) -> Position {
 
 pub spec fn Modulus.after(self, ticks: Int) -> Position { @multiple(one_tick, ticks) }
 
+pub spec fn Modulus.later(self, position: Position, ticks: Int) -> Position {
+  opaque
+  @sum(position, @after(ticks))
+}
+
 // Whether ticking first comes back to 0 after `period` ticks.
 pub spec fn Modulus.has_period(self, period: Int) -> Bool {
   period >= 1 and @after(period) == 0 and every ticks in 1..period { @after(ticks) != 0 }
@@ -88,6 +93,14 @@ pub fn Modulus.new(degree: Degree, lower_terms: u64) -> Modulus {
   claim result.degree == degree and result.lower_terms() == lower_terms
 
   Modulus { degree, terms: (u64(2) <<% (degree - 1)) | lower_terms }
+}
+
+// The polynomial x^at.
+pub fn Modulus.term(self, at: Int) -> u64 {
+  require 0 <= at < @degree
+  claim result == unit(at) and @holds(result)
+
+  u64(1) << at
 }
 
 // Returns the position one tick later.

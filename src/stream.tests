@@ -16,7 +16,7 @@ test "a scan meets the landmarks that ticking does" (degree: Degree, seed: u64) 
   }
 
   stream = Stream(modulus)
-  var scan = Scan(stream.window(start)), met = List<(Int, u64)>()
+  var scan = Scan(stream, start), met = List<(Int, u64)>()
   while scan.next(stream, reach) is some(landmark) { met.push(landmark) }
   expect met == expected
 }

@@ -36,6 +36,43 @@ pub proof fn next_bit(bits: u64, at: Int) {
   claim if at > 0 { unit(at) == 2 * unit(at - 1) }
 }
 
+pub proof fn bits_add(a: u64, b: u64, at: Int) {
+  claim has_bit(a ^ b, at) == (has_bit(a, at) != has_bit(b, at)) and not has_bit(0, at)
+}
+
+pub proof fn bit_of_unit(place: Int, at: Int) {
+  require 0 <= place < 64
+  claim has_bit(unit(place), at) == (at == place)
+}
+
+pub proof fn bit_of_shift(bits: u64, places: Int, at: Int) {
+  require 0 <= places < 64, 0 <= at < 64
+  claim has_bit(bits >> places, at) == has_bit(bits, at + places) by { cases places }
+}
+
+pub proof fn bit_of_low_bits(bits: u64, count: Int, at: Int) {
+  require 0 <= count <= 64
+  claim has_bit(low_bits(bits, count), at) == (at < count and has_bit(bits, at))
+}
+
+pub proof fn lowest_bit(bits: u64) {
+  require bits != 0
+  claim bits.trailing_zeros() < 64 and has_bit(bits, bits.trailing_zeros())
+  claim every at in 0..64 {
+    if at < bits.trailing_zeros() { not has_bit(bits, at) }
+  }
+}
+
+pub proof fn same_bits(a: u64, b: u64, count: Int) {
+  require 0 <= count <= 64, every at in 0..count { has_bit(a, at) == has_bit(b, at) }
+  claim low_bits(a, count) == low_bits(b, count) and (count < 64 or a == b)
+
+  if count == 0 { return }
+  same_bits(a, b, count - 1)
+  next_bit(a, count - 1)
+  next_bit(b, count - 1)
+}
+
 pub spec fn total(lanes: [u64; 8]) -> u64 {
   lanes[0] ^ lanes[1] ^ lanes[2] ^ lanes[3] ^ lanes[4] ^ lanes[5] ^ lanes[6] ^ lanes[7]
 }

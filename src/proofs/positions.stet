@@ -153,6 +153,67 @@ pub proof fn Modulus.ticks_on(self, ticks: Int) {
   @tick_is_sum(@after(ticks))
 }
 
+pub proof fn Modulus.later_ticks_on(self, position: Position, ticks: Int) {
+  require @holds(position), ticks >= 0
+  claim @holds(@later(position, ticks)) and @later(position, 0) == position
+  claim @later(position, ticks + 1) == @next(@later(position, ticks))
+
+  @ticks_on(ticks)
+  @sum_commutes(position, @after(ticks))
+  @sum_associates(position, @after(ticks), one_tick)
+  @tick_is_sum(@after(ticks))
+  @tick_is_sum(@later(position, ticks))
+}
+
+pub proof fn Modulus.later_adds(self, position: Position, j: Int, k: Int) {
+  require @holds(position), j >= 0, k >= 0
+  claim @later(@later(position, j), k) == @later(position, j + k) and @holds(@later(position, j))
+
+  @ticks_on(j)
+  @ticks_on(k)
+  @later_ticks_on(position, j)
+  @sum_associates(position, @after(j), @after(k))
+  @multiples_add(one_tick, j, k)
+}
+
+pub proof fn Modulus.later_counts_on(self, j: Int, k: Int) {
+  require j >= 0, k >= 0
+  claim @later(@after(j), k) == @after(j + k) and @holds(@after(j))
+
+  @ticks_on(j)
+  @multiples_add(one_tick, j, k)
+}
+
+pub proof fn Modulus.later_is_affine(self, a: Position, b: Position, c: Position, ticks: Int) {
+  claim @later(a ^ b ^ c, ticks) == @later(a, ticks) ^ @later(b, ticks) ^ @later(c, ticks)
+
+  @sum_is_affine(a, b, @after(ticks))
+  @sum_is_affine(a ^ b, c, @after(ticks))
+}
+
+// On a cycle, ticks can be taken back.
+pub proof fn Modulus.goes_back(self, position: Position, taken: Int, ticks: Int, order: Int) {
+  require @holds(position), taken >= 0, ticks >= 0, order >= 1, @after(order) == 0
+  require @later(position, taken) == @after(ticks)
+  claim position == @after((ticks - taken).floor_mod(order))
+
+  rest = taken * (order - 1)
+  @ticks_on(0)
+  @later_adds(position, taken, rest)
+  @later_counts_on(ticks, rest)
+  @multiples_wrap(one_tick, order, taken * order)
+  @multiples_wrap(one_tick, order, ticks + rest)
+  @later_ticks_on(position, 0)
+  division_is_unique(taken * order, order, taken, 0)
+  prove @later(position, taken * order) == @later(position, 0)
+  division_is_unique(
+    ticks + rest,
+    order,
+    (ticks - taken).floor_div(order) + taken,
+    (ticks - taken).floor_mod(order),
+  )
+}
+
 pub proof fn Modulus.first_ticks(self, ticks: Int) {
   require 0 <= ticks < @degree
   claim @after(ticks + 1) == @after(ticks) ^ unit(ticks)
