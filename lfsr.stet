@@ -12,7 +12,7 @@ import ./src/byte_pairs { BytePairs }
 import ./src/byte_quarters { ByteQuarters }
 import ./src/cost as costs { Cost }
 import ./src/field { Field }
-import ./src/landmarks { Landmarks, Sought, most_probes }
+import ./src/landmarks { Slots, Sought, most_probes }
 import ./src/marks { Marks, bytes_per_mark }
 import ./src/method { Method, Tables, fastest, powers_beside }
 import ./src/orbit { Orbit }
@@ -137,7 +137,7 @@ pub fn Counter.work(self) -> Int { @tables.method.cost().lookups }
 // A pair's logarithm is three lookups.
 spec fn lookups_made() -> Int {
   Marks.find.calls.size
-    + Landmarks.first_slot.calls.size
+    + Slots.first_slot.calls.size
     + PerfectHash.slot.calls.size
     + ByteQuarters.slot.calls.size
     + 3 * (BytePairs.split.calls.size + Pairs.logarithm.calls.size)

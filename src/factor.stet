@@ -6,7 +6,7 @@
 
 import cost
 import ./affine { Affine }
-import ./landmarks { Landmarks, Sought, most_probes }
+import ./landmarks { Landmarks, Slots, Sought, most_probes }
 import ./marks { Marks, bytes_per_mark }
 import ./matrix { Matrix }
 import ./orbit { Orbit }
@@ -36,7 +36,7 @@ pub fn Cycle.new(ring: Ring, generator: Position, order: Order) -> Cycle {
 pub fn Cycle.bytes(self) -> Int { record_bytes + @orbit.bytes() }
 
 pub type Factor { pub readonly cycle: Cycle, pub readonly stride: Stride, giant_steps: GiantSteps }
-  claim if @giant_steps is :landmarks(landmarks) { 0 <= landmarks.spacing <= 8 * @stride }
+  claim if @giant_steps is :landmarks(landmarks) { landmarks.serves(@cycle.order, @stride) }
 
 type GiantSteps = marks(Marks) | landmarks(Box<Landmarks>)
 
@@ -69,7 +69,7 @@ pub fn Factor.bytes(self) -> Int {
 // Returns which multiple of the generator `position` is, or none if it isn't one.
 pub fn Factor.logarithm(self, ring: Ring, position: Position) -> Int? {
   claim if result is some(multiple) { 0 <= multiple < @cycle.order }
-  claim Marks.find.calls.size + Landmarks.first_slot.calls.size <= @stride
+  claim Marks.find.calls.size + Slots.first_slot.calls.size <= @stride
   claim Sought.confirms.calls.size <= most_probes * @stride
   claim if succeeds {
     cost.steps() <= 200 * @stride + 1900 + multiplying_steps * Sought.confirms.calls.size

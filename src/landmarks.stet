@@ -3,10 +3,13 @@
 
 import cost
 import ./marks { bytes_per_mark }
+import ./math/xor { low_bits }
 import ./period { Order }
 import ./plan { Share, Stride }
 import ./ring { Modulus, Position, Ring, multiplying_steps }
-import ./stream { Scan, Stream, landmark_bits }
+import ./stream { Scan, Stream, is_clear, is_landmark, landmark_bits, window_at, window_of }
+
+part proofs/landmarks
 
 // Room for a Landmarks, apart from its lists.
 const record_bytes = 640
@@ -26,21 +29,44 @@ pub const most_probes = 128
 const golden_ratio: u64 = 0x9e37_79b9_7f4a_7c15
 
 pub type Landmarks {
-  stream: Stream,
-  pub readonly spacing: Int,  // The ticks in a giant step.
+  pub readonly stream: Stream,
+  spacing: Int,  // The ticks in a giant step.
+  slots: Slots,
+  is_tag_whole: Bool,           // Whether a tag fixes the position.
+  leads: ProofOnly<List<Int>>,  // The ticks that each giant step was moved by.
+}
 
-  // A hash table that's half full. From the top, an entry has a tag from its window, its giant
-  // step's number from 1, and the ticks that it was moved by. An unused one is 0.
-  entries: List<u64>,
-  tag_shift: Int where 0 <= it < 64,
-  is_tag_whole: Bool,  // Whether a tag fixes the position.
+// A hash table that's half full. From the top, an entry has a tag from its window, its giant step's
+// number from 1, and the ticks that it was moved by. An unused one is 0.
+pub type Slots { entries: List<u64>, tag_shift: Int where 0 <= it < 64 }
+  claim @entries.size > 0
+
+// Whether the table is right for a cycle of this order, and a search needs at most `stride`
+// lookups.
+pub spec fn Landmarks.serves(self, order: Int, stride: Int) -> Bool {
+  opaque
+  modulus = @stream.modulus
+  stride >= least_stride
+    and 1 <= @spacing <= 8 * stride
+    and @spacing < 1 << 61
+    and order >= 1
+    and @leads.size * @spacing >= order
+    and modulus.after(order) == 0
+    and @slots.has_steps(modulus, @spacing, @leads)
+    and (not @is_tag_whole or modulus.degree <= landmark_bits + 64 - @slots.tag_shift)
 }
 
 // The position that a search is for, as it is in the counter's own ring.
 pub data Sought { ring: read Ring, generator: Position, position: Position }
 
+pub spec fn Sought.is_at(self, count: Int) -> Bool {
+  @ring.modulus.multiple(@generator, count) == @position
+}
+
 // The claims about work count this function's calls.
 pub fn Sought.confirms(self, count: Int) -> Bool {
+  proved require @ring.modulus.holds(@generator) and count >= 0
+  claim result == @is_at(count)
   claim cost.steps() <= multiplying_steps
 
   @ring.times(@generator, u64(count)) == @position
@@ -49,9 +75,11 @@ pub fn Sought.confirms(self, count: Int) -> Bool {
 // Builds a table in the room for a share's marks. Returns none if that wouldn't pay, if some
 // long part of the cycle has no landmark, or if too many entries crowd together.
 pub simd fn Landmarks.of(modulus: Modulus, order: Order, share: Share) -> Landmarks? {
-  proved require share.marks * share.stride >= order
+  proved require share.marks * share.stride >= order and modulus.after(order) == 0
   claim if result is some(built) { built.bytes() <= share.marks * bytes_per_mark }
-  claim if result is some(built) { 0 <= built.spacing <= 8 * share.stride }
+  claim if result is some(built) {
+    built.stream.modulus == modulus and built.serves(order, share.stride)
+  }
 
   // A little is left over, so that the counter has room for its Powers.
   room = (share.marks - share.marks / 32) * bytes_per_mark
@@ -61,30 +89,66 @@ pub simd fn Landmarks.of(modulus: Modulus, order: Order, share: Share) -> Landma
   // Landmarks don't overlap, so a search passes fewer of them than the share's stride.
   spacing = max(order.ceil_div(most_steps), least_spacing)
   steps = order.ceil_div(spacing)
-  tag_shift = lead_bits + steps.bit_width()
-  var landmarks = Landmarks {
-    stream: Stream(modulus),
-    spacing,
+  prove spacing <= 8 * share.stride and spacing < 1 << 61
+  prove 1 <= steps <= most_steps and (steps - 1) * spacing < order <= steps * spacing
+
+  bits = Stream(modulus)
+  (slots, leads) = try Slots.of(modulus, bits, spacing, steps)
+  is_tag_whole = modulus.degree <= landmark_bits + 64 - slots.tag_shift
+  Landmarks { stream: bits, spacing, slots, is_tag_whole, leads }
+}
+
+inline fn Slots.of(
+  modulus: Modulus,
+  bits: Stream,
+  spacing: Int,
+  steps: Int,
+) -> (Slots, ProofOnly<List<Int>>)? {
+  proved require bits.modulus == modulus
+  proved require 1 <= steps <= 1 << 32 and spacing >= 1 and (steps - 1) * spacing < 1 << 61
+  claim if result is some((slots, leads)) {
+    slots.entries.size == 2 * steps
+      and leads.size == steps
+      and slots.has_steps(modulus, spacing, leads)
+  }
+
+  var slots = Slots {
     entries: List.filled(2 * steps, u64(0)),
-    tag_shift,
-    is_tag_whole: modulus.degree <= landmark_bits + 64 - tag_shift,
+    tag_shift: lead_bits + steps.bit_width(),
   }
 
   ring = Ring(modulus)
   giant_step = ring.after(u64(spacing))
+  proof modulus.ticks_on(0)
   var position: Position = 0
-  for number in 1..=steps {
-    var scan = Scan(landmarks.stream, position)
-    position = ring.add(position, giant_step)
-    (lead, window) = try scan.next(landmarks.stream, 1 << lead_bits)
+  spec var leads: List<Int> = []
+  for step in 0..steps {
+    invariant position == modulus.after(step * spacing) and modulus.holds(position)
+    invariant slots.entries.size == 2 * steps and slots.tag_shift == lead_bits + steps.bit_width()
+    invariant leads.size == step and slots.has_steps(modulus, spacing, leads)
+
+    var scan = Scan(bits, position)
+    (lead, window) = try scan.next(bits, 1 << lead_bits)
     if lead >= 1 << lead_bits { return none }
-    if not landmarks.insert(window, u64((number << lead_bits) + lead)) { return none }
+
+    spec before = slots
+    rest = u64((step + 1) * (1 << lead_bits) + lead)
+    prove rest == rest_for(step, lead) and rest >> slots.tag_shift == 0
+    prove step * spacing <= (steps - 1) * spacing
+    if not slots.insert(window, rest) { return none }
+    proof {
+      before.takes_step(slots, modulus, spacing, leads, lead)
+      modulus.multiples_add(1, step * spacing, spacing)
+    }
+
+    spec leads += [lead]
+    position = ring.add(position, giant_step)
   }
 
-  landmarks
+  (slots, proof_only(leads))
 }
 
-pub fn Landmarks.bytes(self) -> Int { record_bytes + @stream.bytes() + 8 * @entries.size }
+pub fn Landmarks.bytes(self) -> Int { record_bytes + @stream.bytes() + 8 * @slots.entries.size }
 
 // Returns the ticks to `position`, or none if it's off the cycle. `sought` is asked about a count
 // that only part of a window has matched.
@@ -95,62 +159,147 @@ pub simd fn Landmarks.logarithm(
   most_lookups: Stride,
   sought: Sought,
 ) -> Int? {
-  claim if result is some(ticks) { 0 <= ticks < order }
-  claim Landmarks.first_slot.calls.size <= most_lookups
+  spec modulus = @stream.modulus
+  spec count = sought.ring.modulus.count_of(sought.generator, sought.position, order)
+  proved require @serves(order, most_lookups) and modulus.holds(position)
+  proved require sought.ring.modulus.holds(sought.generator)
+  proved require count < 0 or position == modulus.after(count)
+  claim if result is some(ticks) {
+    0 <= ticks < order and (position == modulus.after(ticks) or sought.is_at(ticks))
+  }
+
+  claim count < 0 or result is not none
+  claim Slots.first_slot.calls.size <= most_lookups
   claim Sought.confirms.calls.size <= most_probes * most_lookups
   claim if succeeds {
     cost.steps()
-      <= (most_probes + 1) * most_lookups
-        + max(0, @spacing) / 40
-        + 1800
-        + multiplying_steps * Sought.confirms.calls.size
+      <= (most_probes + 2) * most_lookups + 1800 + multiplying_steps * Sought.confirms.calls.size
   }
 
+  prove most_lookups >= least_stride and 1 <= @spacing <= 8 * most_lookups and @spacing < 1 << 61
+  proof if count >= 0 { @has_goal(count, order, most_lookups) }
+  spec gap = @gap_from(count, order)
+  spec goal = @goal_from(count, order)
+  spec var passed = 0
   var scan = Scan(@stream, position)
   for lookups in 0..most_lookups {
+    invariant scan.origin == position and scan.is_in(modulus)
+    invariant count < 0 or scan.place(modulus) <= goal
+    invariant count < 0
+      or lookups == 0
+      or landmark_bits * (lookups - 1) <= passed < gap
+        and passed < scan.place(modulus)
+        and is_landmark(modulus, position, passed)
     invariant Sought.confirms.calls.size <= most_probes * lookups
-    invariant 0 <= scan.end <= max(0, @spacing) + (1 << lead_bits) + 810
+    invariant 0 <= scan.end <= @spacing + (1 << lead_bits) + 810
     invariant 40 * cost.steps()
       <= 40 * (most_probes + 1) * lookups
         + scan.end
         + 40 * multiplying_steps * Sought.confirms.calls.size
 
+    spec from = scan.place(modulus)
+    proof stream.clear_has_none(modulus, position, from, @spacing + (1 << lead_bits), goal)
     (baby_steps, window) = try scan.next(@stream, @spacing + (1 << lead_bits))
-    found = @find(window, ticks => {
-      count = (ticks - baby_steps).floor_mod(order)
-      if @is_tag_whole or sought.confirms(count) { count } else { none }
-    })
+    proof {
+      stream.clear_has_none(modulus, position, from, baby_steps, goal)
+      stream.clear_has_none(modulus, position, baby_steps + 1, scan.place(modulus), goal)
+      stream.clear_has_none(modulus, position, gap, goal, baby_steps)
+      if count >= 0 and lookups > 0 {
+        stream.landmarks_stay_apart(modulus, position, passed, baby_steps)
+      }
+    }
 
+    found =
+      @find(window, baby_steps, order, sought, proof_only(position), proof_only(@rest_from(count)))
     if found is not none { return found }
+    spec passed = baby_steps
   }
 
   none
 }
 
-// Gives `answer` the ticks to each landmark that has this window's tag, until it has an answer.
-inline fn Landmarks.find(self, window: u64, answer: fn(Int) -> Int?) -> Int? {
-  var slot = @first_slot(window)
-  for _ in 0..most_probes {
-    if @entries[slot] == 0 { break }
+// Tries each landmark that has this window's tag, until one gives the count that's sought.
+inline fn Landmarks.find(
+  self,
+  window: u64,
+  baby_steps: Int,
+  order: Order,
+  sought: Sought,
+  position: ProofOnly<Position>,
+  wanted: ProofOnly<u64>,
+) -> Int? {
+  spec modulus = @stream.modulus
+  spec is_there = @slots.has(window, wanted)
+    and wanted >> @slots.tag_shift == 0
+    and sought.is_at((ticks_in(wanted, @spacing) - baby_steps).floor_mod(order))
+  proved require any stride: Stride { @serves(order, stride) }
+  proved require modulus.holds(position)
+    and sought.ring.modulus.holds(sought.generator)
+    and baby_steps >= 0
+  proved require is_landmark(modulus, position, baby_steps)
+    and window == window_at(modulus, position, baby_steps)
+  claim if result is some(ticks) {
+    0 <= ticks < order and (position == modulus.after(ticks) or sought.is_at(ticks))
+  }
 
-    rest = @entries[slot] ^ @tag(window)
-    if rest >> @tag_shift == 0 {
-      (number, lead) = (Int(rest >> lead_bits), Int(rest % (1 << lead_bits)))
-      if answer((number - 1) * @spacing + lead) is some(given) { return given }
+  claim not is_there or result is not none
+  claim Slots.first_slot.calls.size <= 1
+  claim Sought.confirms.calls.size <= most_probes
+  claim if succeeds {
+    cost.steps() <= most_probes + multiplying_steps * Sought.confirms.calls.size
+  }
+
+  prove @slots.has_steps(modulus, @spacing, @leads) and modulus.after(order) == 0
+  prove @slots.are_true(modulus, @spacing)
+  proof if is_there { @slots.entry_splits(window, wanted) }
+  var slot = @slots.first_slot(window)
+  for probes in 0..most_probes {
+    invariant 0 <= slot < @slots.entries.size and Sought.confirms.calls.size <= probes
+    invariant not is_there
+      or leads_to(@slots.entries, slot, @slots.tag_of(window) | wanted, most_probes - probes)
+    invariant cost.steps() <= probes + multiplying_steps * Sought.confirms.calls.size
+
+    if @slots.entries[slot] == 0 { break }
+
+    rest = @slots.entries[slot] ^ @slots.tag(window)
+    if rest >> @slots.tag_shift == 0 {
+      proof @match_is_true(position, baby_steps, @slots.entries[slot], order)
+      (number, lead) = (Int(rest / (1 << lead_bits)), Int(rest % (1 << lead_bits)))
+      count = ((number - 1) * @spacing + lead - baby_steps).floor_mod(order)
+      if @is_tag_whole or sought.confirms(count) { return count }
     }
 
-    slot = @next_slot(slot)
+    slot = @slots.next_slot(slot)
   }
 
   none
 }
 
 // Returns false if no slot that `find` would try is free.
-inline fn Landmarks.insert(edit self, window: u64, rest: u64) -> Bool {
+inline fn Slots.insert(edit self, window: u64, rest: u64) -> Bool {
+  proved require rest != 0
+  claim not result or (old self).gains(self, window, rest)
+
+  entry = @tag(window) | rest
   var slot = @first_slot(window)
-  for _ in 0..most_probes {
+  for probes in 0..most_probes {
+    invariant 0 <= slot < @entries.size and self == old self
+    invariant every free in 0..@entries.size {
+      if @entries[free] == 0
+          and leads_to(@entries.with_item_at(free, entry), slot, entry, most_probes - probes) {
+        leads_to(
+          @entries.with_item_at(free, entry),
+          home(window, @entries.size),
+          entry,
+          most_probes,
+        )
+      }
+    }
+
     if @entries[slot] == 0 {
-      @entries[slot] = @tag(window) | rest
+      prove leads_to(@entries.with_item_at(slot, entry), slot, entry, most_probes - probes)
+      @entries[slot] = entry
+      prove @tag_of(window) == (old self).tag_of(window)
       return true
     }
 
@@ -160,13 +309,19 @@ inline fn Landmarks.insert(edit self, window: u64, rest: u64) -> Bool {
   false
 }
 
-inline fn Landmarks.tag(self, window: u64) -> u64 { (window >> landmark_bits) <<% @tag_shift }
+inline fn Slots.tag(self, window: u64) -> u64 {
+  claim result == @tag_of(window)
+
+  (window >> landmark_bits) <<% @tag_shift
+}
 
 // Each lookup begins here, so the claims about work count its calls.
-pub inline fn Landmarks.first_slot(self, window: u64) -> Int {
+pub inline fn Slots.first_slot(self, window: u64) -> Int {
+  claim result == home(window, @entries.size) and 0 <= result < @entries.size
+
   Int((window *% golden_ratio).mul_high(u64(@entries.size)))
 }
 
-inline fn Landmarks.next_slot(self, slot: Int) -> Int {
+inline fn Slots.next_slot(self, slot: Int) -> Int {
   if slot + 1 == @entries.size { 0 } else { slot + 1 }
 }

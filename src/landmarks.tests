@@ -36,12 +36,15 @@ test "there's no table for a short stride, little room, or a stream with no land
 }
 
 test "the last entry that's let into a crowd is still found" {
-  built = landmarks_of(Modulus(31, 0x9), (1 << 31) - 1, 3000) else panic("the stride is long")
-  var landmarks = Landmarks { ..built, entries: List.filled(1000, u64(0)) }
+  (order, ring) = ((1 << 31) - 1, Ring(Modulus(31, 0x9)))
+  built = landmarks_of(ring.modulus, order, 3000) else panic("the stride is long")
+  var slots = Slots { ..built.slots, entries: List.filled(1000, u64(0)) }
   for lead in 0..=most_probes {
-    expect landmarks.insert(0x7fe, u64((1 << lead_bits) + lead)) == (lead < most_probes)
+    expect slots.insert(0x7fe, u64((1 << lead_bits) + lead)) == (lead < most_probes)
   }
 
   last = most_probes - 1
-  expect landmarks.find(0x7fe, ticks => if ticks == last { ticks } else { none }) == last
+  sought = Sought { ring, generator: 1, position: ring.after(u64(last)) }
+  crowded = Landmarks { ..built, slots, is_tag_whole: false }
+  expect crowded.find(0x7fe, 0, order, sought, proof_only(0), proof_only(0)) == last
 }

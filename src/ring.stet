@@ -67,6 +67,19 @@ pub spec fn Modulus.later(self, position: Position, ticks: Int) -> Position {
   @sum(position, @after(ticks))
 }
 
+// The first multiple of `generator`, below `order`, that is `position`. If there's none, it's -1.
+pub spec fn Modulus.count_of(self, generator: Position, position: Position, order: Int) -> Int {
+  opaque
+
+  decreases order
+  claim -1 <= result < max(order, 0) and (result < 0 or @multiple(generator, result) == position)
+  claim every count in 0..order { result >= 0 or @multiple(generator, count) != position }
+
+  if order <= 0 { return -1 }
+  earlier = @count_of(generator, position, order - 1)
+  if earlier < 0 and @multiple(generator, order - 1) == position { order - 1 } else { earlier }
+}
+
 // Whether ticking first comes back to 0 after `period` ticks.
 pub spec fn Modulus.has_period(self, period: Int) -> Bool {
   period >= 1 and @after(period) == 0 and every ticks in 1..period { @after(ticks) != 0 }

@@ -3,7 +3,7 @@
 
 import cost
 import ./factor { Cycle, Factor }
-import ./landmarks { Landmarks, Sought, most_probes }
+import ./landmarks { Slots, Sought, most_probes }
 import ./marks { Marks, bytes_per_mark }
 import ./orbit { Orbit }
 import ./pattern { Pattern }
@@ -62,7 +62,7 @@ pub spec fn Search.factor_count(self) -> Int { @factors.size }
 pub simd fn Search.ticks(self, reading: u64, period: u64) -> u64? {
   require period >= 1
   claim if result is some(ticks) { ticks < period }
-  claim Marks.find.calls.size + Landmarks.first_slot.calls.size <= @lookups()
+  claim Marks.find.calls.size + Slots.first_slot.calls.size <= @lookups()
   claim Sought.confirms.calls.size <= most_probes * @lookups()
   claim if succeeds {
     cost.steps()
@@ -77,7 +77,7 @@ pub simd fn Search.ticks(self, reading: u64, period: u64) -> u64? {
   var rest = try @orbit.position(reading)
   var smaller_orders = period, ticks: u64 = 0
   for at, factor in reverse @factors {
-    invariant Marks.find.calls.size + Landmarks.first_slot.calls.size
+    invariant Marks.find.calls.size + Slots.first_slot.calls.size
       <= @factors[at..].sum(done => done.stride)
     invariant Sought.confirms.calls.size <= most_probes * @factors[at..].sum(done => done.stride)
     invariant cost.steps()

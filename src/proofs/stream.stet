@@ -556,3 +556,13 @@ proof fn Stream.gives_window(self, position: Position) {
   prove @to_window.value(position) == window_change(@modulus, position)
   prove window_change(@modulus, position) == window_of(@modulus, position) ^ @first_window
 }
+
+pub proof fn clear_from_later(modulus: Modulus, origin: Position, gap: Int, lead: Int) {
+  require modulus.holds(origin), gap >= 0, is_clear(modulus, modulus.later(origin, gap), 0, lead)
+  claim is_clear(modulus, origin, gap, gap + lead)
+
+  prove every ticks in gap..gap + lead { not is_landmark(modulus, origin, ticks) } by {
+    modulus.later_adds(origin, gap, ticks - gap)
+    clear_has_none(modulus, modulus.later(origin, gap), 0, lead, ticks - gap)
+  }
+}
