@@ -23,7 +23,7 @@ import ./src/period as periods
 import ./src/plan
 import ./src/remainders
 import ./src/ring { Ring, multiplying_steps }
-import ./src/search { Search, cycle_of, fixed_bytes }
+import ./src/search { Search, cycles_of, fixed_bytes }
 
 pub type Pattern = wiring.Pattern
 pub type Width = wiring.Width
@@ -102,7 +102,7 @@ pub fn Counter.new(
   for order in orders { period *= u64(order) }
 
   // A Search can read any counter, so its plan decides every refusal.
-  cycles = orders.map(order => cycle_of(ring, period, order))
+  cycles = cycles_of(ring, period, orders)
   fixed = fixed_bytes(orbit, ring, cycles)
   room = (allowance - fixed).floor_div(bytes_per_mark)
   shares = plan.divide(orders, room, work_limit) catch shortfall {
@@ -123,7 +123,7 @@ pub fn Counter.new(
     return Counter { pattern, period, tables }
   }
 
-  method: Method = :search(Search(orbit, ring, cycles, shares))
+  method: Method = :search(Search(orbit, ring, cycles, shares, proof_only(orders)))
   powers = if field is some(longest) { powers_beside(longest, method.cost(), limits) } else { none }
   Counter { pattern, period, tables: Tables { method, powers } }
 }

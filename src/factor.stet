@@ -7,12 +7,15 @@
 import cost
 import ./affine { Affine }
 import ./landmarks { Landmarks, Slots, Sought, most_probes }
-import ./marks { Marks, bytes_per_mark }
+import ./marks { Mark, Marks, bytes_per_mark }
+import ./math/xor { unit }
 import ./matrix { Matrix }
 import ./orbit { Orbit }
 import ./period { Order }
 import ./plan { Share, Stride }
-import ./ring { Position, Ring, multiplying_steps }
+import ./ring { Modulus, Position, Ring, multiplying_steps }
+
+part proofs/factor
 
 // Room for a Factor's own fields, apart from what its lists hold.
 const record_bytes = 160
@@ -21,42 +24,86 @@ const max_cached_marks = 1 << 19
 const scout_lead = 32
 
 // The multiples of `generator`, which come back to 0 after `order` of them.
-pub type Cycle { pub readonly order: Order, generator: Position, orbit: Orbit }
+pub type Cycle {
+  pub readonly order: Order,
+  pub readonly generator: Position,
+  pub readonly modulus: ProofOnly<Modulus>,  // That of the generator's ring.
+  orbit: Orbit,
+}
+  claim @modulus.holds(@generator) and @modulus.multiple(@generator, @order) == 0
+  claim @orbit.start == 0 and adds_generator(@modulus, @orbit.machine(), @generator)
 
 pub fn Cycle.new(ring: Ring, generator: Position, order: Order) -> Cycle {
-  claim result.order == order
+  proved require ring.modulus.holds(generator) and ring.modulus.multiple(generator, order) == 0
+  claim result.order == order and result.generator == generator and result.modulus == ring.modulus
 
-  linear = Matrix(ring.modulus.degree, at => ring.add(u64(1) << at, generator) ^ generator)
-  orbit = Orbit.follow(Affine { linear, offset: generator }, 0) else panic("a generator isn't 0")
+  linear = Matrix(ring.modulus.degree, at => ring.add(ring.modulus.term(at), generator) ^ generator)
+  machine = Affine { linear, offset: generator }
+  proof adds_by_columns(ring.modulus, machine, generator)
+  orbit = Orbit.follow(machine, 0) else panic("a generator isn't 0")
+  Cycle { order, generator, modulus: proof_only(ring.modulus), orbit }
+}
 
-  Cycle { order, generator, orbit }
+// Whether the marks go all the way round the cycle, at every `stride`th tick.
+spec fn Cycle.is_marked_by(self, marks: Marks, stride: Int) -> Bool {
+  opaque
+  marks.size() * stride >= @order
+    and stride < 1 << 61
+    and (marks.size() - 1) * stride < 1 << 62
+    and every number, position in marks.positions {
+      position == @orbit.modulus.after(number * stride)
+    }
 }
 
 // What its Factor will take, apart from the marks.
 pub fn Cycle.bytes(self) -> Int { record_bytes + @orbit.bytes() }
 
 pub type Factor { pub readonly cycle: Cycle, pub readonly stride: Stride, giant_steps: GiantSteps }
-  claim if @giant_steps is :landmarks(landmarks) { landmarks.serves(@cycle.order, @stride) }
+  claim match @giant_steps {
+    :marks(marks) => @cycle.is_marked_by(marks, @stride)
+    :landmarks(landmarks) =>
+      landmarks.stream.modulus == @cycle.orbit.modulus and landmarks.serves(@cycle.order, @stride)
+  }
 
 type GiantSteps = marks(Marks) | landmarks(Box<Landmarks>)
 
-pub fn Factor.new(ring: Ring, take cycle: Cycle, share: Share) -> Factor {
-  proved require share.marks * share.stride >= cycle.order
-  claim result.stride == share.stride
+pub fn Factor.new(take cycle: Cycle, share: Share) -> Factor {
+  proved require share.covers(cycle.order)
+  claim result.stride == share.stride and result.cycle == old cycle
   claim result.bytes() <= (old cycle).bytes() + share.marks * bytes_per_mark
 
+  proof cycle.comes_back()
   if Landmarks.of(cycle.orbit.modulus, cycle.order, share) is some(landmarks) {
     return Factor { cycle, stride: share.stride, giant_steps: :landmarks(Box.of(landmarks)) }
   }
 
-  giant_step = ring.times(cycle.generator, u64(share.stride))
-  var next: Position = 0
-  marks = Marks(share.marks, () => {
-    position = replace(edit next, ring.add(next, giant_step))
-    cycle.orbit.position(position) else panic("a generator's multiples are in its orbit")
-  })
-
+  marks = Marks(giant_steps_in(Ring(cycle.orbit.modulus), share))
+  prove cycle.is_marked_by(marks, share.stride)
   Factor { cycle, stride: share.stride, giant_steps: :marks(marks) }
+}
+
+fn giant_steps_in(ring: Ring, share: Share) -> List<Mark> {
+  claim result.size == share.marks
+  claim every at, mark in result {
+    mark.number == at and mark.position() == ring.modulus.after(at * share.stride)
+  }
+
+  proof ring.modulus.ticks_on(0)
+  giant_step = ring.after(u64(share.stride))
+  var marks = List.filled(share.marks, Mark(0, 0)), position: Position = 0
+  for number in 0..share.marks {
+    invariant position == ring.modulus.after(number * share.stride) and ring.modulus.holds(position)
+    invariant marks.size == share.marks
+    invariant every at in 0..number {
+      marks[at].number == at and marks[at].position() == ring.modulus.after(at * share.stride)
+    }
+
+    marks[number] = Mark(position, u32(number))
+    proof ring.modulus.multiples_add(1, number * share.stride, share.stride)
+    position = ring.add(position, giant_step)
+  }
+
+  marks
 }
 
 pub fn Factor.bytes(self) -> Int {
@@ -68,24 +115,42 @@ pub fn Factor.bytes(self) -> Int {
 
 // Returns which multiple of the generator `position` is, or none if it isn't one.
 pub fn Factor.logarithm(self, ring: Ring, position: Position) -> Int? {
-  claim if result is some(multiple) { 0 <= multiple < @cycle.order }
+  spec count = ring.modulus.count_of(@cycle.generator, position, @cycle.order)
+  proved require ring.modulus == @cycle.modulus
+  claim if result is some(multiple) {
+    0 <= multiple < @cycle.order and ring.modulus.multiple(@cycle.generator, multiple) == position
+  }
+
+  claim count < 0 or result is not none
   claim Marks.find.calls.size + Slots.first_slot.calls.size <= @stride
   claim Sought.confirms.calls.size <= most_probes * @stride
   claim if succeeds {
     cost.steps() <= 200 * @stride + 1900 + multiplying_steps * Sought.confirms.calls.size
   }
 
+  proof if count >= 0 { @cycle.ticks_are_multiples(count) }
   start = try @cycle.orbit.position(position)
-  match @giant_steps {
-    :marks(marks) => @walk_to_mark(marks, start)
+  multiple = try match @giant_steps {
+    :marks(marks) => @walk_to_mark(marks, start, proof_only(count))
     :landmarks(landmarks) => {
       sought = Sought { ring, generator: @cycle.generator, position }
       landmarks.logarithm(start, @cycle.order, @stride, sought)
     }
   }
+
+  proof @cycle.ticks_are_multiples(multiple)
+  multiple
 }
 
-fn Factor.walk_to_mark(self, marks: Marks, start: Position) -> Int? {
+// For the proof, `count` is the answer, or -1 if there's none.
+fn Factor.walk_to_mark(self, marks: Marks, start: Position, count: ProofOnly<Int>) -> Int? {
+  proved require @cycle.is_marked_by(marks, @stride) and @cycle.orbit.modulus.holds(start)
+  proved require count < 0 or count < @cycle.order and start == @cycle.orbit.modulus.after(count)
+  claim if result is some(ticks) {
+    0 <= ticks < @cycle.order and start == @cycle.orbit.modulus.after(ticks)
+  }
+
+  claim count < 0 or result is not none
   claim Marks.find.calls.size <= @stride
   claim cost.steps() <= 71 * @stride + scout_lead
 
@@ -99,16 +164,28 @@ fn Factor.walk_to_mark(self, marks: Marks, start: Position) -> Int? {
     for _ in 0..scout_lead { scout = modulus.tick(scout) }
   }
 
+  proof {
+    modulus.later_ticks_on(start, 0)
+    @cycle.comes_back()
+  }
+
+  proof if count >= 0 { @cycle.meets_a_mark(marks, @stride, count) }
   for baby_steps in 0..@stride {
+    invariant walker == modulus.later(start, baby_steps) and modulus.holds(walker)
+    invariant count < 0 or baby_steps <= steps_to_mark(count, @stride, marks.size(), @cycle.order)
+
     if has_scout {
       marks.prefetch(scout)
       scout = modulus.tick(scout)
     }
 
     if marks.find(walker) is some(giant_steps) {
+      prove walker == modulus.after(giant_steps * @stride)
+      proof modulus.goes_back(start, baby_steps, giant_steps * @stride, @cycle.order)
       return (Int(giant_steps) * @stride - baby_steps).floor_mod(@cycle.order)
     }
 
+    proof modulus.later_ticks_on(start, baby_steps)
     walker = modulus.tick(walker)
   }
 

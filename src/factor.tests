@@ -5,7 +5,7 @@ test "every stride finds each multiple of the generator, and nothing else" {
   ring = Ring(Modulus(8, 0x1d))
   stride = each(1..=17)
   cycle = Cycle(ring, ring.after(15), 17)
-  factor = Factor(ring, cycle, Share { marks: 17.ceil_div(stride), stride })
+  factor = Factor(cycle, Share { marks: 17.ceil_div(stride), stride })
 
   var position: Position = 0
   for ticks in 0..255 {
@@ -19,7 +19,7 @@ test "a long search finds multiples of the generator, and nothing else" {
   ring = Ring(Modulus(37, 0x3f))
   order = 616_318_177
   cycle = Cycle(ring, ring.after(223), order)
-  factor = Factor(ring, cycle, Share { marks: 8000, stride: order.ceil_div(8000) })
+  factor = Factor(cycle, Share { marks: 8000, stride: order.ceil_div(8000) })
   expect factor.giant_steps is :landmarks(_)
 
   for multiple in 0..order by 9_999_991 {

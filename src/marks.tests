@@ -1,11 +1,7 @@
 import random
 
 fn marks_at(positions: [Position]) -> Marks {
-  var used = 0
-  Marks(positions.size, () => {
-    used += 1
-    positions[used - 1]
-  })
+  Marks(List.filled_by(positions.size, at => Mark(positions[at], u32(at))))
 }
 
 test "a table finds what a search of a list does" (drawn: List<u64>, first: u64, other: u64) {

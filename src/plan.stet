@@ -6,6 +6,11 @@ import ./period { Order }
 // `stride` lookups.
 pub data Share { marks: MarkCount, stride: Stride }
 
+// Whether the marks go all the way round a cycle, and not much further.
+pub spec fn Share.covers(self, order: Int) -> Bool {
+  @marks * @stride >= order and @stride <= order and @marks * @stride < 2 * order
+}
+
 pub type Stride = Int where it >= 1
 
 // A table numbers its marks with 32 bits.
@@ -32,7 +37,7 @@ pub fn divide(orders: [Order], room: Int, work_limit: Int) -> List<Share> fails 
   claim if succeeds { result.sum(part => part.marks) <= room }
   claim if succeeds { result.sum(part => part.stride) <= work_limit }
   claim if succeeds {
-    every at in 0..orders.size { result[at].marks * result[at].stride >= orders[at] }
+    every at in 0..orders.size { result[at].covers(orders[at]) }
   }
 
   fewest = lookups_at(orders, 0)
@@ -61,8 +66,7 @@ fn lookups_at(orders: [Order], scale: Scale) -> i128 {
 fn shares(orders: [Order], scale: Scale) -> List<Share> { orders.map(order => share(order, scale)) }
 
 fn share(order: Order, scale: Scale) -> Share {
-  // The marks go all the way round the cycle.
-  claim result.marks * result.stride >= order
+  claim result.covers(order)
 
   wanted_stride = Int((i128(order.isqrt()) * scale) >> 32) + 1
   marks = min(order.ceil_div(wanted_stride), max_marks)

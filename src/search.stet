@@ -5,25 +5,77 @@ import cost
 import ./factor { Cycle, Factor }
 import ./landmarks { Slots, Sought, most_probes }
 import ./marks { Marks, bytes_per_mark }
+import ./math/numbers { are_coprime, is_whole_factor, product }
 import ./orbit { Orbit }
 import ./pattern { Pattern }
 import ./period { Order }
 import ./plan { Share }
 import ./remainders
-import ./ring { Ring, multiplying_steps }
+import ./ring { Modulus, Position, Ring, multiplying_steps, one_tick }
+
+part proofs/search
 
 pub type Search {
-  orbit: Orbit,
+  pub readonly orbit: Orbit,
   ring: Ring,
   factors: List<Factor>,  // In increasing order.
+  orders: ProofOnly<List<Int>>,
+}
+  claim @ring.modulus == @orbit.modulus and @orders.size == @factors.size
+  claim every at, factor in @factors { factor.cycle.order == @orders[at] }
+
+// Whether the factors are those of this period.
+pub spec fn Search.is_for(self, period: Int) -> Bool {
+  opaque
+  period >= 1
+    and @orbit.modulus.after(period) == 0
+    and numbers.is_factoring(@orders, period)
+    and every factor in @factors { is_cycle_of(factor.cycle, @orbit.modulus, period) }
 }
 
-// Multiplying a position by the cofactor, period / order, takes it into this cycle. The generator
+// Multiplying a position by the cofactor, period / order, takes it into a cycle. The generator
 // has the cofactor twice, so a logarithm comes out already divided by it, which saves the modular
 // inverse that the Chinese remainder theorem would otherwise need.
-pub fn cycle_of(ring: Ring, period: u64, order: Order) -> Cycle {
+pub spec fn generator_for(modulus: Modulus, period: Int, order: Int) -> Position {
+  require order >= 1
+
+  modulus.after(period / order * (period / order))
+}
+
+fn cycle_of(ring: Ring, period: u64, order: Order) -> Cycle {
+  proved require period >= 1 and ring.modulus.after(period) == 0 and period % order == 0
+  claim result.order == order and is_cycle_of(result, ring.modulus, period)
+
+  proof generator_comes_back(ring.modulus, period, order)
   cofactor = period / u64(order)
   Cycle(ring, ring.times(ring.after(cofactor), cofactor), order)
+}
+
+pub spec fn is_cycle_of(cycle: Cycle, modulus: Modulus, period: Int) -> Bool {
+  cycle.modulus == modulus and cycle.generator == generator_for(modulus, period, cycle.order)
+}
+
+pub spec fn are_cycles_of(cycles: [Cycle], modulus: Modulus, period: Int, orders: [Int]) -> Bool {
+  cycles.size == orders.size and every at, cycle in cycles {
+    cycle.order == orders[at] and is_cycle_of(cycle, modulus, period)
+  }
+}
+
+pub fn cycles_of(ring: Ring, period: u64, orders: [Order]) -> List<Cycle> {
+  proved require period >= 1
+    and ring.modulus.after(period) == 0
+    and numbers.is_factoring(orders, period)
+  claim are_cycles_of(result, ring.modulus, period, orders)
+
+  var cycles = List<Cycle>()
+  cycles.reserve(orders.size)
+  for at, order in orders {
+    invariant are_cycles_of(cycles, ring.modulus, period, orders[..at])
+
+    cycles.push(cycle_of(ring, period, order))
+  }
+
+  cycles
 }
 
 pub fn Search.new(
@@ -31,9 +83,15 @@ pub fn Search.new(
   take ring: Ring,
   take cycles: List<Cycle>,
   shares: [Share],
+  orders: ProofOnly<List<Int>>,
 ) -> Search {
+  spec period = product(orders)
   require shares.size == cycles.size
-  proved require every at, share in shares { share.marks * share.stride >= cycles[at].order }
+  proved require every at, share in shares { share.covers(cycles[at].order) }
+  proved require ring.modulus == orbit.modulus and period >= 1 and ring.modulus.after(period) == 0
+  proved require numbers.is_factoring(orders, period)
+    and are_cycles_of(cycles, ring.modulus, period, orders)
+  claim result.orbit == old orbit and result.is_for(period)
   claim result.lookups() == shares.sum(share => share.stride)
   claim result.bytes()
     <= fixed_bytes(old orbit, old ring, old cycles)
@@ -41,8 +99,19 @@ pub fn Search.new(
 
   var factors = List<Factor>()
   factors.reserve(cycles.size)
-  for at, cycle in take cycles { factors.push(Factor(ring, cycle, shares[at])) }
-  Search { orbit, ring, factors }
+  for at, cycle in take cycles {
+    invariant factors.size == at
+      and every done in 0..at { factors[done].cycle == (old cycles)[done] }
+
+    invariant factors.sum(factor => factor.stride) == shares[..at].sum(share => share.stride)
+    invariant factors.sum(factor => factor.bytes())
+      <= (old cycles)[..at].sum(each_cycle => each_cycle.bytes())
+        + shares[..at].sum(share => share.marks) * bytes_per_mark
+
+    factors.push(Factor(cycle, shares[at]))
+  }
+
+  Search { orbit, ring, factors, orders }
 }
 
 // What a Search will take, apart from its marks.
@@ -60,8 +129,17 @@ pub spec fn Search.factor_count(self) -> Int { @factors.size }
 
 // Returns none if the reading is off the cycle.
 pub simd fn Search.ticks(self, reading: u64, period: u64) -> u64? {
-  require period >= 1
-  claim if result is some(ticks) { ticks < period }
+  proved require @is_for(period)
+  claim if result is some(ticks) {
+    ticks < period and @orbit.state_at(@orbit.modulus.after(ticks)) == reading
+  }
+
+  claim every ticks in 0..period {
+    @orbit.state_at(@orbit.modulus.after(ticks)) != reading or result is not none
+  } by {
+    @orbit.modulus.ticks_on(ticks)
+  }
+
   claim Marks.find.calls.size + Slots.first_slot.calls.size <= @lookups()
   claim Sought.confirms.calls.size <= most_probes * @lookups()
   claim if succeeds {
@@ -75,29 +153,68 @@ pub simd fn Search.ticks(self, reading: u64, period: u64) -> u64? {
   // This is Pohlig and Hellman's method. Taking the largest factor out first leaves short
   // multipliers for the others, and `rest` is the reading times all the orders that are done.
   var rest = try @orbit.position(reading)
+  spec modulus = @orbit.modulus
+  spec position = rest
+  spec count = modulus.count_of(one_tick, position, period)
+  spec var done = 1
+  proof {
+    modulus.multiple_holds(position, 1)
+    modulus.ticks_on(0)
+  }
+
+  prove period >= 2
+    and modulus.after(period) == 0
+    and @left_at(@factors.size) == period
+    and @left_at(0) == 1
   var smaller_orders = period, ticks: u64 = 0
   for at, factor in reverse @factors {
+    invariant smaller_orders == @left_at(at)
+      and smaller_orders >= 1
+      and done >= 1
+      and smaller_orders * done == period
+    invariant modulus.holds(rest)
+      and (smaller_orders == 1 or rest == modulus.multiple(position, done))
+    invariant ticks < period and ticks % smaller_orders == 0
+    invariant done == 1 or is_right_beside(modulus, position, ticks, smaller_orders)
     invariant Marks.find.calls.size + Slots.first_slot.calls.size
-      <= @factors[at..].sum(done => done.stride)
-    invariant Sought.confirms.calls.size <= most_probes * @factors[at..].sum(done => done.stride)
+      <= @factors[at..].sum(searched => searched.stride)
+    invariant Sought.confirms.calls.size
+      <= most_probes * @factors[at..].sum(searched => searched.stride)
     invariant cost.steps()
       <= 100
-        + 200 * @factors[at..].sum(done => done.stride)
+        + 200 * @factors[at..].sum(searched => searched.stride)
         + 5100 * (@factors.size - at)
         + multiplying_steps * Sought.confirms.calls.size
 
+    proof @splits_period(period, at, done)
     order = u64(factor.cycle.order)
     smaller_orders /= order
     (in_cycle, next) =
       @ring.times_both(rest, smaller_orders, if smaller_orders > 1 { order } else { 0 })
+    proof {
+      modulus.multiples_multiply(position, done, smaller_orders)
+      modulus.multiples_multiply(position, done, order)
+    }
+
+    prove in_cycle == modulus.multiple(position, period / order)
+    proof if count >= 0 { lands_in_cycle(modulus, period, order, count) }
     multiple = try factor.logarithm(@ring, in_cycle)
+
+    proof joins_factor(modulus, position, period, smaller_orders, order, done, ticks, multiple)
+    prove multiple * (period / order) <= period
     ticks = remainders.add(ticks, u64(multiple) * (period / order), period)
     rest = next
+    spec done *= order
   }
 
+  prove position == modulus.after(ticks)
   ticks
 }
 
 pub simd fn Search.state_after(self, ticks: u64, pattern: Pattern) -> u64 {
+  proved require @orbit.follows(pattern)
+  claim result == pattern.after(@orbit.start, ticks)
+
+  proof @orbit.follows_pattern(pattern, ticks)
   @orbit.state(@ring.after(ticks), pattern)
 }

@@ -46,6 +46,19 @@ pub spec fn mix(a: Int, b: Int) -> Mix {
   Mix { first: rest.second, second: rest.first - a / b * rest.second }
 }
 
+// The same with no minus signs: `first` times a is one more than `second` times b.
+pub spec fn inverse(a: Int, b: Int) -> Mix {
+  opaque
+
+  require are_coprime(a, b)
+  claim result.first >= 0 and result.second >= 0 and result.first * a == result.second * b + 1
+
+  both = mix(a, b)
+  turns = both.first.abs() + both.second.abs()
+  prove turns * b >= turns and turns * a >= turns
+  Mix { first: both.first + turns * b, second: turns * a - both.second }
+}
+
 pub proof fn coprime_by_mix(a: Int, b: Int, first: Int, second: Int) {
   require a >= 1, b >= 1, first * a + second * b == 1
   claim are_coprime(a, b) and are_coprime(b, a)
