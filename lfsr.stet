@@ -8,22 +8,21 @@ pub module
 
 import cost
 import ./src/affine { Affine }
-import ./src/byte_pairs { BytePairs }
-import ./src/byte_quarters { ByteQuarters }
 import ./src/cost as costs { Cost }
 import ./src/field { Field }
-import ./src/landmarks { Slots, Sought, most_probes }
-import ./src/marks { Marks, bytes_per_mark }
-import ./src/method { Method, Tables, fastest, powers_beside }
+import ./src/landmarks { Sought, most_probes }
+import ./src/math/numbers { product }
+import ./src/marks { bytes_per_mark }
+import ./src/method { Method, Tables, fastest, lookups_made, powers_beside, steps_in_confirming }
 import ./src/orbit { Orbit }
-import ./src/pairs { Pairs }
 import ./src/pattern as wiring
-import ./src/perfect { PerfectHash }
 import ./src/period as periods
 import ./src/plan
 import ./src/remainders
-import ./src/ring { Ring, multiplying_steps }
+import ./src/ring { Ring }
 import ./src/search { Search, cycles_of, fixed_bytes }
+
+part src/proofs/lfsr
 
 pub type Pattern = wiring.Pattern
 pub type Width = wiring.Width
@@ -74,8 +73,12 @@ DelayTooLong is Shown {
 pub type Counter {
   pub readonly pattern: Pattern,
   pub readonly period: u64 where it >= 1,  // The ticks that it takes to come back to its start.
+  pub readonly start: ProofOnly<u64>,
   tables: Tables,
 }
+  // Stepping first comes back to the start after `period` ticks.
+  claim @pattern.has_period(@start, @period)
+  claim @tables.serve(@pattern, @start, @period)
 
 // Builds the tables for a counter that reads `start` at tick 0. They take at most `allowance`
 // bytes, and let any reading be converted in at most `work_limit` lookups.
@@ -89,17 +92,26 @@ pub fn Counter.new(
     result.table_bytes() <= allowance and result.work() <= work_limit
   }
 
+  claim if succeeds { result.pattern == pattern and result.start == start }
+
+  // Each refusal of a pattern or a start is made just when its cause holds.
+  spec has_masks = pattern.holds(pattern.taps) and pattern.holds(pattern.inverted)
+  claim (fails :pattern_too_wide) == not has_masks
+  claim (fails :start_too_wide) == (has_masks and not pattern.holds(start))
+  claim (fails :start_is_stuck)
+    == (has_masks and pattern.holds(start) and pattern.step(start) == start)
   claim terminates
 
   if not pattern.holds(pattern.taps | pattern.inverted) { fail :pattern_too_wide }
   if not pattern.holds(start) { fail :start_too_wide }
 
+  prove pattern.suits(start)
   orbit = Orbit.follow(Affine.of(pattern), start) else fail :start_is_stuck
   ring = Ring(orbit.modulus)
   orders = periods.factors(ring) else fail :start_never_returns
 
-  var period: u64 = 1
-  for order in orders { period *= u64(order) }
+  period = periods.multiplied(orders)
+  proof has_orbits_period(orbit, pattern, orders)
 
   // A Search can read any counter, so its plan decides every refusal.
   cycles = cycles_of(ring, period, orders)
@@ -120,12 +132,12 @@ pub fn Counter.new(
   }
 
   if field is some(longest) and fastest(longest, orders, limits) is some(tables) {
-    return Counter { pattern, period, tables }
+    return Counter { pattern, period, start: proof_only(start), tables }
   }
 
   method: Method = :search(Search(orbit, ring, cycles, shares, proof_only(orders)))
   powers = if field is some(longest) { powers_beside(longest, method.cost(), limits) } else { none }
-  Counter { pattern, period, tables: Tables { method, powers } }
+  Counter { pattern, period, start: proof_only(start), tables: Tables { method, powers } }
 }
 
 // The memory that the tables take.
@@ -134,40 +146,48 @@ pub fn Counter.table_bytes(self) -> Int { @tables.bytes() }
 // The most table lookups that one reading takes.
 pub fn Counter.work(self) -> Int { @tables.method.cost().lookups }
 
-// A pair's logarithm is three lookups.
-spec fn lookups_made() -> Int {
-  Marks.find.calls.size
-    + Slots.first_slot.calls.size
-    + PerfectHash.slot.calls.size
-    + ByteQuarters.slot.calls.size
-    + 3 * (BytePairs.split.calls.size + Pairs.logarithm.calls.size)
-}
+// Whether stepping from the start ever gets to this state.
+pub spec fn Counter.reaches(self, state: u64) -> Bool { @pattern.reaches(@start, state) }
 
-// This limits every loop of a reading, whichever functions it reads its tables by.
-spec fn Counter.most_steps(self) -> Int {
-  200 * @work() + 5100 * @tables.method.searched_factors() + 100
-}
-
-spec fn steps_in_confirming() -> Int { multiplying_steps * Sought.confirms.calls.size }
+pub spec fn Counter.is_proved(self) -> Bool { @tables.method.is_proved() }
 
 // Returns the fewest ticks that take the counter from its start to `reading`.
 pub inline fn Counter.ticks(self, reading: u64) -> u64 fails OffCycle {
+  claim if @is_proved() {
+    if @reaches(reading) {
+      succeeds and @pattern.first_reaches(@start, reading, result)
+    } else {
+      fails OffCycle { state: reading }
+    }
+  }
+
   claim if succeeds { result < @period }
   claim lookups_made() <= @work()
   claim Sought.confirms.calls.size <= most_probes * @work()
-  claim cost.steps() <= @most_steps() + steps_in_confirming()
+  claim cost.steps() <= @tables.method.most_steps() + steps_in_confirming()
   claim never allocates
   claim terminates
 
-  @tables.method.ticks(reading, @period) else fail OffCycle { state: reading }
+  @tables.method.ticks(reading, @period, proof_only(@pattern), @start)
+    else fail OffCycle { state: reading }
 }
 
 // Returns the fewest ticks that take the counter from one reading to another, even past its start.
 pub fn Counter.ticks_between(self, earlier: u64, later: u64) -> u64 fails OffCycle {
+  claim if @is_proved() {
+    if not @reaches(earlier) {
+      fails OffCycle { state: earlier }
+    } else if not @reaches(later) {
+      fails OffCycle { state: later }
+    } else {
+      succeeds and @pattern.first_reaches(earlier, later, result)
+    }
+  }
+
   claim if succeeds { result < @period }
   claim lookups_made() <= 2 * @work()
   claim Sought.confirms.calls.size <= 2 * most_probes * @work()
-  claim cost.steps() <= 2 * @most_steps() + steps_in_confirming()
+  claim cost.steps() <= 2 * @tables.method.most_steps() + steps_in_confirming()
   claim never allocates
   claim terminates
 
@@ -176,15 +196,28 @@ pub fn Counter.ticks_between(self, earlier: u64, later: u64) -> u64 fails OffCyc
     return ticks
   }
 
-  if @tables.state_for_difference(earlier, later) is some(state) { return @ticks(state) }
+  if @tables.state_for_difference(earlier, later) is some(state) {
+    ticks = @ticks(state)
+    proof if @is_proved() { @is_first_between(earlier, later, state, ticks) }
+    return ticks
+  }
 
-  from = @ticks(earlier)
-  remainders.subtract(@ticks(later), from, @period)
+  (from, to) = (@ticks(earlier), @ticks(later))
+  proof if @is_proved() { @counts_subtract(earlier, later, from, to) }
+  remainders.subtract(to, from, @period)
 }
 
 // Returns the state to load so that the counter first reads `target` after `delay` ticks.
 pub fn Counter.start_for_delay(self, target: u64, delay: u64) -> u64 fails OffCycle | DelayTooLong {
   claim (fails DelayTooLong) == (delay >= @period)
+  claim if delay < @period and (@is_proved() or @tables.powers is not none) {
+    if @reaches(target) {
+      succeeds and @pattern.first_reaches(result, target, delay) and @reaches(result)
+    } else {
+      fails OffCycle { state: target }
+    }
+  }
+
   claim lookups_made() <= @work()
   claim Sought.confirms.calls.size <= most_probes * @work()
   claim never allocates
@@ -192,17 +225,28 @@ pub fn Counter.start_for_delay(self, target: u64, delay: u64) -> u64 fails OffCy
 
   if delay >= @period { fail DelayTooLong { longest: @period - 1 } }
   if @tables.powers is some(powers) {
+    proof powers.field.reaches_all_but_one(target)
     if not powers.field.is_on_cycle(target) { fail OffCycle { state: target } }
+    proof @goes_round(target, delay)
     return powers.advance(target, @period - delay)
   }
 
-  @tables.state_after(remainders.subtract(@ticks(target), delay, @period), @pattern)
+  ticks = @ticks(target)
+  proof if @is_proved() { @counts_back(target, ticks, delay) }
+  @tables.state_after(
+    remainders.subtract(ticks, delay, @period),
+    @pattern,
+    @start,
+    proof_only(@period),
+  )
 }
 
 // Returns what the counter reads `ticks` ticks after its start.
 pub fn Counter.state_after(self, ticks: u64) -> u64 {
+  claim if @tables.method is not :byte_halves(_) { result == @pattern.after(@start, ticks) }
   claim never allocates
   claim terminates
 
-  @tables.state_after(ticks % @period, @pattern)
+  proof @pattern.wraps(@start, @period, ticks)
+  @tables.state_after(ticks % @period, @pattern, @start, proof_only(@period))
 }

@@ -17,10 +17,21 @@ pub spec fn Affine.is_wired_as(self, pattern: Pattern) -> Bool {
 
 pub fn Affine.of(pattern: Pattern) -> Affine {
   claim result.is_wired_as(pattern) and result.linear.width == pattern.width
+  claim if pattern.suits(0) {
+    result.linear.gives(pattern.width) and fits(result.offset, pattern.width)
+  }
 
   offset = pattern.step(0)
   linear = Matrix(pattern.width, at => pattern.step(u64(1) << at) ^ offset)
   proof is_wired_by_columns(Affine { linear, offset }, pattern)
+  prove every at in 0..pattern.width {
+    not pattern.suits(0) or fits(linear.columns[at], pattern.width) and fits(offset, pattern.width)
+  } by {
+    pattern.stays_within(0, 1)
+    pattern.stays_within(unit(at), 1)
+    xor.sum_fits(pattern.step(unit(at)), offset, pattern.width)
+  }
+
   Affine { linear, offset }
 }
 

@@ -82,7 +82,9 @@ pub inline fn wide(a: u64, b: u64) -> (u64, u64) {
 
 // For operands below x^degree, returns the product's quotient by x^degree, and its remainder.
 pub inline fn split_product(a: u64, b: u64, degree: Degree) -> (u64, u64) {
-  claim result == (quotient(a, b, degree), remainder(a, b, degree))
+  claim if fits(a, degree) and fits(b, degree) {
+    result == (quotient(a, b, degree), remainder(a, b, degree))
+  }
 
   lower_terms = u64.max_value() >> (64 - degree)
   if degree <= 32 {
@@ -92,7 +94,7 @@ pub inline fn split_product(a: u64, b: u64, degree: Degree) -> (u64, u64) {
       low_product_by_zero(0)
     }
 
-    product = narrow(u32(a), u32(b))
+    product = narrow(u32.wrap(a), u32.wrap(b))
     return (product >> degree, product & lower_terms)
   }
 

@@ -37,7 +37,16 @@ pub fn Cycle.new(ring: Ring, generator: Position, order: Order) -> Cycle {
   proved require ring.modulus.holds(generator) and ring.modulus.multiple(generator, order) == 0
   claim result.order == order and result.generator == generator and result.modulus == ring.modulus
 
-  linear = Matrix(ring.modulus.degree, at => ring.add(ring.modulus.term(at), generator) ^ generator)
+  var columns = [u64(0); 64]
+  for at in 0..ring.modulus.degree {
+    invariant every done in 0..at {
+      columns[done] == ring.modulus.sum(unit(done), generator) ^ generator
+    }
+
+    columns[at] = ring.add(ring.modulus.term(at), generator) ^ generator
+  }
+
+  linear = Matrix(ring.modulus.degree, at => columns[at])
   machine = Affine { linear, offset: generator }
   proof adds_by_columns(ring.modulus, machine, generator)
   orbit = Orbit.follow(machine, 0) else panic("a generator isn't 0")

@@ -3,9 +3,15 @@
 // Such a counter goes through every state but one, which is stuck. Call that state 0, and the one
 // after k ticks x^k. Then XOR adds elements, and multiplying them adds their ticks.
 
+import ./affine { Affine }
 import ./carryless
+import ./math/numbers
+import ./math/xor { fits, unit }
 import ./matrix { Matrix }
 import ./pattern { Pattern, Width, all_bits }
+import ./ring { Modulus }
+
+part proofs/field
 
 // A polynomial over GF(2), modulo the field's own. Bit i is the coefficient of x^i.
 pub type Element = u64
@@ -22,41 +28,134 @@ pub type Field {
   to_state: Matrix,
   to_element: Matrix,
   overflow: Matrix,  // Reduces the terms of a product from x^width up.
+  pub readonly pattern: ProofOnly<Pattern>,
+  pub readonly modulus: ProofOnly<Modulus>,
+}
+  claim @pattern.width == @width and @modulus.degree == @width and @modulus.is_reduced_by(@overflow)
+  claim is_longest(@pattern, @start)
+    and fits(@stuck, @width)
+    and @to_state.value(1) ^ @stuck == @start
+  claim @to_state.width == @width
+    and @to_state.gives(@width)
+    and @to_element.undoes(@to_state)
+    and @to_element.gives(@width)
+  claim ticks_by_x(@pattern, @modulus, @to_state, @stuck)
+
+pub spec fn is_longest(pattern: Pattern, start: u64) -> Bool {
+  pattern.suits(start)
+    and pattern.step(start) != start
+    and pattern.has_period(start, all_bits(pattern.width))
 }
 
-// The counter's period has to be 2^width - 1.
+pub spec fn Field.is_of(self, pattern: Pattern, start: u64, period: u64) -> Bool {
+  @pattern == pattern and @start == start and @period() == period
+}
+
+pub spec fn Field.holds(self, element: Element) -> Bool { @modulus.holds(element) }
+
+pub spec fn Field.times(self, a: Element, b: Element) -> Element { @modulus.product(a, b) }
+
+pub spec fn Field.state_of(self, element: Element) -> u64 { @to_state.value(element) ^ @stuck }
+
+pub spec fn Field.element_of(self, state: u64) -> Element { @to_element.value(state ^ @stuck) }
+
+spec fn Field.x_to(self, count: Int) -> Element {
+  if count <= 0 { 1 } else { @modulus.shifted(@x_to(count - 1)) }
+}
+
+// x^ticks, which may be negative.
+pub spec fn Field.exp(self, ticks: Int) -> Element {
+  opaque
+  @x_to(ticks.floor_mod(@period()))
+}
+
+pub spec fn Field.log(self, element: Element) -> Int {
+  opaque
+  range_list(0, @period()).find_where(ticks => @exp(ticks) == element) else 0
+}
+
+// Whether a method has read a state rightly. Only the stuck state and those too wide get none.
+pub spec fn Field.is_read_as(self, state: u64, answer: u64?) -> Bool {
+  ticks = answer else return not @is_on_cycle(state)
+  ticks < @period() and @is_on_cycle(state) and @exp(ticks) == @element_of(state)
+}
+
 pub fn Field.new(pattern: Pattern, start: u64) -> Field {
+  proved require is_longest(pattern, start)
+  claim result.pattern == pattern and result.start == start
+
   width = pattern.width
+  machine = Affine.of(pattern)
 
   // What a tick changes is affine in the state, and the stuck state is where that comes to 0.
-  change = Matrix(width, at => pattern.step(u64(1) << at) ^ (u64(1) << at) ^ pattern.step(0))
-  stuck = (change.inverse() else panic("just one state is stuck")).apply(pattern.step(0))
+  change = Matrix(width, at => machine.linear.columns[at] ^ (u64(1) << at))
+  unchange = change.inverse() else panic("just one state is stuck")
+  stuck = unchange.apply(machine.offset)
+  proof {
+    finds_stuck_state(machine, change, unchange)
+    xor.sum_fits(start, stuck, width)
+  }
 
-  var state = start
-  to_state = Matrix(width, _ => replace(edit state, pattern.step(state)) ^ stuck)
+  to_state = Matrix.of_sequence(width, start ^ stuck, column => machine.linear.apply(column))
+  prove every at in 0..width { fits(to_state.columns[at], width) } by {
+    machine.linear.answer_fits(to_state.columns[max(0, at - 1)], width)
+  }
+
   to_element = to_state.inverse() else panic("the first states of a longest cycle are independent")
 
-  leading_term = to_element.apply(state ^ stuck)
-  top = u64(1) << (width - 1)
-  overflow = Matrix.of_sequence(width, leading_term, term => {
-    if term < top { term << 1 } else { ((term - top) << 1) ^ leading_term }
-  })
+  next_column = machine.linear.apply(to_state.columns[width - 1])
+  proof {
+    machine.linear.answer_fits(to_state.columns[width - 1], width)
+    to_state.is_undone_both_ways(to_element, next_column)
+    to_state.has_column(0)
+  }
 
-  Field { width, start, stuck, to_state, to_element, overflow }
+  modulus = Modulus(width, to_element.apply(next_column))
+  proof states_tick_by_x(pattern, machine, modulus, to_state, stuck)
+  Field {
+    width,
+    start,
+    stuck,
+    to_state,
+    to_element,
+    overflow: modulus.overflow(),
+    pattern: proof_only(pattern),
+    modulus: proof_only(modulus),
+  }
 }
 
 pub fn Field.period(self) -> u64 { all_bits(@width) }
 
 pub fn Field.is_on_cycle(self, state: u64) -> Bool { state <= @period() and state != @stuck }
 
-pub inline fn Field.element(self, state: u64) -> Element { @to_element.apply(state ^ @stuck) }
+pub inline fn Field.element(self, state: u64) -> Element {
+  claim result == @element_of(state) and @holds(result)
 
-pub inline fn Field.state(self, element: Element) -> u64 { @to_state.apply(element) ^ @stuck }
+  proof @to_element.answer_fits(state ^ @stuck, @width)
+  @to_element.apply(state ^ @stuck)
+}
 
-pub simd fn Field.multiply(self, a: Element, b: Element) -> Element { @multiply_inline(a, b) }
+pub inline fn Field.state(self, element: Element) -> u64 {
+  claim result == @state_of(element)
+
+  @to_state.apply(element) ^ @stuck
+}
+
+pub simd fn Field.multiply(self, a: Element, b: Element) -> Element {
+  claim if @holds(a) and @holds(b) { result == @times(a, b) and @holds(result) }
+
+  @multiply_inline(a, b)
+}
 
 // For the hot loop of a `simd fn`.
 pub inline fn Field.multiply_inline(self, a: Element, b: Element) -> Element {
+  claim if @holds(a) and @holds(b) { result == @times(a, b) and @holds(result) }
+
+  proof if @holds(a) and @holds(b) {
+    @modulus.reduces_product(@overflow, a, b)
+    @modulus.product_holds(a, b)
+  }
+
   (excess, low) = carryless.split_product(a, b, @width)
   low ^ @overflow.apply(excess)
 }
@@ -86,32 +185,57 @@ pub fn Field.to_normal_basis(self) -> Matrix {
   panic("every finite field has a normal basis")
 }
 
-// The state that's as far from the start as `later` is from `earlier`, if both are on the cycle.
-pub simd fn Field.state_for_difference(self, earlier: u64, later: u64) -> u64? {
-  if not @is_on_cycle(earlier) or not @is_on_cycle(later) { return none }
-  @state(@divide(@element(later), @element(earlier)))
+pub spec fn Field.is_difference(self, state: u64, earlier: u64, later: u64) -> Bool {
+  @pattern.reaches(@start, earlier)
+    and @pattern.reaches(@start, later)
+    and @pattern.reaches(@start, state)
+    and every ticks in 0..@period() {
+      @pattern.after(@start, ticks) != state or @pattern.after(earlier, ticks) == later
+    }
 }
 
-// By Euclid's algorithm, which is many times faster than a power. `divisor` can't be 0.
-fn Field.divide(self, dividend: Element, divisor: Element) -> Element {
-  if divisor == 1 { return dividend }
+// The state that's as far from the start as `later` is from `earlier`, if both are on the cycle.
+pub simd fn Field.state_for_difference(self, earlier: u64, later: u64) -> u64? {
+  claim if result is some(state) { @is_difference(state, earlier, later) }
+
+  if not @is_on_cycle(earlier) or not @is_on_cycle(later) { return none }
+  quotient = try @divide(@element(later), @element(earlier))
+  proof @quotient_is_difference(earlier, later, quotient)
+  @state(quotient)
+}
+
+// Euclid's algorithm isn't proved, so its answer is checked. Only a divisor of 0 should fail.
+fn Field.divide(self, dividend: Element, divisor: Element) -> Element? {
+  proved require @holds(dividend) and @holds(divisor)
+  claim if result is some(quotient) { @holds(quotient) and @times(divisor, quotient) == dividend }
+
+  inverse = (try @guess_inverse(divisor)) & @period()
+  prove @holds(inverse)
+  quotient = @multiply(dividend, inverse)
+  if @multiply(divisor, quotient) == dividend { quotient } else { none }
+}
+
+// By Euclid's algorithm, which is many times faster than a power.
+fn Field.guess_inverse(self, divisor: Element) -> Element? {
+  if divisor == 1 { return 1 }
+  if divisor == 0 or divisor > @period() { return none }
 
   // Each remainder is its factor times the divisor. The first step cancels the modulus's leading
   // term, which may not fit in 64 bits.
   gap = @width + 1 - divisor.bit_width()
-  var larger = @overflow.apply(1) ^ ((divisor <<% gap) & @period()), larger_factor = u64(1) << gap
+  var larger = @overflow.columns[0] ^ ((divisor <<% gap) & @period()), larger_factor = u64(1) << gap
   var smaller = divisor, smaller_factor: Element = 1
   for _ in 0..2 * @width {
     // A branch for this swap would go each way half of the time.
     swapped = (larger_factor ^ smaller_factor) & (0 -% u64(Int(larger < smaller)))
     (larger_factor, smaller_factor) = (larger_factor ^ swapped, smaller_factor ^ swapped)
     (larger, smaller) = (max(larger, smaller), min(larger, smaller))
-    if smaller == 1 { return @multiply(dividend, smaller_factor) }
+    if smaller <= 1 { return smaller_factor }
 
     shift = smaller.leading_zeros() - larger.leading_zeros()
-    larger ^= smaller << shift
-    larger_factor ^= smaller_factor << shift
+    larger ^= smaller <<% shift
+    larger_factor ^= smaller_factor <<% shift
   }
 
-  panic("the modulus has no factors")
+  none
 }

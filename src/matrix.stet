@@ -1,6 +1,7 @@
 // A linear function on bits, stored as its answer for each single bit. It's small, and in a
 // `simd fn` it takes a few vector instructions to apply.
 
+import ./math/numbers
 import ./math/xor { combined, fits, is_linear, total, unit }
 import ./pattern { Width }
 

@@ -4,15 +4,22 @@
 // the answers. A Search reads any counter. The others are many times faster, but need the longest
 // period, a width that suits them, and room for tables of a fixed size.
 
+import cost
 import ./byte_halves { ByteHalves }
+import ./byte_pairs { BytePairs }
 import ./byte_quarters { ByteQuarters }
-import ./cost { Cost }
+import ./cost as costs { Cost }
 import ./field { Field }
 import ./halves { Halves }
+import ./landmarks { Slots, Sought, most_probes }
+import ./marks { Marks }
+import ./pairs { Pairs }
 import ./pattern { Pattern }
+import ./perfect { PerfectHash }
 import ./period { Order }
 import ./powers { Powers, widest_digits }
 import ./quarters { Factoring, Quarters }
+import ./ring { multiplying_steps }
 import ./search { Search }
 import ./wheel { Wheel }
 
@@ -27,11 +34,36 @@ pub type Method =
 // Only a longest cycle has `powers`. ByteHalves has no use for them, and a Search can do without.
 pub data Tables { method: Method, powers: Powers? }
 
+// Whether these are the tables of this counter, and that's its period.
+pub spec fn Tables.serve(self, pattern: Pattern, start: u64, period: u64) -> Bool {
+  pattern.suits(start)
+    and pattern.has_period(start, period)
+    and @method.serves(pattern, start, period)
+    and match @powers {
+      some(powers) => powers.field.is_of(pattern, start, period)
+      none => @method is :byte_halves(_) | :search(_)
+    }
+}
+
+pub spec fn Method.serves(self, pattern: Pattern, start: u64, period: u64) -> Bool {
+  opaque
+  match self {
+    :search(search) =>
+      search.orbit.follows(pattern) and search.orbit.start == start and search.is_for(period)
+    else => true
+  }
+}
+
+// The other methods are only tested.
+pub spec fn Method.is_proved(self) -> Bool { self is :search(_) }
+
 // Builds the fastest tables that keep to both limits, or returns none if it takes a Search.
 pub fn fastest(field: Field, orders: [Order], limits: Cost) -> Tables? {
   claim if result is some(tables) {
     tables.bytes() <= limits.bytes and tables.method.cost().lookups <= limits.lookups
   }
+
+  claim if result is some(tables) { tables.serve(field.pattern, field.start, field.period()) }
 
   if byte_halves.suits(field.width) and byte_halves.fixed_cost.is_within(limits) {
     return Tables { method: :byte_halves(Box.of(ByteHalves(field))), powers: none }
@@ -60,7 +92,7 @@ pub fn fastest(field: Field, orders: [Order], limits: Cost) -> Tables? {
 // Builds Powers in the room that a method leaves, unless it's over a limit or leaves too little.
 pub fn powers_beside(field: Field, method_cost: Cost?, limits: Cost) -> Powers? {
   claim if result is some(powers) {
-    powers.field.width == field.width
+    powers.field.value == field
       and method_cost is some(planned)
       and planned.bytes + powers.bytes() <= limits.bytes
       and planned.lookups <= limits.lookups
@@ -87,29 +119,115 @@ pub spec fn Method.searched_factors(self) -> Int {
   if self is :search(search) { search.factor_count() } else { 0 }
 }
 
+// A pair's logarithm is three lookups.
+pub spec fn lookups_made() -> Int {
+  Marks.find.calls.size
+    + Slots.first_slot.calls.size
+    + PerfectHash.slot.calls.size
+    + ByteQuarters.slot.calls.size
+    + 3 * (BytePairs.split.calls.size + Pairs.logarithm.calls.size)
+}
+
+// This limits every loop of a reading, whichever functions it reads its tables by.
+pub spec fn Method.most_steps(self) -> Int {
+  200 * @cost().lookups + 5100 * @searched_factors() + 300
+}
+
+pub spec fn steps_in_confirming() -> Int { multiplying_steps * Sought.confirms.calls.size }
+
 pub fn Tables.bytes(self) -> Int { @method.cost().bytes + (@powers?.bytes() else 0) }
 
 // Returns none if the reading is off the cycle.
-pub inline fn Method.ticks(self, reading: u64, period: u64) -> u64? {
+pub inline fn Method.ticks(
+  self,
+  reading: u64,
+  period: u64,
+  pattern: ProofOnly<Pattern>,
+  start: ProofOnly<u64>,
+) -> u64? {
+  proved require pattern.has_period(start, period) and @serves(pattern, start, period)
+  claim if result is some(ticks) { ticks < period }
+  claim if @is_proved() { is_answer(pattern, start, reading, result) }
+  claim lookups_made() <= @cost().lookups
+  claim Sought.confirms.calls.size <= most_probes * @cost().lookups
+  claim cost.steps() <= @most_steps() - 200 + steps_in_confirming()
+
   match self {
     :byte_halves(halves) => halves.ticks(reading, u16(period))
     :byte_quarters(quarters) => quarters.ticks(reading, u32(period))
     :halves(halves) => halves.ticks(reading, u32(period))
     :quarters(quarters) => quarters.ticks(reading, period)
     :wheel(wheel) => wheel.ticks(reading, u32(period))
-    :search(search) => search.ticks(reading, period)
+    :search(search) => {
+      answer = search.ticks(reading, period)
+      proof search_answers(search, pattern, start, period, reading, answer)
+      answer
+    }
+  }
+}
+
+pub spec fn is_answer(pattern: Pattern, start: u64, reading: u64, answer: u64?) -> Bool {
+  ticks = answer else return not pattern.reaches(start, reading)
+  pattern.reaches(start, reading)
+    and pattern.first_reaches(start, reading, ticks)
+    and pattern.after(start, ticks) == reading
+}
+
+proof fn search_answers(
+  search: Search,
+  pattern: Pattern,
+  start: u64,
+  period: u64,
+  reading: u64,
+  answer: u64?,
+) {
+  spec orbit = search.orbit
+
+  require pattern.has_period(start, period), orbit.follows(pattern), orbit.start == start
+  require if answer is some(ticks) {
+    ticks < period and orbit.state_at(orbit.modulus.after(ticks)) == reading
+  }
+
+  require every ticks in 0..period {
+    orbit.state_at(orbit.modulus.after(ticks)) != reading or answer is not none
+  }
+
+  claim is_answer(pattern, start, reading, answer)
+
+  if answer is some(ticks) {
+    orbit.follows_pattern(pattern, ticks)
+    pattern.is_first(start, period, ticks)
+  } else {
+    prove every ticks in 0..period { pattern.after(start, ticks) != reading } by {
+      orbit.follows_pattern(pattern, ticks)
+    }
+
+    pattern.is_never_reached(start, period, reading)
   }
 }
 
 // If it's quicker to divide two readings than to search for each, returns the state that's as far
 // from the start as they are from each other.
 pub inline fn Tables.state_for_difference(self, earlier: u64, later: u64) -> u64? {
+  claim if result is some(state) {
+    @powers is some(powers) and powers.field.is_difference(state, earlier, later)
+  }
+
   if @method is not :search(_) { return none }
   (try @powers).field.state_for_difference(earlier, later)
 }
 
 // `ticks` has to be less than the period.
-pub fn Tables.state_after(self, ticks: u64, pattern: Pattern) -> u64 {
+pub fn Tables.state_after(
+  self,
+  ticks: u64,
+  pattern: Pattern,
+  start: ProofOnly<u64>,
+  period: ProofOnly<u64>,
+) -> u64 {
+  proved require @serve(pattern, start, period) and ticks < period
+  claim if @method is not :byte_halves(_) { result == pattern.after(start, ticks) }
+
   if @powers is some(powers) { return powers.state_after(ticks) }
   match @method {
     :byte_halves(halves) => halves.state_after(u16(ticks))

@@ -56,6 +56,24 @@ pub spec fn Pattern.after(self, state: u64, ticks: Int) -> u64 {
   if ticks <= 0 { state } else { @step(@after(state, ticks - 1)) }
 }
 
+pub spec fn Pattern.reaches(self, from: u64, to: u64) -> Bool {
+  opaque
+  any ticks: u64 { @after(from, ticks) == to }
+}
+
+// Whether stepping gets from one state to the other in `ticks`, and in no fewer.
+pub spec fn Pattern.first_reaches(self, from: u64, to: u64, ticks: Int) -> Bool {
+  opaque
+  @after(from, ticks) == to and every fewer in 0..ticks { @after(from, fewer) != to }
+}
+
+pub spec fn Pattern.has_period(self, start: u64, period: Int) -> Bool {
+  opaque
+  period >= 1
+    and @after(start, period) == start
+    and every fewer in 1..period { @after(start, fewer) != start }
+}
+
 // Whether the masks and a state all fit the width.
 pub spec fn Pattern.suits(self, state: u64) -> Bool {
   fits(@taps, @width) and fits(@inverted, @width) and fits(state, @width)

@@ -94,3 +94,17 @@ fn largest_prime(ring: Ring, position: Position, count: Size) -> Size? {
 
   none
 }
+
+pub fn multiplied(orders: [Order]) -> u64 {
+  claim result == product(orders)
+
+  var period: u64 = 1
+  for at, order in orders {
+    invariant period == product(orders[..at])
+
+    prove orders[..at + 1][..at] == orders[..at]
+    period *= u64(order)
+  }
+
+  period
+}

@@ -224,3 +224,24 @@ pub spec fn is_whole_factor(factor: Int, number: Int) -> Bool {
 pub spec fn is_factoring(factors: [Int], number: Int) -> Bool {
   product(factors) == number and every factor in factors { is_whole_factor(factor, number) }
 }
+
+pub proof fn same_floor_mod(a: Int, b: Int, turns: Int, modulus: Int) {
+  require modulus >= 1, a == b + turns * modulus
+  claim a.floor_mod(modulus) == b.floor_mod(modulus)
+
+  gap = a.floor_div(modulus) - b.floor_div(modulus) - turns
+  prove gap * modulus == b.floor_mod(modulus) - a.floor_mod(modulus)
+  cases gap > 0, gap < 0
+}
+
+// A function from `count` numbers to the same ones misses none, unless two share an answer.
+pub proof fn is_onto(f: fn(Int) -> Int, count: Int, answer: Int) {
+  require 0 <= answer < count, every at in 0..count { 0 <= f(at) < count }
+  require every j in 0..count {
+    every i in 0..j { f(i) != f(j) }
+  }
+
+  claim any at in 0..count { f(at) == answer }
+
+  pigeonhole_in_range(range_list(0, count), f, 0, count)
+}

@@ -21,6 +21,29 @@ pub proof fn Matrix.is_linear(self) {
   @adds(0, 0)
 }
 
+pub proof fn Matrix.has_column(self, at: Int) {
+  require 0 <= at < 64
+  claim @value(unit(at)) == @columns[at]
+
+  xor.combining_one(@columns, at, 64)
+}
+
+// A square matrix that loses nothing also reaches everything.
+pub proof fn Matrix.is_undone_both_ways(self, inverse: Matrix, output: u64) {
+  require inverse.undoes(self), @gives(@width), fits(output, @width)
+  claim fits(inverse.value(output), @width) and @value(inverse.value(output)) == output
+
+  count = 1 << @width
+  prove every at in 0..count {
+    0 <= @value(u64.wrap(at)) < count and inverse.value(@value(u64.wrap(at))) == at
+  } by {
+    prove fits(u64.wrap(at), @width)
+    @answer_fits(u64.wrap(at), @width)
+  }
+
+  numbers.is_onto(at => @value(u64.wrap(at)), count, output)
+}
+
 pub proof fn Matrix.answer_fits(self, input: u64, width: Int) {
   require @gives(width), width >= 0
   claim fits(@value(input), width)

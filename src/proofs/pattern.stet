@@ -76,3 +76,104 @@ pub proof fn Pattern.ticks_add(self, state: u64, j: Int, k: Int) {
 
   if k > 0 { @ticks_add(state, j, k - 1) }
 }
+
+pub proof fn Pattern.stays_stuck(self, state: u64, ticks: Int) {
+  require @step(state) == state
+  claim @after(state, ticks) == state
+
+  if ticks > 0 { @stays_stuck(state, ticks - 1) }
+}
+
+pub proof fn Pattern.is_reached(self, from: u64, to: u64, ticks: Int) {
+  require 0 <= ticks < 1 << 64, @after(from, ticks) == to
+  claim @reaches(from, to)
+
+  prove @after(from, u64(ticks)) == to
+}
+
+pub proof fn Pattern.wraps(self, start: u64, period: Int, ticks: Int) {
+  require @has_period(start, period), ticks >= 0
+  decreases ticks
+  claim period >= 1 and @after(start, ticks) == @after(start, ticks % period)
+
+  prove period >= 1 and @after(start, period) == start
+
+  if ticks < period { return }
+  @wraps(start, period, ticks - period)
+  @ticks_add(start, period, ticks - period)
+  division_is_unique(ticks, period, (ticks - period) / period + 1, (ticks - period) % period)
+}
+
+pub proof fn Pattern.states_differ(self, start: u64, period: Int, j: Int, k: Int) {
+  require @has_period(start, period), 0 <= j < period, 0 <= k < period
+  claim (@after(start, j) == @after(start, k)) == (j == k)
+
+  @ticks_add(start, j, period - max(j, k))
+  @ticks_add(start, k, period - max(j, k))
+}
+
+// Each state of a cycle has the same period.
+pub proof fn Pattern.shares_period(self, start: u64, period: Int, ticks: Int) {
+  require @has_period(start, period), 0 <= ticks < period
+  claim @has_period(@after(start, ticks), period)
+
+  from = @after(start, ticks)
+  @ticks_add(start, ticks, period)
+  @ticks_add(start, period, ticks)
+  prove every fewer in 1..period { @after(from, fewer) != from } by {
+    @ticks_add(start, ticks, fewer)
+    @wraps(start, period, ticks + fewer)
+    prove (ticks + fewer) % period
+      == if ticks + fewer < period { ticks + fewer } else { ticks + fewer - period }
+    @states_differ(start, period, ticks, (ticks + fewer) % period)
+  }
+}
+
+// A count that's less than the period is the first to reach its state.
+pub proof fn Pattern.is_first(self, start: u64, period: Int, ticks: Int) {
+  require @has_period(start, period), 0 <= ticks < period < 1 << 64
+  claim @first_reaches(start, @after(start, ticks), ticks) and @reaches(start, @after(start, ticks))
+
+  @is_reached(start, @after(start, ticks), ticks)
+  prove every fewer in 0..ticks { @after(start, fewer) != @after(start, ticks) } by {
+    @states_differ(start, period, fewer, ticks)
+  }
+}
+
+pub proof fn Pattern.is_never_reached(self, start: u64, period: Int, state: u64) {
+  require @has_period(start, period), every ticks in 0..period { @after(start, ticks) != state }
+  claim not @reaches(start, state)
+
+  prove every ticks: u64 { @after(start, ticks) != state } by { @wraps(start, period, ticks) }
+}
+
+// From one count to another, even past the start.
+pub proof fn Pattern.goes_between(self, start: u64, period: Int, from: Int, ticks: Int) {
+  require @has_period(start, period), 0 <= from < period < 1 << 64, 0 <= ticks < period
+  claim @first_reaches(@after(start, from), @after(start, (from + ticks) % period), ticks)
+
+  @shares_period(start, period, from)
+  @is_first(@after(start, from), period, ticks)
+  @ticks_add(start, from, ticks)
+  @wraps(start, period, from + ticks)
+}
+
+// The first count that reaches a state, below `limit`, or else -1.
+pub spec fn Pattern.count_to(self, start: u64, state: u64, limit: Int) -> Int {
+  opaque
+
+  decreases limit
+  claim -1 <= result < max(limit, 0) and (result < 0 or @after(start, result) == state)
+  claim every ticks in 0..limit { result >= 0 or @after(start, ticks) != state }
+
+  if limit <= 0 { return -1 }
+  earlier = @count_to(start, state, limit - 1)
+  if earlier < 0 and @after(start, limit - 1) == state { limit - 1 } else { earlier }
+}
+
+pub proof fn Pattern.has_count(self, start: u64, period: Int, state: u64) {
+  require @has_period(start, period), @reaches(start, state)
+  claim @count_to(start, state, period) >= 0
+
+  if @count_to(start, state, period) < 0 { @is_never_reached(start, period, state) }
+}

@@ -19,13 +19,19 @@ pub proof fn Modulus.holds_sum(self, a: u64, b: u64) {
 
 proof fn Modulus.shifts_by_terms(self, bits: u64) {
   require @holds(bits)
-  claim (bits <<% 1) ^ (@terms & (0 -% (bits >> (@degree - 1)))) == @shifted(bits) by {
-    cases @degree
-  }
-
+  claim (bits <<% 1) ^ (@terms & (0 -% (bits >> (@degree - 1)))) == @shifted(bits)
   claim @holds(@shifted(bits))
 
   @holds_shift(bits)
+  prove fits(bits, @degree)
+  unfold @shifted(bits)
+  if has_bit(bits, @degree - 1) {
+    prove 0 -% (bits >> (@degree - 1)) == u64.max_value()
+    prove bits <<% 1 == low_bits(bits <<% 1, @degree) ^ unit(@degree)
+  } else {
+    prove 0 -% (bits >> (@degree - 1)) == 0
+    prove bits <<% 1 == low_bits(bits <<% 1, @degree)
+  }
 }
 
 pub proof fn Modulus.shifting_is_linear(self) {

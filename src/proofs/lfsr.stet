@@ -1,0 +1,73 @@
+part of lfsr
+
+proof fn has_orbits_period(orbit: Orbit, pattern: Pattern, orders: [Int]) {
+  spec period = product(orders)
+
+  require orbit.follows(pattern), periods.are_orders(orbit.modulus, orders), period < 1 << 64
+
+  claim pattern.has_period(orbit.start, period) and period >= 1
+  claim orbit.modulus.after(period) == 0 and numbers.is_factoring(orders, period)
+
+  prove orbit.modulus.has_period(period)
+  orbit.modulus.ticks_on(0)
+  orbit.follows_pattern(pattern, 0)
+  orbit.follows_pattern(pattern, period)
+  prove every fewer in 1..period { pattern.after(orbit.start, fewer) != orbit.start } by {
+    orbit.follows_pattern(pattern, fewer)
+    orbit.modulus.ticks_on(fewer)
+    orbit.is_one_to_one(orbit.modulus.after(fewer), 0)
+  }
+}
+
+proof fn Counter.counts_subtract(self, earlier: u64, later: u64, from: Int, to: Int) {
+  require 0 <= from < @period, @pattern.first_reaches(@start, earlier, from)
+  require 0 <= to < @period, @pattern.first_reaches(@start, later, to)
+
+  spec ticks = (to + @period - from) % @period
+  claim @pattern.first_reaches(earlier, later, ticks)
+
+  prove ticks == if to >= from { to - from } else { to + @period - from }
+  prove (from + ticks) % @period == to
+  @pattern.goes_between(@start, @period, from, ticks)
+}
+
+proof fn Counter.is_first_between(self, earlier: u64, later: u64, state: u64, ticks: Int) {
+  require @tables.powers is some(powers) and powers.field.is_difference(state, earlier, later)
+  require 0 <= ticks < @period, @pattern.first_reaches(@start, state, ticks)
+  claim @pattern.first_reaches(earlier, later, ticks)
+
+  prove @pattern.after(@start, ticks) == state
+  prove @pattern.after(earlier, ticks) == later
+
+  @pattern.has_count(@start, @period, earlier)
+  @pattern.shares_period(@start, @period, @pattern.count_to(@start, earlier, @period))
+  @pattern.is_first(earlier, @period, ticks)
+}
+
+proof fn Counter.counts_back(self, target: u64, ticks: Int, delay: Int) {
+  require 0 <= ticks < @period, @pattern.first_reaches(@start, target, ticks), 0 <= delay < @period
+
+  spec from = (ticks + @period - delay) % @period
+  claim @pattern.first_reaches(@pattern.after(@start, from), target, delay)
+    and @reaches(@pattern.after(@start, from))
+
+  prove from == if ticks >= delay { ticks - delay } else { ticks + @period - delay }
+  prove (from + delay) % @period == ticks
+  @pattern.goes_between(@start, @period, from, delay)
+  @pattern.is_first(@start, @period, from)
+}
+
+// The rest of a period after the target is the same as the delay before it.
+proof fn Counter.goes_round(self, target: u64, delay: Int) {
+  require @reaches(target), 0 <= delay < @period
+
+  spec before = @pattern.after(target, @period - delay)
+  claim @pattern.first_reaches(before, target, delay) and @reaches(before)
+
+  ticks = @pattern.count_to(@start, target, @period)
+  @pattern.has_count(@start, @period, target)
+  @pattern.is_first(@start, @period, ticks)
+  @counts_back(target, ticks, delay)
+  @pattern.ticks_add(@start, ticks, @period - delay)
+  @pattern.wraps(@start, @period, ticks + @period - delay)
+}
