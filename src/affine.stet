@@ -1,4 +1,4 @@
-// A machine made of XOR and NOT gates, as what one tick does to its state.
+// A function made of XOR and NOT gates, such as what one tick does to a machine's state.
 
 import ./math/xor { fits, unit }
 import ./matrix { Matrix }
@@ -33,6 +33,14 @@ pub fn Affine.of(pattern: Pattern) -> Affine {
   }
 
   Affine { linear, offset }
+}
+
+// For inputs of `width` bits. `function` has to be affine.
+pub fn Affine.of_function(width: Width, function: fn(u64) -> u64) -> Affine {
+  claim result.linear.width == width
+
+  offset = function(0)
+  Affine { linear: Matrix(width, at => function(u64(1) << at) ^ offset), offset }
 }
 
 pub fn Affine.step(self, state: u64) -> u64 {

@@ -1,5 +1,6 @@
 // Reads a longest cycle of an even width up to 16, whose elements are pairs of bytes.
 
+import ./affine { Affine }
 import ./array
 import ./basis { Basis, Pair }
 import ./byte_map
@@ -31,17 +32,23 @@ pub fn ByteHalves.new(field: Field) -> ByteHalves {
   })
 
   for place in 0..2 {
-    by_digit = byte_map.row(0, bits => {
-      digit = u16(bits % (u64(1) << basis.digit_bits))
-      pair = if place == 0 { Pair { low: digit, high: 0 } } else { Pair { low: 0, high: digit } }
-      field.state(basis.element(pair)) ^ field.stuck
-    })
+    by_digit = byte_map.row(
+      Affine.of_function(8, bits => {
+        digit = u16(bits % (u64(1) << basis.digit_bits))
+        pair = if place == 0 { Pair { low: digit, high: 0 } } else { Pair { low: 0, high: digit } }
+        field.state(basis.element(pair)) ^ field.stuck
+      }),
+      0,
+    )
 
     basis.each_digit((logarithm, digit) => { to_state[place][logarithm] = u16(by_digit[digit]) })
   }
 
   to_pair: [[u16; 256]; 2] = array.filled_by(place => {
-    entries = byte_map.row(place, state => as_bytes(basis.pair(field.element(state))))
+    entries = byte_map.row(
+      Affine.of_function(field.width, state => as_bytes(basis.pair(field.element(state)))),
+      place,
+    )
     array.filled_by<u16, 256>(byte => u16(entries[byte]))
   })
 

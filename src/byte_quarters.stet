@@ -6,6 +6,7 @@
 // The baby steps for Q + 1 are doublings, which rotate the normal basis's bits. Some rotation
 // always begins with 1, 0, 0, since a half turn flips every bit, and the table holds just those.
 
+import ./affine { Affine }
 import ./array
 import ./basis { Basis, Pair, QuarterBasis }
 import ./byte_map
@@ -60,22 +61,22 @@ pub fn ByteQuarters.new(powers: Powers, orders: [Order]) -> ByteQuarters {
 
   field = powers.field.value
   basis = QuarterBasis(field)
-  to_pairs: [[u32; 256]; 4] = array.filled_by(place => {
-    entries = byte_map.row(place, state => {
-      (a, b) = basis.split(field.element(state))
-      as_bytes(a) | (as_bytes(b) << 16)
-    })
-
-    array.filled_by<u32, 256>(byte => u32(entries[byte]))
+  pairs_map = Affine.of_function(field.width, state => {
+    (a, b) = basis.split(field.element(state))
+    as_bytes(a) | (as_bytes(b) << 16)
   })
+
+  to_pairs: [[u32; 256]; 4] = array.filled_by(place => byte_map.narrow_row(pairs_map, place))
 
   normal_basis = field.to_normal_basis()
   last_digit = all_bits(basis.pairs.digit_bits)
-  to_normal: [[u64; 256]; 2] = array.filled_by(place => byte_map.row(place, bytes => {
+  normal_map = Affine.of_function(16, bytes => {
     ratio = Pair { low: u16(bytes & last_digit), high: u16((bytes >> 8) & last_digit) }
     bits = normal_basis.apply(basis.pairs.element(ratio) ^ basis.axis)
     bits | (bits << field.width)
-  }))
+  })
+
+  to_normal = [byte_map.row(normal_map, 0), byte_map.row(normal_map, 1)]
 
   pairs = BytePairs(basis.pairs)
   var quarters = ByteQuarters {

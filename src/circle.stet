@@ -7,6 +7,7 @@
 // logarithm of trace^2 / norm, which depends only on its point. Two points share a key just if
 // their remainders are opposite, and doubling a remainder rotates its key.
 
+import ./affine { Affine }
 import ./basis { Pair, QuarterBasis }
 import ./byte_map { ByteMap }
 import ./field { Element, Field }
@@ -49,7 +50,9 @@ pub fn Circle.new(field: Field, exponent: SparseExponent) -> Circle {
   claim result.bytes() == bytes_for(field.width, exponent)
 
   basis = QuarterBasis(field)
-  to_pairs = ByteMap(field.width, state => side_by_side(basis.split(field.element(state))))
+  to_pairs = ByteMap(
+    Affine.of_function(field.width, state => side_by_side(basis.split(field.element(state))))
+  )
   to_norm_and_term = ratio_map(basis, point => {
     norm = change(field, point, 1)
     other = if exponent.third is some(third) { norm ^ change(field, point, third) } else { 0 }
@@ -72,10 +75,10 @@ fn change(field: Field, point: Element, doublings: Int) -> Element {
 
 fn ratio_map(basis: QuarterBasis, of_point: fn(Element) -> (Element, Element)) -> ByteMap {
   half = 2 * basis.pairs.digit_bits
-  ByteMap(half, bits => {
+  ByteMap(Affine.of_function(half, bits => {
     (first, second) = of_point(basis.pairs.to_element.apply(bits) ^ basis.axis)
     side_by_side((basis.pairs.pair(first), basis.pairs.pair(second)))
-  })
+  }))
 }
 
 fn side_by_side(both: (Pair, Pair)) -> u64 { both.0.bits() | (both.1.bits() << 32) }

@@ -1,5 +1,6 @@
 // Reads a longest cycle of an even width from 18 to 32, whose elements are pairs.
 
+import ./affine { Affine }
 import ./basis { Basis, Pair }
 import ./byte_map { ByteMap }
 import ./cost { Cost }
@@ -29,7 +30,8 @@ pub fn Halves.new(field: Field) -> Halves {
   claim if cost_for(field.width) is some(planned) { result.cost() == planned }
 
   basis = Basis(field, x, field.width / 2)
-  to_pair = ByteMap(field.width, state => basis.pair(field.element(state)).bits())
+  to_pair =
+    ByteMap(Affine.of_function(field.width, state => basis.pair(field.element(state)).bits()))
   Halves { to_pair, pairs: Pairs(basis) }
 }
 

@@ -5,6 +5,7 @@
 // factor turns it by one. The average place of the set bits says how far it has turned, which is
 // the answer for that factor. Turning it back leaves the large one, which has a table of necklaces.
 
+import ./affine { Affine }
 import ./array
 import ./byte_map
 import ./classes { Classes }
@@ -93,16 +94,13 @@ fn Turner.new(field: Field, small_factor: Spokes?) -> Turner {
 
   first_spokes = Matrix(field.width, at => to_spokes.apply(u64(1) << at) & all_bits(field.width))
   to_element = first_spokes.inverse() else panic("the small factor's steps span the field")
+  spokes_map = Affine.of_function(field.width, state => to_spokes.apply(field.element(state)))
+  normal_map = Affine.of_function(field.width, bits => normal_basis.apply(to_element.apply(bits)))
   Turner {
     spokes,
     ticks_per_spoke,
-    to_spokes: array.filled_by(
-      place => byte_map.row(place, state => to_spokes.apply(field.element(state)))
-    ),
-    to_normal: array.filled_by(place => {
-      entries = byte_map.row(place, bits => normal_basis.apply(to_element.apply(bits)))
-      array.filled_by<u32, 256>(byte => u32(entries[byte]))
-    }),
+    to_spokes: array.filled_by(place => byte_map.row(spokes_map, place)),
+    to_normal: array.filled_by(place => byte_map.narrow_row(normal_map, place)),
     reciprocals,
   }
 }
