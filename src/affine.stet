@@ -43,6 +43,15 @@ pub fn Affine.of_function(width: Width, function: fn(u64) -> u64) -> Affine {
   Affine { linear: Matrix(width, at => function(u64(1) << at) ^ offset), offset }
 }
 
+pub fn Affine.then(self, matrix: Matrix) -> Affine {
+  claim result.linear.width == @linear.width
+  claim every input: u64 { result.next(input) == matrix.value(@next(input)) } by {
+    matrix.adds(@linear.value(input), @offset)
+  }
+
+  Affine { linear: @linear.then(matrix), offset: matrix.apply(@offset) }
+}
+
 pub fn Affine.step(self, state: u64) -> u64 {
   claim result == @next(state)
 

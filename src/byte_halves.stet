@@ -4,9 +4,9 @@ import ./affine { Affine }
 import ./array
 import ./basis { Basis, Pair }
 import ./byte_map
-import ./byte_pairs { BytePairs, as_bytes, directions }
+import ./byte_pairs { BytePairs, directions }
 import ./cost { Cost }
-import ./field { Field, x }
+import ./field { Field }
 import ./pattern { Width }
 import ./remainders
 
@@ -22,8 +22,10 @@ pub type ByteHalves {
 
 pub fn suits(width: Width) -> Bool { width % 2 == 0 and width <= 16 }
 
-pub fn ByteHalves.new(field: Field) -> ByteHalves {
-  basis = Basis(field, x, field.width / 2)
+pub fn ByteHalves.of(field: Field) -> ByteHalves? {
+  proved require suits(field.width)
+
+  basis = try Basis.whole(field)
   pairs = BytePairs(basis)
 
   var first_powers = [[u8(0); 2]; directions], to_state = [[u16(0); 256]; 2]
@@ -44,11 +46,9 @@ pub fn ByteHalves.new(field: Field) -> ByteHalves {
     basis.each_digit((logarithm, digit) => { to_state[place][logarithm] = u16(by_digit[digit]) })
   }
 
+  pairs_map = basis.of_states(field, 8)
   to_pair: [[u16; 256]; 2] = array.filled_by(place => {
-    entries = byte_map.row(
-      Affine.of_function(field.width, state => as_bytes(basis.pair(field.element(state)))),
-      place,
-    )
+    entries = byte_map.row(pairs_map, place)
     array.filled_by<u16, 256>(byte => u16(entries[byte]))
   })
 

@@ -1,7 +1,7 @@
 // Takes logarithms of pairs whose digits fit in a byte. Both factors, q + 1 and q - 1, are so small
 // that a giant step is a single tick, and their tables leave no baby steps to take.
 
-import ./basis { Basis, Pair }
+import ./basis { Basis }
 
 // The difference of the digits' logarithms, modulo q - 1, or else which digit is 0.
 pub type Direction = Int where 0 <= it < directions
@@ -55,6 +55,3 @@ pub inline fn BytePairs.split(self, low: u8, high: u8) -> (Direction, u8) {
 pub inline fn BytePairs.logarithm(self, direction: Direction, scale: u8) -> u64 {
   u64(@by_direction[direction]) + u64(@circle) * scale
 }
-
-// The low digit in one byte, and the high one in the next.
-pub fn as_bytes(pair: Pair) -> u64 { u64(pair.low) | (u64(pair.high) << 8) }

@@ -10,7 +10,7 @@ import ./affine { Affine }
 import ./array
 import ./basis { Basis, Pair, QuarterBasis }
 import ./byte_map
-import ./byte_pairs { BytePairs, as_bytes, directions }
+import ./byte_pairs { BytePairs, directions }
 import ./classes { Classes }
 import ./cost { Cost }
 import ./pattern { Width, all_bits }
@@ -56,16 +56,13 @@ fn cost_of(giant_steps: Size) -> Cost {
 
 fn table_size(width: Width) -> Size { (1 << (width / 2)) / 8 }
 
-pub fn ByteQuarters.new(powers: Powers, orders: [Order]) -> ByteQuarters {
-  claim result.cost() == cost_of(table_size(powers.field.width))
+pub fn ByteQuarters.of(powers: Powers, orders: [Order]) -> ByteQuarters? {
+  proved require powers.field.width is 20 | 24 | 28 | 32
+  claim if result is some(quarters) { quarters.cost() == cost_of(table_size(powers.field.width)) }
 
   field = powers.field.value
-  basis = QuarterBasis(field)
-  pairs_map = Affine.of_function(field.width, state => {
-    (a, b) = basis.split(field.element(state))
-    as_bytes(a) | (as_bytes(b) << 16)
-  })
-
+  basis = try QuarterBasis.of(field)
+  pairs_map = basis.of_states(field, 8)
   to_pairs: [[u32; 256]; 4] = array.filled_by(place => byte_map.narrow_row(pairs_map, place))
 
   normal_basis = field.to_normal_basis()

@@ -45,14 +45,11 @@ pub fn Circle.bytes(self) -> Int {
   @pairs.bytes() + @to_pairs.bytes() + @to_norm_and_term.bytes() + (@to_factors?.bytes() else 0)
 }
 
-pub fn Circle.new(field: Field, exponent: SparseExponent) -> Circle {
-  require field.width % 4 == 0
-  claim result.bytes() == bytes_for(field.width, exponent)
+pub fn Circle.of(field: Field, exponent: SparseExponent) -> Circle? {
+  claim if result is some(circle) { circle.bytes() == bytes_for(field.width, exponent) }
 
-  basis = QuarterBasis(field)
-  to_pairs = ByteMap(
-    Affine.of_function(field.width, state => side_by_side(basis.split(field.element(state))))
-  )
+  basis = try QuarterBasis.of(field)
+  to_pairs = ByteMap(basis.of_states(field, 16))
   to_norm_and_term = ratio_map(basis, point => {
     norm = change(field, point, 1)
     other = if exponent.third is some(third) { norm ^ change(field, point, third) } else { 0 }

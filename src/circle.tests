@@ -3,7 +3,7 @@ import ./maximal
 test "the keys of products and powers are those of their points" {
   drawn = maximal.Drawn { width: 20, seed: u64(each(0..2)) }
   exponent = SparseExponent { second: 4, third: each(none, 17) }
-  (circle, powers) = (Circle(drawn.field(), exponent), drawn.powers())
+  (circle, powers) = (try Circle.of(drawn.field(), exponent), drawn.powers())
   points = List.filled_by(1024, at => circle.point(powers.state_after(u64(at + 1))))
   keys = [0] + points.map(point => point.key % 1023)
   expect Set.of(keys[1..]).size == 512

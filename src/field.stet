@@ -135,6 +135,16 @@ pub inline fn Field.element(self, state: u64) -> Element {
   @to_element.apply(state ^ @stuck)
 }
 
+// From each state to its element.
+pub fn Field.elements(self) -> Affine {
+  claim result.linear.width == @width
+  claim every state: u64 { result.next(state) == @element_of(state) } by {
+    @to_element.adds(state, @stuck)
+  }
+
+  Affine { linear: @to_element, offset: @to_element.apply(@stuck) }
+}
+
 pub inline fn Field.state(self, element: Element) -> u64 {
   claim result == @state_of(element)
 
@@ -161,13 +171,63 @@ pub inline fn Field.multiply_inline(self, a: Element, b: Element) -> Element {
 }
 
 pub fn Field.power(self, base: Element, exponent: u64) -> Element {
+  claim if @holds(base) { @holds(result) }
+  claim if base == x { result == @exp(exponent) }
+
+  proof @x_is_exp()
   var product: Element = 1
   for at in reverse 0..exponent.bit_width() {
+    invariant not @holds(base) or @holds(product)
+    invariant base != x or product == @exp(xor.high_bits(exponent, at))
+
+    spec done = Int(0) + xor.high_bits(exponent, at + 1)
+    prove xor.high_bits(exponent, at) == 2 * done + ((exponent >> at) & 1) by { cases at }
+    proof {
+      @exps_multiply(done, done)
+      @exps_multiply(2 * done, 1)
+    }
+
     product = @multiply(product, product)
     if (exponent >> at) & 1 == 1 { product = @multiply(product, base) }
   }
 
   product
+}
+
+// Multiplies each of a matrix's answers by `factor`.
+pub fn Field.scaled(self, matrix: Matrix, factor: Element) -> Matrix {
+  proved require @holds_all(matrix) and @holds(factor)
+  claim result.width == matrix.width and @holds_all(result)
+  claim every input: u64 { result.value(input) == @times(matrix.value(input), factor) }
+
+  scaled = Matrix(matrix.width, at => @multiply(matrix.columns[at], factor))
+  proof @scales_by_columns(matrix, scaled, factor)
+  scaled
+}
+
+// The element to the power 2^count.
+pub spec fn Field.squared(self, element: Element, count: Int) -> Element {
+  if count <= 0 { return element }
+  @times(@squared(element, count - 1), @squared(element, count - 1))
+}
+
+pub fn Field.square(self, element: Element, count: Size) -> Element {
+  claim if @holds(element) { result == @squared(element, count) and @holds(result) }
+
+  var power = element
+  for done in 0..count {
+    invariant not @holds(element) or power == @squared(element, done) and @holds(power)
+
+    power = @multiply(power, power)
+  }
+
+  power
+}
+
+// Whether each of a matrix's answers is an element.
+pub spec fn Field.holds_all(self, matrix: Matrix) -> Bool {
+  opaque
+  matrix.gives(@width)
 }
 
 // Takes an element to its bits in a normal basis, where squaring rotates them to the left, and 1 is

@@ -1,10 +1,9 @@
 // Reads a longest cycle of an even width from 18 to 32, whose elements are pairs.
 
-import ./affine { Affine }
 import ./basis { Basis, Pair }
 import ./byte_map { ByteMap }
 import ./cost { Cost }
-import ./field { Field, x }
+import ./field { Field }
 import ./pairs { Pairs, logarithm_lookups }
 import ./pattern { Width }
 import ./remainders { Mersenne }
@@ -26,13 +25,13 @@ fn cost_of(list_bytes: Int) -> Cost {
   Cost { bytes: record_bytes + list_bytes, lookups: logarithm_lookups }
 }
 
-pub fn Halves.new(field: Field) -> Halves {
-  claim if cost_for(field.width) is some(planned) { result.cost() == planned }
+pub fn Halves.of(field: Field) -> Halves? {
+  claim if result is some(halves) and cost_for(field.width) is some(planned) {
+    halves.cost() == planned
+  }
 
-  basis = Basis(field, x, field.width / 2)
-  to_pair =
-    ByteMap(Affine.of_function(field.width, state => basis.pair(field.element(state)).bits()))
-  Halves { to_pair, pairs: Pairs(basis) }
+  basis = try Basis.whole(field)
+  Halves { to_pair: ByteMap(basis.of_states(field, 16)), pairs: Pairs(basis) }
 }
 
 // Returns none if the reading is off the cycle.

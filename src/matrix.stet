@@ -2,7 +2,7 @@
 // `simd fn` it takes a few vector instructions to apply.
 
 import ./math/numbers
-import ./math/xor { combined, fits, is_linear, total, unit }
+import ./math/xor { combined, fits, is_linear, low_bits, total, unit }
 import ./pattern { Width }
 
 part proofs/matrix
@@ -45,6 +45,43 @@ pub fn Matrix.of_sequence(width: Width, first: u64, next: pure fn(u64) -> u64) -
   columns[0] = first
   for at in 1..width { columns[at] = next(columns[at - 1]) }
   Matrix { width, columns }
+}
+
+// Shifts the low `width` bits to the left.
+pub fn Matrix.moving(width: Width, places: Int) -> Matrix {
+  require 0 <= places < 64
+  claim result.width == width
+  claim every input: u64 { result.value(input) == low_bits(input, width) <<% places } by {
+    moves(result, places, input)
+  }
+
+  Matrix(width, at => (u64(1) << at) <<% places)
+}
+
+pub fn Matrix.then(self, next: Matrix) -> Matrix {
+  claim result.width == @width
+  claim every input: u64 { result.value(input) == next.value(@value(input)) } by {
+    composes(self, next, result, input)
+  }
+
+  Matrix(@width, at => next.apply(@columns[at]))
+}
+
+// Takes the input's low bits by this matrix, and the rest by `high`.
+pub fn Matrix.beside(self, high: Matrix) -> Matrix {
+  require @width + high.width <= 64
+  claim result.width == @width + high.width
+  claim every input: u64 {
+    result.value(input) == @value(input) ^ high.value(input >> @width)
+  } by {
+    joins(self, high, result, input)
+  }
+
+  Matrix(@width + high.width, at => if at < @width {
+    @columns[at]
+  } else {
+    high.columns[at - @width]
+  })
 }
 
 pub inline fn Matrix.apply(self, input: u64) -> u64 {

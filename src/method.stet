@@ -66,15 +66,15 @@ pub fn fastest(field: Field, orders: [Order], limits: Cost) -> Tables? {
   claim if result is some(tables) { tables.serve(field.pattern, field.start, field.period()) }
 
   if byte_halves.suits(field.width) and byte_halves.fixed_cost.is_within(limits) {
-    return Tables { method: :byte_halves(Box.of(ByteHalves(field))), powers: none }
+    return Tables { method: :byte_halves(Box.of(try ByteHalves.of(field))), powers: none }
   }
 
   if powers_beside(field, byte_quarters.cost_for(field.width), limits) is some(powers) {
-    return Tables { method: :byte_quarters(Box.of(ByteQuarters(powers, orders))), powers }
+    return Tables { method: :byte_quarters(Box.of(try ByteQuarters.of(powers, orders))), powers }
   }
 
   if powers_beside(field, halves.cost_for(field.width), limits) is some(powers) {
-    return Tables { method: :halves(Box.of(Halves(field))), powers }
+    return Tables { method: :halves(Box.of(try Halves.of(field))), powers }
   }
 
   if Factoring.of(field.width, orders) is some(factoring)

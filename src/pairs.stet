@@ -1,7 +1,8 @@
 // Logarithms, products and quotients of pairs whose digits have up to 16 bits. It's BytePairs for
 // larger digits, where the tables' size matters more.
 
-import ./basis { Basis, DigitBits, Pair }
+import ./axes { DigitBits }
+import ./basis { Basis, Pair }
 import ./remainders { Mersenne }
 
 // One for each digit, and one for their direction.

@@ -5,7 +5,7 @@ import ./maximal
 test "pairs multiply and divide as their elements do" {
   drawn = maximal.Drawn { width: 2 * each(3..=16), seed: 0 }
   field = drawn.field()
-  basis = Basis(field, x, drawn.width / 2)
+  basis = try Basis.whole(field)
   pairs = Pairs(basis)
   expect pairs.bytes() == bytes_for(basis.digit_bits)
 

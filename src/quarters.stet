@@ -110,13 +110,13 @@ pub fn Quarters.cost(self) -> Cost {
 
 fn cost_of(list_bytes: Int) -> Cost { Cost { bytes: record_bytes + list_bytes, lookups } }
 
-// Returns none if no perfect hash is found.
+// Returns none if no basis or no perfect hash is found.
 pub fn Quarters.of(powers: Powers, factoring: Factoring) -> Quarters? {
   require factoring.width == powers.field.width
   claim if result is some(quarters) { quarters.cost() == factoring.cost() }
 
   field = powers.field.value
-  circle = Circle(field, factoring.exponent)
+  circle = try Circle.of(field, factoring.exponent)
   large_factor = factoring.large
 
   // At first a step is the exponent, which gives each class's key for one logarithm.

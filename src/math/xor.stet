@@ -8,6 +8,10 @@ pub proof fn sum_fits(a: u64, b: u64, width: Int) {
   claim fits(a ^ b, width)
 }
 
+pub proof fn regroups(a: u64, b: u64, c: u64, d: u64) {
+  claim (a ^ b) ^ (c ^ d) == (a ^ c) ^ (b ^ d)
+}
+
 pub spec fn unit(at: Int) -> u64 {
   if 0 <= at < 64 { u64(1) <<% at } else { 0 }
 }
@@ -25,6 +29,15 @@ pub proof fn low_bits_add(a: u64, b: u64, count: Int) {
   claim low_bits(a ^ b, count) == low_bits(a, count) ^ low_bits(b, count)
   claim fits(low_bits(a, count), count) and fits(low_bits(b, count), count)
   claim fits(a, count) == (low_bits(a, count) == a)
+}
+
+pub proof fn lanes_part(low: u64, high: u64, lane_bits: Int) {
+  require 1 <= lane_bits <= 32, low < 1 << lane_bits, high < 1 << lane_bits
+
+  spec both = low ^ (high <<% lane_bits)
+  claim fits(both, 2 * lane_bits) and low_bits(both, lane_bits) == low and both >> lane_bits == high
+
+  cases lane_bits
 }
 
 pub proof fn next_bit(bits: u64, at: Int) {

@@ -335,3 +335,82 @@ proof fn Field.quotient_is_difference(self, earlier: u64, later: u64, quotient: 
     @exp_ticks(@element_of(earlier), ticks)
   }
 }
+
+pub proof fn Field.is_ring(self, a: Element, b: Element, c: Element) {
+  require @holds(a), @holds(b), @holds(c)
+  claim @holds(@times(a, b)) and @holds(@times(b, c)) and @holds(a ^ b)
+  claim @times(a, b) == @times(b, a) and @times(@times(a, b), c) == @times(a, @times(b, c))
+  claim @times(a, 1) == a and @times(1, a) == a and @times(a, 0) == 0 and @times(0, a) == 0
+
+  @modulus.product_holds(a, b)
+  @modulus.product_holds(b, c)
+  @modulus.holds_sum(a, b)
+  @modulus.commutes(a, b)
+  @modulus.associates(a, b, c)
+  @modulus.one_is_neutral(a)
+  @modulus.distributes(0, 0, a)
+}
+
+pub proof fn Field.factors_trade(self, a: Element, b: Element, c: Element) {
+  require @holds(a), @holds(b), @holds(c)
+  claim @times(@times(a, b), c) == @times(@times(a, c), b)
+
+  @is_ring(a, b, c)
+  @is_ring(a, c, b)
+  @is_ring(b, c, a)
+}
+
+pub proof fn Field.holds_answer(self, matrix: Matrix, input: u64) {
+  require @holds_all(matrix)
+  claim @holds(matrix.value(input))
+
+  matrix.answer_fits(input, @width)
+}
+
+pub proof fn Field.holds_columns(self, matrix: Matrix) {
+  require every at in 0..matrix.width { @holds(matrix.columns[at]) }
+  claim @holds_all(matrix) and matrix.gives(@width)
+
+  prove every at in 0..64 { fits(matrix.columns[at], @width) }
+}
+
+proof fn Field.scales_by_columns(self, matrix: Matrix, scaled: Matrix, factor: Element) {
+  require @holds_all(matrix), @holds(factor), scaled.width == matrix.width
+  require every at in 0..matrix.width {
+    not @holds(matrix.columns[at]) or scaled.columns[at] == @times(matrix.columns[at], factor)
+  }
+
+  claim @holds_all(scaled)
+  claim every input: u64 { scaled.value(input) == @times(matrix.value(input), factor) } by {
+    scaled.is_everywhere(bits => @times(matrix.value(bits), factor), input)
+  }
+
+  prove every a: u64 {
+    every b: u64 {
+      @times(matrix.value(a ^ b), factor)
+        == @times(matrix.value(a), factor) ^ @times(matrix.value(b), factor)
+    }
+  } by {
+    matrix.adds(a, b)
+    @modulus.distributes(matrix.value(a), matrix.value(b), factor)
+  }
+
+  prove every at in 0..64 {
+    scaled.columns[at] == @times(matrix.value(unit(at)), factor) and @holds(scaled.columns[at])
+  } by {
+    matrix.has_column(at)
+    @holds_answer(matrix, unit(at))
+    @is_ring(factor, matrix.value(unit(at)), factor)
+  }
+
+  @holds_columns(scaled)
+}
+
+// A square matrix that has an inverse gives every element.
+pub proof fn Field.is_undone(self, matrix: Matrix, inverse: Matrix, state: u64) {
+  require matrix.width == @width, @holds_all(matrix), inverse.undoes(matrix)
+  claim matrix.value(inverse.value(@element_of(state))) == @element_of(state)
+
+  @to_element.answer_fits(state ^ @stuck, @width)
+  matrix.is_undone_both_ways(inverse, @element_of(state))
+}

@@ -95,3 +95,100 @@ proof fn undoes_by_columns(inverse: Matrix, matrix: Matrix) {
     xor.agree(bits => inverse.value(matrix.value(bits)), bits => bits, matrix.width, input)
   }
 }
+
+pub proof fn Matrix.is_everywhere(self, function: fn(u64) -> u64, input: u64) {
+  require is_linear(function), every at in 0..64 { @columns[at] == function(unit(at)) }
+  claim @value(input) == function(input)
+
+  @is_linear()
+  xor.agree(bits => @value(bits), function, 64, input)
+}
+
+proof fn composes(first: Matrix, next: Matrix, both: Matrix, input: u64) {
+  require both.width == first.width
+  require every at in 0..first.width { both.columns[at] == next.value(first.columns[at]) }
+  claim both.value(input) == next.value(first.value(input))
+
+  first.is_linear()
+  next.is_linear()
+  both.is_everywhere(bits => next.value(first.value(bits)), input)
+}
+
+proof fn joins(low: Matrix, high: Matrix, both: Matrix, input: u64) {
+  require both.width == low.width + high.width
+  require every at in 0..both.width {
+    both.columns[at] == if at < low.width { low.columns[at] } else { high.columns[at - low.width] }
+  }
+
+  claim both.value(input) == low.value(input) ^ high.value(input >> low.width)
+
+  prove every a: u64 {
+    every b: u64 {
+      joined(low, high, a ^ b) == joined(low, high, a) ^ joined(low, high, b)
+    }
+  } by {
+    joining_adds(low, high, a, b)
+  }
+
+  prove every at in 0..64 { both.columns[at] == joined(low, high, unit(at)) } by {
+    prove unit(at) >> low.width == unit(at - low.width) by { cases low.width }
+    low.has_column(at)
+    high.has_column(max(0, at - low.width))
+    high.adds(0, 0)
+  }
+
+  both.is_everywhere(bits => joined(low, high, bits), input)
+  prove both.value(input) == joined(low, high, input)
+}
+
+spec fn joined(low: Matrix, high: Matrix, input: u64) -> u64 {
+  opaque
+  low.value(input) ^ high.value(input >> low.width)
+}
+
+proof fn joining_adds(low: Matrix, high: Matrix, a: u64, b: u64) {
+  claim joined(low, high, a ^ b) == joined(low, high, a) ^ joined(low, high, b)
+
+  (high_a, high_b) = (a >> low.width, b >> low.width)
+  prove (a ^ b) >> low.width == high_a ^ high_b by { cases low.width }
+  low.adds(a, b)
+  high.adds(high_a, high_b)
+  xor.regroups(low.value(a), low.value(b), high.value(high_a), high.value(high_b))
+}
+
+pub proof fn Matrix.ignores_high_bits(self, input: u64) {
+  claim @value(input) == @value(low_bits(input, @width))
+
+  prove every a: u64 {
+    every b: u64 {
+      @value(low_bits(a ^ b, @width)) == @value(low_bits(a, @width)) ^ @value(low_bits(b, @width))
+    }
+  } by {
+    xor.low_bits_add(a, b, @width)
+    @adds(low_bits(a, @width), low_bits(b, @width))
+  }
+
+  prove every at in 0..64 { @columns[at] == @value(low_bits(unit(at), @width)) } by {
+    prove low_bits(unit(at), @width) == if at < @width { unit(at) } else { 0 } by { cases @width }
+    @has_column(at)
+    @adds(0, 0)
+  }
+
+  @is_everywhere(bits => @value(low_bits(bits, @width)), input)
+}
+
+proof fn moves(matrix: Matrix, places: Int, input: u64) {
+  require 0 <= places < 64
+  require every at in 0..matrix.width { matrix.columns[at] == unit(at) <<% places }
+  claim matrix.value(input) == low_bits(input, matrix.width) <<% places
+
+  prove every a: u64 {
+    every b: u64 { (a ^ b) <<% places == (a <<% places) ^ (b <<% places) }
+  } by {
+    cases places
+  }
+
+  xor.low_bits_add(input, 0, matrix.width)
+  matrix.ignores_high_bits(input)
+  matrix.is_function(bits => bits <<% places.clamp(0, 63), low_bits(input, matrix.width))
+}

@@ -1,0 +1,282 @@
+// What a pair of digits stands for, as src/basis.stet describes. Only claims read an Axes.
+
+import ./field { Element, Field }
+import ./math/numbers
+import ./math/xor { fits, low_bits }
+import ./matrix { Matrix }
+
+// q is 2^digit_bits.
+pub type DigitBits = Int where 1 <= it <= 16
+
+pub type Axes {
+  pub readonly field: Field,
+  pub readonly stride: Int,  // The pairs' generator is x^stride.
+  pub readonly digit_bits: DigitBits,
+  pub readonly axis: Element,
+  pub readonly digits: Matrix,  // From a digit to its element.
+}
+  claim is_stride(@field, @stride, @digit_bits)
+  claim @field.holds(@axis) and @field.squared(@axis, @digit_bits) == @axis ^ 1
+  claim @field.holds_all(@digits)
+
+// Whether x^stride has the order q^2 - 1.
+pub spec fn is_stride(field: Field, stride: Int, digit_bits: DigitBits) -> Bool {
+  opaque
+  stride >= 1 and stride * (((1 << digit_bits) + 1) * ((1 << digit_bits) - 1)) == field.period()
+}
+
+pub fn Axes.new(
+  field: Field,
+  stride: Int,
+  digit_bits: DigitBits,
+  axis: Element,
+  digits: Matrix,
+) -> Axes {
+  proved require is_stride(field, stride, digit_bits) and field.holds_all(digits)
+  proved require field.holds(axis) and field.squared(axis, digit_bits) == axis ^ 1
+
+  Axes { field, stride, digit_bits, axis, digits }
+}
+
+// q - 1, which is also the last digit.
+pub spec fn Axes.scales(self) -> Int { (1 << @digit_bits) - 1 }
+
+pub spec fn Axes.circle(self) -> Int { @scales() + 2 }
+
+pub spec fn Axes.order(self) -> Int { @circle() * @scales() }
+
+pub spec fn Axes.times(self, a: Element, b: Element) -> Element { @field.times(a, b) }
+
+pub spec fn Axes.power(self, logarithm: Int) -> Element {
+  opaque
+  @field.exp(@stride * logarithm)
+}
+
+// The digits other than 0 are these powers.
+pub spec fn Axes.scale(self, logarithm: Int) -> Element {
+  opaque
+  @power(@circle() * logarithm)
+}
+
+pub spec fn Axes.digit(self, digit: u16) -> Element { @digits.value(digit) }
+
+pub spec fn Axes.is_digit(self, digit: u16, logarithm: Int) -> Bool {
+  1 <= digit <= @scales() and @digit(digit) == @scale(logarithm)
+}
+
+pub spec fn Axes.at(self, low: Element, high: Element) -> Element {
+  opaque
+  @times(low, @axis) ^ @times(high, @axis ^ 1)
+}
+
+pub spec fn Axes.value(self, low: u16, high: u16) -> Element { @at(@digit(low), @digit(high)) }
+
+// Whether those are two digits, and they stand for the element.
+pub spec fn Axes.is_pair(self, low: u16, high: u16, element: Element) -> Bool {
+  low <= @scales() and high <= @scales() and @value(low, high) == element
+}
+
+// The same, for digits that lie side by side in lanes of a word.
+pub spec fn Axes.is_in_lanes(self, bits: u64, lane_bits: DigitBits, element: Element) -> Bool {
+  fits(bits, 2 * lane_bits)
+    and @is_pair(u16.wrap(low_bits(bits, lane_bits)), u16.wrap(bits >> lane_bits), element)
+}
+
+pub spec fn Axes.in_lanes(self, bits: u64, lane_bits: DigitBits) -> Element {
+  @value(u16.wrap(low_bits(bits, lane_bits)), u16.wrap(bits >> lane_bits))
+}
+
+// Whether four lanes hold pairs a and b, and the element is a + b * axis.
+pub spec fn Axes.is_split(
+  self,
+  bits: u64,
+  lane_bits: DigitBits,
+  axis: Element,
+  element: Element,
+) -> Bool {
+  opaque
+  (a, b) = (low_bits(bits, 2 * lane_bits), bits >> (2 * lane_bits))
+  @is_in_lanes(a, lane_bits, @in_lanes(a, lane_bits))
+    and @is_in_lanes(b, lane_bits, @in_lanes(b, lane_bits))
+    and element == @in_lanes(a, lane_bits) ^ @times(@in_lanes(b, lane_bits), axis)
+}
+
+pub spec fn Axes.is_norm(self, digit: u16) -> Bool {
+  digit <= @scales() and @digit(digit) == @times(@axis, @axis ^ 1)
+}
+
+pub proof fn Axes.has_sizes(self) {
+  claim @order() == (1 << (2 * @digit_bits)) - 1 and 1 <= @scales() <= 0xffff
+  claim @stride >= 1 and @stride * @order() == @field.period()
+
+  cases @digit_bits
+}
+
+pub proof fn Axes.power_is_exp(self, logarithm: Int) {
+  claim @power(logarithm) == @field.exp(@stride * logarithm)
+  claim @field.holds(@power(logarithm)) and @power(logarithm) != 0 and @power(0) == 1
+
+  @field.exp_is_state(@stride * logarithm)
+}
+
+pub proof fn Axes.powers_multiply(self, j: Int, k: Int) {
+  claim @times(@power(j), @power(k)) == @power(j + k)
+
+  @field.exps_multiply(@stride * j, @stride * k)
+}
+
+pub proof fn Axes.power_wraps(self, logarithm: Int, other: Int, turns: Int) {
+  require logarithm == other + turns * @order()
+  claim @power(logarithm) == @power(other)
+
+  @has_sizes()
+  @field.exp_wraps(@stride * logarithm, @stride * other, turns)
+}
+
+pub proof fn Axes.power_reduces(self, logarithm: Int) {
+  claim @order() >= 3 and @power(logarithm.floor_mod(@order())) == @power(logarithm)
+
+  @has_sizes()
+  @power_wraps(logarithm, logarithm.floor_mod(@order()), logarithm.floor_div(@order()))
+}
+
+pub proof fn Axes.scale_is_power(self, logarithm: Int) {
+  claim @scale(logarithm) == @power(@circle() * logarithm)
+  claim @field.holds(@scale(logarithm)) and @scale(logarithm) != 0 and @scale(0) == 1
+
+  @power_is_exp(@circle() * logarithm)
+}
+
+pub proof fn Axes.scales_multiply(self, j: Int, k: Int) {
+  claim @times(@scale(j), @scale(k)) == @scale(j + k)
+
+  @powers_multiply(@circle() * j, @circle() * k)
+}
+
+pub proof fn Axes.scale_wraps(self, logarithm: Int, other: Int, turns: Int) {
+  require logarithm == other + turns * @scales()
+  claim @scale(logarithm) == @scale(other)
+
+  @power_wraps(@circle() * logarithm, @circle() * other, turns)
+}
+
+pub proof fn Axes.scales_differ(self, j: Int, k: Int) {
+  require 0 <= j < k < @scales()
+  claim @scale(j) != @scale(k)
+
+  @has_sizes()
+  step = @stride * @circle()
+  prove step >= 1 and step * @scales() == @field.period()
+  prove 0 <= step * j < step * k < @field.period()
+  prove @scale(j) == @field.exp(step * j) and @scale(k) == @field.exp(step * k)
+  if @scale(j) == @scale(k) { @field.exp_is_one_to_one(step * j, step * k) }
+}
+
+pub proof fn Axes.scales_power(self, logarithm: Int, scale: Int) {
+  claim @times(@power(logarithm), @scale(scale)) == @power(logarithm + @circle() * scale)
+
+  @powers_multiply(logarithm, @circle() * scale)
+}
+
+// If an element, scaled, is a power, this is the power that it is.
+pub proof fn Axes.unscales(self, element: Element, scale: Int, logarithm: Int) {
+  require @field.holds(element), @times(element, @scale(scale)) == @power(logarithm)
+  claim element == @power(logarithm - @circle() * scale)
+
+  @scale_is_power(scale)
+  @scale_is_power(-scale)
+  @scales_multiply(scale, -scale)
+  @scales_power(logarithm, -scale)
+  @field.is_ring(element, @scale(scale), @scale(-scale))
+}
+
+pub proof fn Axes.digits_add(self, a: u16, b: u16) {
+  claim @digit(a ^ b) == @digit(a) ^ @digit(b) and @digit(0) == 0
+  claim @field.holds(@digit(a)) and @field.holds(@digit(b))
+  claim if a <= @scales() and b <= @scales() { a ^ b <= @scales() } by { cases @digit_bits }
+
+  @digits.adds(a, b)
+  @digits.adds(0, 0)
+  prove u64(a ^ b) == u64(a) ^ u64(b)
+  @field.holds_answer(@digits, a)
+  @field.holds_answer(@digits, b)
+}
+
+pub proof fn Axes.holds_point(self, low: Element, high: Element) {
+  claim @field.holds(@at(low, high)) and @at(0, 0) == 0 and @field.holds(@axis ^ 1)
+
+  @field.x_is_exp()
+  @field.modulus.holds_sum(@axis, 1)
+  @field.modulus.product_holds(low, @axis)
+  @field.modulus.product_holds(high, @axis ^ 1)
+  @field.modulus.holds_sum(@times(low, @axis), @times(high, @axis ^ 1))
+  @field.is_ring(@axis, @axis, @axis)
+  @field.is_ring(@axis ^ 1, @axis, @axis)
+}
+
+pub proof fn Axes.points_add(self, a: Element, b: Element, c: Element, d: Element) {
+  claim @at(a ^ c, b ^ d) == @at(a, b) ^ @at(c, d)
+
+  @field.modulus.distributes(a, c, @axis)
+  @field.modulus.distributes(b, d, @axis ^ 1)
+  xor.regroups(@times(a, @axis), @times(c, @axis), @times(b, @axis ^ 1), @times(d, @axis ^ 1))
+}
+
+pub proof fn Axes.point_scales(self, low: Element, high: Element, factor: Element) {
+  require @field.holds(low), @field.holds(high), @field.holds(factor)
+  claim @at(@times(low, factor), @times(high, factor)) == @times(@at(low, high), factor)
+
+  @holds_point(low, high)
+  @field.factors_trade(low, factor, @axis)
+  @field.factors_trade(high, factor, @axis ^ 1)
+  @field.modulus.distributes(@times(low, @axis), @times(high, @axis ^ 1), factor)
+}
+
+// The ratio of a pair's digits, and the high one as its scale.
+pub proof fn Axes.splits(self, low: Int, high: Int, ratio: Int) {
+  require low == ratio + high or low + @scales() == ratio + high
+  claim @at(@scale(low), @scale(high)) == @times(@at(@scale(ratio), 1), @scale(high))
+
+  @scale_is_power(ratio)
+  @scale_is_power(high)
+  @field.x_is_exp()
+  @point_scales(@scale(ratio), 1, @scale(high))
+  @scales_multiply(ratio, high)
+  @scales_multiply(0, high)
+  @scale_wraps(low + @scales(), low, 1)
+}
+
+pub proof fn Axes.splits_on_axes(self, scale: Int) {
+  claim @at(@scale(scale), 0) == @times(@at(1, 0), @scale(scale))
+  claim @at(0, @scale(scale)) == @times(@at(0, 1), @scale(scale))
+
+  @scale_is_power(scale)
+  @field.x_is_exp()
+  @field.is_ring(@scale(scale), 1, 1)
+  @point_scales(1, 0, @scale(scale))
+  @point_scales(0, 1, @scale(scale))
+}
+
+pub proof fn Axes.has_one(self) {
+  claim @at(1, 1) == 1
+
+  @holds_point(1, 1)
+  @field.is_ring(@axis, @axis ^ 1, @axis)
+  @field.is_ring(@axis ^ 1, @axis, @axis)
+  prove @axis ^ (@axis ^ 1) == 1
+}
+
+// There are as many scales as there are digits other than 0.
+pub proof fn Axes.has_digit(self, digits: [u16], digit: Int) {
+  require digits.size >= @scales(), 1 <= digit <= @scales()
+  require every logarithm, each_digit in digits { @is_digit(each_digit, logarithm) }
+  claim any logarithm in 0..@scales() { digits[logarithm] == digit }
+
+  prove every k in 0..@scales() {
+    every j in 0..k { digits[j] != digits[k] }
+  } by {
+    @scales_differ(j, k)
+  }
+
+  numbers.is_onto(at => Int(0) + (digits.get(at) else 0) - 1, @scales(), digit - 1)
+}
