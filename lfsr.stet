@@ -210,7 +210,7 @@ pub fn Counter.ticks_between(self, earlier: u64, later: u64) -> u64 fails OffCyc
 // Returns the state to load so that the counter first reads `target` after `delay` ticks.
 pub fn Counter.start_for_delay(self, target: u64, delay: u64) -> u64 fails OffCycle | DelayTooLong {
   claim (fails DelayTooLong) == (delay >= @period)
-  claim if delay < @period and (@is_proved() or @tables.powers is not none) {
+  claim if delay < @period {
     if @reaches(target) {
       succeeds and @pattern.first_reaches(result, target, delay) and @reaches(result)
     } else {
@@ -232,7 +232,7 @@ pub fn Counter.start_for_delay(self, target: u64, delay: u64) -> u64 fails OffCy
   }
 
   ticks = @ticks(target)
-  proof if @is_proved() { @counts_back(target, ticks, delay) }
+  proof @counts_back(target, ticks, delay)
   @tables.state_after(
     remainders.subtract(ticks, delay, @period),
     @pattern,
@@ -243,7 +243,7 @@ pub fn Counter.start_for_delay(self, target: u64, delay: u64) -> u64 fails OffCy
 
 // Returns what the counter reads `ticks` ticks after its start.
 pub fn Counter.state_after(self, ticks: u64) -> u64 {
-  claim if @tables.method is not :byte_halves(_) { result == @pattern.after(@start, ticks) }
+  claim result == @pattern.after(@start, ticks)
   claim never allocates
   claim terminates
 

@@ -280,3 +280,47 @@ pub proof fn Axes.has_digit(self, digits: [u16], digit: Int) {
 
   numbers.is_onto(at => Int(0) + (digits.get(at) else 0) - 1, @scales(), digit - 1)
 }
+
+pub proof fn Axes.is_not_zero(self, low: u16, high: u16, logarithm: Int) {
+  require @value(low, high) == @power(logarithm)
+  claim low != 0 or high != 0
+
+  @digits_add(0, 0)
+  @holds_point(0, 0)
+  @power_is_exp(logarithm)
+}
+
+pub proof fn Axes.scales_zero(self, scale: Int) {
+  claim @times(@digit(0), @scale(scale)) == 0 and @at(0, 0) == 0
+
+  @digits_add(0, 0)
+  @holds_point(0, 0)
+  @scale_is_power(scale)
+  @field.is_ring(@scale(scale), @scale(scale), @scale(scale))
+}
+
+pub proof fn Axes.scale_reduces(self, logarithm: Int) {
+  claim @scales() >= 1 and @scale(logarithm.floor_mod(@scales())) == @scale(logarithm)
+
+  @has_sizes()
+  @scale_wraps(logarithm, logarithm.floor_mod(@scales()), logarithm.floor_div(@scales()))
+}
+
+pub proof fn Axes.is_stuck(self, state: u64) {
+  require state <= @field.period()
+  claim (@field.element_of(state) == 0) == (state == @field.stuck) and @value(0, 0) == 0
+
+  @digits_add(0, 0)
+  @holds_point(0, 0)
+  @field.holds_up_to_period(state)
+  @field.names_state(state)
+}
+
+// Where the pairs are the whole field, a state's logarithm is its count.
+pub proof fn Axes.counts(self, state: u64, logarithm: u64) {
+  require @stride == 1, state <= @field.period(), @power(logarithm) == @field.element_of(state)
+  claim @field.is_read_as(state, logarithm % @field.period())
+
+  @power_is_exp(logarithm)
+  @field.counts(state, logarithm)
+}

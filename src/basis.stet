@@ -210,8 +210,14 @@ pub fn Basis.logarithms(self, digits: [u16], count: Size) -> List<u16> {
   logarithms
 }
 
-pub fn Basis.element(self, pair: Pair) -> Element {
-  @to_element.apply(u64(pair.low) | (u64(pair.high) << @digit_bits))
+pub inline fn Basis.pack(self, pair: Pair) -> u64 {
+  claim if pair.low <= @axes.scales() and pair.high <= @axes.scales() {
+    fits(result, 2 * @digit_bits) and @to_element.value(result) == @axes.value(pair.low, pair.high)
+  } by {
+    @packs(pair)
+  }
+
+  u64(pair.low) | (u64(pair.high) << @digit_bits)
 }
 
 // Visits each digit but 0, with its logarithm.

@@ -1,12 +1,14 @@
 // Reads a longest cycle of an even width up to 16, whose elements are pairs of bytes.
 
 import ./affine { Affine }
-import ./array
+import ./axes { Axes }
 import ./basis { Basis, Pair }
-import ./byte_map
+import ./byte_map { entry }
 import ./byte_pairs { BytePairs, directions }
 import ./cost { Cost }
-import ./field { Field }
+import ./field { Element, Field }
+import ./linear { LinearMap }
+import ./math/xor { fits, low_bits }
 import ./pattern { Width }
 import ./remainders
 
@@ -19,61 +21,257 @@ pub type ByteHalves {
   first_powers: [[u8; 2]; directions],  // The digits of x^0 to x^q.
   to_state: [[u16; 256]; 2],            // What each digit adds to a state, by its logarithm.
 }
+  claim @pairs.axes.field.width <= 16
+  claim @pairs.is_full() and @pairs.axes.stride == 1 and @stuck == @pairs.axes.field.stuck
+  claim finds_pairs(@pairs.axes, @to_pair) and are_first_powers(@pairs.axes, @first_powers)
+  claim are_changes(@pairs.axes, 0, @to_state[0]) and are_changes(@pairs.axes, 1, @to_state[1])
+
+pub spec fn ByteHalves.field(self) -> Field { @pairs.axes.field }
+
+spec fn finds_pairs(axes: Axes, to_pair: [[u16; 256]; 2]) -> Bool {
+  opaque
+  every state: u16 {
+    is_in_bytes(
+      axes,
+      to_pair[0][u8.wrap(state)] ^ to_pair[1][u8.wrap(state >> 8)],
+      axes.field.element_of(state),
+    )
+  }
+}
+
+spec fn is_in_bytes(axes: Axes, digits: u16, element: Element) -> Bool {
+  axes.is_pair(u8.wrap(digits), u8.wrap(digits >> 8), element)
+}
+
+spec fn are_first_powers(axes: Axes, powers: [[u8; 2]; directions]) -> Bool {
+  opaque
+  every ticks, digits in powers {
+    ticks >= axes.circle() or axes.is_pair(digits[0], digits[1], axes.power(ticks))
+  }
+}
+
+// What a digit adds to a state, from its place in a pair.
+spec fn change(axes: Axes, place: Int, digit: Element) -> u64 {
+  axes.field.change(if place == 0 { axes.at(digit, 0) } else { axes.at(0, digit) })
+}
+
+spec fn are_changes(axes: Axes, place: Int, changes: [u16; 256]) -> Bool {
+  opaque
+  every logarithm, bits in changes {
+    logarithm >= axes.scales() or bits == change(axes, place, axes.scale(logarithm))
+  }
+}
 
 pub fn suits(width: Width) -> Bool { width % 2 == 0 and width <= 16 }
 
+// Returns none if a check on the tables fails, which none should.
 pub fn ByteHalves.of(field: Field) -> ByteHalves? {
   proved require suits(field.width)
+  claim if result is some(halves) { halves.field() == field }
 
   basis = try Basis.whole(field)
-  pairs = BytePairs(basis)
+  changes = LinearMap(basis.to_element.then(field.changes()))
+  prove field.stuck <= 0xffff by { cases field.width }
+  ByteHalves {
+    to_pair: pair_rows(basis, field),
+    pairs: try BytePairs.of(basis),
+    stuck: u16(field.stuck),
+    first_powers: first_powers(basis),
+    to_state: [state_row(basis, changes, 0), state_row(basis, changes, 1)],
+  }
+}
 
-  var first_powers = [[u8(0); 2]; directions], to_state = [[u16(0); 256]; 2]
-  basis.each_power(pairs.circle, (ticks, pair) => {
-    first_powers[ticks] = [u8(pair.low), u8(pair.high)]
-  })
+fn pair_rows(basis: Basis, field: Field) -> [[u16; 256]; 2] {
+  proved require basis.axes.field == field
+    and field.width == 2 * basis.digit_bits
+    and field.width <= 16
+  claim finds_pairs(basis.axes, result)
 
-  for place in 0..2 {
-    by_digit = byte_map.row(
-      Affine.of_function(8, bits => {
-        digit = u16(bits % (u64(1) << basis.digit_bits))
-        pair = if place == 0 { Pair { low: digit, high: 0 } } else { Pair { low: 0, high: digit } }
-        field.state(basis.element(pair)) ^ field.stuck
-      }),
-      0,
-    )
+  function = basis.of_states(field, 8)
+  var rows = [[u16(0); 256]; 2]
+  (low, high) = (byte_map.row(function, 0), byte_map.row(function, 1))
+  for byte in 0..256 {
+    invariant every done in 0..byte {
+      rows[0][done] == u16.wrap(low[done]) and rows[1][done] == u16.wrap(high[done])
+    }
 
-    basis.each_digit((logarithm, digit) => { to_state[place][logarithm] = u16(by_digit[digit]) })
+    (rows[0][byte], rows[1][byte]) = (u16.wrap(low[byte]), u16.wrap(high[byte]))
   }
 
-  pairs_map = basis.of_states(field, 8)
-  to_pair: [[u16; 256]; 2] = array.filled_by(place => {
-    entries = byte_map.row(pairs_map, place)
-    array.filled_by<u16, 256>(byte => u16(entries[byte]))
-  })
+  prove every state: u16 {
+    is_in_bytes(
+      basis.axes,
+      rows[0][u8.wrap(state)] ^ rows[1][u8.wrap(state >> 8)],
+      field.element_of(state),
+    )
+  } by {
+    entries_are_pair(basis.axes, function, state)
+  }
 
-  ByteHalves { to_pair, pairs, stuck: u16(field.stuck), first_powers, to_state }
+  rows
+}
+
+proof fn entries_are_pair(axes: Axes, function: Affine, state: u16) {
+  spec low = entry(function, 0, u8.wrap(state))
+  spec high = entry(function, 1, u8.wrap(state >> 8))
+
+  require axes.is_in_lanes(function.next(state), 8, axes.field.element_of(state))
+
+  claim is_in_bytes(axes, u16.wrap(low) ^ u16.wrap(high), axes.field.element_of(state))
+
+  byte_map.two_entries_add_up(function, state)
+  (bits, digits) = (low ^ high, u16.wrap(low) ^ u16.wrap(high))
+  prove u16.wrap(low_bits(bits, 8)) == u8.wrap(digits)
+  prove not fits(bits, 16) or u16.wrap(bits >> 8) == u8.wrap(digits >> 8)
+}
+
+simd fn first_powers(basis: Basis) -> [[u8; 2]; directions] {
+  proved require basis.digit_bits <= 8
+  claim are_first_powers(basis.axes, result)
+
+  prove basis.axes.scales() <= 255 by { cases basis.digit_bits }
+  var powers = [[u8(0); 2]; directions], power = basis.one()
+  for ticks in 0..(1 << basis.digit_bits) + 1 {
+    invariant basis.is_power(power, ticks)
+    invariant every done in 0..ticks {
+      basis.axes.is_pair(powers[done][0], powers[done][1], basis.axes.power(done))
+    }
+
+    pair = basis.unpack(power.packed)
+    powers[ticks] = [u8(pair.low), u8(pair.high)]
+    power = basis.next_power(power, proof_only(ticks))
+  }
+
+  powers
+}
+
+// `changes` takes a packed pair to what it adds to a state.
+fn state_row(basis: Basis, changes: LinearMap, place: Int) -> [u16; 256] {
+  spec axes = basis.axes
+
+  proved require axes.field.width <= 16
+    and basis.digit_bits <= 8
+    and changes.matrix.width == 2 * basis.digit_bits
+  proved require every bits: u64 {
+    changes.matrix.value(bits) == axes.field.change(basis.to_element.value(bits))
+  }
+
+  claim are_changes(axes, place, result)
+
+  prove 1 <= axes.scales() <= 255 by { cases basis.digit_bits }
+  proof axes.digits_add(0, 0)
+  var row = [u16(0); 256]
+  for logarithm, digit in basis.digits((1 << basis.digit_bits) - 1) {
+    invariant every done in 0..logarithm { row[done] == change(axes, place, axes.scale(done)) }
+
+    pair = if place == 0 { Pair { low: digit, high: 0 } } else { Pair { low: 0, high: digit } }
+    bits = changes.apply(basis.pack(pair))
+    proof axes.field.changes_add(axes.value(pair.low, pair.high), 0)
+    prove bits <= 0xffff by { cases axes.field.width }
+    row[logarithm] = u16(bits)
+  }
+
+  row
 }
 
 // Returns none if the reading is off the cycle.
 pub inline fn ByteHalves.ticks(self, reading: u64, period: u16) -> u64? {
+  proved require period == @field().period()
+  claim @field().is_read_as(reading, result)
+  claim never panics
+
   if reading > period { return none }
   digits = @to_pair[0][u8.wrap(reading)] ^ @to_pair[1][u8(reading >> 8)]
+  proof @finds_pair(reading, digits)
   if digits == 0 { return none }
 
   (direction, scale) = @pairs.split(u8.wrap(digits), u8(digits >> 8))
-  u64(remainders.reduce_once(@pairs.logarithm(direction, scale), period))
+  logarithm = @pairs.logarithm(direction, scale)
+  proof @pairs.axes.counts(reading, logarithm)
+  u64(remainders.reduce_once(logarithm, period))
 }
 
-// `ticks` has to be less than the period.
+proof fn ByteHalves.finds_pair(self, reading: u64, digits: u16) {
+  require reading <= @field().period(), reading <= 0xffff
+  require digits == @to_pair[0][u8.wrap(reading)] ^ @to_pair[1][u8(reading >> 8)]
+  claim is_in_bytes(@pairs.axes, digits, @field().element_of(reading))
+  claim digits != 0 or reading == @field().stuck
+  claim @pairs.axes.order() == @field().period()
+
+  state = u16(reading)
+  prove is_in_bytes(
+    @pairs.axes,
+    @to_pair[0][u8.wrap(state)] ^ @to_pair[1][u8.wrap(state >> 8)],
+    @field().element_of(state),
+  )
+  @pairs.axes.has_sizes()
+  @pairs.axes.is_stuck(reading)
+}
+
 pub fn ByteHalves.state_after(self, ticks: u16) -> u64 {
+  proved require ticks < @field().period()
+  claim result == @field().pattern.after(@field().start, ticks)
+  claim never panics
+
   (scale, rest) = (ticks / @pairs.circle, ticks % @pairs.circle)
-  var state = @stuck
-  for place, digit in @first_powers[rest] {
-    if digit == 0 { continue }
-    logarithm = u64(@pairs.digit_logarithms[digit]) + scale
-    state ^= @to_state[place][remainders.reduce_once(logarithm, @pairs.scales)]
+  digits = @first_powers[rest]
+  proof @has_first_power(ticks)
+  @stuck ^ @scaled_change(0, digits[0], scale) ^ @scaled_change(1, digits[1], scale)
+}
+
+inline fn ByteHalves.scaled_change(self, place: Int, digit: u8, scale: u16) -> u16 {
+  spec axes = @pairs.axes
+
+  proved require 0 <= place < 2 and digit <= @pairs.scales and scale < @pairs.scales
+  claim result == change(axes, place, axes.times(axes.digit(digit), axes.scale(scale)))
+  claim never panics
+
+  proof {
+    axes.scales_zero(scale)
+    axes.field.changes_add(0, 0)
   }
 
-  state
+  if digit == 0 { return 0 }
+  proof @pairs.has_logarithm(digit)
+  sum = u64(@pairs.digit_logarithms[digit]) + scale
+  proof {
+    axes.scales_multiply(@pairs.digit_logarithms[digit], scale)
+    axes.scale_reduces(sum)
+  }
+
+  prove are_changes(axes, place, @to_state[place])
+  @to_state[place][remainders.reduce_once(sum, @pairs.scales)]
+}
+
+proof fn ByteHalves.has_first_power(self, ticks: u16) {
+  spec axes = @pairs.axes
+  spec scale = ticks / @pairs.circle
+  spec digits = @first_powers[ticks % @pairs.circle]
+  spec low = axes.times(axes.digit(digits[0]), axes.scale(scale))
+  spec high = axes.times(axes.digit(digits[1]), axes.scale(scale))
+
+  require ticks < @field().period()
+
+  claim scale < @pairs.scales and digits[0] <= @pairs.scales and digits[1] <= @pairs.scales
+  claim @field().pattern.after(@field().start, ticks)
+    == u64(@stuck) ^ change(axes, 0, low) ^ change(axes, 1, high)
+
+  rest = ticks % @pairs.circle
+  prove axes.is_pair(digits[0], digits[1], axes.power(rest))
+  axes.has_sizes()
+  axes.digits_add(digits[0], digits[1])
+  axes.scale_is_power(scale)
+  axes.point_scales(axes.digit(digits[0]), axes.digit(digits[1]), axes.scale(scale))
+  axes.scales_power(rest, scale)
+  prove axes.at(low, high) == axes.power(ticks)
+  axes.power_is_exp(ticks)
+  @field().exp_is_state(ticks)
+  axes.points_add(low, 0, 0, high)
+  @field().changes_add(axes.at(low, 0), axes.at(0, high))
+  (first, second) = (change(axes, 0, low), change(axes, 1, high))
+  prove low ^ 0 == low and 0 ^ high == high
+  prove axes.at(low, high) == axes.at(low, 0) ^ axes.at(0, high)
+  prove axes.field.change(axes.at(low, high)) == first ^ second
+  prove @field().state_of(axes.at(low, high)) == (first ^ second) ^ @field().stuck
+  prove (first ^ second) ^ @field().stuck == @field().stuck ^ first ^ second
 }

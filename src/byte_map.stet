@@ -91,6 +91,15 @@ pub proof fn entries_add_up(function: Affine, input: u64, places: Int) {
   function.linear.adds(low_bits(input, 8 * place), byte)
 }
 
+pub proof fn two_entries_add_up(function: Affine, input: u16) {
+  claim entry(function, 0, u8.wrap(input)) ^ entry(function, 1, u8.wrap(input >> 8))
+    == function.next(input)
+
+  entries_add_up(function, input, 2)
+  prove low_bits(input, 16) == input and u8.wrap(u64(input) >> 8) == u8.wrap(input >> 8)
+  prove looked_up(function, input, 1) == entry(function, 0, u8.wrap(input))
+}
+
 pub type ByteMap { rows: List<[u64; 256]>, pub readonly function: ProofOnly<Affine> }
   claim @rows.size == @function.linear.width.ceil_div(8)
   claim every place, entries in @rows {

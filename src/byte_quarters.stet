@@ -69,13 +69,13 @@ pub fn ByteQuarters.of(powers: Powers, orders: [Order]) -> ByteQuarters? {
   last_digit = all_bits(basis.pairs.digit_bits)
   normal_map = Affine.of_function(16, bytes => {
     ratio = Pair { low: u16(bytes & last_digit), high: u16((bytes >> 8) & last_digit) }
-    bits = normal_basis.apply(basis.pairs.element(ratio) ^ basis.axis)
+    bits = normal_basis.apply(basis.pairs.to_element.apply(basis.pairs.pack(ratio)) ^ basis.axis)
     bits | (bits << field.width)
   })
 
   to_normal = [byte_map.row(normal_map, 0), byte_map.row(normal_map, 1)]
 
-  pairs = BytePairs(basis.pairs)
+  pairs = try BytePairs.of(basis.pairs)
   var quarters = ByteQuarters {
     width: field.width,
     stuck: u32(field.stuck),

@@ -57,6 +57,9 @@ pub spec fn Field.times(self, a: Element, b: Element) -> Element { @modulus.prod
 
 pub spec fn Field.state_of(self, element: Element) -> u64 { @to_state.value(element) ^ @stuck }
 
+// What an element adds to a state.
+pub spec fn Field.change(self, element: Element) -> u64 { @to_state.value(element) }
+
 pub spec fn Field.element_of(self, state: u64) -> Element { @to_element.value(state ^ @stuck) }
 
 spec fn Field.x_to(self, count: Int) -> Element {
@@ -143,6 +146,12 @@ pub fn Field.elements(self) -> Affine {
   }
 
   Affine { linear: @to_element, offset: @to_element.apply(@stuck) }
+}
+
+pub fn Field.changes(self) -> Matrix {
+  claim every element: Element { result.value(element) == @change(element) }
+
+  @to_state
 }
 
 pub inline fn Field.state(self, element: Element) -> u64 {

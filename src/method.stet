@@ -50,12 +50,13 @@ pub spec fn Method.serves(self, pattern: Pattern, start: u64, period: u64) -> Bo
   match self {
     :search(search) =>
       search.orbit.follows(pattern) and search.orbit.start == start and search.is_for(period)
+    :byte_halves(halves) => halves.field().is_of(pattern, start, period)
     else => true
   }
 }
 
 // The other methods are only tested.
-pub spec fn Method.is_proved(self) -> Bool { self is :search(_) }
+pub spec fn Method.is_proved(self) -> Bool { self is :search(_) | :byte_halves(_) }
 
 // Builds the fastest tables that keep to both limits, or returns none if it takes a Search.
 pub fn fastest(field: Field, orders: [Order], limits: Cost) -> Tables? {
@@ -153,7 +154,11 @@ pub inline fn Method.ticks(
   claim cost.steps() <= @most_steps() - 200 + steps_in_confirming()
 
   match self {
-    :byte_halves(halves) => halves.ticks(reading, u16(period))
+    :byte_halves(halves) => {
+      answer = halves.ticks(reading, u16(period))
+      proof field_answers(halves.field(), reading, answer)
+      answer
+    }
     :byte_quarters(quarters) => quarters.ticks(reading, u32(period))
     :halves(halves) => halves.ticks(reading, u32(period))
     :quarters(quarters) => quarters.ticks(reading, period)
@@ -171,6 +176,17 @@ pub spec fn is_answer(pattern: Pattern, start: u64, reading: u64, answer: u64?) 
   pattern.reaches(start, reading)
     and pattern.first_reaches(start, reading, ticks)
     and pattern.after(start, ticks) == reading
+}
+
+proof fn field_answers(field: Field, reading: u64, answer: u64?) {
+  require field.is_read_as(reading, answer)
+  claim is_answer(field.pattern, field.start, reading, answer)
+
+  field.reaches_all_but_one(reading)
+  ticks = answer else return
+  field.names_state(reading)
+  field.exp_is_state(ticks)
+  field.pattern.is_first(field.start, field.period(), ticks)
 }
 
 proof fn search_answers(
@@ -226,7 +242,7 @@ pub fn Tables.state_after(
   period: ProofOnly<u64>,
 ) -> u64 {
   proved require @serve(pattern, start, period) and ticks < period
-  claim if @method is not :byte_halves(_) { result == pattern.after(start, ticks) }
+  claim result == pattern.after(start, ticks)
 
   if @powers is some(powers) { return powers.state_after(ticks) }
   match @method {

@@ -269,3 +269,19 @@ proof fn QuarterBasis.splits_state(self, spreading: Matrix, lane_bits: DigitBits
 
   xor.lanes_part(a, b, 2 * lane_bits)
 }
+
+proof fn Basis.packs(self, pair: Pair) {
+  spec bits = u64(pair.low) | (u64(pair.high) << @digit_bits)
+
+  claim if pair.low <= @axes.scales() and pair.high <= @axes.scales() {
+    fits(bits, 2 * @digit_bits) and @to_element.value(bits) == @axes.value(pair.low, pair.high)
+  }
+
+  if pair.low > @axes.scales() or pair.high > @axes.scales() { return }
+  @unpacks_bits(bits)
+  prove fits(bits, 2 * @digit_bits)
+      and digit_at(bits, @digit_bits) == pair.low
+      and digit_at(bits >> @digit_bits, @digit_bits) == pair.high by {
+    cases @digit_bits
+  }
+}

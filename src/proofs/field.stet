@@ -414,3 +414,21 @@ pub proof fn Field.is_undone(self, matrix: Matrix, inverse: Matrix, state: u64) 
   @to_element.answer_fits(state ^ @stuck, @width)
   matrix.is_undone_both_ways(inverse, @element_of(state))
 }
+
+pub proof fn Field.counts(self, state: u64, logarithm: u64) {
+  require state <= @period(), @exp(logarithm) == @element_of(state)
+  claim @is_read_as(state, logarithm % @period())
+
+  @holds_up_to_period(state)
+  @names_state(state)
+  @exp_is_state(logarithm)
+  @exp_wraps(logarithm, logarithm % @period(), logarithm / @period())
+}
+
+pub proof fn Field.changes_add(self, a: Element, b: Element) {
+  claim @change(a ^ b) == @change(a) ^ @change(b) and @change(0) == 0 and fits(@change(a), @width)
+
+  @to_state.adds(a, b)
+  @to_state.adds(0, 0)
+  @to_state.answer_fits(a, @width)
+}
