@@ -101,8 +101,10 @@ pub spec fn Axes.is_split(
     and element == @in_lanes(a, lane_bits) ^ @times(@in_lanes(b, lane_bits), axis)
 }
 
+pub spec fn Axes.norm(self) -> Element { @times(@axis, @axis ^ 1) }
+
 pub spec fn Axes.is_norm(self, digit: u16) -> Bool {
-  digit <= @scales() and @digit(digit) == @times(@axis, @axis ^ 1)
+  digit <= @scales() and @digit(digit) == @norm()
 }
 
 pub proof fn Axes.has_sizes(self) {
@@ -323,4 +325,109 @@ pub proof fn Axes.counts(self, state: u64, logarithm: u64) {
 
   @power_is_exp(logarithm)
   @field.counts(state, logarithm)
+}
+
+// Karatsuba's three products, each times `factor`.
+pub proof fn Axes.multiplies(
+  self,
+  a: Element,
+  b: Element,
+  c: Element,
+  d: Element,
+  factor: Element,
+) {
+  require @field.holds(a), @field.holds(b), @field.holds(c), @field.holds(d), @field.holds(factor)
+
+  spec crossed = @times(@times(a ^ b, @times(c ^ d, @norm())), factor)
+  claim @at(@times(@times(a, c), factor) ^ crossed, @times(@times(b, d), factor) ^ crossed)
+    == @times(@times(@at(a, b), @at(c, d)), factor)
+
+  shared = @times(a ^ b, @times(c ^ d, @norm()))
+  @expands_product(a, b, c, d)
+  @expands_sums(a, b, c, d)
+  @points_add(@times(a, c), @times(b, d), shared, shared)
+  @is_on_diagonal(shared)
+  prove @at(@times(a, c) ^ shared, @times(b, d) ^ shared) == @times(@at(a, b), @at(c, d))
+  @field.is_ring(a, c, c)
+  @field.is_ring(b, d, d)
+  @field.modulus.holds_sum(@times(a, c), shared)
+  @field.modulus.holds_sum(@times(b, d), shared)
+  @point_scales(@times(a, c) ^ shared, @times(b, d) ^ shared, factor)
+  @field.modulus.distributes(@times(a, c), shared, factor)
+  @field.modulus.distributes(@times(b, d), shared, factor)
+}
+
+proof fn Axes.is_on_diagonal(self, digit: Element) {
+  require @field.holds(digit)
+  claim @at(digit, digit) == digit
+
+  @field.modulus.distributes(@axis, @axis ^ 1, digit)
+  prove @axis ^ (@axis ^ 1) == 1
+  @field.is_ring(digit, digit, digit)
+}
+
+// The product of two digits and the norm.
+spec fn Axes.normed(self, a: Element, b: Element) -> Element { @times(@times(a, b), @norm()) }
+
+spec fn Axes.all_normed(self, a: Element, b: Element, c: Element, d: Element) -> Element {
+  (@normed(a, c) ^ @normed(a, d)) ^ (@normed(b, c) ^ @normed(b, d))
+}
+
+proof fn Axes.expands_sums(self, a: Element, b: Element, c: Element, d: Element) {
+  require @field.holds(c), @field.holds(d)
+
+  spec shared = @times(a ^ b, @times(c ^ d, @norm()))
+  claim shared == @all_normed(a, b, c, d) and @field.holds(shared)
+
+  @holds_point(0, 0)
+  @field.is_ring(@axis, @axis ^ 1, @axis)
+  @field.modulus.holds_sum(c, d)
+  @field.modulus.associates(a ^ b, c ^ d, @norm())
+  @field.modulus.product_holds(@times(a ^ b, c ^ d), @norm())
+  @field.expands(a, b, c, d)
+  @field.modulus.distributes(@times(a, c) ^ @times(a, d), @times(b, c) ^ @times(b, d), @norm())
+  @field.modulus.distributes(@times(a, c), @times(a, d), @norm())
+  @field.modulus.distributes(@times(b, c), @times(b, d), @norm())
+}
+
+// An axis times itself is the norm plus that axis.
+proof fn Axes.expands_product(self, a: Element, b: Element, c: Element, d: Element) {
+  require @field.holds(a), @field.holds(b), @field.holds(c), @field.holds(d)
+  claim @times(@at(a, b), @at(c, d)) == @at(@times(a, c), @times(b, d)) ^ @all_normed(a, b, c, d)
+
+  (first, second) = (@axis, @axis ^ 1)
+  @holds_point(0, 0)
+  @field.is_ring(first, second, first)
+  @field.is_ring(second, first, first)
+  @field.modulus.distributes(second, 1, first)
+  @field.modulus.distributes(first, 1, second)
+  prove second ^ 1 == first
+  prove @times(first, first) == @norm() ^ first and @times(second, second) == @norm() ^ second
+  @field.expands(@times(a, first), @times(b, second), @times(c, first), @times(d, second))
+  @field.pairs_trade(a, first, c, first)
+  @field.pairs_trade(a, first, d, second)
+  @field.pairs_trade(b, second, c, first)
+  @field.pairs_trade(b, second, d, second)
+  @field.modulus.distributes(@norm(), first, @times(a, c))
+  @field.modulus.distributes(@norm(), second, @times(b, d))
+  gathers(
+    @normed(a, c),
+    @normed(a, d),
+    @normed(b, c),
+    @normed(b, d),
+    @times(@times(a, c), first),
+    @times(@times(b, d), second),
+  )
+}
+
+proof fn gathers(a: u64, b: u64, c: u64, d: u64, first: u64, last: u64) {
+  claim ((a ^ first) ^ b) ^ (c ^ (d ^ last)) == (first ^ last) ^ ((a ^ b) ^ (c ^ d))
+}
+
+pub proof fn Axes.digits_sum(self, low: u16, high: u16) {
+  claim @value(low, high) == @value(low, 0) ^ @value(0, high)
+
+  @digits_add(0, 0)
+  @points_add(@digit(low), 0, 0, @digit(high))
+  prove @digit(low) ^ 0 == @digit(low) and 0 ^ @digit(high) == @digit(high)
 }

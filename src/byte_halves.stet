@@ -4,7 +4,7 @@ import ./affine { Affine }
 import ./axes { Axes }
 import ./basis { Basis, Pair }
 import ./byte_map { entry }
-import ./byte_pairs { BytePairs, directions }
+import ./byte_pairs { BytePairs, are_first_powers, directions, first_powers }
 import ./cost { Cost }
 import ./field { Element, Field }
 import ./linear { LinearMap }
@@ -41,13 +41,6 @@ spec fn finds_pairs(axes: Axes, to_pair: [[u16; 256]; 2]) -> Bool {
 
 spec fn is_in_bytes(axes: Axes, digits: u16, element: Element) -> Bool {
   axes.is_pair(u8.wrap(digits), u8.wrap(digits >> 8), element)
-}
-
-spec fn are_first_powers(axes: Axes, powers: [[u8; 2]; directions]) -> Bool {
-  opaque
-  every ticks, digits in powers {
-    ticks >= axes.circle() or axes.is_pair(digits[0], digits[1], axes.power(ticks))
-  }
 }
 
 // What a digit adds to a state, from its place in a pair.
@@ -123,26 +116,6 @@ proof fn entries_are_pair(axes: Axes, function: Affine, state: u16) {
   (bits, digits) = (low ^ high, u16.wrap(low) ^ u16.wrap(high))
   prove u16.wrap(low_bits(bits, 8)) == u8.wrap(digits)
   prove not fits(bits, 16) or u16.wrap(bits >> 8) == u8.wrap(digits >> 8)
-}
-
-simd fn first_powers(basis: Basis) -> [[u8; 2]; directions] {
-  proved require basis.digit_bits <= 8
-  claim are_first_powers(basis.axes, result)
-
-  prove basis.axes.scales() <= 255 by { cases basis.digit_bits }
-  var powers = [[u8(0); 2]; directions], power = basis.one()
-  for ticks in 0..(1 << basis.digit_bits) + 1 {
-    invariant basis.is_power(power, ticks)
-    invariant every done in 0..ticks {
-      basis.axes.is_pair(powers[done][0], powers[done][1], basis.axes.power(done))
-    }
-
-    pair = basis.unpack(power.packed)
-    powers[ticks] = [u8(pair.low), u8(pair.high)]
-    power = basis.next_power(power, proof_only(ticks))
-  }
-
-  powers
 }
 
 // `changes` takes a packed pair to what it adds to a state.

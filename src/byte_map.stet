@@ -100,6 +100,24 @@ pub proof fn two_entries_add_up(function: Affine, input: u16) {
   prove looked_up(function, input, 1) == entry(function, 0, u8.wrap(input))
 }
 
+pub proof fn four_entries_add_up(function: Affine, input: u32) {
+  claim entry(function, 0, u8.wrap(input))
+      ^ entry(function, 1, u8.wrap(input >> 8))
+      ^ entry(function, 2, u8.wrap(input >> 16))
+      ^ entry(function, 3, u8.wrap(input >> 24))
+    == function.next(input)
+
+  entries_add_up(function, input, 4)
+  prove low_bits(input, 32) == input and u8.wrap(u64(input) >> 8) == u8.wrap(input >> 8)
+  prove u8.wrap(u64(input) >> 16) == u8.wrap(input >> 16)
+    and u8.wrap(u64(input) >> 24) == u8.wrap(input >> 24)
+  prove looked_up(function, input, 1) == entry(function, 0, u8.wrap(input))
+  prove looked_up(function, input, 2)
+    == looked_up(function, input, 1) ^ entry(function, 1, u8.wrap(input >> 8))
+  prove looked_up(function, input, 3)
+    == looked_up(function, input, 2) ^ entry(function, 2, u8.wrap(input >> 16))
+}
+
 pub type ByteMap { rows: List<[u64; 256]>, pub readonly function: ProofOnly<Affine> }
   claim @rows.size == @function.linear.width.ceil_div(8)
   claim every place, entries in @rows {

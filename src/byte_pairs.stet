@@ -41,6 +41,10 @@ pub spec fn is_direction(axes: Axes, direction: Int) -> Bool {
   0 <= direction < axes.scales() or direction == no_low_digit or direction == no_high_digit
 }
 
+pub fn BytePairs.has_direction(self, direction: Direction) -> Bool {
+  direction < @scales or direction >= no_low_digit
+}
+
 // The element that has this direction, at scale 0.
 pub spec fn heading(axes: Axes, direction: Int) -> Element {
   opaque
@@ -104,9 +108,7 @@ pub simd fn BytePairs.of(basis: Basis) -> BytePairs? {
       not is_direction(axes, done) or by_direction[done] != unset
     }
 
-    if by_direction[direction] == unset and (direction < scales or direction >= no_low_digit) {
-      return none
-    }
+    if by_direction[direction] == unset and pairs.has_direction(direction) { return none }
   }
 
   BytePairs { ..pairs, by_direction }
@@ -176,4 +178,32 @@ pub inline fn BytePairs.logarithm(self, direction: Direction, scale: u8) -> u64 
   prove is_entry(@axes, direction, @by_direction[direction])
   proof @axes.scales_power(@by_direction[direction], scale)
   u64(@by_direction[direction]) + u64(@circle) * scale
+}
+
+pub spec fn are_first_powers(axes: Axes, powers: [[u8; 2]; directions]) -> Bool {
+  opaque
+  every ticks, digits in powers {
+    ticks >= axes.circle() or axes.is_pair(digits[0], digits[1], axes.power(ticks))
+  }
+}
+
+// The digits of the generator's first q + 1 powers.
+pub simd fn first_powers(basis: Basis) -> [[u8; 2]; directions] {
+  proved require basis.digit_bits <= 8
+  claim are_first_powers(basis.axes, result)
+
+  prove basis.axes.scales() <= 255 by { cases basis.digit_bits }
+  var powers = [[u8(0); 2]; directions], power = basis.one()
+  for ticks in 0..(1 << basis.digit_bits) + 1 {
+    invariant basis.is_power(power, ticks)
+    invariant every done in 0..ticks {
+      basis.axes.is_pair(powers[done][0], powers[done][1], basis.axes.power(done))
+    }
+
+    pair = basis.unpack(power.packed)
+    powers[ticks] = [u8(pair.low), u8(pair.high)]
+    power = basis.next_power(power, proof_only(ticks))
+  }
+
+  powers
 }

@@ -28,6 +28,13 @@ pub fn Classes.count(self) -> Size {
   count
 }
 
+pub fn Classes.listed(self) -> List<u32> {
+  var listed: List<u32> = []
+  listed.reserve(@count())
+  @each(remainder => listed.push(remainder))
+  listed
+}
+
 // Visits one remainder from each class.
 pub fn Classes.each(self, visit: fn(u32)) {
   root = primitive_root(@prime)

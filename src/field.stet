@@ -239,21 +239,6 @@ pub spec fn Field.holds_all(self, matrix: Matrix) -> Bool {
   matrix.gives(@width)
 }
 
-// Takes an element to its bits in a normal basis, where squaring rotates them to the left, and 1 is
-// all ones.
-pub fn Field.to_normal_basis(self) -> Matrix {
-  // The step is odd, so this would try every element. About one in three will do.
-  var first: Element = 0, untried = @period()
-  while untried > 0 {
-    untried -= 1
-    first = (first +% 0x9e37_79b9_7f4a_7c15) & @period()
-    squares = Matrix.of_sequence(@width, first, element => @multiply(element, element))
-    if squares.inverse() is some(inverse) { return inverse }
-  }
-
-  panic("every finite field has a normal basis")
-}
-
 pub spec fn Field.is_difference(self, state: u64, earlier: u64, later: u64) -> Bool {
   @pattern.reaches(@start, earlier)
     and @pattern.reaches(@start, later)

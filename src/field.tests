@@ -22,16 +22,6 @@ test "multiplying elements adds their ticks" (drawn: maximal.Drawn) {
   expect field.multiply(field.power(x, j), field.power(x, k)) == field.power(x, j + k)
 }
 
-test "squaring is a rotation in the normal basis" (drawn: maximal.Drawn, bits: u64) {
-  field = drawn.field()
-  to_normal = field.to_normal_basis()
-  element = plain.low_bits(bits, drawn.width)
-  normal = to_normal.apply(element)
-  rotated = plain.low_bits((normal <<% 1) | (normal >> (drawn.width - 1)), drawn.width)
-  expect to_normal.apply(field.multiply(element, element)) == rotated
-  expect to_normal.apply(1) == drawn.period()
-}
-
 test "dividing undoes multiplying" (drawn: maximal.Drawn, bits: u64) {
   field = drawn.field()
   quotient = plain.low_bits(drawn.seed, drawn.width)

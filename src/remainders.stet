@@ -30,7 +30,24 @@ pub data Mersenne { bits: HalfWidth, value: u32 }
 
 pub fn Mersenne.new(bits: HalfWidth) -> Mersenne { Mersenne { bits, value: u32((1 << bits) - 1) } }
 
-// `number` has to be less than the modulus times 2^bits.
+pub spec fn Mersenne.is_whole(self) -> Bool { @value == (1 << @bits) - 1 }
+
 pub inline fn Mersenne.reduce(self, number: u64) -> u32 {
+  proved require @is_whole() and number < @value * (@value + 1)
+  claim result == number % @value
+  claim never panics
+
+  proof folds(number, @bits)
   reduce_once((number & @value) + (number >> @bits), @value)
+}
+
+proof fn folds(number: u64, bits: HalfWidth) {
+  spec last = u64((1 << bits) - 1)
+  spec folded = (number & last) + (number >> bits)
+
+  require number < last * (last + 1)
+
+  claim folded < 2 * last and folded % last == number % last
+
+  cases bits
 }

@@ -13,6 +13,7 @@ import ./cost { Cost }
 import ./field { Field, x }
 import ./matrix { Matrix }
 import ./necklace { NecklaceTable }
+import ./normal
 import ./pattern { Width, all_bits }
 import ./period { Order }
 import ./powers { Powers }
@@ -83,7 +84,7 @@ pub simd fn Wheel.ticks(self, reading: u64, period: u32) -> u64? {
 
 // With no small factor, the spokes are the normal basis's bits, and they're never turned.
 fn Turner.new(field: Field, small_factor: Spokes?) -> Turner {
-  normal_basis = field.to_normal_basis()
+  normal_basis = normal.basis_of(field)
   var spokes = u8(field.width), ticks_per_spoke: u32 = 0, to_spokes = normal_basis
   var reciprocals = [u32(0); 65]
   if small_factor is some(order) {

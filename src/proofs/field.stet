@@ -432,3 +432,93 @@ pub proof fn Field.changes_add(self, a: Element, b: Element) {
   @to_state.adds(0, 0)
   @to_state.answer_fits(a, @width)
 }
+
+pub proof fn Field.pairs_trade(self, a: Element, b: Element, c: Element, d: Element) {
+  require @holds(a), @holds(b), @holds(c), @holds(d)
+  claim @times(@times(a, b), @times(c, d)) == @times(@times(a, c), @times(b, d))
+
+  @modulus.product_holds(c, d)
+  @modulus.product_holds(b, d)
+  @modulus.associates(a, b, @times(c, d))
+  @modulus.associates(a, c, @times(b, d))
+  @modulus.factors_swap(b, c, d)
+}
+
+pub proof fn Field.expands(self, a: Element, b: Element, c: Element, d: Element) {
+  claim @times(a ^ b, c ^ d) == (@times(a, c) ^ @times(a, d)) ^ (@times(b, c) ^ @times(b, d))
+
+  @modulus.distributes(a, b, c ^ d)
+  @modulus.distributes(c, d, a)
+  @modulus.distributes(c, d, b)
+}
+
+pub proof fn Field.squares_add(self, a: Element, b: Element) {
+  require @holds(a), @holds(b)
+  claim @times(a ^ b, a ^ b) == @times(a, a) ^ @times(b, b)
+
+  @expands(a, b, a, b)
+  @is_ring(a, b, b)
+  (first, cross, last) = (@times(a, a), @times(a, b), @times(b, b))
+  prove (first ^ cross) ^ (cross ^ last) == first ^ last
+}
+
+pub proof fn Field.divides_exp(self, quotient: Element, divisor: Int, dividend: Int) {
+  require @holds(quotient), @times(quotient, @exp(divisor)) == @exp(dividend)
+  claim quotient == @exp(dividend - divisor)
+
+  @x_is_exp()
+  @exps_multiply(divisor, -divisor)
+  @exps_multiply(dividend, -divisor)
+  @is_ring(quotient, @exp(divisor), @exp(-divisor))
+}
+
+pub proof fn Field.squares_exp(self, ticks: Int, count: Int) {
+  require 0 <= count <= 64
+  claim @squared(@exp(ticks), count) == @exp(ticks * (1 << count)) and @squared(0, count) == 0
+
+  if count == 0 { return }
+  half = ticks * (1 << (count - 1))
+  prove ticks * (1 << count) == half + half by { cases count }
+  @squares_exp(ticks, count - 1)
+  @exps_multiply(half, half)
+  @modulus.product_unfolds(0, 0)
+}
+
+// Fermat's little theorem.
+pub proof fn Field.squares_go_round(self, element: Element) {
+  require @holds(element)
+  claim @squared(element, @width) == element
+
+  @squares_exp(@log(element), @width)
+  if element == 0 { return }
+  @has_logarithm(element)
+  prove 1 << @width == @period() + 1 by { cases @width }
+  @exp_wraps(@log(element) * (1 << @width), @log(element), @log(element))
+}
+
+pub proof fn Field.is_state_after(self, ticks: u64) {
+  require ticks < @period()
+  claim @pattern.after(@start, ticks) <= @period()
+    and @element_of(@pattern.after(@start, ticks)) == @exp(ticks)
+
+  @exp_is_state(ticks)
+  @names_element(@exp(ticks))
+  @holds_up_to_period(@pattern.after(@start, ticks))
+}
+
+pub proof fn Field.has_count(self, state: u64) {
+  require @is_on_cycle(state)
+  claim @exp(@log(@element_of(state))) == @element_of(state)
+
+  @holds_up_to_period(state)
+  @names_state(state)
+  @has_logarithm(@element_of(state))
+}
+
+pub proof fn Field.exp_subtracts(self, a: u64, b: u64) {
+  claim @exp((a + @period() - b % @period()) % @period()) == @exp(a - b)
+
+  sum = a + @period() - b % @period()
+  @exp_wraps(sum, sum % @period(), sum / @period())
+  @exp_wraps(sum, a - b, 1 + b / @period())
+}
