@@ -431,3 +431,57 @@ pub proof fn Axes.digits_sum(self, low: u16, high: u16) {
   @points_add(@digit(low), 0, 0, @digit(high))
   prove @digit(low) ^ 0 == @digit(low) and 0 ^ @digit(high) == @digit(high)
 }
+
+proof fn Axes.squares_power(self, logarithm: Int) {
+  claim @field.squared(@power(logarithm), @digit_bits) == @power(logarithm * (@scales() + 1))
+  claim @field.squared(0, @digit_bits) == 0
+
+  @field.squares_exp(@stride * logarithm, @digit_bits)
+  prove @stride * logarithm * (1 << @digit_bits) == @stride * (logarithm * (@scales() + 1))
+}
+
+// A digit is its own q-th power.
+proof fn Axes.squares_digit(self, digit: u16, logarithm: Int) {
+  require digit == 0 or @is_digit(digit, logarithm)
+  claim @field.squared(@digit(digit), @digit_bits) == @digit(digit) and @field.holds(@digit(digit))
+
+  @digits_add(digit, 0)
+  @scale_is_power(logarithm)
+  @squares_power(@circle() * logarithm)
+  @power_wraps(@circle() * logarithm * (@scales() + 1), @circle() * logarithm, logarithm)
+}
+
+// Swapping a pair's digits takes it to the power q.
+pub proof fn Axes.swaps(self, low: u16, high: u16, of_low: Int, of_high: Int, logarithm: Int) {
+  require low == 0 or @is_digit(low, of_low), high == 0 or @is_digit(high, of_high)
+  require @value(low, high) == @power(logarithm)
+  claim @value(high, low) == @power(logarithm * (@scales() + 1))
+
+  @squares_digit(low, of_low)
+  @squares_digit(high, of_high)
+  @squares_power(logarithm)
+  @squares_point(@digit(low), @digit(high))
+}
+
+proof fn Axes.squares_point(self, low: Element, high: Element) {
+  require @field.holds(low), @field.holds(high)
+  claim @field.squared(@at(low, high), @digit_bits)
+    == @at(@field.squared(high, @digit_bits), @field.squared(low, @digit_bits))
+
+  @holds_point(low, high)
+  @field.x_is_exp()
+  @field.squares_exp(0, @digit_bits)
+  @field.squaring_keeps(@axis, 1, @digit_bits)
+  prove (@axis ^ 1) ^ 1 == @axis
+  prove @field.squared(@axis ^ 1, @digit_bits) == @axis
+  @field.squaring_keeps(low, @axis, @digit_bits)
+  @field.squaring_keeps(high, @axis ^ 1, @digit_bits)
+  @field.modulus.product_holds(low, @axis)
+  @field.modulus.product_holds(high, @axis ^ 1)
+  @field.squaring_keeps(@times(low, @axis), @times(high, @axis ^ 1), @digit_bits)
+  (first, second) = (
+    @times(@field.squared(low, @digit_bits), @axis ^ 1),
+    @times(@field.squared(high, @digit_bits), @axis),
+  )
+  prove first ^ second == second ^ first
+}

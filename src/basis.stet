@@ -220,24 +220,6 @@ pub inline fn Basis.pack(self, pair: Pair) -> u64 {
   u64(pair.low) | (u64(pair.high) << @digit_bits)
 }
 
-// Visits each digit but 0, with its logarithm.
-pub fn Basis.each_digit(self, visit: fn(Int, u16)) {
-  var digit: u64 = 1
-  for logarithm in 0..(1 << @digit_bits) - 1 {
-    visit(logarithm, u16(digit))
-    digit = next_digit(digit, @digit_bits, @feedback)
-  }
-}
-
-// Visits the generator's first `count` powers, with their logarithms.
-pub simd fn Basis.each_power(self, count: Int, visit: fn(Int, Pair)) {
-  var power = @one().packed
-  for logarithm in 0..count {
-    visit(logarithm, @unpack(power))
-    power = @times_generator.apply(power)
-  }
-}
-
 // A power of the generator.
 pub data Power { packed: u64 }
 

@@ -60,7 +60,7 @@ pub fn Circle.of(field: Field, exponent: SparseExponent) -> Circle? {
     (change(field, point, exponent.second), change(field, point, third))
   }))
 
-  pairs = Pairs(basis.pairs)
+  pairs = try Pairs.of(basis.pairs)
   reduced = u32(exponent.value() % pairs.order.value)
   Circle { pairs, to_pairs, exponent: reduced, to_norm_and_term, to_factors }
 }

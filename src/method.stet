@@ -52,14 +52,13 @@ pub spec fn Method.serves(self, pattern: Pattern, start: u64, period: u64) -> Bo
       search.orbit.follows(pattern) and search.orbit.start == start and search.is_for(period)
     :byte_halves(halves) => halves.field().is_of(pattern, start, period)
     :byte_quarters(quarters) => quarters.field().is_of(pattern, start, period)
+    :halves(halves) => halves.field().is_of(pattern, start, period)
     else => true
   }
 }
 
 // The other methods are only tested.
-pub spec fn Method.is_proved(self) -> Bool {
-  self is :search(_) | :byte_halves(_) | :byte_quarters(_)
-}
+pub spec fn Method.is_proved(self) -> Bool { self is not :quarters(_) | :wheel(_) }
 
 // Builds the fastest tables that keep to both limits, or returns none if it takes a Search.
 pub fn fastest(field: Field, orders: [Order], limits: Cost) -> Tables? {
@@ -167,7 +166,11 @@ pub inline fn Method.ticks(
       proof field_answers(quarters.field(), reading, answer)
       answer
     }
-    :halves(halves) => halves.ticks(reading, u32(period))
+    :halves(halves) => {
+      answer = halves.ticks(reading, u32(period))
+      proof field_answers(halves.field(), reading, answer)
+      answer
+    }
     :quarters(quarters) => quarters.ticks(reading, period)
     :wheel(wheel) => wheel.ticks(reading, u32(period))
     :search(search) => {

@@ -6,7 +6,7 @@ test "pairs multiply and divide as their elements do" {
   drawn = maximal.Drawn { width: 2 * each(3..=16), seed: 0 }
   field = drawn.field()
   basis = try Basis.whole(field)
-  pairs = Pairs(basis)
+  pairs = try Pairs.of(basis)
   expect pairs.bytes() == bytes_for(basis.digit_bits)
 
   var rng = random.new(1)

@@ -522,3 +522,18 @@ pub proof fn Field.exp_subtracts(self, a: u64, b: u64) {
   @exp_wraps(sum, sum % @period(), sum / @period())
   @exp_wraps(sum, a - b, 1 + b / @period())
 }
+
+pub proof fn Field.squaring_keeps(self, a: Element, b: Element, count: Int) {
+  require @holds(a), @holds(b), count >= 0
+  claim @holds(@squared(a, count)) and @holds(@squared(b, count))
+  claim @squared(a ^ b, count) == @squared(a, count) ^ @squared(b, count)
+  claim @squared(@times(a, b), count) == @times(@squared(a, count), @squared(b, count))
+
+  if count == 0 { return }
+  @squaring_keeps(a, b, count - 1)
+  (first, second) = (@squared(a, count - 1), @squared(b, count - 1))
+  @modulus.product_holds(first, first)
+  @modulus.product_holds(second, second)
+  @squares_add(first, second)
+  @pairs_trade(first, second, first, second)
+}
