@@ -153,19 +153,18 @@ pub spec fn Counter.is_proved(self) -> Bool { @tables.method.is_proved() }
 
 // Returns the fewest ticks that take the counter from its start to `reading`.
 pub inline fn Counter.ticks(self, reading: u64) -> u64 fails OffCycle {
-  claim if @is_proved() {
-    if @reaches(reading) {
-      succeeds and @pattern.first_reaches(@start, reading, result)
-    } else {
-      fails OffCycle { state: reading }
-    }
+  claim if @reaches(reading) {
+    succeeds and result < @period
+  } else {
+    fails OffCycle { state: reading }
   }
 
-  claim if succeeds { result < @period }
+  claim if succeeds and @is_proved() { @pattern.first_reaches(@start, reading, result) }
   claim lookups_made() <= @work()
   claim Sought.confirms.calls.size <= most_probes * @work()
   claim cost.steps() <= @tables.method.most_steps() + steps_in_confirming()
   claim never allocates
+  claim never panics
   claim terminates
 
   @tables.method.ticks(reading, @period, proof_only(@pattern), @start)
@@ -174,25 +173,29 @@ pub inline fn Counter.ticks(self, reading: u64) -> u64 fails OffCycle {
 
 // Returns the fewest ticks that take the counter from one reading to another, even past its start.
 pub fn Counter.ticks_between(self, earlier: u64, later: u64) -> u64 fails OffCycle {
-  claim if @is_proved() {
-    if not @reaches(earlier) {
-      fails OffCycle { state: earlier }
-    } else if not @reaches(later) {
-      fails OffCycle { state: later }
-    } else {
-      succeeds and @pattern.first_reaches(earlier, later, result)
-    }
+  claim if not @reaches(earlier) {
+    fails OffCycle { state: earlier }
+  } else if not @reaches(later) {
+    fails OffCycle { state: later }
+  } else {
+    succeeds and result < @period
   }
 
-  claim if succeeds { result < @period }
+  claim if succeeds and @is_proved() { @pattern.first_reaches(earlier, later, result) }
   claim lookups_made() <= 2 * @work()
   claim Sought.confirms.calls.size <= 2 * most_probes * @work()
   claim cost.steps() <= 2 * @tables.method.most_steps() + steps_in_confirming()
   claim never allocates
+  claim never panics
   claim terminates
 
   if @tables.method is :quarters(quarters)
       and quarters.ticks_between(earlier, later, @period) is some(ticks) {
+    proof {
+      quarters.field().reaches_all_but_one(earlier)
+      quarters.field().reaches_all_but_one(later)
+    }
+
     return ticks
   }
 
@@ -221,6 +224,7 @@ pub fn Counter.start_for_delay(self, target: u64, delay: u64) -> u64 fails OffCy
   claim lookups_made() <= @work()
   claim Sought.confirms.calls.size <= most_probes * @work()
   claim never allocates
+  claim never panics
   claim terminates
 
   if delay >= @period { fail DelayTooLong { longest: @period - 1 } }
@@ -245,6 +249,7 @@ pub fn Counter.start_for_delay(self, target: u64, delay: u64) -> u64 fails OffCy
 pub fn Counter.state_after(self, ticks: u64) -> u64 {
   claim result == @pattern.after(@start, ticks)
   claim never allocates
+  claim never panics
   claim terminates
 
   proof @pattern.wraps(@start, @period, ticks)

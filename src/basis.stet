@@ -23,13 +23,7 @@ pub inline fn Pair.of_bits(bits: u64) -> Pair {
   Pair { low: u16.wrap(bits), high: u16.wrap(bits >> 16) }
 }
 
-pub fn Pair.bits(self) -> u64 { u64(@low) | (u64(@high) << 16) }
-
 pub inline fn Pair.is_zero(self) -> Bool { @low | @high == 0 }
-
-pub inline fn Pair.plus(self, other: Pair) -> Pair {
-  Pair { low: @low ^ other.low, high: @high ^ other.high }
-}
 
 pub type Basis {
   pub readonly digit_bits: DigitBits,
@@ -257,7 +251,7 @@ pub inline fn Basis.unpack(self, bits: u64) -> Pair {
 pub type QuarterBasis {
   pub readonly pairs: Basis,
   pub readonly axis: Element,
-  to_element: ProofOnly<Matrix>,
+  pub readonly to_element: ProofOnly<Matrix>,
   to_pairs: Matrix,
 }
   claim @pairs.axes.field.width == 4 * @pairs.digit_bits and @pairs.axes.field.holds(@axis)
@@ -288,20 +282,35 @@ pub fn QuarterBasis.of_states(self, field: Field, lane_bits: DigitBits) -> Affin
   claim result.linear.width == field.width
   claim every state: u64 {
     @pairs.axes.is_split(result.next(state), lane_bits, @axis, field.element_of(state))
-  }
-
-  spreading = @pairs.spreading(lane_bits)
-  both = spreading.beside(spreading.then(Matrix.moving(2 * lane_bits, 2 * lane_bits)))
-  prove every state: u64 {
-    @pairs.axes.is_split(
-      both.value(@to_pairs.value(field.element_of(state))),
-      lane_bits,
-      @axis,
-      field.element_of(state),
-    )
   } by {
-    @splits_state(spreading, lane_bits, state)
+    field.is_undone(@to_element, @to_pairs, state)
   }
 
-  field.elements().then(@to_pairs.then(both))
+  claim result.next(field.stuck) == 0
+
+  to_lanes = @to_pairs.then(@spreading(lane_bits))
+  proof {
+    to_lanes.adds(0, 0)
+    field.names_state(field.stuck)
+  }
+
+  field.elements().then(to_lanes)
+}
+
+// Moves the digits of two packed pairs to lanes of their own.
+pub fn QuarterBasis.spreading(self, lane_bits: DigitBits) -> Matrix {
+  proved require @pairs.digit_bits <= lane_bits
+  claim every bits: u64 {
+    @pairs.axes.is_split(result.value(bits), lane_bits, @axis, @to_element.value(bits))
+  }
+
+  one = @pairs.spreading(lane_bits)
+  both = one.beside(one.then(Matrix.moving(2 * lane_bits, 2 * lane_bits)))
+  prove every bits: u64 {
+    @pairs.axes.is_split(both.value(bits), lane_bits, @axis, @to_element.value(bits))
+  } by {
+    @spreads(one, lane_bits, bits)
+  }
+
+  both
 }

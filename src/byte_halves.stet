@@ -151,6 +151,7 @@ fn state_row(basis: Basis, changes: LinearMap, place: Int) -> [u16; 256] {
 pub inline fn ByteHalves.ticks(self, reading: u64, period: u16) -> u64? {
   proved require period == @field().period()
   claim @field().is_read_as(reading, result)
+  claim BytePairs.split.calls.size <= 1
   claim never panics
 
   if reading > period { return none }

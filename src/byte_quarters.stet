@@ -138,6 +138,7 @@ fn Splitter.take_giant_steps(self, edit giant_steps: List<u32>, powers: Powers, 
 pub inline fn ByteQuarters.ticks(self, reading: u64, period: u32) -> u64? {
   proved require period == @field().period()
   claim @field().is_read_as(reading, result)
+  claim BytePairs.split.calls.size <= 1 and ByteQuarters.slot.calls.size <= 1
   claim never panics
 
   if reading > period or reading == @stuck { return none }
@@ -298,6 +299,7 @@ inline fn Splitter.split(self, state: u32, ticks: ProofOnly<Int>) -> (u64, u64) 
     @is_written(result.0, ticks - result.1)
   }
 
+  claim BytePairs.split.calls.size <= 1
   claim never panics
 
   digits = digits_of(@to_pairs, state)

@@ -11,7 +11,7 @@ test "the keys of products and powers are those of their points" {
   for ticks in 1..1024 {
     point = points[ticks - 1]
     expect keys[1025 - ticks] == keys[ticks] and keys[2 * ticks % 1025] == 2 * keys[ticks] % 1023
-    expect circle.product_key(point.trace_with(points[0]), point.key + points[0].key)
+    expect circle.product_key(circle.product_trace(point, points[0]), point.key + points[0].key)
       == keys[ticks + 1]
 
     power_ticks = ticks * Int(exponent.value()) % 1025

@@ -36,6 +36,7 @@ pub type Field {
     and fits(@stuck, @width)
     and @to_state.value(1) ^ @stuck == @start
   claim @to_state.width == @width
+    and @to_element.width == @width
     and @to_state.gives(@width)
     and @to_element.undoes(@to_state)
     and @to_element.gives(@width)
@@ -83,6 +84,12 @@ pub spec fn Field.is_read_as(self, state: u64, answer: u64?) -> Bool {
   ticks < @period() and @is_on_cycle(state) and @exp(ticks) == @element_of(state)
 }
 
+// The part of that which is proved of every method.
+pub spec fn Field.is_in_range(self, state: u64, answer: u64?) -> Bool {
+  ticks = answer else return not @is_on_cycle(state)
+  ticks < @period() and @is_on_cycle(state)
+}
+
 pub fn Field.new(pattern: Pattern, start: u64) -> Field {
   proved require is_longest(pattern, start)
   claim result.pattern == pattern and result.start == start
@@ -104,7 +111,8 @@ pub fn Field.new(pattern: Pattern, start: u64) -> Field {
     machine.linear.answer_fits(to_state.columns[max(0, at - 1)], width)
   }
 
-  to_element = to_state.inverse() else panic("the first states of a longest cycle are independent")
+  to_element =
+    to_state.square_inverse() else panic("the first states of a longest cycle are independent")
 
   next_column = machine.linear.apply(to_state.columns[width - 1])
   proof {

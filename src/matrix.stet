@@ -139,6 +139,16 @@ pub fn Matrix.inverse(self) -> Matrix? {
   candidate
 }
 
+// The same, for a matrix whose outputs are as wide as its inputs.
+pub fn Matrix.square_inverse(self) -> Matrix? {
+  claim if result is some(inverse) {
+    inverse.width == @width and inverse.undoes(self) and inverse.gives(@width)
+  }
+
+  inverse = try @inverse()
+  if inverse.width == @width { inverse } else { none }
+}
+
 // That this is the inverse isn't proved, so `inverse` tries it on each column.
 fn Matrix.eliminated(self) -> Matrix? {
   claim if result is some(inverse) { inverse.gives(@width) }

@@ -53,7 +53,8 @@ pub spec fn Method.serves(self, pattern: Pattern, start: u64, period: u64) -> Bo
     :byte_halves(halves) => halves.field().is_of(pattern, start, period)
     :byte_quarters(quarters) => quarters.field().is_of(pattern, start, period)
     :halves(halves) => halves.field().is_of(pattern, start, period)
-    else => true
+    :quarters(quarters) => quarters.field().is_of(pattern, start, period)
+    :wheel(wheel) => wheel.field.is_of(pattern, start, period)
   }
 }
 
@@ -150,6 +151,8 @@ pub inline fn Method.ticks(
 ) -> u64? {
   proved require pattern.has_period(start, period) and @serves(pattern, start, period)
   claim if result is some(ticks) { ticks < period }
+  claim (result is not none) == pattern.reaches(start, reading)
+  claim never panics
   claim if @is_proved() { is_answer(pattern, start, reading, result) }
   claim lookups_made() <= @cost().lookups
   claim Sought.confirms.calls.size <= most_probes * @cost().lookups
@@ -171,8 +174,14 @@ pub inline fn Method.ticks(
       proof field_answers(halves.field(), reading, answer)
       answer
     }
-    :quarters(quarters) => quarters.ticks(reading, period)
-    :wheel(wheel) => wheel.ticks(reading, u32(period))
+    :quarters(quarters) => {
+      proof quarters.field().reaches_all_but_one(reading)
+      quarters.ticks(reading, period)
+    }
+    :wheel(wheel) => {
+      proof wheel.field.reaches_all_but_one(reading)
+      wheel.ticks(reading, u32(period))
+    }
     :search(search) => {
       answer = search.ticks(reading, period)
       proof search_answers(search, pattern, start, period, reading, answer)

@@ -3,6 +3,7 @@
 // A word's least rotation is called its necklace. The table has one giant step for each necklace,
 // so a search takes all the rotations side by side, and then makes a single lookup.
 
+import cost
 import masks
 import ./array
 import ./classes { Classes }
@@ -14,7 +15,15 @@ type ShiftCount = u32 where it < 32
 // The shifts for each rotation. They repeat, if the word has fewer than 32 bits.
 type Rotations { word: Mersenne, left: [ShiftCount; 32], right: [ShiftCount; 32] }
 
-pub type NecklaceTable { rotations: Rotations, hash: PerfectHash, giant_steps: List<u32> }
+pub type NecklaceTable {
+  rotations: Rotations,
+  hash: PerfectHash,
+  giant_steps: List<u32>,
+  pub readonly modulus: ProofOnly<u32>,
+}
+  claim @giant_steps.size == @hash.slots and every step in @giant_steps { step < @modulus }
+
+pub spec fn NecklaceTable.bits(self) -> HalfWidth { @rotations.word.bits }
 
 pub fn bytes_for(classes: Classes) -> Int {
   count = classes.count()
@@ -29,7 +38,10 @@ pub simd fn NecklaceTable.of(
   modulus: u32,
   giant_step: fn(u32) -> (u32, u32),
 ) -> NecklaceTable? {
-  claim if result is some(built) { built.bytes() == bytes_for(classes) }
+  require modulus >= 1
+  claim if result is some(built) {
+    built.bytes() == bytes_for(classes) and built.bits() == bits and built.modulus == modulus
+  }
 
   rotations = Rotations(bits)
   count = classes.count()
@@ -48,16 +60,40 @@ pub simd fn NecklaceTable.of(
     giant_steps[hash.slot(necklace)] = u32((u64(logarithm) << doublings) % modulus)
   })
 
-  NecklaceTable { rotations, hash, giant_steps }
+  // An unused slot may still hold a scrambled necklace.
+  for slot in 0..giant_steps.size {
+    invariant giant_steps.size == hash.slots
+      and every done in 0..slot { giant_steps[done] < modulus }
+
+    giant_steps[slot] = min(giant_steps[slot], modulus - 1)
+  }
+
+  NecklaceTable { rotations, hash, giant_steps, modulus: proof_only(modulus) }
 }
 
 pub fn NecklaceTable.bytes(self) -> Int { @hash.bytes() + 4 * @giant_steps.size }
 
 // The word has to be in one of the classes. This leaves it to the caller to take the remainder by
-// the modulus, and is less than that times 2^bits.
+// the modulus.
 pub inline fn NecklaceTable.logarithm(self, word: u32) -> u64 {
+  claim result <= (@modulus - 1) * (1 << @bits())
+  claim PerfectHash.slot.calls.size <= 1 and cost.steps() == 0
+  claim never panics
+
   (necklace, doublings) = @rotations.least(word)
-  u64(@giant_steps[@hash.slot(necklace)]) << (@rotations.word.bits - doublings)
+  (step, shift) =
+    (u64(@giant_steps[@hash.slot(necklace)]), max(0, @rotations.word.bits - doublings))
+  proof shift_grows(step, shift, @bits())
+  step << shift
+}
+
+proof fn shift_grows(number: u64, shift: Int, bits: HalfWidth) {
+  require number <= 0xffff_ffff, 0 <= shift <= bits
+  claim number << shift <= number * (1 << bits)
+
+  prove 1 << shift <= 1 << bits
+
+  cases shift
 }
 
 fn Rotations.new(bits: HalfWidth) -> Rotations {

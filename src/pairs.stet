@@ -126,6 +126,19 @@ pub inline fn Pairs.logarithm(self, pair: Pair) -> u64 {
   (u64(@by_direction[direction]) << swap_shift) + @scaled(scale)
 }
 
+pub inline fn Pairs.add(self, a: Pair, b: Pair) -> Pair {
+  proved require @holds(a) and @holds(b)
+  claim @holds(result)
+  claim never panics
+
+  proof {
+    @axes.digits_add(a.low, b.low)
+    @axes.digits_add(a.high, b.high)
+  }
+
+  Pair { low: a.low ^ b.low, high: a.high ^ b.high }
+}
+
 pub inline fn Pairs.multiply(self, a: Pair, b: Pair) -> Pair {
   proved require @holds(a) and @holds(b)
   claim @holds(result)

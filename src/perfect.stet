@@ -18,6 +18,7 @@ const large_bucket = 6
 const most_rounds = 32
 
 pub type PerfectHash { multiplier: u32, pub readonly slots: u32, buckets: List<u16> }
+  claim @slots >= 1 and 1 <= @buckets.size <= 0xffff_ffff
 
 pub fn slots_for(keys: Size) -> Size { keys + keys / 8 + 8 }
 
@@ -32,8 +33,13 @@ pub fn PerfectHash.of(edit keys: [u32]) -> PerfectHash? {
     found.bytes() == bytes_for(keys.size) and found.slots == slots_for(keys.size)
   }
 
-  buckets = List.filled(buckets_for(keys.size), u16(0))
-  var hash = PerfectHash { multiplier: 1, slots: u32(slots_for(keys.size)), buckets }
+  slots = try u32.of(slots_for(keys.size))
+  var hash = PerfectHash {
+    multiplier: 1,
+    slots,
+    buckets: List.filled(buckets_for(keys.size), u16(0)),
+  }
+
   var taken = List.filled(Int(hash.slots).ceil_div(64), u64(0))
 
   for _ in 0..most_rounds {
@@ -53,6 +59,9 @@ pub fn PerfectHash.bytes(self) -> Int { 2 * @buckets.size }
 
 // For a key that wasn't in the set, this is any slot at all.
 pub inline fn PerfectHash.slot(self, key: u32) -> u32 {
+  claim result < @slots
+  claim never panics
+
   scrambled = key *% @multiplier
   @seeded_slot(scrambled, @buckets[@bucket(scrambled)])
 }
@@ -118,4 +127,9 @@ inline fn PerfectHash.seeded_slot(self, scrambled: u32, entry: u16) -> u32 {
 }
 
 // Takes a hash to a number below `count`, by its high bits.
-inline fn scaled(hash: u32, count: u32) -> u32 { u32((u64(hash) * count) >> 32) }
+inline fn scaled(hash: u32, count: u32) -> u32 {
+  claim result < max(count, 1)
+  claim never panics
+
+  u32((u64(hash) * count) >> 32)
+}

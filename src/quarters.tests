@@ -26,8 +26,9 @@ test "readings agree with stepping, and with powers of x" {
   var rng = random.new(drawn.seed)
   for _ in 0..1000 {
     (from, ticks) = (powers.state_after(rng.next() % period), rng.next() % period)
-    has_points =
-      [from, powers.advance(from, ticks)].all(state => not quarters.circle.split(state).1.is_zero())
+    has_points = [from, powers.advance(from, ticks)].all(
+      state => not quarters.steps.circle.split(state).1.is_zero()
+    )
     expect quarters.ticks_between(from, powers.advance(from, ticks), period)
       == if has_points { ticks } else { none }
   }

@@ -5,26 +5,38 @@
 // factor turns it by one. The average place of the set bits says how far it has turned, which is
 // the answer for that factor. Turning it back leaves the large one, which has a table of necklaces.
 
+import cost
 import ./affine { Affine }
 import ./array
 import ./byte_map
 import ./classes { Classes }
-import ./cost { Cost }
+import ./cost as costs { Cost }
 import ./field { Field, x }
 import ./matrix { Matrix }
 import ./necklace { NecklaceTable }
 import ./normal
 import ./pattern { Width, all_bits }
+import ./perfect { PerfectHash }
 import ./period { Order }
 import ./powers { Powers }
 import ./remainders { HalfWidth, Mersenne }
 
 // Room for a Wheel, apart from its lists.
-const record_bytes = 9824
+const record_bytes = 9840
 
 type Spokes = u8 where it < 48
 
-pub type Wheel { width: HalfWidth, stuck: u32, turner: Turner, necklaces: NecklaceTable }
+pub type Wheel {
+  width: HalfWidth,
+  stuck: u32,
+  turner: Turner,
+  necklaces: NecklaceTable,
+  pub readonly field: ProofOnly<Field>,
+}
+  claim @width == @field.width
+    and @stuck == @field.stuck
+    and @turner.whole_turn() <= @field.period()
+  claim @necklaces.bits() == @width and @necklaces.modulus == @field.period()
 
 type Turner {
   spokes: Spokes,
@@ -33,6 +45,8 @@ type Turner {
   to_normal: [[u32; 256]; 3],  // From the first spokes, which fix the rest.
   reciprocals: [u32; 65],      // The inverse of each number of set bits, in 2^-32 of a turn.
 }
+
+spec fn Turner.whole_turn(self) -> Int { Int(0) + @spokes * @ticks_per_spoke }
 
 // Returns none if this method doesn't suit the width.
 pub fn cost_for(width: Width, orders: [Order]) -> Cost? {
@@ -50,12 +64,15 @@ fn large_classes(width: Width, orders: [Order]) -> Classes {
 
 // Returns none if no perfect hash is found.
 pub fn Wheel.of(powers: Powers, orders: [Order]) -> Wheel? {
+  proved require powers.field.width <= 23
+  claim if result is some(wheel) { wheel.field == powers.field.value }
   claim if result is some(wheel) and cost_for(powers.field.width, orders) is some(planned) {
     wheel.cost() == planned
   }
 
   field = powers.field.value
   period = Mersenne(field.width)
+  prove period.value == field.period() and field.stuck <= period.value by { cases field.width }
   turner = Turner(field, if orders is [small, _] { u8(small) } else { none })
   necklaces = try NecklaceTable.of(
     large_classes(field.width, orders),
@@ -63,15 +80,20 @@ pub fn Wheel.of(powers: Powers, orders: [Order]) -> Wheel? {
     period.value,
     ticks => {
       (word, turned) = turner.turn_to_zero(u32(powers.state_after(ticks)))
-      (word, period.reduce(u64(ticks) + u64(turned) * turner.ticks_per_spoke))
+      (word, u32((u64(ticks) + u64(turned) * turner.ticks_per_spoke) % period.value))
     },
   )
 
-  Wheel { width: field.width, stuck: u32(field.stuck), turner, necklaces }
+  Wheel { width: field.width, stuck: u32(field.stuck), turner, necklaces, field: proof_only(field) }
 }
 
 // Returns none if the reading is off the cycle.
 pub simd fn Wheel.ticks(self, reading: u64, period: u32) -> u64? {
+  proved require period == @field.period()
+  claim @field.is_in_range(reading, result)
+  claim PerfectHash.slot.calls.size <= 1 and cost.steps() == 0
+  claim never panics
+
   if reading > period or reading == @stuck { return none }
 
   (word, turned) = @turner.turn_to_zero(u32(reading))
@@ -79,11 +101,15 @@ pub simd fn Wheel.ticks(self, reading: u64, period: u32) -> u64? {
   // All ones is the element 1, which is in no class.
   logarithm = if word == period { 0 } else { @necklaces.logarithm(word) }
   rest_of_turn = u64(@turner.spokes - turned) * @turner.ticks_per_spoke
+  prove period == (1 << @width) - 1 by { cases @width }
+  prove rest_of_turn <= period and logarithm <= (period - 1) * (period + 1)
   u64(Mersenne { bits: @width, value: period }.reduce(logarithm + rest_of_turn))
 }
 
 // With no small factor, the spokes are the normal basis's bits, and they're never turned.
 fn Turner.new(field: Field, small_factor: Spokes?) -> Turner {
+  claim result.whole_turn() <= field.period()
+
   normal_basis = normal.basis_of(field)
   var spokes = u8(field.width), ticks_per_spoke: u32 = 0, to_spokes = normal_basis
   var reciprocals = [u32(0); 65]
@@ -131,6 +157,10 @@ fn reciprocal(count: Int, prime: Int) -> u32 {
 // Turns a state's wheel until the average place of its set bits is 0. Returns that element's bits
 // in the normal basis, and the spokes that it was turned by.
 inline fn Turner.turn_to_zero(self, state: u32) -> (u32, u8) {
+  claim result.1 <= @spokes
+  claim cost.steps() == 0
+  claim never panics
+
   var bits: u64 = 0, word: u32 = 0
   for place in 0..3 { bits ^= @to_spokes[place][u8.wrap(state >> (8 * place))] }
 

@@ -111,7 +111,9 @@ pub proof fn agree(f: fn(u64) -> u64, g: fn(u64) -> u64, width: Int, input: u64)
   top = unit(width - 1)
   agree(f, g, width - 1, rest)
   prove input == rest or input == rest ^ top
-  prove f(rest ^ top) == g(rest ^ top)
+  prove f(rest ^ top) == f(rest) ^ f(top)
+  prove g(rest ^ top) == g(rest) ^ g(top)
+  prove f(top) == g(top)
 }
 
 // The XOR of those of the first `count` columns whose bits are set.

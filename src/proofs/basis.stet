@@ -240,9 +240,7 @@ proof fn joins_by_axis(pairs: Basis, axis: Element, to_element: Matrix) {
   field.holds_columns(to_element)
 }
 
-proof fn QuarterBasis.splits_state(self, spreading: Matrix, lane_bits: DigitBits, state: u64) {
-  spec field = @pairs.axes.field
-  spec packed = @to_pairs.value(field.element_of(state))
+proof fn QuarterBasis.spreads(self, spreading: Matrix, lane_bits: DigitBits, packed: u64) {
   spec a = spreading.value(packed)
   spec b = spreading.value(packed >> (2 * @pairs.digit_bits))
 
@@ -257,10 +255,9 @@ proof fn QuarterBasis.splits_state(self, spreading: Matrix, lane_bits: DigitBits
     a ^ (low_bits(b, 2 * lane_bits) <<% (2 * lane_bits)),
     lane_bits,
     @axis,
-    field.element_of(state),
+    @to_element.value(packed),
   )
 
-  field.is_undone(@to_element, @to_pairs, state)
   prove a < 1 << (2 * lane_bits)
       and b < 1 << (2 * lane_bits)
       and low_bits(b, 2 * lane_bits) == b by {

@@ -143,14 +143,14 @@ proof fn joins(low: Matrix, high: Matrix, both: Matrix, input: u64) {
 
 spec fn joined(low: Matrix, high: Matrix, input: u64) -> u64 {
   opaque
-  low.value(input) ^ high.value(input >> low.width)
+  low.value(input) ^ high.value(xor.high_bits(input, low.width))
 }
 
 proof fn joining_adds(low: Matrix, high: Matrix, a: u64, b: u64) {
   claim joined(low, high, a ^ b) == joined(low, high, a) ^ joined(low, high, b)
 
-  (high_a, high_b) = (a >> low.width, b >> low.width)
-  prove (a ^ b) >> low.width == high_a ^ high_b by { cases low.width }
+  (high_a, high_b) = (xor.high_bits(a, low.width), xor.high_bits(b, low.width))
+  prove xor.high_bits(a ^ b, low.width) == high_a ^ high_b by { cases low.width }
   low.adds(a, b)
   high.adds(high_a, high_b)
   xor.regroups(low.value(a), low.value(b), high.value(high_a), high.value(high_b))
