@@ -100,6 +100,21 @@ pub fn Counter.new(
   claim (fails :start_too_wide) == (has_masks and not pattern.holds(start))
   claim (fails :start_is_stuck)
     == (has_masks and pattern.holds(start) and pattern.step(start) == start)
+  claim if fails :start_never_returns { pattern.never_returns(start) }
+
+  // A plan is refused only by naming more than was given, and never more than a whole table takes.
+  claim if fails :allowance_too_small(bytes) {
+    allowance < bytes and every period in 1..1 << 64 {
+      not pattern.has_period(start, period) or bytes <= 132 * 1024 + bytes_per_mark * period
+    }
+  }
+
+  claim if fails :work_limit_too_low(lookups) {
+    work_limit < lookups and every period in 1..1 << 64 {
+      not pattern.has_period(start, period) or lookups <= 64 + period / (1 << 32)
+    }
+  }
+
   claim terminates
 
   if not pattern.holds(pattern.taps | pattern.inverted) { fail :pattern_too_wide }
@@ -108,10 +123,17 @@ pub fn Counter.new(
   prove pattern.suits(start)
   orbit = Orbit.follow(Affine.of(pattern), start) else fail :start_is_stuck
   ring = Ring(orbit.modulus)
+  proof if orbit.modulus.lower_terms() & 1 == 0 { leaves_for_good(orbit, pattern) }
   orders = periods.factors(ring) else fail :start_never_returns
 
   period = periods.multiplied(orders)
-  proof has_orbits_period(orbit, pattern, orders)
+  proof {
+    has_orbits_period(orbit, pattern, orders)
+    has_one_period(pattern, start, period)
+    numbers.sum_is_within_product(orders)
+  }
+
+  prove orders.size <= 63
 
   // A Search can read any counter, so its plan decides every refusal.
   cycles = cycles_of(ring, period, orders)

@@ -48,6 +48,22 @@ pub fn Pattern.step(self, state: u64) -> u64 {
   shifted ^ feedback ^ @inverted
 }
 
+// What the flip-flop at `at` takes in at a tick.
+pub spec fn Pattern.input_at(self, state: u64, at: Int) -> Bool {
+  (first, last, neighbor) = if @shift is :left {
+    (0, @width - 1, at - 1)
+  } else {
+    (@width - 1, 0, at + 1)
+  }
+
+  is_fed = match @form {
+    :fibonacci => at == first and (state & @taps).count_ones() % 2 == 1
+    :galois => has_bit(@taps, at) and has_bit(state, last)
+  }
+
+  ((at != first and has_bit(state, neighbor)) != is_fed) != has_bit(@inverted, at)
+}
+
 // 2^width - 1, which is also the longest period for that width.
 pub inline fn all_bits(width: Width) -> u64 { u64.max_value() >> (64 - width) }
 
@@ -72,6 +88,12 @@ pub spec fn Pattern.has_period(self, start: u64, period: Int) -> Bool {
   period >= 1
     and @after(start, period) == start
     and every fewer in 1..period { @after(start, fewer) != start }
+}
+
+// No cycle of 64 bits can take longer than this tries.
+pub spec fn Pattern.never_returns(self, start: u64) -> Bool {
+  opaque
+  every ticks in 1..1 << 65 { @after(start, ticks) != start }
 }
 
 // Whether the masks and a state all fit the width.

@@ -34,6 +34,9 @@ pub spec fn are_orders(modulus: Modulus, orders: [Int]) -> Bool {
 // ticking never comes back to the start.
 pub fn factors(ring: Ring) -> List<Order>? {
   claim if result is some(orders) { are_orders(ring.modulus, orders) }
+  claim result is not none or ring.modulus.lower_terms() & 1 == 0
+
+  if ring.modulus.drops_a_bit() { return none }
 
   proof takes_none(ring.modulus)
   var powers = List<Order>(), rest = one_tick, previous = 0, left = primes.size
@@ -46,7 +49,7 @@ pub fn factors(ring: Ring) -> List<Order>? {
     decreases left
 
     spec (before, last_left) = (powers[..], left)
-    left = try largest_prime(ring, rest, left)
+    left = largest_prime(ring, rest, left) else panic("the table has every period's primes")
     prime = primes[left]
     proof table_has_primes(left, min(last_left, primes.size - 1))
     if prime == previous { powers[powers.size - 1] *= prime } else { powers.push(prime) }

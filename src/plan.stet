@@ -40,11 +40,18 @@ pub fn divide(orders: [Order], room: Int, work_limit: Int) -> List<Share> fails 
     every at in 0..orders.size { result[at].covers(orders[at]) }
   }
 
+  claim if fails :marks(marks) { room < marks <= orders.sum(order => order) }
+  claim if fails :lookups(lookups) {
+    work_limit < lookups and (lookups - orders.size) * max_marks <= orders.sum(order => order)
+  }
+
   fewest = lookups_at(orders, 0)
+  proof has_fewest_lookups(orders)
   if fewest > work_limit { fail :lookups(Int(fewest)) }
 
   smallest = furthest(0, Int.max_value(), scale => lookups_at(orders, scale) <= work_limit)
   needed = marks_at(orders, smallest)
+  proof has_most_marks(orders, smallest)
   if needed > room { fail :marks(Int(needed)) }
 
   fastest = furthest(smallest, 0, scale => {
@@ -66,7 +73,8 @@ fn lookups_at(orders: [Order], scale: Scale) -> i128 {
 fn shares(orders: [Order], scale: Scale) -> List<Share> { orders.map(order => share(order, scale)) }
 
 fn share(order: Order, scale: Scale) -> Share {
-  claim result.covers(order)
+  claim result.covers(order) and result.marks <= order
+  claim scale > 0 or (result.stride - 1) * max_marks <= order
 
   wanted_stride = Int((i128(order.isqrt()) * scale) >> 32) + 1
   marks = min(order.ceil_div(wanted_stride), max_marks)
@@ -87,4 +95,16 @@ fn furthest(from: Scale, to: Scale, passes: pure fn(Scale) -> Bool) -> Scale {
   }
 
   good
+}
+
+proof fn has_fewest_lookups(orders: [Order]) {
+  claim (lookups_at(orders, 0) - orders.size) * max_marks <= orders.sum(order => order)
+
+  if orders.size > 0 { has_fewest_lookups(orders[..orders.size - 1]) }
+}
+
+proof fn has_most_marks(orders: [Order], scale: Scale) {
+  claim marks_at(orders, scale) <= orders.sum(order => order)
+
+  if orders.size > 0 { has_most_marks(orders[..orders.size - 1], scale) }
 }

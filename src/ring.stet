@@ -108,6 +108,13 @@ pub fn Modulus.new(degree: Degree, lower_terms: u64) -> Modulus {
   Modulus { degree, terms: (u64(2) <<% (degree - 1)) | lower_terms }
 }
 
+// Whether x divides the modulus, so that ticking never comes back to 0.
+pub fn Modulus.drops_a_bit(self) -> Bool {
+  claim result == (@lower_terms() & 1 == 0) by { cases @degree }
+
+  @terms & 1 == 0
+}
+
 // The polynomial x^at.
 pub fn Modulus.term(self, at: Int) -> u64 {
   require 0 <= at < @degree

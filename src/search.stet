@@ -116,6 +116,8 @@ pub fn Search.new(
 
 // What a Search will take, apart from its marks.
 pub fn fixed_bytes(orbit: Orbit, ring: Ring, cycles: [Cycle]) -> Int {
+  claim result <= 2048 * (3 + cycles.size) by { has_small_cycles(cycles) }
+
   orbit.bytes() + ring.bytes() + cycles.sum(cycle => cycle.bytes())
 }
 

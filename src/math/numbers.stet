@@ -245,3 +245,17 @@ pub proof fn is_onto(f: fn(Int) -> Int, count: Int, answer: Int) {
 
   pigeonhole_in_range(range_list(0, count), f, 0, count)
 }
+
+pub proof fn sum_is_within_product(numbers: [Int]) {
+  require every number in numbers { number >= 2 }
+  claim numbers.sum(number => number) <= product(numbers)
+  claim numbers.size == 0 or product(numbers) >= 2
+  claim product(numbers) >= 1 << min(numbers.size, 64)
+
+  last = numbers.last() else return
+  rest = numbers[..numbers.size - 1]
+  sum_is_within_product(rest)
+  prove product(rest) * last >= 2 * product(rest)
+  prove rest.size == 0 or product(rest) * last >= product(rest) + last
+  prove 1 << min(numbers.size, 64) <= 2 * (1 << min(rest.size, 64)) by { cases min(rest.size, 64) }
+}

@@ -71,3 +71,24 @@ proof fn Counter.goes_round(self, target: u64, delay: Int) {
   @pattern.ticks_add(@start, ticks, @period - delay)
   @pattern.wraps(@start, @period, ticks + @period - delay)
 }
+
+proof fn leaves_for_good(orbit: Orbit, pattern: Pattern) {
+  require orbit.follows(pattern), orbit.modulus.lower_terms() & 1 == 0
+  claim pattern.never_returns(orbit.start)
+
+  orbit.modulus.ticks_on(0)
+  orbit.follows_pattern(pattern, 0)
+  prove every ticks in 1..1 << 65 { pattern.after(orbit.start, ticks) != orbit.start } by {
+    orbit.modulus.never_returns(ticks)
+    orbit.follows_pattern(pattern, ticks)
+    orbit.modulus.ticks_on(ticks)
+    orbit.is_one_to_one(orbit.modulus.after(ticks), 0)
+  }
+}
+
+proof fn has_one_period(pattern: Pattern, start: u64, period: Int) {
+  require pattern.has_period(start, period)
+  claim every other in 1..1 << 64 { not pattern.has_period(start, other) or other == period } by {
+    cases other < period, other > period
+  }
+}

@@ -177,3 +177,32 @@ pub proof fn Pattern.has_count(self, start: u64, period: Int, state: u64) {
 
   if @count_to(start, state, period) < 0 { @is_never_reached(start, period, state) }
 }
+
+// A step does to each bit what its flip-flop would.
+pub proof fn Pattern.steps_as_wired(self, state: u64, at: Int) {
+  require fits(state, @width), 0 <= at < @width
+  claim has_bit(@step(state), at) == @input_at(state, at)
+
+  fed = if @feeds_back(state) { @fed_bits() } else { 0 }
+  @step_in_parts(state)
+  xor.bits_add(@shifted(state), fed, at)
+  xor.bits_add(@shifted(state) ^ fed, @inverted, at)
+  xor.bit_of_unit(0, at)
+  xor.bit_of_unit(@width - 1, at)
+  @shifts_bit(state, at)
+  prove ((state & @taps).count_ones() & 1 == 1) == ((state & @taps).count_ones() % 2 == 1)
+  cases @form, @shift
+}
+
+proof fn Pattern.shifts_bit(self, state: u64, at: Int) {
+  require fits(state, @width), 0 <= at < @width
+  claim has_bit(@shifted(state), at)
+    == if @shift is :left {
+      has_bit(state, at - 1)
+    } else {
+      at != @width - 1 and has_bit(state, at + 1)
+    }
+
+  cases @shift
+  cases @width
+}

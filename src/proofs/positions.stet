@@ -289,3 +289,12 @@ proof fn Modulus.doubling_column(self, doubling: Matrix, at: Int) {
   @shifts_unit(at - 1)
   @doubles_shift(unit(at - 1))
 }
+
+pub proof fn Modulus.never_returns(self, ticks: Int) {
+  require @lower_terms() & 1 == 0, ticks >= 1
+  claim @after(ticks) != 0
+
+  @ticks_on(ticks - 1)
+  prove low_bits(@after(ticks - 1) <<% 1, @degree) & 1 == 0
+  prove @shifted(@after(ticks - 1)) & 1 == 0
+}

@@ -173,3 +173,9 @@ proof fn Search.splits_period(self, period: Int, at: Int, done: Int) {
   division_is_unique(left * order, order, left, 0)
   division_is_unique(period, order, left * done, 0)
 }
+
+proof fn has_small_cycles(cycles: [Cycle]) {
+  claim cycles.sum(cycle => cycle.bytes()) <= 2048 * cycles.size
+
+  if cycles.size > 0 { has_small_cycles(cycles[..cycles.size - 1]) }
+}
