@@ -180,7 +180,7 @@ fn Splitter.of(field: Field) -> Splitter? {
 
   basis = try QuarterBasis.of(field)
   pairs = try BytePairs.of(basis.pairs)
-  normal_basis = normal.basis_of(field)
+  normal_basis = try normal.basis_of(field)
   words = LinearMap(basis.pairs.to_element.then(normal_basis))
   prove (1 << (field.width / 2)) + 1 == basis.pairs.axes.stride by {
     basis.pairs.axes.has_sizes()

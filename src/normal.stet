@@ -35,9 +35,9 @@ spec fn squares_by_rotating(field: Field, basis: Matrix, element: Element) -> Bo
     and basis.value(field.times(element, element)) == rotated(basis.value(element), 1, field.width)
 }
 
-// Takes an element to its bits.
-pub fn basis_of(field: Field) -> Matrix {
-  claim is_normal(field, result)
+// Takes an element to its bits. Every finite field has a normal basis, but that isn't proved.
+pub fn basis_of(field: Field) -> Matrix? {
+  claim if result is some(basis) { is_normal(field, basis) }
 
   // The step is odd, so this would try every element. About one in three will do.
   var first: Element = 0, untried = field.period()
@@ -48,7 +48,7 @@ pub fn basis_of(field: Field) -> Matrix {
     if basis_from(field, first) is some(basis) { return basis }
   }
 
-  panic("every finite field has a normal basis")
+  none
 }
 
 fn basis_from(field: Field, first: Element) -> Matrix? {

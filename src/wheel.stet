@@ -51,18 +51,18 @@ spec fn Turner.whole_turn(self) -> Int { Int(0) + @spokes * @ticks_per_spoke }
 // Returns none if this method doesn't suit the width.
 pub fn cost_for(width: Width, orders: [Order]) -> Cost? {
   if width is not 3 | 5 | 7 | 11 | 13 | 17 | 19 | 23 { return none }
-  cost_of(necklace.bytes_for(large_classes(width, orders)))
+  cost_of(necklace.bytes_for(try large_classes(width, orders)))
 }
 
 pub fn Wheel.cost(self) -> Cost { cost_of(@necklaces.bytes()) }
 
 fn cost_of(table_bytes: Int) -> Cost { Cost { bytes: record_bytes + table_bytes, lookups: 2 } }
 
-fn large_classes(width: Width, orders: [Order]) -> Classes {
-  Classes.of(u32(orders[orders.size - 1]), orders, width) else panic("the width is prime")
+fn large_classes(width: Width, orders: [Order]) -> Classes? {
+  Classes.of(try u32.of(try orders.last()), orders, width)
 }
 
-// Returns none if no perfect hash is found.
+// Returns none if no basis or no perfect hash is found.
 pub fn Wheel.of(powers: Powers, orders: [Order]) -> Wheel? {
   proved require powers.field.width <= 23
   claim if result is some(wheel) { wheel.field == powers.field.value }
@@ -73,9 +73,9 @@ pub fn Wheel.of(powers: Powers, orders: [Order]) -> Wheel? {
   field = powers.field.value
   period = Mersenne(field.width)
   prove period.value == field.period() and field.stuck <= period.value by { cases field.width }
-  turner = Turner(field, if orders is [small, _] { u8(small) } else { none })
+  turner = try Turner.of(field, if orders is [small, _] { u8(small) } else { none })
   necklaces = try NecklaceTable.of(
-    large_classes(field.width, orders),
+    try large_classes(field.width, orders),
     period.bits,
     period.value,
     ticks => {
@@ -107,20 +107,20 @@ pub simd fn Wheel.ticks(self, reading: u64, period: u32) -> u64? {
 }
 
 // With no small factor, the spokes are the normal basis's bits, and they're never turned.
-fn Turner.new(field: Field, small_factor: Spokes?) -> Turner {
-  claim result.whole_turn() <= field.period()
+fn Turner.of(field: Field, small_factor: Spokes?) -> Turner? {
+  claim if result is some(turner) { turner.whole_turn() <= field.period() }
 
-  normal_basis = normal.basis_of(field)
+  normal_basis = try normal.basis_of(field)
   var spokes = u8(field.width), ticks_per_spoke: u32 = 0, to_spokes = normal_basis
   var reciprocals = [u32(0); 65]
   if small_factor is some(order) {
     (spokes, ticks_per_spoke) = (order, u32(field.period() / order))
     to_spokes = traces(field, normal_basis, field.power(x, ticks_per_spoke), spokes)
-    for count in 1..Int(spokes) { reciprocals[count] = reciprocal(count, spokes) }
+    for count in 1..Int(spokes) { reciprocals[count] = try reciprocal(count, spokes) }
   }
 
   first_spokes = Matrix(field.width, at => to_spokes.apply(u64(1) << at) & all_bits(field.width))
-  to_element = first_spokes.inverse() else panic("the small factor's steps span the field")
+  to_element = try first_spokes.inverse()
   spokes_map = Affine.of_function(field.width, state => to_spokes.apply(field.element(state)))
   normal_map = Affine.of_function(field.width, bits => normal_basis.apply(to_element.apply(bits)))
   Turner {
@@ -146,12 +146,12 @@ fn traces(field: Field, normal_basis: Matrix, step: u64, spokes: Spokes) -> Matr
   })
 }
 
-fn reciprocal(count: Int, prime: Int) -> u32 {
+fn reciprocal(count: Int, prime: Int) -> u32? {
   for inverse in 1..prime {
     if count * inverse % prime == 1 { return u32((inverse << 32).ceil_div(prime)) }
   }
 
-  panic("every remainder by a prime has an inverse")
+  none
 }
 
 // Turns a state's wheel until the average place of its set bits is 0. Returns that element's bits
