@@ -12,7 +12,7 @@
 2. No smaller count reaches it.
 3. A state that my counter never reaches is rejected, and no other state is.
 4. The tables never take more memory than I allowed.
-5. No reading takes more work than my limit. If the plan can't promise that, it's refused before any search table is built.
+5. No reading takes more work than my limit, and no difference more than twice that. If the plan can't promise that, it's refused before any search table is built.
 6. If I load the starting state for a delay, the counter reaches my target after exactly that delay, and never earlier.
 
 ## Other rules

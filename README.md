@@ -73,16 +73,41 @@ bench/drivers.stet times 5.6 million mixed calls on six counters, which take abo
 The cost depends on the period's largest prime. 2^49 - 1 and 2^59 - 1 need tens of MiB at the default limit. 2^61 - 1 is itself prime, and needs a work limit of billions even with 4 GiB.
 
 ## What's proved
-- A counter's `table_bytes()` is within its allowance, and its `work()` is within its work limit. `table_bytes()` is worked out from the lengths of its lists, and a fixed size for each record. That this covers what's really on the heap is only tested.
-- `ticks` always ends, after at most `work()` lookups.
-- `ticks`, `ticks_between` and `start_for_delay` never allocate.
-- A delay is refused as too long exactly when it's a period or more.
+The rules are stated by stepping: `pattern.step`, over and over. A step is proved to give each bit what its flip-flop would take in, as the table of `Pattern`'s fields describes.
 
-That a count or a difference is less than `period` is checked on every call.
+For every counter:
+- `period` is the fewest ticks that bring it back to its start.
+- `ticks`, `ticks_between` and `start_for_delay` reject a state exactly when stepping never reaches it. A count or a difference is less than `period`.
+- `state_after` gives what stepping does.
+- The state for a delay reaches the target after exactly that delay, and no earlier. A delay is refused as too long exactly when it's a period or more.
+- Those four calls always end, never panic and never allocate.
+- `table_bytes()` is within the allowance, and `work()` is within the work limit.
+- A reading or a delay makes at most `work()` lookups, and a difference twice that.
+- All the loops of a reading together take at most 200 steps for each of `work()`, 5,100 for each factor that's searched, and 300 more. A search among landmarks adds a multiplication to confirm each likely match. Those are only proved to be at most 128 for each lookup, though about one for each factor is usual. A difference takes at most twice as much. These are the prover's steps, not times.
+
+For every counter but those in the next paragraph:
+- Stepping by a count reaches the reading, and no smaller count does. The same goes for a difference.
+
+**That last rule is only tested** for a counter of the longest period that gets the faster tables for an odd prime width, or for 36 to 64 bits. `counter.is_proved()` says which kind it is, in your own claims.
+
+For making a counter:
+- It always ends.
+- It's refused for a mask or a start that's too wide, or a start that's stuck, exactly when that's so. It's refused for a start that never returns only if stepping doesn't bring it back.
+- A refused plan names more than was given. It names at most 132 KiB plus 16 bytes for each state of the cycle, or 64 lookups plus one for each 2^32 states. Those limits are loose, and only show that a plan with plenty of both is accepted.
+
+## What's checked as it runs
+Making a counter isn't proved free of panics, and the rules above are about the counters that it returns. It relies on some facts of algebra that aren't proved, so it checks them once:
+- If the check on a matrix's inverse or on a sort fails, or the period has a prime that src/period.stet doesn't list, it panics. So does an overflow or an index that the compiler couldn't rule out.
+- If a faster method finds no basis or no perfect hash, or its table has a gap, the search is used instead.
+
+A search takes a difference by dividing the two readings, if there's room for that. The quotient is checked on every call, and two readings are taken if it's wrong.
 
 ## What's only tested
-- That stepping by a count reaches the reading, that no smaller count does, and that `period` is right. The same goes for differences and delays.
-- That a state is rejected exactly when it's off the cycle.
+- The counts and differences of src/wheel.stet and src/quarters.stet, as above.
+- That `table_bytes()` covers what's really on the heap. It's worked out from the lengths of a counter's lists, and a fixed size for each record. The tests compare it with the heap at every size of the faster tables, and for searches from the least allowance up. They check the scratch space too.
 - That a plan is refused only if the search can't keep to its limits, and that the refusal names the least that would be accepted.
+- That making a counter doesn't panic, and that it gets the faster tables whenever they fit.
 
-The tests compare with a row of flip-flops, on every state of every counter of up to 4 bits, and of random ones up to 11. Wider counters are compared with powers of their matrices. The faster tables are compared with stepping and with the search at each width, and test/every_state.stet steps eight counters through every remainder of every factor. Overflows and indexes that the compiler can't rule out are checked at run time.
+The tests compare with a row of flip-flops, on every state of every counter of up to 4 bits, and of random ones up to 11. Wider counters are compared with powers of their matrices. The faster tables are compared with stepping and with the search at each width. test/any_polynomial.stet builds them for every primitive polynomial of up to 14 bits, and for 60 at each greater width. test/every_state.stet steps eight counters through every remainder of every factor.
+
+The proofs are beside the code, or in src/proofs/ where they're long. src/math/ has the facts about numbers and XOR that they share.
