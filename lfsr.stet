@@ -133,8 +133,6 @@ pub fn Counter.new(
     numbers.sum_is_within_product(orders)
   }
 
-  prove orders.size <= 63
-
   // A Search can read any counter, so its plan decides every refusal.
   cycles = cycles_of(ring, period, orders)
   fixed = fixed_bytes(orbit, ring, cycles)

@@ -27,7 +27,6 @@ pub fn Affine.of(pattern: Pattern) -> Affine {
   prove every at in 0..pattern.width {
     not pattern.suits(0) or fits(linear.columns[at], pattern.width) and fits(offset, pattern.width)
   } by {
-    pattern.stays_within(0, 1)
     pattern.stays_within(unit(at), 1)
     xor.sum_fits(pattern.step(unit(at)), offset, pattern.width)
   }

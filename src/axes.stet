@@ -110,8 +110,6 @@ pub spec fn Axes.is_norm(self, digit: u16) -> Bool {
 pub proof fn Axes.has_sizes(self) {
   claim @order() == (1 << (2 * @digit_bits)) - 1 and 1 <= @scales() <= 0xffff
   claim @stride >= 1 and @stride * @order() == @field.period()
-
-  cases @digit_bits
 }
 
 pub proof fn Axes.power_is_exp(self, logarithm: Int) {
@@ -131,14 +129,12 @@ pub proof fn Axes.power_wraps(self, logarithm: Int, other: Int, turns: Int) {
   require logarithm == other + turns * @order()
   claim @power(logarithm) == @power(other)
 
-  @has_sizes()
   @field.exp_wraps(@stride * logarithm, @stride * other, turns)
 }
 
 pub proof fn Axes.power_reduces(self, logarithm: Int) {
   claim @order() >= 3 and @power(logarithm.floor_mod(@order())) == @power(logarithm)
 
-  @has_sizes()
   @power_wraps(logarithm, logarithm.floor_mod(@order()), logarithm.floor_div(@order()))
 }
 
@@ -168,9 +164,7 @@ pub proof fn Axes.scales_differ(self, j: Int, k: Int) {
 
   @has_sizes()
   step = @stride * @circle()
-  prove step >= 1 and step * @scales() == @field.period()
   prove 0 <= step * j < step * k < @field.period()
-  prove @scale(j) == @field.exp(step * j) and @scale(k) == @field.exp(step * k)
   if @scale(j) == @scale(k) { @field.exp_is_one_to_one(step * j, step * k) }
 }
 
@@ -195,13 +189,10 @@ pub proof fn Axes.unscales(self, element: Element, scale: Int, logarithm: Int) {
 pub proof fn Axes.digits_add(self, a: u16, b: u16) {
   claim @digit(a ^ b) == @digit(a) ^ @digit(b) and @digit(0) == 0
   claim @field.holds(@digit(a)) and @field.holds(@digit(b))
-  claim if a <= @scales() and b <= @scales() { a ^ b <= @scales() } by { cases @digit_bits }
+  claim if a <= @scales() and b <= @scales() { a ^ b <= @scales() }
 
   @digits.adds(a, b)
-  @digits.adds(0, 0)
-  prove u64(a ^ b) == u64(a) ^ u64(b)
   @field.holds_answer(@digits, a)
-  @field.holds_answer(@digits, b)
 }
 
 pub proof fn Axes.holds_point(self, low: Element, high: Element) {
@@ -221,7 +212,6 @@ pub proof fn Axes.points_add(self, a: Element, b: Element, c: Element, d: Elemen
 
   @field.modulus.distributes(a, c, @axis)
   @field.modulus.distributes(b, d, @axis ^ 1)
-  xor.regroups(@times(a, @axis), @times(c, @axis), @times(b, @axis ^ 1), @times(d, @axis ^ 1))
 }
 
 pub proof fn Axes.point_scales(self, low: Element, high: Element, factor: Element) {
@@ -229,7 +219,6 @@ pub proof fn Axes.point_scales(self, low: Element, high: Element, factor: Elemen
   claim @at(@times(low, factor), @times(high, factor)) == @times(@at(low, high), factor)
 
   @holds_point(low, high)
-  @field.factors_trade(low, factor, @axis)
   @field.factors_trade(high, factor, @axis ^ 1)
   @field.modulus.distributes(@times(low, @axis), @times(high, @axis ^ 1), factor)
 }
@@ -241,9 +230,7 @@ pub proof fn Axes.splits(self, low: Int, high: Int, ratio: Int) {
 
   @scale_is_power(ratio)
   @scale_is_power(high)
-  @field.x_is_exp()
   @point_scales(@scale(ratio), 1, @scale(high))
-  @scales_multiply(ratio, high)
   @scales_multiply(0, high)
   @scale_wraps(low + @scales(), low, 1)
 }
@@ -253,7 +240,6 @@ pub proof fn Axes.splits_on_axes(self, scale: Int) {
   claim @at(0, @scale(scale)) == @times(@at(0, 1), @scale(scale))
 
   @scale_is_power(scale)
-  @field.x_is_exp()
   @field.is_ring(@scale(scale), 1, 1)
   @point_scales(1, 0, @scale(scale))
   @point_scales(0, 1, @scale(scale))
@@ -262,9 +248,6 @@ pub proof fn Axes.splits_on_axes(self, scale: Int) {
 pub proof fn Axes.has_one(self) {
   claim @at(1, 1) == 1
 
-  @holds_point(1, 1)
-  @field.is_ring(@axis, @axis ^ 1, @axis)
-  @field.is_ring(@axis ^ 1, @axis, @axis)
   prove @axis ^ (@axis ^ 1) == 1
 }
 
@@ -294,17 +277,11 @@ pub proof fn Axes.is_not_zero(self, low: u16, high: u16, logarithm: Int) {
 
 pub proof fn Axes.scales_zero(self, scale: Int) {
   claim @times(@digit(0), @scale(scale)) == 0 and @at(0, 0) == 0
-
-  @digits_add(0, 0)
-  @holds_point(0, 0)
-  @scale_is_power(scale)
-  @field.is_ring(@scale(scale), @scale(scale), @scale(scale))
 }
 
 pub proof fn Axes.scale_reduces(self, logarithm: Int) {
   claim @scales() >= 1 and @scale(logarithm.floor_mod(@scales())) == @scale(logarithm)
 
-  @has_sizes()
   @scale_wraps(logarithm, logarithm.floor_mod(@scales()), logarithm.floor_div(@scales()))
 }
 
@@ -312,8 +289,6 @@ pub proof fn Axes.is_stuck(self, state: u64) {
   require state <= @field.period()
   claim (@field.element_of(state) == 0) == (state == @field.stuck) and @value(0, 0) == 0
 
-  @digits_add(0, 0)
-  @holds_point(0, 0)
   @field.holds_up_to_period(state)
   @field.names_state(state)
 }
@@ -347,11 +322,8 @@ pub proof fn Axes.multiplies(
   @expands_sums(a, b, c, d)
   @points_add(@times(a, c), @times(b, d), shared, shared)
   @is_on_diagonal(shared)
-  prove @at(@times(a, c) ^ shared, @times(b, d) ^ shared) == @times(@at(a, b), @at(c, d))
   @field.is_ring(a, c, c)
-  @field.is_ring(b, d, d)
   @field.modulus.holds_sum(@times(a, c), shared)
-  @field.modulus.holds_sum(@times(b, d), shared)
   @point_scales(@times(a, c) ^ shared, @times(b, d) ^ shared, factor)
   @field.modulus.distributes(@times(a, c), shared, factor)
   @field.modulus.distributes(@times(b, d), shared, factor)
@@ -380,8 +352,6 @@ proof fn Axes.expands_sums(self, a: Element, b: Element, c: Element, d: Element)
   claim shared == @all_normed(a, b, c, d) and @field.holds(shared)
 
   @holds_point(0, 0)
-  @field.is_ring(@axis, @axis ^ 1, @axis)
-  @field.modulus.holds_sum(c, d)
   @field.modulus.associates(a ^ b, c ^ d, @norm())
   @field.modulus.product_holds(@times(a ^ b, c ^ d), @norm())
   @field.expands(a, b, c, d)
@@ -390,18 +360,18 @@ proof fn Axes.expands_sums(self, a: Element, b: Element, c: Element, d: Element)
   @field.modulus.distributes(@times(b, c), @times(b, d), @norm())
 }
 
-// An axis times itself is the norm plus that axis.
 proof fn Axes.expands_product(self, a: Element, b: Element, c: Element, d: Element) {
   require @field.holds(a), @field.holds(b), @field.holds(c), @field.holds(d)
   claim @times(@at(a, b), @at(c, d)) == @at(@times(a, c), @times(b, d)) ^ @all_normed(a, b, c, d)
 
   (first, second) = (@axis, @axis ^ 1)
-  @holds_point(0, 0)
   @field.is_ring(first, second, first)
   @field.is_ring(second, first, first)
   @field.modulus.distributes(second, 1, first)
   @field.modulus.distributes(first, 1, second)
   prove second ^ 1 == first
+
+  // The axes differ by 1, so an axis times itself is the norm plus that axis.
   prove @times(first, first) == @norm() ^ first and @times(second, second) == @norm() ^ second
   @field.expands(@times(a, first), @times(b, second), @times(c, first), @times(d, second))
   @field.pairs_trade(a, first, c, first)
@@ -410,18 +380,6 @@ proof fn Axes.expands_product(self, a: Element, b: Element, c: Element, d: Eleme
   @field.pairs_trade(b, second, d, second)
   @field.modulus.distributes(@norm(), first, @times(a, c))
   @field.modulus.distributes(@norm(), second, @times(b, d))
-  gathers(
-    @normed(a, c),
-    @normed(a, d),
-    @normed(b, c),
-    @normed(b, d),
-    @times(@times(a, c), first),
-    @times(@times(b, d), second),
-  )
-}
-
-proof fn gathers(a: u64, b: u64, c: u64, d: u64, first: u64, last: u64) {
-  claim ((a ^ first) ^ b) ^ (c ^ (d ^ last)) == (first ^ last) ^ ((a ^ b) ^ (c ^ d))
 }
 
 pub proof fn Axes.digits_sum(self, low: u16, high: u16) {
@@ -429,7 +387,6 @@ pub proof fn Axes.digits_sum(self, low: u16, high: u16) {
 
   @digits_add(0, 0)
   @points_add(@digit(low), 0, 0, @digit(high))
-  prove @digit(low) ^ 0 == @digit(low) and 0 ^ @digit(high) == @digit(high)
 }
 
 proof fn Axes.squares_power(self, logarithm: Int) {
@@ -437,7 +394,6 @@ proof fn Axes.squares_power(self, logarithm: Int) {
   claim @field.squared(0, @digit_bits) == 0
 
   @field.squares_exp(@stride * logarithm, @digit_bits)
-  prove @stride * logarithm * (1 << @digit_bits) == @stride * (logarithm * (@scales() + 1))
 }
 
 // A digit is its own q-th power.
@@ -446,7 +402,6 @@ proof fn Axes.squares_digit(self, digit: u16, logarithm: Int) {
   claim @field.squared(@digit(digit), @digit_bits) == @digit(digit) and @field.holds(@digit(digit))
 
   @digits_add(digit, 0)
-  @scale_is_power(logarithm)
   @squares_power(@circle() * logarithm)
   @power_wraps(@circle() * logarithm * (@scales() + 1), @circle() * logarithm, logarithm)
 }
@@ -458,7 +413,6 @@ pub proof fn Axes.swaps(self, low: u16, high: u16, of_low: Int, of_high: Int, lo
   claim @value(high, low) == @power(logarithm * (@scales() + 1))
 
   @squares_digit(low, of_low)
-  @squares_digit(high, of_high)
   @squares_power(logarithm)
   @squares_point(@digit(low), @digit(high))
 }
@@ -468,20 +422,13 @@ proof fn Axes.squares_point(self, low: Element, high: Element) {
   claim @field.squared(@at(low, high), @digit_bits)
     == @at(@field.squared(high, @digit_bits), @field.squared(low, @digit_bits))
 
-  @holds_point(low, high)
   @field.x_is_exp()
   @field.squares_exp(0, @digit_bits)
   @field.squaring_keeps(@axis, 1, @digit_bits)
   prove (@axis ^ 1) ^ 1 == @axis
-  prove @field.squared(@axis ^ 1, @digit_bits) == @axis
   @field.squaring_keeps(low, @axis, @digit_bits)
   @field.squaring_keeps(high, @axis ^ 1, @digit_bits)
   @field.modulus.product_holds(low, @axis)
   @field.modulus.product_holds(high, @axis ^ 1)
   @field.squaring_keeps(@times(low, @axis), @times(high, @axis ^ 1), @digit_bits)
-  (first, second) = (
-    @times(@field.squared(low, @digit_bits), @axis ^ 1),
-    @times(@field.squared(high, @digit_bits), @axis),
-  )
-  prove first ^ second == second ^ first
 }

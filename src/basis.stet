@@ -48,7 +48,6 @@ pub fn Basis.whole(field: Field) -> Basis? {
   }
 
   if field.width % 2 == 1 or field.width > 32 { return none }
-  prove (1 << (2 * (field.width / 2))) - 1 == field.period() by { cases field.width }
   Basis.of(field, 1, field.width / 2)
 }
 
@@ -91,8 +90,6 @@ fn Basis.of(field: Field, stride: Size, digit_bits: DigitBits) -> Basis? {
 
   proof {
     digits.has_column(0)
-    axes.power_is_exp(1)
-    axes.power_is_exp(axes.circle())
     axes.scale_is_power(1)
     steps_by_matrices(axes, to_element, to_pair, times_generator)
     steps_by_feedback(axes, feedback, digit_step(digit_bits, feedback))
@@ -113,7 +110,7 @@ fn axis_of(field: Field, generator: Element, bits: HalfWidth) -> Element {
 }
 
 fn high_digit(bits: u64, digit_bits: DigitBits) -> u16 {
-  claim result < 1 << digit_bits by { cases digit_bits }
+  claim result < 1 << digit_bits
 
   u16((bits >> digit_bits) & all_bits(digit_bits))
 }
@@ -172,8 +169,8 @@ pub fn Basis.digits(self, count: Size) -> List<u16> {
   proof @axes.scale_is_power(0)
   var digits = List.filled(count, u16(0)), digit: u16 = 1
   for logarithm in 0..count {
-    invariant digits.size == count and @axes.is_digit(digit, logarithm)
-    invariant every done in 0..logarithm { @axes.is_digit(digits[done], done) }
+    // Shifting a digit multiplies it by the digits' generator.
+    invariant @axes.is_digit(digit, logarithm)
 
     digits[logarithm] = digit
     proof @steps_digit(digit, logarithm)
@@ -192,10 +189,8 @@ pub fn Basis.logarithms(self, digits: [u16], count: Size) -> List<u16> {
     @axes.has_digit(digits, digit)
   }
 
-  proof @axes.has_sizes()
   var logarithms = List.filled(count, u16(0))
   for logarithm in 0..(1 << @digit_bits) - 1 {
-    invariant logarithms.size == count and every stored in logarithms { stored < @axes.scales() }
     invariant every done in 0..logarithm { @axes.is_digit(digits[done], logarithms[digits[done]]) }
 
     logarithms[digits[logarithm]] = u16(logarithm)
@@ -265,9 +260,7 @@ pub fn QuarterBasis.of(field: Field) -> QuarterBasis? {
   if field.width % 4 != 0 { return none }
   half = field.width / 2
   stride = (1 << half) + 1
-  prove stride * ((1 << (2 * (half / 2))) - 1) == field.period() by { cases field.width }
   pairs = try Basis.of(field, stride, half / 2)
-  proof field.x_is_exp()
   axis = axis_of(field, x, half)
   to_element = pairs.to_element.beside(field.scaled(pairs.to_element, axis))
   proof joins_by_axis(pairs, axis, to_element)
@@ -289,10 +282,7 @@ pub fn QuarterBasis.of_states(self, field: Field, lane_bits: DigitBits) -> Affin
   claim result.next(field.stuck) == 0
 
   to_lanes = @to_pairs.then(@spreading(lane_bits))
-  proof {
-    to_lanes.adds(0, 0)
-    field.names_state(field.stuck)
-  }
+  proof { field.names_state(field.stuck) }
 
   field.elements().then(to_lanes)
 }

@@ -64,7 +64,6 @@ pub fn ByteHalves.of(field: Field) -> ByteHalves? {
 
   basis = try Basis.whole(field)
   changes = LinearMap(basis.to_element.then(field.changes()))
-  prove field.stuck <= 0xffff by { cases field.width }
   ByteHalves {
     to_pair: pair_rows(basis, field),
     pairs: try BytePairs.of(basis),
@@ -131,16 +130,11 @@ fn state_row(basis: Basis, changes: LinearMap, place: Int) -> [u16; 256] {
 
   claim are_changes(axes, place, result)
 
-  prove 1 <= axes.scales() <= 255 by { cases basis.digit_bits }
   proof axes.digits_add(0, 0)
   var row = [u16(0); 256]
   for logarithm, digit in basis.digits((1 << basis.digit_bits) - 1) {
-    invariant every done in 0..logarithm { row[done] == change(axes, place, axes.scale(done)) }
-
     pair = if place == 0 { Pair { low: digit, high: 0 } } else { Pair { low: 0, high: digit } }
     bits = changes.apply(basis.pack(pair))
-    proof axes.field.changes_add(axes.value(pair.low, pair.high), 0)
-    prove bits <= 0xffff by { cases axes.field.width }
     row[logarithm] = u16(bits)
   }
 
@@ -172,12 +166,6 @@ proof fn ByteHalves.finds_pair(self, reading: u64, digits: u16) {
   claim digits != 0 or reading == @field().stuck
   claim @pairs.axes.order() == @field().period()
 
-  state = u16(reading)
-  prove is_in_bytes(
-    @pairs.axes,
-    @to_pair[0][u8.wrap(state)] ^ @to_pair[1][u8.wrap(state >> 8)],
-    @field().element_of(state),
-  )
   @pairs.axes.has_sizes()
   @pairs.axes.is_stuck(reading)
 }
@@ -206,14 +194,12 @@ inline fn ByteHalves.scaled_change(self, place: Int, digit: u8, scale: u16) -> u
   }
 
   if digit == 0 { return 0 }
-  proof @pairs.has_logarithm(digit)
   sum = u64(@pairs.digit_logarithms[digit]) + scale
   proof {
     axes.scales_multiply(@pairs.digit_logarithms[digit], scale)
     axes.scale_reduces(sum)
   }
 
-  prove are_changes(axes, place, @to_state[place])
   @to_state[place][remainders.reduce_once(sum, @pairs.scales)]
 }
 
@@ -232,7 +218,6 @@ proof fn ByteHalves.has_first_power(self, ticks: u16) {
 
   rest = ticks % @pairs.circle
   prove axes.is_pair(digits[0], digits[1], axes.power(rest))
-  axes.has_sizes()
   axes.digits_add(digits[0], digits[1])
   axes.scale_is_power(scale)
   axes.point_scales(axes.digit(digits[0]), axes.digit(digits[1]), axes.scale(scale))

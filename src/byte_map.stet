@@ -20,7 +20,6 @@ pub fn row(function: Affine, place: Int) -> [u64; 256] {
   require 0 <= place < 8
   claim every byte in 0..256 { result[byte] == entry(function, place, byte) }
 
-  proof function.linear.adds(0, 0)
   var entries = [if place == 0 { function.offset } else { 0 }; 256]
   for byte in 1..256 {
     invariant every done in 0..byte { entries[done] == entry(function, place, done) }
@@ -51,17 +50,13 @@ proof fn adds_lowest_bit(function: Affine, place: Int, byte: Int) {
   claim entry(function, place, byte)
     == function.linear.columns[lowest] ^ entry(function, place, rest)
 
-  prove u64.wrap(byte) <<% (8 * place) == unit(lowest) ^ (u64.wrap(rest) <<% (8 * place)) by {
-    cases place
-  }
+  prove u64.wrap(byte) <<% (8 * place) == unit(lowest) ^ (u64.wrap(rest) <<% (8 * place))
 
   function.linear.adds(unit(lowest), u64.wrap(rest) <<% (8 * place))
   function.linear.has_column(lowest)
   column = function.linear.columns[lowest]
   others = function.linear.value(u64.wrap(rest) <<% (8 * place))
   offset = if place == 0 { function.offset } else { 0 }
-  prove entry(function, place, rest) == others ^ offset
-  prove entry(function, place, byte) == (column ^ others) ^ offset
   prove (column ^ others) ^ offset == column ^ (others ^ offset)
 }
 
@@ -80,13 +75,10 @@ pub proof fn entries_add_up(function: Affine, input: u64, places: Int) {
 
   place = places - 1
   byte = u64(u8.wrap(input >> (8 * place))) <<% (8 * place)
-  if place == 0 {
-    prove low_bits(input, 8) == byte
-    return
-  }
+  if place == 0 { return }
 
   entries_add_up(function, input, place)
-  prove low_bits(input, 8 * places) == low_bits(input, 8 * place) ^ byte by { cases place }
+  prove low_bits(input, 8 * places) == low_bits(input, 8 * place) ^ byte
   prove entry(function, place, u8.wrap(input >> (8 * place))) == function.linear.value(byte)
   function.linear.adds(low_bits(input, 8 * place), byte)
 }
@@ -96,7 +88,6 @@ pub proof fn two_entries_add_up(function: Affine, input: u16) {
     == function.next(input)
 
   entries_add_up(function, input, 2)
-  prove low_bits(input, 16) == input and u8.wrap(u64(input) >> 8) == u8.wrap(input >> 8)
   prove looked_up(function, input, 1) == entry(function, 0, u8.wrap(input))
 }
 
@@ -108,14 +99,6 @@ pub proof fn four_entries_add_up(function: Affine, input: u32) {
     == function.next(input)
 
   entries_add_up(function, input, 4)
-  prove low_bits(input, 32) == input and u8.wrap(u64(input) >> 8) == u8.wrap(input >> 8)
-  prove u8.wrap(u64(input) >> 16) == u8.wrap(input >> 16)
-    and u8.wrap(u64(input) >> 24) == u8.wrap(input >> 24)
-  prove looked_up(function, input, 1) == entry(function, 0, u8.wrap(input))
-  prove looked_up(function, input, 2)
-    == looked_up(function, input, 1) ^ entry(function, 1, u8.wrap(input >> 8))
-  prove looked_up(function, input, 3)
-    == looked_up(function, input, 2) ^ entry(function, 2, u8.wrap(input >> 16))
 }
 
 pub type ByteMap { rows: List<[u64; 256]>, pub readonly function: ProofOnly<Affine> }

@@ -72,7 +72,6 @@ pub simd fn BytePairs.of(basis: Basis) -> BytePairs? {
   spec axes = basis.axes
   scales = (1 << basis.digit_bits) - 1
   circle = scales + 2
-  prove 1 <= scales <= 255 by { cases basis.digit_bits }
   logarithms = basis.logarithms(basis.digits(scales), 256)
   var digit_logarithms = [u8(0); 256]
   for digit in 0..256 {
@@ -91,7 +90,6 @@ pub simd fn BytePairs.of(basis: Basis) -> BytePairs? {
   }
 
   for logarithm in 0..circle {
-    invariant basis.is_power(power, logarithm)
     invariant every direction, entry in by_direction {
       entry == unset or is_entry(axes, direction, entry)
     }
@@ -104,10 +102,6 @@ pub simd fn BytePairs.of(basis: Basis) -> BytePairs? {
   }
 
   for direction in 0..directions {
-    invariant every done in 0..direction {
-      not is_direction(axes, done) or by_direction[done] != unset
-    }
-
     if by_direction[direction] == unset and pairs.has_direction(direction) { return none }
   }
 
@@ -133,8 +127,6 @@ pub proof fn holds_heading(axes: Axes, direction: Int) {
   claim axes.field.holds(heading(axes, direction))
 
   axes.holds_point(1, 0)
-  axes.holds_point(0, 1)
-  axes.holds_point(axes.scale(direction), 1)
 }
 
 pub proof fn BytePairs.has_logarithm(self, digit: u8) {
@@ -163,7 +155,6 @@ pub inline fn BytePairs.split(self, low: u8, high: u8) -> (Direction, u8) {
 
   difference = Int(low_logarithm) - high_logarithm
   direction = u8.wrap(difference + ((difference >> 63) & @scales))
-  prove direction == if difference < 0 { difference + @scales } else { difference }
   proof @axes.splits(low_logarithm, high_logarithm, direction)
   (direction, high_logarithm)
 }
@@ -175,7 +166,6 @@ pub inline fn BytePairs.logarithm(self, direction: Direction, scale: u8) -> u64 
   claim @axes.power(result) == @axes.times(heading(@axes, direction), @axes.scale(scale))
   claim never panics
 
-  prove is_entry(@axes, direction, @by_direction[direction])
   proof @axes.scales_power(@by_direction[direction], scale)
   u64(@by_direction[direction]) + u64(@circle) * scale
 }
@@ -192,14 +182,8 @@ pub simd fn first_powers(basis: Basis) -> [[u8; 2]; directions] {
   proved require basis.digit_bits <= 8
   claim are_first_powers(basis.axes, result)
 
-  prove basis.axes.scales() <= 255 by { cases basis.digit_bits }
   var powers = [[u8(0); 2]; directions], power = basis.one()
   for ticks in 0..(1 << basis.digit_bits) + 1 {
-    invariant basis.is_power(power, ticks)
-    invariant every done in 0..ticks {
-      basis.axes.is_pair(powers[done][0], powers[done][1], basis.axes.power(done))
-    }
-
     pair = basis.unpack(power.packed)
     powers[ticks] = [u8(pair.low), u8(pair.high)]
     power = basis.next_power(power, proof_only(ticks))

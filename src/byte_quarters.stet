@@ -85,14 +85,12 @@ pub fn ByteQuarters.of(powers: Powers, orders: [Order]) -> ByteQuarters? {
   classes = try Classes.of(splitter.circle, orders, field.width)
   var giant_steps = List.filled(table_size(field.width), u32(0))
   for class in classes.listed() {
-    invariant giant_steps.size == table_size(field.width)
     invariant every slot, ticks in giant_steps { ticks == 0 or splitter.is_giant_step(slot, ticks) }
 
     splitter.take_giant_steps(edit giant_steps, powers, class % u32(field.period()))
   }
 
   if giant_steps.has(0) { return none }
-  prove field.stuck <= 0xffff_ffff by { cases field.width }
   ByteQuarters { width: field.width, stuck: u32(field.stuck), splitter, giant_steps }
 }
 
@@ -115,12 +113,12 @@ fn Splitter.take_giant_steps(self, edit giant_steps: List<u32>, powers: Powers, 
   if bits == 0 { return }
   unscaled = remainders.subtract(ticks, period.reduce(scale_ticks), period.value)
   proof @field().exp_subtracts(ticks, scale_ticks)
+
+  // The bits are those of x^unscaled, so each doubling of that count rotates them.
   prove @is_written(bits, unscaled)
   var starts = rotation_starts(bits) & period.value
   while starts != 0 {
     invariant starts & rotation_starts(bits) & period.value == starts
-    invariant giant_steps.size == table_size(width)
-    invariant every slot, held in giant_steps { held == 0 or @is_giant_step(slot, held) }
 
     doublings = starts.trailing_zeros()
     proof {
@@ -182,10 +180,7 @@ fn Splitter.of(field: Field) -> Splitter? {
   pairs = try BytePairs.of(basis.pairs)
   normal_basis = try normal.basis_of(field)
   words = LinearMap(basis.pairs.to_element.then(normal_basis))
-  prove (1 << (field.width / 2)) + 1 == basis.pairs.axes.stride by {
-    basis.pairs.axes.has_sizes()
-    cases field.width
-  }
+  prove (1 << (field.width / 2)) + 1 == basis.pairs.axes.stride
 
   Splitter {
     circle: u32((1 << (field.width / 2)) + 1),
@@ -329,7 +324,6 @@ inline fn Splitter.ticks_of(self, direction: byte_pairs.Direction, scale: u8) ->
   proof {
     axes.has_sizes()
     axes.power_is_exp(logarithm)
-    has_sizes(@field().width)
   }
 
   @circle * logarithm

@@ -71,11 +71,6 @@ pub inline fn wide(a: u64, b: u64) -> (u64, u64) {
     low[k] ^= middle <<% 32
   }
 
-  prove every k in 0..8 {
-    high[k] == first_high[k] ^ ((crossed[k] ^ first_high[k] ^ first_low[k]) >> 32)
-      and low[k] == first_low[k] ^ ((crossed[k] ^ first_high[k] ^ first_low[k]) <<% 32)
-  }
-
   proof middles_add(first_high, first_low, crossed, high, low)
   (sum(high), sum(low))
 }
@@ -108,8 +103,6 @@ inline fn partial_products(a: u64, b: u64) -> Lanes {
 
   var products = [u64(0); 8]
   for half in 0..2 {
-    invariant every k in 0..8 { products[k] == lane_product(a, b, k, half) }
-
     for k in 0..8 {
       invariant every lane in 0..8 {
         products[lane] == lane_product(a, b, lane, half + Int(lane < k))
@@ -117,10 +110,7 @@ inline fn partial_products(a: u64, b: u64) -> Lanes {
 
       first = u32.wrap(a & first_combs[8 * half + k])
       second = u32.wrap(b & second_combs[8 * half + k])
-      prove first == teeth(a, 2 * half + k / 4)
-          and second == teeth(b, k % 4 - 2 * half - k / 4) by {
-        cases half, k
-      }
+      prove first == teeth(a, 2 * half + k / 4) and second == teeth(b, k % 4 - 2 * half - k / 4)
 
       prove u64(first) * u64(second) == comb_product(a, b, 2 * half + k / 4, k % 4)
       products[k] ^= u64(first) * u64(second)

@@ -98,11 +98,7 @@ pub fn Circle.of(field: Field, exponent: SparseExponent) -> Circle? {
   Circle { pairs, to_pairs, exponent: reduced, to_norm_and_term, to_factors }
 }
 
-pub proof fn Circle.has_size(self) {
-  claim @size() == (1 << (@field().width / 2)) + 1
-
-  cases @pairs.digit_bits
-}
+pub proof fn Circle.has_size(self) { claim @size() == (1 << (@field().width / 2)) + 1 }
 
 proof fn has_room(axes: Axes) {
   spec order = axes.order()
@@ -111,9 +107,6 @@ proof fn has_room(axes: Axes) {
 
   claim order >= 15 and order * (order + 2) == axes.field.period()
   claim 2 * (order * axes.circle()) + 3 * order < order * (order + 1)
-
-  axes.has_sizes()
-  cases axes.digit_bits
 }
 
 // What some doublings add to a point's ratio.
@@ -171,9 +164,6 @@ proof fn is_apart(axes: Axes, axis: Element, bits: u64, element: Element) {
   require axes.is_split(bits, 16, axis, element), axes.field.holds(axis)
   claim are_pairs(axes, bits) and (bits != 0 or element == 0)
 
-  (a, b) = (low_bits(bits, 32), bits >> 32)
-  prove u16.wrap(low_bits(a, 16)) == u16.wrap(bits) and u16.wrap(a >> 16) == u16.wrap(bits >> 16)
-  prove u16.wrap(low_bits(b, 16)) == u16.wrap(b)
   axes.is_stuck(0)
   axes.field.is_ring(axis, axis, axis)
 }
@@ -205,7 +195,6 @@ inline fn Circle.pairs_from(self, map: ByteMap, input: u64) -> (Pair, Pair) {
   claim never panics
 
   bits = map.apply(input)
-  prove are_pairs(@pairs.axes, bits)
   apart(bits)
 }
 

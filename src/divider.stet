@@ -71,10 +71,6 @@ pub fn Divider.new(basis: Basis, pairs: BytePairs) -> Divider {
   powers = first_powers(basis)
   var inverses: [[Logarithm; 4]; directions] = [[0; 4]; directions]
   for direction in 0..directions {
-    invariant every done in 0..direction {
-      not is_direction(pairs.axes, done) or is_inverse(pairs.axes, done, inverses[done])
-    }
-
     if pairs.has_direction(direction) {
       inverses[direction] = inverse_of(pairs, logarithms, powers, basis.norm, direction)
     }
@@ -88,14 +84,7 @@ fn logarithms_of(pairs: BytePairs) -> [Logarithm; 256] {
 
   proof pairs.axes.digits_add(0, 0)
   var logarithms: [Logarithm; 256] = [logarithm_of_zero; 256]
-  for digit in 1..Int(pairs.scales) + 1 {
-    invariant every done in 0..digit {
-      stands_for(pairs.axes, logarithms[done], pairs.axes.digit(u16(done)))
-    }
-
-    proof pairs.has_logarithm(u8(digit))
-    logarithms[digit] = pairs.digit_logarithms[digit]
-  }
+  for digit in 1..Int(pairs.scales) + 1 { logarithms[digit] = pairs.digit_logarithms[digit] }
 
   logarithms
 }
@@ -106,12 +95,7 @@ fn digits_of(basis: Basis) -> [u8; 2 * logarithm_of_zero + 256] {
 
   proof basis.axes.digits_add(0, 0)
   var digits = [u8(0); 2 * logarithm_of_zero + 256]
-  for sum, digit in basis.digits(logarithm_of_zero) {
-    invariant every done in 0..sum { basis.axes.is_digit(digits[done], done) }
-    invariant every rest in sum..digits.size { digits[rest] == 0 }
-
-    digits[sum] = u8(digit)
-  }
+  for sum, digit in basis.digits(logarithm_of_zero) { digits[sum] = u8(digit) }
 
   digits
 }
@@ -143,10 +127,6 @@ inline fn inverse_of(
     finds_inverse(axes, direction, logarithm, rest, turns, axes.digit(low), axes.digit(high))
   }
 
-  prove u16(low ^ high) == u16(low) ^ u16(high)
-  prove stands_for(axes, logarithms[low], axes.digit(low))
-    and stands_for(axes, logarithms[high], axes.digit(high))
-  prove stands_for(axes, logarithms[low ^ high], axes.digit(low) ^ axes.digit(high))
   prove stands_for(axes, logarithms[norm], axes.norm())
   [
     multiplied(pairs, logarithms[low], scale),
@@ -178,13 +158,10 @@ proof fn finds_inverse(
   claim axes.times(low ^ high, scale) == axes.times(low, scale) ^ axes.times(high, scale)
 
   axes.scale_is_power(turns - 255)
-  axes.scale_is_power(-255)
-  byte_pairs.holds_heading(axes, direction)
   axes.field.is_ring(heading(axes, direction), low, high)
   axes.point_scales(low, high, scale)
   axes.scales_power(rest, turns - 255)
   axes.powers_multiply(rest + axes.circle() * (turns - 255), logarithm)
-  prove rest + axes.circle() * (turns - 255) + logarithm == axes.circle() * -255
   axes.field.modulus.distributes(low, high, scale)
 }
 
@@ -209,12 +186,10 @@ proof fn worths_multiply(axes: Axes, a: Int, b: Int) {
   claim axes.times(worth(axes, a), worth(axes, b))
     == if a >= logarithm_of_zero or b >= logarithm_of_zero { 0 } else { axes.scale(a + b) }
 
-  axes.field.x_is_exp()
   axes.scale_is_power(a)
   axes.scale_is_power(b)
   axes.scales_multiply(a, b)
   axes.field.is_ring(worth(axes, a), worth(axes, b), 0)
-  axes.field.is_ring(worth(axes, b), 0, 0)
 }
 
 // Divides a pair by the one with that direction and scale, by Karatsuba's three products.
@@ -227,22 +202,14 @@ pub inline fn Divider.divide(self, low: u8, high: u8, direction: Direction, scal
   claim never panics
 
   inverse = @inverses[direction]
-  prove is_inverse(@axes, direction, inverse)
   proof {
-    @axes.digits_add(low, high)
     divides(@axes, @axes.digit(low), @axes.digit(high), direction, inverse, scale)
   }
 
-  prove u16(low ^ high) == u16(low) ^ u16(high)
   crossed = @product(low ^ high, inverse[2], scale)
   (first, second) = (@product(low, inverse[0], scale), @product(high, inverse[1], scale))
-  proof {
-    @axes.digits_add(first, crossed)
-    @axes.digits_add(second, crossed)
-  }
+  proof { @axes.digits_add(first, crossed) }
 
-  prove u16(first ^ crossed) == u16(first) ^ u16(crossed)
-    and u16(second ^ crossed) == u16(second) ^ u16(crossed)
   (first ^ crossed, second ^ crossed)
 }
 
@@ -278,7 +245,6 @@ proof fn divides(
   axes.scale_is_power(255)
   axes.scale_is_power(-255)
   axes.holds_point(low, high)
-  axes.holds_point(first, second)
   byte_pairs.holds_heading(axes, direction)
   axes.multiplies(low, high, first, second, axes.scale(255 - scale))
   prove quotient == axes.times(axes.times(dividend, reciprocal), axes.scale(255 - scale))
@@ -300,7 +266,6 @@ inline fn Divider.product(self, digit: u8, logarithm: Logarithm, scale: u8) -> u
     and @axes.digit(result) == term(@axes, @axes.digit(digit), logarithm, scale)
   claim never panics
 
-  prove stands_for(@axes, @logarithms[digit], @axes.digit(digit))
   proof {
     worths_multiply(@axes, @logarithms[digit], logarithm)
     worths_multiply(@axes, @logarithms[digit] + logarithm, 255 - scale)

@@ -39,10 +39,6 @@ pub fn Cycle.new(ring: Ring, generator: Position, order: Order) -> Cycle {
 
   var columns = [u64(0); 64]
   for at in 0..ring.modulus.degree {
-    invariant every done in 0..at {
-      columns[done] == ring.modulus.sum(unit(done), generator) ^ generator
-    }
-
     columns[at] = ring.add(ring.modulus.term(at), generator) ^ generator
   }
 
@@ -87,7 +83,6 @@ pub fn Factor.new(take cycle: Cycle, share: Share) -> Factor {
   }
 
   marks = Marks(giant_steps_in(Ring(cycle.orbit.modulus), share))
-  prove cycle.is_marked_by(marks, share.stride)
   Factor { cycle, stride: share.stride, giant_steps: :marks(marks) }
 }
 
@@ -97,15 +92,10 @@ fn giant_steps_in(ring: Ring, share: Share) -> List<Mark> {
     mark.number == at and mark.position() == ring.modulus.after(at * share.stride)
   }
 
-  proof ring.modulus.ticks_on(0)
   giant_step = ring.after(u64(share.stride))
   var marks = List.filled(share.marks, Mark(0, 0)), position: Position = 0
   for number in 0..share.marks {
     invariant position == ring.modulus.after(number * share.stride) and ring.modulus.holds(position)
-    invariant marks.size == share.marks
-    invariant every at in 0..number {
-      marks[at].number == at and marks[at].position() == ring.modulus.after(at * share.stride)
-    }
 
     marks[number] = Mark(position, u32(number))
     proof ring.modulus.multiples_add(1, number * share.stride, share.stride)
@@ -189,7 +179,6 @@ fn Factor.walk_to_mark(self, marks: Marks, start: Position, count: ProofOnly<Int
     }
 
     if marks.find(walker) is some(giant_steps) {
-      prove walker == modulus.after(giant_steps * @stride)
       proof modulus.goes_back(start, baby_steps, giant_steps * @stride, @cycle.order)
       return (Int(giant_steps) * @stride - baby_steps).floor_mod(@cycle.order)
     }

@@ -116,7 +116,6 @@ pub fn Field.new(pattern: Pattern, start: u64) -> Field {
 
   next_column = machine.linear.apply(to_state.columns[width - 1])
   proof {
-    machine.linear.answer_fits(to_state.columns[width - 1], width)
     to_state.is_undone_both_ways(to_element, next_column)
     to_state.has_column(0)
   }
@@ -194,11 +193,10 @@ pub fn Field.power(self, base: Element, exponent: u64) -> Element {
   proof @x_is_exp()
   var product: Element = 1
   for at in reverse 0..exponent.bit_width() {
-    invariant not @holds(base) or @holds(product)
     invariant base != x or product == @exp(xor.high_bits(exponent, at))
 
     spec done = Int(0) + xor.high_bits(exponent, at + 1)
-    prove xor.high_bits(exponent, at) == 2 * done + ((exponent >> at) & 1) by { cases at }
+    prove xor.high_bits(exponent, at) == 2 * done + ((exponent >> at) & 1)
     proof {
       @exps_multiply(done, done)
       @exps_multiply(2 * done, 1)

@@ -85,9 +85,7 @@ proof fn Halves.finds_pair(self, reading: u64) {
 
   prove axes.is_in_lanes(bits, 16, @field().element_of(reading))
   prove u16.wrap(low_bits(bits, 16)) == pair.low and fits(bits, 32)
-  prove (bits == 0) == (pair.low == 0 and pair.high == 0)
   @field().holds_up_to_period(reading)
   axes.has_sizes()
   axes.is_stuck(reading)
-  prove axes.circle() <= axes.order()
 }

@@ -89,7 +89,6 @@ pub simd fn Landmarks.of(modulus: Modulus, order: Order, share: Share) -> Landma
   // Landmarks don't overlap, so a search passes fewer of them than the share's stride.
   spacing = max(order.ceil_div(most_steps), least_spacing)
   steps = order.ceil_div(spacing)
-  prove spacing <= 8 * share.stride and spacing < 1 << 61
   prove 1 <= steps <= most_steps and (steps - 1) * spacing < order <= steps * spacing
 
   bits = Stream(modulus)
@@ -119,13 +118,10 @@ inline fn Slots.of(
 
   ring = Ring(modulus)
   giant_step = ring.after(u64(spacing))
-  proof modulus.ticks_on(0)
   var position: Position = 0
   spec var leads: List<Int> = []
   for step in 0..steps {
     invariant position == modulus.after(step * spacing) and modulus.holds(position)
-    invariant slots.entries.size == 2 * steps and slots.tag_shift == lead_bits + steps.bit_width()
-    invariant leads.size == step and slots.has_steps(modulus, spacing, leads)
 
     var scan = Scan(bits, position)
     (lead, window) = try scan.next(bits, 1 << lead_bits)
@@ -133,8 +129,6 @@ inline fn Slots.of(
 
     spec before = slots
     rest = u64((step + 1) * (1 << lead_bits) + lead)
-    prove rest == rest_for(step, lead) and rest >> slots.tag_shift == 0
-    prove step * spacing <= (steps - 1) * spacing
     if not slots.insert(window, rest) { return none }
     proof {
       before.takes_step(slots, modulus, spacing, leads, lead)
@@ -176,14 +170,12 @@ pub simd fn Landmarks.logarithm(
       <= (most_probes + 2) * most_lookups + 1800 + multiplying_steps * Sought.confirms.calls.size
   }
 
-  prove most_lookups >= least_stride and 1 <= @spacing <= 8 * most_lookups and @spacing < 1 << 61
   proof if count >= 0 { @has_goal(count, order, most_lookups) }
   spec gap = @gap_from(count, order)
   spec goal = @goal_from(count, order)
   spec var passed = 0
   var scan = Scan(@stream, position)
   for lookups in 0..most_lookups {
-    invariant scan.origin == position and scan.is_in(modulus)
     invariant count < 0 or scan.place(modulus) <= goal
     invariant count < 0
       or lookups == 0
@@ -197,13 +189,8 @@ pub simd fn Landmarks.logarithm(
         + scan.end
         + 40 * multiplying_steps * Sought.confirms.calls.size
 
-    spec from = scan.place(modulus)
-    proof stream.clear_has_none(modulus, position, from, @spacing + (1 << lead_bits), goal)
     (baby_steps, window) = try scan.next(@stream, @spacing + (1 << lead_bits))
     proof {
-      stream.clear_has_none(modulus, position, from, baby_steps, goal)
-      stream.clear_has_none(modulus, position, baby_steps + 1, scan.place(modulus), goal)
-      stream.clear_has_none(modulus, position, gap, goal, baby_steps)
       if count >= 0 and lookups > 0 {
         stream.landmarks_stay_apart(modulus, position, passed, baby_steps)
       }
@@ -249,8 +236,6 @@ inline fn Landmarks.find(
     cost.steps() <= most_probes + multiplying_steps * Sought.confirms.calls.size
   }
 
-  prove @slots.has_steps(modulus, @spacing, @leads) and modulus.after(order) == 0
-  prove @slots.are_true(modulus, @spacing)
   proof if is_there { @slots.entry_splits(window, wanted) }
   var slot = @slots.first_slot(window)
   for probes in 0..most_probes {

@@ -47,7 +47,6 @@ pub inline fn LinearMap.apply(self, input: u64) -> u64 {
 
     prove low_bits(input, 4 * place + 4)
       == low_bits(input, 4 * place) ^ ((rest & 15) <<% (4 * place))
-    proof @matrix.adds(low_bits(input, 4 * place), (rest & 15) <<% (4 * place))
     output ^= row[Int(rest & 15)]
     rest >>= 4
   }

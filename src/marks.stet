@@ -60,20 +60,12 @@ pub fn Marks.new(take marks: List<Mark>) -> Marks {
       and every done in 0..at { passes(filter, marks[done].position()) }
 
     (word, bits) = filter_bits(mark.position(), marks.size)
-    spec before = filter[..]
     filter[word] |= bits
-    prove every done in 0..at { passes(filter, marks[done].position()) } by {
-      still_passes(before, word, bits, marks[done].position())
-    }
+    prove every done in 0..at { passes(filter, marks[done].position()) }
   }
 
   sorted.sort_unstable(edit marks, (a, b) => a.position() < b.position())
   if not is_in_order(marks) { panic("a sort puts its items in order") }
-  prove every at in 0..positions.size {
-    any mark in marks { mark.position() == positions[at] }
-  } by {
-    prove marks.has(numbered[at])
-  }
 
   Marks { filter, by_position: marks, positions: proof_only(positions) }
 }
@@ -83,8 +75,6 @@ fn is_in_order(marks: [Mark]) -> Bool {
   claim not result or are_in_order(marks)
 
   for at in 1..marks.size {
-    invariant are_in_order(marks[..min(at, marks.size)])
-
     if marks[at - 1].position() > marks[at].position() { return false }
   }
 
@@ -95,11 +85,6 @@ spec fn are_in_order(marks: [Mark]) -> Bool {
   every j in 0..marks.size {
     every i in 0..j { marks[i].position() <= marks[j].position() }
   }
-}
-
-proof fn still_passes(filter: [u32], word: Int, bits: u32, position: Position) {
-  require passes(filter, position), 0 <= word < filter.size
-  claim passes(filter.with_item_at(word, filter[word] | bits), position)
 }
 
 pub fn Marks.size(self) -> Size {

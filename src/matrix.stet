@@ -114,10 +114,7 @@ inline fn Matrix.add_columns(self, edit sums: [u64; 8], input: u64, byte: Int) {
   claim total(sums) == combined(@columns, input, 8 * byte + 8)
 
   for k in 0..8 {
-    invariant total(sums) == combined(@columns, input, 8 * byte + k)
-
     column = if (input >> (8 * byte + k)) & 1 != 0 { @columns[8 * byte + k] } else { 0 }
-    prove combined(@columns, input, 8 * byte + k + 1) == total(sums) ^ column
     spec before = total(sums)
     sums[k] ^= column
     prove total(sums) == before ^ column by { cases k }
@@ -130,8 +127,6 @@ pub fn Matrix.inverse(self) -> Matrix? {
 
   candidate = try @eliminated()
   for at in 0..@width {
-    invariant every done in 0..at { candidate.value(@columns[done]) == unit(done) }
-
     if candidate.apply(@columns[at]) != u64(1) << at { return none }
   }
 
@@ -163,11 +158,8 @@ fn Matrix.eliminated(self) -> Matrix? {
 
     pivot = output.trailing_zeros()
     for other in 0..@width {
-      invariant every each_input in inputs { fits(each_input, @width) }
-
       mask = 0 -% ((outputs[other] >> pivot) & 1)
       outputs[other] ^= output & mask
-      prove fits(input & mask, @width)
       proof xor.sum_fits(inputs[other], input & mask, @width)
       inputs[other] ^= input & mask
     }
@@ -177,9 +169,6 @@ fn Matrix.eliminated(self) -> Matrix? {
 
   var columns = [u64(0); 64], width: Width = 1
   for at in 0..@width {
-    invariant every unused in width..64 { columns[unused] == 0 }
-    invariant every column in columns { fits(column, @width) }
-
     pivot = outputs[at].trailing_zeros()
     columns[pivot] = inputs[at]
     width = max(width, pivot + 1)

@@ -204,7 +204,6 @@ proof fn field_answers(field: Field, reading: u64, answer: u64?) {
   field.reaches_all_but_one(reading)
   ticks = answer else return
   field.names_state(reading)
-  field.exp_is_state(ticks)
   field.pattern.is_first(field.start, field.period(), ticks)
 }
 
@@ -233,10 +232,6 @@ proof fn search_answers(
     orbit.follows_pattern(pattern, ticks)
     pattern.is_first(start, period, ticks)
   } else {
-    prove every ticks in 0..period { pattern.after(start, ticks) != reading } by {
-      orbit.follows_pattern(pattern, ticks)
-    }
-
     pattern.is_never_reached(start, period, reading)
   }
 }

@@ -61,12 +61,7 @@ pub simd fn NecklaceTable.of(
   })
 
   // An unused slot may still hold a scrambled necklace.
-  for slot in 0..giant_steps.size {
-    invariant giant_steps.size == hash.slots
-      and every done in 0..slot { giant_steps[done] < modulus }
-
-    giant_steps[slot] = min(giant_steps[slot], modulus - 1)
-  }
+  for slot in 0..giant_steps.size { giant_steps[slot] = min(giant_steps[slot], modulus - 1) }
 
   NecklaceTable { rotations, hash, giant_steps, modulus: proof_only(modulus) }
 }
@@ -90,10 +85,6 @@ pub inline fn NecklaceTable.logarithm(self, word: u32) -> u64 {
 proof fn shift_grows(number: u64, shift: Int, bits: HalfWidth) {
   require number <= 0xffff_ffff, 0 <= shift <= bits
   claim number << shift <= number * (1 << bits)
-
-  prove 1 << shift <= 1 << bits
-
-  cases shift
 }
 
 fn Rotations.new(bits: HalfWidth) -> Rotations {

@@ -44,7 +44,6 @@ pub fn basis_of(field: Field) -> Matrix? {
   while untried > 0 {
     untried -= 1
     first = (first +% 0x9e37_79b9_7f4a_7c15) & field.period()
-    proof field.holds_up_to_period(first)
     if basis_from(field, first) is some(basis) { return basis }
   }
 
@@ -64,12 +63,6 @@ fn basis_from(field: Field, first: Element) -> Matrix? {
     field.squares_go_round(first)
   }
 
-  prove every at in 0..field.width {
-    squares.columns[(at + 1) % field.width] == field.times(squares.columns[at], squares.columns[at])
-  } by {
-    cases at + 1 == field.width
-  }
-
   proof is_inverse_of_squares(field, squares, basis)
   basis
 }
@@ -77,15 +70,11 @@ fn basis_from(field: Field, first: Element) -> Matrix? {
 proof fn rotations_add(a: u64, b: u64, width: Width) {
   claim rotated(a ^ b, 1, width) == rotated(a, 1, width) ^ rotated(b, 1, width)
   claim fits(rotated(a, 1, width), width)
-
-  cases width
 }
 
 proof fn rotates_unit(at: Int, width: Width) {
   require 0 <= at < width
   claim rotated(unit(at), 1, width) == unit(if at + 1 == width { 0 } else { at + 1 })
-
-  cases width
 }
 
 proof fn rotating_squares(field: Field, squares: Matrix, word: u64) {
@@ -110,9 +99,7 @@ proof fn rotating_squares(field: Field, squares: Matrix, word: u64) {
         == square_of(field, squares, a) ^ square_of(field, squares, b)
     }
   } by {
-    squares.adds(a, b)
     field.holds_answer(squares, a)
-    field.holds_answer(squares, b)
     field.squares_add(squares.value(a), squares.value(b))
   }
 
@@ -120,8 +107,6 @@ proof fn rotating_squares(field: Field, squares: Matrix, word: u64) {
     squares.value(rotated(unit(at), 1, width)) == square_of(field, squares, unit(at))
   } by {
     rotates_unit(at, width)
-    prove (at + 1) % width == if at + 1 == width { 0 } else { at + 1 }
-    squares.has_column(at)
     squares.has_column((at + 1) % width)
   }
 
@@ -146,7 +131,6 @@ proof fn is_inverse_of_squares(field: Field, squares: Matrix, basis: Matrix) {
       or squares.value(basis.value(element)) == element
         and squares_by_rotating(field, basis, element)
   } by {
-    field.holds_up_to_period(element)
     squares.is_undone_both_ways(basis, element)
     rotating_squares(field, squares, basis.value(element))
     rotations_add(basis.value(element), 0, field.width)
@@ -169,8 +153,6 @@ proof fn rotates_on(word: u64, places: Int, width: Width) {
   require fits(word, width), 0 <= places < width <= 32
   claim rotated(rotated(word, places, width), 1, width) == rotated(word, places + 1, width)
   claim rotated(word, 0, width) == word
-
-  cases width
 }
 
 pub proof fn doubling_rotates(field: Field, basis: Matrix, ticks: Int, doublings: Int) {
@@ -179,11 +161,9 @@ pub proof fn doubling_rotates(field: Field, basis: Matrix, ticks: Int, doublings
     == rotated(word_of(field, basis, ticks), doublings, field.width)
 
   field.exp_is_state(ticks)
-  prove squares_by_rotating(field, basis, field.exp(ticks))
   rotates_on(word_of(field, basis, ticks), max(0, doublings - 1), field.width)
   if doublings == 0 { return }
   half = ticks * (1 << (doublings - 1))
-  prove ticks * (1 << doublings) == half + half by { cases doublings }
   doubling_rotates(field, basis, ticks, doublings - 1)
   field.exps_multiply(half, half)
   prove squares_by_rotating(field, basis, field.exp(half))

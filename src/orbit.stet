@@ -52,13 +52,9 @@ pub simd fn Orbit.follow(machine: Affine, start: u64) -> Orbit? {
   claim if result is some(orbit) { orbit.start == start and orbit.machine() == machine }
 
   spec track = Track { machine, start }
-  proof {
-    track.changes_shift(0)
-    track.changes_add(0, 0)
-  }
+  proof { track.changes_shift(0) }
 
   var rows = [Row { bits: 0, position: 0 }; 64], degree = 0, state = start
-  prove track.has_basis(rows[..0]) by { unfold track.has_basis(rows[..0]) }
   loop {
     invariant 0 <= degree <= 64 and track.has_basis(rows[..degree])
     invariant if degree == 0 { state == start } else { machine.next(start) != start }
@@ -82,7 +78,6 @@ pub simd fn Orbit.follow(machine: Affine, start: u64) -> Orbit? {
     if degree == 64 { panic("65 words of 64 bits can't be independent") }
     added = Row { bits: rest.bits, position: rest.position ^ (u64(1) << degree) }
     spec before = rows[..degree]
-    prove added == track.next_row(before)
     add_row(edit rows[..degree + 1], added)
     proof {
       track.extends(before, rows[..degree + 1])
@@ -101,15 +96,6 @@ inline fn add_row(edit rows: [Row], added: Row) {
 
   last = rows.size - 1
   for at in 0..last {
-    invariant every other in 0..last {
-      rows[other]
-        == if other < at {
-          (old rows)[other].plus(added.part((old rows)[other].bits))
-        } else {
-          (old rows)[other]
-        }
-    }
-
     part = added.part_in(rows[at].bits)
     rows[at] = Row { bits: rows[at].bits ^ part.bits, position: rows[at].position ^ part.position }
   }
@@ -139,8 +125,6 @@ pub fn Orbit.state(self, position: Position, pattern: Pattern) -> u64 {
   proved require @follows(pattern) and @modulus.holds(position)
   claim result == @state_at(position)
 
-  prove position.bit_width() <= @modulus.degree
-  proof @track().changes_add(0, 0)
   var sum = @start, state = @start
   for at in 0..position.bit_width() {
     invariant state == pattern.after(@start, at) and sum == @state_at(low_bits(position, at))

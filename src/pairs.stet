@@ -63,10 +63,6 @@ pub simd fn Pairs.of(basis: Basis) -> Pairs? {
   }
 
   q = 1 << basis.digit_bits
-  proof {
-    basis.axes.has_sizes()
-    has_sizes(basis.digit_bits)
-  }
 
   digits = basis.digits(q + overrun)
   digit_logarithms = basis.logarithms(digits, q)
@@ -83,7 +79,6 @@ pub simd fn Pairs.of(basis: Basis) -> Pairs? {
 
   var by_direction = List.filled(q / 2 + 1, u32(unset)), power = basis.one()
   for logarithm in 0..q / 2 + 1 {
-    invariant basis.is_power(power, logarithm) and by_direction.size == q / 2 + 1
     invariant every direction, entry in by_direction {
       entry == unset or is_entry(basis.axes, direction, entry)
     }
@@ -121,7 +116,6 @@ pub inline fn Pairs.logarithm(self, pair: Pair) -> u64 {
   claim never panics
 
   (direction, swap_shift, scale) = @split(pair)
-  prove direction < @by_direction.size
   proof @rescales(pair, direction, swap_shift, scale)
   (u64(@by_direction[direction]) << swap_shift) + @scaled(scale)
 }
@@ -130,11 +124,6 @@ pub inline fn Pairs.add(self, a: Pair, b: Pair) -> Pair {
   proved require @holds(a) and @holds(b)
   claim @holds(result)
   claim never panics
-
-  proof {
-    @axes.digits_add(a.low, b.low)
-    @axes.digits_add(a.high, b.high)
-  }
 
   Pair { low: a.low ^ b.low, high: a.high ^ b.high }
 }
@@ -169,10 +158,6 @@ inline fn Pairs.split(self, pair: Pair) -> (Int, SwapShift, u32) {
 
   (bits, last) = (@digit_bits, Int(@last_digit))
   (low, high) = (Int(@digit_logarithms[pair.low]), Int(@digit_logarithms[pair.high]))
-  proof {
-    @has_logarithms(pair)
-    has_sizes(bits)
-  }
 
   // A branch for the swap would go each way half of the time.
   difference = low - high + (((low - high) >> 63) & last)
@@ -195,7 +180,7 @@ inline fn Pairs.split(self, pair: Pair) -> (Int, SwapShift, u32) {
 // A digit's logarithm as a pair, which is q + 1 times its own.
 inline fn Pairs.scaled(self, scale: u32) -> u32 {
   proved require scale < @last_digit
-  claim result == @axes.circle() * scale by { cases @digit_bits }
+  claim result == @axes.circle() * scale
   claim never panics
 
   scale | (scale <<% @digit_bits)
@@ -206,11 +191,6 @@ inline fn Pairs.scaled_product(self, a: Pair, b: Pair, scale: u32) -> Pair {
   proved require @holds(a) and @holds(b) and scale <= 4 * @last_digit
   claim @holds(result)
   claim never panics
-
-  proof {
-    @axes.digits_add(a.low, a.high)
-    @axes.digits_add(b.low, b.high)
-  }
 
   crossed = @digit_product(a.low ^ a.high, b.low ^ b.high, Int(scale) + @norm_logarithm)
   (low, high) = (@digit_product(a.low, b.low, scale), @digit_product(a.high, b.high, scale))
@@ -231,6 +211,5 @@ inline fn Pairs.digit_product(self, a: u16, b: u16, scale: Size) -> u16 {
   proof @has_logarithms(Pair { low: a, high: b })
   sum = scale + @digit_logarithms[a] + @digit_logarithms[b]
   folded = (sum & @last_digit) + (sum >> @digit_bits)
-  prove 0 <= folded < @digits.size by { cases @digit_bits }
   @digits[folded]
 }

@@ -42,7 +42,8 @@ pub fn factors(ring: Ring) -> List<Order>? {
   var powers = List<Order>(), rest = one_tick, previous = 0, left = primes.size
   spec var bases: List<Int> = []
   while rest != 0 {
-    invariant has_taken(ring.modulus, powers, bases, rest) and ring.modulus.holds(rest)
+    // `rest` is where the powers' product of ticks leads, and that product divides the period.
+    invariant has_taken(ring.modulus, powers, bases, rest)
     invariant powers.size == bases.size and previous == (bases.last() else 0)
     invariant 0 <= left <= primes.size
       and if bases.size > 0 { left < primes.size and previous == primes[left] }
@@ -79,7 +80,6 @@ fn largest_prime(ring: Ring, position: Position, count: Size) -> Size? {
   spec var times = 1
   for at in 0..count {
     invariant times >= 1 and rest == ring.modulus.multiple(position, times)
-    invariant rest != 0 and ring.modulus.holds(rest)
 
     rest = ring.times(rest, u64(primes[at]))
     if rest == 0 {
@@ -102,12 +102,7 @@ pub fn multiplied(orders: [Order]) -> u64 {
   claim result == product(orders)
 
   var period: u64 = 1
-  for at, order in orders {
-    invariant period == product(orders[..at])
-
-    prove orders[..at + 1][..at] == orders[..at]
-    period *= u64(order)
-  }
+  for order in orders { period *= u64(order) }
 
   period
 }

@@ -46,12 +46,10 @@ pub fn divide(orders: [Order], room: Int, work_limit: Int) -> List<Share> fails 
   }
 
   fewest = lookups_at(orders, 0)
-  proof has_fewest_lookups(orders)
   if fewest > work_limit { fail :lookups(Int(fewest)) }
 
   smallest = furthest(0, Int.max_value(), scale => lookups_at(orders, scale) <= work_limit)
   needed = marks_at(orders, smallest)
-  proof has_most_marks(orders, smallest)
   if needed > room { fail :marks(Int(needed)) }
 
   fastest = furthest(smallest, 0, scale => {
@@ -95,16 +93,4 @@ fn furthest(from: Scale, to: Scale, passes: pure fn(Scale) -> Bool) -> Scale {
   }
 
   good
-}
-
-proof fn has_fewest_lookups(orders: [Order]) {
-  claim (lookups_at(orders, 0) - orders.size) * max_marks <= orders.sum(order => order)
-
-  if orders.size > 0 { has_fewest_lookups(orders[..orders.size - 1]) }
-}
-
-proof fn has_most_marks(orders: [Order], scale: Scale) {
-  claim marks_at(orders, scale) <= orders.sum(order => order)
-
-  if orders.size > 0 { has_most_marks(orders[..orders.size - 1], scale) }
 }

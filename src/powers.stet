@@ -29,8 +29,6 @@ proof fn digit_is_at(place: Int, digit: Int, digit_bits: DigitBits) {
   require place >= 0, 0 <= digit < 1 << digit_bits
   claim ticks_at(place * (1 << digit_bits) + digit, digit_bits)
     == digit * place_value(place, digit_bits)
-
-  index_splits(place, digit, 1 << digit_bits)
 }
 
 proof fn places_cover_width(place: Int, digit_bits: DigitBits) {
@@ -38,7 +36,6 @@ proof fn places_cover_width(place: Int, digit_bits: DigitBits) {
   claim place_value(place, digit_bits) == 1 << (place * digit_bits)
 
   if place > 0 { places_cover_width(place - 1, digit_bits) }
-  cases digit_bits
 }
 
 // The widest digits whose table fits in `room` bytes.
@@ -78,7 +75,6 @@ pub fn Powers.new(field: Field, digit_bits: DigitBits) -> Powers {
     for digit in 0..row_size {
       invariant digit_power == field.exp(digit * place_value(place, digit_bits))
         and by_digit.size == place * row_size + digit
-      invariant every at, power in by_digit { power == field.exp(ticks_at(at, digit_bits)) }
 
       proof {
         digit_is_at(place, digit, digit_bits)
@@ -169,7 +165,6 @@ inline fn Powers.power_at(self, row: Int, place: ProofOnly<Int>, digit: u64) -> 
     @field.exp_is_state(digit * place_value(place, @digit_bits))
   }
 
-  prove row + digit < @by_digit.size by { cases @digit_bits }
   @by_digit[row + Int(digit)]
 }
 

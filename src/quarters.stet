@@ -274,7 +274,7 @@ inline fn Quarters.remainder(
 
 // A branch here would go each way half of the time.
 inline fn either(is_first: Bool, first: u64, second: u64) -> u64 {
-  claim result == if is_first { first } else { second } by { cases is_first }
+  claim result == if is_first { first } else { second }
   claim never panics
 
   mask = 0 -% u64(Int(is_first))
@@ -325,7 +325,6 @@ inline fn Steps.points(self, count: u32) -> (Point, Point) {
   claim @circle.holds(result.0) and @circle.holds(result.1)
   claim never panics
 
-  prove count >> @near_bits <= (@large_factor / 2) >> @near_bits by { cases @near_bits }
   (@near[count & (@near.size - 1)], @far[count >> @near_bits])
 }
 
@@ -351,9 +350,6 @@ fn Multiples.of(circle: Circle, powers: Powers, factoring: Factoring) -> Multipl
   // No key is all ones, so an unused slot matches none.
   var by_slot = List.filled(hash.slots, Multiple { key: 0xffff_ffff, ticks: 0 })
   for at in 0..Int(factoring.small) {
-    invariant by_slot.size == hash.slots
-      and every held in by_slot { held.ticks < factoring.small * factoring.large }
-
     entry = multiple(circle, powers, factoring.large * u32(at))
     by_slot[hash.slot(entry.key)] = entry
   }

@@ -48,6 +48,4 @@ proof fn folds(number: u64, bits: HalfWidth) {
   require number < last * (last + 1)
 
   claim folded < 2 * last and folded % last == number % last
-
-  cases bits
 }

@@ -110,7 +110,7 @@ pub fn Modulus.new(degree: Degree, lower_terms: u64) -> Modulus {
 
 // Whether x divides the modulus, so that ticking never comes back to 0.
 pub fn Modulus.drops_a_bit(self) -> Bool {
-  claim result == (@lower_terms() & 1 == 0) by { cases @degree }
+  claim result == (@lower_terms() & 1 == 0)
 
   @terms & 1 == 0
 }
@@ -213,7 +213,6 @@ pub fn Ring.times_both(self, position: Position, first: u64, second: u64) -> (Po
     invariant doubled == @modulus.multiple(position, unit(max(0, at - 1)))
     invariant first_sum == @modulus.multiple(position, low_bits(first, at))
     invariant second_sum == @modulus.multiple(position, low_bits(second, at))
-    invariant @modulus.holds(doubled) and @modulus.holds(first_sum) and @modulus.holds(second_sum)
 
     proof {
       xor.next_bit(first, at)
@@ -224,7 +223,6 @@ pub fn Ring.times_both(self, position: Position, first: u64, second: u64) -> (Po
     }
 
     if at > 0 { doubled = @double(doubled) }
-    prove doubled == @modulus.multiple(position, unit(at))
     if (first >> at) & 1 == 1 { first_sum = @accumulate(first_sum, doubled) }
     if (second >> at) & 1 == 1 { second_sum = @accumulate(second_sum, doubled) }
   }
@@ -238,7 +236,6 @@ pub fn Ring.times_both(self, position: Position, first: u64, second: u64) -> (Po
 pub fn Ring.after(self, ticks: u64) -> Position {
   claim result == @modulus.after(ticks) and @modulus.holds(result)
 
-  proof @modulus.ticks_on(0)
   var position: Position = 0
   for at in reverse 0..ticks.bit_width() {
     invariant position == @modulus.after(xor.high_bits(ticks, at)) and @modulus.holds(position)

@@ -69,11 +69,7 @@ pub fn cycles_of(ring: Ring, period: u64, orders: [Order]) -> List<Cycle> {
 
   var cycles = List<Cycle>()
   cycles.reserve(orders.size)
-  for at, order in orders {
-    invariant are_cycles_of(cycles, ring.modulus, period, orders[..at])
-
-    cycles.push(cycle_of(ring, period, order))
-  }
+  for order in orders { cycles.push(cycle_of(ring, period, order)) }
 
   cycles
 }
@@ -116,7 +112,7 @@ pub fn Search.new(
 
 // What a Search will take, apart from its marks.
 pub fn fixed_bytes(orbit: Orbit, ring: Ring, cycles: [Cycle]) -> Int {
-  claim result <= 2048 * (3 + cycles.size) by { has_small_cycles(cycles) }
+  claim result <= 2048 * (3 + cycles.size)
 
   orbit.bytes() + ring.bytes() + cycles.sum(cycle => cycle.bytes())
 }

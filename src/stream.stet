@@ -97,14 +97,9 @@ fn row_at(modulus: Modulus, to_position: Matrix, place: Int) -> [Block; 16] {
   proof zeros_are_a_block(modulus, to_position)
   var row = [if place == 0 { constant } else { [[u64(0); 8]; 2] }; 16]
   for at in 0..4 {
-    invariant every done in 0..1 << at {
-      is_block(modulus, to_position, row[done], u64(done) <<% (4 * place), place == 0)
-    }
-
     bit = u64(1) << (4 * place + at)
     whole = block_of(modulus, to_position, bit)
     column = sum(whole, constant)
-    proof blocks_add(modulus, to_position, column, whole, constant, bit, 0, true, true)
     prove is_block(modulus, to_position, column, bit, false)
     for lower in 0..1 << at {
       invariant every done in 0..(1 << at) + lower {
@@ -145,7 +140,6 @@ inline fn Stream.block(self, window: u64, position: ProofOnly<Position>) -> Bloc
   claim has_lanes(@modulus, result, position)
   claim cost.steps() <= 16
 
-  proof zeros_are_a_block(@modulus, @to_position)
   var block = [[u64(0); 8]; 2], rest = window
   for place, row in @blocks {
     invariant rest == xor.high_bits(window, 4 * place)
@@ -238,7 +232,6 @@ pub inline fn Scan.next(edit self, stream: Stream, reach: Int) -> (Int, u64)? {
   claim if result is none { 40 * cost.steps() <= max(0, reach + block_ticks - old @end) }
   claim @end <= max(old @end, reach + block_ticks)
 
-  proof clear_has_none(modulus, @origin, 0, 0, from)
   if @lanes_left == 0 and not @skip_blocks(stream, reach) { return none }
   @take_landmark(proof_only(modulus))
 }
@@ -291,10 +284,8 @@ inline fn Scan.skip_blocks(edit self, stream: Stream, reach: Int) -> Bool {
   claim @end <= max(old @end, reach + block_ticks)
 
   prove from == @end and @end >= 0 and modulus.holds(@origin) and @places_done == 0
-  proof clear_has_none(modulus, @origin, 0, 0, from)
   var window = @lanes[15], start = @end
   while start < reach {
-    invariant from <= start <= max(from, reach + block_ticks) and 40 * cost.steps() <= start - from
     invariant window == window_at(modulus, @origin, start)
       and is_clear(modulus, @origin, from, start)
     decreases reach + block_ticks - start
@@ -303,17 +294,7 @@ inline fn Scan.skip_blocks(edit self, stream: Stream, reach: Int) -> Bool {
     block = stream.block(window, proof_only(modulus.later(@origin, start)))
     proof lanes_are_later(modulus, @origin, start, block)
     with_landmarks = lanes_with_landmarks(block)
-    prove marks_lanes(modulus, @origin, start, with_landmarks, 0)
-    proof {
-      starts_at_lane(modulus, @origin, start, with_landmarks, 0)
-      clear_parts_join(
-        modulus,
-        @origin,
-        from,
-        start,
-        first_marked(modulus, @origin, start, with_landmarks, 0),
-      )
-    }
+    proof { starts_at_lane(modulus, @origin, start, with_landmarks, 0) }
 
     prove block[1][7] == lane_in(block, 15)
     (window, start) = (block[1][7], start + block_ticks)
@@ -366,7 +347,6 @@ inline fn sum(a: Block, b: Block) -> Block {
 fn window_by_ticking(modulus: Modulus, position: Position) -> u64 {
   claim if modulus.holds(position) { result == window_of(modulus, position) }
 
-  proof if modulus.holds(position) { modulus.later_ticks_on(position, 0) }
   var walker = position, bits: u64 = 0
   for at in 0..64 {
     invariant if modulus.holds(position) {
@@ -392,14 +372,10 @@ fn block_of(modulus: Modulus, to_position: Matrix, window: u64) -> Block {
   position = to_position.apply(first_bits)
   proof to_position.answer_fits(first_bits, modulus.degree)
   prove position == position_of(modulus, to_position, window) and modulus.holds(position)
-  proof modulus.later_ticks_on(position, 0)
 
   var walker = position, block = [[u64(0); 8]; 2]
   for lane in 0..16 {
     invariant walker == modulus.later(position, lane * lane_ticks) and modulus.holds(walker)
-    invariant every done in 0..lane {
-      lane_in(block, done) == window_at(modulus, position, done * lane_ticks)
-    }
 
     block[lane / 8][lane % 8] = window_by_ticking(modulus, walker)
     for ticks in 0..lane_ticks {
@@ -411,6 +387,5 @@ fn block_of(modulus: Modulus, to_position: Matrix, window: u64) -> Block {
     }
   }
 
-  proof whole_block_has_lanes(modulus, to_position, block, window)
   block
 }

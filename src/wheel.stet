@@ -72,7 +72,7 @@ pub fn Wheel.of(powers: Powers, orders: [Order]) -> Wheel? {
 
   field = powers.field.value
   period = Mersenne(field.width)
-  prove period.value == field.period() and field.stuck <= period.value by { cases field.width }
+  prove period.value == field.period() and field.stuck <= period.value
   turner = try Turner.of(field, if orders is [small, _] { u8(small) } else { none })
   necklaces = try NecklaceTable.of(
     try large_classes(field.width, orders),

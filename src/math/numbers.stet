@@ -15,13 +15,6 @@ pub spec fn is_prime(number: Int) -> Bool {
   number >= 2 and every divisor in 2..number { number % divisor != 0 }
 }
 
-pub proof fn divides_multiple(divisor: Int, number: Int, times: Int) {
-  require divisor >= 1, number >= 0, times >= 0, number % divisor == 0
-  claim (number * times) % divisor == 0
-
-  division_is_unique(number * times, divisor, number / divisor * times, 0)
-}
-
 pub proof fn gcd_divides(a: Int, b: Int) {
   require a >= 0, b >= 0, a + b > 0
   decreases b
@@ -29,8 +22,6 @@ pub proof fn gcd_divides(a: Int, b: Int) {
 
   if b == 0 { return }
   gcd_divides(b, a % b)
-  common = gcd(a, b)
-  division_is_unique(a, common, b / common * (a / b) + a % b / common, 0)
 }
 
 // Bezout's numbers: `first` times a, plus `second` times b, is their greatest common divisor.
@@ -64,9 +55,7 @@ pub proof fn coprime_by_mix(a: Int, b: Int, first: Int, second: Int) {
   claim are_coprime(a, b) and are_coprime(b, a)
 
   gcd_divides(a, b)
-  gcd_divides(b, a)
   divides_one(gcd(a, b), a, b, first, second)
-  divides_one(gcd(b, a), a, b, first, second)
 }
 
 pub proof fn divides_one(divisor: Int, a: Int, b: Int, first: Int, second: Int) {
@@ -80,14 +69,11 @@ pub proof fn divides_one(divisor: Int, a: Int, b: Int, first: Int, second: Int) 
 
   times = first * (a / divisor) + second * (b / divisor)
   prove divisor * times == 1
-  cases times > 0
 }
 
 pub proof fn coprime_commutes(a: Int, b: Int) {
   require are_coprime(a, b)
   claim are_coprime(b, a)
-
-  coprime_by_mix(a, b, mix(a, b).first, mix(a, b).second)
 }
 
 pub proof fn coprime_to_product(number: Int, a: Int, b: Int) {
@@ -101,7 +87,6 @@ pub proof fn coprime_to_product(number: Int, a: Int, b: Int) {
     coprime_by_mix(number, b, both.first, both.second * a)
   } else if are_coprime(number, a) and are_coprime(number, b) {
     (with_a, with_b) = (mix(number, a), mix(number, b))
-    prove with_a.second * a * (with_b.first * number + with_b.second * b) == with_a.second * a
     coprime_by_mix(
       number,
       a * b,
@@ -116,7 +101,6 @@ pub proof fn prime_divides_or_is_coprime(prime: Int, number: Int) {
   claim prime >= 2 and (number % prime == 0 or are_coprime(prime, number))
 
   gcd_divides(prime, number)
-  prove gcd(prime, number) <= prime
 }
 
 pub proof fn both_divide(number: Int, prime: Int, other: Int) {
@@ -148,10 +132,7 @@ proof fn coprime_to_power(number: Int, power: Int, prime: Int) {
   decreases power
   claim are_coprime(number, power)
 
-  if power == 1 {
-    coprime_by_mix(number, 1, 0, 1)
-    return
-  }
+  if power == 1 { return }
 
   coprime_to_power(number, power / prime, prime)
   coprime_to_product(number, power / prime, prime)
@@ -165,12 +146,8 @@ pub proof fn powers_are_coprime(a: Int, smaller: Int, b: Int, larger: Int) {
     is_power_of(b, larger)
   claim are_coprime(a, b) and are_coprime(b, a)
 
-  prime_divides_or_is_coprime(smaller, 0)
-  prime_divides_or_is_coprime(larger, smaller)
   coprime_to_power(larger, a, smaller)
   coprime_commutes(larger, a)
-  coprime_to_power(a, b, larger)
-  coprime_commutes(a, b)
 }
 
 pub spec fn product(numbers: [Int]) -> Int {
@@ -185,13 +162,9 @@ pub proof fn product_without(numbers: [Int], at: Int) {
   claim product(numbers) == product(numbers.without(at)) * numbers[at]
 
   (last, rest) = (numbers.size - 1, numbers.without(at))
-  if at == last {
-    prove rest == numbers[..last]
-    return
-  }
+  if at == last { return }
 
   product_without(numbers[..last], at)
-  prove rest[..last - 1] == numbers[..last].without(at) and rest[last - 1] == numbers[last]
 }
 
 pub proof fn product_ignores_order(a: [Int], b: [Int]) {
@@ -200,7 +173,6 @@ pub proof fn product_ignores_order(a: [Int], b: [Int]) {
   claim product(a) == product(b)
 
   last = a.last() else return
-  prove b.has(last)
   at = b.find(last) else return
   product_without(b, at)
   product_ignores_order(a[..a.size - 1], b.without(at))
@@ -210,7 +182,6 @@ pub proof fn coprime_to_all(number: Int, others: [Int]) {
   require number >= 1, every other in others { are_coprime(number, other) }
   claim are_coprime(number, product(others))
 
-  coprime_by_mix(number, 1, 0, 1)
   if others.size == 0 { return }
   coprime_to_all(number, others[..others.size - 1])
   coprime_to_product(number, product(others[..others.size - 1]), others[others.size - 1])
@@ -223,15 +194,6 @@ pub spec fn is_whole_factor(factor: Int, number: Int) -> Bool {
 
 pub spec fn is_factoring(factors: [Int], number: Int) -> Bool {
   product(factors) == number and every factor in factors { is_whole_factor(factor, number) }
-}
-
-pub proof fn same_floor_mod(a: Int, b: Int, turns: Int, modulus: Int) {
-  require modulus >= 1, a == b + turns * modulus
-  claim a.floor_mod(modulus) == b.floor_mod(modulus)
-
-  gap = a.floor_div(modulus) - b.floor_div(modulus) - turns
-  prove gap * modulus == b.floor_mod(modulus) - a.floor_mod(modulus)
-  cases gap > 0, gap < 0
 }
 
 // A function from `count` numbers to the same ones misses none, unless two share an answer.

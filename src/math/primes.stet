@@ -18,8 +18,6 @@ pub fn is_known_prime(number: Int) -> Bool {
   if number < 2 { return false }
   root = number.isqrt()
   for divisor in 2..root + 1 {
-    invariant every tried in 2..divisor { number % tried != 0 }
-
     if number % divisor == 0 { return false }
   }
 
@@ -44,9 +42,6 @@ proof fn other_divisor(number: Int, root: Int, divisor: Int) {
   }
 
   if divisor <= root or number % divisor != 0 { return }
-  prove (root + 1) * (root + 1) <= (root + 1) * divisor
-  quotient_bound(number, divisor, root + 1)
-  division_is_unique(number, number / divisor, divisor, 0)
 }
 
 const base = 3
@@ -58,18 +53,6 @@ spec fn power(exponent: Int, modulus: Int) -> Int {
   if exponent <= 0 or modulus < 2 { 1 } else { power(exponent - 1, modulus) * base % modulus }
 }
 
-proof fn remainders_multiply(a: Int, b: Int, modulus: Int) {
-  require a >= 0, b >= 0, modulus >= 1
-  claim a % modulus * b % modulus == a * b % modulus
-
-  division_is_unique(
-    a * b,
-    modulus,
-    a / modulus * b + a % modulus * b / modulus,
-    a % modulus * b % modulus,
-  )
-}
-
 proof fn powers_multiply(j: Int, k: Int, modulus: Int) {
   require j >= 0, k >= 0, modulus >= 2
   decreases k
@@ -77,8 +60,6 @@ proof fn powers_multiply(j: Int, k: Int, modulus: Int) {
 
   if k == 0 { return }
   powers_multiply(j, k - 1, modulus)
-  remainders_multiply(power(k - 1, modulus) * base, power(j, modulus), modulus)
-  remainders_multiply(power(j, modulus) * power(k - 1, modulus), base, modulus)
 }
 
 proof fn powers_wrap(exponent: Int, order: Int, modulus: Int) {
@@ -88,8 +69,6 @@ proof fn powers_wrap(exponent: Int, order: Int, modulus: Int) {
 
   if exponent < order { return }
   powers_wrap(exponent - order, order, modulus)
-  powers_multiply(exponent - order, order, modulus)
-  division_is_unique(exponent, order, (exponent - order) / order + 1, (exponent - order) % order)
 }
 
 proof fn power_by_divisor(exponent: Int, divisor: Int) {
@@ -99,14 +78,6 @@ proof fn power_by_divisor(exponent: Int, divisor: Int) {
 
   if exponent <= 0 { return }
   power_by_divisor(exponent - 1, divisor)
-  next = power(exponent - 1, huge) * base
-  remainders_multiply(power(exponent - 1, huge), base, divisor)
-  division_is_unique(
-    next,
-    divisor,
-    next / huge * (huge / divisor) + next % huge / divisor,
-    next % huge % divisor,
-  )
 }
 
 fn huge_power(exponent: Int) -> Int {
@@ -157,14 +128,11 @@ proof fn divides_the_order(prime: Int, divisor: Int, order: Int) {
   if order % prime == 0 { return }
 
   part = (huge - 1) / prime
-  power_by_divisor(huge - 1, divisor)
-  numbers.divides_multiple(order, order, part)
   powers_wrap(order * part, order, divisor)
   both_come_back(part, prime, order, divisor)
   power_by_divisor(part, divisor)
 
   less_one = power(part, huge) - 1
-  division_is_unique(less_one, divisor, power(part, huge) / divisor, 0)
   numbers.divides_one(
     divisor,
     less_one,
@@ -186,8 +154,6 @@ proof fn both_come_back(part: Int, a: Int, b: Int, modulus: Int) {
 
   if b == 0 { return }
   powers_wrap(a * part, b * part, modulus)
-  prove a % b * part < b * part
-  division_is_unique(a * part, b * part, a / b, a % b * part)
   both_come_back(part, b, a % b, modulus)
 }
 
@@ -223,10 +189,6 @@ proof fn has_no_small_divisor(divisor: Int) {
   claim huge % divisor != 0
 
   if huge % divisor != 0 { return }
-  no_divisor_to_root(61, 7)
-  no_divisor_to_root(151, 12)
-  no_divisor_to_root(331, 18)
-  no_divisor_to_root(1321, 36)
   power_by_divisor(huge - 1, divisor)
   comes_back_soon(divisor)
   prove every order in 1..divisor + 1 { power(order, divisor) != 1 } by {
@@ -235,8 +197,6 @@ proof fn has_no_small_divisor(divisor: Int) {
     divides_the_order(331, divisor, order)
     divides_the_order(1321, divisor, order)
     numbers.both_divide(order, 151, 61)
-    numbers.both_divide(order, 331, 151 * 61)
-    numbers.both_divide(order, 1321, 331 * 151 * 61)
   }
 }
 

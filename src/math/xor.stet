@@ -36,8 +36,6 @@ pub proof fn lanes_part(low: u64, high: u64, lane_bits: Int) {
 
   spec both = low ^ (high <<% lane_bits)
   claim fits(both, 2 * lane_bits) and low_bits(both, lane_bits) == low and both >> lane_bits == high
-
-  cases lane_bits
 }
 
 pub proof fn next_bit(bits: u64, at: Int) {
@@ -60,7 +58,7 @@ pub proof fn bit_of_unit(place: Int, at: Int) {
 
 pub proof fn bit_of_shift(bits: u64, places: Int, at: Int) {
   require 0 <= places < 64, 0 <= at < 64
-  claim has_bit(bits >> places, at) == has_bit(bits, at + places) by { cases places }
+  claim has_bit(bits >> places, at) == has_bit(bits, at + places)
 }
 
 pub proof fn bit_of_low_bits(bits: u64, count: Int, at: Int) {
@@ -113,7 +111,6 @@ pub proof fn agree(f: fn(u64) -> u64, g: fn(u64) -> u64, width: Int, input: u64)
   prove input == rest or input == rest ^ top
   prove f(rest ^ top) == f(rest) ^ f(top)
   prove g(rest ^ top) == g(rest) ^ g(top)
-  prove f(top) == g(top)
 }
 
 // The XOR of those of the first `count` columns whose bits are set.
@@ -161,8 +158,6 @@ pub proof fn applying_unfolds(polynomial: u64, f: fn(u64) -> u64, vector: u64) {
   require is_linear(f)
   claim applied(polynomial, f, vector)
     == with_last_term(f(applied(polynomial >> 1, f, vector)), polynomial, vector)
-
-  prove f(0 ^ 0) == f(0) ^ f(0)
 }
 
 pub proof fn applying_a_unit(at: Int, f: fn(u64) -> u64, vector: u64) {
@@ -170,10 +165,7 @@ pub proof fn applying_a_unit(at: Int, f: fn(u64) -> u64, vector: u64) {
   claim applied(unit(at), f, vector)
     == if at == 0 { vector } else { f(applied(unit(at - 1), f, vector)) }
 
-  prove f(0 ^ 0) == f(0) ^ f(0)
   prove unit(at) >> 1 == unit(at - 1) and (unit(at) & 1 == 1) == (at == 0)
-
-  applying_unfolds(unit(at), f, vector)
 }
 
 pub proof fn applying_adds(a: u64, b: u64, f: fn(u64) -> u64, vector: u64) {
@@ -232,7 +224,6 @@ pub proof fn applying_to_a_sum(polynomial: u64, f: fn(u64) -> u64, a: u64, b: u6
   applying_unfolds(polynomial, f, b)
   applying_unfolds(polynomial, f, a ^ b)
   (of_a, of_b) = (f(applied(polynomial >> 1, f, a)), f(applied(polynomial >> 1, f, b)))
-  prove f(applied(polynomial >> 1, f, a ^ b)) == of_a ^ of_b
   last_vectors_add(polynomial, of_a, of_b, a, b)
 }
 

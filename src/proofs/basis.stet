@@ -55,7 +55,6 @@ proof fn has_stride(field: Field, stride: Size, digit_bits: DigitBits) {
   claim stride * ((u64(1) << digit_bits) + 1) <= field.period()
 
   field.x_is_exp()
-  cases digit_bits
 }
 
 proof fn names_digit(axes: Axes, bits: u64) {
@@ -63,9 +62,6 @@ proof fn names_digit(axes: Axes, bits: u64) {
   claim axes.digit(digit_at(bits, axes.digit_bits)) == axes.digits.value(bits)
 
   axes.digits.ignores_high_bits(bits)
-  prove low_bits(bits, axes.digit_bits) == u64(digit_at(bits, axes.digit_bits)) by {
-    cases axes.digit_bits
-  }
 }
 
 proof fn unpacks_by_axes(axes: Axes, to_element: Matrix) {
@@ -85,7 +81,6 @@ proof fn unpacks_by_axes(axes: Axes, to_element: Matrix) {
     )
   } by {
     names_digit(axes, bits)
-    names_digit(axes, bits >> axes.digit_bits)
   }
 
   prove every at in 0..to_element.width { axes.field.holds(to_element.columns[at]) } by {
@@ -116,13 +111,6 @@ proof fn steps_by_matrices(
   }
 }
 
-proof fn shifts_add(a: u64, b: u64, digit_bits: DigitBits, feedback: u16) {
-  claim shifted(a ^ b, digit_bits, feedback)
-    == shifted(a, digit_bits, feedback) ^ shifted(b, digit_bits, feedback)
-
-  cases digit_bits
-}
-
 proof fn steps_by_feedback(axes: Axes, feedback: u16, step: Matrix) {
   spec digit_bits = axes.digit_bits
 
@@ -135,19 +123,9 @@ proof fn steps_by_feedback(axes: Axes, feedback: u16, step: Matrix) {
 
   claim steps_digits(axes, feedback)
 
-  prove every a: u64 {
-    every b: u64 {
-      shifted(a ^ b, digit_bits, feedback)
-        == shifted(a, digit_bits, feedback) ^ shifted(b, digit_bits, feedback)
-    }
-  } by {
-    shifts_add(a, b, digit_bits, feedback)
-  }
-
   prove every digit: u64 {
     digit > axes.scales() or step.value(digit) == shifted(digit, digit_bits, feedback)
   } by {
-    prove fits(digit, digit_bits) by { cases digit_bits }
     step.is_function(bits => shifted(bits, digit_bits, feedback), digit)
   }
 }
@@ -158,9 +136,7 @@ proof fn Basis.steps_digit(self, digit: u16, logarithm: Int) {
   spec next = shifted(digit, @digit_bits, @feedback)
   claim @axes.is_digit(u16.wrap(next), logarithm + 1)
 
-  prove @feedback <= @axes.scales()
-  prove next <= @axes.scales() and u64(u16.wrap(next)) == next by { cases @digit_bits }
-  prove @axes.digits.value(next) == @axes.times(@axes.digit(digit), @axes.scale(1))
+  prove next <= @axes.scales() and u64(u16.wrap(next)) == next
   @axes.scales_multiply(logarithm, 1)
   @axes.scale_is_power(logarithm + 1)
   @axes.digits_add(0, 0)
@@ -180,8 +156,8 @@ proof fn Basis.unpacks_bits(self, bits: u64) {
     @to_element.value(bits),
   )
 
-  prove digit_at(bits, @digit_bits) <= @axes.scales() by { cases @digit_bits }
-  prove digit_at(bits >> @digit_bits, @digit_bits) <= @axes.scales() by { cases @digit_bits }
+  prove digit_at(bits, @digit_bits) <= @axes.scales()
+  prove digit_at(bits >> @digit_bits, @digit_bits) <= @axes.scales()
 }
 
 proof fn Basis.packs_one(self) {
@@ -189,13 +165,9 @@ proof fn Basis.packs_one(self) {
   claim @is_power(Power { packed: one }, 0)
 
   prove fits(one, 2 * @digit_bits)
-      and digit_at(one, @digit_bits) == 1
-      and digit_at(one >> @digit_bits, @digit_bits) == 1 by {
-    cases @digit_bits
-  }
+    and digit_at(one, @digit_bits) == 1
+    and digit_at(one >> @digit_bits, @digit_bits) == 1
 
-  @unpacks_bits(one)
-  @axes.power_is_exp(0)
   @axes.has_one()
 }
 
@@ -208,12 +180,7 @@ proof fn Basis.spreads(self, bits: u64, lane_bits: DigitBits) {
 
   @unpacks_bits(bits)
   (low, high) = (low_bits(bits, @digit_bits), low_bits(bits >> @digit_bits, @digit_bits))
-  prove low == digit_at(bits, @digit_bits)
-      and high == digit_at(bits >> @digit_bits, @digit_bits) by {
-    cases @digit_bits
-  }
 
-  prove low < 1 << lane_bits and high < 1 << lane_bits
   xor.lanes_part(low, high, lane_bits)
 }
 
@@ -232,12 +199,9 @@ proof fn joins_by_axis(pairs: Basis, axis: Element, to_element: Matrix) {
   prove every at in 0..to_element.width { field.holds(to_element.columns[at]) } by {
     to_element.has_column(at)
     high = pairs.to_element.value(unit(at) >> (2 * pairs.digit_bits))
-    field.holds_answer(pairs.to_element, unit(at))
     field.modulus.product_holds(high, axis)
     field.modulus.holds_sum(pairs.to_element.value(unit(at)), field.times(high, axis))
   }
-
-  field.holds_columns(to_element)
 }
 
 proof fn QuarterBasis.spreads(self, spreading: Matrix, lane_bits: DigitBits, packed: u64) {
@@ -275,10 +239,7 @@ proof fn Basis.packs(self, pair: Pair) {
   }
 
   if pair.low > @axes.scales() or pair.high > @axes.scales() { return }
-  @unpacks_bits(bits)
   prove fits(bits, 2 * @digit_bits)
-      and digit_at(bits, @digit_bits) == pair.low
-      and digit_at(bits >> @digit_bits, @digit_bits) == pair.high by {
-    cases @digit_bits
-  }
+    and digit_at(bits, @digit_bits) == pair.low
+    and digit_at(bits >> @digit_bits, @digit_bits) == pair.high
 }

@@ -86,8 +86,6 @@ spec fn begins_at(bits: u64, doublings: Int, width: SuitedWidth) -> Bool {
 
 proof fn has_sizes(width: SuitedWidth) {
   claim all_bits(width) == (1 << width) - 1 and 0xf_ffff <= all_bits(width) <= 0xffff_ffff
-
-  cases width
 }
 
 proof fn entries_are_pairs(axes: Axes, axis: Element, function: Affine, digits: u32, state: u32) {
@@ -109,12 +107,6 @@ proof fn entries_are_pairs(axes: Axes, axis: Element, function: Affine, digits: 
 proof fn lanes_are_bytes(axes: Axes, axis: Element, bits: u64, element: Element) {
   require axes.is_split(bits, 8, axis, element)
   claim is_in_bytes(axes, axis, u32.wrap(bits), element)
-
-  (a, b, digits) = (low_bits(bits, 16), bits >> 16, u32.wrap(bits))
-  prove fits(b, 16)
-  prove u16.wrap(low_bits(a, 8)) == u8.wrap(digits) and u16.wrap(a >> 8) == u8.wrap(digits >> 8)
-  prove u16.wrap(low_bits(b, 8)) == u8.wrap(digits >> 16)
-    and u16.wrap(b >> 8) == u8.wrap(digits >> 24)
 }
 
 proof fn Splitter.finds_digits(self, state: u32, ticks: Int) {
@@ -151,8 +143,6 @@ proof fn halves_add(a: u64, b: u64, width: SuitedWidth) {
     == from_low_half(a ^ b, flips, width)
   claim twice(a, width) ^ twice(b, width) == twice(a ^ b, width)
   claim twice(from_low_half(a ^ b, flips, width), width) != 0
-
-  cases width
 }
 
 proof fn Splitter.writes_point(self, low: u8, high: u8, scale_ticks: Int, ticks: Int) {
@@ -169,7 +159,6 @@ proof fn Splitter.writes_point(self, low: u8, high: u8, scale_ticks: Int, ticks:
   axes.holds_point(axes.digit(low), axes.digit(high))
   @field().exp_is_state(scale_ticks)
   @field().is_ring(scale, @axis, @axis)
-  @field().is_ring(ratio, @axis, @axis)
   @field().modulus.distributes(ratio, @axis, scale)
   @field().divides_exp(ratio ^ @axis, scale_ticks, ticks)
   @looks_up_point(low, high)
@@ -204,8 +193,6 @@ proof fn Splitter.looks_up_point(self, low: u8, high: u8) {
 proof fn first_start_begins(bits: u64, starts: u32, width: SuitedWidth) {
   require starts != 0, starts & rotation_starts(bits) & u32(all_bits(width)) == starts
   claim begins_at(bits, starts.trailing_zeros(), width) and 0 <= starts.trailing_zeros() < width
-
-  cases width
 }
 
 proof fn has_a_start(bits: u64, word: u64, width: SuitedWidth) {
@@ -237,9 +224,6 @@ proof fn half_rotates_to_slot(half: u64, doublings: Int, width: SuitedWidth) {
   claim 0 <= slot < table_size(width)
   claim rotated(word, width - doublings, width) == word_at(slot, width)
   claim rotated(word_at(slot, width), doublings, width) == word
-
-  cases width
-  cases doublings
 }
 
 proof fn shift_fits(ticks: u64, places: Int, width: SuitedWidth) {
@@ -248,9 +232,6 @@ proof fn shift_fits(ticks: u64, places: Int, width: SuitedWidth) {
   claim ticks << places == ticks * (1 << places)
   claim places == width
     or ticks * (1 << places) + 2 * all_bits(width) < all_bits(width) * (all_bits(width) + 1)
-
-  cases width
-  cases places
 }
 
 proof fn Splitter.turns_to_slot(self, bits: u64, ticks: u64, doublings: Int) {
@@ -288,7 +269,6 @@ proof fn Splitter.turns_back(self, giant_steps: [u32], bits: u64, ticks: Int, sc
 
   word = word_of(@field(), @normal, ticks - scale_ticks)
   has_a_start(bits, word, width)
-  prove doublings < width
   rotates_to_slot(bits, word, doublings, width)
   prove @is_giant_step(slot, giant_steps[slot])
   shift_fits(giant_steps[slot], doublings, width)

@@ -8,18 +8,12 @@ proof fn low_product_adds(a: u64, b: u64, other: u64) {
   xor.applying_to_a_sum(other, bits => bits <<% 1, a, b)
 }
 
-proof fn low_product_by_zero(b: u64) {
-  claim low_product(0, b) == 0 and low_product(b, 0) == 0
-
-  low_product_adds(0, 0, b)
-}
+proof fn low_product_by_zero(b: u64) { claim low_product(0, b) == 0 and low_product(b, 0) == 0 }
 
 proof fn low_product_by_unit(at: Int, b: u64) {
   require 0 <= at < 64
   claim low_product(unit(at), b) == b <<% at
 
-  unfold low_product
-  xor.applying_unfolds(unit(at), bits => bits <<% 1, b)
   if at > 0 {
     low_product_by_unit(at - 1, b)
     prove unit(at) >> 1 == unit(at - 1) and unit(at) & 1 == 0
@@ -68,15 +62,13 @@ proof fn carries_fall_in_gaps(number: u64, added: u64, offset: Int, most: Int) {
     0 <= most < 8,
     has_small_digits(number, offset, most),
     added & ~full_comb(offset) == 0
-  claim has_small_digits(number +% added, offset, most + 1) by { cases offset, most }
-  claim (number +% added) & full_comb(offset) == (number & full_comb(offset)) ^ added by {
-    cases offset, most
-  }
+  claim has_small_digits(number +% added, offset, most + 1)
+  claim (number +% added) & full_comb(offset) == (number & full_comb(offset)) ^ added
 }
 
 proof fn shifted_comb(bits: u64, offset: Int, at: Int) {
   require is_comb(bits, offset), 0 <= at < 32
-  claim (bits <<% at) & ~full_comb((at + offset) % 4) == 0 by { cases at, offset }
+  claim (bits <<% at) & ~full_comb((at + offset) % 4) == 0
 }
 
 // This is about the first `count` teeth of `a`.
@@ -89,7 +81,6 @@ proof fn combs_multiply(a: u64, b: u64, i: Int, j: Int, count: Int) {
 
   if count == 0 {
     prove first == 0
-    low_product_by_zero(b)
     return
   }
 
@@ -99,9 +90,7 @@ proof fn combs_multiply(a: u64, b: u64, i: Int, j: Int, count: Int) {
   prove first *% b == first * b and earlier *% b == earlier * b
   combs_multiply(a, b, i, j, count - 1)
   next_tooth(a, b, i, at)
-  prove first *% b == (earlier *% b) +% term(a, at, b)
   shifted_comb(b, j, at)
-  prove (at + j) % 4 == (i + j) % 4
   carries_fall_in_gaps(earlier *% b, term(a, at, b), (i + j) % 4, count - 1)
 }
 
@@ -151,12 +140,7 @@ proof fn by_comb_is_carryless(a: u64, b: u64, i: Int) {
   claim by_comb(a, b, i) == low_product(teeth(a, i), low_half(b))
 
   landed_is_carryless(a, b, i, 0)
-  landed_is_carryless(a, b, i, 1)
-  landed_is_carryless(a, b, i, 2)
-  landed_is_carryless(a, b, i, 3)
-  prove low_half(b) == teeth(b, 0 - i) ^ teeth(b, 1 - i) ^ teeth(b, 2 - i) ^ teeth(b, 3 - i) by {
-    cases i
-  }
+  prove low_half(b) == teeth(b, 0 - i) ^ teeth(b, 1 - i) ^ teeth(b, 2 - i) ^ teeth(b, 3 - i)
 
   four_terms(teeth(b, 0 - i), teeth(b, 1 - i), teeth(b, 2 - i), teeth(b, 3 - i), teeth(a, i))
 }
@@ -166,9 +150,6 @@ proof fn all_combs(a: u64, b: u64) {
     == low_product(low_half(a), low_half(b))
 
   by_comb_is_carryless(a, b, 0)
-  by_comb_is_carryless(a, b, 1)
-  by_comb_is_carryless(a, b, 2)
-  by_comb_is_carryless(a, b, 3)
   prove low_half(a) == teeth(a, 0) ^ teeth(a, 1) ^ teeth(a, 2) ^ teeth(a, 3)
   four_terms(teeth(a, 0), teeth(a, 1), teeth(a, 2), teeth(a, 3), low_half(b))
 }
@@ -180,8 +161,6 @@ proof fn lanes_add_up(a: u64, b: u64, unmasked: Lanes, lanes: Lanes) {
 
   prove every k in 0..8 {
     lanes[k] == landed(a, b, k / 4, k % 4) ^ landed(a, b, 2 + k / 4, k % 4)
-  } by {
-    cases k
   }
 
   prove lanes[0] ^ lanes[1] ^ lanes[2] ^ lanes[3] == by_comb(a, b, 0) ^ by_comb(a, b, 2)
@@ -245,9 +224,7 @@ pub proof fn split_by_unit(at: Int, b: u64, degree: Degree) {
 
   words_by_unit(at, b)
   prove (((b >> 1) >> (63 - at)) <<% (64 - degree)) ^ (((b <<% at) >> 1) >> (degree - 1))
-      == (b >> 1) >> (degree - 1 - at) by {
-    cases degree
-  }
+    == (b >> 1) >> (degree - 1 - at)
 }
 
 proof fn middles_add(high: Lanes, low: Lanes, crossed: Lanes, new_high: Lanes, new_low: Lanes) {

@@ -39,10 +39,8 @@ proof fn Cycle.ticks_are_multiples(self, ticks: Int) {
   claim @orbit.modulus.holds(@orbit.modulus.after(ticks))
 
   @orbit.modulus.ticks_on(ticks)
-  @orbit.ticks_with_machine(@orbit.modulus.after(ticks))
   if ticks == 0 { return }
   @ticks_are_multiples(ticks - 1)
-  @orbit.modulus.ticks_on(ticks - 1)
   @orbit.ticks_with_machine(@orbit.modulus.after(ticks - 1))
   @modulus.multiple_holds(@generator, ticks - 1)
   prove @orbit.machine().next(@modulus.multiple(@generator, ticks - 1))
@@ -53,8 +51,6 @@ proof fn Cycle.comes_back(self) {
   claim @orbit.modulus.after(@order) == 0
 
   @ticks_are_multiples(@order)
-  @ticks_are_multiples(0)
-  @orbit.modulus.ticks_on(0)
   @orbit.is_one_to_one(@orbit.modulus.after(@order), 0)
 }
 
@@ -79,9 +75,6 @@ proof fn Cycle.meets_a_mark(self, marks: Marks, stride: Int, count: Int) {
     and marks.positions.has(@orbit.modulus.later(@orbit.modulus.after(count), steps))
 
   next = count.ceil_div(stride)
-  prove count <= next * stride < count + stride and next >= 0
-  prove next < marks.size() or next * stride >= marks.size() * stride
-  prove 0 <= steps < stride
   @comes_back()
   @orbit.modulus.ticks_on(0)
   @orbit.modulus.later_counts_on(count, steps)

@@ -29,7 +29,6 @@ proof fn commutes_with_tick(modulus: Modulus, linear: Matrix, to_state: Matrix, 
         == linear.value(to_state.value(a)) ^ linear.value(to_state.value(b))
     }
   } by {
-    to_state.adds(a, b)
     linear.adds(to_state.value(a), to_state.value(b))
   }
 
@@ -37,7 +36,6 @@ proof fn commutes_with_tick(modulus: Modulus, linear: Matrix, to_state: Matrix, 
     to_state.value(modulus.shifted(unit(at))) == linear.value(to_state.value(unit(at)))
   } by {
     modulus.shifts_unit(at)
-    to_state.has_column(at)
     to_state.has_column(min(at + 1, 63))
   }
 
@@ -98,8 +96,6 @@ proof fn states_tick_by_x(
     ticks_about_stuck(machine, to_state.value(element), stuck)
     to_state.answer_fits(element, width)
     xor.sum_fits(to_state.value(element), stuck, width)
-    prove machine.next(to_state.value(element) ^ stuck)
-      == pattern.step(to_state.value(element) ^ stuck)
   }
 }
 
@@ -129,12 +125,6 @@ proof fn finds_stuck_state(machine: Affine, change: Matrix, inverse: Matrix) {
     machine.linear.adds(a, b)
   }
 
-  prove every at in 0..width {
-    change.columns[at] == machine.linear.value(unit(at)) ^ unit(at)
-  } by {
-    machine.linear.has_column(at)
-  }
-
   change.is_function(bits => machine.linear.value(bits) ^ bits, stuck)
 }
 
@@ -147,10 +137,8 @@ pub proof fn Field.names_state(self, state: u64) {
   claim @holds(@element_of(state)) and @state_of(@element_of(state)) == state
   claim (@element_of(state) == 0) == (state == @stuck)
 
-  xor.sum_fits(state, @stuck, @width)
   @to_state.is_undone_both_ways(@to_element, state ^ @stuck)
   @to_state.adds(0, 0)
-  @to_element.adds(0, 0)
   prove state != @stuck or state ^ @stuck == 0
 }
 
@@ -162,7 +150,6 @@ pub proof fn Field.names_element(self, element: Element) {
 
   @to_state.answer_fits(element, @width)
   xor.sum_fits(@to_state.value(element), @stuck, @width)
-  @to_state.adds(0, 0)
   prove fits(element, @width) and @state_of(element) ^ @stuck == @to_state.value(element)
 }
 
@@ -171,21 +158,18 @@ proof fn Field.x_to_ticks(self, element: Element, ticks: Int) {
   claim @holds(@x_to(ticks)) and @holds(@times(element, @x_to(ticks)))
   claim @state_of(@times(element, @x_to(ticks))) == @pattern.after(@state_of(element), ticks)
 
-  @modulus.holds_the_basics()
   @modulus.holds_shift(@x_to(ticks - 1))
   @modulus.product_holds(element, @x_to(ticks))
   @modulus.one_is_neutral(element)
   if ticks == 0 { return }
   @x_to_ticks(element, ticks - 1)
   @modulus.shifts_product(element, @x_to(ticks - 1))
-  @names_element(@times(element, @x_to(ticks - 1)))
 }
 
 proof fn Field.x_to_state(self, ticks: Int) {
   require ticks >= 0
   claim @holds(@x_to(ticks)) and @state_of(@x_to(ticks)) == @pattern.after(@start, ticks)
 
-  @modulus.holds_the_basics()
   @x_to_ticks(1, ticks)
   @modulus.one_is_neutral(@x_to(ticks))
 }
@@ -196,7 +180,6 @@ pub proof fn Field.exp_is_state(self, ticks: Int) {
 
   rest = ticks.floor_mod(@period())
   @x_to_state(rest)
-  @modulus.holds_the_basics()
   @names_element(0)
   @pattern.ticks_add(@start, rest, @period() - rest)
   if @exp(ticks) == 0 { @pattern.stays_stuck(@stuck, @period() - rest) }
@@ -207,7 +190,6 @@ proof fn Field.x_to_wraps(self, ticks: Int) {
   claim @x_to(ticks) == @exp(ticks)
 
   @x_to_state(ticks)
-  @x_to_state(ticks % @period())
   @pattern.wraps(@start, @period(), ticks)
   @names_element(@x_to(ticks))
   @names_element(@x_to(ticks % @period()))
@@ -216,8 +198,6 @@ proof fn Field.x_to_wraps(self, ticks: Int) {
 pub proof fn Field.exp_wraps(self, ticks: Int, other: Int, turns: Int) {
   require ticks == other + turns * @period()
   claim @exp(ticks) == @exp(other)
-
-  numbers.same_floor_mod(ticks, other, turns, @period())
 }
 
 pub proof fn Field.exp_is_one_to_one(self, j: Int, k: Int) {
@@ -225,7 +205,6 @@ pub proof fn Field.exp_is_one_to_one(self, j: Int, k: Int) {
   claim j.floor_mod(@period()) == k.floor_mod(@period())
 
   @exp_is_state(j)
-  @exp_is_state(k)
   @pattern.states_differ(@start, @period(), j.floor_mod(@period()), k.floor_mod(@period()))
 }
 
@@ -245,10 +224,8 @@ pub proof fn Field.exps_multiply(self, j: Int, k: Int) {
     and @holds(@exp(j + k))
 
   (first, second) = (j.floor_mod(@period()), k.floor_mod(@period()))
-  @exp_is_state(j + k)
   @x_to_state(first)
   @x_to_ticks(@exp(j), second)
-  @x_to_state(first + second)
   @pattern.ticks_add(@start, first, second)
   @names_element(@times(@exp(j), @exp(k)))
   @names_element(@x_to(first + second))
@@ -298,7 +275,6 @@ pub proof fn Field.reaches_all_but_one(self, state: u64) {
     @names_state(state)
     @has_logarithm(@element_of(state))
     @exp_is_state(@log(@element_of(state)))
-    @pattern.is_reached(@start, state, @log(@element_of(state)))
   } else {
     prove every ticks: u64 { @pattern.after(@start, ticks) != state } by {
       @x_to_state(ticks)
@@ -325,8 +301,6 @@ proof fn Field.quotient_is_difference(self, earlier: u64, later: u64, quotient: 
   @names_state(@state_of(quotient))
   @modulus.distributes(0, 0, @element_of(earlier))
   prove @times(@element_of(earlier), 0) == 0
-  prove quotient != 0
-  prove @is_on_cycle(@state_of(quotient))
   prove every ticks in 0..@period() {
     @pattern.after(@start, ticks) != @state_of(quotient) or @pattern.after(earlier, ticks) == later
   } by {
@@ -343,7 +317,6 @@ pub proof fn Field.is_ring(self, a: Element, b: Element, c: Element) {
   claim @times(a, 1) == a and @times(1, a) == a and @times(a, 0) == 0 and @times(0, a) == 0
 
   @modulus.product_holds(a, b)
-  @modulus.product_holds(b, c)
   @modulus.holds_sum(a, b)
   @modulus.commutes(a, b)
   @modulus.associates(a, b, c)
@@ -357,7 +330,6 @@ pub proof fn Field.factors_trade(self, a: Element, b: Element, c: Element) {
 
   @is_ring(a, b, c)
   @is_ring(a, c, b)
-  @is_ring(b, c, a)
 }
 
 pub proof fn Field.holds_answer(self, matrix: Matrix, input: u64) {
@@ -370,8 +342,6 @@ pub proof fn Field.holds_answer(self, matrix: Matrix, input: u64) {
 pub proof fn Field.holds_columns(self, matrix: Matrix) {
   require every at in 0..matrix.width { @holds(matrix.columns[at]) }
   claim @holds_all(matrix) and matrix.gives(@width)
-
-  prove every at in 0..64 { fits(matrix.columns[at], @width) }
 }
 
 proof fn Field.scales_by_columns(self, matrix: Matrix, scaled: Matrix, factor: Element) {
@@ -399,7 +369,6 @@ proof fn Field.scales_by_columns(self, matrix: Matrix, scaled: Matrix, factor: E
     scaled.columns[at] == @times(matrix.value(unit(at)), factor) and @holds(scaled.columns[at])
   } by {
     matrix.has_column(at)
-    @holds_answer(matrix, unit(at))
     @is_ring(factor, matrix.value(unit(at)), factor)
   }
 
@@ -429,7 +398,6 @@ pub proof fn Field.changes_add(self, a: Element, b: Element) {
   claim @change(a ^ b) == @change(a) ^ @change(b) and @change(0) == 0 and fits(@change(a), @width)
 
   @to_state.adds(a, b)
-  @to_state.adds(0, 0)
   @to_state.answer_fits(a, @width)
 }
 
@@ -437,10 +405,8 @@ pub proof fn Field.pairs_trade(self, a: Element, b: Element, c: Element, d: Elem
   require @holds(a), @holds(b), @holds(c), @holds(d)
   claim @times(@times(a, b), @times(c, d)) == @times(@times(a, c), @times(b, d))
 
-  @modulus.product_holds(c, d)
   @modulus.product_holds(b, d)
   @modulus.associates(a, b, @times(c, d))
-  @modulus.associates(a, c, @times(b, d))
   @modulus.factors_swap(b, c, d)
 }
 
@@ -458,15 +424,12 @@ pub proof fn Field.squares_add(self, a: Element, b: Element) {
 
   @expands(a, b, a, b)
   @is_ring(a, b, b)
-  (first, cross, last) = (@times(a, a), @times(a, b), @times(b, b))
-  prove (first ^ cross) ^ (cross ^ last) == first ^ last
 }
 
 pub proof fn Field.divides_exp(self, quotient: Element, divisor: Int, dividend: Int) {
   require @holds(quotient), @times(quotient, @exp(divisor)) == @exp(dividend)
   claim quotient == @exp(dividend - divisor)
 
-  @x_is_exp()
   @exps_multiply(divisor, -divisor)
   @exps_multiply(dividend, -divisor)
   @is_ring(quotient, @exp(divisor), @exp(-divisor))
@@ -478,7 +441,6 @@ pub proof fn Field.squares_exp(self, ticks: Int, count: Int) {
 
   if count == 0 { return }
   half = ticks * (1 << (count - 1))
-  prove ticks * (1 << count) == half + half by { cases count }
   @squares_exp(ticks, count - 1)
   @exps_multiply(half, half)
   @modulus.product_unfolds(0, 0)
@@ -492,7 +454,7 @@ pub proof fn Field.squares_go_round(self, element: Element) {
   @squares_exp(@log(element), @width)
   if element == 0 { return }
   @has_logarithm(element)
-  prove 1 << @width == @period() + 1 by { cases @width }
+  prove 1 << @width == @period() + 1
   @exp_wraps(@log(element) * (1 << @width), @log(element), @log(element))
 }
 
@@ -503,7 +465,6 @@ pub proof fn Field.is_state_after(self, ticks: u64) {
 
   @exp_is_state(ticks)
   @names_element(@exp(ticks))
-  @holds_up_to_period(@pattern.after(@start, ticks))
 }
 
 pub proof fn Field.has_count(self, state: u64) {
@@ -517,10 +478,6 @@ pub proof fn Field.has_count(self, state: u64) {
 
 pub proof fn Field.exp_subtracts(self, a: u64, b: u64) {
   claim @exp((a + @period() - b % @period()) % @period()) == @exp(a - b)
-
-  sum = a + @period() - b % @period()
-  @exp_wraps(sum, sum % @period(), sum / @period())
-  @exp_wraps(sum, a - b, 1 + b / @period())
 }
 
 pub proof fn Field.squaring_keeps(self, a: Element, b: Element, count: Int) {

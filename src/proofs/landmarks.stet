@@ -54,11 +54,7 @@ proof fn Slots.entry_splits(self, window: u64, rest: u64) {
   require rest >> @tag_shift == 0
 
   spec entry = @tag_of(window) | rest
-  claim @rest_of(entry) == rest
-      and entry ^ @tag_of(window) == rest
-      and (rest == 0 or entry != 0) by {
-    cases @tag_shift
-  }
+  claim @rest_of(entry) == rest and entry ^ @tag_of(window) == rest and (rest == 0 or entry != 0)
 }
 
 proof fn Slots.tags_match(self, entry: u64, stored: u64, window: u64) {
@@ -73,7 +69,7 @@ proof fn Slots.whole_tags_fix_bits(self, a: u64, b: u64, degree: Int) {
     a & 0x7ff == b & 0x7ff,
     1 <= degree <= 64,
     degree <= landmark_bits + 64 - @tag_shift
-  claim low_bits(a, degree) == low_bits(b, degree) by { cases @tag_shift }
+  claim low_bits(a, degree) == low_bits(b, degree)
 }
 
 // The ticks to the landmark that the rest of an entry names.
@@ -119,9 +115,6 @@ proof fn rest_names_ticks(step: Int, lead: Int, spacing: Int) {
   require 0 <= lead < 1 << lead_bits, 0 <= step < 1 << 40
   claim ticks_in(rest_for(step, lead), spacing) == step * spacing + lead
     and rest_for(step, lead) >= 1 << lead_bits
-
-  prove rest_for(step, lead) / (1 << lead_bits) == step + 1
-    and rest_for(step, lead) % (1 << lead_bits) == lead
 }
 
 proof fn Slots.keeps_step(
@@ -138,7 +131,6 @@ proof fn Slots.keeps_step(
   claim filled.has_step(modulus, spacing, step, lead)
 
   window = window_at(modulus, modulus.after(step * spacing), lead)
-  prove filled.tag_of(window) == @tag_of(window)
   still_leads_to(
     @entries,
     filled.entries,
@@ -146,16 +138,6 @@ proof fn Slots.keeps_step(
     @tag_of(window) | rest_for(step, lead),
     most_probes,
   )
-}
-
-proof fn Slots.keeps_truth(self, filled: Slots, entry: u64, modulus: Modulus, spacing: Int) {
-  require filled.tag_shift == @tag_shift
-  claim filled.is_true(entry, modulus, spacing) == @is_true(entry, modulus, spacing)
-
-  prove filled.rest_of(entry) == @rest_of(entry)
-
-  window = window_of(modulus, modulus.after(ticks_in(@rest_of(entry), spacing)))
-  prove filled.tag_of(window) == @tag_of(window)
 }
 
 proof fn Slots.takes_step(
@@ -177,22 +159,15 @@ proof fn Slots.takes_step(
 
   claim filled.has_steps(modulus, spacing, leads + [lead])
 
-  entry = @tag_of(window) | rest_for(step, lead)
-  rest_names_ticks(step, lead, spacing)
   @entry_splits(window, rest_for(step, lead))
   modulus.later_counts_on(step * spacing, lead)
-  prove @is_true(entry, modulus, spacing)
   prove every each_entry in filled.entries {
     each_entry == 0 or filled.is_true(each_entry, modulus, spacing)
-  } by {
-    @keeps_truth(filled, each_entry, modulus, spacing)
   }
 
   prove every at in 0..step { filled.has_step(modulus, spacing, at, leads[at]) } by {
     @keeps_step(filled, modulus, spacing, at, leads[at])
   }
-
-  prove filled.has_step(modulus, spacing, step, lead)
 }
 
 // Whether `filled` is this table with one more entry.
@@ -265,20 +240,6 @@ spec fn Landmarks.goal_from(self, count: Int, order: Int) -> Int {
   @gap_from(count, order) + @lead_from(count)
 }
 
-proof fn Landmarks.gap_is_short(self, count: Int, order: Int, stride: Int) {
-  require @serves(order, stride), 0 <= count < order
-
-  spec gap = @gap_from(count, order)
-  spec step = @step_from(count)
-  claim 0 <= gap <= @spacing and 0 <= step < @leads.size
-  claim count + gap == step * @spacing or step == 0 and count + gap == order
-
-  next = count.ceil_div(@spacing)
-  prove count <= next * @spacing < count + @spacing and next >= 0
-  prove next < @leads.size or next * @spacing >= @leads.size * @spacing
-  prove @leads.size > 0
-}
-
 proof fn Landmarks.has_goal(self, count: Int, order: Int, stride: Int) {
   require @serves(order, stride), 0 <= count < order
 
@@ -293,14 +254,10 @@ proof fn Landmarks.has_goal(self, count: Int, order: Int, stride: Int) {
   claim (ticks_in(rest, @spacing) - goal).floor_mod(order) == count
 
   (step, lead) = (@step_from(count), @lead_from(count))
-  @gap_is_short(count, order, stride)
-  prove @slots.has_steps(modulus, @spacing, @leads)
   prove @slots.has_step(modulus, @spacing, step, lead)
   modulus.later_counts_on(count, gap)
-  modulus.ticks_on(0)
   prove modulus.later(position, gap) == modulus.after(step * @spacing)
   modulus.later_adds(position, gap, lead)
   stream.clear_from_later(modulus, position, gap, lead)
   rest_names_ticks(step, lead, @spacing)
-  prove goal == gap + lead and rest == rest_for(step, lead)
 }

@@ -8,13 +8,9 @@ proof fn has_orbits_period(orbit: Orbit, pattern: Pattern, orders: [Int]) {
   claim pattern.has_period(orbit.start, period) and period >= 1
   claim orbit.modulus.after(period) == 0 and numbers.is_factoring(orders, period)
 
-  prove orbit.modulus.has_period(period)
   orbit.modulus.ticks_on(0)
   orbit.follows_pattern(pattern, 0)
-  orbit.follows_pattern(pattern, period)
   prove every fewer in 1..period { pattern.after(orbit.start, fewer) != orbit.start } by {
-    orbit.follows_pattern(pattern, fewer)
-    orbit.modulus.ticks_on(fewer)
     orbit.is_one_to_one(orbit.modulus.after(fewer), 0)
   }
 }
@@ -26,8 +22,6 @@ proof fn Counter.counts_subtract(self, earlier: u64, later: u64, from: Int, to: 
   spec ticks = (to + @period - from) % @period
   claim @pattern.first_reaches(earlier, later, ticks)
 
-  prove ticks == if to >= from { to - from } else { to + @period - from }
-  prove (from + ticks) % @period == to
   @pattern.goes_between(@start, @period, from, ticks)
 }
 
@@ -35,9 +29,6 @@ proof fn Counter.is_first_between(self, earlier: u64, later: u64, state: u64, ti
   require @tables.powers is some(powers) and powers.field.is_difference(state, earlier, later)
   require 0 <= ticks < @period, @pattern.first_reaches(@start, state, ticks)
   claim @pattern.first_reaches(earlier, later, ticks)
-
-  prove @pattern.after(@start, ticks) == state
-  prove @pattern.after(earlier, ticks) == later
 
   @pattern.has_count(@start, @period, earlier)
   @pattern.shares_period(@start, @period, @pattern.count_to(@start, earlier, @period))
@@ -51,10 +42,7 @@ proof fn Counter.counts_back(self, target: u64, ticks: Int, delay: Int) {
   claim @pattern.first_reaches(@pattern.after(@start, from), target, delay)
     and @reaches(@pattern.after(@start, from))
 
-  prove from == if ticks >= delay { ticks - delay } else { ticks + @period - delay }
-  prove (from + delay) % @period == ticks
   @pattern.goes_between(@start, @period, from, delay)
-  @pattern.is_first(@start, @period, from)
 }
 
 // The rest of a period after the target is the same as the delay before it.
@@ -80,15 +68,11 @@ proof fn leaves_for_good(orbit: Orbit, pattern: Pattern) {
   orbit.follows_pattern(pattern, 0)
   prove every ticks in 1..1 << 65 { pattern.after(orbit.start, ticks) != orbit.start } by {
     orbit.modulus.never_returns(ticks)
-    orbit.follows_pattern(pattern, ticks)
-    orbit.modulus.ticks_on(ticks)
     orbit.is_one_to_one(orbit.modulus.after(ticks), 0)
   }
 }
 
 proof fn has_one_period(pattern: Pattern, start: u64, period: Int) {
   require pattern.has_period(start, period)
-  claim every other in 1..1 << 64 { not pattern.has_period(start, other) or other == period } by {
-    cases other < period, other > period
-  }
+  claim every other in 1..1 << 64 { not pattern.has_period(start, other) or other == period }
 }

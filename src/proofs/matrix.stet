@@ -17,8 +17,6 @@ pub proof fn Matrix.is_linear(self) {
   } by {
     @adds(a, b)
   }
-
-  @adds(0, 0)
 }
 
 pub proof fn Matrix.has_column(self, at: Int) {
@@ -37,7 +35,6 @@ pub proof fn Matrix.is_undone_both_ways(self, inverse: Matrix, output: u64) {
   prove every at in 0..count {
     0 <= @value(u64.wrap(at)) < count and inverse.value(@value(u64.wrap(at))) == at
   } by {
-    prove fits(u64.wrap(at), @width)
     @answer_fits(u64.wrap(at), @width)
   }
 
@@ -88,7 +85,6 @@ proof fn undoes_by_columns(inverse: Matrix, matrix: Matrix) {
   claim inverse.undoes(matrix)
 
   inverse.is_linear()
-  matrix.is_linear()
   prove every input: u64 {
     if fits(input, matrix.width) { inverse.value(matrix.value(input)) == input }
   } by {
@@ -109,7 +105,6 @@ proof fn composes(first: Matrix, next: Matrix, both: Matrix, input: u64) {
   require every at in 0..first.width { both.columns[at] == next.value(first.columns[at]) }
   claim both.value(input) == next.value(first.value(input))
 
-  first.is_linear()
   next.is_linear()
   both.is_everywhere(bits => next.value(first.value(bits)), input)
 }
@@ -131,14 +126,13 @@ proof fn joins(low: Matrix, high: Matrix, both: Matrix, input: u64) {
   }
 
   prove every at in 0..64 { both.columns[at] == joined(low, high, unit(at)) } by {
-    prove unit(at) >> low.width == unit(at - low.width) by { cases low.width }
+    prove unit(at) >> low.width == unit(at - low.width)
     low.has_column(at)
     high.has_column(max(0, at - low.width))
     high.adds(0, 0)
   }
 
   both.is_everywhere(bits => joined(low, high, bits), input)
-  prove both.value(input) == joined(low, high, input)
 }
 
 spec fn joined(low: Matrix, high: Matrix, input: u64) -> u64 {
@@ -150,8 +144,7 @@ proof fn joining_adds(low: Matrix, high: Matrix, a: u64, b: u64) {
   claim joined(low, high, a ^ b) == joined(low, high, a) ^ joined(low, high, b)
 
   (high_a, high_b) = (xor.high_bits(a, low.width), xor.high_bits(b, low.width))
-  prove xor.high_bits(a ^ b, low.width) == high_a ^ high_b by { cases low.width }
-  low.adds(a, b)
+  prove xor.high_bits(a ^ b, low.width) == high_a ^ high_b
   high.adds(high_a, high_b)
   xor.regroups(low.value(a), low.value(b), high.value(high_a), high.value(high_b))
 }
@@ -169,7 +162,7 @@ pub proof fn Matrix.ignores_high_bits(self, input: u64) {
   }
 
   prove every at in 0..64 { @columns[at] == @value(low_bits(unit(at), @width)) } by {
-    prove low_bits(unit(at), @width) == if at < @width { unit(at) } else { 0 } by { cases @width }
+    prove low_bits(unit(at), @width) == if at < @width { unit(at) } else { 0 }
     @has_column(at)
     @adds(0, 0)
   }
@@ -182,13 +175,6 @@ proof fn moves(matrix: Matrix, places: Int, input: u64) {
   require every at in 0..matrix.width { matrix.columns[at] == unit(at) <<% places }
   claim matrix.value(input) == low_bits(input, matrix.width) <<% places
 
-  prove every a: u64 {
-    every b: u64 { (a ^ b) <<% places == (a <<% places) ^ (b <<% places) }
-  } by {
-    cases places
-  }
-
-  xor.low_bits_add(input, 0, matrix.width)
   matrix.ignores_high_bits(input)
   matrix.is_function(bits => bits <<% places.clamp(0, 63), low_bits(input, matrix.width))
 }

@@ -154,7 +154,6 @@ proof fn takes_each_pivot(rows: [Row], bits: u64, at: Int, count: Int) {
   require has_pivots(rows), 0 <= at < rows.size, 0 <= count <= rows.size
   claim rows[at].is_in(taken(rows, bits, count).bits) == (at < count and rows[at].is_in(bits))
 
-  rows[at].pivot_is_one_bit(0, 0)
   if count == 0 { return }
   takes_each_pivot(rows, bits, at, count - 1)
   rows[at].pivot_is_one_bit(taken(rows, bits, count - 1).bits, rows[count - 1].bits)
@@ -186,7 +185,6 @@ proof fn takes_as_before(rows: [Row], added: Row, extended: [Row], bits: u64, co
   spec before = taken(rows, bits, count)
   claim taken(extended, bits, count).position == before.position ^ added.part(before.bits).position
 
-  added.pivot_is_one_bit(0, 0)
   if count == 0 { return }
   takes_as_before(rows, added, extended, bits, count - 1)
   tests_as_before(rows, added, extended, count - 1, bits)
@@ -196,7 +194,6 @@ proof fn takes_as_before(rows: [Row], added: Row, extended: [Row], bits: u64, co
   prove taken(extended, bits, count).position
     == taken(extended, bits, count - 1).position
       ^ if row.is_in(bits) { row.position ^ added.part(row.bits).position } else { 0 }
-  cases row.is_in(bits), added.is_in(row.bits), added.is_in(earlier.bits)
 }
 
 proof fn keeps_pivots(rows: [Row], added: Row, extended: [Row], i: Int, j: Int) {
@@ -205,10 +202,8 @@ proof fn keeps_pivots(rows: [Row], added: Row, extended: [Row], i: Int, j: Int) 
   require 0 <= i <= rows.size, 0 <= j <= rows.size
   claim extended[i].is_in(extended[j].bits) == (i == j)
 
-  added.pivot_is_one_bit(0, 0)
   if i < rows.size { tests_as_before(rows, added, extended, i, extended[j].bits) }
   if j < rows.size {
-    added.pivot_is_one_bit(rows[j].bits, added.bits)
     if i < rows.size { rows[i].pivot_is_one_bit(rows[j].bits, added.bits) }
   }
 }
@@ -318,7 +313,6 @@ proof fn Orbit.finds_state(self, state: u64, position: Position) {
   }
 
   if not @modulus.holds(position) or @state_at(position) != state { return }
-  prove state ^ @start == @track().change(position)
   @track().finds_position(@rows, position)
   @track().takes_changes(@rows, state ^ @start)
 }
@@ -335,7 +329,6 @@ pub proof fn Orbit.follows_pattern(self, pattern: Pattern, ticks: Int) {
   require @follows(pattern), ticks >= 0
   claim @state_at(@modulus.after(ticks)) == pattern.after(@start, ticks)
 
-  @modulus.ticks_on(0)
   @ticks_with_machine(0)
   if ticks == 0 { return }
   @follows_pattern(pattern, ticks - 1)
@@ -366,7 +359,6 @@ proof fn Orbit.takes_in_bit(self, pattern: Pattern, position: Position, at: Int)
 
   @first_changes(pattern, at)
   @track().changes_add(low_bits(position, at), unit(at))
-  xor.next_bit(position, at)
   if (position >> at) & 1 == 1 {
     prove @track().change(low_bits(position, at + 1))
       == @track().change(low_bits(position, at)) ^ change

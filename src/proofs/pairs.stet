@@ -36,29 +36,18 @@ spec fn Pairs.is_split(self, pair: Pair, direction: Int, swap_shift: Int, scale:
       or value == @axes.times(heading(@axes, direction), @axes.scale(scale)))
 }
 
-proof fn has_sizes(digit_bits: DigitBits) {
-  claim (1 << digit_bits) % 2 == 0 and 2 <= 1 << digit_bits <= 0x1_0000
-  claim 6 << digit_bits == 6 * (1 << digit_bits) and 1 << (2 * digit_bits) <= 0x1_0000_0000
-
-  cases digit_bits
-}
-
 proof fn complements(number: Int, bits: DigitBits) {
   spec last = (1 << bits) - 1
 
   require 0 <= number <= last
 
   claim number ^ (last & -1) == last - number and number ^ (last & 0) == number
-
-  cases bits
 }
 
 proof fn selects(low: Int, high: Int, bits: DigitBits, mask: Int) {
   require 0 <= low <= 0xffff, 0 <= high <= 0xffff, mask == 0 or mask == -1
   claim high ^ ((low ^ high) & mask) == if mask == 0 { high } else { low }
   claim bits & mask == if mask == 0 { 0 } else { bits }
-
-  cases mask == 0
 }
 
 proof fn Pairs.has_logarithms(self, pair: Pair) {
@@ -104,8 +93,6 @@ proof fn Pairs.shifts(self, number: u64, swap_shift: Int) {
   claim number << swap_shift == number * if swap_shift == 0 { 1 } else { @axes.scales() + 1 }
   claim (number << swap_shift) + @axes.order() <= @logarithm_limit() <= 1 << 50
   claim number > @last_digit or number << swap_shift < @axes.order()
-
-  cases @digit_bits
 }
 
 proof fn Pairs.unscales(
@@ -125,7 +112,6 @@ proof fn Pairs.unscales(
   claim is_entry(@axes, direction, (shifted + @axes.order() - scaled) % @axes.order())
 
   @shifts(u64(logarithm), swap_shift)
-  @has_logarithms(pair)
   @axes.swaps(
     pair.low,
     pair.high,
@@ -134,10 +120,7 @@ proof fn Pairs.unscales(
     logarithm,
   )
   @axes.holds_point(0, 1)
-  @axes.holds_point(@axes.scale(direction), 1)
   @axes.unscales(heading(@axes, direction), scale, shifted)
-  prove scaled < @axes.order()
-  @axes.power_reduces(shifted + @axes.order() - scaled)
   @axes.power_wraps(shifted + @axes.order() - scaled, shifted - scaled, 1)
 }
 
@@ -153,13 +136,10 @@ proof fn Pairs.rescales(self, pair: Pair, direction: Int, swap_shift: SwapShift,
   claim pair.low == 0 and pair.high == 0 or @axes.power(sum) == @axes.value(pair.low, pair.high)
 
   prove is_entry(@axes, direction, entry)
-  @shifts(entry, swap_shift)
-  prove @axes.circle() * scale < @axes.order()
   @axes.scales_power(entry, scale)
   if swap_shift == 0 or pair.low == 0 and pair.high == 0 { return }
 
   unswapped = entry + @axes.circle() * scale
-  @has_logarithms(pair)
   @axes.swaps(
     pair.high,
     pair.low,

@@ -31,9 +31,7 @@ spec fn Pattern.fed_bits(self) -> u64 {
 
 proof fn Pattern.step_in_parts(self, state: u64) {
   claim @step(state)
-      == @shifted(state) ^ (if @feeds_back(state) { @fed_bits() } else { 0 }) ^ @inverted by {
-    cases @form, @shift
-  }
+    == @shifted(state) ^ (if @feeds_back(state) { @fed_bits() } else { 0 }) ^ @inverted
 }
 
 proof fn Pattern.parts_add(self, a: u64, b: u64) {
@@ -65,8 +63,6 @@ pub proof fn Pattern.stays_within(self, state: u64, ticks: Int) {
 
   if ticks <= 0 { return }
   @stays_within(state, ticks - 1)
-  prove @holds(@after(state, ticks - 1)) and @holds(@taps) and @holds(@inverted)
-  prove @holds(@step(@after(state, ticks - 1)))
 }
 
 pub proof fn Pattern.ticks_add(self, state: u64, j: Int, k: Int) {
@@ -84,24 +80,13 @@ pub proof fn Pattern.stays_stuck(self, state: u64, ticks: Int) {
   if ticks > 0 { @stays_stuck(state, ticks - 1) }
 }
 
-pub proof fn Pattern.is_reached(self, from: u64, to: u64, ticks: Int) {
-  require 0 <= ticks < 1 << 64, @after(from, ticks) == to
-  claim @reaches(from, to)
-
-  prove @after(from, u64(ticks)) == to
-}
-
 pub proof fn Pattern.wraps(self, start: u64, period: Int, ticks: Int) {
   require @has_period(start, period), ticks >= 0
   decreases ticks
   claim period >= 1 and @after(start, ticks) == @after(start, ticks % period)
 
-  prove period >= 1 and @after(start, period) == start
-
   if ticks < period { return }
   @wraps(start, period, ticks - period)
-  @ticks_add(start, period, ticks - period)
-  division_is_unique(ticks, period, (ticks - period) / period + 1, (ticks - period) % period)
 }
 
 pub proof fn Pattern.states_differ(self, start: u64, period: Int, j: Int, k: Int) {
@@ -119,12 +104,8 @@ pub proof fn Pattern.shares_period(self, start: u64, period: Int, ticks: Int) {
 
   from = @after(start, ticks)
   @ticks_add(start, ticks, period)
-  @ticks_add(start, period, ticks)
   prove every fewer in 1..period { @after(from, fewer) != from } by {
-    @ticks_add(start, ticks, fewer)
     @wraps(start, period, ticks + fewer)
-    prove (ticks + fewer) % period
-      == if ticks + fewer < period { ticks + fewer } else { ticks + fewer - period }
     @states_differ(start, period, ticks, (ticks + fewer) % period)
   }
 }
@@ -134,7 +115,6 @@ pub proof fn Pattern.is_first(self, start: u64, period: Int, ticks: Int) {
   require @has_period(start, period), 0 <= ticks < period < 1 << 64
   claim @first_reaches(start, @after(start, ticks), ticks) and @reaches(start, @after(start, ticks))
 
-  @is_reached(start, @after(start, ticks), ticks)
   prove every fewer in 0..ticks { @after(start, fewer) != @after(start, ticks) } by {
     @states_differ(start, period, fewer, ticks)
   }
@@ -155,7 +135,6 @@ pub proof fn Pattern.goes_between(self, start: u64, period: Int, from: Int, tick
   @shares_period(start, period, from)
   @is_first(@after(start, from), period, ticks)
   @ticks_add(start, from, ticks)
-  @wraps(start, period, from + ticks)
 }
 
 // The first count that reaches a state, below `limit`, or else -1.
@@ -190,8 +169,6 @@ pub proof fn Pattern.steps_as_wired(self, state: u64, at: Int) {
   xor.bit_of_unit(0, at)
   xor.bit_of_unit(@width - 1, at)
   @shifts_bit(state, at)
-  prove ((state & @taps).count_ones() & 1 == 1) == ((state & @taps).count_ones() % 2 == 1)
-  cases @form, @shift
 }
 
 proof fn Pattern.shifts_bit(self, state: u64, at: Int) {
@@ -202,7 +179,4 @@ proof fn Pattern.shifts_bit(self, state: u64, at: Int) {
     } else {
       at != @width - 1 and has_bit(state, at + 1)
     }
-
-  cases @shift
-  cases @width
 }

@@ -9,8 +9,6 @@ const checked_primes: PrimeTable = PrimeTable(primes)
 fn PrimeTable.new(table: [Order]) -> PrimeTable {
   var kept = List<Order>()
   for number in table {
-    invariant is_prime_table(kept)
-
     if is_known_prime(number) and number >= (kept.last() else 0) { kept.push(number) }
   }
 
@@ -28,7 +26,6 @@ proof fn table_has_primes(i: Int, j: Int) {
   claim is_prime(primes[i]) and is_prime(primes[j]) and primes[i] <= primes[j]
 
   prove checked_primes.numbers == primes
-  prove is_prime_table(checked_primes.numbers)
 }
 
 // Whether the position takes a multiple of `count` additions to come back to 0, if it ever does.
@@ -56,12 +53,10 @@ proof fn finds_prime(modulus: Modulus, position: Position, count: Int, prime: In
     modulus.multiple(modulus.multiple(position, count), prime) == 0
   claim takes_multiple(modulus, position, prime)
 
-  numbers.prime_divides_or_is_coprime(prime, 0)
   modulus.multiple_holds(position, count)
   prove every times: u64 {
     if modulus.multiple(position, times) == 0 { times % prime == 0 }
   } by {
-    modulus.multiples_multiply(position, count, times)
     modulus.multiples_multiply(position, times, count)
     modulus.multiple_of_zero(count)
     prime_divides_return(modulus, modulus.multiple(position, count), prime, times)
@@ -73,17 +68,12 @@ proof fn multiples_compose(modulus: Modulus, period: Int, prime: Int) {
     takes_multiple(modulus, modulus.after(period), prime)
   claim takes_multiple(modulus, one_tick, period * prime)
 
-  modulus.ticks_on(0)
-  prove period >= 1 and prime >= 1
   prove every times: u64 {
     if modulus.after(times) == 0 { times % (period * prime) == 0 }
   } by {
-    prove times % period == 0
     rest = u64(times / period)
     modulus.multiples_multiply(one_tick, period, rest)
     prove modulus.multiple(modulus.after(period), rest) == 0
-    prove rest % prime == 0
-    division_is_unique(times, period * prime, rest / prime, 0)
   }
 }
 
@@ -106,16 +96,11 @@ proof fn power_is_whole(powers: [Int], bases: [Int], at: Int) {
     if other < at {
       numbers.powers_are_coprime(powers[at], bases[at], powers[other], bases[other])
     }
-
-    if other > at {
-      numbers.powers_are_coprime(powers[other], bases[other], powers[at], bases[at])
-    }
   }
 
   others = powers.without(at)
   numbers.coprime_to_all(powers[at], others)
   numbers.product_without(powers, at)
-  division_is_unique(product(powers), powers[at], product(others), 0)
 }
 
 proof fn powers_are_factoring(powers: [Int], bases: [Int], sorted: [Int]) {
@@ -138,9 +123,6 @@ spec fn has_taken(modulus: Modulus, powers: [Int], bases: [Int], rest: Position)
 
 proof fn takes_none(modulus: Modulus) {
   claim has_taken(modulus, [], [], one_tick) and modulus.holds(one_tick)
-
-  modulus.ticks_on(0)
-  prove takes_multiple(modulus, one_tick, 1)
 }
 
 proof fn takes_prime(
@@ -172,17 +154,10 @@ proof fn takes_prime(
 
   numbers.prime_divides_or_is_coprime(prime, 0)
   prove are_powers(powers, bases) and product(powers) >= 1
-  if is_repeat {
-    prove more[..last] == powers[..last]
-    division_is_unique(powers[last] * prime, prime, powers[last], 0)
-    prove is_power_of(powers[last] * prime, prime)
-    prove product(more) == product(powers) * prime and are_powers(more, bases)
-  } else {
+  if is_repeat {} else {
     prove more[..last + 1] == powers and is_power_of(prime, prime)
-    prove product(more) == product(powers) * prime and are_powers(more, bases + [prime])
   }
 
-  modulus.ticks_on(0)
   modulus.multiples_multiply(one_tick, product(powers), prime)
   multiples_compose(modulus, product(powers), prime)
 }
@@ -192,11 +167,4 @@ proof fn has_taken_all(modulus: Modulus, powers: [Int], bases: [Int], sorted: [I
   claim are_orders(modulus, sorted)
 
   powers_are_factoring(powers, bases, sorted)
-  period = product(powers)
-  prove takes_multiple(modulus, one_tick, period)
-  if period < 1 << 64 {
-    prove every ticks in 1..period { modulus.after(ticks) != 0 } by {
-      prove modulus.after(u64(ticks)) != 0
-    }
-  }
 }

@@ -16,7 +16,6 @@ proof fn Modulus.sum_by_power(self, a: Position, b: Position) {
   @one_is_neutral(b)
   @shifts_product(b, a)
   @commutes(a, b)
-  @holds_sum(1, a)
   @holds_sum(1 ^ a, @shifted(a))
 }
 
@@ -74,7 +73,6 @@ pub proof fn Modulus.tick_is_sum(self, a: Position) {
   require @holds(a)
   claim @sum(a, one_tick) == @next(a) and @holds(one_tick) and @holds(@next(a))
 
-  @holds_the_basics()
   @one_is_neutral(a)
   @sum_commutes(a, 1)
 }
@@ -83,8 +81,6 @@ pub proof fn Modulus.multiple_holds(self, a: Position, count: Int) {
   require @holds(a)
   claim @holds(@multiple(a, count)) and @multiple(a, 0) == 0 and @multiple(a, 1) == a
 
-  @holds_the_basics()
-  @sum_commutes(a, a)
   if count <= 0 { return }
   @multiple_holds(a, count - 1)
   @sum_commutes(@multiple(a, count - 1), a)
@@ -99,7 +95,6 @@ pub proof fn Modulus.multiples_add(self, a: Position, j: Int, k: Int) {
   @sum_commutes(@multiple(a, j), a)
   if k == 0 { return }
   @multiples_add(a, j, k - 1)
-  @multiple_holds(a, k - 1)
   @sum_associates(@multiple(a, j), @multiple(a, k - 1), a)
 }
 
@@ -116,8 +111,6 @@ pub proof fn Modulus.multiples_multiply(self, a: Position, j: Int, k: Int) {
 pub proof fn Modulus.multiple_of_zero(self, count: Int) {
   claim @multiple(0, count) == 0
 
-  @holds_the_basics()
-  @sum_commutes(0, 0)
   if count > 0 { @multiple_of_zero(count - 1) }
 }
 
@@ -126,9 +119,6 @@ pub proof fn Modulus.multiples_wrap(self, a: Position, order: Int, count: Int) {
   require @holds(a), order > 0, @multiple(a, order) == 0, count >= 0
   claim @multiple(a, count) == @multiple(a, count % order)
 
-  @multiples_multiply(a, order, count / order)
-  @multiple_of_zero(count / order)
-  @multiples_add(a, order * (count / order), count % order)
   @multiple_holds(a, count % order)
   @sum_commutes(@multiple(a, count % order), a)
 }
@@ -148,7 +138,6 @@ pub proof fn Modulus.ticks_on(self, ticks: Int) {
   claim @holds(@after(ticks)) and @after(ticks + 1) == @next(@after(ticks)) and @after(0) == 0
   claim @holds(one_tick) and @after(1) == one_tick
 
-  @holds_the_basics()
   @multiple_holds(one_tick, ticks)
   @tick_is_sum(@after(ticks))
 }
@@ -162,7 +151,6 @@ pub proof fn Modulus.later_ticks_on(self, position: Position, ticks: Int) {
   @sum_commutes(position, @after(ticks))
   @sum_associates(position, @after(ticks), one_tick)
   @tick_is_sum(@after(ticks))
-  @tick_is_sum(@later(position, ticks))
 }
 
 pub proof fn Modulus.later_adds(self, position: Position, j: Int, k: Int) {
@@ -170,7 +158,6 @@ pub proof fn Modulus.later_adds(self, position: Position, j: Int, k: Int) {
   claim @later(@later(position, j), k) == @later(position, j + k) and @holds(@later(position, j))
 
   @ticks_on(j)
-  @ticks_on(k)
   @later_ticks_on(position, j)
   @sum_associates(position, @after(j), @after(k))
   @multiples_add(one_tick, j, k)
@@ -180,7 +167,6 @@ pub proof fn Modulus.later_counts_on(self, j: Int, k: Int) {
   require j >= 0, k >= 0
   claim @later(@after(j), k) == @after(j + k) and @holds(@after(j))
 
-  @ticks_on(j)
   @multiples_add(one_tick, j, k)
 }
 
@@ -198,20 +184,12 @@ pub proof fn Modulus.goes_back(self, position: Position, taken: Int, ticks: Int,
   claim position == @after((ticks - taken).floor_mod(order))
 
   rest = taken * (order - 1)
-  @ticks_on(0)
   @later_adds(position, taken, rest)
   @later_counts_on(ticks, rest)
   @multiples_wrap(one_tick, order, taken * order)
   @multiples_wrap(one_tick, order, ticks + rest)
   @later_ticks_on(position, 0)
-  division_is_unique(taken * order, order, taken, 0)
   prove @later(position, taken * order) == @later(position, 0)
-  division_is_unique(
-    ticks + rest,
-    order,
-    (ticks - taken).floor_div(order) + taken,
-    (ticks - taken).floor_mod(order),
-  )
 }
 
 pub proof fn Modulus.first_ticks(self, ticks: Int) {
@@ -242,8 +220,6 @@ proof fn Modulus.doubles_shift(self, a: Position) {
   require @holds(a)
   claim @sum(@shifted(a), @shifted(a)) == @shifted(@shifted(@sum(a, a)))
 
-  @holds_shift(a)
-  @shifts_product(@shifted(a), a)
   @commutes(@shifted(a), a)
   @shifts_product(a, a)
   @shifting_adds(@product(a, a), @shifted(@product(a, a)))
@@ -282,7 +258,6 @@ proof fn Modulus.doubling_column(self, doubling: Matrix, at: Int) {
   require @is_doubled_by(doubling), 0 <= at < @degree
   claim doubling.columns[at] == @sum(unit(at), unit(at))
 
-  @holds_the_basics()
   @tick_is_sum(one_tick)
   if at == 0 { return }
   @doubling_column(doubling, at - 1)
@@ -295,6 +270,4 @@ pub proof fn Modulus.never_returns(self, ticks: Int) {
   claim @after(ticks) != 0
 
   @ticks_on(ticks - 1)
-  prove low_bits(@after(ticks - 1) <<% 1, @degree) & 1 == 0
-  prove @shifted(@after(ticks - 1)) & 1 == 0
 }

@@ -24,12 +24,10 @@ proof fn Modulus.shifts_by_terms(self, bits: u64) {
 
   @holds_shift(bits)
   prove fits(bits, @degree)
-  unfold @shifted(bits)
   if has_bit(bits, @degree - 1) {
     prove 0 -% (bits >> (@degree - 1)) == u64.max_value()
     prove bits <<% 1 == low_bits(bits <<% 1, @degree) ^ unit(@degree)
   } else {
-    prove 0 -% (bits >> (@degree - 1)) == 0
     prove bits <<% 1 == low_bits(bits <<% 1, @degree)
   }
 }
@@ -59,9 +57,6 @@ pub proof fn Modulus.shifts_unit(self, at: Int) {
 pub proof fn Modulus.product_unfolds(self, a: u64, b: u64) {
   claim @product(a, b) == @shifted(@product(a >> 1, b)) ^ if a & 1 == 1 { b } else { 0 }
   claim @product(0, b) == 0
-
-  @shifting_is_linear()
-  xor.applying_unfolds(a, bits => @shifted(bits), b)
 }
 
 pub proof fn Modulus.product_holds(self, a: u64, b: u64) {
@@ -69,7 +64,6 @@ pub proof fn Modulus.product_holds(self, a: u64, b: u64) {
   claim @holds(@product(a, b))
 
   @holds_shift(@product(a >> 1, b))
-  @product_unfolds(a, b)
   @holds_sum(@shifted(@product(a >> 1, b)), b)
 }
 
@@ -94,8 +88,6 @@ pub proof fn Modulus.product_is_linear(self, other: u64) {
   } by {
     @distributes(a, b, other)
   }
-
-  @distributes(0, 0, other)
 }
 
 pub proof fn Modulus.shifts_product(self, a: u64, b: u64) {
@@ -110,7 +102,6 @@ pub proof fn Modulus.one_is_neutral(self, a: u64) {
   decreases a
   claim @product(a, 1) == a and @product(1, a) == a
 
-  @holds_the_basics()
   @product_unfolds(a, 1)
   @product_unfolds(1, a)
   if a == 0 { return }
@@ -136,7 +127,6 @@ pub proof fn Modulus.commutes(self, a: u64, b: u64) {
 
   @factors_swap(a, b, 1)
   @one_is_neutral(a)
-  @one_is_neutral(b)
 }
 
 pub proof fn Modulus.associates(self, a: u64, b: u64, c: u64) {
@@ -146,7 +136,6 @@ pub proof fn Modulus.associates(self, a: u64, b: u64, c: u64) {
   @product_holds(a, b)
   @commutes(@product(a, b), c)
   @factors_swap(c, a, b)
-  @commutes(c, b)
 }
 
 // The terms of `b` times x^at that are below x^degree, and those from there up.
@@ -170,13 +159,12 @@ proof fn Modulus.spills_one_more(self, at: Int, b: u64) {
   require 0 < at < @degree
 
   spec (kept, spilled) = (@kept(at - 1, b), @spilled(at, b))
-  claim spilled >> 1 == @spilled(at - 1, b) by { cases at }
+  claim spilled >> 1 == @spilled(at - 1, b)
   claim @shifted(kept) == @kept(at, b) ^ if spilled & 1 == 1 { @lower_terms() } else { 0 }
   claim unit(at) >> 1 == unit(at - 1) and unit(at) & 1 == 0
 
-  prove has_bit(kept, @degree - 1) == (spilled & 1 == 1) by { cases at }
-  prove low_bits(kept <<% 1, @degree) == @kept(at, b) by { cases at }
-  unfold @shifted(kept)
+  prove has_bit(kept, @degree - 1) == (spilled & 1 == 1)
+  prove low_bits(kept <<% 1, @degree) == @kept(at, b)
 }
 
 proof fn Modulus.reduces_shift(self, at: Int, b: u64) {
@@ -224,8 +212,6 @@ pub proof fn Modulus.reduces_product(self, overflow: Matrix, a: u64, b: u64) {
   prove every at in 0..@degree { @reduced(unit(at), b) == @product(unit(at), b) } by {
     carryless.split_by_unit(at, b, @degree)
     @reduces_shift(at, b)
-    unfold @kept(at, b)
-    unfold @spilled(at, b)
   }
 
   xor.agree(bits => @reduced(bits, b), bits => @product(bits, b), @degree, a)

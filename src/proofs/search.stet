@@ -4,10 +4,8 @@ proof fn same_turn(modulus: Modulus, period: Int, a: Int, b: Int, turns: Int) {
   require period >= 1, modulus.after(period) == 0, a >= 0, b >= 0, a == b + turns * period
   claim modulus.after(a) == modulus.after(b)
 
-  modulus.ticks_on(0)
   modulus.multiples_wrap(one_tick, period, a)
   modulus.multiples_wrap(one_tick, period, b)
-  division_is_unique(a, period, b / period + turns, b % period)
 }
 
 // Two multiples of a position fix it, if they share no prime.
@@ -29,17 +27,12 @@ proof fn fixed_by_two(
   claim position == modulus.after(ticks)
 
   (s, t) = (numbers.inverse(a, b).first, numbers.inverse(a, b).second)
-  modulus.ticks_on(0)
   modulus.multiples_multiply(position, a, s)
   modulus.multiples_multiply(position, b, t)
   modulus.multiples_multiply(one_tick, ticks * a, s)
   modulus.multiples_multiply(one_tick, ticks * b, t)
   modulus.multiples_add(position, 1, b * t)
   modulus.multiple_holds(position, 1)
-  prove ticks * a * s - ticks * b * t == ticks
-  prove modulus.later(position, ticks * b * t) == modulus.after(ticks * a * s) by {
-    unfold modulus.later(position, ticks * b * t)
-  }
 
   modulus.goes_back(position, ticks * b * t, ticks * a * s, period)
   modulus.multiples_wrap(one_tick, period, ticks)
@@ -53,8 +46,6 @@ proof fn generator_comes_back(modulus: Modulus, period: Int, order: Int) {
   claim modulus.multiple(modulus.after(cofactor), cofactor) == generator_for(modulus, period, order)
   claim modulus.multiple(generator_for(modulus, period, order), order) == 0
 
-  modulus.ticks_on(0)
-  modulus.multiples_multiply(one_tick, cofactor, cofactor)
   modulus.multiples_multiply(one_tick, cofactor * cofactor, order)
   same_turn(modulus, period, cofactor * cofactor * order, 0, cofactor)
 }
@@ -70,19 +61,12 @@ proof fn lands_in_cycle(modulus: Modulus, period: Int, order: Int, ticks: Int) {
     order,
   ) >= 0
 
-  numbers.coprime_commutes(order, cofactor)
   (s, t) = (numbers.inverse(cofactor, order).first, numbers.inverse(cofactor, order).second)
   generator = generator_for(modulus, period, order)
-  modulus.ticks_on(cofactor * cofactor)
-  modulus.multiples_multiply(one_tick, ticks, cofactor)
   modulus.multiples_multiply(one_tick, cofactor * cofactor, ticks * s)
-  prove cofactor * cofactor * (ticks * s) == ticks * cofactor * (s * cofactor)
-  prove ticks * cofactor * (s * cofactor) == ticks * cofactor * (t * order + 1)
   same_turn(modulus, period, cofactor * cofactor * (ticks * s), ticks * cofactor, ticks * t)
   generator_comes_back(modulus, period, order)
   modulus.multiples_wrap(generator, order, ticks * s)
-  prove modulus.multiple(generator, ticks * s % order)
-    == modulus.multiple(modulus.after(ticks), cofactor)
 }
 
 // Whether `ticks` is right for the position, by each factor but those in `left`.
@@ -123,12 +107,9 @@ proof fn joins_factor(
   claim is_right_beside(modulus, position, joined, left) and joined % left == 0
 
   (whole, part) = (ticks + multiple * cofactor, ticks / (left * order))
-  prove ticks == part * left * order
   projected = modulus.multiple(position, left)
-  modulus.ticks_on(0)
   modulus.multiple_holds(position, left)
   modulus.multiples_multiply(position, left, done)
-  modulus.multiples_multiply(position, left, order)
   modulus.multiples_multiply(one_tick, cofactor * cofactor, multiple)
   same_turn(modulus, period, left * whole * done, cofactor * cofactor * multiple, left * part)
   if done > 1 {
@@ -137,15 +118,7 @@ proof fn joins_factor(
     fixed_by_two(modulus, period, projected, left * whole, order, done)
   }
 
-  prove projected == modulus.after(left * whole)
-  prove whole == joined + whole / period * period
   same_turn(modulus, period, left * whole, left * joined, left * (whole / period))
-  division_is_unique(
-    joined,
-    left,
-    part * order + multiple * done - whole / period * order * done,
-    0,
-  )
 }
 
 // The product of the orders before `at`.
@@ -167,15 +140,4 @@ proof fn Search.splits_period(self, period: Int, at: Int, done: Int) {
     and @left_at(at + 1) / order == left
     and period / order == left * done
   claim is_whole_factor(order, period) and is_cycle_of(@factors[at].cycle, @orbit.modulus, period)
-
-  prove @orders[..at + 1][..at] == @orders[..at] and @orders[at] == order
-  prove @left_at(at + 1) == left * order and left >= 1
-  division_is_unique(left * order, order, left, 0)
-  division_is_unique(period, order, left * done, 0)
-}
-
-proof fn has_small_cycles(cycles: [Cycle]) {
-  claim cycles.sum(cycle => cycle.bytes()) <= 2048 * cycles.size
-
-  if cycles.size > 0 { has_small_cycles(cycles[..cycles.size - 1]) }
 }

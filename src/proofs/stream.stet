@@ -49,19 +49,8 @@ proof fn window_is_affine(modulus: Modulus, a: Position, b: Position, c: Positio
     window_bit(modulus, a, at)
     window_bit(modulus, b, at)
     window_bit(modulus, c, at)
-    window_bit(modulus, a ^ b ^ c, at)
-    xor.bits_add(window_of(modulus, a), window_of(modulus, b), at)
-    xor.bits_add(window_of(modulus, a) ^ window_of(modulus, b), window_of(modulus, c), at)
     modulus.later_is_affine(a, b, c, at)
-    xor.bits_add(modulus.later(a, at), modulus.later(b, at), modulus.degree - 1)
-    xor.bits_add(
-      modulus.later(a, at) ^ modulus.later(b, at),
-      modulus.later(c, at),
-      modulus.degree - 1,
-    )
   }
-
-  xor.same_bits(window_of(modulus, a ^ b ^ c), sum, 64)
 }
 
 // What a position adds to the first window.
@@ -125,8 +114,6 @@ proof fn inverse_reads_windows(modulus: Modulus, first_bits: Matrix, to_position
     }
   } by {
     gives_window(modulus, first_bits, modulus.degree, position)
-    prove fits(position, modulus.degree)
-    unfold window_change(modulus, position)
   }
 }
 
@@ -163,14 +150,12 @@ proof fn lanes_are_affine(modulus: Modulus, to_position: Matrix, a: u64, b: u64,
   (of_a, of_b, of_zero) =
     (low_bits(a ^ first, degree), low_bits(b ^ first, degree), low_bits(0 ^ first, degree))
   prove low_bits(a ^ b ^ first, degree) == of_a ^ of_b ^ of_zero
-  to_position.adds(of_a, of_b)
   to_position.adds(of_a ^ of_b, of_zero)
   (at_a, at_b, at_zero) = (
     position_of(modulus, to_position, a),
     position_of(modulus, to_position, b),
     position_of(modulus, to_position, 0),
   )
-  prove position_of(modulus, to_position, a ^ b) == at_a ^ at_b ^ at_zero
   modulus.later_is_affine(at_a, at_b, at_zero, ticks)
   window_is_affine(
     modulus,
@@ -235,7 +220,6 @@ proof fn blocks_add(
     prove lane_in(b, lane)
       == lane_of(modulus, to_position, of_b, lane) ^ if is_b_whole { 0 } else { zero }
     prove lane_in(total, lane) == lane_in(a, lane) ^ lane_in(b, lane)
-    cases is_a_whole, is_b_whole
   }
 }
 
@@ -269,8 +253,6 @@ proof fn Stream.rows_give_block(self, block: Block, position: Position) {
 
   claim has_lanes(@modulus, block, position)
 
-  prove low_bits(window, @modulus.degree)
-    == low_bits(window_of(@modulus, position), @modulus.degree)
   first_bits_fix_position(@modulus, @to_position, window, window_of(@modulus, position))
   prove position_of(@modulus, @to_position, window_of(@modulus, position)) == position
   whole_block_has_lanes(@modulus, @to_position, block, window)
@@ -316,7 +298,7 @@ proof fn lanes_give_window(modulus: Modulus, origin: Position, start: Int, place
 proof fn joins_lanes(lane: u64, window: u64, next: u64, place: Int) {
   require 0 <= place < lane_ticks, lane >> place == low_bits(window, 64 - place)
   require window >> (lane_ticks - place) == low_bits(next, 64 - (lane_ticks - place))
-  claim (lane >> place) | (next <<% (lane_ticks - place)) == window by { cases place }
+  claim (lane >> place) | (next <<% (lane_ticks - place)) == window
 }
 
 pub proof fn landmarks_stay_apart(modulus: Modulus, origin: Position, first: Int, second: Int) {
@@ -360,14 +342,6 @@ pub proof fn clear_parts_join(modulus: Modulus, origin: Position, from: Int, mid
   claim is_clear(modulus, origin, from, to)
 }
 
-pub proof fn clear_has_none(modulus: Modulus, origin: Position, from: Int, to: Int, ticks: Int) {
-  claim if is_clear(modulus, origin, from, to) and from <= ticks < to {
-    not is_landmark(modulus, origin, ticks)
-  }
-
-  claim is_clear(modulus, origin, ticks, ticks)
-}
-
 // Whether the lanes from `first` on are marked just if they have landmarks.
 spec fn marks_lanes(modulus: Modulus, origin: Position, start: Int, mask: u16, first: Int) -> Bool {
   opaque
@@ -394,13 +368,10 @@ proof fn lanes_are_clear(modulus: Modulus, origin: Position, start: Int, from: I
   decreases to
   claim is_clear(modulus, origin, start + from * lane_ticks, start + to * lane_ticks)
 
-  clear_has_none(modulus, origin, 0, 0, start + to * lane_ticks)
   if from == to { return }
   lanes_are_clear(modulus, origin, start, from, to - 1)
   last = start + (to - 1) * lane_ticks
-  prove landmarks_in(window_at(modulus, origin, last)) == 0
   unmarked_is_clear(modulus, origin, last, 0, lane_ticks)
-  clear_parts_join(modulus, origin, start + from * lane_ticks, last, start + to * lane_ticks)
 }
 
 spec fn first_lane(mask: u16) -> Int {
@@ -439,19 +410,13 @@ proof fn starts_at_lane(modulus: Modulus, origin: Position, start: Int, mask: u1
     and is_clear(modulus, origin, start + first * lane_ticks, next)
 
   lane = first_lane(mask)
-  prove mask < 0x8000
-  first_lane_is_lowest(mask, min(lane, 14))
-  prove lane >= first
-  prove every other in 0..lane { not has_bit(mask, other) } by { first_lane_is_lowest(mask, other) }
   lanes_are_clear(modulus, origin, start, first, lane)
   if mask == 0 { return }
 
   prove marks_lanes(modulus, origin, start, mask, lane)
   lane_start = start + lane * lane_ticks
   places = landmarks_in(window_at(modulus, origin, lane_start))
-  prove places != 0 and places & ~u64(0) == places
   xor.lowest_bit(places)
-  lane_shows_landmark(modulus, origin, lane_start, places.trailing_zeros())
   unmarked_is_clear(modulus, origin, lane_start, 0, places.trailing_zeros())
   clear_parts_join(modulus, origin, start + first * lane_ticks, lane_start, next)
 }
@@ -508,18 +473,13 @@ proof fn passes_one(
   if places.is_power_of_two() {
     prove every other in 0..15 {
       has_bit(new_mask, other) == (has_bit(mask, other) and other > lane)
-    } by {
-      first_lane_is_lowest(mask, other)
     }
 
     prove marks_lanes(modulus, origin, start, new_mask, lane + 1)
     starts_at_lane(modulus, origin, start, new_mask, lane + 1)
     unmarked_is_clear(modulus, origin, lane_start, place + 1, lane_ticks)
-    clear_parts_join(modulus, origin, met + 1, lane_start + lane_ticks, next)
   } else {
-    takes_lowest_place(marked, new_done)
     next_place = (marked & ~new_done).trailing_zeros()
-    lane_shows_landmark(modulus, origin, lane_start, next_place)
     unmarked_is_clear(modulus, origin, lane_start, place + 1, next_place)
   }
 }
@@ -532,10 +492,6 @@ proof fn resumes_in_block(modulus: Modulus, origin: Position, start: Int, mask: 
       and landmarks_in(window_at(modulus, origin, start + mask.trailing_zeros() * lane_ticks))
           & ~done
         != 0
-  }
-
-  if mask != 0 {
-    prove marks_lanes(modulus, origin, start, mask, first_lane(mask))
   }
 }
 
@@ -553,7 +509,6 @@ proof fn Stream.gives_window(self, position: Position) {
   claim @to_window.value(position) ^ @first_window == window_of(@modulus, position)
 
   gives_window(@modulus, @to_window, 64, position)
-  prove @to_window.value(position) == window_change(@modulus, position)
   prove window_change(@modulus, position) == window_of(@modulus, position) ^ @first_window
 }
 
@@ -563,6 +518,5 @@ pub proof fn clear_from_later(modulus: Modulus, origin: Position, gap: Int, lead
 
   prove every ticks in gap..gap + lead { not is_landmark(modulus, origin, ticks) } by {
     modulus.later_adds(origin, gap, ticks - gap)
-    clear_has_none(modulus, modulus.later(origin, gap), 0, lead, ticks - gap)
   }
 }
