@@ -83,7 +83,9 @@ For every counter:
 - Those four calls always end, never panic and never allocate.
 - `table_bytes()` is within the allowance, and `work()` is within the work limit.
 - A reading or a delay makes at most `work()` lookups, and a difference twice that.
-- All the loops of a reading together take at most 200 steps for each of `work()`, 5,100 for each factor that's searched, and 300 more. A search among landmarks adds a multiplication to confirm each likely match. Those are only proved to be at most 128 for each lookup, though about one for each factor is usual. A difference takes at most twice as much. These are the prover's steps, not times.
+- A search among landmarks is limited by `work()` too. It scans at most `work()` blocks of 810 ticks, and 90 more for each factor. It passes over at most 128 slots for each of `work()`, and confirms at most as many likely matches by a multiplication. A difference takes at most twice as much.
+
+Those limits count the calls that begin a lookup, pass a slot, confirm a match or scan a block. The arithmetic around them, with its small tables of digits and bytes, is only proved to end.
 
 For every counter but those in the next paragraph:
 - Stepping by a count reaches the reading, and no smaller count does. The same goes for a difference.

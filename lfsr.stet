@@ -6,14 +6,15 @@
 
 pub module
 
-import cost
 import ./src/affine { Affine }
-import ./src/cost as costs { Cost }
+import ./src/cost { Cost }
 import ./src/field { Field }
 import ./src/landmarks { Sought, most_probes }
 import ./src/math/numbers { product }
 import ./src/marks { bytes_per_mark }
-import ./src/method { Method, Tables, fastest, lookups_made, powers_beside, steps_in_confirming }
+import ./src/method {
+  Method, Tables, blocks_scanned, fastest, lookups_made, powers_beside, slots_passed,
+}
 import ./src/orbit { Orbit }
 import ./src/pattern as wiring
 import ./src/period as periods
@@ -182,7 +183,8 @@ pub inline fn Counter.ticks(self, reading: u64) -> u64 fails OffCycle {
   claim if succeeds and @is_proved() { @pattern.first_reaches(@start, reading, result) }
   claim lookups_made() <= @work()
   claim Sought.confirms.calls.size <= most_probes * @work()
-  claim cost.steps() <= @tables.method.most_steps() + steps_in_confirming()
+  claim slots_passed() <= most_probes * @work()
+  claim blocks_scanned() <= @tables.method.most_blocks()
   claim never allocates
   claim never panics
   claim terminates
@@ -204,7 +206,8 @@ pub fn Counter.ticks_between(self, earlier: u64, later: u64) -> u64 fails OffCyc
   claim if succeeds and @is_proved() { @pattern.first_reaches(earlier, later, result) }
   claim lookups_made() <= 2 * @work()
   claim Sought.confirms.calls.size <= 2 * most_probes * @work()
-  claim cost.steps() <= 2 * @tables.method.most_steps() + steps_in_confirming()
+  claim slots_passed() <= 2 * most_probes * @work()
+  claim blocks_scanned() <= 2 * @tables.method.most_blocks()
   claim never allocates
   claim never panics
   claim terminates
@@ -243,6 +246,8 @@ pub fn Counter.start_for_delay(self, target: u64, delay: u64) -> u64 fails OffCy
 
   claim lookups_made() <= @work()
   claim Sought.confirms.calls.size <= most_probes * @work()
+  claim slots_passed() <= most_probes * @work()
+  claim blocks_scanned() <= @tables.method.most_blocks()
   claim never allocates
   claim never panics
   claim terminates

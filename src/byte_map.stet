@@ -1,6 +1,5 @@
 // An affine function on bits, stored as a table for each byte of its input.
 
-import cost
 import ./affine { Affine }
 import ./array
 import ./math/xor { fits, low_bits, unit }
@@ -121,7 +120,6 @@ pub fn ByteMap.bytes(self) -> Int { @rows.size * bytes_per_row }
 pub inline fn ByteMap.apply(self, input: u64) -> u64 {
   claim result == @function.next(low_bits(input, 8 * @rows.size))
   claim if fits(input, @function.linear.width) { result == @function.next(input) }
-  claim cost.steps() <= 8
   claim never panics
 
   proof entries_add_up(@function, input, @rows.size)

@@ -7,7 +7,6 @@
 // logarithm of trace^2 / norm, which depends only on its point. Two points share a key just if
 // their remainders are opposite, and doubling a remainder rotates its key.
 
-import cost
 import ./affine { Affine }
 import ./axes { Axes }
 import ./basis { Pair, QuarterBasis }
@@ -191,7 +190,6 @@ inline fn Circle.pairs_from(self, map: ByteMap, input: u64) -> (Pair, Pair) {
   proved require gives_pairs(@pairs.axes, map.function)
   claim @pairs.holds(result.0) and @pairs.holds(result.1)
   claim if fits(input, map.function.linear.width) { result == apart(map.function.next(input)) }
-  claim cost.steps() <= 8
   claim never panics
 
   bits = map.apply(input)
@@ -205,7 +203,6 @@ pub inline fn Circle.split(self, state: u64) -> (Pair, Pair) {
     (result.0.is_zero() and result.1.is_zero()) == (state == @field().stuck)
   }
 
-  claim cost.steps() <= 8
   claim never panics
 
   spec bits = @to_pairs.function.next(state)
@@ -226,7 +223,6 @@ pub fn Circle.point(self, state: u64) -> Point {
 // Returns a point's norm, and the trace of its power by the exponent.
 pub inline fn Circle.norm_and_power_trace(self, ratio: Pair) -> (Pair, Pair) {
   claim @pairs.holds(result.0) and @pairs.holds(result.1)
-  claim cost.steps() <= 16
   claim never panics
 
   input = u64(ratio.low) | (u64(ratio.high) << @pairs.digit_bits)

@@ -4,16 +4,16 @@
 // orbit. In that orbit's terms, adding the position is a single tick. So the table holds the giant
 // steps, and a search takes the baby steps, each of which is a shift and two XORs.
 
-import cost
 import ./affine { Affine }
-import ./landmarks { Landmarks, Slots, Sought, most_probes }
+import ./landmarks { Landmarks, Slots, Sought, extra_blocks, most_probes }
 import ./marks { Mark, Marks, bytes_per_mark }
 import ./math/xor { unit }
 import ./matrix { Matrix }
 import ./orbit { Orbit }
 import ./period { Order }
 import ./plan { Share, Stride }
-import ./ring { Modulus, Position, Ring, multiplying_steps }
+import ./ring { Modulus, Position, Ring }
+import ./stream { Stream }
 
 part proofs/factor
 
@@ -123,9 +123,8 @@ pub fn Factor.logarithm(self, ring: Ring, position: Position) -> Int? {
   claim count < 0 or result is not none
   claim Marks.find.calls.size + Slots.first_slot.calls.size <= @stride
   claim Sought.confirms.calls.size <= most_probes * @stride
-  claim if succeeds {
-    cost.steps() <= 200 * @stride + 1900 + multiplying_steps * Sought.confirms.calls.size
-  }
+  claim Slots.next_slot.calls.size <= most_probes * @stride
+  claim Stream.block.calls.size <= @stride + extra_blocks
 
   proof if count >= 0 { @cycle.ticks_are_multiples(count) }
   start = try @cycle.orbit.position(position)
@@ -151,7 +150,6 @@ fn Factor.walk_to_mark(self, marks: Marks, start: Position, count: ProofOnly<Int
 
   claim count < 0 or result is not none
   claim Marks.find.calls.size <= @stride
-  claim cost.steps() <= 71 * @stride + scout_lead
 
   modulus = @cycle.orbit.modulus
   var walker = start

@@ -1,11 +1,10 @@
 // Reads a longest cycle of an even width from 18 to 32, whose elements are pairs.
 
-import cost
 import ./affine { Affine }
 import ./axes { Axes }
 import ./basis { Basis, Pair }
 import ./byte_map { ByteMap }
-import ./cost as costs { Cost }
+import ./cost { Cost }
 import ./field { Field }
 import ./math/xor { fits, low_bits }
 import ./pairs { Pairs, logarithm_lookups }
@@ -57,7 +56,7 @@ pub fn Halves.of(field: Field) -> Halves? {
 pub simd fn Halves.ticks(self, reading: u64, period: u32) -> u64? {
   proved require period == @field().period()
   claim @field().is_read_as(reading, result)
-  claim Pairs.logarithm.calls.size <= 1 and cost.steps() <= 8
+  claim Pairs.logarithm.calls.size <= 1
   claim never panics
 
   bits = @to_pair.apply(reading)

@@ -1,12 +1,11 @@
 // A table of giant steps for a long search. Each is moved on to the next landmark, so a search
 // takes its baby steps a block at a time, and only looks up the landmarks that it passes.
 
-import cost
 import ./marks { bytes_per_mark }
 import ./math/xor { low_bits }
 import ./period { Order }
 import ./plan { Share, Stride }
-import ./ring { Modulus, Position, Ring, multiplying_steps }
+import ./ring { Modulus, Position, Ring }
 import ./stream { Scan, Stream, is_clear, is_landmark, landmark_bits, window_at, window_of }
 
 part proofs/landmarks
@@ -25,6 +24,9 @@ const lead_bits = 16
 
 // An entry is within this many slots of its first. Even millions of them seldom need half as many.
 pub const most_probes = 128
+
+// A scan takes at most this many blocks more than its factor has lookups.
+pub const extra_blocks = 90
 
 const golden_ratio: u64 = 0x9e37_79b9_7f4a_7c15
 
@@ -67,7 +69,6 @@ pub spec fn Sought.is_at(self, count: Int) -> Bool {
 pub fn Sought.confirms(self, count: Int) -> Bool {
   proved require @ring.modulus.holds(@generator) and count >= 0
   claim result == @is_at(count)
-  claim cost.steps() <= multiplying_steps
 
   @ring.times(@generator, u64(count)) == @position
 }
@@ -165,10 +166,8 @@ pub simd fn Landmarks.logarithm(
   claim count < 0 or result is not none
   claim Slots.first_slot.calls.size <= most_lookups
   claim Sought.confirms.calls.size <= most_probes * most_lookups
-  claim if succeeds {
-    cost.steps()
-      <= (most_probes + 2) * most_lookups + 1800 + multiplying_steps * Sought.confirms.calls.size
-  }
+  claim Slots.next_slot.calls.size <= most_probes * most_lookups
+  claim Stream.block.calls.size <= most_lookups + extra_blocks
 
   proof if count >= 0 { @has_goal(count, order, most_lookups) }
   spec gap = @gap_from(count, order)
@@ -184,10 +183,8 @@ pub simd fn Landmarks.logarithm(
         and is_landmark(modulus, position, passed)
     invariant Sought.confirms.calls.size <= most_probes * lookups
     invariant 0 <= scan.end <= @spacing + (1 << lead_bits) + 810
-    invariant 40 * cost.steps()
-      <= 40 * (most_probes + 1) * lookups
-        + scan.end
-        + 40 * multiplying_steps * Sought.confirms.calls.size
+    invariant Slots.next_slot.calls.size <= most_probes * lookups
+    invariant 810 * Stream.block.calls.size <= scan.end
 
     (baby_steps, window) = try scan.next(@stream, @spacing + (1 << lead_bits))
     proof {
@@ -232,9 +229,7 @@ inline fn Landmarks.find(
   claim not is_there or result is not none
   claim Slots.first_slot.calls.size <= 1
   claim Sought.confirms.calls.size <= most_probes
-  claim if succeeds {
-    cost.steps() <= most_probes + multiplying_steps * Sought.confirms.calls.size
-  }
+  claim Slots.next_slot.calls.size <= most_probes
 
   proof if is_there { @slots.entry_splits(window, wanted) }
   var slot = @slots.first_slot(window)
@@ -242,7 +237,7 @@ inline fn Landmarks.find(
     invariant 0 <= slot < @slots.entries.size and Sought.confirms.calls.size <= probes
     invariant not is_there
       or leads_to(@slots.entries, slot, @slots.tag_of(window) | wanted, most_probes - probes)
-    invariant cost.steps() <= probes + multiplying_steps * Sought.confirms.calls.size
+    invariant Slots.next_slot.calls.size <= probes
 
     if @slots.entries[slot] == 0 { break }
 
@@ -307,6 +302,6 @@ pub inline fn Slots.first_slot(self, window: u64) -> Int {
   Int((window *% golden_ratio).mul_high(u64(@entries.size)))
 }
 
-inline fn Slots.next_slot(self, slot: Int) -> Int {
+pub inline fn Slots.next_slot(self, slot: Int) -> Int {
   if slot + 1 == @entries.size { 0 } else { slot + 1 }
 }

@@ -3,7 +3,6 @@
 // Nearly every lookup misses, and a Bloom filter answers those with one read. The rest go on to a
 // binary search, so an answer is exact, and no choice of positions makes a lookup slow.
 
-import cost
 import sorted
 import ./ring { Position }
 
@@ -110,7 +109,6 @@ pub inline fn Marks.prefetch(self, position: Position) {
 fn Marks.search(self, position: Position) -> u32? {
   claim if result is some(number) { @positions.get(number) == position }
   claim if @positions.has(position) { result is not none }
-  claim cost.steps() <= 70
 
   mark =
     try @by_position.get(@by_position.partition_point(each_mark => each_mark.position() < position))

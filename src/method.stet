@@ -4,14 +4,13 @@
 // the answers. A Search reads any counter. The others are many times faster, but need the longest
 // period, a width that suits them, and room for tables of a fixed size.
 
-import cost
 import ./byte_halves { ByteHalves }
 import ./byte_pairs { BytePairs }
 import ./byte_quarters { ByteQuarters }
-import ./cost as costs { Cost }
+import ./cost { Cost }
 import ./field { Field }
 import ./halves { Halves }
-import ./landmarks { Slots, Sought, most_probes }
+import ./landmarks { Slots, Sought, extra_blocks, most_probes }
 import ./marks { Marks }
 import ./pairs { Pairs }
 import ./pattern { Pattern }
@@ -19,8 +18,8 @@ import ./perfect { PerfectHash }
 import ./period { Order }
 import ./powers { Powers, widest_digits }
 import ./quarters { Factoring, Quarters }
-import ./ring { multiplying_steps }
 import ./search { Search }
+import ./stream { Stream }
 import ./wheel { Wheel }
 
 pub type Method =
@@ -132,12 +131,13 @@ pub spec fn lookups_made() -> Int {
     + 3 * (BytePairs.split.calls.size + Pairs.logarithm.calls.size)
 }
 
-// This limits every loop of a reading, whichever functions it reads its tables by.
-pub spec fn Method.most_steps(self) -> Int {
-  200 * @cost().lookups + 5100 * @searched_factors() + 300
-}
+// The slots that lookups among landmarks have passed over.
+pub spec fn slots_passed() -> Int { Slots.next_slot.calls.size }
 
-pub spec fn steps_in_confirming() -> Int { multiplying_steps * Sought.confirms.calls.size }
+// A scan for landmarks takes 810 ticks at a time.
+pub spec fn blocks_scanned() -> Int { Stream.block.calls.size }
+
+pub spec fn Method.most_blocks(self) -> Int { @cost().lookups + extra_blocks * @searched_factors() }
 
 pub fn Tables.bytes(self) -> Int { @method.cost().bytes + (@powers?.bytes() else 0) }
 
@@ -156,7 +156,8 @@ pub inline fn Method.ticks(
   claim if @is_proved() { is_answer(pattern, start, reading, result) }
   claim lookups_made() <= @cost().lookups
   claim Sought.confirms.calls.size <= most_probes * @cost().lookups
-  claim cost.steps() <= @most_steps() - 200 + steps_in_confirming()
+  claim slots_passed() <= most_probes * @cost().lookups
+  claim blocks_scanned() <= @most_blocks()
 
   match self {
     :byte_halves(halves) => {

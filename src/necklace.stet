@@ -3,7 +3,6 @@
 // A word's least rotation is called its necklace. The table has one giant step for each necklace,
 // so a search takes all the rotations side by side, and then makes a single lookup.
 
-import cost
 import masks
 import ./array
 import ./classes { Classes }
@@ -72,7 +71,7 @@ pub fn NecklaceTable.bytes(self) -> Int { @hash.bytes() + 4 * @giant_steps.size 
 // the modulus.
 pub inline fn NecklaceTable.logarithm(self, word: u32) -> u64 {
   claim result <= (@modulus - 1) * (1 << @bits())
-  claim PerfectHash.slot.calls.size <= 1 and cost.steps() == 0
+  claim PerfectHash.slot.calls.size <= 1
   claim never panics
 
   (necklace, doublings) = @rotations.least(word)

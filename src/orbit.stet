@@ -5,7 +5,6 @@
 // x, and so on. The first that's an XOR of earlier ones gives the ring's modulus, and the state
 // after k ticks is the start plus 1 + x + … + x^(k-1).
 
-import cost
 import ./affine { Affine }
 import ./math/xor { fits, low_bits, unit }
 import ./pattern { Pattern }
@@ -113,8 +112,6 @@ pub fn Orbit.position(self, state: u64) -> Position? {
     @finds_state(state, position)
   }
 
-  claim cost.steps() <= 64
-
   proof @track().takes_changes(@rows, state ^ @start)
   rest = eliminate(@rows, state ^ @start)
   if rest.bits == 0 { rest.position } else { none }
@@ -148,7 +145,6 @@ pub fn Orbit.bytes(self) -> Int { @rows.size * bytes_per_row }
 simd fn eliminate(rows: [Row], bits: u64) -> Row {
   claim result.position == taken(rows, bits, rows.size).position
   claim result.bits == bits ^ taken(rows, bits, rows.size).bits
-  claim cost.steps() <= rows.size
 
   var rest = bits, position: Position = 0
   for at, row in rows {

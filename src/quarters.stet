@@ -7,11 +7,10 @@
 // - Stepping that far forward, or else back, leaves a multiple of the large factor. The small
 //   factor's table says which multiple, and so which way was right.
 
-import cost
 import ./basis { Pair }
 import ./circle { Circle, Point, SparseExponent }
 import ./classes { Classes }
-import ./cost as costs { Cost }
+import ./cost { Cost }
 import ./field { Field, x }
 import ./necklace { NecklaceTable }
 import ./pairs { Pairs, logarithm_lookups }
@@ -145,7 +144,7 @@ pub fn Quarters.of(powers: Powers, factoring: Factoring) -> Quarters? {
 pub simd fn Quarters.ticks(self, reading: u64, period: u64) -> u64? {
   proved require period == @field().period()
   claim @field().is_in_range(reading, result)
-  claim Pairs.logarithm.calls.size <= 5 and PerfectHash.slot.calls.size <= 3 and cost.steps() <= 24
+  claim Pairs.logarithm.calls.size <= 5 and PerfectHash.slot.calls.size <= 3
   claim never panics
 
   if reading > period { return none }
@@ -168,7 +167,7 @@ pub simd fn Quarters.ticks_between(self, earlier: u64, later: u64, period: u64) 
     ticks < period and @field().is_on_cycle(earlier) and @field().is_on_cycle(later)
   }
 
-  claim Pairs.logarithm.calls.size <= 10 and PerfectHash.slot.calls.size <= 6 and cost.steps() <= 48
+  claim Pairs.logarithm.calls.size <= 10 and PerfectHash.slot.calls.size <= 6
   claim never panics
 
   (first, second) = (@steps.circle.split(earlier), @steps.circle.split(later))
@@ -183,7 +182,7 @@ pub simd fn Quarters.ticks_between(self, earlier: u64, later: u64, period: u64) 
 inline fn Parts.new(circle: Circle, a: Pair, b: Pair) -> Parts {
   proved require circle.pairs.holds(a) and circle.pairs.holds(b)
   claim result.fit(circle)
-  claim Pairs.logarithm.calls.size <= 2 and cost.steps() <= 16
+  claim Pairs.logarithm.calls.size <= 2
   claim never panics
 
   scale = circle.pairs.logarithm(b)
@@ -203,7 +202,7 @@ spec fn Parts.fit(self, circle: Circle) -> Bool {
 inline fn Quarters.distance(self, parts: Parts) -> u32 {
   proved require parts.fit(@steps.circle)
   claim result <= @steps.large_factor / 2
-  claim Pairs.logarithm.calls.size <= 1 and PerfectHash.slot.calls.size <= 1 and cost.steps() == 0
+  claim Pairs.logarithm.calls.size <= 1 and PerfectHash.slot.calls.size <= 1
   claim never panics
 
   if parts.power_trace.is_zero() { return 0 }

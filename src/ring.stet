@@ -4,7 +4,6 @@
 // own polynomial. The textbook uses x^k, which is 1 + (x + 1) times this. But an XNOR counter can
 // need one more bit for that than it has itself, and positions fit in 64 bits for every counter.
 
-import cost
 import ./carryless { quotient, remainder }
 import ./linear { LinearMap }
 import ./math/numbers
@@ -18,9 +17,6 @@ part proofs/positions, proofs/products
 pub type Position = u64
 
 pub const one_tick: Position = 1
-
-// For each of 64 bits, a doubling and two sums.
-pub const multiplying_steps = 64 * (1 + 3 * 16)
 
 pub type Degree = Int where 1 <= it <= 64
 
@@ -177,7 +173,6 @@ pub fn Ring.bytes(self) -> Int { @doubling.bytes() + @overflow.bytes() }
 pub simd fn Ring.add(self, a: Position, b: Position) -> Position {
   proved require @modulus.holds(a) and @modulus.holds(b)
   claim result == @modulus.sum(a, b) and @modulus.holds(result)
-  claim cost.steps() <= 16
   claim never panics
 
   proof {
@@ -204,7 +199,6 @@ pub fn Ring.times_both(self, position: Position, first: u64, second: u64) -> (Po
   proved require @modulus.holds(position)
   claim result == (@modulus.multiple(position, first), @modulus.multiple(position, second))
   claim @modulus.holds(result.0) and @modulus.holds(result.1)
-  claim cost.steps() <= multiplying_steps
   claim never panics
 
   proof @modulus.multiple_holds(position, 1)

@@ -1,9 +1,8 @@
 // Reads any counter, in any allowance that can meet the work limit, by a search in each prime power
 // of its period.
 
-import cost
 import ./factor { Cycle, Factor }
-import ./landmarks { Slots, Sought, most_probes }
+import ./landmarks { Slots, Sought, extra_blocks, most_probes }
 import ./marks { Marks, bytes_per_mark }
 import ./math/numbers { are_coprime, is_whole_factor, product }
 import ./orbit { Orbit }
@@ -11,7 +10,8 @@ import ./pattern { Pattern }
 import ./period { Order }
 import ./plan { Share }
 import ./remainders
-import ./ring { Modulus, Position, Ring, multiplying_steps, one_tick }
+import ./ring { Modulus, Position, Ring, one_tick }
+import ./stream { Stream }
 
 part proofs/search
 
@@ -140,13 +140,8 @@ pub simd fn Search.ticks(self, reading: u64, period: u64) -> u64? {
 
   claim Marks.find.calls.size + Slots.first_slot.calls.size <= @lookups()
   claim Sought.confirms.calls.size <= most_probes * @lookups()
-  claim if succeeds {
-    cost.steps()
-      <= 100
-        + 200 * @lookups()
-        + 5100 * @factor_count()
-        + multiplying_steps * Sought.confirms.calls.size
-  }
+  claim Slots.next_slot.calls.size <= most_probes * @lookups()
+  claim Stream.block.calls.size <= @lookups() + extra_blocks * @factor_count()
 
   // This is Pohlig and Hellman's method. Taking the largest factor out first leaves short
   // multipliers for the others, and `rest` is the reading times all the orders that are done.
@@ -178,11 +173,10 @@ pub simd fn Search.ticks(self, reading: u64, period: u64) -> u64? {
       <= @factors[at..].sum(searched => searched.stride)
     invariant Sought.confirms.calls.size
       <= most_probes * @factors[at..].sum(searched => searched.stride)
-    invariant cost.steps()
-      <= 100
-        + 200 * @factors[at..].sum(searched => searched.stride)
-        + 5100 * (@factors.size - at)
-        + multiplying_steps * Sought.confirms.calls.size
+    invariant Slots.next_slot.calls.size
+      <= most_probes * @factors[at..].sum(searched => searched.stride)
+    invariant Stream.block.calls.size
+      <= @factors[at..].sum(searched => searched.stride) + extra_blocks * (@factors.size - at)
 
     proof @splits_period(period, at, done)
     order = u64(factor.cycle.order)

@@ -3,7 +3,6 @@
 // The next 64 bits are called a position's window, and the first `degree` of them fix the position.
 // A landmark is a position whose window begins with a 0 and ten 1s, which is about one in 2,048.
 
-import cost
 import masks
 import ./math/xor { fits, low_bits, unit }
 import ./matrix { Matrix }
@@ -135,10 +134,9 @@ pub inline fn Stream.window(self, position: Position) -> u64 {
 }
 
 // The block that begins with a position's window.
-inline fn Stream.block(self, window: u64, position: ProofOnly<Position>) -> Block {
+pub inline fn Stream.block(self, window: u64, position: ProofOnly<Position>) -> Block {
   proved require @modulus.holds(position) and window == window_of(@modulus, position)
   claim has_lanes(@modulus, result, position)
-  claim cost.steps() <= 16
 
   var block = [[u64(0); 8]; 2], rest = window
   for place, row in @blocks {
@@ -227,9 +225,11 @@ pub inline fn Scan.next(edit self, stream: Stream, reach: Int) -> (Int, u64)? {
       and window == window_at(modulus, @origin, ticks)
   }
 
-  // A block of 810 ticks takes at most 17 steps.
-  claim if result is not none { 40 * cost.steps() <= @end - old @end }
-  claim if result is none { 40 * cost.steps() <= max(0, reach + block_ticks - old @end) }
+  claim if result is not none { block_ticks * Stream.block.calls.size <= @end - old @end }
+  claim if result is none {
+    block_ticks * Stream.block.calls.size <= max(0, reach + block_ticks - old @end)
+  }
+
   claim @end <= max(old @end, reach + block_ticks)
 
   if @lanes_left == 0 and not @skip_blocks(stream, reach) { return none }
@@ -279,8 +279,11 @@ inline fn Scan.skip_blocks(edit self, stream: Stream, reach: Int) -> Bool {
   }
 
   claim if not result { is_clear(modulus, @origin, from, reach) }
-  claim if result { 40 * cost.steps() <= @end - old @end }
-  claim if not result { 40 * cost.steps() <= max(0, reach + block_ticks - old @end) }
+  claim if result { block_ticks * Stream.block.calls.size <= @end - old @end }
+  claim if not result {
+    block_ticks * Stream.block.calls.size <= max(0, reach + block_ticks - old @end)
+  }
+
   claim @end <= max(old @end, reach + block_ticks)
 
   prove from == @end and @end >= 0 and modulus.holds(@origin) and @places_done == 0

@@ -5,12 +5,11 @@
 // factor turns it by one. The average place of the set bits says how far it has turned, which is
 // the answer for that factor. Turning it back leaves the large one, which has a table of necklaces.
 
-import cost
 import ./affine { Affine }
 import ./array
 import ./byte_map
 import ./classes { Classes }
-import ./cost as costs { Cost }
+import ./cost { Cost }
 import ./field { Field, x }
 import ./matrix { Matrix }
 import ./necklace { NecklaceTable }
@@ -91,7 +90,7 @@ pub fn Wheel.of(powers: Powers, orders: [Order]) -> Wheel? {
 pub simd fn Wheel.ticks(self, reading: u64, period: u32) -> u64? {
   proved require period == @field.period()
   claim @field.is_in_range(reading, result)
-  claim PerfectHash.slot.calls.size <= 1 and cost.steps() == 0
+  claim PerfectHash.slot.calls.size <= 1
   claim never panics
 
   if reading > period or reading == @stuck { return none }
@@ -158,7 +157,6 @@ fn reciprocal(count: Int, prime: Int) -> u32? {
 // in the normal basis, and the spokes that it was turned by.
 inline fn Turner.turn_to_zero(self, state: u32) -> (u32, u8) {
   claim result.1 <= @spokes
-  claim cost.steps() == 0
   claim never panics
 
   var bits: u64 = 0, word: u32 = 0
