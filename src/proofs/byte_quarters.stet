@@ -199,6 +199,21 @@ proof fn has_a_start(bits: u64, word: u64, width: SuitedWidth) {
   require is_word(bits, word, all_bits(width / 2), width)
   claim begins_at(bits, rotation_starts(bits).trailing_zeros(), width)
 
+  half_has_a_start(word, width)
+  first_of_any_begins(bits, width)
+}
+
+proof fn half_has_a_start(half: u64, width: SuitedWidth) {
+  spec word = from_low_half(half, all_bits(width / 2), width)
+  claim rotation_starts(twice(word, width)) & u32(all_bits(width)) != 0
+
+  cases width
+}
+
+proof fn first_of_any_begins(bits: u64, width: SuitedWidth) {
+  require rotation_starts(bits) & u32(all_bits(width)) != 0
+  claim begins_at(bits, rotation_starts(bits).trailing_zeros(), width)
+
   cases width
 }
 
