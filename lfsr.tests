@@ -85,6 +85,11 @@ test "a work limit below one lookup for each factor is refused" {
   expect Counter(textbook, 1, 1 << 30, work_limit: 3) fails :work_limit_too_low(4)
 }
 
+test "limits that only the faster tables can meet are accepted" {
+  counter = Counter(textbook, 0xace1, allowance: 4096, work_limit: each(3, 4))
+  expect counter.work() == 3 and counter.ticks(0x1c4e) == 4
+}
+
 // The ticks until the counter first reads `target`, which has to be on its cycle.
 fn ticks_until(pattern: Pattern, start: u64, target: u64) -> u64 {
   var state = start, ticks: u64 = 0
