@@ -1,0 +1,67 @@
+// A plan is refused only if the package has no tables for it, and a refusal names the least to ask.
+import lfsr { Counter, Pattern, Refusal }
+import random
+import /src/maximal
+import /src/plain
+
+// A search for landmarks takes this many lookups or more. Its table may turn out smaller than was
+// planned, which NOTES.md asks about.
+const landmark_work = 512
+
+// Larger tables would make these tests slow.
+const most_bytes = 2 << 20
+
+fn refusal_of(pattern: Pattern, allowance: Size, work_limit: Size) -> Refusal? {
+  _ = Counter(pattern, 1, allowance, work_limit) catch refusal { return refusal }
+  none
+}
+
+// Follows the refusals, from no memory at all, to a plan that's accepted.
+fn expect_least_named(pattern: Pattern, work_limit: Size) {
+  refusal = refusal_of(pattern, 0, work_limit)
+  if refusal is some(:work_limit_too_low(lookups)) {
+    expect refusal_of(pattern, 1 << 56, lookups - 1) == refusal
+    expect refusal_of(pattern, 0, lookups) is some(:allowance_too_small(_))
+    return
+  }
+
+  some(:allowance_too_small(bytes)) = refusal else panic("tables need some memory")
+  expect refusal_of(pattern, bytes - 1, work_limit) == refusal
+  if bytes <= most_bytes { expect refusal_of(pattern, bytes, work_limit) is none }
+}
+
+// An allowance of one byte less than a counter took picks the next smaller tables.
+test "the memory and the work that a counter takes are enough to ask for" {
+  pattern = maximal.galois(each(2..=64))
+  var allowance = most_bytes
+  for _ in 0..12 {
+    counter = Counter(pattern, 1, allowance) catch :allowance_too_small(_)
+        | :work_limit_too_low(_) {
+      return
+    }
+
+    if counter.work() >= landmark_work { return }
+    expect refusal_of(pattern, counter.table_bytes(), counter.work()) is none
+    allowance = counter.table_bytes() - 1
+  }
+}
+
+test "a longest cycle's refusal names the least that's accepted" {
+  pattern = maximal.galois(each(2..=64))
+  for work_limit in [0, 1, 2, 3, 4, 5, 17, 18, 100, 1_000_000] {
+    expect_least_named(pattern, work_limit)
+  }
+}
+
+test "any counter's refusal names the least that's accepted" (
+  drawn: Pattern,
+  seed: u64,
+  work_limit: u16,
+) {
+  var rng = random.new(seed)
+
+  // Tapping both ends keeps every bit, so each state is on a cycle.
+  taps = rng.next() | 1 | (u64(1) << (drawn.width - 1))
+  pattern = plain.trimmed(Pattern { ..drawn, taps })
+  if plain.step(pattern, 1) != 1 { expect_least_named(pattern, work_limit) }
+}
