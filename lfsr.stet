@@ -13,7 +13,7 @@ import ./src/landmarks { Sought, most_probes }
 import ./src/math/numbers { product }
 import ./src/marks { bytes_per_mark }
 import ./src/method {
-  Method, Tables, blocks_scanned, fastest, lookups_made, powers_beside, slots_passed,
+  Method, Tables, blocks_scanned, fastest, least_costs, lookups_made, powers_beside, slots_passed,
 }
 import ./src/orbit { Orbit }
 import ./src/pattern as wiring
@@ -134,17 +134,6 @@ pub fn Counter.new(
     numbers.sum_is_within_product(orders)
   }
 
-  // A Search can read any counter, so its plan decides every refusal.
-  cycles = cycles_of(ring, period, orders)
-  fixed = fixed_bytes(orbit, ring, cycles)
-  room = (allowance - fixed).floor_div(bytes_per_mark)
-  shares = plan.divide(orders, room, work_limit) catch shortfall {
-    match shortfall {
-      :marks(marks) => fail :allowance_too_small(fixed + marks * bytes_per_mark)
-      :lookups(lookups) => fail :work_limit_too_low(lookups)
-    }
-  }
-
   limits = Cost { bytes: allowance, lookups: work_limit }
   field: Field? = if period == wiring.all_bits(pattern.width) {
     Field(pattern, start)
@@ -156,9 +145,39 @@ pub fn Counter.new(
     return Counter { pattern, period, start: proof_only(start), tables }
   }
 
+  cycles = cycles_of(ring, period, orders)
+  fixed = fixed_bytes(orbit, ring, cycles)
+  room = (allowance - fixed).floor_div(bytes_per_mark)
+  shares = plan.divide(orders, room, work_limit) catch shortfall {
+    var refusal: Refusal = match shortfall {
+      :marks(marks) => :allowance_too_small(fixed + marks * bytes_per_mark)
+      :lookups(lookups) => :work_limit_too_low(lookups)
+    }
+
+    if field is not none {
+      for cost in least_costs(pattern.width, orders) { refusal = lowered(refusal, cost, limits) }
+    }
+
+    fail refusal
+  }
+
   method: Method = :search(Search(orbit, ring, cycles, shares, proof_only(orders)))
   powers = if field is some(longest) { powers_beside(longest, method.cost(), limits) } else { none }
   Counter { pattern, period, start: proof_only(start), tables: Tables { method, powers } }
+}
+
+// Has a refused plan name what some faster tables take, if that's less to ask for.
+fn lowered(refusal: Refusal, cost: Cost, limits: Cost) -> Refusal {
+  // These were tried, and failed a check as they were built.
+  if cost.is_within(limits) { return refusal }
+
+  meets_work_limit = cost.lookups <= limits.lookups
+  match refusal {
+    :allowance_too_small(bytes) if meets_work_limit => :allowance_too_small(min(bytes, cost.bytes))
+    :work_limit_too_low(_) if meets_work_limit => :allowance_too_small(cost.bytes)
+    :work_limit_too_low(lookups) => :work_limit_too_low(min(lookups, cost.lookups))
+    else => refusal
+  }
 }
 
 // The memory that the tables take.

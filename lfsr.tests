@@ -75,14 +75,16 @@ test "a refusal names the least allowance that meets the work limit" {
   work_limit = each(4, 5, 20, 100, 282, 1_000_000)
   allowance = least_allowance(textbook, 1, work_limit)
   counter = Counter(textbook, 1, allowance, work_limit)
-
-  // The refusal is about a Search, and the faster tables for 16 bits may be smaller than that.
-  expect counter.table_bytes() == min(allowance, 3344) and counter.work() <= work_limit
+  expect counter.table_bytes() == allowance and counter.work() <= work_limit
   expect Counter(textbook, 1, allowance - 1, work_limit) fails :allowance_too_small(allowance)
 }
 
-test "a work limit below one lookup for each factor is refused" {
-  expect Counter(textbook, 1, 1 << 30, work_limit: 3) fails :work_limit_too_low(4)
+test "a work limit that no tables can meet is refused" {
+  expect Counter(textbook, 1, 1 << 30, work_limit: 2) fails :work_limit_too_low(3)
+
+  // Only a search reads 15 bits, and it takes a lookup for each of 7, 31 and 151.
+  searched = Pattern { ..textbook, width: 15, taps: 0x6000 }
+  expect Counter(searched, 1, 1 << 30, work_limit: 2) fails :work_limit_too_low(3)
 }
 
 test "limits that only the faster tables can meet are accepted" {

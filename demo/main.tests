@@ -10,6 +10,6 @@ test "the demo reads its timer, and loads a delay" {
     "0x02c054e3 is 250000 ticks later.",
     "Load 0xed18f1f5, and 48000 ticks later it reads 0.",
     "A bad read: the counter never reaches the state 0xffffffff.",
-    "A stricter plan: meeting work_limit takes an allowance of 74416 bytes.",
+    "A stricter plan: meeting work_limit takes an allowance of 48256 bytes.",
   ]
 }

@@ -15,6 +15,8 @@ pub type Classes { prime: u32 where it >= 3, cofactor: u32 where it >= 1, width:
 // `factor` is a product of some `orders`, which are the prime powers of 2^width - 1. Returns none
 // if it has no such prime.
 pub fn Classes.of(factor: u32, orders: [Order], width: Width) -> Classes? {
+  claim if result is some(classes) { classes.factor() <= factor }
+
   prime = try orders.last_where(order => {
     factor % order == 0 and order % width == 1 and not divides_a_shorter_period(order, width)
   })
@@ -22,7 +24,11 @@ pub fn Classes.of(factor: u32, orders: [Order], width: Width) -> Classes? {
   Classes { prime: u32(prime), cofactor: factor / u32(prime), width }
 }
 
+pub spec fn Classes.factor(self) -> Int { Int(0) + @prime * @cofactor }
+
 pub fn Classes.count(self) -> Size {
+  claim result <= @factor()
+
   var count: Size = (@prime - 1) / @width * @cofactor
   @each_multiple_of_prime(_ => { count += 1 })
   count

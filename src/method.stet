@@ -13,10 +13,10 @@ import ./halves { Halves }
 import ./landmarks { Slots, Sought, extra_blocks, most_probes }
 import ./marks { Marks }
 import ./pairs { Pairs }
-import ./pattern { Pattern }
+import ./pattern { Pattern, Width, all_bits }
 import ./perfect { PerfectHash }
 import ./period { Order }
-import ./powers { Powers, widest_digits }
+import ./powers { Powers, least_bytes, widest_digits }
 import ./quarters { Factoring, Quarters }
 import ./search { Search }
 import ./stream { Stream }
@@ -90,6 +90,28 @@ pub fn fastest(field: Field, orders: [Order], limits: Cost) -> Tables? {
   }
 
   none
+}
+
+// The least limits under which `fastest` would try each method that suits this width.
+pub fn least_costs(width: Width, orders: [Order]) -> List<Cost> {
+  proved require every order in orders { order <= all_bits(width) }
+  claim every cost in result { cost.bytes <= 132 * 1024 + 16 * all_bits(width) }
+
+  if byte_halves.suits(width) { return [byte_halves.fixed_cost] }
+
+  var costs = List<Cost>()
+  for planned in [
+    byte_quarters.cost_for(width),
+    halves.cost_for(width),
+    Factoring.of(width, orders)?.cost(),
+    wheel.cost_for(width, orders),
+  ] {
+    if planned is some(used) {
+      costs.push(Cost { ..used, bytes: used.bytes + least_bytes(width) })
+    }
+  }
+
+  costs
 }
 
 // Builds Powers in the room that a method leaves, unless it's over a limit or leaves too little.

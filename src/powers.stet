@@ -51,6 +51,9 @@ pub fn widest_digits(width: Width, room: Int) -> DigitBits? {
   none
 }
 
+// The least room in which `widest_digits` finds any.
+pub fn least_bytes(width: Width) -> Int { bytes_for(width, 2) }
+
 fn bytes_for(width: Width, digit_bits: DigitBits) -> Int {
   field_bytes + 8 * table_size(width, digit_bits)
 }

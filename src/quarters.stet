@@ -63,6 +63,7 @@ pub type Factoring {
   classes: Classes,
 }
   claim @width >= 36 and @small * @large <= (1 << (@width / 2)) + 1
+  claim @classes.factor() <= @large
 
 // Chooses the factoring with the smallest tables, or returns none if this method doesn't suit.
 pub fn Factoring.of(width: Width, orders: [Order]) -> Factoring? {
@@ -96,6 +97,8 @@ pub fn Factoring.of(width: Width, orders: [Order]) -> Factoring? {
 }
 
 pub fn Factoring.cost(self) -> Cost {
+  claim result.bytes <= 1 << 39
+
   (near_bits, far_count) = step_counts(@large)
   cost_of(
     circle.bytes_for(@width, @exponent)

@@ -49,6 +49,10 @@ spec fn Turner.whole_turn(self) -> Int { Int(0) + @spokes * @ticks_per_spoke }
 
 // Returns none if this method doesn't suit the width.
 pub fn cost_for(width: Width, orders: [Order]) -> Cost? {
+  claim if result is some(cost) {
+    orders.last() is some(large) and cost.bytes <= 10_000 + 6 * large
+  }
+
   if width is not 3 | 5 | 7 | 11 | 13 | 17 | 19 | 23 { return none }
   cost_of(necklace.bytes_for(try large_classes(width, orders)))
 }
