@@ -138,3 +138,9 @@ test "a difference or a delay rejects a state that's off the cycle" {
   expect counter.ticks_between(0, 0) fails OffCycle { state: 0 }
   expect counter.start_for_delay(0, 5) fails OffCycle { state: 0 }
 }
+
+// The period of 47 bits is 2,351 times 4,513 times 13,264,529.
+test "a generous allowance doesn't swap a table of landmarks for a larger and slower one" {
+  pattern = Pattern { width: 47, taps: 0x21, form: :galois, shift: :left }
+  expect Counter(pattern, 1, allowance: each(1 << 18, 1 << 22)).table_bytes() < 1 << 17
+}
