@@ -56,6 +56,28 @@ test "spare room is spent on speed, until lookups are few" {
   expect total_lookups(roomy) == few_lookups and total_marks(roomy) < 150_000
 }
 
+// The room that a refusal names, or none if no room would do.
+fn least_room(orders: [Order], work_limit: Int) -> Int? {
+  _ = divide(orders, 0, work_limit) catch shortfall {
+    return if shortfall is :marks(needed) { needed } else { none }
+  }
+
+  panic("tables need some room")
+}
+
+test "spare room never costs a large factor its landmarks" (
+  orders: Orders,
+  work_limit: u32,
+  spare: u32,
+) {
+  least = least_room(orders, work_limit) else return
+  (tight, roomy) = (divide(orders, least, work_limit), divide(orders, least + spare, work_limit))
+  for at, order in orders {
+    expect roomy[at].stride <= tight[at].stride
+    if order >= 1 << 22 and tight[at].stride >= 512 { expect roomy[at].stride >= 512 }
+  }
+}
+
 test "a tight work limit gets whole tables" {
   expect divide([3, 5, 17], 25, 3).map(part => part.marks) == [3, 5, 17]
   expect divide([3, 5, 17], 24, 3) fails :marks(25)
