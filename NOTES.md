@@ -19,6 +19,6 @@
 - A counter that never leaves its start is refused, though its period is 1, since that's nearly always a wrong reset value.
 - A delay of 0 gives the target itself. So a delay of a whole period is refused: it would give the target too.
 - If both readings of a difference are off the cycle, the earlier one is reported. If a delay is too long and its target is off the cycle, the delay is.
-- In the general search, spare allowance buys speed only down to about 64 lookups for a reading, unless the work limit is lower. A counter of the longest period spends up to 18 KiB more on faster delays. The rest isn't used.
+- In the general search, spare allowance buys speed only down to about 64 lookups for a reading, unless the work limit is lower. A prime above 2^22 stops at 512 if the work limit lets it, since its table of landmarks is then faster than a larger one with fewer lookups. A counter of the longest period spends up to 18 KiB more on faster delays. The rest isn't used.
 - Room is shared among the factors in proportion to their square roots. A perfect split could save about one table entry and one lookup for each factor, so a plan that's so close to both limits may be refused.
 - One factor's table has at most 2^32 entries, which is 64 GiB. So for a period of 2^61 - 1, a work limit below 2^29 is refused whatever the allowance.

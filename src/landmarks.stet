@@ -16,6 +16,9 @@ const record_bytes = 640
 // Below this, single baby steps are about as fast.
 const least_stride = 512
 
+// From this order up, a share at that stride has room for landmarks, whatever the width.
+const large_order = 1 << 22
+
 // Giant steps that were any closer would mostly share their landmarks.
 const least_spacing = 4096
 
@@ -71,6 +74,11 @@ pub fn Sought.confirms(self, count: Int) -> Bool {
   claim result == @is_at(count)
 
   @ring.times(@generator, u64(count)) == @position
+}
+
+// Whether landmarks would read this factor about as fast as plain marks in any room, or faster.
+pub fn are_best_for(order: Order, share: Share) -> Bool {
+  order >= large_order and share.stride >= least_stride
 }
 
 // Builds a table in the room for a share's marks. Returns none if that wouldn't pay, if some

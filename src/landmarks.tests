@@ -35,6 +35,10 @@ test "there's no table for a short stride, little room, or a stream with no land
   expect landmarks_of(Modulus(3, 0x3), (1 << 31) - 1, 3000) is none
 }
 
+test "the least share that landmarks are best for has room for them, even at 64 bits" {
+  expect landmarks_of(Modulus(64, 0x1b), large_order, large_order / least_stride) is not none
+}
+
 test "the last entry that's let into a crowd is still found" {
   (order, ring) = ((1 << 31) - 1, Ring(Modulus(31, 0x9)))
   built = landmarks_of(ring.modulus, order, 3000) else panic("the stride is long")

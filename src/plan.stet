@@ -1,5 +1,6 @@
 // Shares out the room for tables among the factors of a period.
 
+import ./landmarks
 import ./period { Order }
 
 // A factor's table marks every `stride`th position of its cycle, so a search meets a mark within
@@ -52,8 +53,13 @@ pub fn divide(orders: [Order], room: Int, work_limit: Int) -> List<Share> fails 
   needed = marks_at(orders, smallest)
   if needed > room { fail :marks(Int(needed)) }
 
+  // Spare room shortens the strides, but not so far that a factor loses its landmarks.
   fastest = furthest(smallest, 0, scale => {
-    marks_at(orders, scale) <= room and few_lookups <= lookups_at(orders, scale) <= work_limit
+    marks_at(orders, scale) <= room
+      and few_lookups <= lookups_at(orders, scale) <= work_limit
+      and not orders.any(
+        order => has_landmarks(order, smallest) and not has_landmarks(order, scale)
+      )
   })
 
   prove marks_at(orders, fastest) <= room and lookups_at(orders, fastest) <= work_limit
@@ -66,6 +72,10 @@ fn marks_at(orders: [Order], scale: Scale) -> i128 {
 
 fn lookups_at(orders: [Order], scale: Scale) -> i128 {
   orders.sum(order => i128(share(order, scale).stride))
+}
+
+fn has_landmarks(order: Order, scale: Scale) -> Bool {
+  landmarks.are_best_for(order, share(order, scale))
 }
 
 fn shares(orders: [Order], scale: Scale) -> List<Share> { orders.map(order => share(order, scale)) }

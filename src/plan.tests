@@ -52,8 +52,15 @@ test "a plan is within a mark and a lookup for each factor of any other split" (
 test "spare room is spent on speed, until lookups are few" {
   expect total_marks(divide(orders_of_64_bits, 1000, 1_000_000)) > 990
 
-  roomy = divide(orders_of_64_bits, 1 << 40, 1_000_000)
-  expect total_lookups(roomy) == few_lookups and total_marks(roomy) < 150_000
+  roomy = divide(orders_of_64_bits[..6], 1 << 40, 1_000_000)
+  expect total_lookups(roomy) == few_lookups and total_marks(roomy) < 1500
+}
+
+test "a large factor keeps a stride for landmarks, unless the work limit rules them out" {
+  expect divide(orders_of_64_bits, 1 << 40, 1_000_000).last()?.stride == 512
+
+  strict = divide(orders_of_64_bits, 1 << 40, 500)
+  expect total_lookups(strict) == few_lookups and total_marks(strict) < 150_000
 }
 
 // The room that a refusal names, or none if no room would do.
