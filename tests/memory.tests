@@ -1,7 +1,9 @@
 // Compares the package's own count of bytes with what it asks of the heap.
 import lfsr { Counter, Pattern }
 import random
+import runtime
 import sim
+import tasks
 import /src/maximal
 import /src/plain
 
@@ -18,6 +20,30 @@ const scratch_bytes = 48 * 1024
 // None of the faster tables takes more lookups.
 const fast_work = 18
 
+// What `work` adds to the memory in use, with the allocator's overhead. This only works inside
+// `tasks.isolated`.
+fn bytes_added(work: fn()) -> Int {
+  before = runtime.read(:memory_left) else panic("there's a limit")
+  work()
+  before - (runtime.read(:memory_left) else panic("there's a limit"))
+}
+
+// A copy's lists have no spare capacity, so the counter mustn't hold more than its copy does. It's
+// measured as it's dropped, since the task's own memory may grow while it's built.
+fn expect_no_spare_capacity(pattern: Pattern, allowance: Size, work_limit: Size) {
+  (copied, freed) = tasks.isolated(limits: tasks.Limits { memory: 1 << 30 }, () => {
+    var counters = List<Counter>()
+    counters.reserve(2)
+    counters.push(Counter(pattern, 1, allowance, work_limit))
+    added = bytes_added(() => counters.push(copy counters[0]))
+    removed = -bytes_added(() => counters.remove_range(0, 1))
+    expect counters.size == 1
+    (added, removed)
+  })
+
+  expect freed <= copied
+}
+
 fn expect_counted_in_full(pattern: Pattern, allowance: Size, work_limit: Size) -> Counter {
   var counters = List<Counter>()
   counters.reserve(2)
@@ -26,6 +52,7 @@ fn expect_counted_in_full(pattern: Pattern, allowance: Size, work_limit: Size) -
   held = sim.bytes_allocated(() => counters.push(copy counters[0]))
   expect held <= counters[1].table_bytes() <= allowance
   expect requested <= held + scratch_bytes
+  expect_no_spare_capacity(pattern, allowance, work_limit)
   counters.remove(1)
 }
 
@@ -56,6 +83,10 @@ test "each width's faster tables are counted in full, at every size that they co
     if counter.work() > fast_work { break }
     allowance = counter.table_bytes() - 1
   }
+}
+
+test "the larger tables that a work limit of 3 picks are counted in full" {
+  expect expect_counted_in_full(maximal.galois(each(20, 24, 28, 32)), 1 << 20, 3).work() == 3
 }
 
 test "a search is counted in full, from the least allowance up" {
