@@ -79,7 +79,7 @@ For every counter:
 - `period` is the fewest ticks that bring it back to its start.
 - `ticks`, `ticks_between` and `start_for_delay` reject a state exactly when stepping never reaches it. A count or a difference is less than `period`.
 - `state_after` gives what stepping does.
-- The state for a delay reaches the target after exactly that delay, and no earlier. A delay is refused as too long exactly when it's a period or more.
+- The state for a delay reaches the target after exactly that delay, and no earlier. A delay is refused as too long exactly when it's a period or more, and the refusal holds the longest that's allowed.
 - Those four calls always end, never panic and never allocate.
 - `table_bytes()` is within the allowance, and `work()` is within the work limit.
 - A reading or a delay makes at most `work()` lookups, and a difference twice that.
@@ -90,7 +90,7 @@ Those limits count the calls that begin a lookup, pass a slot, confirm a match o
 For every counter but those in the next paragraph:
 - Stepping by a count reaches the reading, and no smaller count does. The same goes for a difference.
 
-**That last rule is only tested** for a counter of the longest period that gets the faster tables for an odd prime width, or for 36 to 64 bits. `counter.is_proved()` says which kind it is, in your own claims.
+**That last rule is only tested** for a counter of the longest period that gets the faster tables for an odd prime width, or for 36 to 64 bits. `counter.is_proved()` says which kind it is, in your own claims, and it's proved true of every other width and period.
 
 For making a counter:
 - It always ends.

@@ -95,6 +95,13 @@ pub fn Counter.new(
 
   claim if succeeds { result.pattern == pattern and result.start == start }
 
+  // These are the only counters whose counts may be just tested.
+  claim if succeeds and not result.is_proved() {
+    result.period == (1 << pattern.width) - 1
+      and (pattern.width is 3 | 5 | 7 | 11 | 13 | 17 | 19 | 23
+        or pattern.width >= 36 and pattern.width % 4 == 0)
+  }
+
   // Each refusal of a pattern or a start is made just when its cause holds.
   spec has_masks = pattern.holds(pattern.taps) and pattern.holds(pattern.inverted)
   claim (fails :pattern_too_wide) == not has_masks
@@ -189,6 +196,7 @@ pub fn Counter.work(self) -> Int { @tables.method.cost().lookups }
 // Whether stepping from the start ever gets to this state.
 pub spec fn Counter.reaches(self, state: u64) -> Bool { @pattern.reaches(@start, state) }
 
+// Whether its counts and differences are proved to be right. `new` claims when that's so.
 pub spec fn Counter.is_proved(self) -> Bool { @tables.method.is_proved() }
 
 // Returns the fewest ticks that take the counter from its start to `reading`.
@@ -255,6 +263,7 @@ pub fn Counter.ticks_between(self, earlier: u64, later: u64) -> u64 fails OffCyc
 // Returns the state to load so that the counter first reads `target` after `delay` ticks.
 pub fn Counter.start_for_delay(self, target: u64, delay: u64) -> u64 fails OffCycle | DelayTooLong {
   claim (fails DelayTooLong) == (delay >= @period)
+  claim if fails DelayTooLong { longest } { longest == @period - 1 }
   claim if delay < @period {
     if @reaches(target) {
       succeeds and @pattern.first_reaches(result, target, delay) and @reaches(result)

@@ -67,6 +67,9 @@ pub fn fastest(field: Field, orders: [Order], limits: Cost) -> Tables? {
   }
 
   claim if result is some(tables) { tables.serve(field.pattern, field.start, field.period()) }
+  claim if result is some(tables) and not tables.method.is_proved() {
+    field.width is 3 | 5 | 7 | 11 | 13 | 17 | 19 | 23 or field.width >= 36 and field.width % 4 == 0
+  }
 
   if byte_halves.suits(field.width) and byte_halves.fixed_cost.is_within(limits) {
     return Tables { method: :byte_halves(Box.of(try ByteHalves.of(field))), powers: none }
