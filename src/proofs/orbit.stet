@@ -62,6 +62,12 @@ proof fn Row.pivot_is_one_bit(self, a: u64, b: u64) {
   claim @is_in(@bits) == (@bits != 0)
 }
 
+proof fn Row.parts_add(self, a: u64, b: u64) {
+  claim @part(a ^ b).position == @part(a).position ^ @part(b).position
+
+  @pivot_is_one_bit(a, b)
+}
+
 // What elimination takes out of `bits`, by the first `count` rows.
 spec fn taken(rows: [Row], bits: u64, count: Int) -> Row {
   require 0 <= count <= rows.size
@@ -77,7 +83,16 @@ proof fn taking_adds(rows: [Row], a: u64, b: u64, count: Int) {
 
   if count == 0 { return }
   taking_adds(rows, a, b, count - 1)
-  rows[count - 1].pivot_is_one_bit(a, b)
+  row = rows[count - 1]
+  row.parts_add(a, b)
+
+  // Without this step the search is long, and an importer's may not find the proof at all.
+  xor.regroups(
+    taken(rows, a, count - 1).position,
+    row.part(a).position,
+    taken(rows, b, count - 1).position,
+    row.part(b).position,
+  )
 }
 
 spec fn Track.has_row(self, row: Row, degree: Int) -> Bool {
