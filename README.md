@@ -110,6 +110,6 @@ A search takes a difference by dividing the two readings, if there's room for th
 - That a plan is refused only if neither the faster tables nor the search's plan keep to its limits, and that the refusal names the least that would be accepted.
 - That making a counter doesn't panic, and that it gets the faster tables whenever they fit.
 
-The tests compare with a row of flip-flops, on every state of every counter of up to 4 bits, and of random ones up to 11. Wider counters are compared with powers of their matrices. The faster tables are compared with stepping and with the search at each width. test/any_polynomial.stet builds them for every primitive polynomial at each of their widths up to 14 bits, and for 60 at each greater one. test/every_state.stet steps eight counters through every remainder of every factor.
+The tests compare with a row of flip-flops, on every state of every counter of up to 4 bits, and of random ones up to 11. Wider counters are compared with powers of their matrices. The faster tables are compared with stepping and with the search at each width. test/any_polynomial.stet builds them for every primitive polynomial at each of their widths up to 14 bits, and for 60 at each greater one. test/every_state.stet steps twelve counters through every remainder of every factor.
 
 The proofs are beside the code, or in src/proofs/ where they're long. src/math/ has the facts about numbers and XOR that they share.

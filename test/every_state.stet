@@ -3,13 +3,18 @@ import lfsr { Counter, Pattern }
 
 data Case { width: lfsr.Width, taps: u64 }
 
-// One primitive polynomial for each kind of table, at its largest sizes.
+// One primitive polynomial for each kind of table at its largest sizes, and for each width from 36
+// bits, since those factor their periods in different ways.
 const cases: List<Case> = [
   Case { width: 19, taps: 0x27 },
   Case { width: 23, taps: 0x21 },
   Case { width: 30, taps: 0x53 },
   Case { width: 32, taps: 0xaf },
+  Case { width: 36, taps: 0x77 },
+  Case { width: 40, taps: 0x39 },
+  Case { width: 44, taps: 0x65 },
   Case { width: 48, taps: 0xb7 },
+  Case { width: 52, taps: 0x9 },
   Case { width: 56, taps: 0x95 },
   Case { width: 60, taps: 0x3 },
   Case { width: 64, taps: 0x1b },
