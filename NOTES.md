@@ -3,7 +3,8 @@
 ## Open questions about the spec
 - **What is the work limit?** SPEC.md names one, and gives it no unit or value. Here it's the most table lookups that one reading may take. The caller chooses it, and it's 1,000,000 by default.
 - **Which counters?** SPEC.md gives no width or wiring. Here a counter has 1 to 64 bits, and its feedback is XOR or XNOR, in the Galois or the Fibonacci form, shifting either way. Feedback with AND or OR gates has no discrete logarithm, and can't be described.
-- **What does the allowance cover?** Here, all the tables that a counter keeps, and not only the baby-step giant-step ones.
+- **What does the allowance cover?** Here, all the tables that a counter keeps, and not only the baby-step giant-step ones. It leaves out the allocator's overhead, which is up to about 7% of a small allowance, and the stack that making a counter takes.
+- **Should anything limit the time to make a counter?** Here only the allowance does. A period with a huge prime, as at 49, 59 or 61 bits, spends all that it's given up to many GiB, at about 20 s for each. So a very large number isn't a safe way to say "no limit".
 - **Should a plan count on landmarks?** A long search's table of landmarks is often smaller than was planned, but it can't be built for every cycle, so a plan is judged by a plain table. So a 31-bit counter with a work limit of 513 needs an allowance of 64 MiB, and then uses 8 MiB. Trying landmarks first would accept more plans, but some refusals would come only after a long build.
 - **How closely does "baby-step giant-step tables for each factor" bind?** Here a factor may be any part of the period that shares no prime with the rest, and a baby step may be a doubling of the count. A factor that's small enough has a whole table, with no baby steps left. The factors 23 and 47, of 11 and 23 bits, are read off a rotated word.
 

@@ -54,6 +54,8 @@ Any counter can be read by a search in each prime power of its period. One with 
 | 36 to 64, by fours | Up to 1.6 MiB | Both are split (src/quarters.stet). |
 | Odd primes, up to 23 | 11 to 57 KiB | One or two primes, and the larger takes doublings (src/wheel.stet). |
 
+The widths 20, 24, 28 and 32 take src/halves.stet's tables instead if only those fit, as at a work limit of 3.
+
 These times are from test/full_size.stet, on one core of a shared x86-64 server. The counters have the longest period for their width.
 
 | Bits | Allowance | To build | A reading |

@@ -92,6 +92,11 @@ test "limits that only the faster tables can meet are accepted" {
   expect counter.work() == 3 and counter.ticks(0x1c4e) == 4
 }
 
+test "a refusal doesn't name faster tables that fit, and so must have failed to build" {
+  limits = Cost { bytes: 4096, lookups: 4 }
+  expect lowered(:allowance_too_small(6912), limits, limits) == :allowance_too_small(6912)
+}
+
 // The ticks until the counter first reads `target`, which has to be on its cycle.
 fn ticks_until(pattern: Pattern, start: u64, target: u64) -> u64 {
   var state = start, ticks: u64 = 0
