@@ -65,6 +65,7 @@ proof fn Row.pivot_is_one_bit(self, a: u64, b: u64) {
 proof fn Row.parts_add(self, a: u64, b: u64) {
   claim @part(a ^ b).position == @part(a).position ^ @part(b).position
 
+  // One bit decides whether the row is taken, and that bit of a sum is the sum of the two.
   @pivot_is_one_bit(a, b)
 }
 
