@@ -27,8 +27,11 @@ fn main() {
   for tried in cases {
     pattern = Pattern { width: tried.width, taps: tried.taps, form: :galois, shift: :left }
     counter = Counter(pattern, 1, 2 << 20)
+
+    // From 36 bits, each factor divides 2^(width / 2) + 1 or 2^(width / 2) - 1.
+    enough = if tried.width >= 36 { (u64(1) << (tried.width / 2)) + 1 } else { counter.period }
     var state: u64 = 1
-    for ticks in 0..Int(min(counter.period, most_ticks)) {
+    for ticks in 0..Int(min(enough, most_ticks)) {
       if counter.ticks(state) != ticks { panic("tick {ticks} of {tried.width} bits was misread") }
       state = pattern.step(state)
     }
