@@ -8,6 +8,7 @@ pub module
 
 import ./src/affine { Affine }
 import ./src/cost { Cost }
+import ./src/factor { Cycle }
 import ./src/field { Field }
 import ./src/landmarks { Sought, most_probes }
 import ./src/math/numbers { product }
@@ -21,7 +22,7 @@ import ./src/period as periods
 import ./src/plan
 import ./src/remainders
 import ./src/ring { Ring }
-import ./src/search { Search, cycles_of, fixed_bytes }
+import ./src/search { Search, are_cycles_of, cycles_of, fixed_bytes }
 
 part src/proofs/lfsr
 
@@ -125,6 +126,43 @@ pub fn Counter.new(
 
   claim terminates
 
+  survey = Survey(pattern, start)
+  proof has_one_period(pattern, start, survey.period)
+  limits = Cost { bytes: allowance, lookups: work_limit }
+  if survey.with_faster_tables(limits) is some(counter) { return counter }
+
+  planned = survey.plan_search(limits)
+  survey.with_search(planned, limits)
+}
+
+// What's known of a counter before any tables are chosen for it.
+type Survey {
+  pattern: Pattern,
+  orbit: Orbit,
+  ring: Ring,
+  period: u64 where it >= 1,
+  orders: List<periods.Order>,
+  field: Field?,  // Only a longest cycle has one.
+}
+  claim @orbit.follows(@pattern) and @pattern.has_period(@orbit.start, @period)
+  claim @ring.modulus == @orbit.modulus and @ring.modulus.after(@period) == 0
+  claim @period == product(@orders) and numbers.is_factoring(@orders, @period)
+  claim if @field is some(field) { field.is_of(@pattern, @orbit.start, @period) }
+
+spec fn Survey.describes(self, counter: Counter) -> Bool {
+  counter.pattern == @pattern and counter.start == @orbit.start and counter.period == @period
+}
+
+fn Survey.new(pattern: Pattern, start: u64) -> Survey fails Refusal {
+  spec has_masks = pattern.holds(pattern.taps) and pattern.holds(pattern.inverted)
+  claim if succeeds { result.pattern == pattern and result.orbit.start == start }
+  claim (fails :pattern_too_wide) == not has_masks
+  claim (fails :start_too_wide) == (has_masks and not pattern.holds(start))
+  claim (fails :start_is_stuck)
+    == (has_masks and pattern.holds(start) and pattern.step(start) == start)
+  claim if fails :start_never_returns { pattern.never_returns(start) }
+  claim never fails :allowance_too_small(_) | :work_limit_too_low(_)
+
   if not pattern.holds(pattern.taps | pattern.inverted) { fail :pattern_too_wide }
   if not pattern.holds(start) { fail :start_too_wide }
 
@@ -135,40 +173,76 @@ pub fn Counter.new(
   orders = periods.factors(ring) else fail :start_never_returns
 
   period = periods.multiplied(orders)
-  proof {
-    has_orbits_period(orbit, pattern, orders)
-    has_one_period(pattern, start, period)
-    numbers.sum_is_within_product(orders)
-  }
+  proof has_orbits_period(orbit, pattern, orders)
 
-  limits = Cost { bytes: allowance, lookups: work_limit }
   field: Field? = if period == wiring.all_bits(pattern.width) {
     Field(pattern, start)
   } else {
     none
   }
 
-  if field is some(longest) and fastest(longest, orders, limits) is some(tables) {
-    return Counter { pattern, period, start: proof_only(start), tables }
+  Survey { pattern, orbit, ring, period, orders, field }
+}
+
+// Returns none if it takes a Search to keep to the limits.
+fn Survey.with_faster_tables(self, limits: Cost) -> Counter? {
+  tables = try fastest(try @field, @orders, limits)
+  Counter { pattern: @pattern, period: @period, start: proof_only(@orbit.start), tables }
+}
+
+// A Search that hasn't been built yet.
+data SearchPlan { cycles: List<Cycle>, shares: List<plan.Share> }
+
+spec fn SearchPlan.suits(self, survey: Survey, limits: Cost) -> Bool {
+  are_cycles_of(@cycles, survey.ring.modulus, survey.period, survey.orders)
+    and @shares.size == @cycles.size
+    and (every at, share in @shares { share.covers(@cycles[at].order) })
+    and @shares.sum(share => share.stride) <= limits.lookups
+    and fixed_bytes(survey.orbit, survey.ring, @cycles)
+        + @shares.sum(share => share.marks) * bytes_per_mark
+      <= limits.bytes
+}
+
+fn Survey.plan_search(self, limits: Cost) -> SearchPlan fails Refusal {
+  claim if succeeds { result.suits(self, limits) }
+  claim succeeds or fails :allowance_too_small(_) | :work_limit_too_low(_)
+  claim if fails :allowance_too_small(bytes) {
+    limits.bytes < bytes <= 132 * 1024 + bytes_per_mark * @period
   }
 
-  cycles = cycles_of(ring, period, orders)
-  fixed = fixed_bytes(orbit, ring, cycles)
-  room = (allowance - fixed).floor_div(bytes_per_mark)
-  shares = plan.divide(orders, room, work_limit) catch shortfall {
+  claim if fails :work_limit_too_low(lookups) {
+    limits.lookups < lookups <= 64 + @period / (1 << 32)
+  }
+
+  proof numbers.sum_is_within_product(@orders)
+  cycles = cycles_of(@ring, @period, @orders)
+  fixed = fixed_bytes(@orbit, @ring, cycles)
+  room = (limits.bytes - fixed).floor_div(bytes_per_mark)
+  shares = plan.divide(@orders, room, limits.lookups) catch shortfall {
     var refusal: Refusal = match shortfall {
       :marks(marks) => :allowance_too_small(fixed + marks * bytes_per_mark)
       :lookups(lookups) => :work_limit_too_low(lookups)
     }
 
-    if field is not none {
-      for cost in least_costs(pattern.width, orders) { refusal = lowered(refusal, cost, limits) }
+    if @field is not none {
+      for cost in least_costs(@pattern.width, @orders) { refusal = lowered(refusal, cost, limits) }
     }
 
     fail refusal
   }
 
-  method: Method = :search(Search(orbit, ring, cycles, shares, proof_only(orders)))
+  SearchPlan { cycles, shares }
+}
+
+fn Survey.with_search(take self, take planned: SearchPlan, limits: Cost) -> Counter {
+  proved require planned.suits(self, limits)
+  claim (old self).describes(result) and result.is_proved()
+  claim result.table_bytes() <= limits.bytes and result.work() <= limits.lookups
+
+  Survey { pattern, orbit, ring, period, orders, field } = take self
+  spec start = orbit.start
+  search = Search(orbit, ring, take planned.cycles, planned.shares, proof_only(orders))
+  method: Method = :search(search)
   powers = if field is some(longest) { powers_beside(longest, method.cost(), limits) } else { none }
   Counter { pattern, period, start: proof_only(start), tables: Tables { method, powers } }
 }
