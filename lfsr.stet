@@ -24,7 +24,7 @@ import ./src/remainders
 import ./src/ring { Ring }
 import ./src/search { Search, are_cycles_of, cycles_of, fixed_bytes }
 
-part src/proofs/lfsr
+part src/timer, src/proofs/lfsr
 
 pub type Pattern = wiring.Pattern
 pub type Width = wiring.Width
@@ -34,7 +34,7 @@ pub type Shift = wiring.Shift
 // A few milliseconds for each reading.
 pub const default_work_limit = 1_000_000
 
-// Why a Counter couldn't be made.
+// Why a Counter or a Timer couldn't be made.
 pub type Refusal =
   | pattern_too_wide
   | start_too_wide
@@ -128,11 +128,7 @@ pub fn Counter.new(
 
   survey = Survey(pattern, start)
   proof has_one_period(pattern, start, survey.period)
-  limits = Cost { bytes: allowance, lookups: work_limit }
-  if survey.with_faster_tables(limits) is some(counter) { return counter }
-
-  planned = survey.plan_search(limits)
-  survey.with_search(planned, limits)
+  survey.with_tables(Cost { bytes: allowance, lookups: work_limit })
 }
 
 // What's known of a counter before any tables are chosen for it.
@@ -182,6 +178,13 @@ fn Survey.new(pattern: Pattern, start: u64) -> Survey fails Refusal {
   }
 
   Survey { pattern, orbit, ring, period, orders, field }
+}
+
+fn Survey.with_tables(take self, limits: Cost) -> Counter fails Refusal {
+  if @with_faster_tables(limits) is some(counter) { return counter }
+
+  planned = @plan_search(limits)
+  @with_search(planned, limits)
 }
 
 // Returns none if it takes a Search to keep to the limits.

@@ -45,6 +45,18 @@ pub fn cycle(pattern: Pattern, start: u64) -> List<u64>? {
   if state == start { seen.keys() } else { none }
 }
 
+// The ticks until a timer first reads `target`, or none if it comes back to `from` first.
+pub fn timer_ticks(pattern: Pattern, start: u64, match_state: u64, from: u64, target: u64) -> u64? {
+  var state = from, ticks: u64 = 0
+  while state != target {
+    state = if state == match_state { start } else { step(pattern, state) }
+    ticks += 1
+    if state == from { return none }
+  }
+
+  ticks
+}
+
 // An affine function on states, as its answers for zero and for each single bit.
 data Jump { from_zero: u64, from_bits: List<u64> }
 

@@ -1,0 +1,138 @@
+// A timer's answers and refusals, on known cases and against stepping.
+import lfsr { Counter, DelayTooLong, OffCycle, Pattern, Timer }
+import /src/plain
+
+type SmallWidth = Int where 5 <= it <= 9
+
+const six_bits = Pattern { width: 6, taps: 0x03, form: :fibonacci, shift: :right, inverted: 0x20 }
+
+const xnor_32 = Pattern {
+  width: 32,
+  taps: 0x8020_0003,
+  form: :fibonacci,
+  shift: :left,
+  inverted: 1,
+}
+
+const galois_61 = Pattern { width: 61, taps: 0x27, form: :galois, shift: :left }
+
+fn timer_of_57() -> Timer { Timer.with_match_state(six_bits, 0, 0x14, 4096) }
+
+test "counts and differences follow the reload" {
+  timer = timer_of_57()
+  expect timer.period == 57 and timer.match_state == 0x14
+  expect timer.ticks(0x20) == 1 and timer.ticks(0x14) == 56
+  expect timer.step(0x14) == 0 and timer.step(0) == 0x20
+  expect timer.ticks_between(0x14, 0x20) == 2
+  expect Counter(six_bits, 0, 4096).ticks_between(0x14, 0x20) == 8
+  expect timer.state_after(1000) == 0x0e
+  for state in [u64(0x2a), 0x15, 0x0a, 0x05, 0x02, 0x01, 0x3f] {
+    expect timer.ticks(state) fails OffCycle { state }
+  }
+}
+
+test "delays follow the reload, and failures are reported in a counter's order" {
+  timer = timer_of_57()
+  expect timer.start_for_delay(0x20, 3) == 0x29 and timer.start_for_delay(0x14, 56) == 0
+  expect timer.start_for_delay(each(0x20, 0x2a), 57) fails DelayTooLong { longest: 56 }
+  expect timer.start_for_delay(0x2a, 0) fails OffCycle { state: 0x2a }
+  expect timer.ticks_between(0x2a, 0x3f) fails OffCycle { state: 0x2a }
+  expect timer.ticks_between(0x20, 0x3f) fails OffCycle { state: 0x3f }
+}
+
+test "a match state is refused after the start and the plan" {
+  expect Timer.with_match_state(Pattern { ..six_bits, width: 5 }, 0, 0, 0) fails :pattern_too_wide
+  expect Timer.with_match_state(six_bits, 0x40, 0x40, 0) fails :start_too_wide
+  expect Timer.with_match_state(six_bits, 0x3f, 0x54, 0) fails :start_is_stuck
+  expect Timer.with_match_state(six_bits, 0, 0, each(0, 4096)) fails :start_is_stuck
+
+  state: u64 = each(0x3f, 0x54)
+  expect Timer.with_match_state(six_bits, 0, state, 0) fails :allowance_too_small(_)
+  expect Timer.with_match_state(six_bits, 0, state, 4096) fails OffCycle { state }
+}
+
+test "a 32-bit timer is read in four lookups" {
+  timer = Timer.with_match_state(xnor_32, 0, 0xdcf2_b352, 64 * 1024, work_limit: 4)
+  expect timer.period == 48_000 and timer.match_state == 0xdcf2_b352 and timer.work() <= 4
+  expect timer.ticks_between(0x305f_f15b, 0x0c76_a645) == 1500
+  expect timer.ticks(0xb9e5_66a4) fails OffCycle { state: 0xb9e5_66a4 }
+}
+
+test "a timer that's given by its match state pays for the whole cycle" {
+  expect Timer.with_match_state(
+    galois_61,
+    1,
+    0x0a7c_06c7_a9a0_50b7,
+    832_768,
+    20_000,
+  ) fails :work_limit_too_low(536_870_912)
+}
+
+// Compares every state's count with stepping, and its difference and delay to one other state.
+fn expect_as_stepping(timer: Timer, pattern: Pattern, start: u64, match_state: u64, pick: u64) {
+  last = plain.timer_ticks(pattern, start, match_state, start, match_state) else panic("it's shown")
+  expect timer.period == last + 1 and timer.match_state == match_state
+
+  other = timer.state_after(pick)
+  expect plain.timer_ticks(pattern, start, match_state, start, other) == pick % (last + 1)
+  for number in 0..=1 << pattern.width {
+    state = u64(number)
+    ticks = plain.timer_ticks(pattern, start, match_state, start, state) else {
+      expect timer.ticks(state) fails OffCycle { state }
+      expect timer.ticks_between(other, state) fails OffCycle { state }
+      expect timer.start_for_delay(state, last) fails OffCycle { state }
+      continue
+    }
+
+    expect timer.ticks(state) == ticks and timer.state_after(ticks) == state
+    expect timer.step(state) == timer.state_after(ticks + 1)
+    between = plain.timer_ticks(pattern, start, match_state, state, other) else panic("it's shown")
+    expect timer.ticks_between(state, other) == between
+    expect timer.start_for_delay(other, between) == state
+  }
+}
+
+test "every timer of up to 3 bits reads as stepping does, or is refused" {
+  (width, form, shift) = (each(1..=3), each(lfsr.Form.all), each(lfsr.Shift.all))
+  for masks in 0..1 << (2 * width) {
+    pattern =
+      plain.trimmed(Pattern { width, taps: u64(masks >> width), form, shift, inverted: u64(masks) })
+    for start in 0..1 << width { expect_every_timer(pattern, u64(start)) }
+  }
+}
+
+fn expect_every_timer(pattern: Pattern, start: u64) {
+  cycle = plain.cycle(pattern, start) else {
+    expect Timer.with_match_state(pattern, start, start, 4096) fails :start_never_returns
+    return
+  }
+
+  for number in 0..=1 << pattern.width {
+    state = u64(number)
+    if cycle.size == 1 or state == start {
+      expect Timer.with_match_state(pattern, start, state, 4096) fails :start_is_stuck
+    } else if cycle.has(state) {
+      timer = Timer.with_match_state(pattern, start, state, 4096)
+      expect_as_stepping(timer, pattern, start, state, pattern.taps)
+    } else {
+      expect Timer.with_match_state(pattern, start, state, 4096) fails OffCycle { state }
+    }
+  }
+}
+
+test "small timers read as stepping does" (
+  drawn: Pattern,
+  width: SmallWidth,
+  seed: u64,
+  pick: u64,
+) {
+  pattern = plain.trimmed(Pattern { ..drawn, width })
+
+  // After as many ticks as it has bits, any counter is on a cycle.
+  start = plain.steps(pattern, plain.low_bits(seed, width), 9)
+  match_state = plain.steps(pattern, start, seed >> 9)
+  if match_state == start { return }
+
+  timer = Timer.with_match_state(pattern, start, match_state, 4096)
+  expect_as_stepping(timer, pattern, start, match_state, pick)
+}
