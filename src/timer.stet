@@ -2,12 +2,36 @@
 
 part of lfsr
 
+// A timer can't have a length of 0, or one above its free-running counter's period.
+pub data BadLength { longest: u64 }
+
+BadLength is Shown {
+  fn text(self) -> Text { "the timer's length has to be from 2 to {@longest} ticks" }
+}
+
 pub type Timer {
   pub readonly pattern: Pattern,
   pub readonly start: u64,
   pub readonly match_state: u64,
   pub readonly period: u64 where it >= 2,  // Its length, in ticks.
   counter: Counter,
+}
+
+// Builds a timer that reads `start` at tick 0, and again every `length` ticks. The limits mean what
+// they do for `Counter.new`.
+pub fn Timer.with_length(
+  pattern: Pattern,
+  start: u64,
+  length: u64,
+  allowance: Size,
+  work_limit: Size = default_work_limit,
+) -> Timer fails Refusal | BadLength {
+  survey = Survey(pattern, start)
+  if length == 1 { fail Refusal.start_is_stuck }
+  if length == 0 or length > survey.period { fail BadLength { longest: survey.period } }
+
+  counter = survey.with_tables(Cost { bytes: allowance, lookups: work_limit })
+  Timer { pattern, start, match_state: counter.state_after(length - 1), period: length, counter }
 }
 
 // Builds a timer that reloads after it reads `match_state`. Its length isn't known until that's

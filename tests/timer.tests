@@ -1,5 +1,5 @@
 // A timer's answers and refusals, on known cases and against stepping.
-import lfsr { Counter, DelayTooLong, OffCycle, Pattern, Timer }
+import lfsr { BadLength, Counter, DelayTooLong, OffCycle, Pattern, Timer }
 import /src/plain
 
 type SmallWidth = Int where 5 <= it <= 9
@@ -16,7 +16,10 @@ const xnor_32 = Pattern {
 
 const galois_61 = Pattern { width: 61, taps: 0x27, form: :galois, shift: :left }
 
-fn timer_of_57() -> Timer { Timer.with_match_state(six_bits, 0, 0x14, 4096) }
+fn timer_of_57() -> Timer {
+  if each(true, false) { return Timer.with_length(six_bits, 0, 57, 4096) }
+  Timer.with_match_state(six_bits, 0, 0x14, 4096)
+}
 
 test "counts and differences follow the reload" {
   timer = timer_of_57()
@@ -40,6 +43,37 @@ test "delays follow the reload, and failures are reported in a counter's order" 
   expect timer.ticks_between(0x20, 0x3f) fails OffCycle { state: 0x3f }
 }
 
+test "a length runs from 2 to the free-running period, and is refused before the plan" {
+  timer = Timer.with_length(six_bits, 0, 63, 4096)
+  expect timer.match_state == 0x01 and timer.ticks(0x2a) == 57
+
+  allowance = each(0, 4096)
+  expect Timer.with_length(six_bits, 0, each(0, 64), allowance) fails BadLength { longest: 63 }
+  expect Timer.with_length(six_bits, 0, 1, allowance) fails :start_is_stuck
+  expect Timer.with_length(six_bits, 0x3f, 64, allowance) fails :start_is_stuck
+  expect Timer.with_length(six_bits, 0x40, 1, allowance) fails :start_too_wide
+  expect Timer.with_length(six_bits, 0, 2, 0) fails :allowance_too_small(_)
+  expect "{BadLength { longest: 63 }}" == "the timer's length has to be from 2 to 63 ticks"
+}
+
+test "a state that only leads into the cycle is rejected" {
+  pattern = Pattern { width: 5, taps: 0x0c, form: :fibonacci, shift: :left }
+  timer = Timer.with_length(pattern, 0x11, 10, 4096)
+  expect timer.match_state == 0x0b and timer.ticks(0x09) == 3
+  expect timer.step(0x19) == 0x13 and timer.ticks(0x13) == 4
+  state: u64 = each(0x17, 0x18, 0x19)
+  expect timer.ticks(state) fails OffCycle { state }
+}
+
+test "a timer can be one tick short of 64 bits' longest period" {
+  pattern = Pattern { width: 64, taps: 0x1b, form: :galois, shift: :left }
+  timer = Timer.with_length(pattern, 1, u64.max_value() - 1, 1 << 20)
+  expect timer.match_state == 0xc000_0000_0000_000b
+  expect timer.ticks(0x8000_0000_0000_000d) fails OffCycle { state: 0x8000_0000_0000_000d }
+  expect timer.ticks_between(0x20, 0x08) == u64.max_value() - 3
+  expect timer.state_after(u64.max_value()) == 0x02
+}
+
 test "a match state is refused after the start and the plan" {
   expect Timer.with_match_state(Pattern { ..six_bits, width: 5 }, 0, 0, 0) fails :pattern_too_wide
   expect Timer.with_match_state(six_bits, 0x40, 0x40, 0) fails :start_too_wide
@@ -52,7 +86,12 @@ test "a match state is refused after the start and the plan" {
 }
 
 test "a 32-bit timer is read in four lookups" {
-  timer = Timer.with_match_state(xnor_32, 0, 0xdcf2_b352, 64 * 1024, work_limit: 4)
+  timer = if each(true, false) {
+    Timer.with_length(xnor_32, 0, 48_000, 64 * 1024, work_limit: 4)
+  } else {
+    Timer.with_match_state(xnor_32, 0, 0xdcf2_b352, 64 * 1024, work_limit: 4)
+  }
+
   expect timer.period == 48_000 and timer.match_state == 0xdcf2_b352 and timer.work() <= 4
   expect timer.ticks_between(0x305f_f15b, 0x0c76_a645) == 1500
   expect timer.ticks(0xb9e5_66a4) fails OffCycle { state: 0xb9e5_66a4 }
@@ -92,6 +131,14 @@ fn expect_as_stepping(timer: Timer, pattern: Pattern, start: u64, match_state: u
   }
 }
 
+fn expect_both_ways(pattern: Pattern, start: u64, match_state: u64, pick: u64) {
+  matched = Timer.with_match_state(pattern, start, match_state, 4096)
+  expect_as_stepping(matched, pattern, start, match_state, pick)
+
+  timer = Timer.with_length(pattern, start, matched.period, 4096)
+  expect_as_stepping(timer, pattern, start, match_state, pick)
+}
+
 test "every timer of up to 3 bits reads as stepping does, or is refused" {
   (width, form, shift) = (each(1..=3), each(lfsr.Form.all), each(lfsr.Shift.all))
   for masks in 0..1 << (2 * width) {
@@ -104,7 +151,13 @@ test "every timer of up to 3 bits reads as stepping does, or is refused" {
 fn expect_every_timer(pattern: Pattern, start: u64) {
   cycle = plain.cycle(pattern, start) else {
     expect Timer.with_match_state(pattern, start, start, 4096) fails :start_never_returns
+    expect Timer.with_length(pattern, start, 1, 4096) fails :start_never_returns
     return
+  }
+
+  longest = u64(cycle.size)
+  if longest > 1 {
+    expect Timer.with_length(pattern, start, longest + 1, 4096) fails BadLength { longest }
   }
 
   for number in 0..=1 << pattern.width {
@@ -112,8 +165,7 @@ fn expect_every_timer(pattern: Pattern, start: u64) {
     if cycle.size == 1 or state == start {
       expect Timer.with_match_state(pattern, start, state, 4096) fails :start_is_stuck
     } else if cycle.has(state) {
-      timer = Timer.with_match_state(pattern, start, state, 4096)
-      expect_as_stepping(timer, pattern, start, state, pattern.taps)
+      expect_both_ways(pattern, start, state, pattern.taps)
     } else {
       expect Timer.with_match_state(pattern, start, state, 4096) fails OffCycle { state }
     }
@@ -131,8 +183,5 @@ test "small timers read as stepping does" (
   // After as many ticks as it has bits, any counter is on a cycle.
   start = plain.steps(pattern, plain.low_bits(seed, width), 9)
   match_state = plain.steps(pattern, start, seed >> 9)
-  if match_state == start { return }
-
-  timer = Timer.with_match_state(pattern, start, match_state, 4096)
-  expect_as_stepping(timer, pattern, start, match_state, pick)
+  if match_state != start { expect_both_ways(pattern, start, match_state, pick) }
 }
