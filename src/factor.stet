@@ -6,7 +6,7 @@
 
 import ./affine { Affine }
 import ./landmarks { Landmarks, Slots, Sought, extra_blocks, most_probes }
-import ./marks { Mark, Marks, bytes_per_mark }
+import ./marks { Marks, bytes_per_mark }
 import ./math/xor { unit }
 import ./matrix { Matrix }
 import ./orbit { Orbit }
@@ -19,9 +19,6 @@ part proofs/factor
 
 // Room for a Factor's own fields, apart from what its lists hold.
 const record_bytes = 160
-
-const max_cached_marks = 1 << 19
-const scout_lead = 32
 
 // The multiples of `generator`, which come back to 0 after `order` of them.
 pub type Cycle {
@@ -82,27 +79,8 @@ pub fn Factor.new(take cycle: Cycle, share: Share) -> Factor {
     return Factor { cycle, stride: share.stride, giant_steps: :landmarks(Box.of(landmarks)) }
   }
 
-  marks = Marks(giant_steps_in(Ring(cycle.orbit.modulus), share))
+  marks = Marks.spaced(Ring(cycle.orbit.modulus), 0, share)
   Factor { cycle, stride: share.stride, giant_steps: :marks(marks) }
-}
-
-fn giant_steps_in(ring: Ring, share: Share) -> List<Mark> {
-  claim result.size == share.marks
-  claim every at, mark in result {
-    mark.number == at and mark.position() == ring.modulus.after(at * share.stride)
-  }
-
-  giant_step = ring.after(u64(share.stride))
-  var marks = List.filled(share.marks, Mark(0, 0)), position: Position = 0
-  for number in 0..share.marks {
-    invariant position == ring.modulus.after(number * share.stride) and ring.modulus.holds(position)
-
-    marks[number] = Mark(position, u32(number))
-    proof ring.modulus.multiples_add(1, number * share.stride, share.stride)
-    position = ring.add(position, giant_step)
-  }
-
-  marks
 }
 
 pub fn Factor.bytes(self) -> Int {
@@ -151,39 +129,10 @@ fn Factor.walk_to_mark(self, marks: Marks, start: Position, count: ProofOnly<Int
   claim count < 0 or result is not none
   claim Marks.find.calls.size <= @stride
 
-  modulus = @cycle.orbit.modulus
-  var walker = start
-
-  // A scout runs ahead and prefetches. That only pays if the filter is too large for the cache.
-  has_scout = marks.size() > max_cached_marks
-  var scout = walker
-  if has_scout {
-    for _ in 0..scout_lead { scout = modulus.tick(scout) }
-  }
-
-  proof {
-    modulus.later_ticks_on(start, 0)
-    @cycle.comes_back()
-  }
-
+  proof @cycle.comes_back()
   proof if count >= 0 { @cycle.meets_a_mark(marks, @stride, count) }
-  for baby_steps in 0..@stride {
-    invariant walker == modulus.later(start, baby_steps) and modulus.holds(walker)
-    invariant count < 0 or baby_steps <= steps_to_mark(count, @stride, marks.size(), @cycle.order)
-
-    if has_scout {
-      marks.prefetch(scout)
-      scout = modulus.tick(scout)
-    }
-
-    if marks.find(walker) is some(giant_steps) {
-      proof modulus.goes_back(start, baby_steps, giant_steps * @stride, @cycle.order)
-      return (Int(giant_steps) * @stride - baby_steps).floor_mod(@cycle.order)
-    }
-
-    proof modulus.later_ticks_on(start, baby_steps)
-    walker = modulus.tick(walker)
-  }
-
-  none
+  modulus = @cycle.orbit.modulus
+  (giant_steps, baby_steps) = try marks.walk(modulus, start, @stride)
+  proof modulus.goes_back(start, baby_steps, giant_steps * @stride, @cycle.order)
+  (Int(giant_steps) * @stride - baby_steps).floor_mod(@cycle.order)
 }

@@ -4,12 +4,16 @@
 // binary search, so an answer is exact, and no choice of positions makes a lookup slow.
 
 import sorted
-import ./ring { Position }
+import ./plan { Share, Stride }
+import ./ring { Modulus, Position, Ring }
 
 // A Mark, and a word of the filter.
 pub const bytes_per_mark = 12 + 4
 
 const golden_ratio: u64 = 0x9e37_79b9_7f4a_7c15
+
+const max_cached_marks = 1 << 19
+const scout_lead = 32
 
 // The position is in halves, since a u64 would pad the record to 16 bytes.
 pub type Mark { high: u32, low: u32, pub readonly number: u32 }
@@ -69,6 +73,36 @@ pub fn Marks.new(take marks: List<Mark>) -> Marks {
   Marks { filter, by_position: marks, positions: proof_only(positions) }
 }
 
+// Marks the position after `first` ticks, and then one for each giant step of a share's stride.
+pub fn Marks.spaced(ring: Ring, first: u64, share: Share) -> Marks {
+  claim result.size() == share.marks
+  claim every number, position in result.positions {
+    position == ring.modulus.after(first + number * share.stride)
+  }
+
+  Marks(giant_steps_in(ring, first, share))
+}
+
+fn giant_steps_in(ring: Ring, first: u64, share: Share) -> List<Mark> {
+  claim result.size == share.marks
+  claim every at, mark in result {
+    mark.number == at and mark.position() == ring.modulus.after(first + at * share.stride)
+  }
+
+  giant_step = ring.after(u64(share.stride))
+  var marks = List.filled(share.marks, Mark(0, 0)), position = ring.after(first)
+  for number in 0..share.marks {
+    invariant position == ring.modulus.after(first + number * share.stride)
+      and ring.modulus.holds(position)
+
+    marks[number] = Mark(position, u32(number))
+    proof ring.modulus.multiples_add(1, first + number * share.stride, share.stride)
+    position = ring.add(position, giant_step)
+  }
+
+  marks
+}
+
 // The sort doesn't claim this, and the proof of a search needs it.
 fn is_in_order(marks: [Mark]) -> Bool {
   claim not result or are_in_order(marks)
@@ -101,8 +135,50 @@ pub inline fn Marks.find(self, position: Position) -> u32? {
   if @filter[word] & bits == bits { @search(position) } else { none }
 }
 
+// Takes baby steps from `start` to the first mark, if there's one within a stride. Returns its
+// number, and the steps that it took.
+pub inline fn Marks.walk(self, modulus: Modulus, start: Position, stride: Stride) -> (u32, Int)? {
+  proved require modulus.holds(start)
+  claim if result is some((number, steps)) {
+    0 <= steps < stride and @positions.get(number) == modulus.later(start, steps)
+  }
+
+  claim every steps in 0..stride {
+    not @positions.has(modulus.later(start, steps)) or result is some((_, taken)) and taken <= steps
+  }
+
+  claim Marks.find.calls.size <= stride
+
+  var walker = start
+
+  // A scout runs ahead and prefetches. That only pays if the filter is too large for the cache.
+  has_scout = @size() > max_cached_marks
+  var scout = walker
+  if has_scout {
+    for _ in 0..scout_lead { scout = modulus.tick(scout) }
+  }
+
+  proof modulus.later_ticks_on(start, 0)
+  for baby_steps in 0..stride {
+    invariant walker == modulus.later(start, baby_steps) and modulus.holds(walker)
+    invariant every steps in 0..baby_steps { not @positions.has(modulus.later(start, steps)) }
+
+    if has_scout {
+      @prefetch(scout)
+      scout = modulus.tick(scout)
+    }
+
+    if @find(walker) is some(number) { return (number, baby_steps) }
+
+    proof modulus.later_ticks_on(start, baby_steps)
+    walker = modulus.tick(walker)
+  }
+
+  none
+}
+
 // Starts to load what `find` will read.
-pub inline fn Marks.prefetch(self, position: Position) {
+inline fn Marks.prefetch(self, position: Position) {
   @filter.prefetch(filter_bits(position, @filter.size).0)
 }
 

@@ -25,3 +25,11 @@ test "few misses get through the filter, and none is taken for a mark" {
 
   expect 0 < got_through < 1000
 }
+
+test "a walk stops at the first mark, unless that's a whole stride away" {
+  ring = Ring(Modulus(8, 0x1d))
+  marks = Marks.spaced(ring, 3, Share { marks: 2, stride: 5 })
+  walks = List.filled_by(10, ticks => marks.walk(ring.modulus, ring.after(u64(ticks)), 4))
+  expect walks[0] == (0, 3) and walks[3] == (0, 0) and walks[5] == (1, 3) and walks[8] == (1, 0)
+  expect walks[4] is none and walks[9] is none
+}
