@@ -17,7 +17,7 @@ pub type Stride = Int where it >= 1
 // A table numbers its marks with 32 bits.
 pub type MarkCount = Int where 1 <= it <= max_marks
 
-const max_marks = 1 << 32
+pub const max_marks = 1 << 32
 
 pub type Shortfall =
   | marks(Int)    // It takes this many marks to meet the work limit.
@@ -25,7 +25,7 @@ pub type Shortfall =
 
 // A reading does other work that takes longer than this many lookups, so room isn't spent on going
 // lower unless the work limit asks for that.
-const few_lookups = 64
+pub const few_lookups = 64
 
 // For a given number of marks, lookups are fewest if each stride is in proportion to the square
 // root of its order. A Scale is that proportion, in units of 2^-32. The largest gives each factor

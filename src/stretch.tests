@@ -1,0 +1,57 @@
+import ./affine { Affine }
+import ./plain
+
+fn orbit_of(pattern: Pattern, start: u64) -> Orbit {
+  Orbit.follow(Affine.of(pattern), start) else panic("the start isn't stuck")
+}
+
+// The second drops a bit, so some states lead into its cycle, and some are on other cycles.
+const patterns: List<Pattern> = [
+  Pattern { width: 5, taps: 0x05, form: :galois, shift: :left, inverted: 0x02 },
+  Pattern { width: 5, taps: 0x0c, form: :fibonacci, shift: :left },
+]
+
+test "every length and stride finds each of its ticks, and nothing else" {
+  pattern = each(patterns)
+  cycle = plain.cycle(pattern, 0x11) else panic("it's a cycle")
+  orbit = orbit_of(pattern, 0x11)
+  for length in 1..=cycle.size {
+    for stride in 1..=length {
+      share = Share { marks: length.ceil_div(stride), stride }
+      stretch = Stretch(orbit, Ring(orbit.modulus), u64(length), share)
+      for state in 0..=32 {
+        expect stretch.ticks(u64(state)) == cycle[..length].find(u64(state)).map(at => u64(at))
+      }
+
+      expect stretch.state_after(u64(length - 1), pattern) == cycle[length - 1]
+    }
+  }
+}
+
+test "a share keeps to both limits, from the least cost up" (
+  length: Length,
+  work_limit: Size,
+  spare: u32,
+) {
+  orbit = orbit_of(patterns[0], 0x11)
+  ring = Ring(orbit.modulus)
+  least = least_cost(orbit, ring, length, work_limit)
+  expect share_for(orbit, ring, length, Cost { ..least, bytes: least.bytes - 1 }) is none
+  if least.lookups > work_limit {
+    expect share_for(orbit, ring, length, Cost { bytes: 1 << 56, lookups: least.lookups - 1 })
+      is none
+  }
+
+  limits = Cost { ..least, bytes: least.bytes + spare }
+  share = share_for(orbit, ring, length, limits) else panic("the least cost is enough")
+  expect orbit.bytes() + ring.bytes() + 16 * share.marks <= limits.bytes
+  expect share.stride <= limits.lookups
+  expect i128(share.marks - 1) * share.stride < length <= i128(share.marks) * share.stride
+}
+
+test "spare room is spent until lookups are few, unless the work limit is lower" {
+  orbit = orbit_of(patterns[0], 0x11)
+  (lookups, stride) = each((1_000_000, 64), (10, 10), (1, 1))
+  limits = Cost { bytes: 1 << 56, lookups }
+  expect share_for(orbit, Ring(orbit.modulus), 1_000_000_000, limits)?.stride == stride
+}
