@@ -23,6 +23,7 @@ import ./src/plan
 import ./src/remainders
 import ./src/ring { Ring }
 import ./src/search { Search, are_cycles_of, cycles_of, fixed_bytes }
+import ./src/stretch { Stretch }
 
 part src/timer, src/proofs/lfsr
 
@@ -194,16 +195,17 @@ fn Survey.with_faster_tables(self, limits: Cost) -> Counter? {
 }
 
 // A Search that hasn't been built yet.
-data SearchPlan { cycles: List<Cycle>, shares: List<plan.Share> }
+data SearchPlan { cycles: List<Cycle>, shares: List<plan.Share>, cost: Cost }
 
 spec fn SearchPlan.suits(self, survey: Survey, limits: Cost) -> Bool {
   are_cycles_of(@cycles, survey.ring.modulus, survey.period, survey.orders)
     and @shares.size == @cycles.size
     and (every at, share in @shares { share.covers(@cycles[at].order) })
-    and @shares.sum(share => share.stride) <= limits.lookups
-    and fixed_bytes(survey.orbit, survey.ring, @cycles)
+    and @cost.lookups == @shares.sum(share => share.stride)
+    and @cost.bytes
+      == fixed_bytes(survey.orbit, survey.ring, @cycles)
         + @shares.sum(share => share.marks) * bytes_per_mark
-      <= limits.bytes
+    and @cost.is_within(limits)
 }
 
 fn Survey.plan_search(self, limits: Cost) -> SearchPlan fails Refusal {
@@ -234,7 +236,9 @@ fn Survey.plan_search(self, limits: Cost) -> SearchPlan fails Refusal {
     fail refusal
   }
 
-  SearchPlan { cycles, shares }
+  bytes = fixed + shares.sum(share => share.marks) * bytes_per_mark
+  lookups = shares.sum(share => share.stride)
+  SearchPlan { cycles, shares, cost: Cost { bytes, lookups } }
 }
 
 fn Survey.with_search(take self, take planned: SearchPlan, limits: Cost) -> Counter {
@@ -250,7 +254,7 @@ fn Survey.with_search(take self, take planned: SearchPlan, limits: Cost) -> Coun
   Counter { pattern, period, start: proof_only(start), tables: Tables { method, powers } }
 }
 
-// Has a refused plan name what some faster tables take, if that's less to ask for.
+// Has a refused plan name what some other tables take, if that's less to ask for.
 fn lowered(refusal: Refusal, cost: Cost, limits: Cost) -> Refusal {
   // These were tried, and failed a check as they were built.
   if cost.is_within(limits) { return refusal }

@@ -14,11 +14,21 @@ pub type Timer {
   pub readonly start: u64,
   pub readonly match_state: u64,
   pub readonly period: u64 where it >= 2,  // Its length, in ticks.
-  counter: Counter,
+  tables: TimerTables,
 }
 
+// The free-running counter reads the whole cycle. The other reads only the timer's part of it.
+type TimerTables = counter(Counter) | stretch(Stretch)
+
+// What a timer that's given by its length may keep, beside a mark for each tick.
+const spare_bytes = 32 * 1024
+
+// A search may pass over most of its lookups by scanning for landmarks. So a Stretch is only sure
+// to be faster if it takes this many times fewer.
+const landmark_speedup = 128
+
 // Builds a timer that reads `start` at tick 0, and again every `length` ticks. The limits mean what
-// they do for `Counter.new`.
+// they do for `Counter.new`, but the timer only has to pay for its length.
 pub fn Timer.with_length(
   pattern: Pattern,
   start: u64,
@@ -30,8 +40,37 @@ pub fn Timer.with_length(
   if length == 1 { fail Refusal.start_is_stuck }
   if length == 0 or length > survey.period { fail BadLength { longest: survey.period } }
 
-  counter = survey.with_tables(Cost { bytes: allowance, lookups: work_limit })
-  Timer { pattern, start, match_state: counter.state_after(length - 1), period: length, counter }
+  tables = survey.for_length(length, Cost { bytes: allowance, lookups: work_limit })
+  match_state = tables.state_after(length - 1, pattern)
+  Timer { pattern, start, match_state, period: length, tables }
+}
+
+// Takes the tables that the free-running counter would, unless they're refused, too large for the
+// length, or slower than the timer's own.
+fn Survey.for_length(take self, length: u64, limits: Cost) -> TimerTables fails Refusal {
+  most_bytes = Int(min(i128(length) * bytes_per_mark + spare_bytes, limits.bytes))
+  kept = Cost { ..limits, bytes: most_bytes }
+  if @with_faster_tables(kept) is some(counter) { return :counter(counter) }
+
+  planned = @plan_search(limits) catch refusal {
+    share = stretch.share_for(@orbit, @ring, length, limits)
+      else fail lowered(refusal, stretch.least_cost(@orbit, @ring, length, limits.lookups), limits)
+    return @with_stretch(length, share)
+  }
+
+  // With no more room than the search, a generous allowance can't make a timer the larger.
+  same_room = Cost { ..limits, bytes: planned.cost.bytes }
+  if stretch.share_for(@orbit, @ring, length, same_room) is some(share)
+      and (planned.cost.bytes > most_bytes
+        or share.stride <= planned.cost.lookups / landmark_speedup) {
+    return @with_stretch(length, share)
+  }
+
+  :counter(@with_search(planned, kept))
+}
+
+fn Survey.with_stretch(take self, length: u64, share: plan.Share) -> TimerTables {
+  :stretch(Stretch(take @orbit, take @ring, length, share))
 }
 
 // Builds a timer that reloads after it reads `match_state`. Its length isn't known until that's
@@ -48,14 +87,14 @@ pub fn Timer.with_match_state(
 
   counter = survey.with_tables(Cost { bytes: allowance, lookups: work_limit })
   period = counter.ticks(match_state) + 1
-  Timer { pattern, start, match_state, period, counter }
+  Timer { pattern, start, match_state, period, tables: :counter(counter) }
 }
 
 // The memory that the tables take.
-pub fn Timer.table_bytes(self) -> Int { @counter.table_bytes() }
+pub fn Timer.table_bytes(self) -> Int { @tables.cost().bytes }
 
 // The most table lookups that one reading takes.
-pub fn Timer.work(self) -> Int { @counter.work() }
+pub fn Timer.work(self) -> Int { @tables.cost().lookups }
 
 // Returns the state that follows `state`, which is the start if it's the match state.
 pub fn Timer.step(self, state: u64) -> u64 {
@@ -64,9 +103,12 @@ pub fn Timer.step(self, state: u64) -> u64 {
 
 // Returns the fewest ticks that take the timer from its start to `reading`.
 pub inline fn Timer.ticks(self, reading: u64) -> u64 fails OffCycle {
-  ticks = @counter.ticks(reading)
-  if ticks >= @period { fail OffCycle { state: reading } }
-  ticks
+  found: u64? = match @tables {
+    :counter(counter) => counter.ticks(reading)
+    :stretch(own) => own.ticks(reading)
+  }
+
+  if found is some(ticks) and ticks < @period { ticks } else { fail OffCycle { state: reading } }
 }
 
 // Returns the fewest ticks that take the timer from one reading to another, even across a reload.
@@ -82,4 +124,19 @@ pub fn Timer.start_for_delay(self, target: u64, delay: u64) -> u64 fails OffCycl
 }
 
 // Returns what the timer reads `ticks` ticks after its start.
-pub fn Timer.state_after(self, ticks: u64) -> u64 { @counter.state_after(ticks % @period) }
+pub fn Timer.state_after(self, ticks: u64) -> u64 { @tables.state_after(ticks % @period, @pattern) }
+
+fn TimerTables.cost(self) -> Cost {
+  match self {
+    :counter(counter) => Cost { bytes: counter.table_bytes(), lookups: counter.work() }
+    :stretch(own) => own.cost()
+  }
+}
+
+// `ticks` has to be less than the timer's length.
+fn TimerTables.state_after(self, ticks: u64, pattern: Pattern) -> u64 {
+  match self {
+    :counter(counter) => counter.state_after(ticks)
+    :stretch(own) => own.state_after(ticks, pattern)
+  }
+}

@@ -21,6 +21,14 @@ fn timer_of_57() -> Timer {
   Timer.with_match_state(six_bits, 0, 0x14, 4096)
 }
 
+fn least_allowance(pattern: Pattern, start: u64, length: u64, work_limit: Size) -> Size {
+  _ = Timer.with_length(pattern, start, length, 0, work_limit) catch :allowance_too_small(bytes) {
+    return bytes
+  }
+
+  panic("tables need some memory")
+}
+
 test "counts and differences follow the reload" {
   timer = timer_of_57()
   expect timer.period == 57 and timer.match_state == 0x14
@@ -58,7 +66,7 @@ test "a length runs from 2 to the free-running period, and is refused before the
 
 test "a state that only leads into the cycle is rejected" {
   pattern = Pattern { width: 5, taps: 0x0c, form: :fibonacci, shift: :left }
-  timer = Timer.with_length(pattern, 0x11, 10, 4096)
+  timer = Timer.with_length(pattern, 0x11, 10, each(4096, least_allowance(pattern, 0x11, 10, 10)))
   expect timer.match_state == 0x0b and timer.ticks(0x09) == 3
   expect timer.step(0x19) == 0x13 and timer.ticks(0x13) == 4
   state: u64 = each(0x17, 0x18, 0x19)
@@ -95,6 +103,36 @@ test "a 32-bit timer is read in four lookups" {
   expect timer.period == 48_000 and timer.match_state == 0xdcf2_b352 and timer.work() <= 4
   expect timer.ticks_between(0x305f_f15b, 0x0c76_a645) == 1500
   expect timer.ticks(0xb9e5_66a4) fails OffCycle { state: 0xb9e5_66a4 }
+}
+
+test "a 61-bit timer pays only for its billion ticks" {
+  timer = Timer.with_length(galois_61, 1, 1_000_000_000, 832_768, work_limit: 20_000)
+  expect timer.table_bytes() <= 832_768 and timer.work() <= 20_000
+  expect timer.match_state == 0x0a7c_06c7_a9a0_50b7
+  expect timer.ticks(0x1c84_8564_c4ea_0d80) == 123_456_789
+  expect timer.ticks_between(0x0be7_1fac_497c_53bb, 0x20) == 1000
+  for state in [u64(0x14f8_0d8f_5340_a16e), 0x1000_0000_0000_0013] {
+    expect timer.ticks(state) fails OffCycle { state }
+  }
+}
+
+test "a refused length names the least allowance" {
+  bytes = least_allowance(galois_61, 1, 1_000_000_000, 20_000)
+  expect Timer.with_length(
+    galois_61,
+    1,
+    1_000_000_000,
+    each(1000, bytes - 1),
+    20_000,
+  ) fails :allowance_too_small(bytes)
+  expect Timer.with_length(galois_61, 1, 1_000_000_000, bytes, 20_000).table_bytes() == bytes
+}
+
+test "a short timer leaves a generous allowance unspent" {
+  pattern = Pattern { width: 49, taps: 0x71, form: :galois, shift: :left }
+  timer = Timer.with_length(pattern, 1, 1000, 128 << 20)
+  expect timer.table_bytes() <= 48_768 and timer.ticks(0x8146_a200_a4f4) == 999
+  expect timer.ticks(0x1_028d_4401_49e8) fails OffCycle { state: 0x1_028d_4401_49e8 }
 }
 
 test "a timer that's given by its match state pays for the whole cycle" {
@@ -135,8 +173,17 @@ fn expect_both_ways(pattern: Pattern, start: u64, match_state: u64, pick: u64) {
   matched = Timer.with_match_state(pattern, start, match_state, 4096)
   expect_as_stepping(matched, pattern, start, match_state, pick)
 
-  timer = Timer.with_length(pattern, start, matched.period, 4096)
-  expect_as_stepping(timer, pattern, start, match_state, pick)
+  // The least allowance leaves no room for the counter's tables.
+  (length, work_limit) = (matched.period, Int(pick % matched.period) + 1)
+  roomy = Timer.with_length(pattern, start, length, 4096)
+  tight = Timer.with_length(
+    pattern,
+    start,
+    length,
+    least_allowance(pattern, start, length, work_limit),
+    work_limit,
+  )
+  for timer in [roomy, tight] { expect_as_stepping(timer, pattern, start, match_state, pick) }
 }
 
 test "every timer of up to 3 bits reads as stepping does, or is refused" {

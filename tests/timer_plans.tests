@@ -1,0 +1,130 @@
+// What a timer that's given by its length pays, and when it's refused.
+import lfsr { Counter, OffCycle, Pattern, Refusal, Timer }
+import random
+import /src/maximal
+import /src/plain
+
+const spare_bytes = 32 * 1024
+
+// Larger tables, or longer searches, would make these tests slow.
+const most_bytes = 2 << 20
+const most_work = 100_000
+
+// The timers start at 1.
+data Case { pattern: Pattern, length: u64, work_limit: Size }
+
+// A number below 2^bits, whose size is about as likely to be any.
+fn any_size(edit rng: random.Rng, bits: Int) -> u64 { rng.next() >> (63 - rng.below(bits)) }
+
+fn period_of(pattern: Pattern) -> u64 { Counter(pattern, 1, 1 << 15, work_limit: 1 << 56).period }
+
+// Returns none if the start is stuck.
+fn drawn_case(drawn: Pattern, is_longest: Bool, edit rng: random.Rng) -> Case? {
+  // Tapping both ends keeps every bit, so each state is on a cycle.
+  taps = rng.next() | 1 | (u64(1) << (drawn.width - 1))
+  pattern = if is_longest {
+    maximal.galois(2 + rng.below(63))
+  } else {
+    plain.trimmed(Pattern { ..drawn, taps })
+  }
+
+  if plain.step(pattern, 1) == 1 { return none }
+  length = 2 + any_size(edit rng, 64) % (period_of(pattern) - 1)
+  Case { pattern, length, work_limit: Int(any_size(edit rng, 40)) }
+}
+
+fn Case.timer(self, allowance: Size) -> Timer {
+  Timer.with_length(@pattern, 1, @length, allowance, @work_limit)
+}
+
+fn Case.refusal(self, allowance: Size) -> Refusal? {
+  _ = @timer(allowance) catch Refusal(refusal) { return refusal }
+  none
+}
+
+// Compares a timer with powers of its matrix, at its ends, just past them and in between.
+fn Case.expect_readings(self, timer: Timer, edit rng: random.Rng) {
+  expect timer.period == @length and timer.match_state == plain.steps(@pattern, 1, @length - 1)
+  if timer.work() > most_work { return }
+
+  ticks = rng.next() % @length
+  state = plain.steps(@pattern, 1, ticks)
+  expect timer.ticks(1) == 0 and timer.ticks(timer.match_state) == @length - 1
+  expect timer.ticks(state) == ticks and timer.state_after(ticks) == state
+  expect timer.ticks_between(timer.match_state, state) == (ticks + 1) % @length
+  expect timer.start_for_delay(1, (@length - ticks) % @length) == state
+
+  period = period_of(@pattern)
+  if @length == period { return }
+  for past in [@length, period - 1, @length + rng.next() % (period - @length)] {
+    stray = plain.steps(@pattern, 1, past)
+    expect timer.ticks(stray) fails OffCycle { state: stray }
+  }
+}
+
+test "a refusal names the least that's accepted, and that pays only for the length" (
+  drawn: Pattern,
+  is_longest: Bool,
+  seed: u64,
+) {
+  var rng = random.new(seed)
+  var case = drawn_case(drawn, is_longest, edit rng) else return
+  if case.refusal(0) is some(:work_limit_too_low(lookups)) {
+    expect case.work_limit < lookups <= Int(case.length.ceil_div(1 << 32))
+    expect Case { ..case, work_limit: lookups - 1 }.refusal(1 << 56) == :work_limit_too_low(lookups)
+    case.work_limit = lookups
+  }
+
+  some(:allowance_too_small(bytes)) = case.refusal(0) else panic("tables need some memory")
+  entries = case.length.ceil_div(u64(case.work_limit))
+  if entries <= 1 << 32 { expect bytes <= 16 * Int(entries) + spare_bytes }
+  expect case.refusal(bytes - 1) == :allowance_too_small(bytes)
+  if bytes > most_bytes { return }
+
+  timer = case.timer(bytes)
+  expect timer.table_bytes() <= bytes and timer.work() <= case.work_limit
+  case.expect_readings(timer, edit rng)
+}
+
+test "a timer is accepted if its counter is, and takes about as few lookups" (
+  drawn: Pattern,
+  is_longest: Bool,
+  seed: u64,
+) {
+  var rng = random.new(seed)
+  case = drawn_case(drawn, is_longest, edit rng) else return
+  allowance = 4096 + Int(any_size(edit rng, 21))
+  counter = Counter(case.pattern, 1, allowance, case.work_limit) catch _ { return }
+
+  timer = case.timer(allowance)
+  expect timer.table_bytes() <= allowance and timer.work() <= case.work_limit
+  expect timer.table_bytes() <= 16 * i128(case.length) + spare_bytes
+  expect timer.work() <= max(counter.work(), 64)
+  case.expect_readings(timer, edit rng)
+}
+
+test "however generous the allowance, a timer keeps 16 bytes a tick at most" {
+  pattern = maximal.galois(each(2..=64))
+  for ticks in [2, 1000, 200_000] {
+    length = min(u64(ticks), plain.low_bits(u64.max_value(), pattern.width))
+    timer = Timer.with_length(pattern, 1, length, 1 << 56, work_limit: 1 << 56)
+    expect timer.table_bytes() <= 16 * Int(length) + spare_bytes and timer.work() <= 1024
+  }
+}
+
+test "a generous allowance doesn't make a long timer larger than its counter" {
+  pattern = maximal.galois(each(32, 47, 63))
+  timer = Timer.with_length(pattern, 1, 4_000_000_000, 1 << 56)
+  expect timer.table_bytes() == Counter(pattern, 1, 1 << 56).table_bytes()
+}
+
+test "a generous work limit doesn't make a timer search its whole cycle" {
+  timer = Timer.with_length(maximal.galois(61), 1, 1_000_000_000, 1 << 20, work_limit: 1 << 56)
+  expect timer.work() < 16_000
+}
+
+test "a table has at most 2^32 entries" {
+  case = Case { pattern: maximal.galois(61), length: 3 << 32, work_limit: 3 }
+  expect case.refusal(0) is some(:allowance_too_small(bytes)) and bytes <= (16 << 32) + spare_bytes
+  expect Case { ..case, length: case.length + 1 }.refusal(1 << 56) == :work_limit_too_low(4)
+}
