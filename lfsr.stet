@@ -11,6 +11,7 @@ import ./src/cost { Cost }
 import ./src/factor { Cycle }
 import ./src/field { Field }
 import ./src/landmarks { Sought, most_probes }
+import ./src/listing { Listing }
 import ./src/math/numbers { product }
 import ./src/marks { bytes_per_mark }
 import ./src/method {

@@ -17,8 +17,8 @@ pub type Timer {
   tables: TimerTables,
 }
 
-// The free-running counter reads the whole cycle. The other reads only the timer's part of it.
-type TimerTables = counter(Counter) | stretch(Stretch)
+// The free-running counter reads the whole cycle. The others read only the timer's part of it.
+type TimerTables = counter(Counter) | listing(Listing) | stretch(Stretch)
 
 // What a timer that's given by its length may keep, beside a mark for each tick.
 const spare_bytes = 32 * 1024
@@ -52,10 +52,18 @@ fn Survey.for_length(take self, length: u64, limits: Cost) -> TimerTables fails 
   kept = Cost { ..limits, bytes: most_bytes }
   if @with_faster_tables(kept) is some(counter) { return :counter(counter) }
 
+  listed = listing.cost_for(length)
+  if listed is some(cost) and cost.is_within(limits) {
+    return :listing(Listing(@pattern, @orbit.start, Int(length)))
+  }
+
   planned = @plan_search(limits) catch refusal {
-    share = stretch.share_for(@orbit, @ring, length, limits)
-      else fail lowered(refusal, stretch.least_cost(@orbit, @ring, length, limits.lookups), limits)
-    return @with_stretch(length, share)
+    if stretch.share_for(@orbit, @ring, length, limits) is some(share) {
+      return @with_stretch(length, share)
+    }
+
+    least = lowered(refusal, stretch.least_cost(@orbit, @ring, length, limits.lookups), limits)
+    fail if listed is some(cost) { lowered(least, cost, limits) } else { least }
   }
 
   // With no more room than the search, a generous allowance can't make a timer the larger.
@@ -105,6 +113,7 @@ pub fn Timer.step(self, state: u64) -> u64 {
 pub inline fn Timer.ticks(self, reading: u64) -> u64 fails OffCycle {
   found: u64? = match @tables {
     :counter(counter) => counter.ticks(reading)
+    :listing(own) => own.ticks(reading)
     :stretch(own) => own.ticks(reading)
   }
 
@@ -129,6 +138,7 @@ pub fn Timer.state_after(self, ticks: u64) -> u64 { @tables.state_after(ticks % 
 fn TimerTables.cost(self) -> Cost {
   match self {
     :counter(counter) => Cost { bytes: counter.table_bytes(), lookups: counter.work() }
+    :listing(own) => own.cost()
     :stretch(own) => own.cost()
   }
 }
@@ -137,6 +147,7 @@ fn TimerTables.cost(self) -> Cost {
 fn TimerTables.state_after(self, ticks: u64, pattern: Pattern) -> u64 {
   match self {
     :counter(counter) => counter.state_after(ticks)
+    :listing(own) => own.state_after(ticks)
     :stretch(own) => own.state_after(ticks, pattern)
   }
 }

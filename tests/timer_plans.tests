@@ -112,6 +112,24 @@ test "however generous the allowance, a timer keeps 16 bytes a tick at most" {
   }
 }
 
+// Only a listing, which takes one lookup, is as fast as the faster tables.
+test "a timer that's just too short for its counter's tables keeps their method, or is listed" {
+  (pattern, work_limit) = (maximal.galois(each(2..=64)), each(3, 18))
+  counter = Counter(pattern, 1, most_bytes, work_limit) catch _ { return }
+  length = (counter.table_bytes() - spare_bytes - 1) / 16
+  if length < 2 { return }
+
+  timer = Timer.with_length(pattern, 1, u64(length), counter.table_bytes(), work_limit)
+  expect timer.table_bytes() < counter.table_bytes()
+  expect timer.work() == 1 or timer.work() == counter.work()
+}
+
+test "a short timer needs only 16 bytes a tick" {
+  case = Case { pattern: maximal.galois(64), length: 10, work_limit: each(1, 1000) }
+  expect case.refusal(159) == :allowance_too_small(160) and case.timer(160).work() == 1
+  expect Case { ..case, work_limit: 0 }.refusal(160) == :work_limit_too_low(1)
+}
+
 test "a generous allowance doesn't make a long timer larger than its counter" {
   pattern = maximal.galois(each(32, 47, 63))
   timer = Timer.with_length(pattern, 1, 4_000_000_000, 1 << 56)
