@@ -83,6 +83,12 @@ pub spec fn Pattern.first_reaches(self, from: u64, to: u64, ticks: Int) -> Bool 
   @after(from, ticks) == to and every fewer in 0..ticks { @after(from, fewer) != to }
 }
 
+// Whether `found` is the count of a state, if that's less than `length`, and otherwise none.
+pub spec fn Pattern.finds(self, start: u64, length: Int, state: u64, found: u64?) -> Bool {
+  ticks = found else return every count in 0..length { @after(start, count) != state }
+  ticks < length and @after(start, ticks) == state
+}
+
 pub spec fn Pattern.has_period(self, start: u64, period: Int) -> Bool {
   opaque
   period >= 1

@@ -8,7 +8,9 @@ import ./marks { Marks, bytes_per_mark }
 import ./orbit { Orbit }
 import ./pattern { Pattern }
 import ./plan { Share, Stride, few_lookups, max_marks }
-import ./ring { Ring }
+import ./ring { Position, Ring }
+
+part proofs/stretch
 
 pub type Length = u64 where it >= 1
 
@@ -18,6 +20,25 @@ pub type Stretch {
   marks: Marks,
   first_mark: u64,  // In ticks.
   stride: Stride,
+}
+  claim @ring.modulus == @orbit.modulus and @first_mark < @stride
+  claim every number, position in @marks.positions {
+    position == @orbit.modulus.after(@first_mark + number * @stride)
+  }
+
+pub spec fn Stretch.serves(self, pattern: Pattern, start: u64, length: Int) -> Bool {
+  @orbit.follows(pattern)
+    and @orbit.start == start
+    and @first_mark + (@marks.size() - 1) * @stride == length - 1
+}
+
+// Whether the marks go along all of these ticks, and no further.
+pub spec fn spans(share: Share, length: Int) -> Bool {
+  (share.marks - 1) * share.stride < length <= share.marks * share.stride
+}
+
+pub spec fn bytes_for(orbit: Orbit, ring: Ring, share: Share) -> Int {
+  orbit.bytes() + ring.bytes() + share.marks * bytes_per_mark
 }
 
 // The fewest bytes that meet a work limit. If none do, it's the cost at the lowest that can be met.
@@ -29,6 +50,14 @@ pub fn least_cost(orbit: Orbit, ring: Ring, length: Length, work_limit: Int) -> 
 
 // Returns none if no table keeps to the limits. Spare room is spent until lookups are few.
 pub fn share_for(orbit: Orbit, ring: Ring, length: Length, limits: Cost) -> Share? {
+  claim (result is not none) == least_cost(orbit, ring, length, limits.lookups).is_within(limits)
+  claim if result is some(share) {
+    spans(share, length)
+      and share.marks <= length
+      and bytes_for(orbit, ring, share) <= limits.bytes
+      and share.stride <= limits.lookups
+  }
+
   if not least_cost(orbit, ring, length, limits.lookups).is_within(limits) { return none }
 
   room = (limits.bytes - orbit.bytes() - ring.bytes()) / bytes_per_mark
@@ -37,8 +66,15 @@ pub fn share_for(orbit: Orbit, ring: Ring, length: Length, limits: Cost) -> Shar
   Share { marks: Int(length.ceil_div(stride)), stride: Int(stride) }
 }
 
-// `length` can't be more than the period.
 pub fn Stretch.new(take orbit: Orbit, take ring: Ring, length: Length, share: Share) -> Stretch {
+  proved require ring.modulus == orbit.modulus and spans(share, length)
+  claim every pattern: Pattern {
+    not (old orbit).follows(pattern) or result.serves(pattern, (old orbit).start, length)
+  }
+
+  claim result.cost().bytes == bytes_for(old orbit, old ring, share)
+  claim result.cost().lookups == share.stride
+
   first_mark = (length - 1) % u64(share.stride)
   marks = Marks.spaced(ring, first_mark, share)
   Stretch { orbit, ring, marks, first_mark, stride: share.stride }
@@ -49,13 +85,37 @@ pub fn Stretch.cost(self) -> Cost {
 }
 
 // Returns none if the reading isn't one of these ticks.
-pub fn Stretch.ticks(self, reading: u64) -> u64? {
-  (giant_steps, baby_steps) = try @marks.walk(@orbit.modulus, try @orbit.position(reading), @stride)
+pub fn Stretch.ticks(
+  self,
+  reading: u64,
+  pattern: ProofOnly<Pattern>,
+  length: ProofOnly<u64>,
+  period: ProofOnly<u64>,
+) -> u64? {
+  proved require @serves(pattern, @orbit.start, length)
+  proved require pattern.has_period(@orbit.start, period) and length <= period
+  claim pattern.finds(@orbit.start, length, reading, result)
+  claim Marks.find.calls.size <= @stride
+  claim never panics
+
+  spec count = pattern.count_to(@orbit.start, reading, length)
+  proof if count >= 0 { @meets_a_mark(pattern, length, count) }
+  position = try @orbit.position(reading)
+  (giant_steps, baby_steps) = try @marks.walk(@orbit.modulus, position, @stride)
+
+  prove giant_steps * @stride <= (@marks.size() - 1) * @stride
+  mark = @first_mark + u64(giant_steps) * u64(@stride)
+  proof @counts_back(pattern, period, position, baby_steps, mark)
+  proof if count >= 0 { @is_same_tick(pattern, period, count, baby_steps, mark) }
 
   // A walk from the end of the cycle may go past the start, and meet the first mark.
-  (@first_mark + u64(giant_steps) * u64(@stride)).checked_sub(u64(baby_steps))
+  mark.checked_sub(u64(baby_steps))
 }
 
 pub simd fn Stretch.state_after(self, ticks: u64, pattern: Pattern) -> u64 {
+  proved require @orbit.follows(pattern)
+  claim result == pattern.after(@orbit.start, ticks)
+
+  proof @orbit.follows_pattern(pattern, ticks)
   @orbit.state(@ring.after(ticks), pattern)
 }

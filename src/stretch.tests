@@ -20,7 +20,13 @@ test "every length and stride finds each of its ticks, and nothing else" {
       share = Share { marks: length.ceil_div(stride), stride }
       stretch = Stretch(orbit, Ring(orbit.modulus), u64(length), share)
       for state in 0..=32 {
-        expect stretch.ticks(u64(state)) == cycle[..length].find(u64(state)).map(at => u64(at))
+        found = stretch.ticks(
+          u64(state),
+          proof_only(pattern),
+          proof_only(u64(length)),
+          proof_only(u64(cycle.size)),
+        )
+        expect found == cycle[..length].find(u64(state)).map(at => u64(at))
       }
 
       expect stretch.state_after(u64(length - 1), pattern) == cycle[length - 1]

@@ -15,10 +15,22 @@ pub type Timer {
   pub readonly match_state: u64,
   pub readonly period: u64 where it >= 2,  // Its length, in ticks.
   tables: TimerTables,
+  free_period: ProofOnly<u64>,
 }
+  claim @pattern.has_period(@start, @free_period) and @period <= @free_period
+  claim @match_state == @pattern.after(@start, @period - 1)
+  claim @tables.serve(@pattern, @start, @period)
 
 // The free-running counter reads the whole cycle. The others read only the timer's part of it.
 type TimerTables = counter(Counter) | listing(Listing) | stretch(Stretch)
+
+spec fn TimerTables.serve(self, pattern: Pattern, start: u64, length: Int) -> Bool {
+  match self {
+    :counter(counter) => counter.pattern == pattern and counter.start == start
+    :listing(own) => own.serves(pattern, start, length)
+    :stretch(own) => own.serves(pattern, start, length)
+  }
+}
 
 // What a timer that's given by its length may keep, beside a mark for each tick.
 const spare_bytes = 32 * 1024
@@ -40,14 +52,25 @@ pub fn Timer.with_length(
   if length == 1 { fail Refusal.start_is_stuck }
   if length == 0 or length > survey.period { fail BadLength { longest: survey.period } }
 
+  spec free_period = survey.period
   tables = survey.for_length(length, Cost { bytes: allowance, lookups: work_limit })
-  match_state = tables.state_after(length - 1, pattern)
-  Timer { pattern, start, match_state, period: length, tables }
+  match_state = tables.state_after(length - 1, pattern, proof_only(start), proof_only(length))
+  Timer {
+    pattern,
+    start,
+    match_state,
+    period: length,
+    tables,
+    free_period: proof_only(free_period),
+  }
 }
 
 // Takes the tables that the free-running counter would, unless they're refused, too large for the
 // length, or slower than the timer's own.
 fn Survey.for_length(take self, length: u64, limits: Cost) -> TimerTables fails Refusal {
+  proved require 2 <= length <= @period
+  claim if succeeds { result.serve(old @pattern, old @orbit.start, length) }
+
   most_bytes = Int(min(i128(length) * bytes_per_mark + spare_bytes, limits.bytes))
   kept = Cost { ..limits, bytes: most_bytes }
   if @with_faster_tables(kept) is some(counter) { return :counter(counter) }
@@ -78,6 +101,8 @@ fn Survey.for_length(take self, length: u64, limits: Cost) -> TimerTables fails 
 }
 
 fn Survey.with_stretch(take self, length: u64, share: plan.Share) -> TimerTables {
+  proved require length >= 1 and stretch.spans(share, length)
+
   :stretch(Stretch(take @orbit, take @ring, length, share))
 }
 
@@ -94,8 +119,19 @@ pub fn Timer.with_match_state(
   if match_state == start { fail Refusal.start_is_stuck }
 
   counter = survey.with_tables(Cost { bytes: allowance, lookups: work_limit })
-  period = counter.ticks(match_state) + 1
-  Timer { pattern, start, match_state, period, tables: :counter(counter) }
+  last = counter.ticks(match_state)
+
+  // Some counters' counts are only tested, and all that the timer does rests on this one.
+  if counter.state_after(last) != match_state { panic("a count reaches its reading") }
+  spec free_period = counter.period
+  Timer {
+    pattern,
+    start,
+    match_state,
+    period: last + 1,
+    tables: :counter(counter),
+    free_period: proof_only(free_period),
+  }
 }
 
 // The memory that the tables take.
@@ -114,7 +150,7 @@ pub inline fn Timer.ticks(self, reading: u64) -> u64 fails OffCycle {
   found: u64? = match @tables {
     :counter(counter) => counter.ticks(reading)
     :listing(own) => own.ticks(reading)
-    :stretch(own) => own.ticks(reading)
+    :stretch(own) => own.ticks(reading, proof_only(@pattern), proof_only(@period), @free_period)
   }
 
   if found is some(ticks) and ticks < @period { ticks } else { fail OffCycle { state: reading } }
@@ -133,7 +169,9 @@ pub fn Timer.start_for_delay(self, target: u64, delay: u64) -> u64 fails OffCycl
 }
 
 // Returns what the timer reads `ticks` ticks after its start.
-pub fn Timer.state_after(self, ticks: u64) -> u64 { @tables.state_after(ticks % @period, @pattern) }
+pub fn Timer.state_after(self, ticks: u64) -> u64 {
+  @tables.state_after(ticks % @period, @pattern, proof_only(@start), proof_only(@period))
+}
 
 fn TimerTables.cost(self) -> Cost {
   match self {
@@ -143,8 +181,17 @@ fn TimerTables.cost(self) -> Cost {
   }
 }
 
-// `ticks` has to be less than the timer's length.
-fn TimerTables.state_after(self, ticks: u64, pattern: Pattern) -> u64 {
+fn TimerTables.state_after(
+  self,
+  ticks: u64,
+  pattern: Pattern,
+  start: ProofOnly<u64>,
+  length: ProofOnly<u64>,
+) -> u64 {
+  proved require @serve(pattern, start, length) and ticks < length
+  claim result == pattern.after(start, ticks)
+  claim never panics
+
   match self {
     :counter(counter) => counter.state_after(ticks)
     :listing(own) => own.state_after(ticks)
