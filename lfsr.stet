@@ -26,7 +26,7 @@ import ./src/ring { Ring }
 import ./src/search { Search, are_cycles_of, cycles_of, fixed_bytes }
 import ./src/stretch { Stretch }
 
-part src/timer, src/proofs/lfsr
+part src/timer, src/proofs/lfsr, src/proofs/timer
 
 pub type Pattern = wiring.Pattern
 pub type Width = wiring.Width

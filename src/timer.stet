@@ -145,32 +145,143 @@ pub fn Timer.step(self, state: u64) -> u64 {
   if state == @match_state { @start } else { @pattern.step(state) }
 }
 
+// The state after stepping `ticks` times, reloads included. A timer's rules are all stated by this.
+pub spec fn Timer.after(self, state: u64, ticks: Int) -> u64 {
+  if ticks <= 0 { state } else { @step(@after(state, ticks - 1)) }
+}
+
+// Whether stepping from the start ever gets to this state.
+pub spec fn Timer.reaches(self, state: u64) -> Bool {
+  opaque
+  any ticks: u64 { @after(@start, ticks) == state }
+}
+
+// Whether stepping gets from one state to the other in `ticks`, and in no fewer.
+pub spec fn Timer.first_reaches(self, from: u64, to: u64, ticks: Int) -> Bool {
+  opaque
+  @after(from, ticks) == to and every fewer in 0..ticks { @after(from, fewer) != to }
+}
+
+// Whether its readings are proved to be right. Making one claims when that's so.
+pub spec fn Timer.is_proved(self) -> Bool { @tables.is_proved() }
+
+// Stepping first comes back to the start after `period` ticks, and the last state is the match.
+pub proof fn Timer.has_its_period(self) {
+  claim @after(@start, @period) == @start and @after(@start, @period - 1) == @match_state
+  claim every fewer in 1..@period { @after(@start, fewer) != @start } by {
+    @goes_round(0, fewer)
+    @pattern.states_differ(@start, @free_period, 0, fewer)
+  }
+
+  @goes_round(0, @period)
+  @goes_round(0, @period - 1)
+}
+
 // Returns the fewest ticks that take the timer from its start to `reading`.
 pub inline fn Timer.ticks(self, reading: u64) -> u64 fails OffCycle {
-  found: u64? = match @tables {
-    :counter(counter) => counter.ticks(reading)
+  claim if succeeds { result < @period } else { fails OffCycle { state: reading } }
+  claim if @is_proved() { succeeds == @reaches(reading) }
+  claim if succeeds and @is_proved() { @first_reaches(@start, reading, result) }
+  claim timer_lookups_made() <= @work()
+  claim never allocates
+  claim never panics
+  claim terminates
+
+  found = @find(reading)
+  proof if @is_proved() { @is_read_as(reading, found) }
+  found else fail OffCycle { state: reading }
+}
+
+// Returns none if the timer never shows the reading.
+inline fn Timer.find(self, reading: u64) -> u64? {
+  claim if result is some(ticks) { ticks < @period }
+  claim if @is_proved() { @pattern.finds(@start, @period, reading, result) }
+  claim timer_lookups_made() <= @work()
+  claim never panics
+
+  match @tables {
+    :counter(counter) => {
+      ticks = counter.ticks(reading) catch _ { return none }
+      if ticks < @period { ticks } else { none }
+    }
     :listing(own) => own.ticks(reading)
     :stretch(own) => own.ticks(reading, proof_only(@pattern), proof_only(@period), @free_period)
   }
-
-  if found is some(ticks) and ticks < @period { ticks } else { fail OffCycle { state: reading } }
 }
 
 // Returns the fewest ticks that take the timer from one reading to another, even across a reload.
 pub fn Timer.ticks_between(self, earlier: u64, later: u64) -> u64 fails OffCycle {
+  claim if succeeds { result < @period }
+  claim if @is_proved() {
+    if not @reaches(earlier) {
+      fails OffCycle { state: earlier }
+    } else if not @reaches(later) {
+      fails OffCycle { state: later }
+    } else {
+      succeeds and @first_reaches(earlier, later, result)
+    }
+  }
+
+  claim timer_lookups_made() <= 2 * @work()
+  claim never allocates
+  claim never panics
+  claim terminates
+
   (from, to) = (@ticks(earlier), @ticks(later))
-  remainders.subtract(to, from, @period)
+  ticks = remainders.subtract(to, from, @period)
+  proof if @is_proved() {
+    @is_at(earlier, from)
+    @is_at(later, to)
+    @goes_between(from, ticks, to)
+  }
+
+  ticks
 }
 
 // Returns the state to load so that the timer first reads `target` after `delay` ticks.
 pub fn Timer.start_for_delay(self, target: u64, delay: u64) -> u64 fails OffCycle | DelayTooLong {
+  claim (fails DelayTooLong) == (delay >= @period)
+  claim if fails DelayTooLong { longest } { longest == @period - 1 }
+  claim if delay < @period and @is_proved() {
+    if @reaches(target) {
+      succeeds and @first_reaches(result, target, delay) and @reaches(result)
+    } else {
+      fails OffCycle { state: target }
+    }
+  }
+
+  claim timer_lookups_made() <= @work()
+  claim never allocates
+  claim never panics
+  claim terminates
+
   if delay >= @period { fail DelayTooLong { longest: @period - 1 } }
-  @state_after(remainders.subtract(@ticks(target), delay, @period))
+  to = @ticks(target)
+  from = remainders.subtract(to, delay, @period)
+  proof if @is_proved() {
+    @is_at(target, to)
+    @goes_round(0, from)
+    @goes_between(from, delay, to)
+  }
+
+  @state_after(from)
 }
 
 // Returns what the timer reads `ticks` ticks after its start.
 pub fn Timer.state_after(self, ticks: u64) -> u64 {
+  claim result == @after(@start, ticks)
+  claim never allocates
+  claim never panics
+  claim terminates
+
+  proof @goes_round(0, ticks)
   @tables.state_after(ticks % @period, @pattern, proof_only(@start), proof_only(@period))
+}
+
+spec fn timer_lookups_made() -> Int { lookups_made() + Listing.ticks.calls.size }
+
+spec fn TimerTables.is_proved(self) -> Bool {
+  if self is :counter(counter) { counter.is_proved() } else { true }
 }
 
 fn TimerTables.cost(self) -> Cost {
