@@ -138,7 +138,7 @@ type Survey {
   pattern: Pattern,
   orbit: Orbit,
   ring: Ring,
-  period: u64 where it >= 1,
+  period: u64 where it >= 2,
   orders: List<periods.Order>,
   field: Field?,  // Only a longest cycle has one.
 }
@@ -211,9 +211,14 @@ spec fn SearchPlan.suits(self, survey: Survey, limits: Cost) -> Bool {
 
 fn Survey.plan_search(self, limits: Cost) -> SearchPlan fails Refusal {
   claim if succeeds { result.suits(self, limits) }
+  claim if succeeds {
+    result.cost.bytes <= 2048 * 3 + @orders.sum(order => most_bytes_for(order))
+      and result.cost.lookups >= @orders.size
+  }
+
   claim succeeds or fails :allowance_too_small(_) | :work_limit_too_low(_)
   claim if fails :allowance_too_small(bytes) {
-    limits.bytes < bytes <= 132 * 1024 + bytes_per_mark * @period
+    limits.bytes < bytes <= 132 * 1024 + bytes_per_mark * @period and limits.lookups >= 1
   }
 
   claim if fails :work_limit_too_low(lookups) {

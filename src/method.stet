@@ -99,6 +99,7 @@ pub fn fastest(field: Field, orders: [Order], limits: Cost) -> Tables? {
 pub fn least_costs(width: Width, orders: [Order]) -> List<Cost> {
   proved require every order in orders { order <= all_bits(width) }
   claim every cost in result { cost.bytes <= 132 * 1024 + 16 * all_bits(width) }
+  claim every cost in result { cost.lookups >= 1 }
 
   if byte_halves.suits(width) { return [byte_halves.fixed_cost] }
 

@@ -36,12 +36,19 @@ type Scale = Int where 0 <= it
 pub fn divide(orders: [Order], room: Int, work_limit: Int) -> List<Share> fails Shortfall {
   claim if succeeds { result.size == orders.size }
   claim if succeeds { result.sum(part => part.marks) <= room }
+  claim if succeeds {
+    result.sum(part => part.marks) <= orders.sum(order => min(order, max_marks))
+  }
+
   claim if succeeds { result.sum(part => part.stride) <= work_limit }
   claim if succeeds {
     every at in 0..orders.size { result[at].covers(orders[at]) }
   }
 
-  claim if fails :marks(marks) { room < marks <= orders.sum(order => order) }
+  claim if fails :marks(marks) {
+    room < marks <= orders.sum(order => order) and work_limit >= orders.size
+  }
+
   claim if fails :lookups(lookups) {
     work_limit < lookups and (lookups - orders.size) * max_marks <= orders.sum(order => order)
   }

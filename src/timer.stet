@@ -39,6 +39,13 @@ const spare_bytes = 32 * 1024
 // to be faster if it takes this many times fewer.
 const landmark_speedup = 128
 
+// Whether the free-running counter is one of those whose counts may be just tested.
+spec fn may_be_only_tested(pattern: Pattern, start: u64) -> Bool {
+  pattern.has_period(start, wiring.all_bits(pattern.width))
+    and (pattern.width is 3 | 5 | 7 | 11 | 13 | 17 | 19 | 23
+      or pattern.width >= 36 and pattern.width % 4 == 0)
+}
+
 // Builds a timer that reads `start` at tick 0, and again every `length` ticks. The limits mean what
 // they do for `Counter.new`, but the timer only has to pay for its length.
 pub fn Timer.with_length(
@@ -48,7 +55,51 @@ pub fn Timer.with_length(
   allowance: Size,
   work_limit: Size = default_work_limit,
 ) -> Timer fails Refusal | BadLength {
+  claim if succeeds {
+    result.table_bytes() <= allowance and result.work() <= work_limit
+  }
+
+  claim if succeeds { result.table_bytes() <= 16 * length + 32 * 1024 }
+  claim if succeeds {
+    result.pattern == pattern and result.start == start and result.period == length
+  }
+
+  claim if succeeds and not result.is_proved() { may_be_only_tested(pattern, start) }
+
+  // A pattern or a start is refused as a counter's is, whatever the length.
+  spec has_masks = pattern.holds(pattern.taps) and pattern.holds(pattern.inverted)
+  spec fits = has_masks and pattern.holds(start)
+  spec is_stuck = pattern.step(start) == start
+  claim (fails :pattern_too_wide) == not has_masks
+  claim (fails :start_too_wide) == (has_masks and not pattern.holds(start))
+  claim if fits and is_stuck { fails :start_is_stuck }
+  claim if fails :start_never_returns { pattern.never_returns(start) }
+
+  // Then the length is, whatever the limits.
+  claim every period in 2..1 << 64 {
+    if fits and not is_stuck and pattern.has_period(start, period) {
+      (fails :start_is_stuck) == (length == 1)
+        and (fails BadLength) == (length == 0 or length > period)
+        and if fails BadLength { longest } { longest == period }
+    }
+  }
+
+  // A plan is refused only by naming more than was given, and no more than the length needs.
+  claim if fails :allowance_too_small(bytes) {
+    allowance < bytes
+      and work_limit >= 1
+      and (length > work_limit * (1 << 32)
+        or bytes <= 16 * length.ceil_div(u64(work_limit)) + 32 * 1024)
+  }
+
+  claim if fails :work_limit_too_low(lookups) {
+    work_limit < lookups and (lookups - 1) * (1 << 32) < length
+  }
+
+  claim terminates
+
   survey = Survey(pattern, start)
+  proof has_one_period(pattern, start, survey.period)
   if length == 1 { fail Refusal.start_is_stuck }
   if length == 0 or length > survey.period { fail BadLength { longest: survey.period } }
 
@@ -70,6 +121,25 @@ pub fn Timer.with_length(
 fn Survey.for_length(take self, length: u64, limits: Cost) -> TimerTables fails Refusal {
   proved require 2 <= length <= @period
   claim if succeeds { result.serve(old @pattern, old @orbit.start, length) }
+  claim if succeeds {
+    result.cost().is_within(limits) and result.cost().bytes <= bytes_per_mark * length + spare_bytes
+  }
+
+  claim if succeeds and not result.is_proved() {
+    may_be_only_tested(old @pattern, old @orbit.start)
+  }
+
+  claim succeeds or fails :allowance_too_small(_) | :work_limit_too_low(_)
+  claim if fails :allowance_too_small(bytes) {
+    limits.bytes < bytes
+      and limits.lookups >= 1
+      and (length > limits.lookups * (1 << 32)
+        or bytes <= bytes_per_mark * length.ceil_div(u64(limits.lookups)) + spare_bytes)
+  }
+
+  claim if fails :work_limit_too_low(lookups) {
+    limits.lookups < lookups and (lookups - 1) * (1 << 32) < length
+  }
 
   most_bytes = Int(min(i128(length) * bytes_per_mark + spare_bytes, limits.bytes))
   kept = Cost { ..limits, bytes: most_bytes }
@@ -97,6 +167,7 @@ fn Survey.for_length(take self, length: u64, limits: Cost) -> TimerTables fails 
     return @with_stretch(length, share)
   }
 
+  proof few_orders_are_large(@orders)
   :counter(@with_search(planned, kept))
 }
 
@@ -115,6 +186,35 @@ pub fn Timer.with_match_state(
   allowance: Size,
   work_limit: Size = default_work_limit,
 ) -> Timer fails Refusal | OffCycle {
+  claim if succeeds {
+    result.table_bytes() <= allowance and result.work() <= work_limit
+  }
+
+  claim if succeeds {
+    result.pattern == pattern and result.start == start and result.match_state == match_state
+  }
+
+  claim if succeeds and not result.is_proved() { may_be_only_tested(pattern, start) }
+
+  // A pattern or a start is refused as a counter's is, and then a match state that's the start.
+  spec has_masks = pattern.holds(pattern.taps) and pattern.holds(pattern.inverted)
+  spec fits = has_masks and pattern.holds(start)
+  spec is_stuck = pattern.step(start) == start
+  claim (fails :pattern_too_wide) == not has_masks
+  claim (fails :start_too_wide) == (has_masks and not pattern.holds(start))
+  claim if fits and is_stuck { fails :start_is_stuck }
+  claim if fails :start_never_returns { pattern.never_returns(start) }
+  claim every period in 2..1 << 64 {
+    if fits and not is_stuck and pattern.has_period(start, period) {
+      (fails :start_is_stuck) == (match_state == start)
+    }
+  }
+
+  claim if fails :allowance_too_small(bytes) { allowance < bytes }
+  claim if fails :work_limit_too_low(lookups) { work_limit < lookups }
+  claim if fails OffCycle { state } { state == match_state and not pattern.reaches(start, state) }
+  claim terminates
+
   survey = Survey(pattern, start)
   if match_state == start { fail Refusal.start_is_stuck }
 
