@@ -1,5 +1,5 @@
 // Compares the package's own count of bytes with what it asks of the heap.
-import lfsr { Counter, Pattern }
+import lfsr { Counter, Pattern, Timer }
 import random
 import runtime
 import sim
@@ -107,4 +107,41 @@ test "a counter of any period is counted in full" (drawn: Pattern, seed: u64, sp
   pattern = plain.trimmed(Pattern { ..drawn, taps })
   if plain.step(pattern, 1) == 1 { return }
   _ = expect_counted_in_full(pattern, least_allowance(pattern, 1 << 50) + spare, 1 << 50)
+}
+
+test "a timer is counted in full, and builds no tables that it doesn't keep" {
+  pattern = maximal.galois(each(31, 49, 60, 61, 64))
+  (length, allowance) =
+    each((2, 128 << 20), (1000, 128 << 20), (200_000, 1 << 30), (1 << 30, 1 << 16))
+  var timers = List<Timer>()
+  timers.reserve(2)
+
+  requested =
+    sim.bytes_allocated(() => timers.push(Timer.with_length(pattern, 1, u64(length), allowance)))
+  held = sim.bytes_allocated(() => timers.push(copy timers[0]))
+  expect held <= timers[1].table_bytes() <= allowance
+  expect requested <= held + scratch_bytes
+}
+
+test "a timer's own tables have no spare capacity" {
+  length: u64 = each(1000, 1 << 30)
+  (copied, freed) = tasks.isolated(limits: tasks.Limits { memory: 1 << 30 }, () => {
+    var timers = List<Timer>()
+    timers.reserve(2)
+    timers.push(Timer.with_length(maximal.galois(61), 1, length, 1 << 20))
+    added = bytes_added(() => timers.push(copy timers[0]))
+    removed = -bytes_added(() => timers.remove_range(0, 1))
+    expect timers.size == 1
+    (added, removed)
+  })
+
+  expect freed <= copied
+}
+
+test "a refused timer builds no table" {
+  requested = sim.bytes_allocated(() => {
+    expect Timer.with_length(patterns[1], 1, 1 << 30, 1 << 30, 10) fails :allowance_too_small(_)
+  })
+
+  expect requested <= scratch_bytes
 }

@@ -1,4 +1,4 @@
-// What a timer that's given by its length pays, and when it's refused.
+// What a timer pays, and when it's refused.
 import lfsr { Counter, OffCycle, Pattern, Refusal, Timer }
 import random
 import /src/maximal
@@ -101,6 +101,42 @@ test "a timer is accepted if its counter is, and takes about as few lookups" (
   expect timer.table_bytes() <= 16 * i128(case.length) + spare_bytes
   expect timer.work() <= max(counter.work(), 64)
   case.expect_readings(timer, edit rng)
+}
+
+test "a timer that's given by its match state is planned as its counter is" (
+  drawn: Pattern,
+  is_longest: Bool,
+  seed: u64,
+) {
+  var rng = random.new(seed)
+  case = drawn_case(drawn, is_longest, edit rng) else return
+  (allowance, work_limit) = (Int(any_size(edit rng, 21)), case.work_limit % most_work)
+  match_state = plain.steps(case.pattern, 1, case.length - 1)
+  counter = Counter(case.pattern, 1, allowance, work_limit) catch refusal {
+    expect Timer.with_match_state(
+      case.pattern,
+      1,
+      match_state,
+      allowance,
+      work_limit,
+    ) fails Refusal(same) and same == refusal
+    return
+  }
+
+  timer = Timer.with_match_state(case.pattern, 1, match_state, allowance, work_limit)
+  expect timer.table_bytes() == counter.table_bytes() and timer.work() == counter.work()
+  case.expect_readings(timer, edit rng)
+}
+
+// These counters' counts are only tested, and so is all that a timer makes of them.
+test "a timer is read by each width's faster tables, up to the free-running period" {
+  pattern = maximal.galois(each(3, 5, 7, 11, 13, 17, 19, 23, 36, 40, 44, 48, 52, 56, 60, 64))
+  var rng = random.new(pattern.width)
+  period = period_of(pattern)
+  for length in [period / 2, period - 1, period] {
+    case = Case { pattern, length, work_limit: 18 }
+    case.expect_readings(case.timer(most_bytes), edit rng)
+  }
 }
 
 test "however generous the allowance, a timer keeps 16 bytes a tick at most" {
