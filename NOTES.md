@@ -32,3 +32,5 @@ For timers:
 - A timer is accepted under any limits that its free-running counter is, and its readings are then about as fast, or faster.
 - Given its length, a timer needs at most 32 KiB plus 16 bytes for each `work_limit` ticks or part of them, if that's at most 2^32 entries. It keeps at most 32 KiB plus 16 bytes for each tick.
 - Given its match state, a timer's plan is accepted or refused just as the free-running counter's is.
+- Given its length, a timer that takes baby steps along its own ticks spends spare allowance only down to about 64 lookups, unless the work limit is lower. If its counter's search is accepted, it takes no more room than was planned for that.
+- `timer.step` takes any state, and gives one that the timer never shows the free-running counter's step.

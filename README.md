@@ -41,6 +41,42 @@ The feedback needn't give the longest period, so ring and Johnson counters work 
 
 A state that the counter never reaches fails with `OffCycle`. Making a counter fails with a `Refusal` if a mask or the start is too wide, if the start is stuck or never comes round again, or if the plan can't meet the work limit. In that last case it holds the allowance, or the limit, that would do.
 
+## Timers that reload
+A `Timer` reads its start again on the tick after its match state. Give it either that state or its length, which is that state's count plus one.
+
+```stet
+import timers/lfsr { Pattern, Timer }
+
+fn main() {
+  pattern = Pattern { width: 6, taps: 0x03, form: :fibonacci, shift: :right, inverted: 0x20 }
+  timer = Timer.with_length(pattern, start: 0, length: 57, allowance: 4096)
+
+  Console.print(timer.match_state.hex(2))  // 14
+  Console.print("{timer.ticks_between(0x14, 0x20)}")  // 2, across the reload
+  Console.print(timer.start_for_delay(target: 0x20, delay: 3).hex(2))  // 29
+}
+```
+
+| Call | What it gives |
+|-|-|
+| `Timer.with_length(pattern, start, length, allowance, work_limit)` | A timer whose `period` is `length`. |
+| `Timer.with_match_state(pattern, start, match_state, allowance, work_limit)` | A timer that reloads after that state. |
+| `match_state` | The state to program the device with. |
+| `step(state)` | One tick, reload included. |
+
+It has all of a counter's other calls, and they follow its own cycle. So a state that it never shows fails with `OffCycle`, even if the free-running counter reaches it. Making one fails with the first of these that applies:
+1. The `Refusal` that a counter would give for the pattern or the start.
+2. `:start_is_stuck`, for a length of 1 or a match state that's the start.
+3. `BadLength`, for a length of 0 or one above the free-running period. It holds the longest that's allowed.
+4. The `Refusal` of a plan, with the least allowance or work limit that would do.
+5. `OffCycle`, for a match state that the free-running counter never reaches.
+
+A timer is accepted under any limits that its free-running counter is, and its readings are then about as fast, or faster. A difference takes two readings, and a delay one.
+
+**Given its length, a timer pays only for that.** Divide the length by the work limit, and round up. If that's at most 2^32, then 16 bytes for each, plus 32 KiB, is enough. It never keeps more than 16 bytes for each tick, plus 32 KiB.
+
+**Given its match state, it pays for the whole cycle,** since its length isn't known yet. Its plan is accepted or refused just as the free-running counter's is, and making it takes one reading. So a 61-bit timer of a billion ticks fits in 1 MiB by its length, and by its match state needs a work limit of at least 536,870,912.
+
 ## Memory and speed
 The allowance covers everything that a counter keeps on the heap, apart from the allocator's own overhead. Making one also takes some scratch space there, under 48 KiB, even if it's refused. A lookup is a search of a factor's table. Besides its lookups and the ticks between them, a reading does a few microseconds of arithmetic at most.
 
@@ -74,6 +110,19 @@ bench/drivers.stet times 5.6 million mixed calls on six counters, which take abo
 
 The cost depends on the period's largest prime. 2^49 - 1 and 2^59 - 1 need tens of MiB at the default limit. 2^61 - 1 is itself prime, and needs a work limit of billions even with 4 GiB.
 
+**A huge allowance may really be spent,** so a very large number isn't a safe way to say "no limit". A period with a huge prime, as at 49, 59 or 61 bits, spends all that it's given up to many GiB, and takes about 20 s to build each. So may a long timer on such a counter.
+
+A timer that's given by its length takes its counter's faster tables if it may keep them. Otherwise one of up to 131,072 ticks lists its states, if there's room (src/listing.stet). Any other takes its counter's search, or baby steps and giant steps along its own ticks (src/stretch.stet) if the search is refused, too large or much slower. These times are from test/timer_speed.stet.
+
+| Bits | Length | Allowance | Tables | A reading | The counter's |
+|-:|-:|-:|-|-:|-:|
+| 30 | 10,000 | 1 MiB | Listing | 19 ns | 18 ns |
+| 31 | 1,000,000 | 1 MiB | Stretch | 330 ns | 1 µs |
+| 32 | 48,000 | 64 KiB | The counter's | 20 ns | 17 ns |
+| 49 | 1,000,000,000 | 128 MiB | Stretch | 3.5 µs | 35 µs |
+| 61 | 1,000,000,000 | 1 MiB | Stretch | 36 µs | Refused |
+| 64 | 10,000 | 1 MiB | Listing | 20 ns | 250 ns |
+
 ## What's proved
 The rules are stated by stepping: `pattern.step`, over and over. A step is proved to give each bit what its flip-flop would take in, as the table of `Pattern`'s fields describes.
 
@@ -99,19 +148,40 @@ For making a counter:
 - It's refused for a mask or a start that's too wide, or a start that's stuck, exactly when that's so. It's refused for a start that never returns only if stepping doesn't bring it back.
 - A refused plan names more than was given. It names at most 132 KiB plus 16 bytes for each state of the cycle, or 64 lookups plus one for each 2^32 states. Those limits are loose, and only show that a plan with plenty of both is accepted.
 
+For every timer, by `timer.step` over and over:
+- `period` is the fewest ticks that bring it back to its start, and it reads `match_state` one tick before.
+- `state_after` gives what stepping does. A count or a difference is less than `period`.
+- A delay is refused as too long exactly when it's a period or more, and the refusal holds the longest that's allowed.
+- The four calls always end, never panic and never allocate. A reading or a delay makes at most `work()` lookups, and a difference twice that.
+- `table_bytes()` is within the allowance, and `work()` is within the work limit. Given its length, `table_bytes()` is also within 16 bytes a tick, plus 32 KiB.
+
+For every timer but one that reads by a counter's tables whose counts are only tested, which `timer.is_proved()` tells:
+- `ticks`, `ticks_between` and `start_for_delay` reject a state exactly when the timer never shows it.
+- Stepping by a count or a difference reaches the reading, and no smaller count does.
+- The state for a delay is one that the timer shows, and reaches the target after exactly that delay, and no earlier.
+
+For making a timer:
+- It always ends, and the timer has the length or the match state that was asked for.
+- The pattern and the start are refused as a counter's are. If the start is on a cycle, the second and third refusals above are made exactly when they apply, whatever the limits.
+- A refused plan names more than was given. Given a length, it names no more than 16 bytes for each `work_limit` ticks, plus 32 KiB, where that rule applies, or one lookup for each 2^32 ticks, both rounded up. So those limits are always accepted.
+- A match state is refused with `OffCycle` only if the free-running counter never reaches it.
+
 ## What's checked as it runs
-Making a counter isn't proved free of panics, and the rules above are about the counters that it returns. It relies on some facts of algebra that aren't proved, so it checks them once:
+Making a counter or a timer isn't proved free of panics, and the rules above are about those that it returns. It relies on some facts of algebra that aren't proved, so it checks them once:
 - If the check on a matrix's inverse or on a sort fails, or the period has a prime that src/period.stet doesn't list, it panics. So does an overflow or an index that the compiler couldn't rule out.
 - If a faster method finds no basis or no perfect hash, or its table has a gap, the search is used instead.
+- If stepping by a match state's count doesn't reach it, it panics. Only a count that's just tested could cause that.
 
 A search takes a difference by dividing the two readings, if there's room for that. The quotient is checked on every call, and two readings are taken if it's wrong.
 
 ## What's only tested
-- The counts and differences of src/wheel.stet and src/quarters.stet, as above.
+- The counts and differences of src/wheel.stet and src/quarters.stet, as above. For a timer that reads by those, that includes its delays and which states it rejects.
 - That `table_bytes()` covers what's really on the heap. It's worked out from the lengths of a counter's lists, and a fixed size for each record. The tests compare it with the heap at every size of the faster tables, and for searches from the least allowance up. They check the scratch space too, and that no list has spare capacity.
 - That a plan is refused only if neither the faster tables nor the search's plan keep to its limits, and that the refusal names the least that would be accepted.
 - That making a counter doesn't panic, and that it gets the faster tables whenever they fit.
+- That a timer is accepted whenever its counter is, that its refusals name the least, and that one given by its match state has just its counter's plan. Its speed is only measured.
+- That a lookup in a listing is short. It follows a chain of states, and the tests find none longer than 16.
 
-The tests compare with a row of flip-flops, on every state of every counter of up to 4 bits, and of random ones up to 11. Wider counters are compared with powers of their matrices. The faster tables are compared with stepping and with the search at each width. test/any_polynomial.stet builds them for every primitive polynomial at each of their widths up to 14 bits, and for 60 at each greater one. test/every_state.stet steps twelve counters through every remainder of every factor.
+The tests compare with a row of flip-flops, on every state of every counter of up to 4 bits, and of random ones up to 11. Wider counters are compared with powers of their matrices. The faster tables are compared with stepping and with the search at each width. test/any_polynomial.stet builds them for every primitive polynomial at each of their widths up to 14 bits, and for 60 at each greater one. test/every_state.stet steps twelve counters through every remainder of every factor. Timers are compared in the same ways, on every state of every one of up to 3 bits, and of random ones up to 9.
 
 The proofs are beside the code, or in src/proofs/ where they're long. src/math/ has the facts about numbers and XOR that they share.

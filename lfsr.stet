@@ -3,6 +3,8 @@
 //     pattern = lfsr.Pattern { width: 16, taps: 0xb400, form: :galois, shift: :right }
 //     counter = lfsr.Counter(pattern, start: 0xace1, allowance: 4096)
 //     expect counter.ticks(0xe270) == 1
+//
+// A Timer is a counter that reloads at a match state. It's in src/timer.stet.
 
 pub module
 
