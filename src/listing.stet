@@ -67,7 +67,6 @@ pub fn Listing.new(pattern: Pattern, start: u64, length: Size) -> Listing {
 
   var latest = List.filled(length, Link(0)), earlier = List.filled(length, Link(0))
   for tick, state in states {
-    invariant latest.size == length and earlier.size == length
     invariant every bucket, link in latest { is_latest(states, link, bucket, tick) }
     invariant every done in 0..tick {
       is_latest(states, earlier[done], bucket_at(states, done), done)

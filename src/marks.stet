@@ -160,6 +160,7 @@ pub inline fn Marks.walk(self, modulus: Modulus, start: Position, stride: Stride
 
   proof modulus.later_ticks_on(start, 0)
   for baby_steps in 0..stride {
+    // The walker is this many ticks on, and has passed no mark.
     invariant walker == modulus.later(start, baby_steps) and modulus.holds(walker)
     invariant every steps in 0..baby_steps { not @positions.has(modulus.later(start, steps)) }
 

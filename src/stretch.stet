@@ -103,7 +103,6 @@ pub fn Stretch.ticks(
   position = try @orbit.position(reading)
   (giant_steps, baby_steps) = try @marks.walk(@orbit.modulus, position, @stride)
 
-  prove giant_steps * @stride <= (@marks.size() - 1) * @stride
   mark = @first_mark + u64(giant_steps) * u64(@stride)
   proof @counts_back(pattern, period, position, baby_steps, mark)
   proof if count >= 0 { @is_same_tick(pattern, period, count, baby_steps, mark) }

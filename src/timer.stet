@@ -99,7 +99,7 @@ pub fn Timer.with_length(
   claim terminates
 
   survey = Survey(pattern, start)
-  proof has_one_period(pattern, start, survey.period)
+  proof has_one_period(pattern, start, survey.period)  // So it's the one that the claim is about.
   if length == 1 { fail Refusal.start_is_stuck }
   if length == 0 or length > survey.period { fail BadLength { longest: survey.period } }
 
@@ -268,13 +268,9 @@ pub spec fn Timer.is_proved(self) -> Bool { @tables.is_proved() }
 // Stepping first comes back to the start after `period` ticks, and the last state is the match.
 pub proof fn Timer.has_its_period(self) {
   claim @after(@start, @period) == @start and @after(@start, @period - 1) == @match_state
-  claim every fewer in 1..@period { @after(@start, fewer) != @start } by {
-    @goes_round(0, fewer)
-    @pattern.states_differ(@start, @free_period, 0, fewer)
-  }
+  claim every fewer in 1..@period { @after(@start, fewer) != @start } by { @goes_round(0, fewer) }
 
   @goes_round(0, @period)
-  @goes_round(0, @period - 1)
 }
 
 // Returns the fewest ticks that take the timer from its start to `reading`.
@@ -330,6 +326,7 @@ pub fn Timer.ticks_between(self, earlier: u64, later: u64) -> u64 fails OffCycle
   (from, to) = (@ticks(earlier), @ticks(later))
   ticks = remainders.subtract(to, from, @period)
   proof if @is_proved() {
+    // Each reading is the free-running counter's state at its count.
     @is_at(earlier, from)
     @is_at(later, to)
     @goes_between(from, ticks, to)

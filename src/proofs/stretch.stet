@@ -19,7 +19,6 @@ proof fn Stretch.meets_a_mark(self, pattern: Pattern, length: Int, count: Int) {
   number = @marks.size() - 1 - (length - 1 - count) / @stride
   @orbit.follows_pattern(pattern, count)
   modulus.later_counts_on(count, steps)
-  prove number >= 0 and @first_mark + number * @stride == count + steps
   prove @marks.positions[number] == modulus.after(count + steps)
 }
 
@@ -40,10 +39,10 @@ proof fn Stretch.counts_back(
   claim mark < steps or @orbit.state_at(position) == pattern.after(@orbit.start, mark - steps)
 
   if mark < steps { return }
-  modulus.ticks_on(period)
-  modulus.ticks_on(0)
-  @orbit.follows_pattern(pattern, 0)
+
+  // The pattern's period is the ring's too.
   @orbit.follows_pattern(pattern, period)
+  @orbit.follows_pattern(pattern, 0)
   @orbit.is_one_to_one(modulus.after(period), 0)
   modulus.goes_back(position, steps, mark, period)
   @orbit.follows_pattern(pattern, mark - steps)

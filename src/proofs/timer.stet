@@ -11,6 +11,8 @@ proof fn Timer.goes_round(self, from: Int, ticks: Int) {
   @goes_round(from, ticks - 1)
   before = (from + ticks - 1) % @period
   @pattern.states_differ(@start, @free_period, before, @period - 1)
+
+  // Only the last tick has the match state, so the timer reloads just when the count wraps.
   prove (from + ticks) % @period == if before == @period - 1 { 0 } else { before + 1 }
 }
 
@@ -22,7 +24,8 @@ proof fn Timer.goes_between(self, from: Int, ticks: Int, to: Int) {
   claim @first_reaches(earlier, later, ticks) and @reaches(earlier)
 
   @goes_round(0, from)
-  prove @after(@start, u64(from)) == earlier
+
+  // Stepping adds to the count, and different counts have different states.
   @goes_round(from, ticks)
   prove every fewer in 0..ticks { @after(earlier, fewer) != later } by {
     @goes_round(from, fewer)
@@ -37,7 +40,6 @@ proof fn Timer.is_read_as(self, reading: u64, found: u64?) {
 
   if found is some(ticks) {
     @goes_between(0, ticks, ticks)
-    @goes_between(ticks, 0, ticks)
   } else {
     prove every ticks: u64 { @after(@start, ticks) != reading } by { @goes_round(0, ticks) }
   }
