@@ -214,7 +214,7 @@ spec fn SearchPlan.suits(self, survey: Survey, limits: Cost) -> Bool {
 fn Survey.plan_search(self, limits: Cost) -> SearchPlan fails Refusal {
   claim if succeeds { result.suits(self, limits) }
   claim if succeeds {
-    result.cost.bytes <= 2048 * 3 + @orders.sum(order => most_bytes_for(order))
+    result.cost.bytes <= 2048 * (3 + @orders.size) + bytes_per_mark * plan.most_marks(@orders)
       and result.cost.lookups >= @orders.size
   }
 
@@ -256,7 +256,11 @@ fn Survey.with_search(take self, take planned: SearchPlan, limits: Cost) -> Coun
 
   Survey { pattern, orbit, ring, period, orders, field } = take self
   spec start = orbit.start
-  search = Search(orbit, ring, take planned.cycles, planned.shares, proof_only(orders))
+  SearchPlan { cycles, shares, cost } = take planned
+  search = Search(orbit, ring, cycles, shares, proof_only(orders))
+
+  // Without this step, an importer's prover may not find the proof.
+  prove search.bytes() <= cost.bytes <= limits.bytes
   method: Method = :search(search)
   powers = if field is some(longest) { powers_beside(longest, method.cost(), limits) } else { none }
   Counter { pattern, period, start: proof_only(start), tables: Tables { method, powers } }

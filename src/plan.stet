@@ -32,13 +32,13 @@ pub const few_lookups = 64
 // one mark.
 type Scale = Int where 0 <= it
 
+pub spec fn most_marks(orders: [Int]) -> Int { orders.sum(order => min(order, max_marks)) }
+
 // Returns a share for each order.
 pub fn divide(orders: [Order], room: Int, work_limit: Int) -> List<Share> fails Shortfall {
   claim if succeeds { result.size == orders.size }
   claim if succeeds { result.sum(part => part.marks) <= room }
-  claim if succeeds {
-    result.sum(part => part.marks) <= orders.sum(order => min(order, max_marks))
-  }
+  claim if succeeds { result.sum(part => part.marks) <= most_marks(orders) }
 
   claim if succeeds { result.sum(part => part.stride) <= work_limit }
   claim if succeeds {

@@ -52,19 +52,15 @@ proof fn Timer.is_at(self, reading: u64, ticks: Int) {
   @goes_round(0, ticks)
 }
 
-// What a Search keeps for one factor.
-spec fn most_bytes_for(order: Int) -> Int { 2048 + bytes_per_mark * min(order, 1 << 32) }
-
-// So a search keeps little more than a full table for each lookup. One that's too large for a timer
-// then leaves enough lookups for a Stretch.
+// A factor takes its marks, and the room of 128 more. So a search keeps little more than a full
+// table for each lookup, and one that's too large for a timer leaves enough lookups for a Stretch.
 proof fn few_orders_are_large(orders: [Int]) {
   require every order in orders { order >= 2 }
 
   spec period = product(orders)
   spec large = if period < 1 << 31 { 0 } else if period < 1 << 62 { 1 } else { 2 }
   claim period >= 1 << 64
-    or orders.sum(order => most_bytes_for(order))
-      <= (bytes_per_mark << 32) * orders.size + 2048 * large
+    or plan.most_marks(orders) + 128 * orders.size <= (1 << 32) * orders.size + 128 * large
 
   last = orders.last() else return
   rest = orders[..orders.size - 1]
