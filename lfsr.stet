@@ -25,7 +25,7 @@ import ./src/period as periods
 import ./src/plan
 import ./src/remainders
 import ./src/ring { Ring }
-import ./src/search { Search, are_cycles_of, cycles_of, fixed_bytes }
+import ./src/search { Search, are_cycles_of, cycles_of, fixed_bytes, planned_bytes }
 import ./src/stretch { Stretch }
 
 part src/timer, src/proofs/lfsr, src/proofs/timer
@@ -205,9 +205,7 @@ spec fn SearchPlan.suits(self, survey: Survey, limits: Cost) -> Bool {
     and @shares.size == @cycles.size
     and (every at, share in @shares { share.covers(@cycles[at].order) })
     and @cost.lookups == @shares.sum(share => share.stride)
-    and @cost.bytes
-      == fixed_bytes(survey.orbit, survey.ring, @cycles)
-        + @shares.sum(share => share.marks) * bytes_per_mark
+    and @cost.bytes == planned_bytes(survey.orbit, survey.ring, @cycles, @shares)
     and @cost.is_within(limits)
 }
 
@@ -256,12 +254,8 @@ fn Survey.with_search(take self, take planned: SearchPlan, limits: Cost) -> Coun
 
   Survey { pattern, orbit, ring, period, orders, field } = take self
   spec start = orbit.start
-  SearchPlan { cycles, shares, cost } = take planned
-  search = Search(orbit, ring, cycles, shares, proof_only(orders))
-
-  // Without this step, an importer's prover may not find the proof.
-  prove search.bytes() <= cost.bytes <= limits.bytes
-  method: Method = :search(search)
+  method: Method =
+    :search(Search(orbit, ring, take planned.cycles, planned.shares, proof_only(orders)))
   powers = if field is some(longest) { powers_beside(longest, method.cost(), limits) } else { none }
   Counter { pattern, period, start: proof_only(start), tables: Tables { method, powers } }
 }

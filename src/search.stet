@@ -89,9 +89,7 @@ pub fn Search.new(
     and are_cycles_of(cycles, ring.modulus, period, orders)
   claim result.orbit == old orbit and result.is_for(period)
   claim result.lookups() == shares.sum(share => share.stride)
-  claim result.bytes()
-    <= fixed_bytes(old orbit, old ring, old cycles)
-      + shares.sum(share => share.marks) * bytes_per_mark
+  claim result.bytes() <= planned_bytes(old orbit, old ring, old cycles, shares)
 
   var factors = List<Factor>()
   factors.reserve(cycles.size)
@@ -108,6 +106,14 @@ pub fn Search.new(
   }
 
   Search { orbit, ring, factors, orders }
+}
+
+// This doesn't call `fixed_bytes`, since an importer's prover may not see that it returns.
+pub spec fn planned_bytes(orbit: Orbit, ring: Ring, cycles: [Cycle], shares: [Share]) -> Int {
+  orbit.bytes()
+    + ring.bytes()
+    + cycles.sum(cycle => cycle.bytes())
+    + shares.sum(share => share.marks) * bytes_per_mark
 }
 
 // What a Search will take, apart from its marks.
