@@ -1,7 +1,8 @@
 # Notes
 
 ## Open questions about the spec
-None.
+- Should a timer be lengthened past what its allowance and work limit can read? The ticket allows any length up to the free-running period, but gives no new limits, and rules 4 and 5 always hold. So that change is refused, just as making a timer of that length would be.
+- When a timer is shortened, its readings stay "as fast as they were". That's taken to mean just before the change. It can have been faster when it last had that length, since the tables that it had then may not fit beside the larger ones.
 
 ## Rules that must always hold
 Each holds for a timer too, whose stepping includes its reload.
@@ -12,6 +13,8 @@ Each holds for a timer too, whose stepping includes its reload.
 4. The tables never take more memory than I allowed.
 5. No reading takes more work than my limit, and no difference more than twice that. If the plan can't promise that, it's refused before any search table is built.
 6. If I load the starting state for a delay, the counter reaches my target after exactly that delay, and never earlier.
+7. After any series of changes to its length, my timer answers as one made with its present length does.
+8. A change that's refused leaves my timer as it was.
 
 ## Other rules
 - Feedback with AND or OR gates has no discrete logarithm, and can't be described.
@@ -30,7 +33,13 @@ For timers:
 - A timer's period is its length, which is the count of its match state, plus one. Counts, differences, delays and later states follow that cycle. One as long as the free-running period gives that counter's answers.
 - Refusals come in this order: what a counter's pattern or start is refused for; a length of 1 or a match state equal to the start, as never leaving the start; a length of 0 or above the free-running period; a plan that can't meet the limits; a match state that the free-running counter never reaches.
 - A timer is accepted under any limits that its free-running counter is, and its readings are then about as fast, or faster.
-- Given its length, a timer needs at most 32 KiB plus 16 bytes for each `work_limit` ticks or part of them, if that's at most 2^32 entries. It keeps at most 32 KiB plus 16 bytes for each tick.
+- Given its length, a timer needs at most 32 KiB plus 16 bytes for each `work_limit` ticks or part of them, if that's at most 2^32 entries. It keeps at most 32 KiB plus 16 bytes for each tick of the greatest length that it has had.
 - Given its match state, a timer's plan is accepted or refused just as the free-running counter's is.
 - Given its length, a timer that takes baby steps along its own ticks spends spare allowance only down to about 64 lookups, unless the work limit is lower. If its counter's search is accepted, it takes no more room than was planned for that.
 - `timer.step` takes any state, and gives one that the timer never shows the free-running counter's step.
+
+For changes of length:
+- A change keeps the pattern, the start, the allowance and the work limit. It's refused just as making a timer with those and the new length would be.
+- A change to a length no greater than one that the timer has had keeps its tables, and takes a few microseconds at most. Setting the length that it has changes nothing.
+- A timer that reads by its counter's tables keeps them at every length. So one that was given by its match state is never refused for its limits, and isn't held to 16 bytes a tick.
+- Any other timer that's lengthened past its greatest length gets the tables that a new one would. It frees the old ones first, so the allowance holds during the change too.
