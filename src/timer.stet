@@ -141,19 +141,55 @@ fn Survey.for_length(take self, length: u64, limits: Cost) -> TimerTables fails 
     limits.lookups < lookups and (lookups - 1) * (1 << 32) < length
   }
 
-  most_bytes = Int(min(i128(length) * bytes_per_mark + spare_bytes, limits.bytes))
-  kept = Cost { ..limits, bytes: most_bytes }
+  kept = kept_for(length, limits)
   if @with_faster_tables(kept) is some(counter) { return :counter(counter) }
 
-  listed = listing.cost_for(length)
-  if listed is some(cost) and cost.is_within(limits) {
-    return :listing(Listing(@pattern, @orbit.start, Int(length)))
+  match @plan_length(length, limits) {
+    :listing => :listing(Listing(@pattern, @orbit.start, Int(length)))
+    :stretch(share) => :stretch(Stretch(take @orbit, take @ring, length, share))
+    :search(planned) => :counter(@with_search(planned, kept))
+  }
+}
+
+// The limits on what a timer of this length keeps.
+fn kept_for(length: u64, limits: Cost) -> Cost {
+  Cost { ..limits, bytes: Int(min(i128(length) * bytes_per_mark + spare_bytes, limits.bytes)) }
+}
+
+// Tables that haven't been built yet, for a timer that doesn't get its counter's faster ones.
+type TimerPlan = listing | stretch(plan.Share) | search(SearchPlan)
+
+spec fn TimerPlan.suits(self, survey: Survey, length: u64, limits: Cost) -> Bool {
+  match self {
+    :listing => listing.cost_for(length) is some(cost) and cost.is_within(limits)
+    :stretch(share) => stretch.spans(share, length)
+      and stretch.bytes_for(survey.orbit, survey.ring, share) <= limits.bytes
+      and share.stride <= limits.lookups
+    :search(planned) => planned.suits(survey, limits)
+  }
+}
+
+fn Survey.plan_length(self, length: u64, limits: Cost) -> TimerPlan fails Refusal {
+  proved require 2 <= length <= @period
+  claim if succeeds { result.suits(self, length, kept_for(length, limits)) }
+
+  claim succeeds or fails :allowance_too_small(_) | :work_limit_too_low(_)
+  claim if fails :allowance_too_small(bytes) {
+    limits.bytes < bytes
+      and limits.lookups >= 1
+      and (length > limits.lookups * (1 << 32)
+        or bytes <= bytes_per_mark * length.ceil_div(u64(limits.lookups)) + spare_bytes)
   }
 
+  claim if fails :work_limit_too_low(lookups) {
+    limits.lookups < lookups and (lookups - 1) * (1 << 32) < length
+  }
+
+  listed = listing.cost_for(length)
+  if listed is some(cost) and cost.is_within(limits) { return :listing }
+
   planned = @plan_search(limits) catch refusal {
-    if stretch.share_for(@orbit, @ring, length, limits) is some(share) {
-      return @with_stretch(length, share)
-    }
+    if stretch.share_for(@orbit, @ring, length, limits) is some(share) { return :stretch(share) }
 
     least = lowered(refusal, stretch.least_cost(@orbit, @ring, length, limits.lookups), limits)
     fail if listed is some(cost) { lowered(least, cost, limits) } else { least }
@@ -162,19 +198,13 @@ fn Survey.for_length(take self, length: u64, limits: Cost) -> TimerTables fails 
   // With no more room than the search, a generous allowance can't make a timer the larger.
   same_room = Cost { ..limits, bytes: planned.cost.bytes }
   if stretch.share_for(@orbit, @ring, length, same_room) is some(share)
-      and (planned.cost.bytes > most_bytes
+      and (planned.cost.bytes > kept_for(length, limits).bytes
         or share.stride <= planned.cost.lookups / landmark_speedup) {
-    return @with_stretch(length, share)
+    return :stretch(share)
   }
 
   proof few_orders_are_large(@orders)
-  :counter(@with_search(planned, kept))
-}
-
-fn Survey.with_stretch(take self, length: u64, share: plan.Share) -> TimerTables {
-  proved require length >= 1 and stretch.spans(share, length)
-
-  :stretch(Stretch(take @orbit, take @ring, length, share))
+  :search(planned)
 }
 
 // Builds a timer that reloads after it reads `match_state`. Its length isn't known until that's
