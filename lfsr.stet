@@ -38,7 +38,7 @@ pub type Shift = wiring.Shift
 // A few milliseconds for each reading.
 pub const default_work_limit = 1_000_000
 
-// Why a Counter or a Timer couldn't be made.
+// Why a Counter or a Timer couldn't be made, or a Timer's length couldn't be changed.
 pub type Refusal =
   | pattern_too_wide
   | start_too_wide
@@ -195,6 +195,11 @@ fn Survey.with_tables(take self, limits: Cost) -> Counter fails Refusal {
 fn Survey.with_faster_tables(self, limits: Cost) -> Counter? {
   tables = try fastest(try @field, @orders, limits)
   Counter { pattern: @pattern, period: @period, start: proof_only(@orbit.start), tables }
+}
+
+// Whether `with_faster_tables` would build any.
+fn Survey.has_room_for_faster_tables(self, limits: Cost) -> Bool {
+  @field is not none and least_costs(@pattern.width, @orders).any(cost => cost.is_within(limits))
 }
 
 // A Search that hasn't been built yet.

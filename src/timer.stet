@@ -14,12 +14,14 @@ pub type Timer {
   pub readonly start: u64,
   pub readonly match_state: u64,
   pub readonly period: u64 where it >= 2,  // Its length, in ticks.
+  greatest_length: u64,                    // The greatest that it has had, which its tables cover.
+  free_period: u64,
+  limits: Cost,
   tables: TimerTables,
-  free_period: ProofOnly<u64>,
 }
-  claim @pattern.has_period(@start, @free_period) and @period <= @free_period
+  claim @pattern.has_period(@start, @free_period) and @period <= @greatest_length <= @free_period
   claim @match_state == @pattern.after(@start, @period - 1)
-  claim @tables.serve(@pattern, @start, @period)
+  claim @tables.serve(@pattern, @start, @greatest_length)
 
 // The free-running counter reads the whole cycle. The others read only the timer's part of it.
 type TimerTables = counter(Counter) | listing(Listing) | stretch(Stretch)
@@ -100,20 +102,26 @@ pub fn Timer.with_length(
 
   survey = Survey(pattern, start)
   proof has_one_period(pattern, start, survey.period)  // So it's the one that the claim is about.
-  if length == 1 { fail Refusal.start_is_stuck }
-  if length == 0 or length > survey.period { fail BadLength { longest: survey.period } }
+  (free_period, limits) = (survey.period, Cost { bytes: allowance, lookups: work_limit })
+  check_length(length, free_period)
 
-  spec free_period = survey.period
-  tables = survey.for_length(length, Cost { bytes: allowance, lookups: work_limit })
+  tables = survey.for_length(length, limits)
   match_state = tables.state_after(length - 1, pattern, proof_only(start), proof_only(length))
   Timer {
     pattern,
     start,
     match_state,
     period: length,
+    greatest_length: length,
+    free_period,
+    limits,
     tables,
-    free_period: proof_only(free_period),
   }
+}
+
+fn check_length(length: u64, free_period: u64) fails Refusal | BadLength {
+  if length == 1 { fail Refusal.start_is_stuck }
+  if length == 0 or length > free_period { fail BadLength { longest: free_period } }
 }
 
 // Takes the tables that the free-running counter would, unless they're refused, too large for the
@@ -248,20 +256,50 @@ pub fn Timer.with_match_state(
   survey = Survey(pattern, start)
   if match_state == start { fail Refusal.start_is_stuck }
 
-  counter = survey.with_tables(Cost { bytes: allowance, lookups: work_limit })
+  limits = Cost { bytes: allowance, lookups: work_limit }
+  counter = survey.with_tables(limits)
   last = counter.ticks(match_state)
 
   // Some counters' counts are only tested, and all that the timer does rests on this one.
   if counter.state_after(last) != match_state { panic("a count reaches its reading") }
-  spec free_period = counter.period
   Timer {
     pattern,
     start,
     match_state,
     period: last + 1,
+    greatest_length: last + 1,
+    free_period: counter.period,
+    limits,
     tables: :counter(counter),
-    free_period: proof_only(free_period),
   }
+}
+
+// Has the timer reload every `length` ticks from now on, within the limits that it was made with.
+// That's quick unless it has never been so long, when it may have to build new tables.
+pub fn Timer.set_length(edit self, length: u64) fails Refusal | BadLength {
+  check_length(length, @free_period)
+  if length > @greatest_length { @extend_tables(length) }
+
+  match_state =
+    @tables.state_after(length - 1, @pattern, proof_only(@start), proof_only(@greatest_length))
+  (@period, @match_state) = (length, match_state)
+}
+
+fn Timer.extend_tables(edit self, length: u64) fails Refusal {
+  proved require @greatest_length < length <= @free_period
+
+  if @tables is not :counter(_) {
+    survey = Survey(@pattern, @start) catch _ { panic("the timer was made from these") }
+    if not survey.has_room_for_faster_tables(kept_for(length, @limits)) {
+      _ = survey.plan_length(length, @limits)
+    }
+
+    // It's too late to refuse now. The old tables go first, since both may not fit the allowance.
+    @tables = :listing(Listing(@pattern, @start, 1))
+    @tables = survey.for_length(length, @limits) catch _ { panic("tables that fit can be built") }
+  }
+
+  @greatest_length = length
 }
 
 // The memory that the tables take.
@@ -325,14 +363,18 @@ inline fn Timer.find(self, reading: u64) -> u64? {
   claim timer_lookups_made() <= @work()
   claim never panics
 
-  match @tables {
-    :counter(counter) => {
-      ticks = counter.ticks(reading) catch _ { return none }
-      if ticks < @period { ticks } else { none }
-    }
+  ticks = try match @tables {
+    :counter(counter) => some(counter.ticks(reading) catch _ { return none })
     :listing(own) => own.ticks(reading)
-    :stretch(own) => own.ticks(reading, proof_only(@pattern), proof_only(@period), @free_period)
+    :stretch(own) => own.ticks(
+      reading,
+      proof_only(@pattern),
+      proof_only(@greatest_length),
+      proof_only(@free_period),
+    )
   }
+
+  if ticks < @period { ticks } else { none }
 }
 
 // Returns the fewest ticks that take the timer from one reading to another, even across a reload.
@@ -402,7 +444,7 @@ pub fn Timer.state_after(self, ticks: u64) -> u64 {
   claim terminates
 
   proof @goes_round(0, ticks)
-  @tables.state_after(ticks % @period, @pattern, proof_only(@start), proof_only(@period))
+  @tables.state_after(ticks % @period, @pattern, proof_only(@start), proof_only(@greatest_length))
 }
 
 spec fn timer_lookups_made() -> Int { lookups_made() + Listing.ticks.calls.size }

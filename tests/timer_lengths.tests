@@ -1,0 +1,91 @@
+// Changes of a timer's length.
+import lfsr { BadLength, DelayTooLong, OffCycle, Pattern, Timer }
+
+const six_bits = Pattern { width: 6, taps: 0x03, form: :fibonacci, shift: :right, inverted: 0x20 }
+const galois_61 = Pattern { width: 61, taps: 0x27, form: :galois, shift: :left }
+
+// The smaller allowance leaves no room for the counter's tables.
+fn shortened_to_20() -> Timer {
+  var timer = Timer.with_length(six_bits, 0, 57, each(4096, 1024))
+  timer.set_length(20)
+  timer
+}
+
+test "a shortened timer follows its new cycle" {
+  timer = shortened_to_20()
+  expect timer.period == 20 and timer.pattern == six_bits and timer.start == 0
+  expect timer.match_state == 0x2b and timer.step(0x2b) == 0
+  expect timer.ticks_between(0x2b, 0x20) == 2 and timer.state_after(1007) == 0x2f
+  expect timer.start_for_delay(0x20, 3) == 0x17
+  expect timer.start_for_delay(0x20, 20) fails DelayTooLong { longest: 19 }
+  for state in [u64(0x35), 0x14] { expect timer.ticks(state) fails OffCycle { state } }
+}
+
+test "a timer goes back to its old length, and on to the free-running period" {
+  var timer = shortened_to_20()
+  timer.set_length(57)
+  expect timer.match_state == 0x14 and timer.ticks(0x35) == 20
+  expect timer.ticks(0x2a) fails OffCycle { state: 0x2a }
+
+  timer.set_length(63)
+  expect timer.match_state == 0x01 and timer.ticks(0x2a) == 57
+}
+
+test "a bad length is refused, and leaves the timer as it was" {
+  var timer = shortened_to_20()
+  for length in [u64(0), 64, 1] {
+    if length == 1 {
+      expect timer.set_length(length) fails :start_is_stuck
+    } else {
+      expect timer.set_length(length) fails BadLength { longest: 63 }
+    }
+
+    expect timer.period == 20 and timer.match_state == 0x2b
+    expect timer.ticks(0x35) fails OffCycle { state: 0x35 }
+  }
+}
+
+test "a timer that's given by its match state takes any length" {
+  pattern = Pattern { width: 32, taps: 0x8020_0003, form: :fibonacci, shift: :left, inverted: 1 }
+  var timer = Timer.with_match_state(pattern, 0, 0xdcf2_b352, 64 * 1024, work_limit: 4)
+  timer.set_length(44_100)
+  expect timer.match_state == 0x3302_425f and timer.ticks_between(0x5e46_4adc, 0x0c76_a645) == 600
+  expect timer.ticks(0x305f_f15b) fails OffCycle { state: 0x305f_f15b }
+
+  timer.set_length(4_000_000_000)
+  expect timer.match_state == 0x5246_601f and timer.ticks(0xb9e5_66a4) == 48_000
+  expect timer.table_bytes() <= 64 * 1024 and timer.work() <= 4
+}
+
+test "a 61-bit timer changes among lengths up to its billion ticks" {
+  var timer = Timer.with_length(galois_61, 1, 1_000_000_000, 1 << 20)
+  timer.set_length(500_000_000)
+  expect timer.match_state == 0x1e86_43ef_6464_dd59
+  expect timer.ticks_between(0x0df4_fdef_f52e_e7ce, 0x20) == 1000
+  expect timer.ticks(0x0a7c_06c7_a9a0_50b7) fails OffCycle { state: 0x0a7c_06c7_a9a0_50b7 }
+
+  for change in 1..=10_000 { timer.set_length(u64(change) * 100_000) }
+  expect timer.match_state == 0x0a7c_06c7_a9a0_50b7
+}
+
+test "a short timer pays only for the greatest length that it has had" {
+  pattern = Pattern { width: 49, taps: 0x71, form: :galois, shift: :left }
+  var timer = Timer.with_length(pattern, 1, 1000, 128 << 20)
+  timer.set_length(2000)
+  expect timer.match_state == 0x4076_9ee9_2d4a and timer.ticks(0x1_028d_4401_49e8) == 1000
+  expect timer.ticks(0x80ed_3dd2_5a94) fails OffCycle { state: 0x80ed_3dd2_5a94 }
+
+  timer.set_length(100)
+  expect timer.match_state == 0x2a02 and timer.table_bytes() <= 16 * 2000 + 32 * 1024
+  expect timer.ticks(0x5404) fails OffCycle { state: 0x5404 }
+}
+
+test "a length that the limits can't read is refused, and leaves the timer as it was" {
+  var timer = Timer.with_length(galois_61, 1, 1_000_000_000, 832_768, work_limit: 20_000)
+  bytes = timer.table_bytes()
+  expect timer.set_length(2_000_000_000) fails :allowance_too_small(least) and least > 1_600_000
+  expect timer.set_length((1 << 61) - 1) fails :work_limit_too_low(536_870_912)
+
+  expect timer.period == 1_000_000_000 and timer.match_state == 0x0a7c_06c7_a9a0_50b7
+  expect timer.table_bytes() == bytes and timer.ticks(0x1c84_8564_c4ea_0d80) == 123_456_789
+}
