@@ -145,3 +145,44 @@ test "a refused timer builds no table" {
 
   expect requested <= scratch_bytes
 }
+
+// Each of these nearly fills the allowance, before and after. They go from a listing to each kind
+// of tables, and from a Stretch to another and to a search.
+test "a timer never holds its old tables beside its new ones" {
+  (width, from, to) = each(
+    (61, 60_000, 65_000),
+    (61, 60_000, 1 << 30),
+    (64, 60_000, 1 << 30),
+    (31, 60_000, 1 << 30),
+    (61, 1 << 30, 1 << 31),
+    (31, 4_000_000, 1 << 30),
+  )
+
+  (pattern, allowance) = (maximal.galois(width), 1 << 20)
+  held = tasks.isolated(limits: tasks.Limits { memory: allowance + allowance / 4 }, () => {
+    var timer = Timer.with_length(pattern, 1, u64(from), allowance)
+    before = timer.table_bytes()
+    timer.set_length(u64(to))
+    before + timer.table_bytes()
+  })
+
+  expect held > allowance + allowance * 3 / 4
+}
+
+test "going back to any length up to the greatest allocates nothing" {
+  (width, greatest) = each((61, 1000), (61, 1 << 30), (31, 1 << 30), (64, 1 << 30))
+  var timer = Timer.with_length(maximal.galois(width), 1, 100, 1 << 20)
+  timer.set_length(u64(greatest))
+  for length in [greatest, 2, 100, greatest - 1, greatest] {
+    expect sim.bytes_allocated(() => timer.set_length(u64(length))) == 0
+  }
+}
+
+test "a refused change of length builds no table" {
+  var timer = Timer.with_length(patterns[1], 1, 100_000, 1 << 30, 10)
+  requested = sim.bytes_allocated(() => {
+    expect timer.set_length(1 << 30) fails :allowance_too_small(_)
+  })
+
+  expect requested <= scratch_bytes
+}

@@ -1,5 +1,6 @@
 // A timer's answers and refusals, on known cases and against stepping.
 import lfsr { BadLength, Counter, DelayTooLong, OffCycle, Pattern, Timer }
+import random
 import /src/plain
 
 type SmallWidth = Int where 5 <= it <= 9
@@ -231,4 +232,31 @@ test "small timers read as stepping does" (
   start = plain.steps(pattern, plain.low_bits(seed, width), 9)
   match_state = plain.steps(pattern, start, seed >> 9)
   if match_state != start { expect_both_ways(pattern, start, match_state, pick) }
+}
+
+test "small timers read as stepping does after each change of length" (
+  drawn: Pattern,
+  width: SmallWidth,
+  seed: u64,
+) {
+  pattern = plain.trimmed(Pattern { ..drawn, width })
+  start = plain.steps(pattern, plain.low_bits(seed, width), 9)
+  cycle = plain.cycle(pattern, start) else panic("it's on a cycle by then")
+  if cycle.size == 1 { return }
+
+  // These limits take every length, but often leave no room for the counter's tables.
+  var rng = random.new(seed)
+  (first, work_limit) = (2 + rng.below(cycle.size - 1), 1 + rng.below(cycle.size))
+  allowance = least_allowance(pattern, start, u64(cycle.size), work_limit)
+  var timer = if rng.below(4) == 0 {
+    Timer.with_match_state(pattern, start, cycle[first - 1], 4096)
+  } else {
+    Timer.with_length(pattern, start, u64(first), allowance, work_limit)
+  }
+
+  for _ in 0..4 {
+    length = 2 + rng.below(cycle.size - 1)
+    timer.set_length(u64(length))
+    expect_as_stepping(timer, pattern, start, cycle[length - 1], rng.next())
+  }
 }
