@@ -1,4 +1,5 @@
-// Reads timers at their real size, and prints how long that takes beside their counters.
+// Reads timers at their real size, and prints how long that takes beside their counters. It times
+// changes of their lengths too.
 import lfsr { Counter, Pattern, Timer }
 import random
 
@@ -6,6 +7,7 @@ data Case { width: lfsr.Width, taps: u64, length: u64, allowance: Size, readings
 
 const kib = 1 << 10
 const mib = 1 << 20
+const changes = 10_000
 
 // Each is a primitive polynomial. The shorter timers can't keep their counters' tables.
 const cases: List<Case> = [
@@ -35,10 +37,23 @@ fn nanoseconds_each(readings: [u64], counts: [u64], ticks_of: fn(u64) -> u64) ->
   best.micros() * 1000 / readings.size
 }
 
+// Changes among lengths up to the timer's own, and ends on that one.
+fn time_changes(edit timer: Timer, edit rng: random.Rng) {
+  (length, match_state) = (timer.period, timer.match_state)
+  began = Clock.monotonic()
+  for _ in 1..changes { timer.set_length(2 + rng.next() % (length - 1)) }
+  timer.set_length(length)
+  taken = Clock.monotonic() - began
+
+  Console.print("  {taken.micros() * 1000 / changes} ns for a change of length")
+  if timer.match_state != match_state { panic("the match state didn't come back") }
+  if taken > 1s { panic("the changes took over a second") }
+}
+
 fn run(tried: Case) {
   pattern = Pattern { width: tried.width, taps: tried.taps, form: :galois, shift: :left }
   began = Clock.monotonic()
-  timer = Timer.with_length(pattern, 1, tried.length, tried.allowance)
+  var timer = Timer.with_length(pattern, 1, tried.length, tried.allowance)
   building = Clock.monotonic() - began
   Console.print(
     "{tried.width} bits, {tried.length} ticks: {timer.table_bytes()} bytes in {building}"
@@ -49,6 +64,13 @@ fn run(tried: Case) {
   readings = counts.map(count => timer.state_after(count))
   timed = nanoseconds_each(readings, counts, state => timer.ticks(state) catch _ { timer.period })
   Console.print("  {timed} ns for a reading, of at most {timer.work()} lookups")
+
+  time_changes(edit timer, edit rng)
+  timer.set_length(tried.length / 2)
+  halved = counts.map(count => count % timer.period)
+  states = halved.map(count => timer.state_after(count))
+  shortened = nanoseconds_each(states, halved, state => timer.ticks(state) catch _ { timer.period })
+  Console.print("  {shortened} ns for a reading at half the length")
 
   counter = Counter(pattern, 1, tried.allowance) catch _ { return }
   free =
