@@ -48,6 +48,18 @@ spec fn may_be_only_tested(pattern: Pattern, start: u64) -> Bool {
       or pattern.width >= 36 and pattern.width % 4 == 0)
 }
 
+// A refused plan names more than was given, and no more than the length needs.
+spec fn names_allowance(bytes: Int, length: u64, limits: Cost) -> Bool {
+  limits.bytes < bytes
+    and limits.lookups >= 1
+    and (length > limits.lookups * (1 << 32)
+      or bytes <= 16 * length.ceil_div(u64(limits.lookups)) + 32 * 1024)
+}
+
+spec fn names_work_limit(lookups: Int, length: u64, limits: Cost) -> Bool {
+  limits.lookups < lookups and (lookups - 1) * (1 << 32) < length
+}
+
 // Builds a timer that reads `start` at tick 0, and again every `length` ticks. The limits mean what
 // they do for `Counter.new`, but the timer only has to pay for its length.
 pub fn Timer.with_length(
@@ -59,6 +71,11 @@ pub fn Timer.with_length(
 ) -> Timer fails Refusal | BadLength {
   claim if succeeds {
     result.table_bytes() <= allowance and result.work() <= work_limit
+  }
+
+  claim if succeeds {
+    result.limits == Cost { bytes: allowance, lookups: work_limit }
+      and result.greatest_length == result.period
   }
 
   claim if succeeds { result.table_bytes() <= 16 * length + 32 * 1024 }
@@ -138,16 +155,8 @@ fn Survey.for_length(take self, length: u64, limits: Cost) -> TimerTables fails 
   }
 
   claim succeeds or fails :allowance_too_small(_) | :work_limit_too_low(_)
-  claim if fails :allowance_too_small(bytes) {
-    limits.bytes < bytes
-      and limits.lookups >= 1
-      and (length > limits.lookups * (1 << 32)
-        or bytes <= bytes_per_mark * length.ceil_div(u64(limits.lookups)) + spare_bytes)
-  }
-
-  claim if fails :work_limit_too_low(lookups) {
-    limits.lookups < lookups and (lookups - 1) * (1 << 32) < length
-  }
+  claim if fails :allowance_too_small(bytes) { names_allowance(bytes, length, limits) }
+  claim if fails :work_limit_too_low(lookups) { names_work_limit(lookups, length, limits) }
 
   kept = kept_for(length, limits)
   if @with_faster_tables(kept) is some(counter) { return :counter(counter) }
@@ -182,16 +191,8 @@ fn Survey.plan_length(self, length: u64, limits: Cost) -> TimerPlan fails Refusa
   claim if succeeds { result.suits(self, length, kept_for(length, limits)) }
 
   claim succeeds or fails :allowance_too_small(_) | :work_limit_too_low(_)
-  claim if fails :allowance_too_small(bytes) {
-    limits.bytes < bytes
-      and limits.lookups >= 1
-      and (length > limits.lookups * (1 << 32)
-        or bytes <= bytes_per_mark * length.ceil_div(u64(limits.lookups)) + spare_bytes)
-  }
-
-  claim if fails :work_limit_too_low(lookups) {
-    limits.lookups < lookups and (lookups - 1) * (1 << 32) < length
-  }
+  claim if fails :allowance_too_small(bytes) { names_allowance(bytes, length, limits) }
+  claim if fails :work_limit_too_low(lookups) { names_work_limit(lookups, length, limits) }
 
   listed = listing.cost_for(length)
   if listed is some(cost) and cost.is_within(limits) { return :listing }
@@ -226,6 +227,11 @@ pub fn Timer.with_match_state(
 ) -> Timer fails Refusal | OffCycle {
   claim if succeeds {
     result.table_bytes() <= allowance and result.work() <= work_limit
+  }
+
+  claim if succeeds {
+    result.limits == Cost { bytes: allowance, lookups: work_limit }
+      and result.greatest_length == result.period
   }
 
   claim if succeeds {
@@ -277,6 +283,32 @@ pub fn Timer.with_match_state(
 // Has the timer reload every `length` ticks from now on, within the limits that it was made with.
 // That's quick unless it has never been so long, when it may have to build new tables.
 pub fn Timer.set_length(edit self, length: u64) fails Refusal | BadLength {
+  spec before = old self
+  claim if fails or length == before.period { identical(self, before) }
+  claim @pattern == before.pattern and @start == before.start and @limits == before.limits
+  claim if succeeds {
+    @period == length and @greatest_length == max(before.greatest_length, length)
+  }
+
+  // If it gets new tables, they're within what a new timer may keep.
+  claim identical(@tables, before.tables)
+    or @table_bytes() <= min(@limits.bytes, 16 * length + 32 * 1024) and @work() <= @limits.lookups
+  claim if before.is_proved() and not @is_proved() { may_be_only_tested(@pattern, @start) }
+
+  // A length that it has had, or a shorter one, is accepted and builds nothing.
+  claim if 2 <= length <= before.greatest_length {
+    succeeds and identical(@tables, before.tables) and Timer.extend_tables never called
+  }
+
+  // A length is refused as it is when a timer is made, and so is a plan.
+  claim (fails :start_is_stuck) == (length == 1)
+  claim (fails BadLength) == (length == 0 or length > @free_period)
+  claim if fails BadLength { longest } { @pattern.has_period(@start, longest) }
+  claim never fails :pattern_too_wide | :start_too_wide | :start_never_returns
+  claim if fails :allowance_too_small(bytes) { names_allowance(bytes, length, @limits) }
+  claim if fails :work_limit_too_low(lookups) { names_work_limit(lookups, length, @limits) }
+  claim terminates
+
   check_length(length, @free_period)
   if length > @greatest_length { @extend_tables(length) }
 
@@ -288,8 +320,21 @@ pub fn Timer.set_length(edit self, length: u64) fails Refusal | BadLength {
 fn Timer.extend_tables(edit self, length: u64) fails Refusal {
   proved require @greatest_length < length <= @free_period
 
+  spec before = old self
+  claim identical(
+    self,
+    if fails { before } else { Timer { ..before, greatest_length: length, tables: @tables } },
+  )
+  claim identical(@tables, before.tables) or @tables.cost().is_within(kept_for(length, @limits))
+  claim if before.is_proved() and not @is_proved() { may_be_only_tested(@pattern, @start) }
+
+  claim succeeds or fails :allowance_too_small(_) | :work_limit_too_low(_)
+  claim if fails :allowance_too_small(bytes) { names_allowance(bytes, length, @limits) }
+  claim if fails :work_limit_too_low(lookups) { names_work_limit(lookups, length, @limits) }
+
   if @tables is not :counter(_) {
     survey = Survey(@pattern, @start) catch _ { panic("the timer was made from these") }
+    proof has_one_period(@pattern, @start, survey.period)
     if not survey.has_room_for_faster_tables(kept_for(length, @limits)) {
       _ = survey.plan_length(length, @limits)
     }
@@ -341,6 +386,28 @@ pub proof fn Timer.has_its_period(self) {
   @goes_round(0, @period)
 }
 
+// Whether two timers have the same pattern, start and length.
+pub spec fn Timer.is_set_as(self, other: Timer) -> Bool {
+  @pattern == other.pattern and @start == other.start and @period == other.period
+}
+
+// A timer's answers don't depend on how it was made, or on the lengths that it had before.
+pub proof fn Timer.answers_as(self, other: Timer, state: u64, later: u64, ticks: u64) {
+  require @is_set_as(other)
+  claim @match_state == other.match_state and @step(state) == other.step(state)
+  claim @state_after(ticks) == other.state_after(ticks)
+  claim if @is_proved() and other.is_proved() {
+    @answers(state, later, ticks) == other.answers(state, later, ticks)
+  }
+
+  @steps_as(other, @start, ticks)
+  prove every from: u64 {
+    every count: u64 { @after(from, count) == other.after(from, count) }
+  } by {
+    @steps_as(other, from, count)
+  }
+}
+
 // Returns the fewest ticks that take the timer from its start to `reading`.
 pub inline fn Timer.ticks(self, reading: u64) -> u64 fails OffCycle {
   claim if succeeds { result < @period } else { fails OffCycle { state: reading } }
@@ -374,6 +441,7 @@ inline fn Timer.find(self, reading: u64) -> u64? {
     )
   }
 
+  proof if @is_proved() { @pattern.is_first(@start, @free_period, ticks) }
   if ticks < @period { ticks } else { none }
 }
 

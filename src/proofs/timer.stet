@@ -67,3 +67,20 @@ proof fn few_orders_are_large(orders: [Int]) {
   few_orders_are_large(rest)
   prove period >= product(rest) and (last < 1 << 31 or period >= product(rest) * (1 << 31))
 }
+
+proof fn Timer.steps_as(self, other: Timer, state: u64, ticks: Int) {
+  require @is_set_as(other)
+  decreases ticks
+  claim @after(state, ticks) == other.after(state, ticks)
+
+  if ticks > 0 { @steps_as(other, state, ticks - 1) }
+}
+
+// A count, a difference and a state for a delay, each of which is none if it's refused.
+fn Timer.answers(self, state: u64, later: u64, delay: u64) -> (u64?, u64?, u64?) {
+  (
+    some(@ticks(state)) catch _ { none },
+    some(@ticks_between(state, later)) catch _ { none },
+    some(@start_for_delay(state, delay)) catch _ { none },
+  )
+}
