@@ -400,7 +400,6 @@ pub proof fn Timer.answers_as(self, other: Timer, state: u64, later: u64, ticks:
     @answers(state, later, ticks) == other.answers(state, later, ticks)
   }
 
-  @steps_as(other, @start, ticks)
   prove every from: u64 {
     every count: u64 { @after(from, count) == other.after(from, count) }
   } by {
