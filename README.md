@@ -49,11 +49,15 @@ import timers/lfsr { Pattern, Timer }
 
 fn main() {
   pattern = Pattern { width: 6, taps: 0x03, form: :fibonacci, shift: :right, inverted: 0x20 }
-  timer = Timer.with_length(pattern, start: 0, length: 57, allowance: 4096)
+  var timer = Timer.with_length(pattern, start: 0, length: 57, allowance: 4096)
 
   Console.print(timer.match_state.hex(2))  // 14
   Console.print("{timer.ticks_between(0x14, 0x20)}")  // 2, across the reload
   Console.print(timer.start_for_delay(target: 0x20, delay: 3).hex(2))  // 29
+
+  timer.set_length(20)
+  Console.print(timer.match_state.hex(2))  // 2b
+  Console.print(timer.start_for_delay(target: 0x20, delay: 3).hex(2))  // 17
 }
 ```
 
@@ -61,6 +65,7 @@ fn main() {
 |-|-|
 | `Timer.with_length(pattern, start, length, allowance, work_limit)` | A timer whose `period` is `length`. |
 | `Timer.with_match_state(pattern, start, match_state, allowance, work_limit)` | A timer that reloads after that state. |
+| `set_length(length)` | Changes its `period` and its `match_state`. The pattern, the start and the limits stay. |
 | `match_state` | The state to program the device with. |
 | `step(state)` | One tick, reload included. |
 
@@ -73,12 +78,16 @@ It has all of a counter's other calls, and they follow its own cycle. So a state
 
 A timer is accepted under any limits that its free-running counter is, and its readings are then about as fast, or faster. A difference takes two readings, and a delay one.
 
-**Given its length, a timer pays only for that.** Divide the length by the work limit, and round up. If that's at most 2^32, then 16 bytes for each, plus 32 KiB, is enough. It never keeps more than 16 bytes for each tick, plus 32 KiB.
+**Given its length, a timer pays only for that.** Divide the length by the work limit, and round up. If that's at most 2^32, then 16 bytes for each, plus 32 KiB, is enough. It never keeps more than 16 bytes for each tick of the greatest length that it has had, plus 32 KiB.
 
 **Given its match state, it pays for the whole cycle,** since its length isn't known yet. Its plan is accepted or refused just as the free-running counter's is, and making it takes one reading. So a 61-bit timer of a billion ticks fits in 1 MiB by its length, and by its match state needs a work limit of at least 536,870,912.
 
+**Changing its length is quick, up to the greatest that it has had.** That keeps its tables, and takes under a microsecond in test/timer_speed.stet. A greater length may need new tables, which takes as long as making a timer, each time. So make it with the greatest length that you'll need, and then shorten it. One that was given by its match state already has tables for every length.
+
+A change fails with the second, third or fourth refusal above, just as making a timer of that length with the same limits would. The timer is then as it was.
+
 ## Memory and speed
-The allowance covers everything that a counter keeps on the heap, apart from the allocator's own overhead. Making one also takes some scratch space there, under 48 KiB, even if it's refused. A lookup is a search of a factor's table. Besides its lookups and the ticks between them, a reading does a few microseconds of arithmetic at most.
+The allowance covers everything that a counter keeps on the heap, apart from the allocator's own overhead. Making one also takes some scratch space there, under 48 KiB, even if it's refused. A timer that needs new tables frees its old ones first. A lookup is a search of a factor's table. Besides its lookups and the ticks between them, a reading does a few microseconds of arithmetic at most.
 
 Any counter can be read by a search in each prime power of its period. One with the longest period for its width gets faster tables if the width suits them and they fit both limits. The answers are the same either way.
 
@@ -148,17 +157,18 @@ For making a counter:
 - It's refused for a mask or a start that's too wide, or a start that's stuck, exactly when that's so. It's refused for a start that never returns only if stepping doesn't bring it back.
 - A refused plan names more than was given. It names at most 132 KiB plus 16 bytes for each state of the cycle, or 64 lookups plus one for each 2^32 states. Those limits are loose, and only show that a plan with plenty of both is accepted.
 
-For every timer, by `timer.step` over and over:
+For every timer, whatever lengths it has had, by `timer.step` over and over:
 - `period` is the fewest ticks that bring it back to its start, and it reads `match_state` one tick before.
 - `state_after` gives what stepping does. A count or a difference is less than `period`.
 - A delay is refused as too long exactly when it's a period or more, and the refusal holds the longest that's allowed.
 - The four calls always end, never panic and never allocate. A reading or a delay makes at most `work()` lookups, and a difference twice that.
-- `table_bytes()` is within the allowance, and `work()` is within the work limit. Given its length, `table_bytes()` is also within 16 bytes a tick, plus 32 KiB.
+- `table_bytes()` is within the allowance, and `work()` is within the work limit. Given its length, `table_bytes()` is also within 16 bytes a tick of its greatest length, plus 32 KiB.
 
 For every timer but one that reads by a counter's tables whose counts are only tested, which `timer.is_proved()` tells:
 - `ticks`, `ticks_between` and `start_for_delay` reject a state exactly when the timer never shows it.
 - Stepping by a count or a difference reaches the reading, and no smaller count does.
 - The state for a delay is one that the timer shows, and reaches the target after exactly that delay, and no earlier.
+- Any two with the same pattern, start and length give the same counts, differences and delays, and refuse the same ones. So a changed timer answers as a new one does. Their match states, steps and later states are the same whatever their tables.
 
 For making a timer:
 - It always ends, and the timer has the length or the match state that was asked for.
@@ -166,10 +176,16 @@ For making a timer:
 - A refused plan names more than was given. Given a length, it names no more than 16 bytes for each `work_limit` ticks, plus 32 KiB, where that rule applies, or one lookup for each 2^32 ticks, both rounded up. So those limits are always accepted.
 - A match state is refused with `OffCycle` only if the free-running counter never reaches it.
 
+For changing a timer's length:
+- It always ends. The timer then has that length, with the same pattern, start and limits.
+- A change that's refused, or that's to the length that it has, leaves the whole timer as it was.
+- A length from 2 up to the greatest that it has had is accepted, and leaves its tables as they were.
+- The second and third refusals are made exactly when they apply. A refused plan names more than the timer was given, and no more than it may when a timer is made with that length.
+
 ## What's checked as it runs
-Making a counter or a timer isn't proved free of panics, and the rules above are about those that it returns. It relies on some facts of algebra that aren't proved, so it checks them once:
+Making a counter or a timer, or changing a length, isn't proved free of panics, and the rules above are about those that it returns. It relies on some facts of algebra that aren't proved, so it checks them once:
 - If the check on a matrix's inverse or on a sort fails, or the period has a prime that src/period.stet doesn't list, it panics. So does an overflow or an index that the compiler couldn't rule out.
-- If a faster method finds no basis or no perfect hash, or its table has a gap, the search is used instead.
+- If a faster method finds no basis or no perfect hash, or its table has a gap, the search is used instead. If a timer is being lengthened and no other tables fit, that panics, since its old tables are gone by then. No test has met such a failure.
 - If stepping by a match state's count doesn't reach it, it panics. Only a count that's just tested could cause that.
 
 A search takes a difference by dividing the two readings, if there's room for that. The quotient is checked on every call, and two readings are taken if it's wrong.
@@ -180,8 +196,9 @@ A search takes a difference by dividing the two readings, if there's room for th
 - That a plan is refused only if neither the faster tables nor the search's plan keep to its limits, and that the refusal names the least that would be accepted.
 - That making a counter doesn't panic, and that it gets the faster tables whenever they fit.
 - That a timer is accepted whenever its counter is, that its refusals name the least, and that one given by its match state has just its counter's plan. Its speed is only measured.
+- That a change of length is refused for its limits just when a new timer would be, and never if the timer was given by its match state. That the old tables are freed before the new ones are built, and that going back to a length allocates nothing.
 - That a lookup in a listing is short. It follows a chain of states, and the tests find none longer than 16.
 
-The tests compare with a row of flip-flops, on every state of every counter of up to 4 bits, and of random ones up to 11. Wider counters are compared with powers of their matrices. The faster tables are compared with stepping and with the search at each width. test/any_polynomial.stet builds them for every primitive polynomial at each of their widths up to 14 bits, and for 60 at each greater one. test/every_state.stet steps twelve counters through every remainder of every factor. Timers are compared in the same ways, on every state of every one of up to 3 bits, and of random ones up to 9.
+The tests compare with a row of flip-flops, on every state of every counter of up to 4 bits, and of random ones up to 11. Wider counters are compared with powers of their matrices. The faster tables are compared with stepping and with the search at each width. test/any_polynomial.stet builds them for every primitive polynomial at each of their widths up to 14 bits, and for 60 at each greater one. test/every_state.stet steps twelve counters through every remainder of every factor. Timers are compared in the same ways, on every state of every one of up to 3 bits, and of random ones up to 9, whose lengths are also changed.
 
 The proofs are beside the code, or in src/proofs/ where they're long. src/math/ has the facts about numbers and XOR that they share.
