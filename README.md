@@ -82,7 +82,7 @@ A timer is accepted under any limits that its free-running counter is, and its r
 
 **Given its match state, it pays for the whole cycle,** since its length isn't known yet. Its plan is accepted or refused just as the free-running counter's is, and making it takes one reading. So a 61-bit timer of a billion ticks fits in 1 MiB by its length, and by its match state needs a work limit of at least 536,870,912.
 
-**Changing its length is quick, up to the greatest that it has had.** That keeps its tables, and takes under a microsecond in test/timer_speed.stet. A greater length may need new tables, which takes as long as making a timer, each time. So make it with the greatest length that you'll need, and then shorten it. One that was given by its match state already has tables for every length.
+**Changing its length is quick, up to the greatest that it has had.** That keeps its tables, and takes under a microsecond in test/timer_speed.stet. A greater length may need new tables, which takes as long as making a timer, each time. So make it with the greatest length that you'll need, and then shorten it. Its readings stay about as slow as at that greatest length. One that was given by its match state already has tables for every length.
 
 A change fails with the second, third or fourth refusal above, just as making a timer of that length with the same limits would. The timer is then as it was.
 
@@ -133,54 +133,57 @@ A timer that's given by its length takes its counter's faster tables if it may k
 | 64 | 10,000 | 1 MiB | Listing | 20 ns | 250 ns |
 
 ## What's proved
-The rules are stated by stepping: `pattern.step`, over and over. A step is proved to give each bit what its flip-flop would take in, as the table of `Pattern`'s fields describes.
+The rules are stated by stepping: `pattern.step` for a counter, or `timer.step` for a timer, over and over. A step is proved to give each bit what its flip-flop would take in, as the table of `Pattern`'s fields describes.
 
-For every counter:
-- `period` is the fewest ticks that bring it back to its start.
-- `ticks`, `ticks_between` and `start_for_delay` reject a state exactly when stepping never reaches it. A count or a difference is less than `period`.
+### Readings
+For every counter, and every timer whatever lengths it has had:
+- `period` is the fewest ticks that bring it back to its start. A timer reads `match_state` one tick before.
 - `state_after` gives what stepping does.
-- The state for a delay reaches the target after exactly that delay, and no earlier. A delay is refused as too long exactly when it's a period or more, and the refusal holds the longest that's allowed.
-- Those four calls always end, never panic and never allocate.
-- `table_bytes()` is within the allowance, and `work()` is within the work limit.
-- A reading or a delay makes at most `work()` lookups, and a difference twice that.
-- A search among landmarks is limited by `work()` too. It scans at most `work()` blocks of 810 ticks, and 90 more for each factor. It passes over at most 128 slots for each of `work()`, and confirms at most as many likely matches by a multiplication. A difference takes at most twice as much.
-
-Those limits count the calls that begin a lookup, pass a slot, confirm a match or scan a block. The arithmetic around them, with its small tables of digits and bytes, is only proved to end.
-
-For every counter but those in the next paragraph:
-- Stepping by a count reaches the reading, and no smaller count does. The same goes for a difference.
-
-**That last rule is only tested** for a counter of the longest period that gets the faster tables for an odd prime width, or for 36 to 64 bits. `counter.is_proved()` says which kind it is, in your own claims, and it's proved true of every other width and period.
-
-For making a counter:
-- It always ends.
-- It's refused for a mask or a start that's too wide, or a start that's stuck, exactly when that's so. It's refused for a start that never returns only if stepping doesn't bring it back.
-- A refused plan names more than was given. It names at most 132 KiB plus 16 bytes for each state of the cycle, or 64 lookups plus one for each 2^32 states. Those limits are loose, and only show that a plan with plenty of both is accepted.
-
-For every timer, whatever lengths it has had, by `timer.step` over and over:
-- `period` is the fewest ticks that bring it back to its start, and it reads `match_state` one tick before.
-- `state_after` gives what stepping does. A count or a difference is less than `period`.
+- A count or a difference is less than `period`.
 - A delay is refused as too long exactly when it's a period or more, and the refusal holds the longest that's allowed.
-- The four calls always end, never panic and never allocate. A reading or a delay makes at most `work()` lookups, and a difference twice that.
-- `table_bytes()` is within the allowance, and `work()` is within the work limit. Given its length, `table_bytes()` is also within 16 bytes a tick of its greatest length, plus 32 KiB.
+- `ticks`, `ticks_between`, `start_for_delay` and `state_after` always end, never panic and never allocate.
 
-For every timer but one that reads by a counter's tables whose counts are only tested, which `timer.is_proved()` tells:
-- `ticks`, `ticks_between` and `start_for_delay` reject a state exactly when the timer never shows it.
-- Stepping by a count or a difference reaches the reading, and no smaller count does.
-- The state for a delay is one that the timer shows, and reaches the target after exactly that delay, and no earlier.
-- Any two with the same pattern, start and length give the same counts, differences and delays, and refuse the same ones. So a changed timer answers as a new one does. Their match states, steps and later states are the same whatever their tables.
+These three have an exception, which follows them:
+1. Stepping by a count or a difference reaches the reading, and no smaller count does.
+2. A state is rejected exactly when stepping never reaches it.
+3. The state for a delay is on the cycle, and reaches the target after exactly that delay, and no earlier.
 
-For making a timer:
-- It always ends, and the timer has the length or the match state that was asked for.
-- The pattern and the start are refused as a counter's are. If the start is on a cycle, the second and third refusals above are made exactly when they apply, whatever the limits.
-- A refused plan names more than was given. Given a length, it names no more than 16 bytes for each `work_limit` ticks, plus 32 KiB, where that rule applies, or one lookup for each 2^32 ticks, both rounded up. So those limits are always accepted.
+**At some widths, counts and differences are only tested.** That's when the free-running counter has the longest period, is read by the faster tables, and has one of these widths:
+- 3, 5, 7, 11, 13, 17, 19 or 23 bits
+- 36, 40, 44, 48, 52, 56, 60 or 64 bits
+
+For such a counter, rule 1 is only tested. For a timer that reads by those tables, all three are, and a timer may move to those tables when it's lengthened. In your own claims, `is_proved()` is true of every other counter and timer. It can't be called at run time.
+
+Two timers with the same pattern, start and length answer alike, so a changed timer answers as a new one does. If either reads by those tables, that's proved only of their match states, `step` and `state_after`.
+
+### Memory and work
+- `table_bytes()` is within the allowance. For a timer that was given its length, it's also within 16 bytes a tick of its greatest length, plus 32 KiB. That `table_bytes()` covers what's really on the heap is only tested.
+- `work()` is within the work limit. A reading or a delay makes at most `work()` lookups, and a difference twice that.
+- A counter's search of a large factor scans ahead for marked states, called landmarks, and looks up only those. For each of `work()`, a reading scans at most 810 ticks, passes at most 128 table slots, and checks at most 128 likely matches. It may scan 72,900 more ticks for each factor. A difference takes at most twice as much.
+
+Those limits count lookups and scans, not time. The arithmetic around them, and the work inside one lookup, are only proved to end.
+
+### Making one, or changing a length
+Each of these calls always ends, but isn't proved free of panics, as the next section says.
+
+When a counter or a timer is made:
+- It has the pattern and the start that were asked for, and a timer has the length or the match state.
+- It's refused for a mask or a start that's too wide, or a start that's stuck, exactly when that's so. It's refused for a start that never returns only if stepping doesn't bring it back.
 - A match state is refused with `OffCycle` only if the free-running counter never reaches it.
 
-For changing a timer's length:
-- It always ends. The timer then has that length, with the same pattern, start and limits.
+When a timer is made or changed, if its start is on a cycle:
+- It's also refused as stuck exactly when the length is 1 or the match state is the start.
+- It's refused with `BadLength` exactly when the length is 0 or above the free-running period.
+
+When a timer's length is changed:
+- If the change is accepted, the timer has that length, with the same pattern, start and limits.
 - A change that's refused, or that's to the length that it has, leaves the whole timer as it was.
 - A length from 2 up to the greatest that it has had is accepted, and leaves its tables as they were.
-- The second and third refusals are made exactly when they apply. A refused plan names more than the timer was given, and no more than it may when a timer is made with that length.
+
+When a plan is refused, the refusal names a greater allowance or work limit than was given. How much is enough is only partly proved:
+- **A timer that's given a length,** new or changed, is never refused for its limits if they meet the rule under "Given its length, a timer pays only for that". Nor does a refusal name more than that rule needs.
+- **A counter** is never refused for its limits if it has 132 KiB plus 16 bytes for each state of its cycle, and 64 lookups plus one for each 2^32 states. That's 64 GiB at 32 bits, so it's only tested that a wide counter is accepted in a realistic allowance.
+- **A timer that's given its match state** has no such proof. Only tests show that it's accepted whenever its counter is.
 
 ## What's checked as it runs
 Making a counter or a timer, or changing a length, isn't proved free of panics, and the rules above are about those that it returns. It relies on some facts of algebra that aren't proved, so it checks them once:
@@ -191,7 +194,7 @@ Making a counter or a timer, or changing a length, isn't proved free of panics, 
 A search takes a difference by dividing the two readings, if there's room for that. The quotient is checked on every call, and two readings are taken if it's wrong.
 
 ## What's only tested
-- The counts and differences of src/wheel.stet and src/quarters.stet, as above. For a timer that reads by those, that includes its delays and which states it rejects.
+- The counts and differences at the widths listed above, which src/wheel.stet and src/quarters.stet read. For a timer that reads by those, that includes its delays and which states it rejects.
 - That `table_bytes()` covers what's really on the heap. It's worked out from the lengths of a counter's lists, and a fixed size for each record. The tests compare it with the heap at every size of the faster tables, and for searches from the least allowance up. They check the scratch space too, and that no list has spare capacity.
 - That a plan is refused only if neither the faster tables nor the search's plan keep to its limits, and that the refusal names the least that would be accepted.
 - That making a counter doesn't panic, and that it gets the faster tables whenever they fit.
