@@ -19,3 +19,29 @@ README.md or NOTES.md names each of these, so I don't count them as bugs. All us
 2. **Each new greatest length rebuilds the tables, even for one more tick.** Take 49 bits, taps 0x71, 128 MiB and length 1,000,000,000. Each change of +1 takes 0.6 s, so a rising sweep of 1,000 lengths would take ten minutes. At 61 bits with 1 MiB, that sweep took 3.1 s. The ticket promises speed only for lengths up to the greatest so far.
 3. **A generous allowance is spent.** That 49-bit counter is accepted with 68 MiB. Given 1 GiB, it takes 992 MiB and 21 s to build. A 61-bit timer of a billion ticks fits in 1 MiB, but given 2^56 bytes it takes 238 MiB. By the plan, the 49-bit counter would then ask for tens of GiB, which I didn't run.
 4. **A length within the free-running period can be refused.** The timer in 1 is refused a length of 100,000,000,000, which needs 1,605,072 bytes. The ticket allows any length up to the period, and a change can't raise the allowance.
+
+## 2027-01-08, at ee2cc35
+**No wrong count, panic or overspent allowance. One small bug, in a size that README.md gives.**
+
+### Bug
+1. **A 19-bit counter's faster tables take nearly three times what README.md says.**
+   - Input: 19 bits, Galois, shifting left, taps 0x27, start 1, with 64 KiB.
+   - Right answer: it gets the faster tables, whose `work()` is 2. README.md's row for "Odd primes, up to 23" says that they take "11 to 57 KiB", and that a counter gets them if they fit.
+   - What it did: it took the search, with a `work()` of 133, and a reading took 190 ns where the faster tables take 13. With a work limit of 2 or 18 it was refused, naming 154,362 bytes. Given room, it takes 157,114 bytes, which is 153 KiB. The counts are right either way, and the row holds for its other widths.
+
+### What I tried
+I used a separate importing program, and looked where the last review didn't.
+- **Tables of 2 to 6 GiB:** counters of 31, 49, 59 and 61 bits, and a 61-bit timer of 10^14 ticks that I lengthened and shortened. The counts matched a model in Python. The process's peak memory was within 1 MiB of `table_bytes()`, even across the change.
+- **Every remainder by 2^(n/2) + 1 and 2^(n/2) - 1,** for one dense polynomial each at 52, 56, 60 and 64 bits. That's 5.7 billion stepped readings, with a difference at every sixteenth.
+- **Whether the faster tables always build:** all 69,128 primitive polynomials of 16 to 20 bits, and 2,000 drawn at each greater width that has such tables. From 19 bits I also lengthened a timer from 2 ticks to the whole period, which would panic if they didn't.
+- **Data sheets' XNOR taps** for each width from 3 to 64, with counts, differences and delays, against the model. I ran those in plain, `--dev`, `--min` and `--no-avx512` builds. A smaller set passed as JavaScript and as Wasm.
+- **6,000 products of small polynomials,** whose periods have up to 13 factors. The slowest reading took 5 µs. In samples of them, the slowest change of length took 0.6 µs, and the most scratch space was 18 KiB.
+- **Sparse taps** at six widths from 31 to 62 bits, in case they lost their landmarks. No reading was slow.
+- **As a user would ship it:** `stet release` and `stet prove deps` passed in the importer. Counters and timers were built in tasks with 64 KiB stacks, one counter was read from four threads at once, and a timer's copies kept their lengths when it changed.
+
+I didn't try a table at the limit of 2^32 entries, which takes 64 GiB, or any processor but x86-64.
+
+### For the owner to decide
+Nothing new. The four gaps above are still open, and I measured two things that NOTES.md and README.md name:
+- Gap 3 grows as feared. The 49-bit counter, given 4 GiB, took 3.9 GiB and 165 s to build on a busy machine.
+- The imperfect split of room costs little. At work limits up to 80, on the longest periods that only a search reads (20 to 64 bits, but for 49, 59 and 61), a refusal named at most 13% more than a perfect split needs.
