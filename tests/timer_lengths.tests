@@ -3,6 +3,7 @@ import lfsr { BadLength, DelayTooLong, OffCycle, Pattern, Timer }
 
 const six_bits = Pattern { width: 6, taps: 0x03, form: :fibonacci, shift: :right, inverted: 0x20 }
 const galois_61 = Pattern { width: 61, taps: 0x27, form: :galois, shift: :left }
+const galois_64 = Pattern { width: 64, taps: 0x1b, form: :galois, shift: :left }
 
 // The smaller allowance leaves no room for the counter's tables.
 fn shortened_to_20() -> Timer {
@@ -88,4 +89,26 @@ test "a length that the limits can't read is refused, and leaves the timer as it
 
   expect timer.period == 1_000_000_000 and timer.match_state == 0x0a7c_06c7_a9a0_50b7
   expect timer.table_bytes() == bytes and timer.ticks(0x1c84_8564_c4ea_0d80) == 123_456_789
+}
+
+test "a timer goes from a long wait to 1,000 ticks, and back" {
+  var timer = Timer.with_length(galois_61, 1, 1000, 1 << 20)
+  timer.set_length(60_000_000_000)
+  timer.set_length(1000)
+  expect timer.match_state == 0x80_9c80_0080_0000 and timer.ticks(0x551_4114_0000_0138) == 400
+  expect timer.ticks_between(0x1689_0f61_3d84_e5ce, 0x20) == 105
+  expect timer.start_for_delay(0x20, 105) == 0x1689_0f61_3d84_e5ce
+  for state in [u64(0x101_3900_0100_0000), 0xa93_6194_8652_1fbc] {
+    expect timer.ticks(state) fails OffCycle { state }
+  }
+
+  timer.set_length(60_000_000_000)
+  expect timer.match_state == 0xa93_6194_8652_1fbc and timer.ticks(0x101_3900_0100_0000) == 1000
+}
+
+test "a timer with its counter's search is shortened to 100 ticks" {
+  var timer = Timer.with_length(galois_64, 1, 10_000_000_000_000, 16 << 10)
+  timer.set_length(100)
+  expect timer.match_state == 0xd8_0000_0000 and timer.ticks(0x6c0) == 70
+  expect timer.ticks(0x1b0_0000_0000) fails OffCycle { state: 0x1b0_0000_0000 }
 }
