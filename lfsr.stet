@@ -15,7 +15,7 @@ import ./src/field { Field }
 import ./src/landmarks { Sought, most_probes }
 import ./src/listing { Listing }
 import ./src/math/numbers { product }
-import ./src/marks { bytes_per_mark }
+import ./src/marks { Marks, bytes_per_mark }
 import ./src/method {
   Method, Tables, blocks_scanned, fastest, least_costs, lookups_made, powers_beside, slots_passed,
 }

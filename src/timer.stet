@@ -413,6 +413,7 @@ pub inline fn Timer.ticks(self, reading: u64) -> u64 fails OffCycle {
   claim if @is_proved() { succeeds == @reaches(reading) }
   claim if succeeds and @is_proved() { @first_reaches(@start, reading, result) }
   claim timer_lookups_made() <= @work()
+  claim Marks.find.calls.size <= @period  // Its baby steps never outnumber its present ticks.
   claim never allocates
   claim never panics
   claim terminates
@@ -427,6 +428,7 @@ inline fn Timer.find(self, reading: u64) -> u64? {
   claim if result is some(ticks) { ticks < @period }
   claim if @is_proved() { @pattern.finds(@start, @period, reading, result) }
   claim timer_lookups_made() <= @work()
+  claim Marks.find.calls.size <= @period
   claim never panics
 
   ticks = try match @tables {

@@ -1,5 +1,7 @@
-// Checks that a timer's readings take no more time than its present length calls for.
-import lfsr { Pattern, Timer }
+// Checks that a timer's readings take no more time than its present length calls for, and that
+// shortening it doesn't slow them.
+import lfsr { Counter, Pattern, Timer }
+import random
 
 const kib = 1 << 10
 const mib = 1 << 20
@@ -70,4 +72,92 @@ fn check_after_long_waits() {
   expect_quick_readings(wide, [0xd8_0000_0000, 0x6c0, 0x1b0_0000_0000])
 }
 
-fn main() { check_after_long_waits() }
+// Reads the timer's own states, those just past them, and any others. At the longest period, 0 is
+// the only one that's off the cycle.
+fn expect_quick_calls(timer: Timer, edit rng: random.Rng) {
+  (last, past) = (timer.match_state, timer.pattern.step(timer.match_state))
+  shown = timer.state_after(rng.next())
+  expect_quick_readings(timer, [timer.start, shown, last, past, 0, any_state(timer, edit rng)])
+
+  most = most_nanoseconds(timer)
+  expect_within(2 * most, "a difference", () => timer.ticks_between(last, shown) catch _ { 0 })
+  expect_within(most + 3000, "a delay", () => timer.start_for_delay(last, 1) catch _ { 0 })
+}
+
+fn any_state(timer: Timer, edit rng: random.Rng) -> u64 { rng.next() >> (64 - timer.pattern.width) }
+
+fn read_all(timer: Timer, states: [u64]) -> u64 {
+  var mixed: u64 = 0
+  for state in states { mixed ^= count_of(timer, state) }
+
+  mixed
+}
+
+// The long timer's tables are the same, so it shows how fast they'd read these states.
+fn expect_no_slower(timer: Timer, long: Timer, states: [u64]) {
+  before = nanoseconds_each(() => read_all(long, states))
+  what = "a batch at {timer.period} of {long.period} ticks of {timer.pattern}"
+  expect_within(2 * before + 100 * states.size, what, () => read_all(timer, states))
+}
+
+fn check_shortened(long: Timer, edit rng: random.Rng) {
+  var timer = copy long, length: u64 = 2
+  while length <= min(long.period, 1_000_000) {
+    timer.set_length(length)
+    expect_quick_calls(timer, edit rng)
+
+    // The other batches would take the long timer too long, and it's far slower for those.
+    if long.work() <= 100_000 or length > 100_000 {
+      expect_no_slower(timer, long, List.filled_by(16, _ => timer.state_after(rng.next())))
+      expect_no_slower(timer, long, List.filled_by(16, _ => any_state(timer, edit rng)))
+    }
+
+    length = length * 2 + rng.next() % length
+  }
+}
+
+// Makes a timer in each way that the limits allow.
+fn check_timers(pattern: Pattern, allowance: Size, edit rng: random.Rng) {
+  free = Counter(pattern, 1, 32 * kib, work_limit: 1 << 56) catch _ { return }
+  length = 2 + (rng.next() >> rng.below(48)) % (free.period - 1)
+  check_shortened(Timer.with_length(pattern, 1, length, allowance) catch _ { return }, edit rng)
+
+  last = free.state_after(free.period - 1)
+  check_shortened(Timer.with_match_state(pattern, 1, last, allowance) catch _ { return }, edit rng)
+}
+
+// These have the longest periods. Between them they get every kind of tables.
+const primitive: List<(lfsr.Width, u64)> = [
+  (19, 0x27),
+  (31, 0x9),
+  (32, 0xaf),
+  (37, 0x3f),
+  (47, 0x21),
+  (60, 0x3),
+  (62, 0x69),
+  (64, 0x1b),
+]
+
+fn main() {
+  check_after_long_waits()
+
+  var rng = random.new(1)
+  for (width, taps) in primitive {
+    for allowance in [8 * kib, 64 * kib, mib, 16 * mib] {
+      check_timers(galois(width, taps), allowance, edit rng)
+    }
+  }
+
+  // Tapping both ends keeps every bit, so each state is on a cycle.
+  for _ in 0..60 {
+    (width, form) = (8 + rng.below(57), lfsr.Form.all[rng.below(2)])
+    taps = (rng.next() >> (64 - width)) | 1 | (u64(1) << (width - 1))
+    pattern = Pattern { width, taps, form, shift: lfsr.Shift.all[rng.below(2)] }
+    check_timers(pattern, (8 * kib) << rng.below(9), edit rng)
+  }
+
+  // Only the first of these has a table that fits the cache.
+  for (length, allowance) in [(1 << 30, mib), (1 << 28, 64 * mib), (1 << 38, 64 * mib)] {
+    check_shortened(Timer.with_length(galois(61, 0x27), 1, u64(length), allowance), edit rng)
+  }
+}
