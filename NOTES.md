@@ -1,8 +1,7 @@
 # Notes
 
 ## Open questions about the spec
-- Should a timer be lengthened past what its allowance and work limit can read? The ticket allows any length up to the free-running period, but gives no new limits, and rules 4 and 5 always hold. So that change is refused, just as making a timer of that length would be.
-- When a timer is shortened, its readings stay "as fast as they were". That's taken to mean just before the change. It can have been faster when it last had that length, since the tables that it had then may not fit beside the larger ones.
+None.
 
 ## Rules that must always hold
 Each holds for a timer too, whose stepping includes its reload.
@@ -36,10 +35,13 @@ For timers:
 - Given its length, a timer needs at most 32 KiB plus 16 bytes for each `work_limit` ticks or part of them, if that's at most 2^32 entries. It keeps at most 32 KiB plus 16 bytes for each tick of the greatest length that it has had.
 - Given its match state, a timer's plan is accepted or refused just as the free-running counter's is.
 - Given its length, a timer that takes baby steps along its own ticks spends spare allowance only down to about 64 lookups, unless the work limit is lower. If its counter's search is accepted, it takes no more room than was planned for that.
+- A timer steps through its ticks, and leaves its tables alone, when that's quicker for a typical reading. So a state that its tables happened to settle early, such as one just before a mark, can take longer after a shortening.
+- The work limit counts lookups, and stepping makes none. So a timer may step through more ticks than its work limit, but only in place of a reading that would take about as long or longer.
 - `timer.step` takes any state, and gives one that the timer never shows the free-running counter's step.
 
 For changes of length:
 - A change keeps the pattern, the start, the allowance and the work limit. It's refused just as making a timer with those and the new length would be.
 - A change to a length no greater than one that the timer has had keeps its tables, and takes a few microseconds at most. Setting the length that it has changes nothing.
+- Shortening leaves readings about as fast as just before the change, or faster. They may have been faster still when it last had that length.
 - A timer that reads by its counter's tables keeps them at every length. So one that was given by its match state is never refused for its limits, and isn't held to 16 bytes a tick.
 - Any other timer that's lengthened past its greatest length gets the tables that a new one would. It frees the old ones first, so the allowance holds during the change too.

@@ -76,13 +76,13 @@ It has all of a counter's other calls, and they follow its own cycle. So a state
 4. The `Refusal` of a plan, with the least allowance or work limit that would do.
 5. `OffCycle`, for a match state that the free-running counter never reaches.
 
-A timer is accepted under any limits that its free-running counter is, and its readings are then about as fast, or faster. A difference takes two readings, and a delay one.
+A timer is accepted under any limits that its free-running counter is, and its readings are then about as fast, or faster. However it was made, and whatever lengths it has had, a reading takes at most about 10 ns for each tick of its present length, plus 2 µs. So does a state that's rejected. A difference takes two readings, and a delay one.
 
 **Given its length, a timer pays only for that.** Divide the length by the work limit, and round up. If that's at most 2^32, then 16 bytes for each, plus 32 KiB, is enough. It never keeps more than 16 bytes for each tick of the greatest length that it has had, plus 32 KiB.
 
 **Given its match state, it pays for the whole cycle,** since its length isn't known yet. Its plan is accepted or refused just as the free-running counter's is, and making it takes one reading. So a 61-bit timer of a billion ticks fits in 1 MiB by its length, and by its match state needs a work limit of at least 536,870,912.
 
-**Changing its length is quick, up to the greatest that it has had.** That keeps its tables, and takes under a microsecond in test/timer_speed.stet. A greater length may need new tables, which takes as long as making a timer, each time. So make it with the greatest length that you'll need, and then shorten it. Its readings stay about as slow as at that greatest length. One that was given by its match state already has tables for every length.
+**Changing its length is quick, up to the greatest that it has had.** That keeps its tables, and takes under a microsecond in test/timer_speed.stet. A greater length may need new tables, which takes as long as making a timer, each time. So make it with the greatest length that you'll need, and then shorten it. Its readings stay about as fast as at that greatest length, until it's so short that stepping through its ticks is faster. One that was given by its match state already has tables for every length.
 
 A change fails with the second, third or fourth refusal above, just as making a timer of that length with the same limits would. The timer is then as it was.
 
@@ -160,6 +160,7 @@ Two timers with the same pattern, start and length answer alike, so a changed ti
 - `table_bytes()` is within the allowance. For a timer that was given its length, it's also within 16 bytes a tick of its greatest length, plus 32 KiB. That `table_bytes()` covers what's really on the heap is only tested.
 - `work()` is within the work limit. A reading or a delay makes at most `work()` lookups, and a difference twice that.
 - A counter's search of a large factor scans ahead for marked states, called landmarks, and looks up only those. For each of `work()`, a reading scans at most 810 ticks, passes at most 128 table slots, and checks at most 128 likely matches. It may scan 72,900 more ticks for each factor. A difference takes at most twice as much.
+- A timer's reading takes no more single baby steps, each with its lookup, than the timer now has ticks. If it steps through its ticks instead, they're at most 90 for each of `work()`.
 
 Those limits count lookups and scans, not time. The arithmetic around them, and the work inside one lookup, are only proved to end.
 
@@ -198,7 +199,7 @@ A search takes a difference by dividing the two readings, if there's room for th
 - That `table_bytes()` covers what's really on the heap. It's worked out from the lengths of a counter's lists, and a fixed size for each record. The tests compare it with the heap at every size of the faster tables, and for searches from the least allowance up. They check the scratch space too, and that no list has spare capacity.
 - That a plan is refused only if neither the faster tables nor the search's plan keep to its limits, and that the refusal names the least that would be accepted.
 - That making a counter doesn't panic, and that it gets the faster tables whenever they fit.
-- That a timer is accepted whenever its counter is, that its refusals name the least, and that one given by its match state has just its counter's plan. Its speed is only measured.
+- That a timer is accepted whenever its counter is, that its refusals name the least, and that one given by its match state has just its counter's plan. Its speed is only measured, and test/short_timers.stet checks it at lengths from 2 up, for every kind of tables.
 - That a change of length is refused for its limits just when a new timer would be, and never if the timer was given by its match state. That the old tables are freed before the new ones are built, and that going back to a length allocates nothing.
 - That a lookup in a listing is short. It follows a chain of states, and the tests find none longer than 16.
 

@@ -20,6 +20,9 @@ part proofs/factor
 // Room for a Factor's own fields, apart from what its lists hold.
 const record_bytes = 160
 
+// A scan for landmarks is about this many times as fast as stepping.
+const scan_speedup = 64
+
 // The multiples of `generator`, which come back to 0 after `order` of them.
 pub type Cycle {
   pub readonly order: Order,
@@ -57,6 +60,15 @@ spec fn Cycle.is_marked_by(self, marks: Marks, stride: Int) -> Bool {
     }
 }
 
+// A quick test that every multiple of the generator passes.
+pub fn Cycle.may_hold(self, position: Position) -> Bool {
+  spec count = @modulus.count_of(@generator, position, @order)
+  claim count < 0 or result
+
+  proof if count >= 0 { @ticks_are_multiples(count) }
+  @orbit.position(position) is not none
+}
+
 // What its Factor will take, apart from the marks.
 pub fn Cycle.bytes(self) -> Int { record_bytes + @orbit.bytes() }
 
@@ -90,6 +102,23 @@ pub fn Factor.bytes(self) -> Int {
   }
 }
 
+// The most that a logarithm takes one at a time, with a lookup for each.
+pub spec fn Factor.baby_steps(self) -> Int {
+  if @giant_steps is :marks(_) { @stride } else { 0 }
+}
+
+// About how many ticks can be stepped through in the time that a logarithm takes, with the
+// arithmetic that brings a reading into the cycle. The numbers are from measurements.
+pub fn Factor.effort(self, ring: Ring) -> i128 {
+  claim @baby_steps() <= result <= 90 * @stride
+
+  arithmetic = ring.modulus.degree * ring.modulus.degree / 48
+  arithmetic + match @giant_steps {
+    :marks(marks) => marks.effort(@stride)
+    :landmarks(_) => i128(@stride / scan_speedup)
+  }
+}
+
 // Returns which multiple of the generator `position` is, or none if it isn't one.
 pub fn Factor.logarithm(self, ring: Ring, position: Position) -> Int? {
   spec count = ring.modulus.count_of(@cycle.generator, position, @cycle.order)
@@ -100,6 +129,7 @@ pub fn Factor.logarithm(self, ring: Ring, position: Position) -> Int? {
 
   claim count < 0 or result is not none
   claim Marks.find.calls.size + Slots.first_slot.calls.size <= @stride
+  claim Marks.find.calls.size <= @baby_steps()
   claim Sought.confirms.calls.size <= most_probes * @stride
   claim Slots.next_slot.calls.size <= most_probes * @stride
   claim Stream.block.calls.size <= @stride + extra_blocks

@@ -178,6 +178,11 @@ pub inline fn Marks.walk(self, modulus: Modulus, start: Position, stride: Stride
   none
 }
 
+// About how many ticks can be stepped through in the time that a walk takes.
+pub fn Marks.effort(self, stride: Stride) -> i128 {
+  i128(stride) * if @size() > max_cached_marks { 4 } else { 1 }
+}
+
 // Starts to load what `find` will read.
 inline fn Marks.prefetch(self, position: Position) {
   @filter.prefetch(filter_bits(position, @filter.size).0)

@@ -117,6 +117,35 @@ pub fn Orbit.position(self, state: u64) -> Position? {
   if rest.bits == 0 { rest.position } else { none }
 }
 
+// Steps from the start to the reading. Returns none if it isn't among the first `length` ticks.
+pub fn Orbit.step_to(self, reading: u64, length: u64, pattern: ProofOnly<Pattern>) -> u64? {
+  proved require @follows(pattern)
+  claim pattern.finds(@start, length, reading, result)
+  claim never panics
+
+  spec count = pattern.count_to(@start, reading, length)
+  proof if count >= 0 {
+    @follows_pattern(pattern, count)
+    @modulus.ticks_on(count)
+  }
+
+  sought = try @position(reading)
+  var position: Position = 0
+  for ticks in 0..length {
+    invariant position == @modulus.after(ticks) and (count < 0 or ticks <= count)
+
+    proof {
+      @follows_pattern(pattern, ticks)
+      @modulus.ticks_on(ticks)
+    }
+
+    if position == sought { return ticks }
+    position = @modulus.tick(position)
+  }
+
+  none
+}
+
 // The inverse of `position`.
 pub fn Orbit.state(self, position: Position, pattern: Pattern) -> u64 {
   proved require @follows(pattern) and @modulus.holds(position)

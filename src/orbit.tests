@@ -23,3 +23,19 @@ test "a state that no changes lead to has no position" {
   expect orbit.position(0b1010) == 1
   expect orbit.position(0b0100) is none
 }
+
+test "stepping finds each state of the first ticks, and no other" (drawn: Pattern, bits: u64) {
+  pattern = plain.trimmed(Pattern { ..drawn, width: 5 })
+  start = plain.low_bits(bits, 5)
+  orbit = Orbit.follow(Affine.of(pattern), start) else return
+
+  var states: List<u64> = [start]
+  for length in 1..=32 {
+    for state in 0..=32 {
+      found = orbit.step_to(u64(state), u64(length), proof_only(pattern))
+      expect found == states.find(u64(state)).map(at => u64(at))
+    }
+
+    states.push(plain.step(pattern, states[length - 1]))
+  }
+}

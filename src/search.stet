@@ -15,6 +15,9 @@ import ./stream { Stream }
 
 part proofs/search
 
+// Multiplying a position takes about as long as stepping this many ticks for each of its bits.
+const multiplying_effort = 8
+
 pub type Search {
   pub readonly orbit: Orbit,
   ring: Ring,
@@ -129,6 +132,15 @@ pub fn Search.bytes(self) -> Int {
 
 pub fn Search.lookups(self) -> Int { @factors.sum(factor => factor.stride) }
 
+pub spec fn Search.baby_steps(self) -> Int { @factors.sum(factor => factor.baby_steps()) }
+
+// About how many ticks can be stepped through in the time that a reading takes.
+pub fn Search.effort(self) -> i128 {
+  claim @baby_steps() <= result <= 90 * @lookups()
+
+  @factors.sum(factor => factor.effort(@ring))
+}
+
 pub spec fn Search.factor_count(self) -> Int { @factors.size }
 
 // Returns none if the reading is off the cycle.
@@ -145,6 +157,7 @@ pub simd fn Search.ticks(self, reading: u64, period: u64) -> u64? {
   }
 
   claim Marks.find.calls.size + Slots.first_slot.calls.size <= @lookups()
+  claim Marks.find.calls.size <= @baby_steps()
   claim Sought.confirms.calls.size <= most_probes * @lookups()
   claim Slots.next_slot.calls.size <= most_probes * @lookups()
   claim Stream.block.calls.size <= @lookups() + extra_blocks * @factor_count()
@@ -177,6 +190,7 @@ pub simd fn Search.ticks(self, reading: u64, period: u64) -> u64? {
     invariant done == 1 or is_right_beside(modulus, position, ticks, smaller_orders)
     invariant Marks.find.calls.size + Slots.first_slot.calls.size
       <= @factors[at..].sum(searched => searched.stride)
+    invariant Marks.find.calls.size <= @factors[at..].sum(searched => searched.baby_steps())
     invariant Sought.confirms.calls.size
       <= most_probes * @factors[at..].sum(searched => searched.stride)
     invariant Slots.next_slot.calls.size
@@ -207,6 +221,48 @@ pub simd fn Search.ticks(self, reading: u64, period: u64) -> u64? {
 
   prove position == modulus.after(ticks)
   ticks
+}
+
+// Reads the first `length` ticks with no tables. Returns none if the reading isn't one of them.
+pub fn Search.step_to(
+  self,
+  reading: u64,
+  length: u64,
+  period: u64,
+  pattern: ProofOnly<Pattern>,
+) -> u64? {
+  proved require @is_for(period) and @orbit.follows(pattern) and length <= period
+  claim pattern.finds(@orbit.start, length, reading, result)
+  claim never panics
+
+  if length > multiplying_effort * @ring.modulus.degree and not @may_be_on_cycle(reading, period) {
+    spec count = pattern.count_to(@orbit.start, reading, length)
+    proof if count >= 0 { @orbit.follows_pattern(pattern, count) }
+    return none
+  }
+
+  @orbit.step_to(reading, length, pattern)
+}
+
+// The test that a search begins with, which soon rejects most states of other cycles.
+simd fn Search.may_be_on_cycle(self, reading: u64, period: u64) -> Bool {
+  proved require @is_for(period)
+  claim every ticks in 0..period {
+    @orbit.state_at(@orbit.modulus.after(ticks)) != reading or result
+  } by {
+    @orbit.modulus.ticks_on(ticks)
+  }
+
+  claim never panics
+
+  position = @orbit.position(reading) else return false
+  largest = @factors.last() else return true
+  spec count = @orbit.modulus.count_of(one_tick, position, period)
+  proof if count >= 0 {
+    lands_in_cycle(@orbit.modulus, period, largest.cycle.order, count)
+  }
+
+  largest.cycle.may_hold(@ring.times(position, period / u64(largest.cycle.order)))
 }
 
 pub simd fn Search.state_after(self, ticks: u64, pattern: Pattern) -> u64 {

@@ -15,7 +15,7 @@ part proofs/stretch
 pub type Length = u64 where it >= 1
 
 pub type Stretch {
-  orbit: Orbit,
+  pub readonly orbit: Orbit,
   ring: Ring,
   marks: Marks,
   first_mark: u64,  // In ticks.
@@ -83,6 +83,9 @@ pub fn Stretch.new(take orbit: Orbit, take ring: Ring, length: Length, share: Sh
 pub fn Stretch.cost(self) -> Cost {
   Cost { bytes: @orbit.bytes() + @ring.bytes() + @marks.size() * bytes_per_mark, lookups: @stride }
 }
+
+// About how many ticks can be stepped through in the time that a reading takes.
+pub fn Stretch.effort(self) -> i128 { @marks.effort(@stride) }
 
 // Returns none if the reading isn't one of these ticks.
 pub fn Stretch.ticks(

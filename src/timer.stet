@@ -414,6 +414,7 @@ pub inline fn Timer.ticks(self, reading: u64) -> u64 fails OffCycle {
   claim if succeeds and @is_proved() { @first_reaches(@start, reading, result) }
   claim timer_lookups_made() <= @work()
   claim Marks.find.calls.size <= @period  // Its baby steps never outnumber its present ticks.
+  claim before Orbit.step_to(length: ticks) { ticks <= 90 * @work() }
   claim never allocates
   claim never panics
   claim terminates
@@ -423,17 +424,25 @@ pub inline fn Timer.ticks(self, reading: u64) -> u64 fails OffCycle {
   found else fail OffCycle { state: reading }
 }
 
-// Returns none if the timer never shows the reading.
+// Returns none if the timer never shows the reading. Its tables may be for far more ticks than it
+// has, so it steps through them if that's quicker.
 inline fn Timer.find(self, reading: u64) -> u64? {
   claim if result is some(ticks) { ticks < @period }
   claim if @is_proved() { @pattern.finds(@start, @period, reading, result) }
   claim timer_lookups_made() <= @work()
   claim Marks.find.calls.size <= @period
+  claim before Orbit.step_to(length: ticks) { ticks <= 90 * @work() }
   claim never panics
 
   ticks = try match @tables {
-    :counter(counter) => some(counter.ticks(reading) catch _ { return none })
+    :counter(counter) => if counter.tables.method is :search(search) and @period < search.effort() {
+      search.step_to(reading, @period, counter.period, proof_only(@pattern))
+    } else {
+      some(counter.ticks(reading) catch _ { return none })
+    }
     :listing(own) => own.ticks(reading)
+    :stretch(own) if @period < own.effort() =>
+      own.orbit.step_to(reading, @period, proof_only(@pattern))
     :stretch(own) => own.ticks(
       reading,
       proof_only(@pattern),
