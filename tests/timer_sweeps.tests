@@ -1,0 +1,40 @@
+// Rising sweeps of a timer's length. Only a change that builds tables takes long, and only such a
+// change allocates.
+import lfsr { OffCycle, Pattern, Timer }
+import sim
+
+const galois_61 = Pattern { width: 61, taps: 0x27, form: :galois, shift: :left }
+const galois_64 = Pattern { width: 64, taps: 0x1b, form: :galois, shift: :left }
+
+// Lengthens a timer to `last`, and expects it to build tables no more than `most_builds` times.
+fn expect_sweep(edit timer: Timer, last: u64, step: u64, most_builds: Int) {
+  var builds = 0
+  while timer.period < last {
+    length = timer.period + min(step, last - timer.period)
+    if sim.bytes_allocated(() => timer.set_length(length)) > 0 { builds += 1 }
+    expect builds <= most_builds and timer.table_bytes() <= 16 * i128(length) + 32 * 1024
+  }
+}
+
+test "a 61-bit timer is lengthened by one tick, 1,000 times" {
+  var timer = Timer.with_length(galois_61, 1, 1_000_000_000, 1 << 20)
+  expect_sweep(edit timer, 1_000_001_000, step: 1, most_builds: 1)
+  expect timer.match_state == 0x61b_cfc7_da00_a53c
+  expect timer.ticks(0x14f8_0d8f_5340_a16e) == 1_000_000_000
+  expect timer.ticks(0xc37_9f8f_b401_4a78) fails OffCycle { state: 0xc37_9f8f_b401_4a78 }
+}
+
+test "a listed timer keeps to 16 bytes a tick as it's lengthened" {
+  var timer = Timer.with_length(galois_64, 1, 50_000, 1 << 20)
+  expect_sweep(edit timer, 51_000, step: 1, most_builds: 1)
+  expect timer.match_state == 0x4a41_df6e_7e4a_bbcb and timer.ticks(0xde32_ddde_6d32_aff6) == 50_000
+  expect timer.ticks(0x9483_bedc_fc95_7796) fails OffCycle { state: 0x9483_bedc_fc95_7796 }
+}
+
+test "a sweep goes right up to the longest that the limits can read, and no further" {
+  var timer = Timer.with_length(galois_61, 1, 65_218_999_000, 1 << 20)
+  expect_sweep(edit timer, 65_219_000_000, step: 1, most_builds: 1)
+  expect timer.set_length(65_219_000_001) fails :allowance_too_small(1_048_592)
+  expect timer.match_state == 0x1a9f_9521_df54_308d
+  expect timer.ticks(0x153f_2a43_bea8_613d) fails OffCycle { state: 0x153f_2a43_bea8_613d }
+}
