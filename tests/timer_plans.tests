@@ -1,6 +1,7 @@
 // What a timer pays, and when it's refused.
 import lfsr { Counter, OffCycle, Pattern, Refusal, Timer }
 import random
+import sim
 import /src/maximal
 import /src/plain
 
@@ -208,6 +209,42 @@ test "each change of length is answered, or refused, as a new timer would be" (
     expect timer.table_bytes() <= min(allowance, 16 * i128(greatest) + spare_bytes)
     expect timer.work() <= case.work_limit
     case.expect_readings(timer, edit rng)
+  }
+}
+
+// Half of these end at the least allowance, which is about as far as those limits can read.
+test "a rising sweep seldom builds tables, and ends about as a new timer would" (
+  drawn: Pattern,
+  is_longest: Bool,
+  seed: u64,
+) {
+  var rng = random.new(seed)
+  case = drawn_case(drawn, is_longest, edit rng) else return
+  some(:allowance_too_small(least)) = case.refusal(0) else return
+  allowance = least + rng.below(2) * Int(any_size(edit rng, 20))
+  if allowance > most_bytes { return }
+
+  span = min(max(1000, case.length / 100), case.length - 2)
+  step = span / 100 + 1 + rng.next() % (span / 4 + 1)
+  var timer = Case { ..case, length: case.length - span }.timer(allowance), builds = 0
+  while timer.period < case.length {
+    length = timer.period + min(step, case.length - timer.period)
+    if sim.bytes_allocated(() => timer.set_length(length)) > 0 { builds += 1 }
+
+    // Only the shortest timers take more, and theirs are the quickest to build.
+    expect builds <= if case.length < 4000 { 10 } else { 2 }
+    expect timer.table_bytes() <= min(allowance, 16 * i128(length) + spare_bytes)
+    expect timer.work() <= case.work_limit
+  }
+
+  expect timer.work() <= case.timer(allowance).work() * 3 / 2 + 1
+  case.expect_readings(timer, edit rng)
+
+  if case.length == period_of(case.pattern) { return }
+  if Case { ..case, length: case.length + 1 }.refusal(allowance) is some(refusal) {
+    expect timer.set_length(case.length + 1) fails Refusal(same) and same == refusal
+  } else {
+    expect timer.set_length(case.length + 1) succeeds
   }
 }
 

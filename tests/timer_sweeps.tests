@@ -1,5 +1,5 @@
 // Rising sweeps of a timer's length. Only a change that builds tables takes long, and only such a
-// change allocates.
+// change allocates. test/rising_sweeps.stet times them.
 import lfsr { OffCycle, Pattern, Timer }
 import sim
 
@@ -37,4 +37,18 @@ test "a sweep goes right up to the longest that the limits can read, and no furt
   expect timer.set_length(65_219_000_001) fails :allowance_too_small(1_048_592)
   expect timer.match_state == 0x1a9f_9521_df54_308d
   expect timer.ticks(0x153f_2a43_bea8_613d) fails OffCycle { state: 0x153f_2a43_bea8_613d }
+}
+
+// A mark on each tick takes all of the 16 bytes, and 32 KiB more would be for too few ticks.
+test "a long timer with a work limit of 1 is swept too" {
+  var timer = Timer.with_length(galois_61, 1, 300_000, 1 << 30, work_limit: 1)
+  expect_sweep(edit timer, 303_000, step: 1, most_builds: 1)
+  expect timer.work() == 1 and timer.ticks(timer.match_state) == 302_999
+}
+
+test "a sweep keeps a listing for as long as a new timer would have one" {
+  (last, allowance) = each((65_536, 1 << 20), (131_072, 1 << 30))
+  var timer = Timer.with_length(galois_61, 1, u64(last - 1000), allowance)
+  expect_sweep(edit timer, u64(last), step: 1, most_builds: 1)
+  expect timer.work() == 1
 }
