@@ -44,4 +44,5 @@ For changes of length:
 - A change to a length no greater than one that the timer has had keeps its tables, and takes a few microseconds at most. Setting the length that it has changes nothing.
 - Shortening leaves readings about as fast as just before the change, or faster. They may have been faster still when it last had that length.
 - A timer that reads by its counter's tables keeps them at every length. So one that was given by its match state is never refused for its limits, and isn't held to 16 bytes a tick.
-- Any other timer that's lengthened past its greatest length gets the tables that a new one would. It frees the old ones first, so the allowance holds during the change too.
+- Any other timer that outgrows its tables gets the kind that a new one would. They reach 1,024 ticks or an eightieth further, whichever is more, or as far as that kind can within the limits. Those that take baby steps reach at most half as far again. So its `table_bytes()` and `work()` can differ a little from a new timer's.
+- It frees the old ones first, so the allowance holds during the change too.

@@ -82,7 +82,9 @@ A timer is accepted under any limits that its free-running counter is, and its r
 
 **Given its match state, it pays for the whole cycle,** since its length isn't known yet. Its plan is accepted or refused just as the free-running counter's is, and making it takes one reading. So a 61-bit timer of a billion ticks fits in 1 MiB by its length, and by its match state needs a work limit of at least 536,870,912.
 
-**Changing its length is quick, up to the greatest that it has had.** That keeps its tables, and takes under a microsecond in test/timer_speed.stet. A greater length may need new tables, which takes as long as making a timer, each time. So make it with the greatest length that you'll need, and then shorten it. Its readings stay about as fast as at that greatest length, until it's so short that stepping through its ticks is faster. One that was given by its match state already has tables for every length.
+**Changing its length is quick, up to the greatest that it has had.** That keeps its tables, and takes under a microsecond in test/timer_speed.stet. Its readings stay about as fast as at that greatest length, until it's so short that stepping through its ticks is faster.
+
+**A greater length may need new tables,** which takes about as long as making a timer. They leave it room to grow, so a rising sweep over 1,000 ticks, or over a hundredth of its length, takes at most about 20 times as long as making its last timer, plus a few microseconds for each change. Most take about as long as making it once. Its readings are then about as fast as a new timer's. One that was given by its match state already has tables for every length.
 
 A change fails with the second, third or fourth refusal above, just as making a timer of that length with the same limits would. The timer is then as it was.
 
@@ -201,6 +203,7 @@ A search takes a difference by dividing the two readings, if there's room for th
 - That making a counter doesn't panic, and that it gets the faster tables whenever they fit.
 - That a timer is accepted whenever its counter is, that its refusals name the least, and that one given by its match state has just its counter's plan. Its speed is only measured, and test/short_timers.stet checks it at lengths from 2 up, for every kind of tables.
 - That a change of length is refused for its limits just when a new timer would be, and never if the timer was given by its match state. That the old tables are freed before the new ones are built, and that going back to a length allocates nothing.
+- That a rising sweep seldom builds tables, and leaves a timer with about as few lookups as a new one. test/rising_sweeps.stet checks its time.
 - That a lookup in a listing is short. It follows a chain of states, and the tests find none longer than 16.
 
 The tests compare with a row of flip-flops, on every state of every counter of up to 4 bits, and of random ones up to 11. Wider counters are compared with powers of their matrices. The faster tables are compared with stepping and with the search at each width. test/any_polynomial.stet builds them for every primitive polynomial at each of their widths up to 14 bits, and for 60 at each greater one. test/every_state.stet steps twelve counters through every remainder of every factor. Timers are compared in the same ways, on every state of every one of up to 3 bits, and of random ones up to 9, whose lengths are also changed.

@@ -91,13 +91,13 @@ pub fn Factor.new(take cycle: Cycle, share: Share) -> Factor {
     return Factor { cycle, stride: share.stride, giant_steps: :landmarks(Box.of(landmarks)) }
   }
 
-  marks = Marks.spaced(Ring(cycle.orbit.modulus), 0, share)
+  marks = Marks.spaced(Ring(cycle.orbit.modulus), 0, share, words: share.marks)
   Factor { cycle, stride: share.stride, giant_steps: :marks(marks) }
 }
 
 pub fn Factor.bytes(self) -> Int {
   match @giant_steps {
-    :marks(marks) => @cycle.bytes() + marks.size() * bytes_per_mark
+    :marks(marks) => @cycle.bytes() + marks.bytes()
     :landmarks(landmarks) => @cycle.bytes() + landmarks.bytes()
   }
 }

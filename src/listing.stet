@@ -53,6 +53,11 @@ pub fn cost_for(length: u64) -> Cost? {
   Cost { bytes: Int(length) * bytes_per_tick, lookups: 1 }
 }
 
+// The most ticks, up to `wanted`, that can be listed in this room.
+pub fn reach_within(wanted: u64, bytes: Int) -> u64 {
+  min(wanted, u64(min(bytes / bytes_per_tick, most_ticks)))
+}
+
 pub fn Listing.new(pattern: Pattern, start: u64, length: Size) -> Listing {
   require 1 <= length <= most_ticks
   claim result.serves(pattern, start, length)

@@ -7,8 +7,9 @@ import sorted
 import ./plan { Share, Stride }
 import ./ring { Modulus, Position, Ring }
 
-// A Mark, and a word of the filter.
-pub const bytes_per_mark = 12 + 4
+// A Mark, and a word of the filter. A table that's short of room may have fewer words than marks.
+pub const bytes_per_mark = 12 + bytes_per_word
+pub const bytes_per_word = 4
 
 const golden_ratio: u64 = 0x9e37_79b9_7f4a_7c15
 
@@ -30,8 +31,8 @@ pub type Marks {
   filter: List<u32>,
   by_position: List<Mark>,
   pub readonly positions: ProofOnly<List<Position>>,
-} where filter.size == by_position.size and 1 <= filter.size <= 1 << 32
-  claim @positions.size == @filter.size
+} where 1 <= filter.size <= by_position.size <= 1 << 32
+  claim @positions.size == @by_position.size
   claim every mark in @by_position {
     @positions.get(mark.number) == mark.position() and passes(@filter, mark.position())
   }
@@ -47,22 +48,22 @@ spec fn passes(filter: [u32], position: Position) -> Bool {
 }
 
 // The marks have to be numbered in order, from 0.
-pub fn Marks.new(take marks: List<Mark>) -> Marks {
-  require 1 <= marks.size <= 1 << 32
+pub fn Marks.new(take marks: List<Mark>, words: Size) -> Marks {
+  require 1 <= words <= marks.size <= 1 << 32
   proved require every at, mark in marks { mark.number == at }
-  claim result.size() == (old marks).size
+  claim result.size() == (old marks).size and result.bytes() == bytes_for((old marks).size, words)
   claim every at, mark in old marks { result.positions[at] == mark.position() }
 
   spec numbered = marks[..]
   spec positions = numbered.map(mark => mark.position())
 
   // In a loop of their own, these cache misses overlap.
-  var filter = List.filled(marks.size, u32(0))
+  var filter = List.filled(words, u32(0))
   for at, mark in marks {
-    invariant filter.size == marks.size
+    invariant filter.size == words
       and every done in 0..at { passes(filter, marks[done].position()) }
 
-    (word, bits) = filter_bits(mark.position(), marks.size)
+    (word, bits) = filter_bits(mark.position(), words)
     filter[word] |= bits
     prove every done in 0..at { passes(filter, marks[done].position()) }
   }
@@ -74,13 +75,13 @@ pub fn Marks.new(take marks: List<Mark>) -> Marks {
 }
 
 // Marks the position after `first` ticks, and then one for each giant step of a share's stride.
-pub fn Marks.spaced(ring: Ring, first: u64, share: Share) -> Marks {
-  claim result.size() == share.marks
+pub fn Marks.spaced(ring: Ring, first: u64, share: Share, words: Size) -> Marks {
+  claim result.size() == share.marks and result.bytes() == bytes_for(share.marks, words)
   claim every number, position in result.positions {
     position == ring.modulus.after(first + number * share.stride)
   }
 
-  Marks(giant_steps_in(ring, first, share))
+  Marks(giant_steps_in(ring, first, share), words)
 }
 
 fn giant_steps_in(ring: Ring, first: u64, share: Share) -> List<Mark> {
@@ -123,7 +124,13 @@ spec fn are_in_order(marks: [Mark]) -> Bool {
 pub fn Marks.size(self) -> Size {
   claim result == @positions.size and 1 <= result <= 1 << 32
 
-  @filter.size
+  @by_position.size
+}
+
+pub fn Marks.bytes(self) -> Int { bytes_for(@by_position.size, @filter.size) }
+
+pub fn bytes_for(marks: Size, words: Size) -> Int {
+  marks * bytes_per_mark - (marks - words) * bytes_per_word
 }
 
 // Returns the number of the mark at `position`.

@@ -4,7 +4,7 @@
 // meets a mark before it leaves them, and no mark has wrapped past the start.
 
 import ./cost { Cost }
-import ./marks { Marks, bytes_per_mark }
+import ./marks { Marks, bytes_per_mark, bytes_per_word }
 import ./orbit { Orbit }
 import ./pattern { Pattern }
 import ./plan { Share, Stride, few_lookups, max_marks }
@@ -48,6 +48,15 @@ pub fn least_cost(orbit: Orbit, ring: Ring, length: Length, work_limit: Int) -> 
   Cost { bytes: orbit.bytes() + ring.bytes() + marks * bytes_per_mark, lookups }
 }
 
+// The most ticks, up to `wanted`, that a table within the limits can read.
+pub fn reach_within(orbit: Orbit, ring: Ring, wanted: u64, limits: Cost) -> u64 {
+  u64(min(wanted, i128(most_marks(orbit, ring, limits)) * limits.lookups))
+}
+
+fn most_marks(orbit: Orbit, ring: Ring, limits: Cost) -> Int {
+  min((limits.bytes - orbit.bytes() - ring.bytes()) / bytes_per_mark, max_marks)
+}
+
 // Returns none if no table keeps to the limits. Spare room is spent until lookups are few.
 pub fn share_for(orbit: Orbit, ring: Ring, length: Length, limits: Cost) -> Share? {
   claim (result is not none) == least_cost(orbit, ring, length, limits.lookups).is_within(limits)
@@ -60,28 +69,36 @@ pub fn share_for(orbit: Orbit, ring: Ring, length: Length, limits: Cost) -> Shar
 
   if not least_cost(orbit, ring, length, limits.lookups).is_within(limits) { return none }
 
-  room = (limits.bytes - orbit.bytes() - ring.bytes()) / bytes_per_mark
   wanted = length.ceil_div(u64(min(limits.lookups, few_lookups)))
-  stride = length.ceil_div(min(wanted, u64(min(room, max_marks))))
+  stride = length.ceil_div(min(wanted, u64(most_marks(orbit, ring, limits))))
   Share { marks: Int(length.ceil_div(stride)), stride: Int(stride) }
 }
 
-pub fn Stretch.new(take orbit: Orbit, take ring: Ring, length: Length, share: Share) -> Stretch {
+// If the share would take more than `most_bytes`, its filter gives up the difference.
+pub fn Stretch.new(
+  take orbit: Orbit,
+  take ring: Ring,
+  length: Length,
+  share: Share,
+  most_bytes: Int,
+) -> Stretch {
   proved require ring.modulus == orbit.modulus and spans(share, length)
+  proved require orbit.bytes() + ring.bytes() + marks.bytes_for(share.marks, words: 1) <= most_bytes
   claim every pattern: Pattern {
     not (old orbit).follows(pattern) or result.serves(pattern, (old orbit).start, length)
   }
 
-  claim result.cost().bytes == bytes_for(old orbit, old ring, share)
+  claim result.cost().bytes <= min(bytes_for(old orbit, old ring, share), most_bytes)
   claim result.cost().lookups == share.stride
 
   first_mark = (length - 1) % u64(share.stride)
-  marks = Marks.spaced(ring, first_mark, share)
-  Stretch { orbit, ring, marks, first_mark, stride: share.stride }
+  room = most_bytes - orbit.bytes() - ring.bytes() - marks.bytes_for(share.marks, words: 0)
+  spaced = Marks.spaced(ring, first_mark, share, words: min(share.marks, room / bytes_per_word))
+  Stretch { orbit, ring, marks: spaced, first_mark, stride: share.stride }
 }
 
 pub fn Stretch.cost(self) -> Cost {
-  Cost { bytes: @orbit.bytes() + @ring.bytes() + @marks.size() * bytes_per_mark, lookups: @stride }
+  Cost { bytes: @orbit.bytes() + @ring.bytes() + @marks.bytes(), lookups: @stride }
 }
 
 // About how many ticks can be stepped through in the time that a reading takes.

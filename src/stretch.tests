@@ -18,7 +18,7 @@ test "every length and stride finds each of its ticks, and nothing else" {
   for length in 1..=cycle.size {
     for stride in 1..=length {
       share = Share { marks: length.ceil_div(stride), stride }
-      stretch = Stretch(orbit, Ring(orbit.modulus), u64(length), share)
+      stretch = Stretch(orbit, Ring(orbit.modulus), u64(length), share, 4096)
       for state in 0..=32 {
         found = stretch.ticks(
           u64(state),
@@ -31,6 +31,20 @@ test "every length and stride finds each of its ticks, and nothing else" {
 
       expect stretch.state_after(u64(length - 1), pattern) == cycle[length - 1]
     }
+  }
+}
+
+test "a Stretch that's short of room shrinks its filter, and still finds each tick" {
+  (pattern, share) = (patterns[0], Share { marks: 20, stride: 1 })
+  orbit = orbit_of(pattern, 0x11)
+  most_bytes = orbit.bytes() + Ring(orbit.modulus).bytes() + 20 * 12 + each(4, 40)
+  stretch = Stretch(orbit, Ring(orbit.modulus), 20, share, most_bytes)
+  expect stretch.cost().bytes == most_bytes
+
+  cycle = plain.cycle(pattern, 0x11) else panic("it's a cycle")
+  for ticks, state in cycle {
+    found = stretch.ticks(state, proof_only(pattern), proof_only(20), proof_only(u64(cycle.size)))
+    expect found == if ticks < 20 { u64(ticks) } else { none }
   }
 }
 

@@ -14,14 +14,14 @@ pub type Timer {
   pub readonly start: u64,
   pub readonly match_state: u64,
   pub readonly period: u64 where it >= 2,  // Its length, in ticks.
-  greatest_length: u64,                    // The greatest that it has had, which its tables cover.
+  reach: u64,                              // The ticks that its tables cover. It never falls.
   free_period: u64,
   limits: Cost,
   tables: TimerTables,
 }
-  claim @pattern.has_period(@start, @free_period) and @period <= @greatest_length <= @free_period
+  claim @pattern.has_period(@start, @free_period) and @period <= @reach <= @free_period
   claim @match_state == @pattern.after(@start, @period - 1)
-  claim @tables.serve(@pattern, @start, @greatest_length)
+  claim @tables.serve(@pattern, @start, @reach)
 
 // The free-running counter reads the whole cycle. The others read only the timer's part of it.
 type TimerTables = counter(Counter) | listing(Listing) | stretch(Stretch)
@@ -75,7 +75,6 @@ pub fn Timer.with_length(
 
   claim if succeeds {
     result.limits == Cost { bytes: allowance, lookups: work_limit }
-      and result.greatest_length == result.period
   }
 
   claim if succeeds { result.table_bytes() <= 16 * length + 32 * 1024 }
@@ -122,18 +121,9 @@ pub fn Timer.with_length(
   (free_period, limits) = (survey.period, Cost { bytes: allowance, lookups: work_limit })
   check_length(length, free_period)
 
-  tables = survey.for_length(length, limits)
-  match_state = tables.state_after(length - 1, pattern, proof_only(start), proof_only(length))
-  Timer {
-    pattern,
-    start,
-    match_state,
-    period: length,
-    greatest_length: length,
-    free_period,
-    limits,
-    tables,
-  }
+  (tables, reach) = survey.for_length(length, wanted: length, limits: limits)
+  match_state = tables.state_after(length - 1, pattern, proof_only(start), proof_only(reach))
+  Timer { pattern, start, match_state, period: length, reach, free_period, limits, tables }
 }
 
 fn check_length(length: u64, free_period: u64) fails Refusal | BadLength {
@@ -142,15 +132,22 @@ fn check_length(length: u64, free_period: u64) fails Refusal | BadLength {
 }
 
 // Takes the tables that the free-running counter would, unless they're refused, too large for the
-// length, or slower than the timer's own.
-fn Survey.for_length(take self, length: u64, limits: Cost) -> TimerTables fails Refusal {
-  proved require 2 <= length <= @period
-  claim if succeeds { result.serve(old @pattern, old @orbit.start, length) }
+// length, or slower than the timer's own. Returns them with their reach.
+//
+// The length chooses the kind of tables. A timer's own then go on toward `wanted` ticks, as far as
+// that kind can within the limits, so a new timer would be accepted at every length that they
+// reach.
+fn Survey.for_length(take self, length: u64, wanted: u64, limits: Cost) -> (TimerTables, u64)
+    fails Refusal {
+  proved require 2 <= length <= wanted <= min(@period, length + headroom(length))
+  claim if succeeds { length <= result.1 <= old @period }
+  claim if succeeds { result.0.serve(old @pattern, old @orbit.start, result.1) }
   claim if succeeds {
-    result.cost().is_within(limits) and result.cost().bytes <= bytes_per_mark * length + spare_bytes
+    result.0.cost().is_within(limits)
+      and result.0.cost().bytes <= bytes_per_mark * length + spare_bytes
   }
 
-  claim if succeeds and not result.is_proved() {
+  claim if succeeds and not result.0.is_proved() {
     may_be_only_tested(old @pattern, old @orbit.start)
   }
 
@@ -158,37 +155,50 @@ fn Survey.for_length(take self, length: u64, limits: Cost) -> TimerTables fails 
   claim if fails :allowance_too_small(bytes) { names_allowance(bytes, length, limits) }
   claim if fails :work_limit_too_low(lookups) { names_work_limit(lookups, length, limits) }
 
-  kept = kept_for(length, limits)
-  if @with_faster_tables(kept) is some(counter) { return :counter(counter) }
+  (period, kept) = (@period, kept_for(length, limits))
+  if @with_faster_tables(kept) is some(counter) { return (:counter(counter), period) }
 
   match @plan_length(length, limits) {
-    :listing => :listing(Listing(@pattern, @orbit.start, Int(length)))
-    :stretch(share) => :stretch(Stretch(take @orbit, take @ring, length, share))
-    :search(planned) => :counter(@with_search(planned, kept))
+    :listing => {
+      reach = listing.reach_within(wanted, kept.bytes)
+      (:listing(Listing(@pattern, @orbit.start, Int(reach))), reach)
+    }
+    :stretch(room) => {
+      // Its stride may grow with its reach, which would slow a short timer.
+      ahead = min(wanted - length, length / 2)
+      reach = stretch.reach_within(@orbit, @ring, length + ahead, room)
+      share = stretch.share_for(@orbit, @ring, reach, room) else panic("it's within reach")
+      (:stretch(Stretch(take @orbit, take @ring, reach, share, kept.bytes)), reach)
+    }
+    :search(planned) => (:counter(@with_search(planned, kept)), period)
   }
 }
+
+// How far a lengthened timer's tables try to go past its length. That's enough for a sweep over
+// 1,000 ticks or a hundredth, and too little to slow its readings.
+fn headroom(length: u64) -> u64 { max(1024, length / 80) }
 
 // The limits on what a timer of this length keeps.
 fn kept_for(length: u64, limits: Cost) -> Cost {
   Cost { ..limits, bytes: Int(min(i128(length) * bytes_per_mark + spare_bytes, limits.bytes)) }
 }
 
-// Tables that haven't been built yet, for a timer that doesn't get its counter's faster ones.
-type TimerPlan = listing | stretch(plan.Share) | search(SearchPlan)
+// Tables that haven't been built yet, for a timer that doesn't get its counter's faster ones. A
+// Stretch's holds the limits that it has to keep to.
+type TimerPlan = listing | stretch(Cost) | search(SearchPlan)
 
 spec fn TimerPlan.suits(self, survey: Survey, length: u64, limits: Cost) -> Bool {
   match self {
     :listing => listing.cost_for(length) is some(cost) and cost.is_within(limits)
-    :stretch(share) => stretch.spans(share, length)
-      and stretch.bytes_for(survey.orbit, survey.ring, share) <= limits.bytes
-      and share.stride <= limits.lookups
-    :search(planned) => planned.suits(survey, limits)
+    :stretch(room) => room.is_within(limits)
+      and stretch.least_cost(survey.orbit, survey.ring, length, room.lookups).is_within(room)
+    :search(planned) => planned.suits(survey, kept_for(length, limits))
   }
 }
 
 fn Survey.plan_length(self, length: u64, limits: Cost) -> TimerPlan fails Refusal {
   proved require 2 <= length <= @period
-  claim if succeeds { result.suits(self, length, kept_for(length, limits)) }
+  claim if succeeds { result.suits(self, length, limits) }
 
   claim succeeds or fails :allowance_too_small(_) | :work_limit_too_low(_)
   claim if fails :allowance_too_small(bytes) { names_allowance(bytes, length, limits) }
@@ -198,9 +208,10 @@ fn Survey.plan_length(self, length: u64, limits: Cost) -> TimerPlan fails Refusa
   if listed is some(cost) and cost.is_within(limits) { return :listing }
 
   planned = @plan_search(limits) catch refusal {
-    if stretch.share_for(@orbit, @ring, length, limits) is some(share) { return :stretch(share) }
+    stretched = stretch.least_cost(@orbit, @ring, length, limits.lookups)
+    if stretched.is_within(limits) { return :stretch(limits) }
 
-    least = lowered(refusal, stretch.least_cost(@orbit, @ring, length, limits.lookups), limits)
+    least = lowered(refusal, stretched, limits)
     fail if listed is some(cost) { lowered(least, cost, limits) } else { least }
   }
 
@@ -209,7 +220,7 @@ fn Survey.plan_length(self, length: u64, limits: Cost) -> TimerPlan fails Refusa
   if stretch.share_for(@orbit, @ring, length, same_room) is some(share)
       and (planned.cost.bytes > kept_for(length, limits).bytes
         or share.stride <= planned.cost.lookups / landmark_speedup) {
-    return :stretch(share)
+    return :stretch(same_room)
   }
 
   proof few_orders_are_large(@orders)
@@ -231,7 +242,7 @@ pub fn Timer.with_match_state(
 
   claim if succeeds {
     result.limits == Cost { bytes: allowance, lookups: work_limit }
-      and result.greatest_length == result.period
+      and result.reach == result.free_period
   }
 
   claim if succeeds {
@@ -273,7 +284,7 @@ pub fn Timer.with_match_state(
     start,
     match_state,
     period: last + 1,
-    greatest_length: last + 1,
+    reach: counter.period,
     free_period: counter.period,
     limits,
     tables: :counter(counter),
@@ -281,14 +292,12 @@ pub fn Timer.with_match_state(
 }
 
 // Has the timer reload every `length` ticks from now on, within the limits that it was made with.
-// That's quick unless it has never been so long, when it may have to build new tables.
+// That's quick unless it outgrows its tables. Its new ones then leave it room to grow further.
 pub fn Timer.set_length(edit self, length: u64) fails Refusal | BadLength {
   spec before = old self
   claim if fails or length == before.period { identical(self, before) }
   claim @pattern == before.pattern and @start == before.start and @limits == before.limits
-  claim if succeeds {
-    @period == length and @greatest_length == max(before.greatest_length, length)
-  }
+  claim if succeeds { @period == length and @reach >= max(before.reach, length) }
 
   // If it gets new tables, they're within what a new timer may keep.
   claim identical(@tables, before.tables)
@@ -296,7 +305,7 @@ pub fn Timer.set_length(edit self, length: u64) fails Refusal | BadLength {
   claim if before.is_proved() and not @is_proved() { may_be_only_tested(@pattern, @start) }
 
   // A length that it has had, or a shorter one, is accepted and builds nothing.
-  claim if 2 <= length <= before.greatest_length {
+  claim if 2 <= length <= before.reach {
     succeeds and identical(@tables, before.tables) and Timer.extend_tables never called
   }
 
@@ -310,41 +319,42 @@ pub fn Timer.set_length(edit self, length: u64) fails Refusal | BadLength {
   claim terminates
 
   check_length(length, @free_period)
-  if length > @greatest_length { @extend_tables(length) }
+  if length > @reach { @extend_tables(length) }
 
-  match_state =
-    @tables.state_after(length - 1, @pattern, proof_only(@start), proof_only(@greatest_length))
+  match_state = @tables.state_after(length - 1, @pattern, proof_only(@start), proof_only(@reach))
   (@period, @match_state) = (length, match_state)
 }
 
 fn Timer.extend_tables(edit self, length: u64) fails Refusal {
-  proved require @greatest_length < length <= @free_period
+  proved require @reach < length <= @free_period
 
   spec before = old self
   claim identical(
     self,
-    if fails { before } else { Timer { ..before, greatest_length: length, tables: @tables } },
+    if fails { before } else { Timer { ..before, reach: @reach, tables: @tables } },
   )
-  claim identical(@tables, before.tables) or @tables.cost().is_within(kept_for(length, @limits))
+  claim if succeeds { @reach >= length }
+  claim fails or @tables.cost().is_within(kept_for(length, @limits))
   claim if before.is_proved() and not @is_proved() { may_be_only_tested(@pattern, @start) }
 
   claim succeeds or fails :allowance_too_small(_) | :work_limit_too_low(_)
   claim if fails :allowance_too_small(bytes) { names_allowance(bytes, length, @limits) }
   claim if fails :work_limit_too_low(lookups) { names_work_limit(lookups, length, @limits) }
 
-  if @tables is not :counter(_) {
-    survey = Survey(@pattern, @start) catch _ { panic("the timer was made from these") }
-    proof has_one_period(@pattern, @start, survey.period)
-    if not survey.has_room_for_faster_tables(kept_for(length, @limits)) {
-      _ = survey.plan_length(length, @limits)
-    }
-
-    // It's too late to refuse now. The old tables go first, since both may not fit the allowance.
-    @tables = :listing(Listing(@pattern, @start, 1))
-    @tables = survey.for_length(length, @limits) catch _ { panic("tables that fit can be built") }
+  survey = Survey(@pattern, @start) catch _ { panic("the timer was made from these") }
+  proof has_one_period(@pattern, @start, survey.period)
+  if not survey.has_room_for_faster_tables(kept_for(length, @limits)) {
+    _ = survey.plan_length(length, @limits)
   }
 
-  @greatest_length = length
+  // It's too late to refuse now. The old tables go first, since both may not fit the allowance.
+  @tables = :listing(Listing(@pattern, @start, 1))
+  wanted = length + min(headroom(length), @free_period - length)
+  (tables, reach) = survey.for_length(length, wanted, @limits) catch _ {
+    panic("tables that fit can be built")
+  }
+
+  (@tables, @reach) = (tables, reach)
 }
 
 // The memory that the tables take.
@@ -443,12 +453,8 @@ inline fn Timer.find(self, reading: u64) -> u64? {
     :listing(own) => own.ticks(reading)
     :stretch(own) if @period < own.effort() =>
       own.orbit.step_to(reading, @period, proof_only(@pattern))
-    :stretch(own) => own.ticks(
-      reading,
-      proof_only(@pattern),
-      proof_only(@greatest_length),
-      proof_only(@free_period),
-    )
+    :stretch(own) =>
+      own.ticks(reading, proof_only(@pattern), proof_only(@reach), proof_only(@free_period))
   }
 
   proof if @is_proved() { @pattern.is_first(@start, @free_period, ticks) }
@@ -522,7 +528,7 @@ pub fn Timer.state_after(self, ticks: u64) -> u64 {
   claim terminates
 
   proof @goes_round(0, ticks)
-  @tables.state_after(ticks % @period, @pattern, proof_only(@start), proof_only(@greatest_length))
+  @tables.state_after(ticks % @period, @pattern, proof_only(@start), proof_only(@reach))
 }
 
 spec fn timer_lookups_made() -> Int { lookups_made() + Listing.ticks.calls.size }

@@ -169,6 +169,19 @@ test "a timer never holds its old tables beside its new ones" {
   expect held > allowance + allowance * 3 / 4
 }
 
+// The last has a mark on each tick, and a smaller filter.
+test "a lengthened timer's room to grow is counted in full" {
+  (length, work_limit) = each((50_000, 1), (1 << 24, 1000), (200_000, 1))
+  var timers = List<Timer>()
+  timers.reserve(2)
+  timers.push(Timer.with_length(maximal.galois(61), 1, 2, 8 << 20, work_limit))
+
+  requested = sim.bytes_allocated(() => timers[0].set_length(u64(length)))
+  held = sim.bytes_allocated(() => timers.push(copy timers[0]))
+  expect held <= timers[1].table_bytes() <= 16 * length + 32 * 1024
+  expect requested <= held + scratch_bytes
+}
+
 test "going back to any length up to the greatest allocates nothing" {
   (width, greatest) = each((61, 1000), (61, 1 << 30), (31, 1 << 30), (64, 1 << 30))
   var timer = Timer.with_length(maximal.galois(width), 1, 100, 1 << 20)
