@@ -45,4 +45,5 @@ For changes of length:
 - Shortening leaves readings about as fast as just before the change, or faster. They may have been faster still when it last had that length.
 - A timer that reads by its counter's tables keeps them at every length. So one that was given by its match state is never refused for its limits, and isn't held to 16 bytes a tick.
 - Any other timer that outgrows its tables gets the kind that a new one would. They reach 1,024 ticks or an eightieth further, whichever is more, or as far as that kind can within the limits. Those that take baby steps reach at most half as far again. So its `table_bytes()` and `work()` can differ a little from a new timer's.
-- It frees the old ones first, so the allowance holds during the change too.
+- A timer that's listed, and is within a 64th of the longest that could be, lists that many ticks, even if it's new. Any other listing stops a 64th short of that, unless its room to grow takes it all the way.
+- A timer that needs new tables frees the old ones first, so the allowance holds during the change too.

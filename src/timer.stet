@@ -160,7 +160,7 @@ fn Survey.for_length(take self, length: u64, wanted: u64, limits: Cost) -> (Time
 
   match @plan_length(length, limits) {
     :listing => {
-      reach = listing.reach_within(wanted, kept.bytes)
+      reach = min(listing.reach_within(length, wanted, limits.bytes), period)
       (:listing(Listing(@pattern, @orbit.start, Int(reach))), reach)
     }
     :stretch(room) => {

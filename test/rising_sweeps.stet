@@ -26,6 +26,7 @@ const sweeps: List<Sweep> = [
   Sweep { width: 61, taps: 0x27, last: 1002, allowance: 5200 },
   Sweep { width: 61, taps: 0x27, last: 66_000, allowance: mib },
   Sweep { width: 64, taps: 0x1b, last: 62_000, allowance: mib },
+  Sweep { width: 21, taps: 0x5, last: 131_200, allowance: 4 * mib },
   Sweep { width: 31, taps: 0x9, last: 131_200, allowance: 4 * mib },
   Sweep { width: 15, taps: 0x3, last: 1080, allowance: 1500 },
   Sweep { width: 31, taps: 0x9, last: 16_800_000, allowance: mib },

@@ -52,3 +52,12 @@ test "a sweep keeps a listing for as long as a new timer would have one" {
   expect_sweep(edit timer, u64(last), step: 1, most_builds: 1)
   expect timer.work() == 1
 }
+
+// The last timer takes a search, which is built in a fortieth of the time of such a listing.
+test "a sweep that passes the longest listing builds no other listing first" {
+  pattern = Pattern { width: 21, taps: 0x5, form: :galois, shift: :left }
+  var timer = Timer.with_length(pattern, 1, each(128_000, 129_000, 129_800), 4 << 20)
+  timer.set_length(129_800)
+  expect_sweep(edit timer, 131_100, step: 100, most_builds: 1)
+  expect timer.work() > 1
+}
