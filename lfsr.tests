@@ -149,3 +149,8 @@ test "a generous allowance doesn't swap a table of landmarks for a larger and sl
   pattern = Pattern { width: 47, taps: 0x21, form: :galois, shift: :left }
   expect Counter(pattern, 1, allowance: each(1 << 18, 1 << 22)).table_bytes() < 1 << 17
 }
+
+test "a 19-bit counter gets the faster tables in the allowance that README.md gives" {
+  pattern = Pattern { width: 19, taps: 0x27, form: :galois, shift: :left }
+  expect Counter(pattern, 1, 57 * 1024, work_limit: 2).ticks(0x7b9a5) == 500_000
+}
