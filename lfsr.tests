@@ -1,3 +1,4 @@
+import ./src/maximal
 import ./src/plain
 
 type SmallWidth = Int where 5 <= it <= 11
@@ -150,7 +151,57 @@ test "a generous allowance doesn't swap a table of landmarks for a larger and sl
   expect Counter(pattern, 1, allowance: each(1 << 18, 1 << 22)).table_bytes() < 1 << 17
 }
 
+const readme: [u8] = embed "README.md"
+
+// What README.md says that a width's faster tables take.
+data Listed { width: Int, bytes: Size, lookups: Size }
+
+fn numbers_in(cell: Str) -> List<F64> {
+  cell.split(',').map(word => word.trim().to_float() else panic("a cell lists numbers"))
+}
+
+// A row has widths, their sizes in KiB or one size for them all, and the lookups.
+fn listed_tables() -> List<Listed> {
+  text = readme.utf8() else panic("it's text")
+  table_text = text.cut_text("| Widths | KiB | Lookups |").1 else panic("README.md has the table")
+
+  var listed = List<Listed>()
+  for row in table_text.cut_text("\n\n").0.lines()[2..] {
+    cells = row.split('|').list()
+    (widths, sizes, lookups) = (numbers_in(cells[1]), numbers_in(cells[2]), numbers_in(cells[3]))
+    expect sizes.size == 1 or sizes.size == widths.size
+    for at, width in widths {
+      bytes = whole(sizes[at % sizes.size] * 1024.0)
+      listed.push(Listed { width: whole(width), bytes, lookups: whole(lookups[0]) })
+    }
+  }
+
+  listed
+}
+
+fn whole(number: F64) -> Int { number.floor().to_int() else panic("it's small") }
+
+test "README.md's sizes are enough for the faster tables, and within a KiB of what they take" {
+  listed = each(listed_tables())
+  (pattern, start) = maximal.Drawn { width: listed.width, seed: 1 }.counter()
+  expect Counter(pattern, start, listed.bytes).tables.method is not :search(_)
+
+  counter = Counter(pattern, start, listed.bytes, listed.lookups)
+  expect counter.tables.method is not :search(_) and counter.work() == listed.lookups
+  expect counter.table_bytes() > listed.bytes - 1024
+  expect Counter(pattern, start, 1 << 30, listed.lookups).table_bytes() == counter.table_bytes()
+}
+
+test "README.md lists just the widths that have faster tables" {
+  width = each(2..=64)
+  survey = Survey(maximal.galois(width), 1)
+  expect listed_tables().count(listed => listed.width == width)
+    == least_costs(width, survey.orders).size
+}
+
 test "a 19-bit counter gets the faster tables in the allowance that README.md gives" {
   pattern = Pattern { width: 19, taps: 0x27, form: :galois, shift: :left }
-  expect Counter(pattern, 1, 57 * 1024, work_limit: 2).ticks(0x7b9a5) == 500_000
+  allowance =
+    listed_tables().first_where(listed => listed.width == 19)?.bytes else panic("it's listed")
+  expect Counter(pattern, 1, allowance, work_limit: 2).ticks(0x7b9a5) == 500_000
 }
