@@ -93,15 +93,16 @@ The allowance covers everything that a counter keeps on the heap, apart from the
 
 Any counter can be read by a search in each prime power of its period. One with the longest period for its width gets faster tables if the width suits them and they fit both limits. The answers are the same either way.
 
-| Widths | Tables | Factors |
-|-|-:|-|
-| Even, up to 16 | 3.3 KiB | 2^(n/2) + 1 and 2^(n/2) - 1, in whole tables (src/byte_halves.stet). |
-| 18, 22, 26, 30 | 12 to 210 KiB | The same (src/halves.stet). |
-| 20, 24, 28, 32 | 18 to 55 KiB | The second of those is split again, and the first takes doublings for its baby steps (src/byte_quarters.stet). |
-| 36 to 64, by fours | Up to 1.6 MiB | Both are split (src/quarters.stet). |
-| Odd primes, up to 23 | 11 to 57 KiB | One or two primes, and the larger takes doublings (src/wheel.stet). |
+| Widths | KiB | Lookups | Factors |
+|-|-|-:|-|
+| 2, 4, 6, 8, 10, 12, 14, 16 | 3.3 | 3 | 2^(n/2) + 1 and 2^(n/2) - 1, in whole tables (src/byte_halves.stet). |
+| 18, 22, 26, 30 | 13, 26, 62, 210 | 3 | The same (src/halves.stet). |
+| 20, 24, 28, 32 | 19, 23, 27, 55 | 4 | The second of those is split again, and the first takes doublings for its baby steps (src/byte_quarters.stet). |
+| 20, 24, 28, 32 | 17, 38, 110, 402 | 3 | If only those fit, as at a work limit of 3, these widths take src/halves.stet's tables. |
+| 36, 40, 44, 48, 52, 56, 60, 64 | 34, 46, 70, 69, 128, 1605, 345, 998 | 18 | Both are split (src/quarters.stet). |
+| 3, 5, 7, 11, 13, 17, 19, 23 | 12, 12, 13, 13, 17, 52, 154, 57 | 2 | One or two primes, and the larger takes doublings (src/wheel.stet). |
 
-The widths 20, 24, 28 and 32 take src/halves.stet's tables instead if only those fit, as at a work limit of 3.
+The sizes are in the order of the widths, and are rounded up. So that allowance gets the faster tables, if the work limit is at least their lookups. A little less may do too, with slower delays.
 
 These times are from test/full_size.stet, on one core of a shared x86-64 server. The counters have the longest period for their width.
 
@@ -200,7 +201,7 @@ A search takes a difference by dividing the two readings, if there's room for th
 - The counts and differences at the widths listed above, which src/wheel.stet and src/quarters.stet read. For a timer that reads by those, that includes its delays and which states it rejects.
 - That `table_bytes()` covers what's really on the heap. It's worked out from the lengths of a counter's lists, and a fixed size for each record. The tests compare it with the heap at every size of the faster tables, and for searches from the least allowance up. They check the scratch space too, and that no list has spare capacity.
 - That a plan is refused only if neither the faster tables nor the search's plan keep to its limits, and that the refusal names the least that would be accepted.
-- That making a counter doesn't panic, and that it gets the faster tables whenever they fit.
+- That making a counter doesn't panic, and that it gets the faster tables whenever they fit. The tests read their sizes from the table above.
 - That a timer is accepted whenever its counter is, that its refusals name the least, and that one given by its match state has just its counter's plan. Its speed is only measured, and test/short_timers.stet checks it at lengths from 2 up, for every kind of tables.
 - That a change of length is refused for its limits just when a new timer would be, and never if the timer was given by its match state. That the old tables are freed before the new ones are built, and that going back to a length allocates nothing.
 - That a rising sweep seldom builds tables, and leaves a timer with about as few lookups as a new one. test/rising_sweeps.stet checks its time.
