@@ -163,7 +163,7 @@ Two timers with the same pattern, start and length answer alike, so a changed ti
 - `table_bytes()` is within the allowance. For a timer that was given its length, it's also within 16 bytes a tick of its greatest length, plus 32 KiB. That `table_bytes()` covers what's really on the heap is only tested.
 - `work()` is within the work limit. A reading or a delay makes at most `work()` lookups, and a difference twice that.
 - A counter's search of a large factor scans ahead for marked states, called landmarks, and looks up only those. For each of `work()`, a reading scans at most 810 ticks, passes at most 128 table slots, and checks at most 128 likely matches. It may scan 72,900 more ticks for each factor. A difference takes at most twice as much.
-- A timer's reading takes no more single baby steps, each with its lookup, than the timer now has ticks. If it steps through its ticks instead, they're at most 90 for each of `work()`.
+- A timer's reading takes no more single baby steps, each with its lookup, than the timer now has ticks. That leaves out scans for landmarks. If it steps through its ticks instead, they're at most 90 for each of `work()`.
 
 Those limits count lookups and scans, not time. The arithmetic around them, and the work inside one lookup, are only proved to end.
 
@@ -182,7 +182,7 @@ When a timer is made or changed, if its start is on a cycle:
 When a timer's length is changed:
 - If the change is accepted, the timer has that length, with the same pattern, start and limits.
 - A change that's refused, or that's to the length that it has, leaves the whole timer as it was.
-- A length from 2 up to the greatest that it has had is accepted, and leaves its tables as they were.
+- A length from 2 up to the greatest that it has had is accepted, and leaves its tables as they were. If it was given by its match state, so is any up to the free-running period.
 
 When a plan is refused, the refusal names a greater allowance or work limit than was given. How much is enough is only partly proved:
 - **A timer that's given a length,** new or changed, is never refused for its limits if they meet the rule under "Given its length, a timer pays only for that". Nor does a refusal name more than that rule needs.
@@ -203,7 +203,7 @@ A search takes a difference by dividing the two readings, if there's room for th
 - That a plan is refused only if neither the faster tables nor the search's plan keep to its limits, and that the refusal names the least that would be accepted.
 - That making a counter doesn't panic, and that it gets the faster tables whenever they fit. The tests read their sizes from the table above.
 - That a timer is accepted whenever its counter is, that its refusals name the least, and that one given by its match state has just its counter's plan. Its speed is only measured, and test/short_timers.stet checks it at lengths from 2 up, for every kind of tables.
-- That a change of length is refused for its limits just when a new timer would be, and never if the timer was given by its match state. That the old tables are freed before the new ones are built, and that going back to a length allocates nothing.
+- That a change of length is refused for its limits just when a new timer would be. That the old tables are freed before the new ones are built, and that going back to a length allocates nothing.
 - That a rising sweep seldom builds tables, and leaves a timer with about as few lookups as a new one. test/rising_sweeps.stet checks its time.
 - That a lookup in a listing is short. It follows a chain of states, and the tests find none longer than 16.
 

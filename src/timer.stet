@@ -424,6 +424,7 @@ pub inline fn Timer.ticks(self, reading: u64) -> u64 fails OffCycle {
   claim if succeeds and @is_proved() { @first_reaches(@start, reading, result) }
   claim timer_lookups_made() <= @work()
   claim Marks.find.calls.size <= @period  // Its baby steps never outnumber its present ticks.
+  claim Orbit.step_to.calls.size <= 1
   claim before Orbit.step_to(length: ticks) { ticks <= 90 * @work() }
   claim never allocates
   claim never panics
@@ -441,6 +442,7 @@ inline fn Timer.find(self, reading: u64) -> u64? {
   claim if @is_proved() { @pattern.finds(@start, @period, reading, result) }
   claim timer_lookups_made() <= @work()
   claim Marks.find.calls.size <= @period
+  claim Orbit.step_to.calls.size <= 1
   claim before Orbit.step_to(length: ticks) { ticks <= 90 * @work() }
   claim never panics
 
