@@ -134,6 +134,7 @@ pub fn Orbit.step_to(self, reading: u64, length: u64, pattern: ProofOnly<Pattern
   for ticks in 0..length {
     invariant position == @modulus.after(ticks) and (count < 0 or ticks <= count)
 
+    // Each position is that of the pattern's state after as many ticks.
     proof {
       @follows_pattern(pattern, ticks)
       @modulus.ticks_on(ticks)
