@@ -202,7 +202,7 @@ A search takes a difference by dividing the two readings, if there's room for th
 - That `table_bytes()` covers what's really on the heap. It's worked out from the lengths of a counter's lists, and a fixed size for each record. The tests compare it with the heap at every size of the faster tables, and for searches from the least allowance up. They check the scratch space too, and that no list has spare capacity.
 - That a plan is refused only if neither the faster tables nor the search's plan keep to its limits, and that the refusal names the least that would be accepted.
 - That making a counter doesn't panic, and that it gets the faster tables whenever they fit. The tests read their sizes from the table above.
-- That a timer is accepted whenever its counter is, that its refusals name the least, and that one given by its match state has just its counter's plan. Its speed is only measured, and test/short_timers.stet checks it at lengths from 2 up, for every kind of tables.
+- That a timer is accepted whenever its counter is, that its refusals name the least, and that one given by its match state has just its counter's plan. Its speed is only measured, and test/short_timers.sh checks it in an optimized build, at lengths from 2 up, for every kind of tables.
 - That a change of length is refused for its limits just when a new timer would be. That the old tables are freed before the new ones are built, and that going back to a length allocates nothing.
 - That a rising sweep seldom builds tables, and leaves a timer with about as few lookups as a new one. test/rising_sweeps.stet checks its time.
 - That a lookup in a listing is short. It follows a chain of states, and the tests find none longer than 16.

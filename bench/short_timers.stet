@@ -1,5 +1,5 @@
 // Checks that a timer's readings take no more time than its present length calls for, and that
-// shortening it doesn't slow them.
+// shortening it doesn't slow them. test/short_timers.sh builds and runs it.
 import lfsr { Counter, Pattern, Timer }
 import random
 
