@@ -65,6 +65,21 @@ test "the textbook counter has 65,535 states, and zero isn't one" {
   expect counter.ticks(0x1_ace1) fails OffCycle { state: 0x1_ace1 }
 }
 
+test "a counter of one bit has two states" {
+  pattern = Pattern { width: 1, taps: 1, form: :fibonacci, shift: :left, inverted: 1 }
+  counter = Counter(pattern, 0, 4096)
+  expect counter.period == 2 and counter.ticks_between(1, 0) == 1
+  expect counter.start_for_delay(target: 0, delay: 1) == 1
+  expect counter.start_for_delay(target: 0, delay: 2) fails DelayTooLong { longest: 1 }
+}
+
+test "a ring counter whose start repeats has a shorter period" {
+  counter = Counter(Pattern { width: 8, taps: 0x80, form: :fibonacci, shift: :left }, 0x11, 4096)
+  expect counter.period == 4 and counter.ticks(0x88) == 3 and counter.ticks_between(0x88, 0x22) == 2
+  expect counter.start_for_delay(target: 0x11, delay: 3) == 0x22
+  for state in [u64(0x01), 0x33] { expect counter.ticks(state) fails OffCycle { state } }
+}
+
 test "a pattern or a start that makes no counter is refused" {
   expect Counter(Pattern { ..textbook, width: 15 }, 1, 4096) fails :pattern_too_wide
   expect Counter(Pattern { ..textbook, inverted: 1 << 16 }, 1, 4096) fails :pattern_too_wide

@@ -65,3 +65,21 @@ test "any counter's refusal names the least that's accepted" (
   pattern = plain.trimmed(Pattern { ..drawn, taps })
   if plain.step(pattern, 1) != 1 { expect_least_named(pattern, work_limit) }
 }
+
+fn refusal_text(pattern: Pattern, start: u64, work_limit: Size = lfsr.default_work_limit) -> Text {
+  _ = Counter(pattern, start, 4096, work_limit) catch refusal { return "{refusal}" }
+  panic("it's refused")
+}
+
+test "a refusal's text says what's wrong" {
+  pattern = Pattern { width: 16, taps: 0xb400, form: :galois, shift: :right }
+  expect refusal_text(Pattern { ..pattern, width: 15 }, 1)
+    == "the pattern's taps or inverted bits don't fit its width"
+  expect refusal_text(pattern, 0x1_0000) == "the start doesn't fit the pattern's width"
+  expect refusal_text(pattern, 0) == "the counter never leaves its start"
+  expect refusal_text(pattern, 1, work_limit: 2)
+    == "work_limit has to be at least 3 for this counter"
+
+  drops_a_bit = Pattern { width: 5, taps: 0x0c, form: :fibonacci, shift: :left }
+  expect refusal_text(drops_a_bit, 0x19) == "the counter never comes back to its start"
+}

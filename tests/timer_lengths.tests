@@ -112,3 +112,44 @@ test "a timer with its counter's search is shortened to 100 ticks" {
   expect timer.match_state == 0xd8_0000_0000 and timer.ticks(0x6c0) == 70
   expect timer.ticks(0x1b0_0000_0000) fails OffCycle { state: 0x1b0_0000_0000 }
 }
+
+test "a Johnson timer is lengthened to its whole cycle, and no further" {
+  pattern = Pattern { width: 64, taps: 1 << 63, form: :fibonacci, shift: :left, inverted: 1 }
+  state: u64 = 0xffff_ffff_ffff_fffe
+  var timer = Timer.with_match_state(pattern, 0, u64.max_value(), 16 << 10)
+  expect timer.period == 65
+  expect timer.ticks(state) fails OffCycle { state }
+
+  timer.set_length(128)
+  expect timer.ticks(state) == 65 and timer.match_state == 1 << 63
+  expect timer.set_length(129) fails BadLength { longest: 128 }
+}
+
+test "a timer rejects the states in its room to grow, and is read as its tables change" {
+  pattern = Pattern { width: 31, taps: 0x4800_0000, form: :fibonacci, shift: :left }
+  var timer = Timer.with_length(pattern, 0x7fff_ffff, 1000, 1 << 20)
+  timer.set_length(1001)
+  expect timer.match_state == 0x7ff1_c700
+  for state in [u64(0x7fe3_8e00), 0x1f1c_9001] {
+    expect timer.ticks(state) fails OffCycle { state }
+  }
+
+  timer.set_length(1_000_000)
+  expect timer.match_state == 0x7561_abde and timer.ticks(0x1f1c_9001) == 1500
+
+  timer.set_length(1_000_000_000)
+  expect timer.match_state == 0x5dad_7e32 and timer.ticks(0x6ac3_57bd) == 1_000_000
+
+  timer.set_length(500)
+  expect timer.match_state == 0x7f8f_fff8 and timer.ticks_between(0x7f8f_fff8, timer.start) == 1
+  expect timer.ticks(0x7f1f_fff0) fails OffCycle { state: 0x7f1f_fff0 }
+}
+
+test "a timer that fills its allowance can be shortened, and go back, but not grow" {
+  var timer = Timer.with_length(galois_64, 1, 10, 160)
+  expect timer.set_length(11) fails :allowance_too_small(176)
+  timer.set_length(2)
+  timer.set_length(10)
+  expect timer.match_state == 0x200 and timer.ticks(0x200) == 9
+  expect timer.ticks(0x400) fails OffCycle { state: 0x400 }
+}
