@@ -11,14 +11,13 @@ pub module
 import ./src/affine { Affine }
 import ./src/cost { Cost }
 import ./src/factor { Cycle }
+import ./src/faster { FasterPlan }
 import ./src/field { Field }
 import ./src/landmarks { Sought, most_probes }
 import ./src/listing { Listing }
 import ./src/math/numbers { product }
 import ./src/marks { Marks, bytes_per_mark }
-import ./src/method {
-  Method, Tables, blocks_scanned, fastest, least_costs, lookups_made, powers_beside, slots_passed,
-}
+import ./src/method { Method, Tables, blocks_scanned, lookups_made, powers_beside, slots_passed }
 import ./src/orbit { Orbit }
 import ./src/pattern as wiring
 import ./src/period as periods
@@ -193,13 +192,15 @@ fn Survey.with_tables(take self, limits: Cost) -> Counter fails Refusal {
 
 // Returns none if it takes a Search to keep to the limits.
 fn Survey.with_faster_tables(self, limits: Cost) -> Counter? {
-  tables = try fastest(try @field, @orders, limits)
+  tables = try (try @plan_faster(limits)).build(try @field, @orders, limits)
   Counter { pattern: @pattern, period: @period, start: proof_only(@orbit.start), tables }
 }
 
-// Whether `with_faster_tables` would build any.
-fn Survey.has_room_for_faster_tables(self, limits: Cost) -> Bool {
-  @field is not none and least_costs(@pattern.width, @orders).any(cost => cost.is_within(limits))
+// The fastest tables that keep to both limits, or none if that takes a Search.
+fn Survey.plan_faster(self, limits: Cost) -> FasterPlan? {
+  if @field is none { return none }
+  faster.plans_for(@pattern.width, @orders)
+    .first_where(planned => planned.least_limits.is_within(limits))
 }
 
 // A Search that hasn't been built yet.
@@ -241,7 +242,9 @@ fn Survey.plan_search(self, limits: Cost) -> SearchPlan fails Refusal {
     }
 
     if @field is not none {
-      for cost in least_costs(@pattern.width, @orders) { refusal = lowered(refusal, cost, limits) }
+      for other in faster.plans_for(@pattern.width, @orders) {
+        refusal = lowered(refusal, other.least_limits, limits)
+      }
     }
 
     fail refusal

@@ -211,7 +211,7 @@ test "README.md lists just the widths that have faster tables" {
   width = each(2..=64)
   survey = Survey(maximal.galois(width), 1)
   expect listed_tables().count(listed => listed.width == width)
-    == least_costs(width, survey.orders).size
+    == faster.plans_for(width, survey.orders).size
 }
 
 test "a 19-bit counter gets the faster tables in the allowance that README.md gives" {

@@ -1,8 +1,9 @@
-// The ways to read a counter, and the choice among them.
+// The ways to read a counter.
 //
 // They all find a count's remainder by each factor of the period in that factor's table, and join
 // the answers. A Search reads any counter. The others are many times faster, but need the longest
-// period, a width that suits them, and room for tables of a fixed size.
+// period, a width that suits them, and room for tables of a fixed size. src/faster.stet chooses
+// among those.
 
 import ./byte_halves { ByteHalves }
 import ./byte_pairs { BytePairs }
@@ -13,11 +14,10 @@ import ./halves { Halves }
 import ./landmarks { Slots, Sought, extra_blocks, most_probes }
 import ./marks { Marks }
 import ./pairs { Pairs }
-import ./pattern { Pattern, Width, all_bits }
+import ./pattern { Pattern }
 import ./perfect { PerfectHash }
-import ./period { Order }
-import ./powers { Powers, least_bytes, widest_digits }
-import ./quarters { Factoring, Quarters }
+import ./powers { Powers, widest_digits }
+import ./quarters { Quarters }
 import ./search { Search }
 import ./stream { Stream }
 import ./wheel { Wheel }
@@ -60,75 +60,12 @@ pub spec fn Method.serves(self, pattern: Pattern, start: u64, period: u64) -> Bo
 // The other methods are only tested.
 pub spec fn Method.is_proved(self) -> Bool { self is not :quarters(_) | :wheel(_) }
 
-// Builds the fastest tables that keep to both limits, or returns none if it takes a Search.
-pub fn fastest(field: Field, orders: [Order], limits: Cost) -> Tables? {
-  claim if result is some(tables) {
-    tables.bytes() <= limits.bytes and tables.method.cost().lookups <= limits.lookups
-  }
-
-  claim if result is some(tables) { tables.serve(field.pattern, field.start, field.period()) }
-  claim if result is some(tables) and not tables.method.is_proved() {
-    field.width is 3 | 5 | 7 | 11 | 13 | 17 | 19 | 23 or field.width >= 36 and field.width % 4 == 0
-  }
-
-  if byte_halves.suits(field.width) and byte_halves.fixed_cost.is_within(limits) {
-    return Tables { method: :byte_halves(Box.of(try ByteHalves.of(field))), powers: none }
-  }
-
-  if powers_beside(field, byte_quarters.cost_for(field.width), limits) is some(powers) {
-    return Tables { method: :byte_quarters(Box.of(try ByteQuarters.of(powers, orders))), powers }
-  }
-
-  if powers_beside(field, halves.cost_for(field.width), limits) is some(powers) {
-    return Tables { method: :halves(Box.of(try Halves.of(field))), powers }
-  }
-
-  if Factoring.of(field.width, orders) is some(factoring)
-      and powers_beside(field, factoring.cost(), limits) is some(powers) {
-    return Tables { method: :quarters(Box.of(try Quarters.of(powers, factoring))), powers }
-  }
-
-  if powers_beside(field, wheel.cost_for(field.width, orders), limits) is some(powers) {
-    return Tables { method: :wheel(Box.of(try Wheel.of(powers, orders))), powers }
-  }
-
-  none
-}
-
-// The least limits under which `fastest` would try each method that suits this width.
-pub fn least_costs(width: Width, orders: [Order]) -> List<Cost> {
-  proved require every order in orders { order <= all_bits(width) }
-  claim every cost in result { cost.bytes <= 132 * 1024 + 16 * all_bits(width) }
-  claim every cost in result { cost.lookups >= 1 }
-
-  if byte_halves.suits(width) { return [byte_halves.fixed_cost] }
-
-  var costs = List<Cost>()
-  for planned in [
-    byte_quarters.cost_for(width),
-    halves.cost_for(width),
-    Factoring.of(width, orders)?.cost(),
-    wheel.cost_for(width, orders),
-  ] {
-    if planned is some(used) {
-      costs.push(Cost { ..used, bytes: used.bytes + least_bytes(width) })
-    }
-  }
-
-  costs
-}
-
-// Builds Powers in the room that a method leaves, unless it's over a limit or leaves too little.
-pub fn powers_beside(field: Field, method_cost: Cost?, limits: Cost) -> Powers? {
+// Builds Powers in the room that a method leaves, unless that's too little.
+pub fn powers_beside(field: Field, used: Cost, limits: Cost) -> Powers? {
   claim if result is some(powers) {
-    powers.field.value == field
-      and method_cost is some(planned)
-      and planned.bytes + powers.bytes() <= limits.bytes
-      and planned.lookups <= limits.lookups
+    powers.field.value == field and used.bytes + powers.bytes() <= limits.bytes
   }
 
-  used = try method_cost
-  if not used.is_within(limits) { return none }
   Powers(field, try widest_digits(field.width, limits.bytes - used.bytes))
 }
 

@@ -62,7 +62,7 @@ pub type Factoring {
   large: u32 where it >= 1,
   classes: Classes,
 }
-  claim @width >= 36 and @small * @large <= (1 << (@width / 2)) + 1
+  claim @width >= 36 and @width % 4 == 0 and @small * @large <= (1 << (@width / 2)) + 1
   claim @classes.factor() <= @large
 
 // Chooses the factoring with the smallest tables, or returns none if this method doesn't suit.

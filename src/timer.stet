@@ -343,7 +343,7 @@ fn Timer.extend_tables(edit self, length: u64) fails Refusal {
 
   survey = Survey(@pattern, @start) catch _ { panic("the timer was made from these") }
   proof has_one_period(@pattern, @start, survey.period)
-  if not survey.has_room_for_faster_tables(kept_for(length, @limits)) {
+  if survey.plan_faster(kept_for(length, @limits)) is none {
     _ = survey.plan_length(length, @limits)
   }
 
