@@ -26,6 +26,7 @@ import ./src/remainders
 import ./src/ring { Ring }
 import ./src/search { Search, are_cycles_of, cycles_of, fixed_bytes, planned_bytes }
 import ./src/stretch { Stretch }
+import ./src/timer_tables { FreeRun, TimerTables, timer_lookups_made }
 
 part src/timer, src/proofs/lfsr, src/proofs/timer
 
@@ -131,7 +132,13 @@ pub fn Counter.new(
 
   survey = Survey(pattern, start)
   proof has_one_period(pattern, start, survey.period)
-  survey.with_tables(Cost { bytes: allowance, lookups: work_limit })
+  Counter.of(survey, Cost { bytes: allowance, lookups: work_limit })
+}
+
+fn Counter.of(take survey: Survey, limits: Cost) -> Counter fails Refusal {
+  spec start = survey.orbit.start
+  (pattern, period) = (survey.pattern, survey.period)
+  Counter { pattern, period, start: proof_only(start), tables: survey.with_tables(limits) }
 }
 
 // What's known of a counter before any tables are chosen for it.
@@ -148,8 +155,8 @@ type Survey {
   claim @period == product(@orders) and numbers.is_factoring(@orders, @period)
   claim if @field is some(field) { field.is_of(@pattern, @orbit.start, @period) }
 
-spec fn Survey.describes(self, counter: Counter) -> Bool {
-  counter.pattern == @pattern and counter.start == @orbit.start and counter.period == @period
+spec fn Survey.run(self) -> FreeRun {
+  FreeRun { pattern: @pattern, start: @orbit.start, period: @period }
 }
 
 fn Survey.new(pattern: Pattern, start: u64) -> Survey fails Refusal {
@@ -183,17 +190,16 @@ fn Survey.new(pattern: Pattern, start: u64) -> Survey fails Refusal {
   Survey { pattern, orbit, ring, period, orders, field }
 }
 
-fn Survey.with_tables(take self, limits: Cost) -> Counter fails Refusal {
-  if @with_faster_tables(limits) is some(counter) { return counter }
+fn Survey.with_tables(take self, limits: Cost) -> Tables fails Refusal {
+  if @with_faster_tables(limits) is some(tables) { return tables }
 
   planned = @plan_search(limits)
   @with_search(planned, limits)
 }
 
 // Returns none if it takes a Search to keep to the limits.
-fn Survey.with_faster_tables(self, limits: Cost) -> Counter? {
-  tables = try (try @plan_faster(limits)).build(try @field, @orders, limits)
-  Counter { pattern: @pattern, period: @period, start: proof_only(@orbit.start), tables }
+fn Survey.with_faster_tables(self, limits: Cost) -> Tables? {
+  (try @plan_faster(limits)).build(try @field, @orders, limits)
 }
 
 // The fastest tables that keep to both limits, or none if that takes a Search.
@@ -255,17 +261,16 @@ fn Survey.plan_search(self, limits: Cost) -> SearchPlan fails Refusal {
   SearchPlan { cycles, shares, cost: Cost { bytes, lookups } }
 }
 
-fn Survey.with_search(take self, take planned: SearchPlan, limits: Cost) -> Counter {
+fn Survey.with_search(take self, take planned: SearchPlan, limits: Cost) -> Tables {
   proved require planned.suits(self, limits)
-  claim (old self).describes(result) and result.is_proved()
-  claim result.table_bytes() <= limits.bytes and result.work() <= limits.lookups
+  claim result.serve(old @pattern, old @orbit.start, old @period) and result.method.is_proved()
+  claim result.bytes() <= limits.bytes and result.method.cost().lookups <= limits.lookups
 
-  Survey { pattern, orbit, ring, period, orders, field } = take self
-  spec start = orbit.start
+  Survey { orbit, ring, orders, field, .. } = take self
   method: Method =
     :search(Search(orbit, ring, take planned.cycles, planned.shares, proof_only(orders)))
   powers = if field is some(longest) { powers_beside(longest, method.cost(), limits) } else { none }
-  Counter { pattern, period, start: proof_only(start), tables: Tables { method, powers } }
+  Tables { method, powers }
 }
 
 // Has a refused plan name what some other tables take, if that's less to ask for.

@@ -85,6 +85,11 @@ pub spec fn Method.searched_factors(self) -> Int {
   if self is :search(search) { search.factor_count() } else { 0 }
 }
 
+// The most that a reading takes one at a time, with a lookup for each.
+pub spec fn Method.baby_steps(self) -> Int {
+  if self is :search(search) { search.baby_steps() } else { 0 }
+}
+
 // A pair's logarithm is three lookups.
 pub spec fn lookups_made() -> Int {
   Marks.find.calls.size
@@ -118,6 +123,7 @@ pub inline fn Method.ticks(
   claim never panics
   claim if @is_proved() { is_answer(pattern, start, reading, result) }
   claim lookups_made() <= @cost().lookups
+  claim Marks.find.calls.size <= @baby_steps()
   claim Sought.confirms.calls.size <= most_probes * @cost().lookups
   claim slots_passed() <= most_probes * @cost().lookups
   claim blocks_scanned() <= @most_blocks()
@@ -152,6 +158,29 @@ pub inline fn Method.ticks(
       answer
     }
   }
+}
+
+// About how many ticks can be stepped through in the time that a reading takes. Stepping never
+// pays beside a faster method.
+pub inline fn Method.effort(self) -> i128 {
+  if self is :search(search) { search.effort() } else { 0 }
+}
+
+// Steps from the start to the reading. Returns none if it isn't among the first `length` ticks.
+pub inline fn Method.step_to(
+  self,
+  reading: u64,
+  length: u64,
+  period: u64,
+  pattern: ProofOnly<Pattern>,
+  start: ProofOnly<u64>,
+) -> u64? {
+  proved require @serves(pattern, start, period) and length <= period and length < @effort()
+  claim pattern.finds(start, length, reading, result)
+  claim never panics
+
+  :search(search) = self else never
+  search.step_to(reading, length, period, pattern)
 }
 
 pub spec fn is_answer(pattern: Pattern, start: u64, reading: u64, answer: u64?) -> Bool {

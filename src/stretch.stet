@@ -131,6 +131,18 @@ pub fn Stretch.ticks(
   mark.checked_sub(u64(baby_steps))
 }
 
+// Reads the first `length` ticks with no marks. Returns none if the reading isn't one of them.
+pub inline fn Stretch.step_to(
+  self,
+  reading: u64,
+  length: u64,
+  pattern: ProofOnly<Pattern>,
+) -> u64? {
+  proved require @orbit.follows(pattern)
+
+  @orbit.step_to(reading, length, pattern)
+}
+
 pub simd fn Stretch.state_after(self, ticks: u64, pattern: Pattern) -> u64 {
   proved require @orbit.follows(pattern)
   claim result == pattern.after(@orbit.start, ticks)

@@ -14,25 +14,13 @@ pub type Timer {
   pub readonly start: u64,
   pub readonly match_state: u64,
   pub readonly period: u64 where it >= 2,  // Its length, in ticks.
-  reach: u64,                              // The ticks that its tables cover. It never falls.
   free_period: u64,
   limits: Cost,
-  tables: TimerTables,
+  tables: TimerTables,  // Their reach never falls.
 }
-  claim @pattern.has_period(@start, @free_period) and @period <= @reach <= @free_period
+  claim @pattern.has_period(@start, @free_period) and @period <= @tables.reach <= @free_period
   claim @match_state == @pattern.after(@start, @period - 1)
-  claim @tables.serve(@pattern, @start, @reach)
-
-// The free-running counter reads the whole cycle. The others read only the timer's part of it.
-type TimerTables = counter(Counter) | listing(Listing) | stretch(Stretch)
-
-spec fn TimerTables.serve(self, pattern: Pattern, start: u64, length: Int) -> Bool {
-  match self {
-    :counter(counter) => counter.pattern == pattern and counter.start == start
-    :listing(own) => own.serves(pattern, start, length)
-    :stretch(own) => own.serves(pattern, start, length)
-  }
-}
+  claim @tables.run == FreeRun { pattern: @pattern, start: @start, period: @free_period }
 
 // What a timer that's given by its length may keep, beside a mark for each tick.
 const spare_bytes = 32 * 1024
@@ -121,9 +109,9 @@ pub fn Timer.with_length(
   (free_period, limits) = (survey.period, Cost { bytes: allowance, lookups: work_limit })
   check_length(length, free_period)
 
-  (tables, reach) = survey.for_length(length, wanted: length, limits: limits)
-  match_state = tables.state_after(length - 1, pattern, proof_only(start), proof_only(reach))
-  Timer { pattern, start, match_state, period: length, reach, free_period, limits, tables }
+  tables = survey.for_length(length, wanted: length, limits: limits)
+  match_state = tables.state_after(length - 1, pattern)
+  Timer { pattern, start, match_state, period: length, free_period, limits, tables }
 }
 
 fn check_length(length: u64, free_period: u64) fails Refusal | BadLength {
@@ -132,22 +120,21 @@ fn check_length(length: u64, free_period: u64) fails Refusal | BadLength {
 }
 
 // Takes the tables that the free-running counter would, unless they're refused, too large for the
-// length, or slower than the timer's own. Returns them with their reach.
+// length, or slower than the timer's own.
 //
 // The length chooses the kind of tables. A timer's own then go on toward `wanted` ticks, as far as
 // that kind can within the limits, so a new timer would be accepted at every length that they
 // reach.
-fn Survey.for_length(take self, length: u64, wanted: u64, limits: Cost) -> (TimerTables, u64)
+fn Survey.for_length(take self, length: u64, wanted: u64, limits: Cost) -> TimerTables
     fails Refusal {
   proved require 2 <= length <= wanted <= min(@period, length + headroom(length))
-  claim if succeeds { length <= result.1 <= old @period }
-  claim if succeeds { result.0.serve(old @pattern, old @orbit.start, result.1) }
+  claim if succeeds { length <= result.reach <= old @period }
+  claim if succeeds { result.run == (old self).run() }
   claim if succeeds {
-    result.0.cost().is_within(limits)
-      and result.0.cost().bytes <= bytes_per_mark * length + spare_bytes
+    result.cost().is_within(limits) and result.cost().bytes <= bytes_per_mark * length + spare_bytes
   }
 
-  claim if succeeds and not result.0.is_proved() {
+  claim if succeeds and not result.is_proved() {
     may_be_only_tested(old @pattern, old @orbit.start)
   }
 
@@ -155,22 +142,26 @@ fn Survey.for_length(take self, length: u64, wanted: u64, limits: Cost) -> (Time
   claim if fails :allowance_too_small(bytes) { names_allowance(bytes, length, limits) }
   claim if fails :work_limit_too_low(lookups) { names_work_limit(lookups, length, limits) }
 
+  spec run = @run()
   (period, kept) = (@period, kept_for(length, limits))
-  if @with_faster_tables(kept) is some(counter) { return (:counter(counter), period) }
+  if @with_faster_tables(kept) is some(tables) {
+    return TimerTables(:counter(tables), period, proof_only(run))
+  }
 
   match @plan_length(length, limits) {
     :listing => {
       reach = min(listing.reach_within(length, wanted, limits.bytes), period)
-      (:listing(Listing(@pattern, @orbit.start, Int(reach))), reach)
+      TimerTables(:listing(Listing(@pattern, @orbit.start, Int(reach))), reach, proof_only(run))
     }
     :stretch(room) => {
       // Its stride may grow with its reach, which would slow a short timer.
       ahead = min(wanted - length, length / 2)
       reach = stretch.reach_within(@orbit, @ring, length + ahead, room)
       share = stretch.share_for(@orbit, @ring, reach, room) else panic("it's within reach")
-      (:stretch(Stretch(take @orbit, take @ring, reach, share, kept.bytes)), reach)
+      own = Stretch(take @orbit, take @ring, reach, share, kept.bytes)
+      TimerTables(:stretch(own), reach, proof_only(run))
     }
-    :search(planned) => (:counter(@with_search(planned, kept)), period)
+    :search(planned) => TimerTables(:counter(@with_search(planned, kept)), period, proof_only(run))
   }
 }
 
@@ -242,7 +233,7 @@ pub fn Timer.with_match_state(
 
   claim if succeeds {
     result.limits == Cost { bytes: allowance, lookups: work_limit }
-      and result.reach == result.free_period
+      and result.tables.reach == result.free_period
   }
 
   claim if succeeds {
@@ -274,21 +265,15 @@ pub fn Timer.with_match_state(
   if match_state == start { fail Refusal.start_is_stuck }
 
   limits = Cost { bytes: allowance, lookups: work_limit }
-  counter = survey.with_tables(limits)
+  counter = Counter.of(survey, limits)
   last = counter.ticks(match_state)
 
   // Some counters' counts are only tested, and all that the timer does rests on this one.
   if counter.state_after(last) != match_state { panic("a count reaches its reading") }
-  Timer {
-    pattern,
-    start,
-    match_state,
-    period: last + 1,
-    reach: counter.period,
-    free_period: counter.period,
-    limits,
-    tables: :counter(counter),
-  }
+  free_period = counter.period
+  spec run = FreeRun { pattern, start, period: free_period }
+  tables = TimerTables(:counter(take counter.tables), free_period, proof_only(run))
+  Timer { pattern, start, match_state, period: last + 1, free_period, limits, tables }
 }
 
 // Has the timer reload every `length` ticks from now on, within the limits that it was made with.
@@ -297,7 +282,9 @@ pub fn Timer.set_length(edit self, length: u64) fails Refusal | BadLength {
   spec before = old self
   claim if fails or length == before.period { identical(self, before) }
   claim @pattern == before.pattern and @start == before.start and @limits == before.limits
-  claim if succeeds { @period == length and @reach >= max(before.reach, length) }
+  claim if succeeds {
+    @period == length and @tables.reach >= max(before.tables.reach, length)
+  }
 
   // If it gets new tables, they're within what a new timer may keep.
   claim identical(@tables, before.tables)
@@ -305,7 +292,7 @@ pub fn Timer.set_length(edit self, length: u64) fails Refusal | BadLength {
   claim if before.is_proved() and not @is_proved() { may_be_only_tested(@pattern, @start) }
 
   // A length that it has had, or a shorter one, is accepted and builds nothing.
-  claim if 2 <= length <= before.reach {
+  claim if 2 <= length <= before.tables.reach {
     succeeds and identical(@tables, before.tables) and Timer.extend_tables never called
   }
 
@@ -319,21 +306,18 @@ pub fn Timer.set_length(edit self, length: u64) fails Refusal | BadLength {
   claim terminates
 
   check_length(length, @free_period)
-  if length > @reach { @extend_tables(length) }
+  if length > @tables.reach { @extend_tables(length) }
 
-  match_state = @tables.state_after(length - 1, @pattern, proof_only(@start), proof_only(@reach))
+  match_state = @tables.state_after(length - 1, @pattern)
   (@period, @match_state) = (length, match_state)
 }
 
 fn Timer.extend_tables(edit self, length: u64) fails Refusal {
-  proved require @reach < length <= @free_period
+  proved require @tables.reach < length <= @free_period
 
   spec before = old self
-  claim identical(
-    self,
-    if fails { before } else { Timer { ..before, reach: @reach, tables: @tables } },
-  )
-  claim if succeeds { @reach >= length }
+  claim identical(self, if fails { before } else { Timer { ..before, tables: @tables } })
+  claim if succeeds { @tables.reach >= length }
   claim fails or @tables.cost().is_within(kept_for(length, @limits))
   claim if before.is_proved() and not @is_proved() { may_be_only_tested(@pattern, @start) }
 
@@ -348,13 +332,13 @@ fn Timer.extend_tables(edit self, length: u64) fails Refusal {
   }
 
   // It's too late to refuse now. The old tables go first, since both may not fit the allowance.
-  @tables = :listing(Listing(@pattern, @start, 1))
+  @tables.clear()
   wanted = length + min(headroom(length), @free_period - length)
-  (tables, reach) = survey.for_length(length, wanted, @limits) catch _ {
+  tables = survey.for_length(length, wanted, @limits) catch _ {
     panic("tables that fit can be built")
   }
 
-  (@tables, @reach) = (tables, reach)
+  @tables = tables
 }
 
 // The memory that the tables take.
@@ -446,19 +430,9 @@ inline fn Timer.find(self, reading: u64) -> u64? {
   claim before Orbit.step_to(length: ticks) { ticks <= 90 * @work() }
   claim never panics
 
-  ticks = try match @tables {
-    :counter(counter) => if counter.tables.method is :search(search) and @period < search.effort() {
-      search.step_to(reading, @period, counter.period, proof_only(@pattern))
-    } else {
-      some(counter.ticks(reading) catch _ { return none })
-    }
-    :listing(own) => own.ticks(reading)
-    :stretch(own) if @period < own.effort() =>
-      own.orbit.step_to(reading, @period, proof_only(@pattern))
-    :stretch(own) =>
-      own.ticks(reading, proof_only(@pattern), proof_only(@reach), proof_only(@free_period))
-  }
+  if @period < @tables.effort() { return @tables.step_to(reading, @period) }
 
+  ticks = try @tables.ticks(reading)
   proof if @is_proved() { @pattern.is_first(@start, @free_period, ticks) }
   if ticks < @period { ticks } else { none }
 }
@@ -530,37 +504,5 @@ pub fn Timer.state_after(self, ticks: u64) -> u64 {
   claim terminates
 
   proof @goes_round(0, ticks)
-  @tables.state_after(ticks % @period, @pattern, proof_only(@start), proof_only(@reach))
-}
-
-spec fn timer_lookups_made() -> Int { lookups_made() + Listing.ticks.calls.size }
-
-spec fn TimerTables.is_proved(self) -> Bool {
-  if self is :counter(counter) { counter.is_proved() } else { true }
-}
-
-fn TimerTables.cost(self) -> Cost {
-  match self {
-    :counter(counter) => Cost { bytes: counter.table_bytes(), lookups: counter.work() }
-    :listing(own) => own.cost()
-    :stretch(own) => own.cost()
-  }
-}
-
-fn TimerTables.state_after(
-  self,
-  ticks: u64,
-  pattern: Pattern,
-  start: ProofOnly<u64>,
-  length: ProofOnly<u64>,
-) -> u64 {
-  proved require @serve(pattern, start, length) and ticks < length
-  claim result == pattern.after(start, ticks)
-  claim never panics
-
-  match self {
-    :counter(counter) => counter.state_after(ticks)
-    :listing(own) => own.state_after(ticks)
-    :stretch(own) => own.state_after(ticks, pattern)
-  }
+  @tables.state_after(ticks % @period, @pattern)
 }
