@@ -28,7 +28,7 @@ import ./src/search { Search, are_cycles_of, cycles_of, fixed_bytes, planned_byt
 import ./src/stretch { Stretch }
 import ./src/timer_tables { FreeRun, TimerTables, timer_lookups_made }
 
-part src/timer, src/proofs/lfsr, src/proofs/timer
+part src/promises, src/timer, src/proofs/lfsr, src/proofs/timer
 
 pub type Pattern = wiring.Pattern
 pub type Width = wiring.Width
@@ -102,29 +102,26 @@ pub fn Counter.new(
 
   // These are the only counters whose counts may be just tested.
   claim if succeeds and not result.is_proved() {
-    result.period == (1 << pattern.width) - 1
-      and (pattern.width is 3 | 5 | 7 | 11 | 13 | 17 | 19 | 23
-        or pattern.width >= 36 and pattern.width % 4 == 0)
+    is_tested_width(pattern.width) and result.period == (1 << pattern.width) - 1
   }
 
   // Each refusal of a pattern or a start is made just when its cause holds.
-  spec has_masks = pattern.holds(pattern.taps) and pattern.holds(pattern.inverted)
-  claim (fails :pattern_too_wide) == not has_masks
-  claim (fails :start_too_wide) == (has_masks and not pattern.holds(start))
-  claim (fails :start_is_stuck)
-    == (has_masks and pattern.holds(start) and pattern.step(start) == start)
-  claim if fails :start_never_returns { pattern.never_returns(start) }
+  claim if first_fault(pattern, start) is some(fault) {
+    fails Refusal(refusal) and refusal == fault
+  }
+
+  claim if fails Refusal(refusal) { blames_rightly(refusal, pattern, start) }
 
   // A plan is refused only by naming more than was given, and never more than a whole table takes.
   claim if fails :allowance_too_small(bytes) {
     allowance < bytes and every period in 1..1 << 64 {
-      not pattern.has_period(start, period) or bytes <= 132 * 1024 + bytes_per_mark * period
+      not pattern.has_period(start, period) or bytes <= ample_allowance(period)
     }
   }
 
   claim if fails :work_limit_too_low(lookups) {
     work_limit < lookups and every period in 1..1 << 64 {
-      not pattern.has_period(start, period) or lookups <= 64 + period / (1 << 32)
+      not pattern.has_period(start, period) or lookups <= ample_work_limit(period)
     }
   }
 
@@ -160,13 +157,12 @@ spec fn Survey.run(self) -> FreeRun {
 }
 
 fn Survey.new(pattern: Pattern, start: u64) -> Survey fails Refusal {
-  spec has_masks = pattern.holds(pattern.taps) and pattern.holds(pattern.inverted)
   claim if succeeds { result.pattern == pattern and result.orbit.start == start }
-  claim (fails :pattern_too_wide) == not has_masks
-  claim (fails :start_too_wide) == (has_masks and not pattern.holds(start))
-  claim (fails :start_is_stuck)
-    == (has_masks and pattern.holds(start) and pattern.step(start) == start)
-  claim if fails :start_never_returns { pattern.never_returns(start) }
+  claim if first_fault(pattern, start) is some(fault) {
+    fails Refusal(refusal) and refusal == fault
+  }
+
+  claim if fails Refusal(refusal) { blames_rightly(refusal, pattern, start) }
   claim never fails :allowance_too_small(_) | :work_limit_too_low(_)
 
   if not pattern.holds(pattern.taps | pattern.inverted) { fail :pattern_too_wide }
@@ -230,11 +226,11 @@ fn Survey.plan_search(self, limits: Cost) -> SearchPlan fails Refusal {
 
   claim succeeds or fails :allowance_too_small(_) | :work_limit_too_low(_)
   claim if fails :allowance_too_small(bytes) {
-    limits.bytes < bytes <= 132 * 1024 + bytes_per_mark * @period and limits.lookups >= 1
+    limits.bytes < bytes <= ample_allowance(@period) and limits.lookups >= 1
   }
 
   claim if fails :work_limit_too_low(lookups) {
-    limits.lookups < lookups <= 64 + @period / (1 << 32)
+    limits.lookups < lookups <= ample_work_limit(@period)
   }
 
   proof numbers.sum_is_within_product(@orders)

@@ -1,6 +1,7 @@
 // The faster methods that a longest cycle can have: which suit its width, what each needs, and how
 // it's built.
 
+import ../lfsr { ample_allowance, is_tested_width }
 import ./byte_halves { ByteHalves }
 import ./byte_quarters { ByteQuarters }
 import ./cost { Cost }
@@ -21,7 +22,7 @@ pub type FasterPlan { kind: Kind, pub readonly least_limits: Cost }
 // A plan for each method that suits this width, with the fastest first.
 pub fn plans_for(width: Width, orders: [Order]) -> List<FasterPlan> {
   proved require every order in orders { order <= all_bits(width) }
-  claim every plan in result { plan.least_limits.bytes <= 132 * 1024 + 16 * all_bits(width) }
+  claim every plan in result { plan.least_limits.bytes <= ample_allowance(all_bits(width)) }
   claim every plan in result { plan.least_limits.lookups >= 1 }
 
   var kinds: List<Kind> = [:byte_halves, :byte_quarters, :halves, :wheel]
@@ -50,7 +51,7 @@ fn Kind.cost(self, width: Width, orders: [Order]) -> Cost? {
 // That cost, with the smallest Powers if the method needs any.
 fn Kind.least_limits(self, width: Width, orders: [Order]) -> Cost? {
   proved require every order in orders { order <= all_bits(width) }
-  claim if result is some(least) { least.bytes <= 132 * 1024 + 16 * all_bits(width) }
+  claim if result is some(least) { least.bytes <= ample_allowance(all_bits(width)) }
   claim if result is some(least) { least.lookups >= 1 }
 
   used = try @cost(width, orders)
@@ -65,9 +66,7 @@ pub fn FasterPlan.build(self, field: Field, orders: [Order], limits: Cost) -> Ta
   }
 
   claim if result is some(tables) { tables.serve(field.pattern, field.start, field.period()) }
-  claim if result is some(tables) and not tables.method.is_proved() {
-    field.width is 3 | 5 | 7 | 11 | 13 | 17 | 19 | 23 or field.width >= 36 and field.width % 4 == 0
-  }
+  claim if result is some(tables) and not tables.method.is_proved() { is_tested_width(field.width) }
 
   used = try @kind.cost(field.width, orders)
   if not used.is_within(limits) { return none }

@@ -29,25 +29,6 @@ const spare_bytes = 32 * 1024
 // to be faster if it takes this many times fewer.
 const landmark_speedup = 128
 
-// Whether the free-running counter is one of those whose counts may be just tested.
-spec fn may_be_only_tested(pattern: Pattern, start: u64) -> Bool {
-  pattern.has_period(start, wiring.all_bits(pattern.width))
-    and (pattern.width is 3 | 5 | 7 | 11 | 13 | 17 | 19 | 23
-      or pattern.width >= 36 and pattern.width % 4 == 0)
-}
-
-// A refused plan names more than was given, and no more than the length needs.
-spec fn names_allowance(bytes: Int, length: u64, limits: Cost) -> Bool {
-  limits.bytes < bytes
-    and limits.lookups >= 1
-    and (length > limits.lookups * (1 << 32)
-      or bytes <= 16 * length.ceil_div(u64(limits.lookups)) + 32 * 1024)
-}
-
-spec fn names_work_limit(lookups: Int, length: u64, limits: Cost) -> Bool {
-  limits.lookups < lookups and (lookups - 1) * (1 << 32) < length
-}
-
 // Builds a timer that reads `start` at tick 0, and again every `length` ticks. The limits mean what
 // they do for `Counter.new`, but the timer only has to pay for its length.
 pub fn Timer.with_length(
@@ -65,7 +46,7 @@ pub fn Timer.with_length(
     result.limits == Cost { bytes: allowance, lookups: work_limit }
   }
 
-  claim if succeeds { result.table_bytes() <= 16 * length + 32 * 1024 }
+  claim if succeeds { result.table_bytes() <= most_kept(length) }
   claim if succeeds {
     result.pattern == pattern and result.start == start and result.period == length
   }
@@ -73,17 +54,17 @@ pub fn Timer.with_length(
   claim if succeeds and not result.is_proved() { may_be_only_tested(pattern, start) }
 
   // A pattern or a start is refused as a counter's is, whatever the length.
-  spec has_masks = pattern.holds(pattern.taps) and pattern.holds(pattern.inverted)
-  spec fits = has_masks and pattern.holds(start)
-  spec is_stuck = pattern.step(start) == start
-  claim (fails :pattern_too_wide) == not has_masks
-  claim (fails :start_too_wide) == (has_masks and not pattern.holds(start))
-  claim if fits and is_stuck { fails :start_is_stuck }
-  claim if fails :start_never_returns { pattern.never_returns(start) }
+  claim if first_fault(pattern, start) is some(fault) {
+    fails Refusal(refusal) and refusal == fault
+  }
+
+  claim if fails Refusal(refusal) {
+    blames_rightly(refusal, pattern, start) or refusal is :start_is_stuck and length == 1
+  }
 
   // Then the length is, whatever the limits.
   claim every period in 2..1 << 64 {
-    if fits and not is_stuck and pattern.has_period(start, period) {
+    if first_fault(pattern, start) is none and pattern.has_period(start, period) {
       (fails :start_is_stuck) == (length == 1)
         and (fails BadLength) == (length == 0 or length > period)
         and if fails BadLength { longest } { longest == period }
@@ -92,16 +73,10 @@ pub fn Timer.with_length(
 
   // A plan is refused only by naming more than was given, and no more than the length needs.
   claim if fails :allowance_too_small(bytes) {
-    allowance < bytes
-      and work_limit >= 1
-      and (length > work_limit * (1 << 32)
-        or bytes <= 16 * length.ceil_div(u64(work_limit)) + 32 * 1024)
+    names_allowance(bytes, length, allowance, work_limit)
   }
 
-  claim if fails :work_limit_too_low(lookups) {
-    work_limit < lookups and (lookups - 1) * (1 << 32) < length
-  }
-
+  claim if fails :work_limit_too_low(lookups) { names_work_limit(lookups, length, work_limit) }
   claim terminates
 
   survey = Survey(pattern, start)
@@ -139,8 +114,11 @@ fn Survey.for_length(take self, length: u64, wanted: u64, limits: Cost) -> Timer
   }
 
   claim succeeds or fails :allowance_too_small(_) | :work_limit_too_low(_)
-  claim if fails :allowance_too_small(bytes) { names_allowance(bytes, length, limits) }
-  claim if fails :work_limit_too_low(lookups) { names_work_limit(lookups, length, limits) }
+  claim if fails :allowance_too_small(bytes) {
+    names_allowance(bytes, length, limits.bytes, limits.lookups)
+  }
+
+  claim if fails :work_limit_too_low(lookups) { names_work_limit(lookups, length, limits.lookups) }
 
   spec run = @run()
   (period, kept) = (@period, kept_for(length, limits))
@@ -192,8 +170,11 @@ fn Survey.plan_length(self, length: u64, limits: Cost) -> TimerPlan fails Refusa
   claim if succeeds { result.suits(self, length, limits) }
 
   claim succeeds or fails :allowance_too_small(_) | :work_limit_too_low(_)
-  claim if fails :allowance_too_small(bytes) { names_allowance(bytes, length, limits) }
-  claim if fails :work_limit_too_low(lookups) { names_work_limit(lookups, length, limits) }
+  claim if fails :allowance_too_small(bytes) {
+    names_allowance(bytes, length, limits.bytes, limits.lookups)
+  }
+
+  claim if fails :work_limit_too_low(lookups) { names_work_limit(lookups, length, limits.lookups) }
 
   listed = listing.cost_for(length)
   if listed is some(cost) and cost.is_within(limits) { return :listing }
@@ -243,15 +224,16 @@ pub fn Timer.with_match_state(
   claim if succeeds and not result.is_proved() { may_be_only_tested(pattern, start) }
 
   // A pattern or a start is refused as a counter's is, and then a match state that's the start.
-  spec has_masks = pattern.holds(pattern.taps) and pattern.holds(pattern.inverted)
-  spec fits = has_masks and pattern.holds(start)
-  spec is_stuck = pattern.step(start) == start
-  claim (fails :pattern_too_wide) == not has_masks
-  claim (fails :start_too_wide) == (has_masks and not pattern.holds(start))
-  claim if fits and is_stuck { fails :start_is_stuck }
-  claim if fails :start_never_returns { pattern.never_returns(start) }
+  claim if first_fault(pattern, start) is some(fault) {
+    fails Refusal(refusal) and refusal == fault
+  }
+
+  claim if fails Refusal(refusal) {
+    blames_rightly(refusal, pattern, start) or refusal is :start_is_stuck and match_state == start
+  }
+
   claim every period in 2..1 << 64 {
-    if fits and not is_stuck and pattern.has_period(start, period) {
+    if first_fault(pattern, start) is none and pattern.has_period(start, period) {
       (fails :start_is_stuck) == (match_state == start)
     }
   }
@@ -288,7 +270,7 @@ pub fn Timer.set_length(edit self, length: u64) fails Refusal | BadLength {
 
   // If it gets new tables, they're within what a new timer may keep.
   claim identical(@tables, before.tables)
-    or @table_bytes() <= min(@limits.bytes, 16 * length + 32 * 1024) and @work() <= @limits.lookups
+    or @table_bytes() <= min(@limits.bytes, most_kept(length)) and @work() <= @limits.lookups
   claim if before.is_proved() and not @is_proved() { may_be_only_tested(@pattern, @start) }
 
   // A length that it has had, or a shorter one, is accepted and builds nothing.
@@ -301,8 +283,11 @@ pub fn Timer.set_length(edit self, length: u64) fails Refusal | BadLength {
   claim (fails BadLength) == (length == 0 or length > @free_period)
   claim if fails BadLength { longest } { @pattern.has_period(@start, longest) }
   claim never fails :pattern_too_wide | :start_too_wide | :start_never_returns
-  claim if fails :allowance_too_small(bytes) { names_allowance(bytes, length, @limits) }
-  claim if fails :work_limit_too_low(lookups) { names_work_limit(lookups, length, @limits) }
+  claim if fails :allowance_too_small(bytes) {
+    names_allowance(bytes, length, @limits.bytes, @limits.lookups)
+  }
+
+  claim if fails :work_limit_too_low(lookups) { names_work_limit(lookups, length, @limits.lookups) }
   claim terminates
 
   check_length(length, @free_period)
@@ -322,8 +307,11 @@ fn Timer.extend_tables(edit self, length: u64) fails Refusal {
   claim if before.is_proved() and not @is_proved() { may_be_only_tested(@pattern, @start) }
 
   claim succeeds or fails :allowance_too_small(_) | :work_limit_too_low(_)
-  claim if fails :allowance_too_small(bytes) { names_allowance(bytes, length, @limits) }
-  claim if fails :work_limit_too_low(lookups) { names_work_limit(lookups, length, @limits) }
+  claim if fails :allowance_too_small(bytes) {
+    names_allowance(bytes, length, @limits.bytes, @limits.lookups)
+  }
+
+  claim if fails :work_limit_too_low(lookups) { names_work_limit(lookups, length, @limits.lookups) }
 
   survey = Survey(@pattern, @start) catch _ { panic("the timer was made from these") }
   proof has_one_period(@pattern, @start, survey.period)
