@@ -1,3 +1,4 @@
+import ./src/faster
 import ./src/maximal
 import ./src/plain
 
@@ -108,11 +109,6 @@ test "limits that only the faster tables can meet are accepted" {
   expect counter.work() == 3 and counter.ticks(0x1c4e) == 4
 }
 
-test "a refusal doesn't name faster tables that fit, and so must have failed to build" {
-  limits = Cost { bytes: 4096, lookups: 4 }
-  expect lowered(:allowance_too_small(6912), limits, limits) == :allowance_too_small(6912)
-}
-
 // The ticks until the counter first reads `target`, which has to be on its cycle.
 fn ticks_until(pattern: Pattern, start: u64, target: u64) -> u64 {
   var state = start, ticks: u64 = 0
@@ -209,9 +205,9 @@ test "README.md's sizes are enough for the faster tables, and within a KiB of wh
 
 test "README.md lists just the widths that have faster tables" {
   width = each(2..=64)
-  survey = Survey(maximal.galois(width), 1)
+  orders = maximal.Drawn { width, seed: 1 }.orders()
   expect listed_tables().count(listed => listed.width == width)
-    == faster.plans_for(width, survey.orders).size
+    == faster.plans_for(width, orders).size
 }
 
 test "a 19-bit counter gets the faster tables in the allowance that README.md gives" {

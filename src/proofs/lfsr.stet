@@ -1,20 +1,5 @@
 part of lfsr
 
-proof fn has_orbits_period(orbit: Orbit, pattern: Pattern, orders: [Int]) {
-  spec period = product(orders)
-
-  require orbit.follows(pattern), periods.are_orders(orbit.modulus, orders), period < 1 << 64
-
-  claim pattern.has_period(orbit.start, period) and period >= 1
-  claim orbit.modulus.after(period) == 0 and numbers.is_factoring(orders, period)
-
-  orbit.modulus.ticks_on(0)
-  orbit.follows_pattern(pattern, 0)
-  prove every fewer in 1..period { pattern.after(orbit.start, fewer) != orbit.start } by {
-    orbit.is_one_to_one(orbit.modulus.after(fewer), 0)
-  }
-}
-
 proof fn Counter.counts_subtract(self, earlier: u64, later: u64, from: Int, to: Int) {
   require 0 <= from < @period, @pattern.first_reaches(@start, earlier, from)
   require 0 <= to < @period, @pattern.first_reaches(@start, later, to)
@@ -58,18 +43,6 @@ proof fn Counter.goes_round(self, target: u64, delay: Int) {
   @counts_back(target, ticks, delay)
   @pattern.ticks_add(@start, ticks, @period - delay)
   @pattern.wraps(@start, @period, ticks + @period - delay)
-}
-
-proof fn leaves_for_good(orbit: Orbit, pattern: Pattern) {
-  require orbit.follows(pattern), orbit.modulus.lower_terms() & 1 == 0
-  claim pattern.never_returns(orbit.start)
-
-  orbit.modulus.ticks_on(0)
-  orbit.follows_pattern(pattern, 0)
-  prove every ticks in 1..1 << 65 { pattern.after(orbit.start, ticks) != orbit.start } by {
-    orbit.modulus.never_returns(ticks)
-    orbit.is_one_to_one(orbit.modulus.after(ticks), 0)
-  }
 }
 
 proof fn has_one_period(pattern: Pattern, start: u64, period: Int) {

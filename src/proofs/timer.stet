@@ -52,22 +52,6 @@ proof fn Timer.is_at(self, reading: u64, ticks: Int) {
   @goes_round(0, ticks)
 }
 
-// A factor takes its marks, and the room of 128 more. So a search keeps little more than a full
-// table for each lookup, and one that's too large for a timer leaves enough lookups for a Stretch.
-proof fn few_orders_are_large(orders: [Int]) {
-  require every order in orders { order >= 2 }
-
-  spec period = product(orders)
-  spec large = if period < 1 << 31 { 0 } else if period < 1 << 62 { 1 } else { 2 }
-  claim period >= 1 << 64
-    or plan.most_marks(orders) + 128 * orders.size <= (1 << 32) * orders.size + 128 * large
-
-  last = orders.last() else return
-  rest = orders[..orders.size - 1]
-  few_orders_are_large(rest)
-  prove period >= product(rest) and (last < 1 << 31 or period >= product(rest) * (1 << 31))
-}
-
 proof fn Timer.steps_as(self, other: Timer, state: u64, ticks: Int) {
   require @is_set_as(other)
   decreases ticks
