@@ -14,7 +14,7 @@ import ./src/marks { Marks }
 import ./src/method { Tables, blocks_scanned, lookups_made, slots_passed }
 import ./src/orbit { Orbit }
 import ./src/pattern as wiring
-import ./src/planning { Survey, headroom, kept_for }
+import ./src/planning { Request, Survey }
 import ./src/remainders
 import ./src/timer_tables { FreeRun, TimerTables, timer_lookups_made }
 
@@ -125,7 +125,7 @@ pub fn Counter.new(
 fn Counter.of(take survey: Survey, limits: Cost) -> Counter fails Refusal {
   spec start = survey.orbit.start
   (pattern, period) = (survey.pattern, survey.period)
-  Counter { pattern, period, start: proof_only(start), tables: survey.with_tables(limits) }
+  Counter { pattern, period, start: proof_only(start), tables: survey.counter_tables(limits) }
 }
 
 // The memory that the tables take.

@@ -53,15 +53,8 @@ pub fn cost_for(length: u64) -> Cost? {
   Cost { bytes: Int(length) * bytes_per_tick, lookups: 1 }
 }
 
-// How many ticks to list for a timer of this length, which would like `wanted`.
-//
-// No listing ends just short of the longest that fits. A sweep from there would have to list its
-// ticks again on the way to tables of another kind, which may be far quicker to build.
-pub fn reach_within(length: u64, wanted: u64, bytes: Int) -> u64 {
-  longest = u64(min(bytes / bytes_per_tick, most_ticks))
-  well_short = longest - longest / 64
-  if wanted >= longest or length > well_short { longest } else { min(wanted, well_short) }
-}
+// The most ticks that can be listed in these bytes.
+pub fn longest_within(bytes: Int) -> u64 { u64(min(bytes / bytes_per_tick, most_ticks)) }
 
 pub fn Listing.new(pattern: Pattern, start: u64, length: Size) -> Listing {
   require 1 <= length <= most_ticks

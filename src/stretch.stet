@@ -48,9 +48,9 @@ pub fn least_cost(orbit: Orbit, ring: Ring, length: Length, work_limit: Int) -> 
   Cost { bytes: orbit.bytes() + ring.bytes() + marks * bytes_per_mark, lookups }
 }
 
-// The most ticks, up to `wanted`, that a table within the limits can read.
-pub fn reach_within(orbit: Orbit, ring: Ring, wanted: u64, limits: Cost) -> u64 {
-  u64(min(wanted, i128(most_marks(orbit, ring, limits)) * limits.lookups))
+// The most ticks that a table within the limits can read.
+pub fn longest_within(orbit: Orbit, ring: Ring, limits: Cost) -> i128 {
+  i128(most_marks(orbit, ring, limits)) * limits.lookups
 }
 
 fn most_marks(orbit: Orbit, ring: Ring, limits: Cost) -> Int {

@@ -77,7 +77,9 @@ pub fn Timer.with_length(
   (free_period, limits) = (survey.period, Cost { bytes: allowance, lookups: work_limit })
   check_length(length, free_period)
 
-  tables = survey.for_length(length, wanted: length, limits: limits)
+  request = Request { length, limits, is_growing: false }
+  planned = survey.plan_timer(request)
+  tables = survey.build_timer(planned, request)
   match_state = tables.state_after(length - 1, pattern)
   Timer { pattern, start, match_state, period: length, free_period, limits, tables }
 }
@@ -191,7 +193,7 @@ fn Timer.extend_tables(edit self, length: u64) fails Refusal {
   spec before = old self
   claim identical(self, if fails { before } else { Timer { ..before, tables: @tables } })
   claim if succeeds { @tables.reach >= length }
-  claim fails or @tables.cost().is_within(kept_for(length, @limits))
+  claim fails or @tables.cost().is_within(@limits) and @table_bytes() <= most_kept(length)
   claim if before.is_proved() and not @is_proved() { may_be_only_tested(@pattern, @start) }
 
   claim succeeds or fails :allowance_too_small(_) | :work_limit_too_low(_)
@@ -203,18 +205,12 @@ fn Timer.extend_tables(edit self, length: u64) fails Refusal {
 
   survey = Survey(@pattern, @start) catch _ { panic("the timer was made from these") }
   proof has_one_period(@pattern, @start, survey.period)
-  if survey.plan_faster(kept_for(length, @limits)) is none {
-    _ = survey.plan_length(length, @limits)
-  }
+  request = Request { length, limits: @limits, is_growing: true }
+  planned = survey.plan_timer(request)
 
   // It's too late to refuse now. The old tables go first, since both may not fit the allowance.
   @tables.clear()
-  wanted = length + min(headroom(length), @free_period - length)
-  tables = survey.for_length(length, wanted, @limits) catch _ {
-    panic("tables that fit can be built")
-  }
-
-  @tables = tables
+  @tables = survey.build_timer(planned, request) catch _ { panic("tables that fit can be built") }
 }
 
 // The memory that the tables take.

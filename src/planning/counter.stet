@@ -2,27 +2,29 @@
 
 part of planning
 
-pub fn Survey.with_tables(take self, limits: Cost) -> Tables fails Refusal {
-  if @with_faster_tables(limits) is some(tables) { return tables }
+pub fn Survey.counter_tables(take self, limits: Cost) -> Tables fails Refusal {
+  if @plan_faster(limits) is some(planned) and @build_faster(planned, limits) is some(tables) {
+    return tables
+  }
 
-  planned = @plan_search(limits)
-  @with_search(planned, limits)
-}
-
-// Returns none if it takes a Search to keep to the limits.
-fn Survey.with_faster_tables(self, limits: Cost) -> Tables? {
-  (try @plan_faster(limits)).build(try @field, @orders, limits)
+  searched = @plan_search(limits)
+  @build_search(searched, limits)
 }
 
 // The fastest tables that keep to both limits, or none if that takes a Search.
-pub fn Survey.plan_faster(self, limits: Cost) -> FasterPlan? {
+fn Survey.plan_faster(self, limits: Cost) -> FasterPlan? {
   if @field is none { return none }
   faster.plans_for(@pattern.width, @orders)
     .first_where(planned => planned.least_limits.is_within(limits))
 }
 
+// Returns none if a check on the tables fails, which none should.
+fn Survey.build_faster(self, planned: FasterPlan, limits: Cost) -> Tables? {
+  planned.build(try @field, @orders, limits)
+}
+
 // A Search that hasn't been built yet.
-pub data SearchPlan { cycles: List<Cycle>, shares: List<plan.Share>, cost: Cost }
+pub type SearchPlan { cycles: List<Cycle>, shares: List<plan.Share>, cost: Cost }
 
 spec fn SearchPlan.suits(self, survey: Survey, limits: Cost) -> Bool {
   are_cycles_of(@cycles, survey.ring.modulus, survey.period, survey.orders)
@@ -73,7 +75,7 @@ fn Survey.plan_search(self, limits: Cost) -> SearchPlan fails Refusal {
   SearchPlan { cycles, shares, cost: Cost { bytes, lookups } }
 }
 
-fn Survey.with_search(take self, take planned: SearchPlan, limits: Cost) -> Tables {
+fn Survey.build_search(take self, take planned: SearchPlan, limits: Cost) -> Tables {
   proved require planned.suits(self, limits)
   claim result.serve(old @pattern, old @orbit.start, old @period) and result.method.is_proved()
   claim result.bytes() <= limits.bytes and result.method.cost().lookups <= limits.lookups

@@ -9,88 +9,62 @@ const spare_bytes = 32 * 1024
 // to be faster if it takes this many times fewer.
 const landmark_speedup = 128
 
-// Takes the tables that the free-running counter would, unless they're refused, too large for the
-// length, or slower than the timer's own.
-//
-// The length chooses the kind of tables. A timer's own then go on toward `wanted` ticks, as far as
-// that kind can within the limits, so a new timer would be accepted at every length that they
-// reach.
-pub fn Survey.for_length(take self, length: u64, wanted: u64, limits: Cost) -> TimerTables
-    fails Refusal {
-  proved require 2 <= length <= wanted <= min(@period, length + headroom(length))
-  claim if succeeds { length <= result.reach <= old @period }
-  claim if succeeds { result.run == (old self).run() }
-  claim if succeeds {
-    result.cost().is_within(limits) and result.cost().bytes <= bytes_per_mark * length + spare_bytes
-  }
-
-  claim if succeeds and not result.is_proved() {
-    may_be_only_tested(old @pattern, old @orbit.start)
-  }
-
-  claim succeeds or fails :allowance_too_small(_) | :work_limit_too_low(_)
-  claim if fails :allowance_too_small(bytes) {
-    names_allowance(bytes, length, limits.bytes, limits.lookups)
-  }
-
-  claim if fails :work_limit_too_low(lookups) { names_work_limit(lookups, length, limits.lookups) }
-
-  spec run = @run()
-  (period, kept) = (@period, kept_for(length, limits))
-  if @with_faster_tables(kept) is some(tables) {
-    return TimerTables(:counter(tables), period, proof_only(run))
-  }
-
-  match @plan_length(length, limits) {
-    :listing => {
-      reach = min(listing.reach_within(length, wanted, limits.bytes), period)
-      TimerTables(:listing(Listing(@pattern, @orbit.start, Int(reach))), reach, proof_only(run))
-    }
-    :stretch(room) => {
-      // Its stride may grow with its reach, which would slow a short timer.
-      ahead = min(wanted - length, length / 2)
-      reach = stretch.reach_within(@orbit, @ring, length + ahead, room)
-      share = stretch.share_for(@orbit, @ring, reach, room) else panic("it's within reach")
-      own = Stretch(take @orbit, take @ring, reach, share, kept.bytes)
-      TimerTables(:stretch(own), reach, proof_only(run))
-    }
-    :search(planned) => TimerTables(:counter(@with_search(planned, kept)), period, proof_only(run))
-  }
-}
-
-// How far a lengthened timer's tables try to go past its length. That's enough for a sweep over
-// 1,000 ticks or a hundredth, and too little to slow its readings.
-pub fn headroom(length: u64) -> u64 { max(1024, length / 80) }
+// What a timer wants tables for. One that has outgrown its old ones is given room to grow further.
+pub data Request { length: u64, limits: Cost, is_growing: Bool }
 
 // The limits on what a timer of this length keeps.
-pub fn kept_for(length: u64, limits: Cost) -> Cost {
-  Cost { ..limits, bytes: Int(min(i128(length) * bytes_per_mark + spare_bytes, limits.bytes)) }
+pub fn Request.kept(self) -> Cost {
+  Cost { ..@limits, bytes: Int(min(i128(@length) * bytes_per_mark + spare_bytes, @limits.bytes)) }
 }
 
-// Tables that haven't been built yet, for a timer that doesn't get its counter's faster ones. A
-// Stretch's holds the limits that it has to keep to.
-pub type TimerPlan = listing | stretch(Cost) | search(SearchPlan)
+// Whether a refusal is of the limits, and names no more than the length needs.
+pub spec fn Request.may_be_refused(self, refusal: Refusal) -> Bool {
+  match refusal {
+    :allowance_too_small(bytes) => names_allowance(bytes, @length, @limits.bytes, @limits.lookups)
+    :work_limit_too_low(lookups) => names_work_limit(lookups, @length, @limits.lookups)
+    else => false
+  }
+}
 
-spec fn TimerPlan.suits(self, survey: Survey, length: u64, limits: Cost) -> Bool {
+// Tables that haven't been built yet.
+pub type TimerPlan = faster(FasterPlan) | general(GeneralPlan)
+
+// These suit any width, and can always be built. A Stretch's holds the limits that it keeps to.
+pub type GeneralPlan = listing | stretch(Cost) | search(SearchPlan)
+
+pub spec fn TimerPlan.suits(self, survey: Survey, request: Request) -> Bool {
+  2 <= request.length <= survey.period
+    and if self is :general(planned) { planned.suits(survey, request) } else { true }
+}
+
+spec fn GeneralPlan.suits(self, survey: Survey, request: Request) -> Bool {
+  Request { length, limits, .. } = request
   match self {
     :listing => listing.cost_for(length) is some(cost) and cost.is_within(limits)
     :stretch(room) => room.is_within(limits)
       and stretch.least_cost(survey.orbit, survey.ring, length, room.lookups).is_within(room)
-    :search(planned) => planned.suits(survey, kept_for(length, limits))
+    :search(planned) => planned.suits(survey, request.kept())
   }
 }
 
-pub fn Survey.plan_length(self, length: u64, limits: Cost) -> TimerPlan fails Refusal {
-  proved require 2 <= length <= @period
-  claim if succeeds { result.suits(self, length, limits) }
+// Chooses the tables that the free-running counter would, unless they're refused, too large for the
+// length, or slower than the timer's own. Room to grow has no say in that, so a timer that's
+// lengthened is refused just when a new one would be.
+pub fn Survey.plan_timer(self, request: Request) -> TimerPlan fails Refusal {
+  proved require 2 <= request.length <= @period
+  claim if succeeds { result.suits(self, request) }
+  claim if fails Refusal(refusal) { request.may_be_refused(refusal) }
 
-  claim succeeds or fails :allowance_too_small(_) | :work_limit_too_low(_)
-  claim if fails :allowance_too_small(bytes) {
-    names_allowance(bytes, length, limits.bytes, limits.lookups)
-  }
+  if @plan_faster(request.kept()) is some(planned) { return :faster(planned) }
+  :general(@plan_general(request))
+}
 
-  claim if fails :work_limit_too_low(lookups) { names_work_limit(lookups, length, limits.lookups) }
+fn Survey.plan_general(self, request: Request) -> GeneralPlan fails Refusal {
+  proved require 2 <= request.length <= @period
+  claim if succeeds { result.suits(self, request) }
+  claim if fails Refusal(refusal) { request.may_be_refused(refusal) }
 
+  Request { length, limits, .. } = request
   listed = listing.cost_for(length)
   if listed is some(cost) and cost.is_within(limits) { return :listing }
 
@@ -105,11 +79,90 @@ pub fn Survey.plan_length(self, length: u64, limits: Cost) -> TimerPlan fails Re
   // With no more room than the search, a generous allowance can't make a timer the larger.
   same_room = Cost { ..limits, bytes: planned.cost.bytes }
   if stretch.share_for(@orbit, @ring, length, same_room) is some(share)
-      and (planned.cost.bytes > kept_for(length, limits).bytes
+      and (planned.cost.bytes > request.kept().bytes
         or share.stride <= planned.cost.lookups / landmark_speedup) {
     return :stretch(same_room)
   }
 
   proof few_orders_are_large(@orders)
   :search(planned)
+}
+
+// How many ticks a plan's tables will read. This alone decides a timer's room to grow.
+//
+// They go no further than that kind can within the limits, so a new timer would be accepted at
+// every length that they reach.
+fn Survey.reach_of(self, planned: GeneralPlan, request: Request) -> u64 {
+  proved require 2 <= request.length <= @period and planned.suits(self, request)
+
+  // This is enough for a sweep over 1,000 ticks or a hundredth, and too little to slow readings.
+  length = request.length
+  ahead = if request.is_growing { min(max(1024, length / 80), @period - length) } else { 0 }
+
+  match planned {
+    :listing => {
+      // No listing ends just short of the longest that fits. A sweep from there would have to list
+      // its ticks again on the way to tables of another kind, which may be far quicker to build.
+      longest = listing.longest_within(request.limits.bytes)
+      well_short = longest - longest / 64
+      is_near_longest = length + ahead >= longest or length > well_short
+      if is_near_longest { min(longest, @period) } else { min(length + ahead, well_short) }
+    }
+    :stretch(room) => {
+      // Its stride may grow with its reach, which would slow a short timer.
+      wanted = length + min(ahead, length / 2)
+      u64(min(wanted, stretch.longest_within(@orbit, @ring, room)))
+    }
+    :search(_) => @period
+  }
+}
+
+// Only fails if a check on the faster tables does, which none should, and no others fit.
+pub fn Survey.build_timer(take self, take planned: TimerPlan, request: Request) -> TimerTables
+    fails Refusal {
+  proved require planned.suits(self, request)
+  claim if succeeds {
+    result.run == (old self).run() and result.reach >= request.length
+  }
+
+  claim if succeeds { result.cost().is_within(request.kept()) }
+  claim if succeeds and not result.is_proved() {
+    may_be_only_tested(old @pattern, old @orbit.start)
+  }
+
+  claim if fails Refusal(refusal) {
+    old planned is :faster(_) and request.may_be_refused(refusal)
+  }
+
+  general = match take planned {
+    :general(chosen) => chosen
+    :faster(chosen) => {
+      if @build_faster(chosen, request.kept()) is some(tables) {
+        return TimerTables(:counter(tables), @period, proof_only(@run()))
+      }
+
+      @plan_general(request)
+    }
+  }
+
+  @build_general(general, request)
+}
+
+fn Survey.build_general(take self, take planned: GeneralPlan, request: Request) -> TimerTables {
+  proved require 2 <= request.length <= @period and planned.suits(self, request)
+  claim result.run == (old self).run() and result.reach >= request.length and result.is_proved()
+  claim result.cost().is_within(request.kept())
+
+  spec run = @run()
+  (reach, kept) = (@reach_of(planned, request), request.kept())
+  kind: timer_tables.Kind = match take planned {
+    :listing => :listing(Listing(@pattern, @orbit.start, Int(reach)))
+    :stretch(room) => {
+      share = stretch.share_for(@orbit, @ring, reach, room) else panic("it's within reach")
+      :stretch(Stretch(take @orbit, take @ring, reach, share, kept.bytes))
+    }
+    :search(searched) => :counter(@build_search(searched, kept))
+  }
+
+  TimerTables(kind, reach, proof_only(run))
 }
