@@ -9,6 +9,7 @@
 pub module
 
 import ./src/cost { Cost }
+import ./src/effort
 import ./src/landmarks { Sought, most_probes }
 import ./src/marks { Marks }
 import ./src/method { Tables, blocks_scanned, lookups_made, slots_passed }

@@ -5,6 +5,7 @@
 // steps, and a search takes the baby steps, each of which is a shift and two XORs.
 
 import ./affine { Affine }
+import ./effort
 import ./landmarks { Landmarks, Slots, Sought, extra_blocks, most_probes }
 import ./marks { Marks, bytes_per_mark }
 import ./math/xor { unit }
@@ -19,9 +20,6 @@ part proofs/factor
 
 // Room for a Factor's own fields, apart from what its lists hold.
 const record_bytes = 160
-
-// A scan for landmarks is about this many times as fast as stepping.
-const scan_speedup = 64
 
 // The multiples of `generator`, which come back to 0 after `order` of them.
 pub type Cycle {
@@ -107,15 +105,13 @@ pub spec fn Factor.baby_steps(self) -> Int {
   if @giant_steps is :marks(_) { @stride } else { 0 }
 }
 
-// About how many ticks can be stepped through in the time that a logarithm takes, with the
-// arithmetic that brings a reading into the cycle. The numbers are from measurements.
+// The effort of a logarithm, with the arithmetic that brings a reading into the cycle.
 pub fn Factor.effort(self, ring: Ring) -> i128 {
-  claim @baby_steps() <= result <= 90 * @stride
+  claim @baby_steps() <= result <= effort.most_per_lookup * @stride
 
-  arithmetic = ring.modulus.degree * ring.modulus.degree / 48
-  arithmetic + match @giant_steps {
+  effort.of_arithmetic(ring.modulus.degree) + match @giant_steps {
     :marks(marks) => marks.effort(@stride)
-    :landmarks(_) => i128(@stride / scan_speedup)
+    :landmarks(_) => effort.of_scan(@stride)
   }
 }
 

@@ -28,7 +28,8 @@ const lead_bits = 16
 // An entry is within this many slots of its first. Even millions of them seldom need half as many.
 pub const most_probes = 128
 
-// A scan takes at most this many blocks more than its factor has lookups.
+// A scan takes at most this many blocks more than its factor has lookups. It may go 2^16 ticks and
+// a block past a giant step, which is 82 blocks, and that's rounded up.
 pub const extra_blocks = 90
 
 const golden_ratio: u64 = 0x9e37_79b9_7f4a_7c15

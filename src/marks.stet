@@ -4,6 +4,7 @@
 // binary search, so an answer is exact, and no choice of positions makes a lookup slow.
 
 import sorted
+import ./effort
 import ./plan { Share, Stride }
 import ./ring { Modulus, Position, Ring }
 
@@ -185,9 +186,9 @@ pub inline fn Marks.walk(self, modulus: Modulus, start: Position, stride: Stride
   none
 }
 
-// About how many ticks can be stepped through in the time that a walk takes.
+// The effort of a walk.
 pub fn Marks.effort(self, stride: Stride) -> i128 {
-  i128(stride) * if @size() > max_cached_marks { 4 } else { 1 }
+  effort.of_walk(stride, is_cached: @size() <= max_cached_marks)
 }
 
 // Starts to load what `find` will read.

@@ -1,6 +1,7 @@
 // Reads any counter, in any allowance that can meet the work limit, by a search in each prime power
 // of its period.
 
+import ./effort
 import ./factor { Cycle, Factor }
 import ./landmarks { Slots, Sought, extra_blocks, most_probes }
 import ./marks { Marks, bytes_per_mark }
@@ -14,9 +15,6 @@ import ./ring { Modulus, Position, Ring, one_tick }
 import ./stream { Stream }
 
 part proofs/search
-
-// Multiplying a position takes about as long as stepping this many ticks for each of its bits.
-const multiplying_effort = 8
 
 pub type Search {
   pub readonly orbit: Orbit,
@@ -136,7 +134,7 @@ pub spec fn Search.baby_steps(self) -> Int { @factors.sum(factor => factor.baby_
 
 // About how many ticks can be stepped through in the time that a reading takes.
 pub fn Search.effort(self) -> i128 {
-  claim @baby_steps() <= result <= 90 * @lookups()
+  claim @baby_steps() <= result <= effort.most_per_lookup * @lookups()
 
   @factors.sum(factor => factor.effort(@ring))
 }
@@ -235,7 +233,8 @@ pub fn Search.step_to(
   claim pattern.finds(@orbit.start, length, reading, result)
   claim never panics
 
-  if length > multiplying_effort * @ring.modulus.degree and not @may_be_on_cycle(reading, period) {
+  if length > effort.of_multiplying(@ring.modulus.degree)
+      and not @may_be_on_cycle(reading, period) {
     spec count = pattern.count_to(@orbit.start, reading, length)
     proof if count >= 0 { @orbit.follows_pattern(pattern, count) }
     return none

@@ -280,8 +280,12 @@ pub inline fn Timer.ticks(self, reading: u64) -> u64 fails OffCycle {
   claim if succeeds and @is_proved() { @first_reaches(@start, reading, result) }
   claim timer_lookups_made() <= @work()
   claim Marks.find.calls.size <= @period  // Its baby steps never outnumber its present ticks.
+
+  // It steps only in place of a slower reading, and by the measurements in src/effort.stet, a
+  // reading takes as long as 90 ticks for each lookup at most.
   claim Orbit.step_to.calls.size <= 1
   claim before Orbit.step_to(length: ticks) { ticks <= 90 * @work() }
+
   claim never allocates
   claim never panics
   claim terminates
@@ -299,7 +303,7 @@ inline fn Timer.find(self, reading: u64) -> u64? {
   claim timer_lookups_made() <= @work()
   claim Marks.find.calls.size <= @period
   claim Orbit.step_to.calls.size <= 1
-  claim before Orbit.step_to(length: ticks) { ticks <= 90 * @work() }
+  claim before Orbit.step_to(length: ticks) { ticks <= effort.most_per_lookup * @work() }
   claim never panics
 
   if @period < @tables.effort() { return @tables.step_to(reading, @period) }

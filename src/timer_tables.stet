@@ -1,6 +1,7 @@
 // The ways to read a timer.
 
 import ./cost { Cost }
+import ./effort
 import ./listing { Listing }
 import ./marks { Marks }
 import ./method { Tables, lookups_made }
@@ -79,7 +80,7 @@ pub inline fn TimerTables.ticks(self, reading: u64) -> u64? {
 
 // About how many ticks can be stepped through in the time that `ticks` takes.
 pub inline fn TimerTables.effort(self) -> i128 {
-  claim @baby_steps() <= result <= 90 * @cost().lookups
+  claim @baby_steps() <= result <= effort.most_per_lookup * @cost().lookups
 
   match @kind {
     :counter(tables) => tables.method.effort()
