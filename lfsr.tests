@@ -1,15 +1,10 @@
 import ./src/faster
 import ./src/maximal
 import ./src/plain
+import /test/support/limits { least_allowance }
+import /test/support/samples { galois, textbook }
 
 type SmallWidth = Int where 5 <= it <= 11
-
-const textbook = Pattern { width: 16, taps: 0xb400, form: :galois, shift: :right }
-
-fn least_allowance(pattern: Pattern, start: u64, work_limit: Size) -> Size {
-  _ = Counter(pattern, start, 0, work_limit) catch :allowance_too_small(bytes) { return bytes }
-  panic("tables need some memory")
-}
 
 // Compares every state's answer with a list of the states that stepping reaches.
 fn expect_all_readings(pattern: Pattern, start: u64, spare_bytes: Size) {
@@ -158,7 +153,7 @@ test "a difference or a delay rejects a state that's off the cycle" {
 
 // The period of 47 bits is 2,351 times 4,513 times 13,264,529.
 test "a generous allowance doesn't swap a table of landmarks for a larger and slower one" {
-  pattern = Pattern { width: 47, taps: 0x21, form: :galois, shift: :left }
+  pattern = galois(47)
   expect Counter(pattern, 1, allowance: each(1 << 18, 1 << 22)).table_bytes() < 1 << 17
 }
 
@@ -211,7 +206,7 @@ test "README.md lists just the widths that have faster tables" {
 }
 
 test "a 19-bit counter gets the faster tables in the allowance that README.md gives" {
-  pattern = Pattern { width: 19, taps: 0x27, form: :galois, shift: :left }
+  pattern = galois(19)
   allowance =
     listed_tables().first_where(listed => listed.width == 19)?.bytes else panic("it's listed")
   expect Counter(pattern, 1, allowance, work_limit: 2).ticks(0x7b9a5) == 500_000

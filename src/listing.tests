@@ -1,8 +1,9 @@
 import ./maximal
 import ./plain
+import /test/support/samples { galois, six_bits }
 
 test "each length finds its own states, and no other" {
-  pattern = Pattern { width: 6, taps: 0x03, form: :fibonacci, shift: :right, inverted: 0x20 }
+  pattern = six_bits
   cycle = plain.cycle(pattern, 0) else panic("it's a cycle")
   for length in 1..=cycle.size {
     listing = Listing(pattern, 0, length)
@@ -22,10 +23,7 @@ fn Listing.longest_chain(self) -> Int {
 // A sparse polynomial from a start of 1 has the most regular states.
 test "chains are short, at every width" {
   width = each(2..=64)
-  for (pattern, start) in [
-    (maximal.galois(width), u64(1)),
-    maximal.Drawn { width, seed: 1 }.counter(),
-  ] {
+  for (pattern, start) in [(galois(width), u64(1)), maximal.Drawn { width, seed: 1 }.counter()] {
     for length in [100, 5000, most_ticks] {
       expect Listing(pattern, start, min(length, (1 << min(width, 32)) - 1)).longest_chain() <= 16
     }

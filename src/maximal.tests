@@ -1,25 +1,12 @@
 // Counters with the longest period, for the tests.
 import random
+import /test/support/samples { FieldWidth, galois }
 import ./field { Field }
 import ./pattern { Form, Pattern, Shift }
 import ./period as periods
 import ./plain
 import ./powers { Powers }
 import ./ring { Modulus, Ring }
-
-pub type FieldWidth = Int where 2 <= it <= 64
-
-// The lower terms of the first primitive polynomial of each degree from 2 to 64.
-const primitive_taps: List<u64> = [
-  0x3, 0x3, 0x3, 0x5, 0x3, 0x3, 0x1d, 0x11, 0x9, 0x5, 0x53, 0x1b, 0x2b, 0x3, 0x2d, 0x9, 0x27, 0x27,
-  0x9, 0x5, 0x3, 0x21, 0x1b, 0x9, 0x47, 0x27, 0x9, 0x5, 0x53, 0x9, 0xaf, 0x53, 0xe7, 0x5, 0x77,
-  0x3f, 0x63, 0x11, 0x39, 0x9, 0x3f, 0x59, 0x65, 0x1b, 0x12f, 0x21, 0xb7, 0x71, 0x1d, 0x4b, 0x9,
-  0x47, 0x7d, 0x47, 0x95, 0x2d, 0x63, 0x7b, 0x3, 0x27, 0x69, 0x3, 0x1b,
-]
-
-pub fn galois(width: FieldWidth) -> Pattern {
-  Pattern { width, taps: primitive_taps[width - 2], form: :galois, shift: :left }
-}
 
 // The lower terms of a polynomial that's drawn evenly from all the primitive ones of its degree.
 fn drawn_terms(width: FieldWidth, edit rng: random.Rng) -> u64 {
@@ -61,7 +48,7 @@ pub fn Drawn.field(self) -> Field {
 pub fn Drawn.powers(self) -> Powers { Powers(@field(), 8) }
 
 pub fn Drawn.orders(self) -> List<periods.Order> {
-  periods.factors(Ring(Modulus(@width, primitive_taps[@width - 2]))) else panic("it's a cycle")
+  periods.factors(Ring(Modulus(@width, galois(@width).taps))) else panic("it's a cycle")
 }
 
 // Compares `ticks_of` with stepping, on up to `count` states from a drawn tick on. It has to reject

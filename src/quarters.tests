@@ -1,11 +1,12 @@
 import random
 import ./maximal
+import /test/support/samples { FieldWidth }
 
-fn factoring_of(width: maximal.FieldWidth) -> Factoring {
+fn factoring_of(width: FieldWidth) -> Factoring {
   Factoring.of(width, maximal.Drawn { width, seed: 0 }.orders()) else panic("the width suits")
 }
 
-fn factors_of(width: maximal.FieldWidth) -> (u32, u32) {
+fn factors_of(width: FieldWidth) -> (u32, u32) {
   factoring = factoring_of(width)
   (factoring.small, factoring.large)
 }

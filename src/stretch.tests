@@ -1,14 +1,14 @@
 import ./affine { Affine }
 import ./plain
+import /test/support/samples { drops_a_bit }
 
 fn orbit_of(pattern: Pattern, start: u64) -> Orbit {
   Orbit.follow(Affine.of(pattern), start) else panic("the start isn't stuck")
 }
 
-// The second drops a bit, so some states lead into its cycle, and some are on other cycles.
 const patterns: List<Pattern> = [
   Pattern { width: 5, taps: 0x05, form: :galois, shift: :left, inverted: 0x02 },
-  Pattern { width: 5, taps: 0x0c, form: :fibonacci, shift: :left },
+  drops_a_bit,
 ]
 
 test "every length and stride finds each of its ticks, and nothing else" {

@@ -4,15 +4,9 @@ import random
 import runtime
 import sim
 import tasks
-import /src/maximal
 import /src/plain
-
-const patterns: List<Pattern> = [
-  Pattern { width: 3, taps: 0x3, form: :galois, shift: :left },
-  Pattern { width: 31, taps: 0x9, form: :galois, shift: :left },
-  Pattern { width: 60, taps: 0x3, form: :galois, shift: :left },  // Its period has 11 factors.
-  Pattern { width: 64, taps: 0x1b, form: :galois, shift: :left },
-]
+import /test/support/limits { least_allowance }
+import /test/support/samples { galois, tapping_both_ends }
 
 // Planning makes small lists and frees them again. This is for all of them together.
 const scratch_bytes = 48 * 1024
@@ -56,18 +50,14 @@ fn expect_counted_in_full(pattern: Pattern, allowance: Size, work_limit: Size) -
   counters.remove(1)
 }
 
-fn least_allowance(pattern: Pattern, work_limit: Size) -> Size {
-  _ = Counter(pattern, 1, 0, work_limit) catch :allowance_too_small(bytes) { return bytes }
-  panic("tables need some memory")
-}
-
 test "a counter holds no more than its allowance, and needs no second copy to build it" {
-  _ = expect_counted_in_full(each(patterns), each(40_000, 1 << 20), lfsr.default_work_limit)
+  pattern = galois(each(3, 31, 60, 64))  // The period of 60 bits has 11 factors.
+  _ = expect_counted_in_full(pattern, each(40_000, 1 << 20), lfsr.default_work_limit)
 }
 
 test "a refused plan builds no search table" {
   requested = sim.bytes_allocated(() => {
-    expect Counter(patterns[1], 1, 1 << 30, work_limit: 10) fails :allowance_too_small(_)
+    expect Counter(galois(31), 1, 1 << 30, work_limit: 10) fails :allowance_too_small(_)
   })
 
   expect requested <= scratch_bytes
@@ -75,8 +65,8 @@ test "a refused plan builds no search table" {
 
 // An allowance of one byte less than a counter took picks the next smaller tables.
 test "each width's faster tables are counted in full, at every size that they come in" {
-  pattern = maximal.galois(each(2..=64))
-  least = least_allowance(pattern, 1 << 50)
+  pattern = galois(each(2..=64))
+  least = least_allowance(pattern, 1, 1 << 50)
   var allowance = 2 << 20
   while allowance >= least {
     counter = expect_counted_in_full(pattern, allowance, 1 << 50)
@@ -86,12 +76,12 @@ test "each width's faster tables are counted in full, at every size that they co
 }
 
 test "the larger tables that a work limit of 3 picks are counted in full" {
-  expect expect_counted_in_full(maximal.galois(each(20, 24, 28, 32)), 1 << 20, 3).work() == 3
+  expect expect_counted_in_full(galois(each(20, 24, 28, 32)), 1 << 20, 3).work() == 3
 }
 
 test "a search is counted in full, from the least allowance up" {
-  pattern = maximal.galois(each(2..=64))
-  least = least_allowance(pattern, 1 << 50)
+  pattern = galois(each(2..=64))
+  least = least_allowance(pattern, 1, 1 << 50)
 
   // Among these are searches with and without Powers, and with Landmarks.
   for spare in [0, 1, 16, 1000, 2000, 3000, 4000, 8000, 16_000, 32_000, 64_000] {
@@ -101,16 +91,13 @@ test "a search is counted in full, from the least allowance up" {
 
 test "a counter of any period is counted in full" (drawn: Pattern, seed: u64, spare: u16) {
   var rng = random.new(seed)
-
-  // Tapping both ends keeps every bit, so each state is on a cycle.
-  taps = rng.next() | 1 | (u64(1) << (drawn.width - 1))
-  pattern = plain.trimmed(Pattern { ..drawn, taps })
+  pattern = tapping_both_ends(Pattern { ..drawn, taps: rng.next() })
   if plain.step(pattern, 1) == 1 { return }
-  _ = expect_counted_in_full(pattern, least_allowance(pattern, 1 << 50) + spare, 1 << 50)
+  _ = expect_counted_in_full(pattern, least_allowance(pattern, 1, 1 << 50) + spare, 1 << 50)
 }
 
 test "a timer is counted in full, and builds no tables that it doesn't keep" {
-  pattern = maximal.galois(each(31, 49, 60, 61, 64))
+  pattern = galois(each(31, 49, 60, 61, 64))
   (length, allowance) =
     each((2, 128 << 20), (1000, 128 << 20), (200_000, 1 << 30), (1 << 30, 1 << 16))
   var timers = List<Timer>()
@@ -128,7 +115,7 @@ test "a timer's own tables have no spare capacity" {
   (copied, freed) = tasks.isolated(limits: tasks.Limits { memory: 1 << 30 }, () => {
     var timers = List<Timer>()
     timers.reserve(2)
-    timers.push(Timer.with_length(maximal.galois(61), 1, length, 1 << 20))
+    timers.push(Timer.with_length(galois(61), 1, length, 1 << 20))
     added = bytes_added(() => timers.push(copy timers[0]))
     removed = -bytes_added(() => timers.remove_range(0, 1))
     expect timers.size == 1
@@ -140,7 +127,7 @@ test "a timer's own tables have no spare capacity" {
 
 test "a refused timer builds no table" {
   requested = sim.bytes_allocated(() => {
-    expect Timer.with_length(patterns[1], 1, 1 << 30, 1 << 30, 10) fails :allowance_too_small(_)
+    expect Timer.with_length(galois(31), 1, 1 << 30, 1 << 30, 10) fails :allowance_too_small(_)
   })
 
   expect requested <= scratch_bytes
@@ -158,7 +145,7 @@ test "a timer never holds its old tables beside its new ones" {
     (31, 4_000_000, 1 << 30),
   )
 
-  (pattern, allowance) = (maximal.galois(width), 1 << 20)
+  (pattern, allowance) = (galois(width), 1 << 20)
   held = tasks.isolated(limits: tasks.Limits { memory: allowance + allowance / 4 }, () => {
     var timer = Timer.with_length(pattern, 1, u64(from), allowance)
     before = timer.table_bytes()
@@ -174,7 +161,7 @@ test "a lengthened timer's room to grow is counted in full" {
   (length, work_limit) = each((50_000, 1), (1 << 24, 1000), (200_000, 1))
   var timers = List<Timer>()
   timers.reserve(2)
-  timers.push(Timer.with_length(maximal.galois(61), 1, 2, 8 << 20, work_limit))
+  timers.push(Timer.with_length(galois(61), 1, 2, 8 << 20, work_limit))
 
   requested = sim.bytes_allocated(() => timers[0].set_length(u64(length)))
   held = sim.bytes_allocated(() => timers.push(copy timers[0]))
@@ -184,7 +171,7 @@ test "a lengthened timer's room to grow is counted in full" {
 
 test "going back to any length up to the greatest allocates nothing" {
   (width, greatest) = each((61, 1000), (61, 1 << 30), (31, 1 << 30), (64, 1 << 30))
-  var timer = Timer.with_length(maximal.galois(width), 1, 100, 1 << 20)
+  var timer = Timer.with_length(galois(width), 1, 100, 1 << 20)
   timer.set_length(u64(greatest))
   for length in [greatest, 2, 100, greatest - 1, greatest] {
     expect sim.bytes_allocated(() => timer.set_length(u64(length))) == 0
@@ -192,7 +179,7 @@ test "going back to any length up to the greatest allocates nothing" {
 }
 
 test "a refused change of length builds no table" {
-  var timer = Timer.with_length(patterns[1], 1, 100_000, 1 << 30, 10)
+  var timer = Timer.with_length(galois(31), 1, 100_000, 1 << 30, 10)
   requested = sim.bytes_allocated(() => {
     expect timer.set_length(1 << 30) fails :allowance_too_small(_)
   })

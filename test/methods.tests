@@ -1,21 +1,16 @@
 // The allowance and the work limit choose a counter's method, and never change its answers.
-import lfsr { Counter, OffCycle, Pattern }
+import lfsr { Counter, OffCycle }
 import random
 import /src/maximal
-
-// With the least allowance that meets a work limit, there's only room for a Search.
-fn least_counter(pattern: Pattern, start: u64, work_limit: Size) -> Counter {
-  Counter(pattern, start, 0, work_limit) catch :allowance_too_small(bytes) {
-    Counter(pattern, start, bytes, work_limit)
-  }
-}
+import /test/support/limits { least_allowance }
 
 test "a counter with room answers as one with none does" {
   drawn = maximal.Drawn { width: each(2..=64), seed: 1 }
   if drawn.width is 49 | 59 | 61 { return }  // These take too long, and wide.tests has them.
 
   (pattern, start) = drawn.counter()
-  (fast, slow) = (Counter(pattern, start, 1 << 20), least_counter(pattern, start, 100_000))
+  fast = Counter(pattern, start, 1 << 20)
+  slow = Counter(pattern, start, least_allowance(pattern, start, 100_000), 100_000)
   var rng = random.new(drawn.width)
   for ticks in [0, fast.period / 3, rng.next()] {
     (state, delay) = (slow.state_after(ticks), rng.next() % fast.period)
@@ -52,7 +47,7 @@ test "a counter keeps to limits that are just short of what it would like" {
   state = roomy.state_after(54_321)
 
   var allowance = roomy.table_bytes() - 1
-  least = least_counter(pattern, start, lfsr.default_work_limit).table_bytes()
+  least = least_allowance(pattern, start, lfsr.default_work_limit)
   for _ in 0..8 {
     counter = Counter(pattern, start, allowance)
     expect counter.table_bytes() <= allowance and counter.ticks(state) == 54_321

@@ -2,8 +2,8 @@
 import lfsr { Counter, OffCycle, Pattern, Refusal, Timer }
 import random
 import sim
-import /src/maximal
 import /src/plain
+import /test/support/samples { galois, tapping_both_ends }
 
 const spare_bytes = 32 * 1024
 
@@ -21,14 +21,8 @@ fn period_of(pattern: Pattern) -> u64 { Counter(pattern, 1, 1 << 15, work_limit:
 
 // Returns none if the start is stuck.
 fn drawn_case(drawn: Pattern, is_longest: Bool, edit rng: random.Rng) -> Case? {
-  // Tapping both ends keeps every bit, so each state is on a cycle.
-  taps = rng.next() | 1 | (u64(1) << (drawn.width - 1))
-  pattern = if is_longest {
-    maximal.galois(2 + rng.below(63))
-  } else {
-    plain.trimmed(Pattern { ..drawn, taps })
-  }
-
+  any_period = tapping_both_ends(Pattern { ..drawn, taps: rng.next() })
+  pattern = if is_longest { galois(2 + rng.below(63)) } else { any_period }
   if plain.step(pattern, 1) == 1 { return none }
   length = 2 + any_size(edit rng, 64) % (period_of(pattern) - 1)
   Case { pattern, length, work_limit: Int(any_size(edit rng, 40)) }
@@ -131,7 +125,7 @@ test "a timer that's given by its match state is planned as its counter is" (
 
 // These counters' counts are only tested, and so is all that a timer makes of them.
 test "a timer is read by each width's faster tables, up to the free-running period" {
-  pattern = maximal.galois(each(3, 5, 7, 11, 13, 17, 19, 23, 36, 40, 44, 48, 52, 56, 60, 64))
+  pattern = galois(each(3, 5, 7, 11, 13, 17, 19, 23, 36, 40, 44, 48, 52, 56, 60, 64))
   var rng = random.new(pattern.width)
   period = period_of(pattern)
   for length in [period / 2, period - 1, period] {
@@ -141,7 +135,7 @@ test "a timer is read by each width's faster tables, up to the free-running peri
 }
 
 test "however generous the allowance, a timer keeps 16 bytes a tick at most" {
-  pattern = maximal.galois(each(2..=64))
+  pattern = galois(each(2..=64))
   for ticks in [2, 1000, 200_000] {
     length = min(u64(ticks), plain.low_bits(u64.max_value(), pattern.width))
     timer = Timer.with_length(pattern, 1, length, 1 << 56, work_limit: 1 << 56)
@@ -151,7 +145,7 @@ test "however generous the allowance, a timer keeps 16 bytes a tick at most" {
 
 // Only a listing, which takes one lookup, is as fast as the faster tables.
 test "a timer that's just too short for its counter's tables keeps their method, or is listed" {
-  (pattern, work_limit) = (maximal.galois(each(2..=64)), each(3, 18))
+  (pattern, work_limit) = (galois(each(2..=64)), each(3, 18))
   counter = Counter(pattern, 1, most_bytes, work_limit) catch _ { return }
   length = (counter.table_bytes() - spare_bytes - 1) / 16
   if length < 2 { return }
@@ -162,24 +156,24 @@ test "a timer that's just too short for its counter's tables keeps their method,
 }
 
 test "a short timer needs only 16 bytes a tick" {
-  case = Case { pattern: maximal.galois(64), length: 10, work_limit: each(1, 1000) }
+  case = Case { pattern: galois(64), length: 10, work_limit: each(1, 1000) }
   expect case.refusal(159) == :allowance_too_small(160) and case.timer(160).work() == 1
   expect Case { ..case, work_limit: 0 }.refusal(160) == :work_limit_too_low(1)
 }
 
 test "a generous allowance doesn't make a long timer larger than its counter" {
-  pattern = maximal.galois(each(32, 47, 63))
+  pattern = galois(each(32, 47, 63))
   timer = Timer.with_length(pattern, 1, 4_000_000_000, 1 << 56)
   expect timer.table_bytes() == Counter(pattern, 1, 1 << 56).table_bytes()
 }
 
 test "a generous work limit doesn't make a timer search its whole cycle" {
-  timer = Timer.with_length(maximal.galois(61), 1, 1_000_000_000, 1 << 20, work_limit: 1 << 56)
+  timer = Timer.with_length(galois(61), 1, 1_000_000_000, 1 << 20, work_limit: 1 << 56)
   expect timer.work() < 16_000
 }
 
 test "a table has at most 2^32 entries" {
-  case = Case { pattern: maximal.galois(61), length: 3 << 32, work_limit: 3 }
+  case = Case { pattern: galois(61), length: 3 << 32, work_limit: 3 }
   expect case.refusal(0) is some(:allowance_too_small(bytes)) and bytes <= (16 << 32) + spare_bytes
   expect Case { ..case, length: case.length + 1 }.refusal(1 << 56) == :work_limit_too_low(4)
 }
@@ -250,7 +244,7 @@ test "a rising sweep seldom builds tables, and ends about as a new timer would" 
 
 // At these work limits, the least allowance is often that of the counter's faster tables.
 test "a timer is lengthened in the least allowance that a new one takes, and in no less" {
-  (pattern, work_limit) = (maximal.galois(each(3..=64)), each(3, 18))
+  (pattern, work_limit) = (galois(each(3..=64)), each(3, 18))
   long = Case { pattern, length: min(period_of(pattern), 1 << 32), work_limit }
   some(:allowance_too_small(bytes)) = long.refusal(0) else panic("tables need some memory")
   short = Case { ..long, length: 2 }

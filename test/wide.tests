@@ -1,14 +1,14 @@
 // Counters too long to step through, compared with powers of their matrices.
 import lfsr { Counter, OffCycle, Pattern }
 import random
-import /src/maximal
 import /src/plain
+import /test/support/samples { galois }
 
 type WideWidth = Int where 12 <= it <= 64
 
 test "a maximal counter of each width is read, unless its period has a huge prime" {
   width = each(2..=64)
-  pattern = maximal.galois(width)
+  pattern = galois(width)
   if width is 49 | 59 {
     expect Counter(pattern, 1, 1 << 20) fails :allowance_too_small(_)
     return
@@ -118,13 +118,13 @@ test "an XNOR counter starts at zero, and never reaches all ones" {
 
 test "the periods with a huge prime are read, given the work limit" {
   width = each(49, 59, 61)
-  counter = Counter(maximal.galois(width), 1, 1 << 20, work_limit: 1 << 50)
+  counter = Counter(galois(width), 1, 1 << 20, work_limit: 1 << 50)
   expect counter.period == u64.max_value() >> (64 - width)
 
   // Most readings would take far too long, so these are on a mark, or a short walk before one.
   expect counter.ticks(1) == 0
   if width == 61 {
     ticks = counter.period - 1000
-    expect counter.ticks(plain.steps(maximal.galois(width), 1, ticks)) == ticks
+    expect counter.ticks(plain.steps(galois(width), 1, ticks)) == ticks
   }
 }

@@ -1,10 +1,8 @@
 // Rising sweeps of a timer's length. Only a change that builds tables takes long, and only such a
 // change allocates. test/rising_sweeps.stet times them.
-import lfsr { OffCycle, Pattern, Timer }
+import lfsr { OffCycle, Timer }
 import sim
-
-const galois_61 = Pattern { width: 61, taps: 0x27, form: :galois, shift: :left }
-const galois_64 = Pattern { width: 64, taps: 0x1b, form: :galois, shift: :left }
+import /test/support/samples { galois }
 
 // Lengthens a timer to `last`, and expects it to build tables no more than `most_builds` times.
 fn expect_sweep(edit timer: Timer, last: u64, step: u64, most_builds: Int) {
@@ -17,7 +15,7 @@ fn expect_sweep(edit timer: Timer, last: u64, step: u64, most_builds: Int) {
 }
 
 test "a 61-bit timer is lengthened by one tick, 1,000 times" {
-  var timer = Timer.with_length(galois_61, 1, 1_000_000_000, 1 << 20)
+  var timer = Timer.with_length(galois(61), 1, 1_000_000_000, 1 << 20)
   expect_sweep(edit timer, 1_000_001_000, step: 1, most_builds: 1)
   expect timer.match_state == 0x61b_cfc7_da00_a53c
   expect timer.ticks(0x14f8_0d8f_5340_a16e) == 1_000_000_000
@@ -25,14 +23,14 @@ test "a 61-bit timer is lengthened by one tick, 1,000 times" {
 }
 
 test "a listed timer keeps to 16 bytes a tick as it's lengthened" {
-  var timer = Timer.with_length(galois_64, 1, 50_000, 1 << 20)
+  var timer = Timer.with_length(galois(64), 1, 50_000, 1 << 20)
   expect_sweep(edit timer, 51_000, step: 1, most_builds: 1)
   expect timer.match_state == 0x4a41_df6e_7e4a_bbcb and timer.ticks(0xde32_ddde_6d32_aff6) == 50_000
   expect timer.ticks(0x9483_bedc_fc95_7796) fails OffCycle { state: 0x9483_bedc_fc95_7796 }
 }
 
 test "a sweep goes right up to the longest that the limits can read, and no further" {
-  var timer = Timer.with_length(galois_61, 1, 65_218_999_000, 1 << 20)
+  var timer = Timer.with_length(galois(61), 1, 65_218_999_000, 1 << 20)
   expect_sweep(edit timer, 65_219_000_000, step: 1, most_builds: 1)
   expect timer.set_length(65_219_000_001) fails :allowance_too_small(1_048_592)
   expect timer.match_state == 0x1a9f_9521_df54_308d
@@ -41,21 +39,21 @@ test "a sweep goes right up to the longest that the limits can read, and no furt
 
 // A mark on each tick takes all of the 16 bytes, and 32 KiB more would be for too few ticks.
 test "a long timer with a work limit of 1 is swept too" {
-  var timer = Timer.with_length(galois_61, 1, 300_000, 1 << 30, work_limit: 1)
+  var timer = Timer.with_length(galois(61), 1, 300_000, 1 << 30, work_limit: 1)
   expect_sweep(edit timer, 303_000, step: 1, most_builds: 1)
   expect timer.work() == 1 and timer.ticks(timer.match_state) == 302_999
 }
 
 test "a sweep keeps a listing for as long as a new timer would have one" {
   (last, allowance) = each((65_536, 1 << 20), (131_072, 1 << 30))
-  var timer = Timer.with_length(galois_61, 1, u64(last - 1000), allowance)
+  var timer = Timer.with_length(galois(61), 1, u64(last - 1000), allowance)
   expect_sweep(edit timer, u64(last), step: 1, most_builds: 1)
   expect timer.work() == 1
 }
 
 // The last timer takes a search, which is built in a fortieth of the time of such a listing.
 test "a sweep that passes the longest listing builds no other listing first" {
-  pattern = Pattern { width: 21, taps: 0x5, form: :galois, shift: :left }
+  pattern = galois(21)
   var timer = Timer.with_length(pattern, 1, each(128_000, 129_000, 129_800), 4 << 20)
   timer.set_length(129_800)
   expect_sweep(edit timer, 131_100, step: 100, most_builds: 1)

@@ -1,9 +1,6 @@
 // Changes of a timer's length.
 import lfsr { BadLength, DelayTooLong, OffCycle, Pattern, Timer }
-
-const six_bits = Pattern { width: 6, taps: 0x03, form: :fibonacci, shift: :right, inverted: 0x20 }
-const galois_61 = Pattern { width: 61, taps: 0x27, form: :galois, shift: :left }
-const galois_64 = Pattern { width: 64, taps: 0x1b, form: :galois, shift: :left }
+import /test/support/samples { galois, six_bits, xnor_32 }
 
 // The smaller allowance leaves no room for the counter's tables.
 fn shortened_to_20() -> Timer {
@@ -47,8 +44,7 @@ test "a bad length is refused, and leaves the timer as it was" {
 }
 
 test "a timer that's given by its match state takes any length" {
-  pattern = Pattern { width: 32, taps: 0x8020_0003, form: :fibonacci, shift: :left, inverted: 1 }
-  var timer = Timer.with_match_state(pattern, 0, 0xdcf2_b352, 64 * 1024, work_limit: 4)
+  var timer = Timer.with_match_state(xnor_32, 0, 0xdcf2_b352, 64 * 1024, work_limit: 4)
   timer.set_length(44_100)
   expect timer.match_state == 0x3302_425f and timer.ticks_between(0x5e46_4adc, 0x0c76_a645) == 600
   expect timer.ticks(0x305f_f15b) fails OffCycle { state: 0x305f_f15b }
@@ -59,7 +55,7 @@ test "a timer that's given by its match state takes any length" {
 }
 
 test "a 61-bit timer changes among lengths up to its billion ticks" {
-  var timer = Timer.with_length(galois_61, 1, 1_000_000_000, 1 << 20)
+  var timer = Timer.with_length(galois(61), 1, 1_000_000_000, 1 << 20)
   timer.set_length(500_000_000)
   expect timer.match_state == 0x1e86_43ef_6464_dd59
   expect timer.ticks_between(0x0df4_fdef_f52e_e7ce, 0x20) == 1000
@@ -70,7 +66,7 @@ test "a 61-bit timer changes among lengths up to its billion ticks" {
 }
 
 test "a short timer pays only for the greatest length that it has had" {
-  pattern = Pattern { width: 49, taps: 0x71, form: :galois, shift: :left }
+  pattern = galois(49)
   var timer = Timer.with_length(pattern, 1, 1000, 128 << 20)
   timer.set_length(2000)
   expect timer.match_state == 0x4076_9ee9_2d4a and timer.ticks(0x1_028d_4401_49e8) == 1000
@@ -82,7 +78,7 @@ test "a short timer pays only for the greatest length that it has had" {
 }
 
 test "a length that the limits can't read is refused, and leaves the timer as it was" {
-  var timer = Timer.with_length(galois_61, 1, 1_000_000_000, 832_768, work_limit: 20_000)
+  var timer = Timer.with_length(galois(61), 1, 1_000_000_000, 832_768, work_limit: 20_000)
   bytes = timer.table_bytes()
   expect timer.set_length(2_000_000_000) fails :allowance_too_small(least) and least > 1_600_000
   expect timer.set_length((1 << 61) - 1) fails :work_limit_too_low(536_870_912)
@@ -92,7 +88,7 @@ test "a length that the limits can't read is refused, and leaves the timer as it
 }
 
 test "a timer goes from a long wait to 1,000 ticks, and back" {
-  var timer = Timer.with_length(galois_61, 1, 1000, 1 << 20)
+  var timer = Timer.with_length(galois(61), 1, 1000, 1 << 20)
   timer.set_length(60_000_000_000)
   timer.set_length(1000)
   expect timer.match_state == 0x80_9c80_0080_0000 and timer.ticks(0x551_4114_0000_0138) == 400
@@ -107,7 +103,7 @@ test "a timer goes from a long wait to 1,000 ticks, and back" {
 }
 
 test "a timer with its counter's search is shortened to 100 ticks" {
-  var timer = Timer.with_length(galois_64, 1, 10_000_000_000_000, 16 << 10)
+  var timer = Timer.with_length(galois(64), 1, 10_000_000_000_000, 16 << 10)
   timer.set_length(100)
   expect timer.match_state == 0xd8_0000_0000 and timer.ticks(0x6c0) == 70
   expect timer.ticks(0x1b0_0000_0000) fails OffCycle { state: 0x1b0_0000_0000 }
@@ -146,7 +142,7 @@ test "a timer rejects the states in its room to grow, and is read as its tables 
 }
 
 test "a timer that fills its allowance can be shortened, and go back, but not grow" {
-  var timer = Timer.with_length(galois_64, 1, 10, 160)
+  var timer = Timer.with_length(galois(64), 1, 10, 160)
   expect timer.set_length(11) fails :allowance_too_small(176)
   timer.set_length(2)
   timer.set_length(10)

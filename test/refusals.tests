@@ -1,11 +1,11 @@
 // A plan is refused only if the package has no tables for it, and a refusal names the least to ask.
 import lfsr { Counter, Pattern, Refusal }
 import random
-import /src/maximal
 import /src/plain
+import /test/support/samples { drops_a_bit, galois, tapping_both_ends, textbook }
 
 // A search for landmarks takes this many lookups or more. Its table may turn out smaller than was
-// planned, which NOTES.md asks about.
+// planned, and then the memory that it takes isn't enough to ask for.
 const landmark_work = 512
 
 // Larger tables would make these tests slow.
@@ -32,7 +32,7 @@ fn expect_least_named(pattern: Pattern, work_limit: Size) {
 
 // An allowance of one byte less than a counter took picks the next smaller tables.
 test "the memory and the work that a counter takes are enough to ask for" {
-  pattern = maximal.galois(each(2..=64))
+  pattern = galois(each(2..=64))
   var allowance = most_bytes
   for _ in 0..12 {
     counter = Counter(pattern, 1, allowance) catch :allowance_too_small(_)
@@ -47,7 +47,7 @@ test "the memory and the work that a counter takes are enough to ask for" {
 }
 
 test "a longest cycle's refusal names the least that's accepted" {
-  pattern = maximal.galois(each(2..=64))
+  pattern = galois(each(2..=64))
   for work_limit in [0, 1, 2, 3, 4, 5, 17, 18, 100, 1_000_000] {
     expect_least_named(pattern, work_limit)
   }
@@ -59,10 +59,7 @@ test "any counter's refusal names the least that's accepted" (
   work_limit: u16,
 ) {
   var rng = random.new(seed)
-
-  // Tapping both ends keeps every bit, so each state is on a cycle.
-  taps = rng.next() | 1 | (u64(1) << (drawn.width - 1))
-  pattern = plain.trimmed(Pattern { ..drawn, taps })
+  pattern = tapping_both_ends(Pattern { ..drawn, taps: rng.next() })
   if plain.step(pattern, 1) != 1 { expect_least_named(pattern, work_limit) }
 }
 
@@ -72,14 +69,11 @@ fn refusal_text(pattern: Pattern, start: u64, work_limit: Size = lfsr.default_wo
 }
 
 test "a refusal's text says what's wrong" {
-  pattern = Pattern { width: 16, taps: 0xb400, form: :galois, shift: :right }
-  expect refusal_text(Pattern { ..pattern, width: 15 }, 1)
+  expect refusal_text(Pattern { ..textbook, width: 15 }, 1)
     == "the pattern's taps or inverted bits don't fit its width"
-  expect refusal_text(pattern, 0x1_0000) == "the start doesn't fit the pattern's width"
-  expect refusal_text(pattern, 0) == "the counter never leaves its start"
-  expect refusal_text(pattern, 1, work_limit: 2)
+  expect refusal_text(textbook, 0x1_0000) == "the start doesn't fit the pattern's width"
+  expect refusal_text(textbook, 0) == "the counter never leaves its start"
+  expect refusal_text(textbook, 1, work_limit: 2)
     == "work_limit has to be at least 3 for this counter"
-
-  drops_a_bit = Pattern { width: 5, taps: 0x0c, form: :fibonacci, shift: :left }
   expect refusal_text(drops_a_bit, 0x19) == "the counter never comes back to its start"
 }

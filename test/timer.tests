@@ -2,32 +2,14 @@
 import lfsr { BadLength, Counter, DelayTooLong, OffCycle, Pattern, Timer }
 import random
 import /src/plain
+import /test/support/limits { least_timer_allowance }
+import /test/support/samples { drops_a_bit, galois, six_bits, xnor_32 }
 
 type SmallWidth = Int where 5 <= it <= 9
-
-const six_bits = Pattern { width: 6, taps: 0x03, form: :fibonacci, shift: :right, inverted: 0x20 }
-
-const xnor_32 = Pattern {
-  width: 32,
-  taps: 0x8020_0003,
-  form: :fibonacci,
-  shift: :left,
-  inverted: 1,
-}
-
-const galois_61 = Pattern { width: 61, taps: 0x27, form: :galois, shift: :left }
 
 fn timer_of_57() -> Timer {
   if each(true, false) { return Timer.with_length(six_bits, 0, 57, 4096) }
   Timer.with_match_state(six_bits, 0, 0x14, 4096)
-}
-
-fn least_allowance(pattern: Pattern, start: u64, length: u64, work_limit: Size) -> Size {
-  _ = Timer.with_length(pattern, start, length, 0, work_limit) catch :allowance_too_small(bytes) {
-    return bytes
-  }
-
-  panic("tables need some memory")
 }
 
 test "counts and differences follow the reload" {
@@ -66,8 +48,9 @@ test "a length runs from 2 to the free-running period, and is refused before the
 }
 
 test "a state that only leads into the cycle is rejected" {
-  pattern = Pattern { width: 5, taps: 0x0c, form: :fibonacci, shift: :left }
-  timer = Timer.with_length(pattern, 0x11, 10, each(4096, least_allowance(pattern, 0x11, 10, 10)))
+  pattern = drops_a_bit
+  timer =
+    Timer.with_length(pattern, 0x11, 10, each(4096, least_timer_allowance(pattern, 0x11, 10, 10)))
   expect timer.match_state == 0x0b and timer.ticks(0x09) == 3
   expect timer.step(0x19) == 0x13 and timer.ticks(0x13) == 4
   state: u64 = each(0x17, 0x18, 0x19)
@@ -75,7 +58,7 @@ test "a state that only leads into the cycle is rejected" {
 }
 
 test "a timer can be one tick short of 64 bits' longest period" {
-  pattern = Pattern { width: 64, taps: 0x1b, form: :galois, shift: :left }
+  pattern = galois(64)
   timer = Timer.with_length(pattern, 1, u64.max_value() - 1, 1 << 20)
   expect timer.match_state == 0xc000_0000_0000_000b
   expect timer.ticks(0x8000_0000_0000_000d) fails OffCycle { state: 0x8000_0000_0000_000d }
@@ -107,7 +90,7 @@ test "a 32-bit timer is read in four lookups" {
 }
 
 test "a 61-bit timer pays only for its billion ticks" {
-  timer = Timer.with_length(galois_61, 1, 1_000_000_000, 832_768, work_limit: 20_000)
+  timer = Timer.with_length(galois(61), 1, 1_000_000_000, 832_768, work_limit: 20_000)
   expect timer.table_bytes() <= 832_768 and timer.work() <= 20_000
   expect timer.match_state == 0x0a7c_06c7_a9a0_50b7
   expect timer.ticks(0x1c84_8564_c4ea_0d80) == 123_456_789
@@ -118,19 +101,19 @@ test "a 61-bit timer pays only for its billion ticks" {
 }
 
 test "a refused length names the least allowance" {
-  bytes = least_allowance(galois_61, 1, 1_000_000_000, 20_000)
+  bytes = least_timer_allowance(galois(61), 1, 1_000_000_000, 20_000)
   expect Timer.with_length(
-    galois_61,
+    galois(61),
     1,
     1_000_000_000,
     each(1000, bytes - 1),
     20_000,
   ) fails :allowance_too_small(bytes)
-  expect Timer.with_length(galois_61, 1, 1_000_000_000, bytes, 20_000).table_bytes() == bytes
+  expect Timer.with_length(galois(61), 1, 1_000_000_000, bytes, 20_000).table_bytes() == bytes
 }
 
 test "a short timer leaves a generous allowance unspent" {
-  pattern = Pattern { width: 49, taps: 0x71, form: :galois, shift: :left }
+  pattern = galois(49)
   timer = Timer.with_length(pattern, 1, 1000, 128 << 20)
   expect timer.table_bytes() <= 48_768 and timer.ticks(0x8146_a200_a4f4) == 999
   expect timer.ticks(0x1_028d_4401_49e8) fails OffCycle { state: 0x1_028d_4401_49e8 }
@@ -138,7 +121,7 @@ test "a short timer leaves a generous allowance unspent" {
 
 test "a timer that's given by its match state pays for the whole cycle" {
   expect Timer.with_match_state(
-    galois_61,
+    galois(61),
     1,
     0x0a7c_06c7_a9a0_50b7,
     832_768,
@@ -181,7 +164,7 @@ fn expect_both_ways(pattern: Pattern, start: u64, match_state: u64, pick: u64) {
     pattern,
     start,
     length,
-    least_allowance(pattern, start, length, work_limit),
+    least_timer_allowance(pattern, start, length, work_limit),
     work_limit,
   )
   for timer in [roomy, tight] { expect_as_stepping(timer, pattern, start, match_state, pick) }
@@ -247,7 +230,7 @@ test "small timers read as stepping does after each change of length" (
   // These limits take every length, but often leave no room for the counter's tables.
   var rng = random.new(seed)
   (first, work_limit) = (2 + rng.below(cycle.size - 1), 1 + rng.below(cycle.size))
-  allowance = least_allowance(pattern, start, u64(cycle.size), work_limit)
+  allowance = least_timer_allowance(pattern, start, u64(cycle.size), work_limit)
   var timer = if rng.below(4) == 0 {
     Timer.with_match_state(pattern, start, cycle[first - 1], 4096)
   } else {
