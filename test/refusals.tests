@@ -2,14 +2,12 @@
 import lfsr { Counter, Pattern, Refusal }
 import random
 import /src/plain
+import /test/support/limits { most_bytes }
 import /test/support/samples { drops_a_bit, galois, tapping_both_ends, textbook }
 
 // A search for landmarks takes this many lookups or more. Its table may turn out smaller than was
 // planned, and then the memory that it takes isn't enough to ask for.
 const landmark_work = 512
-
-// Larger tables would make these tests slow.
-const most_bytes = 2 << 20
 
 fn refusal_of(pattern: Pattern, allowance: Size, work_limit: Size) -> Refusal? {
   _ = Counter(pattern, 1, allowance, work_limit) catch refusal { return refusal }

@@ -1,6 +1,10 @@
 // Changes of a timer's length.
-import lfsr { BadLength, DelayTooLong, OffCycle, Pattern, Timer }
+import lfsr { BadLength, DelayTooLong, OffCycle, Pattern, Refusal, Timer }
+import random
+import /src/plain
+import /test/support/limits { most_bytes, spare_bytes }
 import /test/support/samples { galois, six_bits, xnor_32 }
+import /test/support/timer_cases { Case, any_size, drawn_case, most_work, period_of }
 
 // The smaller allowance leaves no room for the counter's tables.
 fn shortened_to_20() -> Timer {
@@ -148,4 +152,69 @@ test "a timer that fills its allowance can be shortened, and go back, but not gr
   timer.set_length(10)
   expect timer.match_state == 0x200 and timer.ticks(0x200) == 9
   expect timer.ticks(0x400) fails OffCycle { state: 0x400 }
+}
+
+test "each change of length is answered, or refused, as a new timer would be" (
+  drawn: Pattern,
+  is_longest: Bool,
+  seed: u64,
+) {
+  var rng = random.new(seed)
+  var case = drawn_case(drawn, is_longest, edit rng) else return
+  case.length = 2 + case.length % min(period_of(case.pattern) - 1, 100)
+  allowance = 2048 + Int(any_size(edit rng, 20))
+  var timer = case.timer(allowance) catch _ { return }, greatest = case.length
+  for _ in 0..6 {
+    before = timer.table_bytes()
+    next = Case { ..case, length: 2 + any_size(edit rng, 64) % (period_of(case.pattern) - 1) }
+    if next.refusal(allowance) is some(refusal) {
+      expect timer.set_length(next.length) fails Refusal(same) and same == refusal
+    } else {
+      timer.set_length(next.length)
+      case = next
+    }
+
+    if case.length <= greatest { expect timer.table_bytes() == before }
+    greatest = max(greatest, case.length)
+    expect timer.table_bytes() <= min(allowance, 16 * i128(greatest) + spare_bytes)
+    expect timer.work() <= case.work_limit
+    case.expect_readings(timer, edit rng)
+  }
+}
+
+// At these work limits, the least allowance is often that of the counter's faster tables.
+test "a timer is lengthened in the least allowance that a new one takes, and in no less" {
+  (pattern, work_limit) = (galois(each(3..=64)), each(3, 18))
+  long = Case { pattern, length: min(period_of(pattern), 1 << 32), work_limit }
+  some(:allowance_too_small(bytes)) = long.refusal(0) else panic("tables need some memory")
+  short = Case { ..long, length: 2 }
+
+  var tight = short.timer(bytes - 1)
+  expect tight.set_length(long.length) fails :allowance_too_small(bytes)
+  if bytes > most_bytes { return }
+
+  var timer = short.timer(bytes), rng = random.new(pattern.width)
+  timer.set_length(long.length)
+  expect timer.table_bytes() == bytes and timer.work() == long.timer(bytes).work()
+  long.expect_readings(timer, edit rng)
+}
+
+test "a timer that's given by its match state keeps its tables at every length" (
+  drawn: Pattern,
+  is_longest: Bool,
+  seed: u64,
+) {
+  var rng = random.new(seed)
+  case = drawn_case(drawn, is_longest, edit rng) else return
+  match_state = plain.steps(case.pattern, 1, case.length - 1)
+  var timer = Timer.with_match_state(case.pattern, 1, match_state, 1 << 16, most_work) catch _ {
+    return
+  }
+
+  bytes = timer.table_bytes()
+  for length in [2, period_of(case.pattern), case.length] {
+    timer.set_length(length)
+    expect timer.table_bytes() == bytes
+    Case { ..case, length }.expect_readings(timer, edit rng)
+  }
 }
