@@ -5,7 +5,7 @@ import runtime
 import sim
 import tasks
 import /src/plain
-import /test/support/limits { least_allowance }
+import /test/support/limits { least_allowance, spare_bytes }
 import /test/support/samples { galois, tapping_both_ends }
 
 // Planning makes small lists and frees them again. This is for all of them together.
@@ -22,32 +22,41 @@ fn bytes_added(work: fn()) -> Int {
   before - (runtime.read(:memory_left) else panic("there's a limit"))
 }
 
-// A copy's lists have no spare capacity, so the counter mustn't hold more than its copy does. It's
+// A copy's lists have no spare capacity, so what's made mustn't hold more than its copy does. It's
 // measured as it's dropped, since the task's own memory may grow while it's built.
-fn expect_no_spare_capacity(pattern: Pattern, allowance: Size, work_limit: Size) {
+fn expect_no_spare_capacity<T: Owned + Copy>(make: fn() -> T) {
   (copied, freed) = tasks.isolated(limits: tasks.Limits { memory: 1 << 30 }, () => {
-    var counters = List<Counter>()
-    counters.reserve(2)
-    counters.push(Counter(pattern, 1, allowance, work_limit))
-    added = bytes_added(() => counters.push(copy counters[0]))
-    removed = -bytes_added(() => counters.remove_range(0, 1))
-    expect counters.size == 1
+    var made = List<T>()
+    made.reserve(2)
+    made.push(make())
+    added = bytes_added(() => made.push(copy made[0]))
+    removed = -bytes_added(() => made.remove_range(0, 1))
+    expect made.size == 1
     (added, removed)
   })
 
   expect freed <= copied
 }
 
-fn expect_counted_in_full(pattern: Pattern, allowance: Size, work_limit: Size) -> Counter {
-  var counters = List<Counter>()
-  counters.reserve(2)
+// Returns a counter or a timer, with the bytes that it holds. Making it may take only those, and
+// the scratch space.
+fn expect_built_once<T: Owned + Copy>(make: fn() -> T) -> (T, Int) {
+  var made = List<T>()
+  made.reserve(2)
 
-  requested = sim.bytes_allocated(() => counters.push(Counter(pattern, 1, allowance, work_limit)))
-  held = sim.bytes_allocated(() => counters.push(copy counters[0]))
-  expect held <= counters[1].table_bytes() <= allowance
+  requested = sim.bytes_allocated(() => made.push(make()))
+  held = sim.bytes_allocated(() => made.push(copy made[0]))
   expect requested <= held + scratch_bytes
-  expect_no_spare_capacity(pattern, allowance, work_limit)
-  counters.remove(1)
+  (made.remove(1), held)
+}
+
+fn expect_no_table_built(work: fn()) { expect sim.bytes_allocated(() => work()) <= scratch_bytes }
+
+fn expect_counted_in_full(pattern: Pattern, allowance: Size, work_limit: Size) -> Counter {
+  (counter, held) = expect_built_once(() => Counter(pattern, 1, allowance, work_limit))
+  expect held <= counter.table_bytes() <= allowance
+  expect_no_spare_capacity(() => Counter(pattern, 1, allowance, work_limit))
+  counter
 }
 
 test "a counter holds no more than its allowance, and needs no second copy to build it" {
@@ -56,11 +65,9 @@ test "a counter holds no more than its allowance, and needs no second copy to bu
 }
 
 test "a refused plan builds no search table" {
-  requested = sim.bytes_allocated(() => {
+  expect_no_table_built(() => {
     expect Counter(galois(31), 1, 1 << 30, work_limit: 10) fails :allowance_too_small(_)
   })
-
-  expect requested <= scratch_bytes
 }
 
 // An allowance of one byte less than a counter took picks the next smaller tables.
@@ -100,37 +107,19 @@ test "a timer is counted in full, and builds no tables that it doesn't keep" {
   pattern = galois(each(31, 49, 60, 61, 64))
   (length, allowance) =
     each((2, 128 << 20), (1000, 128 << 20), (200_000, 1 << 30), (1 << 30, 1 << 16))
-  var timers = List<Timer>()
-  timers.reserve(2)
-
-  requested =
-    sim.bytes_allocated(() => timers.push(Timer.with_length(pattern, 1, u64(length), allowance)))
-  held = sim.bytes_allocated(() => timers.push(copy timers[0]))
-  expect held <= timers[1].table_bytes() <= allowance
-  expect requested <= held + scratch_bytes
+  (timer, held) = expect_built_once(() => Timer.with_length(pattern, 1, u64(length), allowance))
+  expect held <= timer.table_bytes() <= allowance
 }
 
 test "a timer's own tables have no spare capacity" {
   length: u64 = each(1000, 1 << 30)
-  (copied, freed) = tasks.isolated(limits: tasks.Limits { memory: 1 << 30 }, () => {
-    var timers = List<Timer>()
-    timers.reserve(2)
-    timers.push(Timer.with_length(galois(61), 1, length, 1 << 20))
-    added = bytes_added(() => timers.push(copy timers[0]))
-    removed = -bytes_added(() => timers.remove_range(0, 1))
-    expect timers.size == 1
-    (added, removed)
-  })
-
-  expect freed <= copied
+  expect_no_spare_capacity(() => Timer.with_length(galois(61), 1, length, 1 << 20))
 }
 
 test "a refused timer builds no table" {
-  requested = sim.bytes_allocated(() => {
+  expect_no_table_built(() => {
     expect Timer.with_length(galois(31), 1, 1 << 30, 1 << 30, 10) fails :allowance_too_small(_)
   })
-
-  expect requested <= scratch_bytes
 }
 
 // Each of these nearly fills the allowance, before and after. They go from a listing to each kind
@@ -159,14 +148,13 @@ test "a timer never holds its old tables beside its new ones" {
 // The last has a mark on each tick, and a smaller filter.
 test "a lengthened timer's room to grow is counted in full" {
   (length, work_limit) = each((50_000, 1), (1 << 24, 1000), (200_000, 1))
-  var timers = List<Timer>()
-  timers.reserve(2)
-  timers.push(Timer.with_length(galois(61), 1, 2, 8 << 20, work_limit))
+  (timer, held) = expect_built_once(() => {
+    var growing = Timer.with_length(galois(61), 1, 2, 8 << 20, work_limit)
+    growing.set_length(u64(length))
+    growing
+  })
 
-  requested = sim.bytes_allocated(() => timers[0].set_length(u64(length)))
-  held = sim.bytes_allocated(() => timers.push(copy timers[0]))
-  expect held <= timers[1].table_bytes() <= 16 * length + 32 * 1024
-  expect requested <= held + scratch_bytes
+  expect held <= timer.table_bytes() <= 16 * length + spare_bytes
 }
 
 test "going back to any length up to the greatest allocates nothing" {
@@ -180,9 +168,7 @@ test "going back to any length up to the greatest allocates nothing" {
 
 test "a refused change of length builds no table" {
   var timer = Timer.with_length(galois(31), 1, 100_000, 1 << 30, 10)
-  requested = sim.bytes_allocated(() => {
+  expect_no_table_built(() => {
     expect timer.set_length(1 << 30) fails :allowance_too_small(_)
   })
-
-  expect requested <= scratch_bytes
 }
