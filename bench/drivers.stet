@@ -2,27 +2,24 @@
 // Checksums of the answers go to standard output, and each driver's best times to standard error.
 import lfsr { Counter, Pattern }
 import random
+import /test/support/samples { kib, mib, textbook, xnor_32 }
+import /test/support/timing { timed }
 
 data Driver { pattern: Pattern, allowance: Size, calls: Int }
-
-const kib = 1 << 10
-const mib = 1 << 20
-
-fn galois(width: lfsr.Width, taps: u64) -> Pattern {
-  Pattern { width, taps, form: :galois, shift: :right }
-}
 
 fn fibonacci(width: lfsr.Width, taps: u64, inverted: u64 = 0) -> Pattern {
   Pattern { width, taps, form: :fibonacci, shift: :left, inverted }
 }
 
+const widest = Pattern { width: 64, taps: 0xd8 << 56, form: :galois, shift: :right }
+
 const drivers: List<Driver> = [
-  Driver { pattern: galois(16, 0xb400), allowance: 4 * kib, calls: 2_000_000 },
+  Driver { pattern: textbook, allowance: 4 * kib, calls: 2_000_000 },
   Driver { pattern: fibonacci(23, 0x42_0000), allowance: 64 * kib, calls: 1_000_000 },
   Driver { pattern: fibonacci(31, 0x4800_0000), allowance: mib, calls: 20_000 },
-  Driver { pattern: fibonacci(32, 0x8020_0003, 1), allowance: 64 * kib, calls: 2_000_000 },
+  Driver { pattern: xnor_32, allowance: 64 * kib, calls: 2_000_000 },
   Driver { pattern: fibonacci(48, 0xc000_0018_0000, 1), allowance: 64 * kib, calls: 300_000 },
-  Driver { pattern: galois(64, 0xd8 << 56), allowance: mib, calls: 300_000 },
+  Driver { pattern: widest, allowance: mib, calls: 300_000 },
 ]
 
 // Each counter has the longest period, so random bits are spread evenly over its cycle.
@@ -53,12 +50,10 @@ fn main() {
   for driver in drivers {
     var building = 1h, calling = 1h, checksum: u64 = 0, bytes = 0
     for _ in 0..repeats {
-      began = Clock.monotonic()
-      counter = Counter(driver.pattern, start: 1, allowance: driver.allowance)
-      built = Clock.monotonic()
-      checksum = make_calls(counter, driver.calls)
-      calling = min(calling, Clock.monotonic() - built)
-      building = min(building, built - began)
+      (counter, built_in) = timed(() => Counter(driver.pattern, 1, driver.allowance))
+      (answers, called_in) = timed(() => make_calls(counter, driver.calls))
+      (building, calling) = (min(building, built_in), min(calling, called_in))
+      checksum = answers
       bytes = counter.table_bytes()
     }
 

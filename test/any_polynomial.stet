@@ -3,6 +3,7 @@
 // Building them rests on facts about the field, and on finding a perfect hash, which aren't proved.
 import lfsr { Counter, Form, Pattern, Shift, Width }
 import random
+import /test/support/samples { kib, mib }
 
 // Up to this width every polynomial is tried.
 const exhaustive_width = 14
@@ -10,7 +11,7 @@ const exhaustive_width = 14
 // The polynomials to try at each greater width.
 const draws = 60
 
-const allowance = 2 << 20
+const allowance = 2 * mib
 
 // The faster tables take no more lookups than this, and a Search of these widths takes more.
 const fast_work = 18
@@ -32,7 +33,7 @@ fn check(width: Width, taps: u64, edit rng: random.Rng) -> Bool {
   start = if pattern.step(drawn) == drawn { drawn ^ 1 } else { drawn }
 
   // The smallest tables find the period quickly.
-  small = Counter(pattern, start, 1 << 14, work_limit: 1 << 56) catch _ { return false }
+  small = Counter(pattern, start, 16 * kib, work_limit: 1 << 56) catch _ { return false }
   if small.period != longest { return false }
 
   counter = Counter(pattern, start, allowance) catch e { panic("{pattern} was refused: {e}") }

@@ -2,33 +2,12 @@
 // shortening it doesn't slow them. test/short_timers.sh builds and runs it.
 import lfsr { Counter, Pattern, Timer }
 import random
-
-const kib = 1 << 10
-const mib = 1 << 20
-
-fn galois(width: lfsr.Width, taps: u64) -> Pattern {
-  Pattern { width, taps, form: :galois, shift: :left }
-}
+import /test/support/samples { galois, kib, mib, tapping_both_ends }
+import /test/support/timing { nanoseconds_each }
 
 // A rejected state counts as the period.
 fn count_of(timer: Timer, state: u64) -> u64 {
   timer.ticks(state) catch _ { timer.period }
-}
-
-// The average time of a call, over enough of them for the clock to show.
-fn nanoseconds_each(call: fn() -> u64) -> Int {
-  answer = call()
-  var calls = 1
-  loop {
-    began = Clock.monotonic()
-    for _ in 0..calls {
-      if call() != answer { panic("an answer changed") }
-    }
-
-    micros = (Clock.monotonic() - began).micros()
-    if micros >= 50 { return micros * 1000 / calls }
-    calls *= 4
-  }
 }
 
 // A busy machine may slow any one try, so this gives it a few.
@@ -54,7 +33,7 @@ fn expect_quick_readings(timer: Timer, states: [u64]) {
 }
 
 fn check_after_long_waits() {
-  var timer = Timer.with_length(galois(61, 0x27), 1, 1000, mib)
+  var timer = Timer.with_length(galois(61), 1, 1000, mib)
   timer.set_length(60_000_000_000)
   timer.set_length(1000)
   expect_quick_readings(timer, [
@@ -67,7 +46,7 @@ fn check_after_long_waits() {
     timer.match_state
   })
 
-  var wide = Timer.with_length(galois(64, 0x1b), 1, 10_000_000_000_000, 16 * kib)
+  var wide = Timer.with_length(galois(64), 1, 10_000_000_000_000, 16 * kib)
   wide.set_length(100)
   expect_quick_readings(wide, [0xd8_0000_0000, 0x6c0, 0x1b0_0000_0000])
 }
@@ -126,38 +105,26 @@ fn check_timers(pattern: Pattern, allowance: Size, edit rng: random.Rng) {
   check_shortened(Timer.with_match_state(pattern, 1, last, allowance) catch _ { return }, edit rng)
 }
 
-// These have the longest periods. Between them they get every kind of tables.
-const primitive: List<(lfsr.Width, u64)> = [
-  (19, 0x27),
-  (31, 0x9),
-  (32, 0xaf),
-  (37, 0x3f),
-  (47, 0x21),
-  (60, 0x3),
-  (62, 0x69),
-  (64, 0x1b),
-]
-
 fn main() {
   check_after_long_waits()
 
+  // Between them, these widths get every kind of tables.
   var rng = random.new(1)
-  for (width, taps) in primitive {
+  for width in [19, 31, 32, 37, 47, 60, 62, 64] {
     for allowance in [8 * kib, 64 * kib, mib, 16 * mib] {
-      check_timers(galois(width, taps), allowance, edit rng)
+      check_timers(galois(width), allowance, edit rng)
     }
   }
 
-  // Tapping both ends keeps every bit, so each state is on a cycle.
   for _ in 0..60 {
     (width, form) = (8 + rng.below(57), lfsr.Form.all[rng.below(2)])
-    taps = (rng.next() >> (64 - width)) | 1 | (u64(1) << (width - 1))
-    pattern = Pattern { width, taps, form, shift: lfsr.Shift.all[rng.below(2)] }
+    (taps, shift) = (rng.next() >> (64 - width), lfsr.Shift.all[rng.below(2)])
+    pattern = tapping_both_ends(Pattern { width, taps, form, shift })
     check_timers(pattern, (8 * kib) << rng.below(9), edit rng)
   }
 
   // Only the first of these has a table that fits the cache.
   for (length, allowance) in [(1 << 30, mib), (1 << 28, 64 * mib), (1 << 38, 64 * mib)] {
-    check_shortened(Timer.with_length(galois(61, 0x27), 1, u64(length), allowance), edit rng)
+    check_shortened(Timer.with_length(galois(61), 1, u64(length), allowance), edit rng)
   }
 }
