@@ -1,44 +1,52 @@
-// Reads the hardest counters at their real size, and prints how long that takes.
-import lfsr { Counter, Pattern }
+// Checks the readings of the hardest counters and timers at their real size, and that changes of
+// length are quick.
+import lfsr { Counter, Timer }
 import random
+import /test/support/real_sizes { CounterCase, TimerCase, change_lengths, drawn_counts }
+import /test/support/timing { timed }
 
-data Case { width: lfsr.Width, taps: u64, allowance: Size, work_limit: Size, readings: Int }
+fn check_counter(case: CounterCase) {
+  counter = case.counter()
+  var rng = random.new(case.width)
+  for count in drawn_counts(case.readings, counter.period, edit rng) {
+    if counter.ticks(counter.state_after(count)) != count { panic("{case} misread tick {count}") }
+  }
+}
 
-const kib = 1 << 10
-const mib = 1 << 20
+fn check_timer(case: TimerCase) {
+  var timer = case.timer(), rng = random.new(case.width)
+  counts = drawn_counts(case.readings, timer.period, edit rng)
+  check_readings(timer, counts)
+  check_beside_counter(timer, case.allowance, counts)
 
-// Each is a primitive polynomial. The periods of 31 bits and of 49 have a very large prime factor.
-const cases: List<Case> = [
-  Case { width: 16, taps: 0x2d, allowance: 4 * kib, work_limit: 1_000_000, readings: 100_000 },
-  Case { width: 23, taps: 0x21, allowance: 64 * kib, work_limit: 1_000_000, readings: 100_000 },
-  Case { width: 31, taps: 0x9, allowance: mib, work_limit: 1_000_000, readings: 5000 },
-  Case { width: 32, taps: 0xaf, allowance: 32 * kib, work_limit: 1_000_000, readings: 100_000 },
-  Case { width: 32, taps: 0xaf, allowance: 64 * kib, work_limit: 1_000_000, readings: 100_000 },
-  Case { width: 48, taps: 0xb7, allowance: 64 * kib, work_limit: 1_000_000, readings: 100_000 },
-  Case { width: 49, taps: 0x71, allowance: 128 * mib, work_limit: 1_000_000, readings: 200 },
-  Case { width: 64, taps: 0x1b, allowance: 16 * kib, work_limit: 1_000_000, readings: 10_000 },
-  Case { width: 64, taps: 0x1b, allowance: mib, work_limit: 1_000_000, readings: 100_000 },
-]
+  before = timer.match_state
+  (after, taken) = timed(() => change_lengths(edit timer, edit rng))
+  if after != before { panic("the match state of {case} didn't come back") }
+  if taken > 1s { panic("the changes of {case} took over a second") }
 
-fn run(tried: Case) {
-  pattern = Pattern { width: tried.width, taps: tried.taps, form: :galois, shift: :left }
-  began = Clock.monotonic()
-  counter = Counter(pattern, 1, tried.allowance, tried.work_limit)
-  building = Clock.monotonic() - began
+  timer.set_length(case.length / 2)
+  check_readings(timer, counts.map(count => count % timer.period))
+}
 
-  var rng = random.new(tried.width)
-  counts = List.filled_by(tried.readings, _ => rng.next() % counter.period)
-  readings = counts.map(count => counter.state_after(count))
+fn check_readings(timer: Timer, counts: [u64]) {
+  for count in counts {
+    if timer.ticks(timer.state_after(count)) != count {
+      panic("a timer of {timer.pattern.width} bits misread tick {count} of {timer.period}")
+    }
+  }
+}
 
-  ready = Clock.monotonic()
-  answers = readings.map(reading => counter.ticks(reading))
-  nanoseconds = (Clock.monotonic() - ready).micros() * 1000 / tried.readings
-  if answers != counts { panic("the counter of {tried.width} bits was misread") }
-
-  Console.print("{tried.width} bits: {counter.table_bytes()} bytes built in {building}")
-  Console.print("  {nanoseconds} ns for a reading, of at most {counter.work()} lookups")
+// The free-running counter has to give the same counts, if it fits the allowance.
+fn check_beside_counter(timer: Timer, allowance: Size, counts: [u64]) {
+  counter = Counter(timer.pattern, timer.start, allowance) catch _ { return }
+  for count in counts {
+    if counter.ticks(timer.state_after(count)) != count {
+      panic("the counter of {timer.pattern.width} bits misread its timer's tick {count}")
+    }
+  }
 }
 
 fn main() {
-  for tried in cases { run(tried) }
+  for case in real_sizes.counters { check_counter(case) }
+  for case in real_sizes.timers { check_timer(case) }
 }
