@@ -245,11 +245,7 @@ pub proof fn Axes.splits_on_axes(self, scale: Int) {
   @point_scales(0, 1, @scale(scale))
 }
 
-pub proof fn Axes.has_one(self) {
-  claim @at(1, 1) == 1
-
-  prove @axis ^ (@axis ^ 1) == 1
-}
+pub proof fn Axes.has_one(self) { claim @at(1, 1) == 1 }
 
 // There are as many scales as there are digits other than 0.
 pub proof fn Axes.has_digit(self, digits: [u16], digit: Int) {
@@ -289,7 +285,6 @@ pub proof fn Axes.is_stuck(self, state: u64) {
   require state <= @field.period()
   claim (@field.element_of(state) == 0) == (state == @field.stuck) and @value(0, 0) == 0
 
-  @field.holds_up_to_period(state)
   @field.names_state(state)
 }
 
@@ -322,7 +317,6 @@ pub proof fn Axes.multiplies(
   @expands_sums(a, b, c, d)
   @points_add(@times(a, c), @times(b, d), shared, shared)
   @is_on_diagonal(shared)
-  @field.is_ring(a, c, c)
   @field.modulus.holds_sum(@times(a, c), shared)
   @point_scales(@times(a, c) ^ shared, @times(b, d) ^ shared, factor)
   @field.modulus.distributes(@times(a, c), shared, factor)
@@ -369,7 +363,6 @@ proof fn Axes.expands_product(self, a: Element, b: Element, c: Element, d: Eleme
   @field.is_ring(second, first, first)
   @field.modulus.distributes(second, 1, first)
   @field.modulus.distributes(first, 1, second)
-  prove second ^ 1 == first
 
   // The axes differ by 1, so an axis times itself is the norm plus that axis.
   prove @times(first, first) == @norm() ^ first and @times(second, second) == @norm() ^ second

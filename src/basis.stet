@@ -67,10 +67,7 @@ fn Basis.of(field: Field, stride: Size, digit_bits: DigitBits) -> Basis? {
   digit_generator = field.power(x, u64(stride) * ((u64(1) << digit_bits) + 1))
   digits = Matrix.of_sequence(digit_bits, 1, digit => field.multiply(digit, digit_generator))
   prove every at in 0..digit_bits { field.holds(digits.columns[at]) }
-  proof {
-    field.holds_columns(digits)
-    field.modulus.holds_sum(axis, 1)
-  }
+  proof { field.holds_columns(digits) }
 
   axes = Axes(field, stride, digit_bits, axis, digits)
   to_element = field.scaled(digits, axis).beside(field.scaled(digits, axis ^ 1))
@@ -190,11 +187,7 @@ pub fn Basis.logarithms(self, digits: [u16], count: Size) -> List<u16> {
   }
 
   var logarithms = List.filled(count, u16(0))
-  for logarithm in 0..(1 << @digit_bits) - 1 {
-    invariant every done in 0..logarithm { @axes.is_digit(digits[done], logarithms[digits[done]]) }
-
-    logarithms[digits[logarithm]] = u16(logarithm)
-  }
+  for logarithm in 0..(1 << @digit_bits) - 1 { logarithms[digits[logarithm]] = u16(logarithm) }
 
   logarithms
 }

@@ -127,7 +127,6 @@ inline fn inverse_of(
     finds_inverse(axes, direction, logarithm, rest, turns, axes.digit(low), axes.digit(high))
   }
 
-  prove stands_for(axes, logarithms[norm], axes.norm())
   [
     multiplied(pairs, logarithms[low], scale),
     multiplied(pairs, logarithms[high], scale),

@@ -191,8 +191,10 @@ pub simd fn Landmarks.logarithm(
         and passed < scan.place(modulus)
         and is_landmark(modulus, position, passed)
     invariant Sought.confirms.calls.size <= most_probes * lookups
-    invariant 0 <= scan.end <= @spacing + (1 << lead_bits) + 810
     invariant Slots.next_slot.calls.size <= most_probes * lookups
+
+    // The scan ends within a block of the furthest that a giant step was moved to.
+    invariant 0 <= scan.end <= @spacing + (1 << lead_bits) + 810
     invariant 810 * Stream.block.calls.size <= scan.end
 
     (baby_steps, window) = try scan.next(@stream, @spacing + (1 << lead_bits))

@@ -61,9 +61,6 @@ pub fn Marks.new(take marks: List<Mark>, words: Size) -> Marks {
   // In a loop of their own, these cache misses overlap.
   var filter = List.filled(words, u32(0))
   for at, mark in marks {
-    invariant filter.size == words
-      and every done in 0..at { passes(filter, marks[done].position()) }
-
     (word, bits) = filter_bits(mark.position(), words)
     filter[word] |= bits
     prove every done in 0..at { passes(filter, marks[done].position()) }
@@ -168,8 +165,10 @@ pub inline fn Marks.walk(self, modulus: Modulus, start: Position, stride: Stride
 
   proof modulus.later_ticks_on(start, 0)
   for baby_steps in 0..stride {
-    // The walker is this many ticks on, and has passed no mark.
+    // The walker is this many ticks on.
     invariant walker == modulus.later(start, baby_steps) and modulus.holds(walker)
+
+    // It has passed no mark, so the one that it finds is the first.
     invariant every steps in 0..baby_steps { not @positions.has(modulus.later(start, steps)) }
 
     if has_scout {

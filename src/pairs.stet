@@ -163,9 +163,11 @@ inline fn Pairs.split(self, pair: Pair) -> (Int, SwapShift, u32) {
   difference = low - high + (((low - high) >> 63) & last)
   prove difference == if low < high { low - high + last } else { low - high }
   var swap_mask = (last - 2 * difference) >> 63
-  prove swap_mask == if 2 * difference > last { -1 } else { 0 }
+  prove swap_mask == if 2 * difference > last { -1 } else { 0 }  // All ones for a swap.
   var direction = difference ^ (last & swap_mask)
   proof complements(difference, bits)
+
+  // `last` is all ones, so the XOR subtracts from it.
   prove direction == if swap_mask == 0 { difference } else { last - difference }
   if Int(pair.low) * pair.high == 0 {
     (direction, swap_mask) = (last / 2 + 1, -Int(pair.high == 0))

@@ -69,7 +69,6 @@ pub fn divide(orders: [Order], room: Int, work_limit: Int) -> List<Share> fails 
       )
   })
 
-  prove marks_at(orders, fastest) <= room and lookups_at(orders, fastest) <= work_limit
   shares(orders, fastest)
 }
 

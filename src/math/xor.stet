@@ -220,9 +220,6 @@ pub proof fn applying_to_a_sum(polynomial: u64, f: fn(u64) -> u64, a: u64, b: u6
 
   if polynomial == 0 { return }
   applying_to_a_sum(polynomial >> 1, f, a, b)
-  applying_unfolds(polynomial, f, a)
-  applying_unfolds(polynomial, f, b)
-  applying_unfolds(polynomial, f, a ^ b)
   (of_a, of_b) = (f(applied(polynomial >> 1, f, a)), f(applied(polynomial >> 1, f, b)))
   last_vectors_add(polynomial, of_a, of_b, a, b)
 }

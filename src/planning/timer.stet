@@ -94,6 +94,7 @@ fn Survey.plan_general(self, request: Request) -> GeneralPlan fails Refusal {
 // every length that they reach.
 fn Survey.reach_of(self, planned: GeneralPlan, request: Request) -> u64 {
   proved require 2 <= request.length <= @period and planned.suits(self, request)
+  claim request.length <= result <= @period
 
   // This is enough for a sweep over 1,000 ticks or a hundredth, and too little to slow readings.
   length = request.length

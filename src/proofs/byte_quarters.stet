@@ -123,7 +123,6 @@ proof fn Splitter.finds_digits(self, state: u32, ticks: Int) {
     u8.wrap(digits >> 16) != 0 or u8.wrap(digits >> 24) != 0
   }
 
-  prove is_in_bytes(axes, @axis, digits, @field().exp(ticks))
   prove (digits >> 16 == 0) == (u8.wrap(digits >> 16) == 0 and u8.wrap(digits >> 24) == 0)
   axes.is_stuck(0)
   @field().exp_is_state(ticks)
@@ -206,15 +205,11 @@ proof fn has_a_start(bits: u64, word: u64, width: SuitedWidth) {
 proof fn half_has_a_start(half: u64, width: SuitedWidth) {
   spec word = from_low_half(half, all_bits(width / 2), width)
   claim rotation_starts(twice(word, width)) & u32(all_bits(width)) != 0
-
-  cases width
 }
 
 proof fn first_of_any_begins(bits: u64, width: SuitedWidth) {
   require rotation_starts(bits) & u32(all_bits(width)) != 0
   claim begins_at(bits, rotation_starts(bits).trailing_zeros(), width)
-
-  cases width
 }
 
 proof fn rotates_to_slot(bits: u64, word: u64, doublings: Int, width: SuitedWidth) {

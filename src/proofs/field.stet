@@ -455,7 +455,6 @@ pub proof fn Field.squares_go_round(self, element: Element) {
   if element == 0 { return }
   @has_logarithm(element)
   prove 1 << @width == @period() + 1
-  @exp_wraps(@log(element) * (1 << @width), @log(element), @log(element))
 }
 
 pub proof fn Field.is_state_after(self, ticks: u64) {

@@ -15,7 +15,6 @@ proof fn Counter.is_first_between(self, earlier: u64, later: u64, state: u64, ti
   require 0 <= ticks < @period, @pattern.first_reaches(@start, state, ticks)
   claim @pattern.first_reaches(earlier, later, ticks)
 
-  @pattern.has_count(@start, @period, earlier)
   @pattern.shares_period(@start, @period, @pattern.count_to(@start, earlier, @period))
   @pattern.is_first(earlier, @period, ticks)
 }

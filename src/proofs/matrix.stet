@@ -157,7 +157,6 @@ pub proof fn Matrix.ignores_high_bits(self, input: u64) {
       @value(low_bits(a ^ b, @width)) == @value(low_bits(a, @width)) ^ @value(low_bits(b, @width))
     }
   } by {
-    xor.low_bits_add(a, b, @width)
     @adds(low_bits(a, @width), low_bits(b, @width))
   }
 

@@ -73,7 +73,6 @@ proof fn multiples_compose(modulus: Modulus, period: Int, prime: Int) {
   } by {
     rest = u64(times / period)
     modulus.multiples_multiply(one_tick, period, rest)
-    prove modulus.multiple(modulus.after(period), rest) == 0
   }
 }
 

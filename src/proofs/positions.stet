@@ -118,9 +118,6 @@ pub proof fn Modulus.multiple_of_zero(self, count: Int) {
 pub proof fn Modulus.multiples_wrap(self, a: Position, order: Int, count: Int) {
   require @holds(a), order > 0, @multiple(a, order) == 0, count >= 0
   claim @multiple(a, count) == @multiple(a, count % order)
-
-  @multiple_holds(a, count % order)
-  @sum_commutes(@multiple(a, count % order), a)
 }
 
 pub proof fn Modulus.both_return(self, a: Position, j: Int, k: Int) {

@@ -103,7 +103,6 @@ pub proof fn Modulus.one_is_neutral(self, a: u64) {
   claim @product(a, 1) == a and @product(1, a) == a
 
   @product_unfolds(a, 1)
-  @product_unfolds(1, a)
   if a == 0 { return }
   prove fits(a >> 1, @degree - 1) and @holds(a >> 1)
   @one_is_neutral(a >> 1)

@@ -28,7 +28,7 @@ proof fn fixed_by_two(
 
   (s, t) = (numbers.inverse(a, b).first, numbers.inverse(a, b).second)
   modulus.multiples_multiply(position, a, s)
-  modulus.multiples_multiply(position, b, t)
+  modulus.multiples_multiply(position, b, t)  // a * s is one more than b * t.
   modulus.multiples_multiply(one_tick, ticks * a, s)
   modulus.multiples_multiply(one_tick, ticks * b, t)
   modulus.multiples_add(position, 1, b * t)

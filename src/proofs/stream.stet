@@ -509,7 +509,6 @@ proof fn Stream.gives_window(self, position: Position) {
   claim @to_window.value(position) ^ @first_window == window_of(@modulus, position)
 
   gives_window(@modulus, @to_window, 64, position)
-  prove window_change(@modulus, position) == window_of(@modulus, position) ^ @first_window
 }
 
 pub proof fn clear_from_later(modulus: Modulus, origin: Position, gap: Int, lead: Int) {

@@ -45,7 +45,6 @@ proof fn Stretch.counts_back(
   @orbit.follows_pattern(pattern, 0)
   @orbit.is_one_to_one(modulus.after(period), 0)
   modulus.goes_back(position, steps, mark, period)
-  @orbit.follows_pattern(pattern, mark - steps)
 }
 
 // A walk that stays within the period meets a mark at the mark's own tick.

@@ -28,7 +28,7 @@ proof fn Timer.goes_between(self, from: Int, ticks: Int, to: Int) {
   // Stepping adds to the count, and different counts have different states.
   @goes_round(from, ticks)
   prove every fewer in 0..ticks { @after(earlier, fewer) != later } by {
-    @goes_round(from, fewer)
+    @goes_round(from, fewer)  // Fewer ticks lead to another count.
     @pattern.states_differ(@start, @free_period, (from + fewer) % @period, to)
   }
 }
