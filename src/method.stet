@@ -162,8 +162,12 @@ pub inline fn Method.ticks(
 
 // About how many ticks can be stepped through in the time that a reading takes. Stepping never
 // pays beside a faster method.
-pub inline fn Method.effort(self) -> i128 {
+pub fn Method.effort(self) -> i128 {
   if self is :search(search) { search.effort() } else { 0 }
+}
+
+pub spec fn Method.has_effort(self, ticks: Int) -> Bool {
+  if self is :search(search) { search.has_effort(ticks) } else { ticks == 0 }
 }
 
 // Steps from the start to the reading. Returns none if it isn't among the first `length` ticks.
@@ -175,7 +179,7 @@ pub inline fn Method.step_to(
   pattern: ProofOnly<Pattern>,
   start: ProofOnly<u64>,
 ) -> u64? {
-  proved require @serves(pattern, start, period) and length <= period and length < @effort()
+  proved require @serves(pattern, start, period) and length <= period and self is :search(_)
   claim pattern.finds(start, length, reading, result)
   claim never panics
 

@@ -134,9 +134,14 @@ pub spec fn Search.baby_steps(self) -> Int { @factors.sum(factor => factor.baby_
 
 // About how many ticks can be stepped through in the time that a reading takes.
 pub fn Search.effort(self) -> i128 {
-  claim @baby_steps() <= result <= effort.most_per_lookup * @lookups()
+  claim @has_effort(result)
 
   @factors.sum(factor => factor.effort(@ring))
+}
+
+// All that the proofs need to know about its effort.
+pub spec fn Search.has_effort(self, ticks: Int) -> Bool {
+  @baby_steps() <= ticks <= effort.most_per_lookup * @factors.sum(factor => factor.stride)
 }
 
 pub spec fn Search.factor_count(self) -> Int { @factors.size }

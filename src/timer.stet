@@ -306,7 +306,7 @@ inline fn Timer.find(self, reading: u64) -> u64? {
   claim before Orbit.step_to(length: ticks) { ticks <= effort.most_per_lookup * @work() }
   claim never panics
 
-  if @period < @tables.effort() { return @tables.step_to(reading, @period) }
+  if @period < @tables.effort { return @tables.step_to(reading, @period) }
 
   ticks = try @tables.ticks(reading)
   proof if @is_proved() { @pattern.is_first(@start, @free_period, ticks) }

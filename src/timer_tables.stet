@@ -1,7 +1,6 @@
 // The ways to read a timer.
 
 import ./cost { Cost }
-import ./effort
 import ./listing { Listing }
 import ./marks { Marks }
 import ./method { Tables, lookups_made }
@@ -10,8 +9,13 @@ import ./pattern { Pattern }
 import ./stretch { Stretch }
 
 // They read a counter's first `reach` ticks, which may be far more than their timer now has.
-pub type TimerTables { kind: Kind, pub readonly reach: u64, pub readonly run: ProofOnly<FreeRun> }
-  claim @kind.serves(@run, @reach)
+pub type TimerTables {
+  kind: Kind,
+  pub readonly reach: u64,
+  pub readonly effort: u64,  // Every reading asks for this, so it's worked out once.
+  pub readonly run: ProofOnly<FreeRun>,
+}
+  claim @kind.serves(@run, @reach) and @kind.has_effort(@effort)
 
 // The counter that a timer would be if it never reloaded.
 pub data FreeRun { pattern: Pattern, start: u64, period: u64 }
@@ -28,14 +32,33 @@ pub spec fn Kind.serves(self, run: FreeRun, reach: u64) -> Bool {
   }
 }
 
+// About how many ticks can be stepped through in the time that a reading takes.
+fn Kind.effort(self) -> i128 {
+  claim @has_effort(result)
+
+  match self {
+    :counter(tables) => tables.method.effort()
+    :stretch(own) => own.effort()
+    :listing(_) | :empty => 0
+  }
+}
+
+spec fn Kind.has_effort(self, ticks: Int) -> Bool {
+  match self {
+    :counter(tables) => tables.method.has_effort(ticks)
+    :stretch(own) => ticks == own.effort()
+    :listing(_) | :empty => ticks == 0
+  }
+}
+
 pub fn TimerTables.new(take kind: Kind, reach: u64, run: ProofOnly<FreeRun>) -> TimerTables {
   proved require kind.serves(run, reach)
 
-  TimerTables { kind, reach, run }
+  TimerTables { effort: u64(kind.effort()), kind, reach, run }
 }
 
 // Gives their memory back.
-pub fn TimerTables.clear(edit self) { (@kind, @reach) = (:empty, 0) }
+pub fn TimerTables.clear(edit self) { (@kind, @reach, @effort) = (:empty, 0, 0) }
 
 pub spec fn TimerTables.is_proved(self) -> Bool {
   if @kind is :counter(tables) { tables.method.is_proved() } else { true }
@@ -52,20 +75,12 @@ pub fn TimerTables.cost(self) -> Cost {
 
 pub spec fn timer_lookups_made() -> Int { lookups_made() + Listing.ticks.calls.size }
 
-// The most that `ticks` takes one at a time, with a lookup for each.
-pub spec fn TimerTables.baby_steps(self) -> Int {
-  match @kind {
-    :counter(tables) => tables.method.baby_steps()
-    :stretch(own) => own.cost().lookups
-    :listing(_) | :empty => 0
-  }
-}
-
 // Returns none if the reading isn't among the ticks that they reach.
 pub inline fn TimerTables.ticks(self, reading: u64) -> u64? {
+  proved require @reach > 0
   claim if @is_proved() { @run.pattern.finds(@run.start, @reach, reading, result) }
   claim timer_lookups_made() <= @cost().lookups
-  claim Marks.find.calls.size <= @baby_steps()
+  claim Marks.find.calls.size <= @effort
   claim never panics
 
   match @kind {
@@ -74,24 +89,13 @@ pub inline fn TimerTables.ticks(self, reading: u64) -> u64? {
     :listing(own) => own.ticks(reading)
     :stretch(own) =>
       own.ticks(reading, proof_only(@run.pattern), proof_only(@reach), proof_only(@run.period))
-    :empty => none
-  }
-}
-
-// About how many ticks can be stepped through in the time that `ticks` takes.
-pub inline fn TimerTables.effort(self) -> i128 {
-  claim @baby_steps() <= result <= effort.most_per_lookup * @cost().lookups
-
-  match @kind {
-    :counter(tables) => tables.method.effort()
-    :stretch(own) => own.effort()
-    :listing(_) | :empty => 0
+    :empty => never
   }
 }
 
 // Steps from the start to the reading. Returns none if it isn't among the first `length` ticks.
-pub inline fn TimerTables.step_to(self, reading: u64, length: u64) -> u64? {
-  proved require length <= @reach and length < @effort()
+pub fn TimerTables.step_to(self, reading: u64, length: u64) -> u64? {
+  proved require length <= @reach and length < @effort
   claim @run.pattern.finds(@run.start, length, reading, result)
   claim Orbit.step_to.calls.size <= 1
   claim never panics
