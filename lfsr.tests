@@ -1,8 +1,8 @@
 import ./src/faster
 import ./src/maximal
 import ./src/plain
-import /test/support/limits { least_allowance }
-import /test/support/samples { galois, textbook }
+import ./test/support/limits { least_allowance }
+import ./test/support/samples { galois, textbook }
 
 type SmallWidth = Int where 5 <= it <= 11
 

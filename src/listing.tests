@@ -1,6 +1,6 @@
 import ./maximal
 import ./plain
-import /test/support/samples { galois, six_bits }
+import ../test/support/samples { galois, six_bits }
 
 test "each length finds its own states, and no other" {
   pattern = six_bits

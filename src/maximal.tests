@@ -1,6 +1,6 @@
 // Counters with the longest period, for the tests.
 import random
-import /test/support/samples { FieldWidth, galois }
+import ../test/support/samples { FieldWidth, galois }
 import ./field { Field }
 import ./pattern { Form, Pattern, Shift }
 import ./period as periods

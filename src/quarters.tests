@@ -1,6 +1,6 @@
 import random
 import ./maximal
-import /test/support/samples { FieldWidth }
+import ../test/support/samples { FieldWidth }
 
 fn factoring_of(width: FieldWidth) -> Factoring {
   Factoring.of(width, maximal.Drawn { width, seed: 0 }.orders()) else panic("the width suits")

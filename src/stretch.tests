@@ -1,6 +1,6 @@
 import ./affine { Affine }
 import ./plain
-import /test/support/samples { drops_a_bit }
+import ../test/support/samples { drops_a_bit }
 
 fn orbit_of(pattern: Pattern, start: u64) -> Orbit {
   Orbit.follow(Affine.of(pattern), start) else panic("the start isn't stuck")

@@ -3,7 +3,7 @@
 // Building them rests on facts about the field, and on finding a perfect hash, which aren't proved.
 import lfsr { Counter, Form, Pattern, Shift, Width }
 import random
-import /test/support/samples { kib, mib }
+import ./support/samples { kib, mib }
 
 // Up to this width every polynomial is tried.
 const exhaustive_width = 14

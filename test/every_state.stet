@@ -1,6 +1,6 @@
 // Steps through the whole of each table that a fast method has, and checks every reading.
 import lfsr { Counter }
-import /test/support/samples { galois, mib }
+import ./support/samples { galois, mib }
 
 // These have each kind of table at its largest sizes. Each width from 36 bits is here, since those
 // factor their periods in different ways.

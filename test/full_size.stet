@@ -2,8 +2,8 @@
 // length are quick.
 import lfsr { Counter, Timer }
 import random
-import /test/support/real_sizes { CounterCase, TimerCase, change_lengths, drawn_counts }
-import /test/support/timing { timed }
+import ./support/real_sizes { CounterCase, TimerCase, change_lengths, drawn_counts }
+import ./support/timing { timed }
 
 fn check_counter(case: CounterCase) {
   counter = case.counter()

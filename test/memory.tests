@@ -5,8 +5,8 @@ import runtime
 import sim
 import tasks
 import /src/plain
-import /test/support/limits { least_allowance, spare_bytes }
-import /test/support/samples { galois, tapping_both_ends }
+import ./support/limits { least_allowance, spare_bytes }
+import ./support/samples { galois, tapping_both_ends }
 
 // Planning makes small lists and frees them again. This is for all of them together.
 const scratch_bytes = 48 * 1024

@@ -2,7 +2,7 @@
 import lfsr { Counter, OffCycle }
 import random
 import /src/maximal
-import /test/support/limits { least_allowance }
+import ./support/limits { least_allowance }
 
 test "a counter with room answers as one with none does" {
   drawn = maximal.Drawn { width: each(2..=64), seed: 1 }

@@ -2,8 +2,8 @@
 import lfsr { Counter, Pattern, Refusal }
 import random
 import /src/plain
-import /test/support/limits { most_bytes }
-import /test/support/samples { drops_a_bit, galois, tapping_both_ends, textbook }
+import ./support/limits { most_bytes }
+import ./support/samples { drops_a_bit, galois, tapping_both_ends, textbook }
 
 // A search for landmarks takes this many lookups or more. Its table may turn out smaller than was
 // planned, and then the memory that it takes isn't enough to ask for.

@@ -1,7 +1,7 @@
 // Checks that a rising sweep takes no more than about 20 times as long as making its last timer.
 import lfsr { Timer }
-import /test/support/samples { galois, mib }
-import /test/support/timing { timed }
+import ./support/samples { galois, mib }
+import ./support/timing { timed }
 
 data Sweep { width: Int, last: u64, allowance: Size, work_limit: Size = lfsr.default_work_limit }
 

@@ -2,8 +2,8 @@
 import lfsr { BadLength, Counter, DelayTooLong, OffCycle, Pattern, Timer }
 import random
 import /src/plain
-import /test/support/limits { least_timer_allowance }
-import /test/support/samples { drops_a_bit, galois, six_bits, xnor_32 }
+import ./support/limits { least_timer_allowance }
+import ./support/samples { drops_a_bit, galois, six_bits, xnor_32 }
 
 type SmallWidth = Int where 5 <= it <= 9
 

@@ -2,9 +2,9 @@
 import lfsr { BadLength, DelayTooLong, OffCycle, Pattern, Refusal, Timer }
 import random
 import /src/plain
-import /test/support/limits { most_bytes, spare_bytes }
-import /test/support/samples { galois, six_bits, xnor_32 }
-import /test/support/timer_cases { Case, any_size, drawn_case, most_work, period_of }
+import ./support/limits { most_bytes, spare_bytes }
+import ./support/samples { galois, six_bits, xnor_32 }
+import ./support/timer_cases { Case, any_size, drawn_case, most_work, period_of }
 
 // The smaller allowance leaves no room for the counter's tables.
 fn shortened_to_20() -> Timer {

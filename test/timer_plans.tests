@@ -2,9 +2,9 @@
 import lfsr { Counter, Pattern, Refusal, Timer }
 import random
 import /src/plain
-import /test/support/limits { most_bytes, spare_bytes }
-import /test/support/samples { galois }
-import /test/support/timer_cases { Case, any_size, drawn_case, most_work, period_of }
+import ./support/limits { most_bytes, spare_bytes }
+import ./support/samples { galois }
+import ./support/timer_cases { Case, any_size, drawn_case, most_work, period_of }
 
 test "a refusal names the least that's accepted, and that pays only for the length" (
   drawn: Pattern,

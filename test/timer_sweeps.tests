@@ -3,9 +3,9 @@
 import lfsr { OffCycle, Pattern, Refusal, Timer }
 import random
 import sim
-import /test/support/limits { most_bytes, spare_bytes }
-import /test/support/samples { galois }
-import /test/support/timer_cases { Case, any_size, drawn_case, period_of }
+import ./support/limits { most_bytes, spare_bytes }
+import ./support/samples { galois }
+import ./support/timer_cases { Case, any_size, drawn_case, period_of }
 
 // Lengthens a timer to `last`. At each step it has to keep to the limits that it was made with, and
 // it may build tables no more than `most_builds` times.

@@ -2,7 +2,7 @@
 import lfsr { Counter, OffCycle, Pattern }
 import random
 import /src/plain
-import /test/support/samples { galois }
+import ./support/samples { galois }
 
 type WideWidth = Int where 12 <= it <= 64
 

@@ -2,7 +2,7 @@
 import lfsr { Counter, OffCycle, Pattern, Refusal, Timer }
 import random
 import /src/plain
-import /test/support/samples { galois, tapping_both_ends }
+import ./samples { galois, tapping_both_ends }
 
 // Longer searches would make the tests slow.
 pub const most_work = 100_000
