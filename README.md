@@ -163,7 +163,8 @@ A count is a discrete logarithm. The package factors the period, looks up the co
 | src/timer_tables.stet | It reads a timer, by its counter's tables, src/listing.stet or src/stretch.stet. src/effort.stet has the measurements that say when stepping is quicker. |
 | The rest of src/ | These are the tables' parts and their algebra. Long proofs are in src/proofs/, and shared facts in src/math/. |
 | NAME.tests, test/*.tests | `stet test` runs these. The slow model is src/plain.tests, and shared helpers are in test/support/. |
-| test/*.stet, test/*.sh | `stet test --scripts` adds these checks of full sizes and speed. test/short_timers.sh builds the one in test/optimized/. |
+| test/*.stet, test/*.sh | `stet test --scripts` adds these checks of full sizes and speed. |
+| optimized_checks/ | This check of speed needs an optimized build, so test/short_timers.sh builds and runs it. |
 | bench/ | These only print times, and are run by hand. Build one with `stet build`, which optimizes. |
 
 .ci/run has all that a change must pass.

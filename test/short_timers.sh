@@ -3,5 +3,5 @@
 set -e
 folder=$(mktemp -d)
 trap 'rm -r "$folder"' EXIT
-stet build test/optimized/short_timers.stet -o "$folder/short_timers"
+stet build optimized_checks/short_timers.stet -o "$folder/short_timers"
 "$folder/short_timers"
