@@ -64,14 +64,14 @@ A reading works by *lookups*, each of which searches one table. After the allowa
 
 A counter's cost depends on the largest prime in its period. The longest periods of 49 and 59 bits need tens of MiB. That of 61 bits is itself prime, and needs a work limit of billions even with 4 GiB.
 
-**A huge allowance may really be spent,** so a very large number isn't a safe way to say "no limit". A period with a huge prime, as at those three widths, spends all that it's given up to many GiB, and takes about 20 s to build each. So may a long timer on such a counter. Only the allowance limits that time.
+**A huge allowance may really be spent,** so a very large number isn't a safe way to say "no limit". A period with a huge prime, as at those three widths, spends all that it's given up to many GiB, and each GiB takes about 20 s to build. A long timer on such a counter may do the same. Only the allowance limits that time.
 
-**Give a timer its length if you can, since it then pays only for that.** Divide the length by the work limit, and round up. If that's at most 2^32, then 16 bytes for each, plus 32 KiB, is enough. So are any limits that its counter accepts. It keeps at most 16 bytes for each tick of the greatest length that it has had, plus 32 KiB. Given its match state, a timer needs just the limits that its counter does, and can then take any length.
+**Give a timer its length if you can, since it then pays only for that.** Divide the length by the work limit, and round up. If that's at most 2^32, then 16 bytes for each, plus 32 KiB, is enough. A timer is also accepted under any limits that its free-running counter is. It keeps at most 16 bytes for each tick of the greatest length that it has had, plus 32 KiB. Given its match state, a timer needs just the limits that its counter does, and can then take any length.
 
 The allowance covers all that's kept on the heap, apart from the allocator's overhead. Choosing and building tables also takes under 48 KiB of scratch space there, even if they're refused.
 
 ### The faster tables
-Any counter can be read by a general search. One with the longest period, 2^width - 1, gets much faster tables at the widths below, if its allowance and work limit are at least these. A little less memory may do too, with slower delays. The answers are the same either way.
+Any counter can be read by a general search. One with the longest period, 2^width - 1, gets much faster tables at the widths below, if its allowance and work limit are at least these. The sizes are in the order of the widths. A little less memory may do too, with slower delays. The answers are the same either way.
 
 | Widths | KiB | Lookups | Source |
 |-|-|-:|-|
@@ -83,7 +83,7 @@ Any counter can be read by a general search. One with the longest period, 2^widt
 | 3, 5, 7, 11, 13, 17, 19, 23 | 12, 12, 13, 13, 17, 52, 154, 57 | 2 | src/wheel.stet |
 
 ## Refusals
-Making a counter or a timer fails with the first of these that applies. The cases are those of `Refusal`.
+Making a counter or a timer fails with the first of these that applies. Those that begin with a colon are cases of `Refusal`.
 1. `:pattern_too_wide` or `:start_too_wide` means that a mask or the start doesn't fit the width.
 2. `:start_is_stuck` means that the counter never leaves its start, which is nearly always a wrong reset value. `:start_never_returns` means that it never comes back.
 3. `:start_is_stuck` is also given for a length of 1, or a match state that's the start.
@@ -105,7 +105,7 @@ These times are for the longest periods, on one core of a shared x86-64 server. 
 | 49 | Free-running | 128 MiB | 2.9 s | 50 µs |
 | 64 | Free-running | 16 KiB | 0.3 ms | 41 µs |
 | 64 | Free-running | 1 MiB | 17 ms | 350 ns |
-| 64 | 10,000 | 1 MiB | 0.2 ms | 20 ns |
+| 64 | 10,000 | 1 MiB | 0.1 ms | 20 ns |
 | 61 | 1,000,000,000 | 1 MiB | 3 ms | 36 µs |
 
 A timer's readings are about as fast as its counter's, or faster. Each takes at most about 10 ns for each tick of its present length, plus 2 µs, even for a rejected state. A difference costs at most two readings, and a delay one.
@@ -119,9 +119,9 @@ The rules are stated by stepping one tick at a time, and a step is proved to mat
 1. Stepping by a count or a difference reaches the reading, and no smaller count does.
 2. A state is rejected exactly when stepping never reaches it.
 3. The state for a delay is on the cycle, and reaches the target after exactly that delay, and no earlier.
-4. `period`, `match_state` and `state_after` agree with stepping. Counts and differences are less than the period, and a delay is refused as too long exactly when it isn't.
+4. `period`, `match_state` and `state_after` agree with stepping. Counts and differences are less than the period. A delay is refused as too long exactly when it's a period or more, and the failure holds the longest that's allowed.
 5. Counts, differences, delays and `state_after` always end, never panic and never allocate.
-6. Two timers with the same pattern, start and length answer alike, however they came by them.
+6. Two timers with the same pattern, start and length answer alike, so a changed timer answers as a new one does.
 
 **Memory and work**
 - `table_bytes()` is within the allowance, and within what a timer may keep for the lengths that it's given.
@@ -131,15 +131,15 @@ The rules are stated by stepping one tick at a time, and a step is proved to mat
 
 **Making one, or changing a length**
 - The call always ends, and gives the pattern, start, and length or match state that you asked for.
-- Refusals 1 to 4 and 6 are given only for their causes. Apart from `:start_never_returns` and `OffCycle`, they're always given when they apply.
-- A refusal of the limits names more than you gave. For a timer that's given a length, it names no more than the division above calls for. For a counter, it names at most 132 KiB plus 16 bytes for each state, or 64 lookups plus one for each 2^32 states.
+- A mask or a start is refused as too wide, or a start as stuck, exactly when that's so. If the start is on a cycle, the same goes for refusals 3 and 4. `:start_never_returns` and a match state's `OffCycle` are given only if they're true.
+- A refusal of the limits names more than you gave. For a timer that's given a length, it names no more than the rule under "Choosing an allowance" calls for, where that applies. For a counter, it names at most 132 KiB plus 16 bytes for each state, or 64 lookups plus one for each 2^32 states.
 - A change keeps the pattern, the start and the limits. One that's refused, or that's to the same length, changes nothing. A length from 2 up to the greatest so far is accepted and keeps the tables. For a timer that was given its match state, so is any up to the free-running period.
 
 ## What's only tested
 **Some readings are only tested.** They're those by the faster tables of 3, 5, 7, 11, 13, 17, 19 or 23 bits, and of 36, 40, 44, 48, 52, 56, 60 or 64 bits. For a counter with those tables, rule 1 is only tested. For a timer, so are rules 2 and 3, and rule 6 as far as counts, differences and delays go. A timer may move to those tables when it's lengthened. In your own claims, `is_proved()` is true of every other counter and timer. It can't be called at run time.
 
 **Making one, or changing a length, isn't proved free of panics.** It relies on some algebra that's checked as it runs, and no test has seen a check fail.
-- It panics if the check on a matrix's inverse, a sort or a match state's count fails, or if the period has a prime that src/period.stet doesn't list. So does an overflow or an index that the compiler couldn't rule out.
+- It panics if the check on a matrix's inverse, a sort or a match state's count fails, or if the period has a prime that src/period.stet doesn't list. An overflow or a bad index that the compiler couldn't rule out would panic too.
 - If a check on the faster tables fails, other tables are used. If none fit a timer that's being lengthened, that panics, since its old ones are gone by then.
 
 **These are only tested too:**
@@ -153,7 +153,7 @@ A search may take a difference by dividing the two readings. That quotient is ch
 The tests compare with a model of the flip-flops on every state of small counters and timers, and with powers of a matrix on wide ones.
 
 ## A map of the source
-A count is a discrete logarithm. The package factors the period, looks up the count's remainder by each factor in a baby-step giant-step table, and joins the remainders. Each file begins by saying what it's for.
+A count is a discrete logarithm. The package factors the period, looks up the count's remainder by each factor in a baby-step giant-step table, and joins the remainders.
 
 | Where | What's there |
 |-|-|

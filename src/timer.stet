@@ -210,6 +210,8 @@ fn Timer.extend_tables(edit self, length: u64) fails Refusal {
 
   // It's too late to refuse now. The old tables go first, since both may not fit the allowance.
   @tables.clear()
+
+  // This only fails if a check on the faster tables does, which none should.
   @tables = survey.build_timer(planned, request) catch _ { panic("tables that fit can be built") }
 }
 
