@@ -290,7 +290,6 @@ inline fn Slots.insert(edit self, window: u64, rest: u64) -> Bool {
     if @entries[slot] == 0 {
       prove leads_to(@entries.with_item_at(slot, entry), slot, entry, most_probes - probes)
       @entries[slot] = entry
-      prove @tag_of(window) == (old self).tag_of(window)
       return true
     }
 

@@ -367,7 +367,6 @@ pub fn Timer.start_for_delay(self, target: u64, delay: u64) -> u64 fails OffCycl
   from = remainders.subtract(to, delay, @period)
   proof if @is_proved() {
     @is_at(target, to)
-    @goes_round(0, from)
     @goes_between(from, delay, to)
   }
 

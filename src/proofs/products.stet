@@ -106,7 +106,6 @@ pub proof fn Modulus.one_is_neutral(self, a: u64) {
   if a == 0 { return }
   prove fits(a >> 1, @degree - 1) and @holds(a >> 1)
   @one_is_neutral(a >> 1)
-  @shifts_plainly(a >> 1)
 }
 
 pub proof fn Modulus.factors_swap(self, a: u64, b: u64, c: u64) {
